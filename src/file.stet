@@ -1,0 +1,22 @@
+// What one revision of a game file says about itself, and how it's cut into pieces.
+
+pub const max_files = 256  // in one save
+pub const max_file_size = 16 << 20
+pub const piece_size = 64 << 10
+
+const name_bytes = ascii_set_where(c => c is 'a'..='z' | 'A'..='Z' | '0'..='9' | '.' | '_' | '-')
+
+// The name of a file or a slot. A downloader can put it in a path without leaving its folder.
+pub type Name = Text
+  where 1 <= it.size <= 64 and not it.starts_with(".") and it.bytes.all(c => name_bytes.has(c))
+
+pub type Revision = Int where it >= 0
+pub type FileSize = Int where 0 <= it <= max_file_size
+pub type Digest = List<u8> where it.size == 32  // SHA-256
+
+pub data Header { revision: Revision, size: FileSize, digest: Digest, expects: Map<Name, Revision> }
+
+// The pieces are numbered from 0. An empty file has none.
+pub fn Header.piece_numbers(self) -> List<Int> {
+  List.filled_by(@size.ceil_div(piece_size), n => n)
+}

@@ -1,0 +1,57 @@
+// Parses requests and words replies. README.md describes both.
+import codec
+import ./file { Digest, FileSize, Header, Name, Revision }
+import ./reading { Progress }
+import ./rejection { Rejection }
+
+// Every request is about one of the player's slots.
+pub data Request { slot: Name, command: Command }
+
+pub type Command = announce(name: Name, header: Header)
+
+pub fn parse_token(line: [u8]) -> Str? {
+  ["AUTH", token] = (try line.utf8()).words().list() else return none
+  token
+}
+
+pub fn parse_request(line: [u8]) -> Request? {
+  words = (try line.utf8()).words().list()
+  [verb, slot, ..] = words else return none
+  Request { slot: try Name.of(slot), command: try parse_command(verb, words[2..]) }
+}
+
+fn parse_command(verb: Str, arguments: [Str]) -> Command? {
+  match (verb, arguments) {
+    ("FILE", [name, revision, size, digest, ..]) => :announce(try Name.of(name), Header {
+      revision: try parse_revision(revision),
+      size: try FileSize.of(try size.parse_digits(10)),
+      digest: try Digest.of(try codec.from_hex(digest)),
+      expects: try parse_expectations(name, arguments[4..]),
+    })
+    else => none
+  }
+}
+
+fn parse_revision(word: Str) -> Revision? { Revision.of(try word.parse_digits(10)) }
+
+// Each word is like "inventory=4". A file names each other file once at most, and never itself.
+fn parse_expectations(own_name: Str, words: [Str]) -> Map<Name, Revision>? {
+  if words.size >= file.max_files { return none }
+  var expects = Map<Name, Revision>()
+  for word in words {
+    (other, some(revision)) = word.cut('=') else return none
+    name = try Name.of(other)
+    if name == own_name or expects.has(name) { return none }
+    expects[name] = try parse_revision(revision)
+  }
+
+  expects
+}
+
+pub fn announcement_reply(progress: Progress) -> Text {
+  match progress {
+    :open(missing) => "SEND{missing.map(number => " {number}").join("")}\n"
+  }
+}
+
+pub fn rejection_reply(reason: Rejection) -> Text { "ERR {reason.name}\n" }

@@ -1,0 +1,41 @@
+import ./samples { sample }
+
+const digest = "ab".repeat(32)
+
+test "a header is read with its expectations" {
+  party = sample("party", 7, "inventory=4 town-1.dat=0")
+  expect parse_request(party.announcement().trim_end())
+    == Request { slot: "quest", command: :announce("party", party.header) }
+}
+
+test "a malformed header is refused" {
+  expect parse_request("FILE quest party 1 16777216 {digest} bag=1") is not none
+
+  line = each(
+    "",
+    "FILE quest party 1 5",
+    "FILE quest party -1 5 {digest}",
+    "FILE quest party 9223372036854775808 5 {digest}",
+    "FILE quest party 1 16777217 {digest}",
+    "FILE quest party 1 5 {digest}ab",
+    "FILE quest .. 1 5 {digest}",
+    "FILE quest a/b 1 5 {digest}",
+    "FILE {"q".repeat(65)} party 1 5 {digest}",
+    "FILE quest party 1 5 {digest} bag",
+    "FILE quest party 1 5 {digest} party=1",
+    "FILE quest party 1 5 {digest} bag=1 bag=2",
+  )
+  expect parse_request(line) is none
+}
+
+test "a file can expect only as many others as fit in a save with it" {
+  count = each(255, 256)
+  expects = List.filled_by(count, i => "town-{i}=1").join(" ")
+  expect (parse_request("FILE quest party 1 5 {digest} {expects}") is none) == (count == 256)
+}
+
+test "no line makes the parser panic" (line: List<u8>) {
+  _ = parse_token(line)
+  _ = parse_request(line)
+  _ = parse_request(concat(["FILE quest party 1 5 {digest} ", line]))
+}
