@@ -12,6 +12,7 @@ pub type Name = Text
 
 pub type Revision = Int where it >= 0
 pub type FileSize = Int where 0 <= it <= max_file_size
+pub type PieceLength = Int where 0 <= it <= piece_size
 pub type Digest = List<u8> where it.size == 32  // SHA-256
 
 pub data Header { revision: Revision, size: FileSize, digest: Digest, expects: Map<Name, Revision> }
@@ -19,4 +20,10 @@ pub data Header { revision: Revision, size: FileSize, digest: Digest, expects: M
 // The pieces are numbered from 0. An empty file has none.
 pub fn Header.piece_numbers(self) -> List<Int> {
   List.filled_by(@size.ceil_div(piece_size), n => n)
+}
+
+// Returns none if the file has no such piece.
+pub fn Header.piece_length(self, number: Int) -> Int? {
+  if not (0 <= number < @size.ceil_div(piece_size)) { return none }
+  min(piece_size, @size - number * piece_size)
 }

@@ -1,6 +1,6 @@
 // These tests run the real main on a simulated network, disk and clock.
-import server/scenarios { checkpoint, send_sigterm, write_bytes }
-import ./samples { sample }
+import server/scenarios { checkpoint, close, power_loss, send_sigterm, start, write_bytes }
+import ./samples { piece_request, sample }
 
 with scenarios
 
@@ -26,6 +26,32 @@ test "an announced file's pieces are asked for by number" {
   })
 }
 
+test "an upload that's cut off resumes where it stopped, even after a power failure" {
+  with_server(() => {
+    party = sample("party", 1, size: 70_000)
+    sign_in("before")
+    expect send("before", party.announcement()) == "SEND 0 1\n"
+    expect send("before", piece_request(party.piece(0))) == "MORE 1\n"
+    expect send("before", piece_request(party.piece(1))[..100]) == ""
+    close("before")
+
+    power_loss()
+    start([])
+    sign_in("after")
+    expect send("after", party.announcement()) == "SEND 1\n"
+    expect send("after", piece_request(party.piece(1))) == "WHOLE\n"
+  })
+}
+
+test "a piece that's torn or rejected leaves the connection ready for the next request" {
+  with_server(() => {
+    sign_in("ann")
+    later = piece_request(sample("party", 2).piece(0))
+    replies = send("ann", concat([later, sample("party", 1).announcement(), later]))
+    expect replies == "ERR unannounced\nSEND 0\nTORN\n"
+  })
+}
+
 test "a client without a valid token is turned away" {
   with_server(() => {
     request = sample("party", 1).announcement()
@@ -37,7 +63,7 @@ test "a client without a valid token is turned away" {
 test "a bad line closes the connection, and the lines after it aren't run" {
   with_server(() => {
     sign_in("ann")
-    bad_line = each("HELLO\n", "{"x".repeat(40_000)}\n")
+    bad_line = each("HELLO\n", "PIECE quest party 1 0 65537\n", "{"x".repeat(40_000)}\n")
     reply = write_bytes("ann", bad_line + sample("party", 1).announcement(), 1s)
     expect reply.bytes() == "ERR bad\n" and reply.is_closed()
   })

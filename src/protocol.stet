@@ -1,13 +1,15 @@
 // Parses requests and words replies. README.md describes both.
 import codec
-import ./file { Digest, FileSize, Header, Name, Revision }
+import ./file { Digest, FileSize, Header, Name, PieceLength, Revision }
 import ./reading { Progress }
 import ./rejection { Rejection }
 
 // Every request is about one of the player's slots.
 pub data Request { slot: Name, command: Command }
 
-pub type Command = announce(name: Name, header: Header)
+pub type Command =
+  | announce(name: Name, header: Header)
+  | piece(name: Name, revision: Revision, number: Int, length: PieceLength)  // Its bytes follow.
 
 pub fn parse_token(line: [u8]) -> Str? {
   ["AUTH", token] = (try line.utf8()).words().list() else return none
@@ -28,6 +30,12 @@ fn parse_command(verb: Str, arguments: [Str]) -> Command? {
       digest: try Digest.of(try codec.from_hex(digest)),
       expects: try parse_expectations(name, arguments[4..]),
     })
+    ("PIECE", [name, revision, number, length]) => :piece(
+      try Name.of(name),
+      try parse_revision(revision),
+      try number.parse_digits(10),
+      try PieceLength.of(try length.parse_digits(10)),
+    )
     else => none
   }
 }
@@ -51,7 +59,14 @@ fn parse_expectations(own_name: Str, words: [Str]) -> Map<Name, Revision>? {
 pub fn announcement_reply(progress: Progress) -> Text {
   match progress {
     :open(missing) => "SEND{missing.map(number => " {number}").join("")}\n"
+    :whole => "WHOLE\n"
+    :torn => "TORN\n"
   }
+}
+
+// A piece's reply counts the missing pieces, since the announcement's has already listed them.
+pub fn piece_reply(progress: Progress) -> Text {
+  if progress is :open(missing) { "MORE {missing.size}\n" } else { announcement_reply(progress) }
 }
 
 pub fn rejection_reply(reason: Rejection) -> Text { "ERR {reason.name}\n" }

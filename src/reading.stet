@@ -1,10 +1,9 @@
 // A reading is an uploader's attempt to send one revision of one file.
 import ./file { Header }
 
-pub type Progress = open(missing: List<Int>)  // These pieces haven't arrived yet.
+pub type Progress =
+  | open(missing: List<Int>)  // These pieces haven't arrived yet.
+  | whole                     // Every piece arrived, and together they have the announced digest.
+  | torn                      // The file changed while it was read, so its pieces were dropped.
 
 pub data Reading { header: Header, progress: Progress }
-
-pub fn Reading.new(header: Header) -> Reading {
-  Reading { header, progress: :open(header.piece_numbers()) }
-}

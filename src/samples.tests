@@ -2,6 +2,10 @@
 import codec
 import sha256
 import ./file { Header, Name, Revision }
+import ./state { SlotId }
+import ./upload { Piece }
+
+pub const slot = SlotId { player: "ann", name: "quest" }
 
 pub data Sample { name: Name, header: Header, bytes: List<u8> }
 
@@ -26,3 +30,13 @@ pub fn Sample.description(self) -> Text {
 }
 
 pub fn Sample.announcement(self) -> Text { "FILE quest {@description()}\n" }
+
+pub fn Sample.piece(self, number: Int) -> Piece {
+  bytes = copy @bytes[number * file.piece_size..].first_items(file.piece_size)
+  Piece { file: @name, revision: @header.revision, number, bytes }
+}
+
+pub fn piece_request(piece: Piece) -> List<u8> {
+  line = "PIECE quest {piece.file} {piece.revision} {piece.number} {piece.bytes.size}\n"
+  concat([line, piece.bytes])
+}

@@ -7,7 +7,7 @@ import server/listener
 import server/rules
 import ./protocol { Command }
 import ./rejection { Rejection }
-import ./state { database, SlotId }
+import ./state { database, SlotId, State }
 import ./upload
 
 const max_token_line_size = 1_024
@@ -34,9 +34,15 @@ pub fn handle_connection(edit connection: listener.Connection, tokens: config.To
       else return connection.send(protocol.rejection_reply(:bad))
 
     slot = SlotId { player, name: request.slot }
-    respond(edit connection, slot, request.command) catch error.Error(failure) {
-      Log.line("the store failed: {failure}")
-      return connection.send("ERR down\n")
+    respond(edit connection, slot, request.command) catch e {
+      match e {
+        Rejection(reason) => connection.send(protocol.rejection_reply(reason))
+        listener.EndReason(reason) => fail reason
+        error.Error(failure) => {
+          Log.line("the store failed: {failure}")
+          return connection.send("ERR down\n")
+        }
+      }
     }
   }
 }
@@ -56,13 +62,20 @@ fn sign_in(edit connection: listener.Connection, tokens: config.Tokens) -> Text 
 fn respond(edit connection: listener.Connection, slot: SlotId, command: Command) {
   match command {
     :announce(name, header) => {
-      progress = database.change(
-        rules.no_caller(),
-        (state, _) => upload.announce(edit state, slot, name, header),
-      )
+      progress = change(state => upload.announce(edit state, slot, name, header))
       connection.send(protocol.announcement_reply(progress))
     }
+    :piece(name, revision, number, length) => {
+      piece = upload.Piece { file: name, revision, number, bytes: connection.read_exact(length) }
+      progress = change(state => upload.add_piece(edit state, slot, piece))
+      connection.send(protocol.piece_reply(progress))
+    }
   }
+}
+
+// Runs `apply` on a draft of the State, and waits until its edits are on disk.
+fn change<T: Copy + Owned>(apply: fn(edit State) -> T fails Rejection) -> T {
+  database.change(rules.no_caller(), (state, _) => apply(edit state))
 }
 
 pub fn send_goodbye(socket: net.Conn, reason: listener.EndReason) {

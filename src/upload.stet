@@ -1,16 +1,75 @@
-// Receives files. Each function edits a draft of the State, which is discarded if it fails.
-import ./file { Header, Name }
+// Receives files, and notices those that change while they're read. Each function edits a draft of
+// the State, which is discarded if it fails.
+import sha256 { Sha256 }
+import ./file { Header, Name, Revision }
 import ./reading { Progress, Reading }
-import ./state { ReadingId, SlotId, State }
+import ./rejection { Rejection }
+import ./state { piece_id, ReadingId, SlotId, State }
+
+// `revision` is the one that the file had just after these bytes were read.
+pub data Piece { file: Name, revision: Revision, number: Int, bytes: List<u8> }
 
 // Begins a reading, or resumes the one that has the same header.
 pub fn announce(edit state: State, slot: SlotId, name: Name, header: Header) -> Progress {
-  id = ReadingId { slot, file: name, revision: header.revision }
-  if state.readings.get(id) is some(earlier) and earlier.header == header {
-    return earlier.progress
+  id: ReadingId = (slot, name, header.revision)
+  if state.readings.get(id) is some(earlier) {
+    if earlier.header == header and earlier.progress is not :torn { return earlier.progress }
+
+    // If one revision has two headers, the earlier one was read before the game finished writing.
+    state.remove_reading(id)
   }
 
-  fresh = Reading(header)
-  state.readings.put(id, fresh)
-  fresh.progress
+  advance(edit state, id, header, header.piece_numbers())
+}
+
+pub fn add_piece(edit state: State, slot: SlotId, piece: Piece) -> Progress fails Rejection {
+  id: ReadingId = (slot, piece.file, piece.revision)
+  Reading { header, progress } = state.readings.get(id) else return tear_overtaken(edit state, id)
+  :open(missing) = progress else return progress
+
+  // A piece of the wrong length means that the file has shrunk or grown.
+  if header.piece_length(piece.number) != piece.bytes.size { return tear(edit state, id, header) }
+  if not missing.has(piece.number) { return progress }
+
+  state.pieces.insert(piece_id(id, piece.number), piece.bytes)
+  advance(edit state, id, header, missing.filter(number => number != piece.number))
+}
+
+// Records which pieces are still missing. Once none is, the digest decides if the file is whole.
+fn advance(edit state: State, id: ReadingId, header: Header, missing: List<Int>) -> Progress {
+  if missing.is_empty() and not pieces_match_digest(state, id, header) {
+    return tear(edit state, id, header)
+  }
+
+  progress: Progress = if missing.is_empty() { :whole } else { :open(missing) }
+  state.readings.put(id, Reading { header, progress })
+  progress
+}
+
+fn pieces_match_digest(state: State, id: ReadingId, header: Header) -> Bool {
+  var hash = Sha256()
+  for number in header.piece_numbers() { hash.add(state.piece(id, number)) }
+
+  hash.digest()[..] == header.digest
+}
+
+// A piece of a revision that was never announced shows that the game has rewritten the file, so the
+// unfinished readings of earlier revisions can't be finished.
+fn tear_overtaken(edit state: State, later: ReadingId) -> Progress fails Rejection {
+  (slot, name, revision) = later
+  overtaken = state.readings_of(slot, name)
+    .filter(each => each.header.revision < revision and each.progress is not :whole)
+  if overtaken.is_empty() { fail Rejection.unannounced }
+
+  for each in overtaken {
+    _ = tear(edit state, (slot, name, each.header.revision), each.header)
+  }
+
+  :torn
+}
+
+fn tear(edit state: State, id: ReadingId, header: Header) -> Progress {
+  state.remove_pieces(id)
+  state.readings.put(id, Reading { header, progress: :torn })
+  :torn
 }
