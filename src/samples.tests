@@ -13,14 +13,26 @@ pub data Sample { name: Name, header: Header, bytes: List<u8> }
 pub fn sample(name: Str, revision: Revision, expects: Str = "", size: Int = 20) -> Sample {
   pattern = "<{revision} {name}>"
   bytes = copy pattern.repeat(size / pattern.size + 1).bytes[..size]
-  var expected = Map<Name, Revision>()
-  for word in expects.words() {
-    (other, some(digits)) = word.cut('=') else panic("an expectation has no revision")
-    expected[other] = digits.to_int() else panic("a revision isn't a number")
+  digest = copy sha256.sha256(bytes)[..]
+  Sample {
+    name,
+    header: Header { revision, size, digest, expects: parse_revisions(expects) },
+    bytes,
+  }
+}
+
+pub fn parse_revisions(text: Str) -> Map<Name, Revision> {
+  var revisions = Map<Name, Revision>()
+  for word in text.words() {
+    (name, some(digits)) = word.cut('=') else panic("a name has no revision")
+    revisions[name] = digits.to_int() else panic("a revision isn't a number")
   }
 
-  digest = copy sha256.sha256(bytes)[..]
-  Sample { name, header: Header { revision, size, digest, expects: expected }, bytes }
+  revisions
+}
+
+pub fn files_of(game_files: [Sample]) -> Map<Name, Header> {
+  Map.of(game_files, each => (each.name, each.header))
 }
 
 // The header as it's written in a FILE line.
