@@ -1,6 +1,6 @@
 // These tests run the real main on a simulated network, disk and clock.
 import server/scenarios { checkpoint, close, power_loss, send_sigterm, start, write_bytes }
-import ./samples { piece_request, sample }
+import ./samples { piece_request, Sample, sample }
 
 with scenarios
 
@@ -16,6 +16,12 @@ fn send(connection: Str, request: [u8]) -> Text {
 
 fn sign_in(connection: Str, player: Str = "ann") {
   expect send(connection, "AUTH token-of-player-{player}\n") == "OK {player}\n"
+}
+
+fn upload(connection: Str, game_files: [Sample]) {
+  for each in game_files {
+    expect send(connection, each.requests()).ends_with("WHOLE\n")
+  }
 }
 
 test "an announced file's pieces are asked for by number" {
@@ -49,6 +55,24 @@ test "a piece that's torn or rejected leaves the connection ready for the next r
     later = piece_request(sample("party", 2).piece(0))
     replies = send("ann", concat([later, sample("party", 1).announcement(), later]))
     expect replies == "ERR unannounced\nSEND 0\nTORN\n"
+  })
+}
+
+test "the reply to PUBLISH names each file to read again, and says why" {
+  with_server(() => {
+    sign_in("ann")
+    upload("ann", [sample("party", 2, "bag=2"), sample("bag", 1), sample("map", 1, "cave=1")])
+    _ = send("ann", sample("inn", 1).announcement() + sample("mill", 1).announcement())
+    expect send("ann", piece_request(sample("mill", 2).piece(0))) == "TORN\n"
+
+    expect send("ann", "PUBLISH quest party bag map inn mill port\n").lines() == [
+      "REREAD 5",
+      "bag behind party",
+      "map expects-unlisted cave",
+      "inn unfinished",
+      "mill torn",
+      "port missing",
+    ]
   })
 }
 

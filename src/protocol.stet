@@ -1,8 +1,10 @@
 // Parses requests and words replies. README.md describes both.
 import codec
 import ./file { Digest, FileSize, Header, Name, PieceLength, Revision }
+import ./publish
 import ./reading { Progress }
 import ./rejection { Rejection }
+import ./reread
 
 // Every request is about one of the player's slots.
 pub data Request { slot: Name, command: Command }
@@ -10,6 +12,7 @@ pub data Request { slot: Name, command: Command }
 pub type Command =
   | announce(name: Name, header: Header)
   | piece(name: Name, revision: Revision, number: Int, length: PieceLength)  // Its bytes follow.
+  | publish(names: List<Name>)
 
 pub fn parse_token(line: [u8]) -> Str? {
   ["AUTH", token] = (try line.utf8()).words().list() else return none
@@ -36,6 +39,7 @@ fn parse_command(verb: Str, arguments: [Str]) -> Command? {
       try number.parse_digits(10),
       try PieceLength.of(try length.parse_digits(10)),
     )
+    ("PUBLISH", [_, ..]) => :publish(try parse_names(arguments))
     else => none
   }
 }
@@ -56,6 +60,16 @@ fn parse_expectations(own_name: Str, words: [Str]) -> Map<Name, Revision>? {
   expects
 }
 
+fn parse_names(words: [Str]) -> List<Name>? {
+  if words.size > file.max_files { return none }
+  var names = Set<Name>()
+  for word in words {
+    if not names.add(try Name.of(word)) { return none }
+  }
+
+  names.keys()
+}
+
 pub fn announcement_reply(progress: Progress) -> Text {
   match progress {
     :open(missing) => "SEND{missing.map(number => " {number}").join("")}\n"
@@ -67,6 +81,27 @@ pub fn announcement_reply(progress: Progress) -> Text {
 // A piece's reply counts the missing pieces, since the announcement's has already listed them.
 pub fn piece_reply(progress: Progress) -> Text {
   if progress is :open(missing) { "MORE {missing.size}\n" } else { announcement_reply(progress) }
+}
+
+pub fn publish_reply(outcome: publish.Outcome) -> Text {
+  match outcome {
+    :published(generation) => "PUBLISHED {generation}\n"
+    :current(generation) => "CURRENT {generation}\n"
+    :reread(files) => {
+      lines = files.map(each => "{each.file} {reason_text(each.reason)}\n")
+      "REREAD {files.size}\n{lines.join("")}"
+    }
+  }
+}
+
+fn reason_text(reason: reread.Reason) -> Text {
+  match reason {
+    :missing => "missing"
+    :unfinished => "unfinished"
+    :torn => "torn"
+    :behind(other) => "behind {other}"
+    :unlisted(other) => "expects-unlisted {other}"
+  }
 }
 
 pub fn rejection_reply(reason: Rejection) -> Text { "ERR {reason.name}\n" }

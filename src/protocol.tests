@@ -34,6 +34,13 @@ test "a file can expect only as many others as fit in a save with it" {
   expect (parse_request("FILE quest party 1 5 {digest} {expects}") is none) == (count == 256)
 }
 
+test "a save lists from 1 to 256 different files" {
+  count = each(0, 1, 256, 257)
+  names = List.filled_by(count, i => "town-{i}").join(" ")
+  expect (parse_request("PUBLISH quest {names}") is not none) == (count is 1 | 256)
+  expect parse_request("PUBLISH quest party bag party") is none
+}
+
 test "no line makes the parser panic" (line: List<u8>) {
   _ = parse_token(line)
   _ = parse_request(line)

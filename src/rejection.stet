@@ -4,3 +4,6 @@ pub type Rejection =
   | denied  // The client didn't begin with a valid token.
   | busy  // The server has no room for the client, or its address has sent too many wrong tokens.
   | unannounced  // The piece belongs to no reading that the server has.
+  | old  // The published save has a later revision of this file.
+  | conflict  // The published save has this revision of the file, with a different header.
+  | not_newer  // The files agree, but they drop one of the published save's and advance none.

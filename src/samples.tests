@@ -2,7 +2,7 @@
 import codec
 import sha256
 import ./file { Header, Name, Revision }
-import ./state { SlotId }
+import ./state { SlotId, State }
 import ./upload { Piece }
 
 pub const slot = SlotId { player: "ann", name: "quest" }
@@ -51,4 +51,21 @@ pub fn Sample.piece(self, number: Int) -> Piece {
 pub fn piece_request(piece: Piece) -> List<u8> {
   line = "PIECE quest {piece.file} {piece.revision} {piece.number} {piece.bytes.size}\n"
   concat([line, piece.bytes])
+}
+
+// The requests that announce the file and send all of it.
+pub fn Sample.requests(self) -> List<u8> {
+  var requests = copy @announcement().bytes
+  for number in @header.piece_numbers() { requests.extend(piece_request(@piece(number))) }
+
+  requests
+}
+
+pub fn upload_all(edit state: State, game_files: [Sample]) {
+  for each in game_files {
+    _ = upload.announce(edit state, slot, each.name, each.header)
+    for number in each.header.piece_numbers() {
+      _ = upload.add_piece(edit state, slot, each.piece(number))
+    }
+  }
 }

@@ -6,6 +6,7 @@ import server/config
 import server/listener
 import server/rules
 import ./protocol { Command }
+import ./publish
 import ./rejection { Rejection }
 import ./state { database, SlotId, State }
 import ./upload
@@ -69,6 +70,10 @@ fn respond(edit connection: listener.Connection, slot: SlotId, command: Command)
       piece = upload.Piece { file: name, revision, number, bytes: connection.read_exact(length) }
       progress = change(state => upload.add_piece(edit state, slot, piece))
       connection.send(protocol.piece_reply(progress))
+    }
+    :publish(names) => {
+      outcome = change(state => publish.attempt(edit state, slot, names))
+      connection.send(protocol.publish_reply(outcome))
     }
   }
 }

@@ -10,10 +10,16 @@ import ./state { piece_id, ReadingId, SlotId, State }
 pub data Piece { file: Name, revision: Revision, number: Int, bytes: List<u8> }
 
 // Begins a reading, or resumes the one that has the same header.
-pub fn announce(edit state: State, slot: SlotId, name: Name, header: Header) -> Progress {
+pub fn announce(edit state: State, slot: SlotId, name: Name, header: Header) -> Progress
+    fails Rejection {
+  if state.published_revision(slot, name) is some(published) and header.revision < published {
+    fail Rejection.old
+  }
+
   id: ReadingId = (slot, name, header.revision)
   if state.readings.get(id) is some(earlier) {
     if earlier.header == header and earlier.progress is not :torn { return earlier.progress }
+    if state.is_published(id) { fail Rejection.conflict }
 
     // If one revision has two headers, the earlier one was read before the game finished writing.
     state.remove_reading(id)

@@ -1,0 +1,48 @@
+import ./samples { files_of, sample, slot, upload_all }
+import ./upload
+
+test "files that disagree are published once the one that's behind has been read again" {
+  var state = State {}
+  party = sample("party", 2, "bag=2")
+  upload_all(edit state, [party, sample("bag", 1)])
+  expect attempt(edit state, slot, ["party", "bag"])
+    == :reread([Reread { file: "bag", reason: :behind("party") }])
+  expect state.saves.get(slot) is none
+
+  upload_all(edit state, [sample("bag", 2)])
+  expect attempt(edit state, slot, ["party", "bag"]) == :published(1)
+  expect state.saves.get(slot)?.files == files_of([party, sample("bag", 2)])
+  expect attempt(edit state, slot, ["bag", "party"]) == :current(1)
+}
+
+test "the next save needs only the files that changed, and frees what it replaces" {
+  var state = State {}
+  upload_all(edit state, [sample("party", 1), sample("bag", 1), sample("cave", 1)])
+  expect attempt(edit state, slot, ["party", "bag", "cave"]) == :published(1)
+
+  upload_all(edit state, [sample("party", 2, "bag=1")])
+  expect attempt(edit state, slot, ["party", "bag"]) == :published(2)
+  expect state.readings.all().keys() == [(slot, "bag", 1), (slot, "party", 2)]
+  expect state.pieces.size() == 2
+}
+
+test "a published file can't be taken back, altered or left out" {
+  var state = State {}
+  upload_all(edit state, [sample("party", 2), sample("bag", 2)])
+  expect attempt(edit state, slot, ["party", "bag"]) == :published(1)
+
+  expect upload.announce(edit state, slot, "bag", sample("bag", 1).header) fails :old
+  expect upload.announce(edit state, slot, "bag", sample("bag", 2, size: 5).header) fails :conflict
+  expect upload.announce(edit state, slot, "bag", sample("bag", 2).header) == :whole
+  expect attempt(edit state, slot, ["party"]) fails :not_newer
+}
+
+test "a save isn't called current while a later revision is on its way" {
+  var state = State {}
+  upload_all(edit state, [sample("party", 1)])
+  expect attempt(edit state, slot, ["party"]) == :published(1)
+
+  _ = upload.announce(edit state, slot, "party", sample("party", 2).header)
+  expect attempt(edit state, slot, ["party"])
+    == :reread([Reread { file: "party", reason: :unfinished }])
+}

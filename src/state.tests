@@ -1,0 +1,42 @@
+// These tests break each rule in `State.rules` on purpose, which no request does.
+import ./publish
+import ./samples { files_of, sample, slot, upload_all }
+
+// Returns whether the rules allow this edit, when revision 2 of the party is published and
+// revision 3 has arrived.
+fn is_allowed<E>(make_edit: fn(edit State) fails E) -> Bool {
+  var before = State {}
+  upload_all(edit before, [sample("party", 2)])
+  _ = publish.attempt(edit before, slot, ["party"])
+  upload_all(edit before, [sample("party", 3)])
+
+  var after = copy before, tx = saved_state.fake_tx("", Moment.epoch())
+  make_edit(edit after)
+  saved_state.run_rules(before, after, edit tx)
+  tx.broken_rule is none
+}
+
+fn put_save(edit state: State, revision: Revision) {
+  state.saves.put(slot, save.after(none, files_of([sample("party", revision)])))
+}
+
+test "a save is replaced only by a newer one whose files have all arrived" {
+  expect is_allowed(state => put_save(edit state, 3))
+  expect not is_allowed(state => put_save(edit state, 4))
+  expect not is_allowed(state => state.saves.remove(slot))
+  expect not is_allowed(state => {
+    state.readings.put((slot, "party", 1), Reading {
+      header: sample("party", 1).header,
+      progress: :whole,
+    })
+
+    put_save(edit state, 1)
+  })
+}
+
+test "a published file can't be touched" {
+  expect is_allowed(state => state.remove_reading((slot, "party", 3)))
+  expect not is_allowed(state => state.readings.remove((slot, "party", 2)))
+  expect not is_allowed(state => state.remove_pieces((slot, "party", 2)))
+  expect not is_allowed(state => state.pieces.put((slot, "party", 2, 0), [1]))
+}
