@@ -24,6 +24,27 @@ fn upload(connection: Str, game_files: [Sample]) {
   }
 }
 
+fn publish_files(connection: Str, game_files: [Sample]) -> Text {
+  upload(connection, game_files)
+  send(connection, "PUBLISH quest {game_files.map(each => each.name).join(" ")}\n")
+}
+
+fn download(connection: Str) -> Text { send(connection, "DOWNLOAD quest\n") }
+
+// The reply to DOWNLOAD for these files, which are in the order of their names.
+fn as_downloaded(generation: Int, game_files: [Sample]) -> Text {
+  contents = game_files.map(each => "FILE {each.description()}\n{each.bytes.utf8_lossy()}")
+  "SAVE {generation} {game_files.size}\n{contents.join("")}"
+}
+
+// A save in which each file expects the other.
+fn moment(revision: Int, size: Int = 20) -> List<Sample> {
+  [
+    sample("bag", revision, "party={revision}", size),
+    sample("party", revision, "bag={revision}", size),
+  ]
+}
+
 test "an announced file's pieces are asked for by number" {
   with_server(() => {
     sign_in("ann")
@@ -68,11 +89,66 @@ test "the reply to PUBLISH names each file to read again, and says why" {
     expect send("ann", "PUBLISH quest party bag map inn mill port\n").lines() == [
       "REREAD 5",
       "bag behind party",
-      "map expects-unlisted cave",
       "inn unfinished",
+      "map expects-unlisted cave",
       "mill torn",
       "port missing",
     ]
+  })
+}
+
+test "a save is downloaded byte for byte" {
+  with_server(() => {
+    sign_in("ann")
+    expect download("ann") == "ERR no_save\n"
+
+    files = [sample("bag", 3, size: 0), sample("party", 7, "bag=3", size: 140_000)]
+    expect publish_files("ann", files) == "PUBLISHED 1\n"
+    expect download("ann") == as_downloaded(1, files)
+  })
+}
+
+test "the last complete save stays downloadable until a newer one is complete" {
+  with_server(() => {
+    sign_in("ann")
+    expect publish_files("ann", moment(1)) == "PUBLISHED 1\n"
+    expect publish_files("ann", [moment(1)[0], moment(2)[1]]) == "REREAD 1\nbag behind party\n"
+    expect download("ann") == as_downloaded(1, moment(1))
+
+    expect publish_files("ann", moment(2)) == "PUBLISHED 2\n"
+    expect download("ann") == as_downloaded(2, moment(2))
+  })
+}
+
+test "a download that has begun isn't disturbed by the next save" {
+  with_server(() => {
+    sign_in("uploader")
+    first = moment(1, size: 300_000)
+    expect publish_files("uploader", first) == "PUBLISHED 1\n"
+
+    // The server's sends wait while this client isn't reading.
+    socket = net.connect("127.0.0.1", 8090)
+    var slow = listener.wrap_outgoing(socket.id(), 10s)
+    slow.send("AUTH token-of-player-ann\nDOWNLOAD quest\n")
+    expect slow.read_line(100) == "OK ann"
+    expect slow.peek(6) == "SAVE 1"
+
+    expect publish_files("uploader", moment(2)) == "PUBLISHED 2\n"
+    expected = as_downloaded(1, first)
+    expect slow.read_exact(expected.size) == expected.bytes
+  })
+}
+
+test "players and slots don't share files" {
+  with_server(() => {
+    for player in ["ann", "bob"] { sign_in(player, player) }
+    expect publish_files("ann", moment(5)) == "PUBLISHED 1\n"
+    expect send("ann", "DOWNLOAD other\n") == "ERR no_save\n"
+    expect download("bob") == "ERR no_save\n"
+    expect send("bob", "PUBLISH quest bag\n") == "REREAD 1\nbag missing\n"
+
+    expect publish_files("bob", moment(1)) == "PUBLISHED 1\n"
+    expect download("ann") == as_downloaded(1, moment(5))
   })
 }
 

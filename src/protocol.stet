@@ -5,6 +5,7 @@ import ./publish
 import ./reading { Progress }
 import ./rejection { Rejection }
 import ./reread
+import ./save { Save }
 
 // Every request is about one of the player's slots.
 pub data Request { slot: Name, command: Command }
@@ -13,6 +14,7 @@ pub type Command =
   | announce(name: Name, header: Header)
   | piece(name: Name, revision: Revision, number: Int, length: PieceLength)  // Its bytes follow.
   | publish(names: List<Name>)
+  | download
 
 pub fn parse_token(line: [u8]) -> Str? {
   ["AUTH", token] = (try line.utf8()).words().list() else return none
@@ -40,6 +42,7 @@ fn parse_command(verb: Str, arguments: [Str]) -> Command? {
       try PieceLength.of(try length.parse_digits(10)),
     )
     ("PUBLISH", [_, ..]) => :publish(try parse_names(arguments))
+    ("DOWNLOAD", []) => :download
     else => none
   }
 }
@@ -102,6 +105,13 @@ fn reason_text(reason: reread.Reason) -> Text {
     :behind(other) => "behind {other}"
     :unlisted(other) => "expects-unlisted {other}"
   }
+}
+
+pub fn save_line(published: Save) -> Text { "SAVE {published.generation} {published.files.size}\n" }
+
+pub fn file_line(name: Name, header: Header) -> Text {
+  expects = header.expects.map((other, revision) => " {other}={revision}").join("")
+  "FILE {name} {header.revision} {header.size} {codec.hex(header.digest)}{expects}\n"
 }
 
 pub fn rejection_reply(reason: Rejection) -> Text { "ERR {reason.name}\n" }

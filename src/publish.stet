@@ -14,7 +14,7 @@ pub type Outcome =
 // `names` are the files that make up the save.
 pub fn attempt(edit state: State, slot: SlotId, names: [Name]) -> Outcome fails Rejection {
   last = state.saves.get(slot)
-  latest = Map.of(names, name => (name, state.readings_of(slot, name).last()))
+  latest = Map.of(names.sorted(), name => (name, state.readings_of(slot, name).last()))
   rereads = reread.needed(latest)
   if not rereads.is_empty() { return :reread(rereads) }
 

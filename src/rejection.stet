@@ -7,3 +7,4 @@ pub type Rejection =
   | old  // The published save has a later revision of this file.
   | conflict  // The published save has this revision of the file, with a different header.
   | not_newer  // The files agree, but they drop one of the published save's and advance none.
+  | no_save  // Nothing has been published in this slot.

@@ -5,6 +5,7 @@ import server/auth_throttle
 import server/config
 import server/listener
 import server/rules
+import ./download
 import ./protocol { Command }
 import ./publish
 import ./rejection { Rejection }
@@ -75,6 +76,7 @@ fn respond(edit connection: listener.Connection, slot: SlotId, command: Command)
       outcome = change(state => publish.attempt(edit state, slot, names))
       connection.send(protocol.publish_reply(outcome))
     }
+    :download => download.send_save(edit connection, slot)
   }
 }
 

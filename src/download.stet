@@ -1,0 +1,35 @@
+// Sends a published save. It's all read from one snapshot of the State, so a save that's published
+// meanwhile doesn't disturb it.
+import error
+import tasks
+import server/listener
+import server/store
+import ./protocol
+import ./rejection { Rejection }
+import ./state { database, ReadingId, SlotId, State }
+
+// The store keeps a snapshot's rows for as long as it's held, so a slow client can't hold it
+// forever.
+const time_limit = 30m
+
+pub fn send_save(edit connection: listener.Connection, slot: SlotId) {
+  snapshot = database.state()
+  published = snapshot.saves.get(slot) else fail Rejection.no_save
+  tasks.limit_waits(time_limit, () => {
+    connection.send(protocol.save_line(published))
+    for name, header in published.files {
+      connection.send(protocol.file_line(name, header))
+      for number in header.piece_numbers() {
+        connection.send(read_piece(snapshot, (slot, name, header.revision), number))
+      }
+    }
+  })
+}
+
+// A failure aborts the connection, since the client would take an ERR line for part of the file.
+fn read_piece(snapshot: Frozen<State>, id: ReadingId, number: Int) -> List<u8> {
+  store.read_state(copy snapshot, state => state.piece(id, number)) catch error.Error(failure) {
+    Log.line("can't read a published piece: {failure}")
+    fail listener.EndReason.aborted
+  }
+}
