@@ -139,6 +139,17 @@ test "a download that has begun isn't disturbed by the next save" {
   })
 }
 
+test "DISCARD forgets a revision that was sent by mistake, and keeps the published save" {
+  with_server(() => {
+    sign_in("ann")
+    expect publish_files("ann", moment(1)) == "PUBLISHED 1\n"
+    expect publish_files("ann", [moment(1)[0], moment(99)[1]]) == "REREAD 1\nbag behind party\n"
+
+    expect send("ann", "DISCARD quest\nPUBLISH quest bag party\n") == "OK\nCURRENT 1\n"
+    expect download("ann") == as_downloaded(1, moment(1))
+  })
+}
+
 test "players and slots don't share files" {
   with_server(() => {
     for player in ["ann", "bob"] { sign_in(player, player) }

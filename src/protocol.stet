@@ -15,6 +15,7 @@ pub type Command =
   | piece(name: Name, revision: Revision, number: Int, length: PieceLength)  // Its bytes follow.
   | publish(names: List<Name>)
   | download
+  | discard
 
 pub fn parse_token(line: [u8]) -> Str? {
   ["AUTH", token] = (try line.utf8()).words().list() else return none
@@ -43,6 +44,7 @@ fn parse_command(verb: Str, arguments: [Str]) -> Command? {
     )
     ("PUBLISH", [_, ..]) => :publish(try parse_names(arguments))
     ("DOWNLOAD", []) => :download
+    ("DISCARD", []) => :discard
     else => none
   }
 }

@@ -1,6 +1,7 @@
 // Publishes a slot's save, or says why it can't be. This edits a draft of the State, so the save
 // is replaced in one step or not at all.
 import ./file { Name }
+import ./quota
 import ./rejection { Rejection }
 import ./reread { Reread }
 import ./save { Files, Save }
@@ -33,7 +34,11 @@ pub fn attempt(edit state: State, slot: SlotId, names: [Name]) -> Outcome fails 
 }
 
 // Keeps just the new save's files and their later revisions, since nothing else can be in the next.
-fn replace_save(edit state: State, slot: SlotId, next: Save) {
+fn replace_save(edit state: State, slot: SlotId, next: Save) fails Rejection {
+  if next.files.values().sum(header => header.size) > quota.max_save_size {
+    fail Rejection.too_large
+  }
+
   state.saves.put(slot, next)
   for id in state.readings.all().under(slot).keys() {
     (_, name, revision) = id

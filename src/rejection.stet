@@ -8,3 +8,6 @@ pub type Rejection =
   | conflict  // The published save has this revision of the file, with a different header.
   | not_newer  // The files agree, but they drop one of the published save's and advance none.
   | no_save  // Nothing has been published in this slot.
+  | too_many_slots  // The player has all the slots that one may.
+  | full  // The slot has no room for another reading. DISCARD makes some.
+  | too_large  // The files add up to more than a save may.

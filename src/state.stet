@@ -14,9 +14,17 @@ pub type PieceId = (SlotId, Name, Revision, Int)
 
 pub fn piece_id(id: ReadingId, number: Int) -> PieceId { (id.0, id.1, id.2, number) }
 
+pub data ReadingIndexes { bytes: store.Index<SlotId> }
+
+pub ReadingIndexes is store.Indexes<ReadingId, Reading> {
+  fn add_keys(edit self, id: ReadingId, row: Reading) { @bytes.add_amount(id.0, row.header.size) }
+}
+
 pub type State {
+  // The set of slots in use, by player.
+  pub slots: store.Table<(Text, Name), Bool> = store.Table(),
   pub saves: store.Table<SlotId, Save> = store.Table(),
-  pub readings: store.Table<ReadingId, Reading, store.OnDisk> = store.Table(),
+  pub readings: store.Table<ReadingId, Reading, store.OnDisk, ReadingIndexes> = store.Table(),
 
   // The key includes the revision, so the pieces of two revisions are never side by side.
   pub pieces: store.Table<PieceId, List<u8>, store.OnDisk> = store.Table(),

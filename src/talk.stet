@@ -8,6 +8,7 @@ import server/rules
 import ./download
 import ./protocol { Command }
 import ./publish
+import ./quota
 import ./rejection { Rejection }
 import ./state { database, SlotId, State }
 import ./upload
@@ -77,6 +78,10 @@ fn respond(edit connection: listener.Connection, slot: SlotId, command: Command)
       connection.send(protocol.publish_reply(outcome))
     }
     :download => download.send_save(edit connection, slot)
+    :discard => {
+      change(state => quota.discard(edit state, slot))
+      connection.send("OK\n")
+    }
   }
 }
 

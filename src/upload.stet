@@ -2,6 +2,7 @@
 // the State, which is discarded if it fails.
 import sha256 { Sha256 }
 import ./file { Header, Name, Revision }
+import ./quota
 import ./reading { Progress, Reading }
 import ./rejection { Rejection }
 import ./state { piece_id, ReadingId, SlotId, State }
@@ -25,6 +26,7 @@ pub fn announce(edit state: State, slot: SlotId, name: Name, header: Header) -> 
     state.remove_reading(id)
   }
 
+  quota.make_room(edit state, slot, name, header.size)
   advance(edit state, id, header, header.piece_numbers())
 }
 

@@ -1,0 +1,67 @@
+import ./file { Header }
+import ./publish
+import ./reading { Reading }
+import ./samples { sample, slot, upload_all }
+import ./upload
+
+fn revisions_held(state: State, name: Name) -> List<Int> {
+  state.readings_of(slot, name).map(each => each.header.revision)
+}
+
+// Nothing is sent, so the size needn't match the digest.
+fn announce(edit state: State, name: Name, revision: Int, size: Int, to: SlotId = slot) {
+  _ = upload.announce(edit state, to, name, Header { ..sample(name, revision).header, size })
+}
+
+test "a ninth unpublished revision evicts an unfinished one, or else the earliest" {
+  var state = State {}
+  upload_all(edit state, [sample("party", 1)])
+  _ = publish.attempt(edit state, slot, ["party"])
+  upload_all(edit state, List.filled_by(8, i => sample("party", i + 2)))
+
+  announce(edit state, "party", 10, size: 5)
+  expect revisions_held(state, "party") == [1, 3, 4, 5, 6, 7, 8, 9, 10]
+  announce(edit state, "party", 11, size: 5)
+  expect revisions_held(state, "party") == [1, 3, 4, 5, 6, 7, 8, 9, 11]
+  expect state.pieces.size() == 8
+}
+
+test "a slot holds nine of the largest saves' worth, in bytes and in readings" {
+  var state = State {}
+  (count, size) = each((36, 16 << 20), (2_304, 1))
+  for i in 0..count { announce(edit state, "town-{i}", 1, size) }
+
+  expect announce(edit state, "party", 1, size: 1) fails :full
+  discard(edit state, slot)
+  announce(edit state, "party", 1, size: 1)
+}
+
+test "a player has 32 slots, and gets back one that was never published by discarding it" {
+  var state = State {}
+  upload_all(edit state, [sample("party", 1)])
+  _ = publish.attempt(edit state, slot, ["party"])
+  for i in 1..32 {
+    announce(edit state, "party", 1, 5, SlotId { ..slot, name: "slot-{i}" })
+  }
+
+  extra = SlotId { ..slot, name: "extra" }
+  discard(edit state, slot)
+  expect announce(edit state, "party", 1, 5, extra) fails :too_many_slots
+  announce(edit state, "party", 1, 5, SlotId { ..extra, player: "bob" })
+
+  discard(edit state, SlotId { ..slot, name: "slot-1" })
+  announce(edit state, "party", 1, 5, extra)
+}
+
+test "a save may take 64 MiB and no more" {
+  var state = State {}
+  sizes = [16 << 20, 16 << 20, 16 << 20, 16 << 20, 1]
+  names: List<Name> = ["a", "b", "c", "d", "e"]
+  for i, name in names {
+    header = Header { ..sample(name, 1).header, size: sizes[i] }
+    state.readings.put((slot, name, 1), Reading { header, progress: :whole })
+  }
+
+  expect publish.attempt(edit state, slot, names) fails :too_large
+  expect publish.attempt(edit state, slot, names[..4]) == :published(1)
+}
