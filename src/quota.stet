@@ -1,5 +1,5 @@
-// How much a player may keep on the server. A slot has room for the largest save, along with all the
-// unpublished revisions that its files may have at the same sizes.
+// How much a player may keep on the server. A slot has room for the largest save, along with all
+// the unpublished revisions that its files may have at the same sizes.
 import ./file { Name }
 import ./rejection { Rejection }
 import ./state { SlotId, State }
