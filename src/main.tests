@@ -1,5 +1,7 @@
 // These tests run the real main on a simulated network, disk and clock.
-import server/scenarios { checkpoint, close, power_loss, send_sigterm, start, write_bytes }
+import server/scenarios {
+  checkpoint, close, power_loss, send_sigterm, start, write_bytes, write_bytes_until,
+}
 import ./samples { piece_request, Sample, sample }
 
 with scenarios
@@ -147,6 +149,35 @@ test "DISCARD forgets a revision that was sent by mistake, and keeps the publish
 
     expect send("ann", "DISCARD quest\nPUBLISH quest bag party\n") == "OK\nCURRENT 1\n"
     expect download("ann") == as_downloaded(1, moment(1))
+  })
+}
+
+test "when the search gives up, the reply says so and still names files to read again" {
+  with_server(() => {
+    sign_in("ann")
+
+    // The inns can be combined in a billion ways, and no combination of the towns works.
+    var requests = List<u8>(), names = ""
+    for i in 0..33 {
+      name = if i < 30 { "inn-{i}" } else { "town-{i % 3}" }
+      names.add(" {name}")
+      for revision in 0..2 {
+        expects = if i < 30 { "" } else { "town-{(i + 1) % 3}={1 - revision}" }
+        requests.extend(sample(name, revision, expects).requests())
+      }
+    }
+
+    // So many writes take long enough that `send` would stop at a pause between the replies.
+    replies = "SEND 0\nWHOLE\n".repeat(66)
+    expect write_bytes_until("ann", requests, 10s, reply => reply.bytes().size >= replies.size)
+        .bytes()
+      == replies
+    expect send("ann", "PUBLISH quest{names}\n").lines() == [
+      "REREAD 3 search-gave-up",
+      "town-0 behind town-1",
+      "town-1 behind town-2",
+      "town-2 behind town-0",
+    ]
   })
 }
 

@@ -92,9 +92,10 @@ pub fn publish_reply(outcome: publish.Outcome) -> Text {
   match outcome {
     :published(generation) => "PUBLISHED {generation}\n"
     :current(generation) => "CURRENT {generation}\n"
-    :reread(files) => {
+    :reread(files, search_gave_up) => {
       lines = files.map(each => "{each.file} {reason_text(each.reason)}\n")
-      "REREAD {files.size}\n{lines.join("")}"
+      remark = if search_gave_up { " search-gave-up" } else { "" }
+      "REREAD {files.size}{remark}\n{lines.join("")}"
     }
   }
 }

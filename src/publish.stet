@@ -2,35 +2,55 @@
 // is replaced in one step or not at all.
 import ./file { Name }
 import ./quota
+import ./reading { Reading }
 import ./rejection { Rejection }
 import ./reread { Reread }
 import ./save { Files, Save }
+import ./search { Candidates }
 import ./state { SlotId, State }
 
 pub type Outcome =
   | published(generation: Int)
   | current(generation: Int)  // The published save already has the latest of every file.
-  | reread(List<Reread>)
+  | reread(files: List<Reread>, search_gave_up: Bool)
 
 // `names` are the files that make up the save.
 pub fn attempt(edit state: State, slot: SlotId, names: [Name]) -> Outcome fails Rejection {
   last = state.saves.get(slot)
-  latest = Map.of(names.sorted(), name => (name, state.readings_of(slot, name).last()))
-  rereads = reread.needed(latest)
-  if not rereads.is_empty() { return :reread(rereads) }
-
-  files: Files = Map.of_pairs(latest.filter_map((name, held) => (name, (try held).header)))
-  if last is some(kept) and kept.files == files { return :current(kept.generation) }
-
-  next = save.after(last, files) catch refusal {
-    match refusal {
-      :not_newer => fail Rejection.not_newer
-      :disagrees => panic("files that need no rereading agree")
-    }
+  held = Map.of(names.sorted(), name => (name, state.readings_of(slot, name)))
+  answer = search.best_set(candidates(held, last))
+  if answer is :found(files) and successor(last, files) is some(next) {
+    replace_save(edit state, slot, next)
+    return :published(next.generation)
   }
 
-  replace_save(edit state, slot, next)
-  :published(next.generation)
+  rereads = reread.needed(Map.of_pairs(held.map((name, readings) => (name, readings.last()))))
+  if not rereads.is_empty() { return :reread(rereads, answer is :gave_up) }
+
+  // The latest revisions agree, so the search has found them, and they weren't newer.
+  :found(latest) = answer else panic("the search always finds latest revisions that agree")
+  if last is some(kept) and kept.files == latest { return :current(kept.generation) }
+  fail Rejection.not_newer
+}
+
+// The files of the last save come first, so that the search advances one of them if it can.
+fn candidates(held: Map<Name, List<Reading>>, last: Save?) -> List<Candidates> {
+  files = held.map((name, readings) => {
+    whole = readings.filter(each => each.progress is :whole)
+    Candidates { name, headers: whole.reversed().map(each => each.header) }
+  })
+
+  files.sorted_by(each => if last is some(kept) and kept.files.has(each.name) { 0 } else { 1 })
+}
+
+// Returns none if the files aren't newer than the last save.
+fn successor(last: Save?, files: Files) -> Save? {
+  save.after(last, files) catch refusal {
+    match refusal {
+      :not_newer => none
+      :disagrees => panic("the search proposed files that disagree")
+    }
+  }
 }
 
 // Keeps just the new save's files and their later revisions, since nothing else can be in the next.

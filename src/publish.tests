@@ -6,7 +6,7 @@ test "files that disagree are published once the one that's behind has been read
   party = sample("party", 2, "bag=2")
   upload_all(edit state, [party, sample("bag", 1)])
   expect attempt(edit state, slot, ["party", "bag"])
-    == :reread([Reread { file: "bag", reason: :behind("party") }])
+    == :reread([Reread { file: "bag", reason: :behind("party") }], false)
   expect state.saves.get(slot) is none
 
   upload_all(edit state, [sample("bag", 2)])
@@ -44,5 +44,41 @@ test "a save isn't called current while a later revision is on its way" {
 
   _ = upload.announce(edit state, slot, "party", sample("party", 2).header)
   expect attempt(edit state, slot, ["party"])
-    == :reread([Reread { file: "party", reason: :unfinished }])
+    == :reread([Reread { file: "party", reason: :unfinished }], false)
+}
+
+test "an earlier moment is published while a later one is still incomplete" {
+  var state = State {}
+  earlier = [sample("party", 1, "bag=1"), sample("bag", 1)]
+  upload_all(edit state, earlier + [sample("party", 2, "bag=2")])
+  expect attempt(edit state, slot, ["party", "bag"]) == :published(1)
+  expect state.saves.get(slot)?.files == files_of(earlier)
+  expect attempt(edit state, slot, ["party", "bag"])
+    == :reread([Reread { file: "bag", reason: :behind("party") }], false)
+
+  upload_all(edit state, [sample("bag", 2)])
+  expect attempt(edit state, slot, ["party", "bag"]) == :published(2)
+}
+
+test "a file that isn't whole is never published, even if its header fits" {
+  var state = State {}
+  upload_all(edit state, [sample("party", 1, "bag=1")])
+  _ = upload.announce(edit state, slot, "bag", sample("bag", 1).header)
+  if each(false, true) {
+    _ = upload.add_piece(edit state, slot, sample("bag", 2).piece(0))
+  }
+
+  expect attempt(edit state, slot, ["party", "bag"]) is :reread([Reread { file: "bag", .. }], _)
+}
+
+test "a set that advances a published file is preferred to one with a later new file" {
+  var state = State {}
+  upload_all(edit state, [sample("party", 1), sample("inn", 1)])
+  expect attempt(edit state, slot, ["party", "inn"]) == :published(1)
+
+  // The inn is dropped, so only the set with the later party is newer.
+  newer = [sample("party", 2), sample("cave", 1)]
+  upload_all(edit state, newer + [sample("cave", 2, "party=1")])
+  expect attempt(edit state, slot, ["party", "cave"]) == :published(2)
+  expect state.saves.get(slot)?.files == files_of(newer)
 }
