@@ -1,0 +1,157 @@
+// A game rewrites its files in place, a piece at a time, while an uploader reads them. Their steps
+// are shuffled at random, and what the server publishes is compared with what the game really
+// saved.
+import random
+import server/saved_state
+import ./file { Name }
+import ./publish
+import ./quota
+import ./rejection { Rejection }
+import ./samples { files_of, Sample, sample, slot }
+import ./state { State }
+import ./upload { Piece }
+
+const size = file.piece_size + 30  // two pieces
+
+// While a file is being rewritten, its bytes aren't those of the revision that it's labeled with.
+type OnDisk { label: Sample, pieces: List<List<u8>> }
+type Write = label(Sample) | piece(Piece)
+
+type Game {
+  disk: Map<Name, OnDisk> = Map(),
+  pending: Deque<Write> = Deque(),
+  towns: Map<Name, Int> = Map(),
+  moments: List<List<Sample>> = [],  // every complete save that the game has made or begun
+}
+
+// The party and the bag expect each other, and the party expects the towns. One town is founded or
+// changed each time, and sometimes another is razed.
+fn Game.begin_save(edit self, edit rng: random.Rng) {
+  revision = @moments.size + 1
+  razed = "town-{rng.below(12)}"
+  _ = @towns.swap_remove(razed)
+  _ = @disk.swap_remove(razed)
+  @towns["town-{rng.below(3)}"] = revision
+
+  towns = @towns.map((name, at) => "{name}={at}").join(" ")
+  var files = @towns.map((name, at) => sample(name, at, "", size))
+  files.push(sample("party", revision, "bag={revision} {towns}", size))
+  files.push(sample("bag", revision, "party={revision}", size))
+  @moments.push(files)
+
+  for each in files.filter(each => each.header.revision == revision) {
+    var writes: List<Write> = [:piece(each.piece(0)), :piece(each.piece(1))]
+    writes.insert(if @disk.has(each.name) { rng.below(3) } else { 0 }, :label(each))
+    for write in writes { @pending.push_back(write) }
+  }
+}
+
+fn Game.write(edit self) {
+  match @pending.pop_front() else return {
+    :label(label) =>
+      @disk.get_or_insert(label.name, OnDisk { label, pieces: [[], []] }).label = label
+    :piece(piece) => @disk[piece.file].pieces[piece.number] = piece.bytes
+  }
+}
+
+// Makes a change as the store does, and expects it to keep the stored rules.
+fn change<T: Copy + Owned>(edit state: State, apply: fn(edit State) -> T fails Rejection) -> T? {
+  var draft = copy state, tx = saved_state.fake_tx("", Moment.epoch())
+  result = apply(edit draft) catch _ { return none }
+  saved_state.run_rules(state, draft, edit tx)
+  expect tx.broken_rule is none
+  state = draft
+  result
+}
+
+// Step 0 announces the file, and steps 1 and 2 send its pieces. Returns whether it's now torn.
+fn read(edit state: State, game: Game, name: Name, step: Int) -> Bool {
+  OnDisk { label, pieces } = game.disk.get(name) else return false
+  progress = change(edit state, draft => {
+    if step == 0 { return upload.announce(edit draft, slot, name, label.header) }
+    number = step - 1
+    piece = Piece { file: name, revision: label.header.revision, number, bytes: pieces[number] }
+    upload.add_piece(edit draft, slot, piece)
+  })
+
+  progress == :torn
+}
+
+// Returns which of the game's moments is published, or 0 if none is. Each of that moment's files
+// has to be there, down to its bytes. A town that was founded later, and breaks nothing, may be
+// there too.
+fn published_moment(state: State, game: Game) -> Int {
+  published = state.saves.get(slot) else return 0
+  number = published.files["party"].revision
+  for each in game.moments[number - 1] { expect published.files.get(each.name) == each.header }
+
+  for name, header in published.files {
+    stored = state.pieces.all().under((slot, name, header.revision)).values().join([])
+    expect stored == sample(name, header.revision, "", size).bytes
+  }
+
+  number
+}
+
+test "whenever the game writes, only its real moments are published, and its last one is in the end" {
+  set_time_limit(180s)
+  var tears = 0, publications = 0
+  for seed in 0..40 {
+    var rng = random.new(seed), game = Game {}, state = State {}, moment = 0
+    var reading: List<(Name, Int)> = []
+    game.begin_save(edit rng)
+    while not game.pending.is_empty() { game.write() }
+
+    for _ in 0..300 {
+      match rng.below(100) {
+        0..=2 => if game.pending.is_empty() { game.begin_save(edit rng) }
+        3..=29 => game.write()
+        30 => _ = change(edit state, draft => quota.discard(edit draft, slot))
+        31..=39 => {
+          _ = change(edit state, draft => publish.attempt(edit draft, slot, game.disk.keys()))
+          now = published_moment(state, game)
+          expect now >= moment
+          if now > moment { publications += 1 }
+          moment = now
+        }
+        else => {
+          if reading.is_empty() {
+            name = game.disk.key_at(rng.below(game.disk.size))
+            reading = [(name, 2), (name, 1), (name, 0)]
+          }
+
+          if reading.pop() is some((name, step)) and read(edit state, game, name, step) {
+            tears += 1
+          }
+        }
+      }
+    }
+
+    while not game.pending.is_empty() { game.write() }
+
+    catch_up(edit state, game)
+    expect published_moment(state, game) == game.moments.size
+    expect state.saves.get(slot)?.files == files_of(game.moments[game.moments.size - 1])
+  }
+
+  expect tears > 40 and publications > 40
+}
+
+// The game has stopped. The uploader reads the party once more, and then just what it's asked for.
+fn catch_up(edit state: State, game: Game) {
+  var asked: List<Name> = ["party"], was_read = Set<Name>()
+  loop {
+    for name in asked {
+      // A file that has been read since the game stopped is never asked for.
+      expect was_read.add(name)
+      for step in 0..3 { expect not read(edit state, game, name, step) }
+    }
+
+    match change(edit state, draft => publish.attempt(edit draft, slot, game.disk.keys())) {
+      some(:current(_)) => return
+      some(:published(_)) => asked = []
+      some(:reread(files, _)) => asked = files.map(each => each.file)
+      none => panic("the last moment was rejected")
+    }
+  }
+}
