@@ -1,6 +1,7 @@
 // These tests run the real main on a simulated network, disk and clock.
 import server/scenarios {
-  checkpoint, close, power_loss, send_sigterm, start, write_bytes, write_bytes_until,
+  checkpoint, close, power_loss, send_sigterm, set_disk_fault, start, write_bytes,
+  write_bytes_until,
 }
 import ./samples { piece_request, Sample, sample }
 
@@ -191,6 +192,74 @@ test "players and slots don't share files" {
 
     expect publish_files("bob", moment(1)) == "PUBLISHED 1\n"
     expect download("ann") == as_downloaded(1, moment(5))
+  })
+}
+
+test "when two uploaders publish the same files at once, there's one new save" {
+  with_server(() => {
+    for i in 0..2 { sign_in("uploader-{i}") }
+    replies =
+      simulate(only: [], () => tasks.map_index(2, i => publish_files("uploader-{i}", moment(1))))
+    expect replies.sorted() == ["CURRENT 1\n", "PUBLISHED 1\n"]
+  })
+}
+
+test "when two moments are uploaded at once, a download is one of them, and the later one stays" {
+  with_server(() => {
+    for i in 0..3 { sign_in("client-{i}") }
+    expect publish_files("client-0", moment(1)) == "PUBLISHED 1\n"
+
+    replies = simulate(only: [], () => tasks.map_index(3, i => {
+      if i == 2 { return download("client-2") }
+      files = moment(2 + i)
+      send("client-{i}", concat([
+        files[i].requests(),
+        files[1 - i].requests(),
+        "PUBLISH quest bag party\n",
+      ]))
+    }))
+
+    possible = [(1, 1), (2, 2), (2, 3), (3, 3)].map(
+      ((generation, at)) => as_downloaded(generation, moment(at))
+    )
+    expect possible.has(replies[2])
+    expect possible[2..].has(download("client-2"))
+  })
+}
+
+// This runs many times, each with a different fault inside `simulate`: a crash, a power loss, a
+// full disk or a failed sync, at each write and sync in turn.
+test "whatever fails, the old save or the new one is downloadable, and a confirmed one is kept" {
+  with_server(() => {
+    sign_in("before")
+    expect publish_files("before", moment(1)) == "PUBLISHED 1\n"
+
+    requests = moment(2).map(each => each.requests()).join([]) + "PUBLISH quest bag party\n".bytes
+    replies = simulate(() => send("before", requests))
+
+    sign_in("after")
+    found = download("after")
+    is_confirmed = replies.contains("PUBLISHED")
+    expect found == as_downloaded(2, moment(2))
+      or (found == as_downloaded(1, moment(1)) and not is_confirmed)
+
+    expect publish_files("after", moment(2)) is "PUBLISHED 2\n" | "CURRENT 2\n"
+    power_loss()
+    start([])
+    sign_in("later")
+    expect download("later") == as_downloaded(2, moment(2))
+  })
+}
+
+test "with a full disk, an upload is refused and the save can still be downloaded" {
+  with_server(() => {
+    for connection in ["uploader", "downloader"] { sign_in(connection) }
+    expect publish_files("uploader", moment(1)) == "PUBLISHED 1\n"
+
+    set_disk_fault(:full)
+    reply = write_bytes("uploader", moment(2)[0].requests(), 10s)
+    expect reply.bytes() == "ERR down\n" and reply.is_closed()
+    expect download("downloader") == as_downloaded(1, moment(1))
   })
 }
 
