@@ -142,6 +142,15 @@ test "a download that has begun isn't disturbed by the next save" {
   })
 }
 
+test "publishing frees the files that the save leaves out" {
+  with_server(() => {
+    sign_in("ann")
+    upload("ann", [sample("cave", 1)])
+    expect publish_files("ann", moment(1)) == "PUBLISHED 1\n"
+    expect send("ann", sample("cave", 1).announcement()) == "SEND 0\n"
+  })
+}
+
 test "DISCARD forgets a revision that was sent by mistake, and keeps the published save" {
   with_server(() => {
     sign_in("ann")

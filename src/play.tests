@@ -3,11 +3,11 @@
 // saved.
 import random
 import server/saved_state
+import ./cleanup
 import ./file { Name }
 import ./publish
-import ./quota
 import ./rejection { Rejection }
-import ./samples { files_of, Sample, sample, slot }
+import ./samples { files_of, remove_all, Sample, sample, slot }
 import ./state { State }
 import ./upload { Piece }
 
@@ -106,8 +106,11 @@ test "whenever the game writes, only its real moments are published, and its las
       match rng.below(100) {
         0..=2 => if game.pending.is_empty() { game.begin_save(edit rng) }
         3..=29 => game.write()
-        30 => _ = change(edit state, draft => quota.discard(edit draft, slot))
-        31..=39 => {
+        30 => _ =
+          change(edit state, draft => remove_all(edit draft, cleanup.unpublished(draft, slot)))
+        31 => _ =
+          change(edit state, draft => remove_all(edit draft, cleanup.superseded(draft, slot)))
+        32..=40 => {
           _ = change(edit state, draft => publish.attempt(edit draft, slot, game.disk.keys()))
           now = published_moment(state, game)
           expect now >= moment

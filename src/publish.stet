@@ -20,7 +20,8 @@ pub fn attempt(edit state: State, slot: SlotId, names: [Name]) -> Outcome fails 
   held = Map.of(names.sorted(), name => (name, state.readings_of(slot, name)))
   answer = search.best_set(candidates(held, last))
   if answer is :found(files) and successor(last, files) is some(next) {
-    replace_save(edit state, slot, next)
+    if files.values().sum(header => header.size) > quota.max_save_size { fail Rejection.too_large }
+    state.saves.put(slot, next)
     return :published(next.generation)
   }
 
@@ -36,8 +37,10 @@ pub fn attempt(edit state: State, slot: SlotId, names: [Name]) -> Outcome fails 
 // The files of the last save come first, so that the search advances one of them if it can.
 fn candidates(held: Map<Name, List<Reading>>, last: Save?) -> List<Candidates> {
   files = held.map((name, readings) => {
-    whole = readings.filter(each => each.progress is :whole)
-    Candidates { name, headers: whole.reversed().map(each => each.header) }
+    // Revisions from before the last save may not have been cleaned up yet.
+    earliest = last?.revision_of(name) else 0
+    usable = readings.filter(each => each.progress is :whole and each.header.revision >= earliest)
+    Candidates { name, headers: usable.reversed().map(each => each.header) }
   })
 
   files.sorted_by(each => if last is some(kept) and kept.files.has(each.name) { 0 } else { 1 })
@@ -50,19 +53,5 @@ fn successor(last: Save?, files: Files) -> Save? {
       :not_newer => none
       :disagrees => panic("the search proposed files that disagree")
     }
-  }
-}
-
-// Keeps just the new save's files and their later revisions, since nothing else can be in the next.
-fn replace_save(edit state: State, slot: SlotId, next: Save) fails Rejection {
-  if next.files.values().sum(header => header.size) > quota.max_save_size {
-    fail Rejection.too_large
-  }
-
-  state.saves.put(slot, next)
-  for id in state.readings.all().under(slot).keys() {
-    (_, name, revision) = id
-    is_needed = next.revision_of(name) is some(published) and revision >= published
-    if not is_needed { state.remove_reading(id) }
   }
 }

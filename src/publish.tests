@@ -1,4 +1,5 @@
-import ./samples { files_of, sample, slot, upload_all }
+import ./cleanup
+import ./samples { files_of, remove_all, sample, slot, upload_all }
 import ./upload
 
 test "files that disagree are published once the one that's behind has been read again" {
@@ -22,6 +23,7 @@ test "the next save needs only the files that changed, and frees what it replace
 
   upload_all(edit state, [sample("party", 2, "bag=1")])
   expect attempt(edit state, slot, ["party", "bag"]) == :published(2)
+  remove_all(edit state, cleanup.superseded(state, slot))
   expect state.readings.all().keys() == [(slot, "bag", 1), (slot, "party", 2)]
   expect state.pieces.size() == 2
 }
@@ -81,4 +83,14 @@ test "a set that advances a published file is preferred to one with a later new 
   upload_all(edit state, newer + [sample("cave", 2, "party=1")])
   expect attempt(edit state, slot, ["party", "cave"]) == :published(2)
   expect state.saves.get(slot)?.files == files_of(newer)
+}
+
+test "a revision that a crash left behind doesn't hide a newer save" {
+  var state = State {}
+  upload_all(edit state, [sample("bag", 1), sample("party", 1), sample("party", 2)])
+  expect attempt(edit state, slot, ["bag", "party"]) == :published(1)
+
+  upload_all(edit state, [sample("bag", 2), sample("bag", 3, "party=1")])
+  expect attempt(edit state, slot, ["bag", "party"]) == :published(2)
+  expect state.saves.get(slot)?.files == files_of([sample("bag", 2), sample("party", 2)])
 }

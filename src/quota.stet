@@ -36,12 +36,3 @@ fn evict_revision(edit state: State, slot: SlotId, name: Name) {
   victim = unpublished.first_where(each => each.progress is not :whole) else unpublished[0]
   state.remove_reading((slot, name, victim.header.revision))
 }
-
-// Drops all that the slot holds apart from its published save. A slot that has none is given up.
-pub fn discard(edit state: State, slot: SlotId) {
-  for id in state.readings.all().under(slot).keys() {
-    if not state.is_published(id) { state.remove_reading(id) }
-  }
-
-  if not state.saves.has(slot) { state.slots.remove((slot.player, slot.name)) }
-}

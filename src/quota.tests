@@ -1,11 +1,16 @@
+import ./cleanup
 import ./file { Header }
 import ./publish
 import ./reading { Reading }
-import ./samples { sample, slot, upload_all }
+import ./samples { remove_all, sample, slot, upload_all }
 import ./upload
 
 fn revisions_held(state: State, name: Name) -> List<Int> {
   state.readings_of(slot, name).map(each => each.header.revision)
+}
+
+fn discard(edit state: State, from: SlotId) {
+  remove_all(edit state, cleanup.unpublished(state, from))
 }
 
 // Nothing is sent, so the size needn't match the digest.

@@ -1,8 +1,9 @@
 // Game files for the tests, and the requests that upload them.
 import codec
 import sha256
+import ./cleanup
 import ./file { Header, Name, Revision }
-import ./state { SlotId, State }
+import ./state { ReadingId, SlotId, State }
 import ./upload { Piece }
 
 pub const slot = SlotId { player: "ann", name: "quest" }
@@ -68,4 +69,9 @@ pub fn upload_all(edit state: State, game_files: [Sample]) {
       _ = upload.add_piece(edit state, slot, each.piece(number))
     }
   }
+}
+
+pub fn remove_all(edit state: State, ids: [ReadingId]) {
+  var done = 0
+  while done < ids.size { done += cleanup.remove_batch(edit state, ids[done..]) }
 }

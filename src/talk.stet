@@ -5,12 +5,13 @@ import server/auth_throttle
 import server/config
 import server/listener
 import server/rules
+import server/store
+import ./cleanup
 import ./download
 import ./protocol { Command }
 import ./publish
-import ./quota
 import ./rejection { Rejection }
-import ./state { database, SlotId, State }
+import ./state { database, ReadingId, SlotId, State }
 import ./upload
 
 const max_token_line_size = 1_024
@@ -75,13 +76,27 @@ fn respond(edit connection: listener.Connection, slot: SlotId, command: Command)
     }
     :publish(names) => {
       outcome = change(state => publish.attempt(edit state, slot, names))
+      if outcome is :published(_) {
+        remove_readings(
+          store.read_state(database.state(), state => cleanup.superseded(state, slot))
+        )
+      }
+
       connection.send(protocol.publish_reply(outcome))
     }
     :download => download.send_save(edit connection, slot)
     :discard => {
-      change(state => quota.discard(edit state, slot))
+      remove_readings(store.read_state(database.state(), state => cleanup.unpublished(state, slot)))
       connection.send("OK\n")
     }
+  }
+}
+
+fn remove_readings(ids: [ReadingId]) {
+  var done = 0
+  while done < ids.size {
+    left = ids[done..]
+    done += change(state => cleanup.remove_batch(edit state, left))
   }
 }
 

@@ -1,5 +1,6 @@
 #!/usr/bin/env python3
-# Runs the largest uploads that the limits allow through the built server, and many players at once.
+# Runs the largest uploads that the limits allow through the built server, and many players at once,
+# in less memory than one full slot holds.
 # The test runner sets PROGRAM and PORT.
 import hashlib
 import os
@@ -17,7 +18,7 @@ def start_server():
     tokens = ",".join(f"{player}:token-for-the-{player}" for player in PLAYERS)
     server = subprocess.Popen(
         [os.environ["PROGRAM"], "--listen", f"127.0.0.1:{PORT}"],
-        env={**os.environ, "TOKENS": tokens},
+        env={**os.environ, "TOKENS": tokens, "STET_MEMORY": "384M"},
         stdout=subprocess.PIPE,
     )
     assert server.stdout.readline().startswith(b"listening")
