@@ -73,6 +73,7 @@ type OutOfBudget {}
 
 // Returns one choice for each file, or none if no set fits. `changed` is the files whose choices
 // have shrunk since the others were last narrowed.
+// allow(may-not-terminate): each call settles a file, so it goes no deeper than a save has files.
 fn Search.solve(edit self, take choices: List<Choices>, take changed: List<Int>) -> List<Choices>?
     fails OutOfBudget {
   loop {

@@ -50,15 +50,14 @@ pub State is saved_state.Stored {
 
     tx.guard_rule("every file of a published save has arrived whole", is_complete)
 
-    is_untouched = after.readings.all_changes(
-      before.readings,
-      (id, _, _) => not after.is_published(id),
-    )
-      and after.pieces.all_changes(
-        before.pieces,
-        (id, _, _) => not after.is_published((id.0, id.1, id.2)),
-      )
-    tx.guard_rule("a published file is never changed or removed", is_untouched)
+    keeps_readings =
+      after.readings.all_changes(before.readings, (id, _, _) => { not after.is_published(id) })
+
+    keeps_pieces = after.pieces.all_changes(before.pieces, ((slot, name, revision, _), _, _) => {
+      not after.is_published((slot, name, revision))
+    })
+
+    tx.guard_rule("a published file is never changed or removed", keeps_readings and keeps_pieces)
   }
 }
 
