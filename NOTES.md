@@ -16,3 +16,14 @@ SPEC.md doesn't settle these. Each has the answer that the server gives today.
 4. Publishing never takes one of my files back to an earlier revision than the save that it replaces.
 5. If my save can't be published because its files disagree, I'm told which to read again, and once the game stops writing, doing so gets it published.
 6. Nobody else can read or change my saves.
+
+## Other rules
+- Files that expect nothing of each other always fit, even if they're from different moments.
+- If several sets fit, the search prefers later revisions, first of the published save's files and then of new ones, each in the order of their names.
+- A file keeps eight unpublished revisions. A ninth evicts the earliest that's torn or unfinished, or else the earliest of all.
+- Publishing drops earlier revisions, and all revisions of any file that wasn't listed, even one that another connection is still sending.
+- Announcing an unpublished revision with a different header starts it again. A published revision can't be altered, so the game has to write a later one.
+- A piece that repeats one that has arrived, or belongs to a whole file, is ignored.
+- A revision that was announced by mistake counts as the file's latest until a later one comes or DISCARD drops it.
+- Names are case-sensitive.
+- A connection is closed after five idle minutes, if a request takes over a minute to arrive, or if a download takes over half an hour.

@@ -1,6 +1,81 @@
 # Saves Caught Mid Write
 
-A TCP server that collects a many-file game save while play continues.
+A TCP server that collects a many-file game save while play continues. Each file carries a revision, and the revisions of other files that it expects. The server notices files that changed while they were read, and searches the revisions that it has received for a set that fits together. It publishes that save, or names the files to read again.
 
     stet build
     TOKENS=ann:a-long-random-token tmp/main --listen 127.0.0.1:7400 --data data
+
+`TOKENS` lists `player:token` pairs, separated by commas. The protocol isn't encrypted, so put it behind a TLS tunnel on any network that you don't trust.
+
+## A session
+`>` marks what the client sends, and `<` what the server does. Each file here is one line of five bytes. The game saves again between the reading of the bag and of the party.
+
+    > AUTH a-long-random-token
+    < OK ann
+    > FILE quest bag 1 5 f49dbd4c4c75a26c4ad156a14b1337780d6c67a8b0a092f163f097978785d4ad party=1
+    < SEND 0
+    > PIECE quest bag 1 0 5
+    > rope
+    < WHOLE
+    > FILE quest party 2 5 c3ecf011969b7487f300a275a0d83426fac38cebd124ddedb6d4f3136c17dd7b bag=2
+    < SEND 0
+    > PIECE quest party 2 0 5
+    > hp 9
+    < WHOLE
+    > PUBLISH quest bag party
+    < REREAD 1
+    < bag behind party
+    > FILE quest bag 2 5 23270be54b22b665778aec8bf7d5f473d28d99f3c8154f282d7256d49a7d3074 party=2
+    < SEND 0
+    > PIECE quest bag 2 0 5
+    > lamp
+    < WHOLE
+    > PUBLISH quest bag party
+    < PUBLISHED 1
+    > DOWNLOAD quest
+    < SAVE 1 2
+    < FILE bag 2 5 23270be54b22b665778aec8bf7d5f473d28d99f3c8154f282d7256d49a7d3074 party=2
+    < lamp
+    < FILE party 2 5 c3ecf011969b7487f300a275a0d83426fac38cebd124ddedb6d4f3136c17dd7b bag=2
+    < hp 9
+
+## The protocol
+A request is one line of words, and requests may be pipelined. A *slot* holds one of a player's saves. A reply to a write comes once it's on disk.
+
+| Request | Replies |
+|-|-|
+| `AUTH token`, first and once | `OK player` |
+| `FILE slot name revision size sha256 other=revision…` announces a file, or resumes it | `SEND` and the numbers of the missing pieces, `WHOLE` or `TORN` |
+| `PIECE slot name revision number length`, and then that many bytes | `MORE` and how many are missing, `WHOLE` or `TORN` |
+| `PUBLISH slot name…` lists all the files of the save | `PUBLISHED generation`, `CURRENT generation` if there's nothing later, or `REREAD n` and n lines |
+| `DOWNLOAD slot` | `SAVE generation n`, and then n times a `FILE` line and that file's bytes |
+| `DISCARD slot` drops all that isn't published | `OK` |
+
+Pieces are numbered from 0, may come in any order and on any connection, and are 65,536 bytes apart from the last. A file is `TORN` if a piece has a later revision that wasn't announced, if a piece has the wrong length, or if the pieces together don't have the announced SHA-256. Its pieces are then dropped, and it has to be announced again.
+
+A line of `REREAD` is a file's name, and then `missing`, `unfinished`, `torn`, `behind OTHER` or `expects-unlisted OTHER`. The first line ends with `search-gave-up` if the expectations were too tangled to rule out every earlier set. The latest revisions are always found if they agree.
+
+Any request may get `ERR word`, which src/rejection.stet explains, or `ERR down` if the disk fails or is full. After `ERR down` a write may or may not have happened, and it's safe to send it again. The server closes the connection after `bad`, `denied`, `busy` and `down`.
+
+**An uploader** goes in rounds:
+1. List the game's folder. For each file, read its revision and expectations, hash it, and send `FILE`. One that the server already has costs just that line.
+2. Read each piece that's asked for afresh, and label it with the revision that the file has just *after* that read.
+3. Send `PUBLISH`. After `REREAD`, go round again. `PUBLISHED` may be an earlier moment than the latest files that were sent, so to catch up, go on until `CURRENT`.
+
+**Limits.** A name has up to 64 letters, digits, dots, dashes and underscores, and doesn't begin with a dot. A file may take 16 MiB, and a save 64 MiB in 256 files. A player has 32 slots, and each holds 576 MiB in 2,304 revisions.
+
+## What's proved
+- A published save has every file that one of its members expects, at exactly the expected revision.
+- A published save is never removed, and is only replaced by a newer one, in which no file that they share goes back. This assumes that the store works as its authors say.
+- Given each listed file's latest revision, the list of files to read again is empty exactly when those are all whole and agree.
+- Once the game has stopped with a complete save, and just its files are listed, that list leaves out any file whose last revision has arrived whole. This assumes that nothing sent earlier had or expected a later revision. Looking up the latest revisions, and the reasons that are given, are only tested.
+
+These are checked as the server runs: a file's SHA-256 before it counts as whole, that every file of a published save is whole, and that no change touches a published file.
+
+The rest is only tested. That includes that the search finds the best set (against trying every set), that pieces of different revisions are never joined and an uploader catches up (against a game that rewrites its files at random moments), that players are kept apart, the limits, downloads, races, and crashes and disk faults at each write.
+
+## How it's built
+- **main.stet**, **talk.stet** and **protocol.stet** start the server, handle each connection and parse its requests. **download.stet** streams a save.
+- **upload.stet** collects pieces, **quota.stet** limits them and **cleanup.stet** removes those that are no longer needed.
+- **publish.stet** asks **search.stet** for a set, has **save.stet** check it, and otherwise asks **reread.stet** what to read again.
+- **state.stet** has the stored tables, and the rules that every change has to keep.
