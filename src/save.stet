@@ -43,11 +43,35 @@ pub fn agrees(files: Files) -> Bool {
 // Dropping a file doesn't make a save newer by itself, or an uploader with an old list of files
 // could undo the save that added one.
 pub fn is_newer(files: Files, than: Files) -> Bool {
+  // **A later set counts.** One that advances a file and takes none back is newer, whatever else it
+  // adds or drops.
+  claim if has_later_file(files, than) and not has_later_file(than, files) { result }
+  claim if has_later_file(than, files) { not result }
+
+  // If the files that they share are level, it has to keep them all and add another.
+  claim if not has_later_file(files, than) and not has_later_file(than, files) {
+    result == (has_names_of(files, than) and not has_names_of(than, files))
+  }
+
   goes_back = than.any((name, was) => files.get(name) is some(now) and now.revision < was.revision)
   advances = than.any((name, was) => files.get(name) is some(now) and now.revision > was.revision)
   adds = files.any((name, _) => not than.has(name))
   drops = than.any((name, _) => not files.has(name))
   not goes_back and (advances or (adds and not drops))
+}
+
+pub spec fn has_later_file(files: Files, than: Files) -> Bool {
+  any name, header in files { than.has(name) and header.revision > than[name].revision }
+}
+
+pub spec fn has_names_of(files: Files, other: Files) -> Bool {
+  every name, _ in other { files.has(name) }
+}
+
+// **Only dropping files doesn't count,** and nor does sending the same save again.
+pub proof fn part_of_a_save_is_not_newer(part: Files, whole: Files) {
+  require every name, header in part { whole.get(name)?.revision == header.revision }
+  claim not is_newer(part, whole)
 }
 
 // **No progress is lost.** A newer save has no earlier revision of any file.
