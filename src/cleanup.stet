@@ -20,6 +20,8 @@ pub fn unpublished(state: State, slot: SlotId) -> List<ReadingId> {
 
 // Removes the first few of these readings, and returns how many of the ids it got through.
 pub fn remove_batch(edit state: State, ids: [ReadingId]) -> Size {
+  claim state.keeps_integrity(old state)
+
   var bytes = 0
   for done, id in ids {
     if bytes >= batch_bytes or done == batch_readings { return done }

@@ -16,8 +16,18 @@ pub type Outcome =
 
 // `names` are the files that make up the save.
 pub fn attempt(edit state: State, slot: SlotId, names: [Name]) -> Outcome fails Rejection {
+  claim if succeeds { state.keeps_integrity(old state) }
+
   last = state.saves.get(slot)
   held = Map.of(names.sorted(), name => (name, state.readings_of(slot, name)))
+  prove if state.is_valid() {
+    every name, readings in held {
+      every one in readings {
+        identical(state.readings.row((slot, name, one.header.revision)), some(one))
+      }
+    }
+  }
+
   answer = search.best_set(candidates(held, last))
   if answer is :found(files) and successor(last, files) is some(next) {
     if files.values().sum(header => header.size) > quota.max_save_size { fail Rejection.too_large }
@@ -36,6 +46,12 @@ pub fn attempt(edit state: State, slot: SlotId, names: [Name]) -> Outcome fails 
 
 // The files of the last save come first, so that the search advances one of them if it can.
 fn candidates(held: Map<Name, List<Reading>>, last: Save?) -> List<Candidates> {
+  claim every each in result {
+    held.has(each.name) and every header in each.headers {
+      any one in held[each.name] { one.progress is :whole and identical(one.header, header) }
+    }
+  }
+
   files = held.map((name, readings) => {
     // Revisions from before the last save may not have been cleaned up yet.
     earliest = last?.revision_of(name) else 0

@@ -14,6 +14,9 @@ const max_bytes_per_slot = (max_unpublished_revisions + 1) * max_save_size
 // Makes room for a new reading of a file. Its whole size is counted from now on, so a piece is
 // never over a quota.
 pub fn make_room(edit state: State, slot: SlotId, name: Name, size: Int) fails Rejection {
+  claim state.only_removes_from(old state)
+  claim state.keeps_integrity(old state)
+
   if not state.slots.has((slot.player, slot.name)) {
     if state.slots.count_under(slot.player) >= max_slots { fail Rejection.too_many_slots }
     state.slots.insert((slot.player, slot.name), true)
@@ -29,6 +32,9 @@ pub fn make_room(edit state: State, slot: SlotId, name: Name, size: Int) fails R
 // If the file has all the revisions that it may, drops the earliest that isn't whole, or else the
 // earliest of all.
 fn evict_revision(edit state: State, slot: SlotId, name: Name) {
+  claim state.only_removes_from(old state)
+  claim state.keeps_integrity(old state)
+
   unpublished = state.readings_of(slot, name)
     .filter(each => not state.is_published((slot, name, each.header.revision)))
   if unpublished.size < max_unpublished_revisions { return }

@@ -22,6 +22,14 @@ pub type Answer = found(Files) | impossible | gave_up
 
 // Finds the set with the latest revision of the first file, then of the second, and so on.
 pub fn best_set(files: [Candidates], budget: Int = default_budget) -> Answer {
+  claim if result is :found(set) {
+    every name, header in set {
+      any each in files {
+        each.name == name and any other in each.headers { identical(other, header) }
+      }
+    }
+  }
+
   var search = Search { fitting: fitting_revisions(files), budget }
   chosen = search.solve(
     all_choices(files),

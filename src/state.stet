@@ -1,4 +1,6 @@
 // The stored data, and the rules that every change to it has to follow.
+part integrity
+
 import server/saved_state
 import server/store
 import ./file { Name, Revision }
@@ -58,6 +60,28 @@ pub State is saved_state.Stored {
     })
 
     tx.guard_rule("a published file is never changed or removed", keeps_readings and keeps_pieces)
+
+    has_all_pieces = after.readings.all_changes(before.readings, (id, _, now) => {
+      now is not some(Reading { header, progress: :whole })
+        or after.pieces.count_under(id) == header.piece_count()
+    })
+
+    tx.guard_rule("a file is marked whole only with all of its pieces", has_all_pieces)
+
+    keeps_whole = after.pieces.all_changes(before.pieces, ((slot, name, revision, _), _, _) => {
+      now = after.readings.get((slot, name, revision))
+      now?.progress != :whole or before.readings.get((slot, name, revision)) != now
+    })
+
+    tx.guard_rule(
+      "a whole file's pieces stay as they were when its digest was checked",
+      keeps_whole,
+    )
+
+    // Checking this would mean hashing every file, so it's proved instead.
+    if not tx.skips_proof {
+      proved require after.keeps_integrity(before)
+    }
   }
 }
 
@@ -75,7 +99,21 @@ pub fn State.is_published(self, id: ReadingId) -> Bool { @published_revision(id.
 
 // The readings of one file, from its earliest revision to its latest.
 pub fn State.readings_of(self, slot: SlotId, name: Name) -> List<Reading> {
-  @readings.all().under((slot, name)).values()
+  claim if @is_valid() {
+    every held in result {
+      identical(@readings.row((slot, name, held.header.revision)), some(held))
+    }
+  }
+
+  rows = @readings.all().under((slot, name)).to_list()
+  prove every (id, held) in rows {
+    id.0 == slot and id.1 == name and identical(@readings.row(id), some(held))
+  }
+
+  var readings = List<Reading>()
+  for (_, held) in take rows { readings.push(held) }
+
+  readings
 }
 
 pub fn State.piece(self, id: ReadingId, number: Int) -> List<u8> {
@@ -84,10 +122,18 @@ pub fn State.piece(self, id: ReadingId, number: Int) -> List<u8> {
 }
 
 pub fn State.remove_reading(edit self, id: ReadingId) {
+  claim @readings.row(id) is none and @has_no_pieces(id)
+  claim @differs_only_at(old self, id)
+
   @remove_pieces(id)
   @readings.remove(id)
 }
 
 pub fn State.remove_pieces(edit self, id: ReadingId) {
-  for key in @pieces.all().under(id).keys() { @pieces.remove(key) }
+  claim @has_no_pieces(id)
+  claim @differs_only_at(old self, id)
+
+  keys = @pieces.keys_in(:under(id))
+  prove every key in keys { key.0 == id.0 and key.1 == id.1 and key.2 == id.2 }
+  for key in keys { @pieces.remove(key) }
 }

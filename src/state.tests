@@ -30,6 +30,7 @@ test "a save is replaced only by a newer one whose files have all arrived" {
       progress: :whole,
     })
 
+    state.pieces.put((slot, "party", 1, 0), sample("party", 1).bytes)
     put_save(edit state, 1)
   })
 }
@@ -39,4 +40,22 @@ test "a published file can't be touched" {
   expect not is_allowed(state => state.readings.remove((slot, "party", 2)))
   expect not is_allowed(state => state.remove_pieces((slot, "party", 2)))
   expect not is_allowed(state => state.pieces.put((slot, "party", 2, 0), [1]))
+}
+
+test "a whole file's pieces can't be touched while it waits to be published" {
+  expect not is_allowed(state => state.remove_pieces((slot, "party", 3)))
+  expect not is_allowed(
+    state => state.pieces.put((slot, "party", 3, each(0, 1)), sample("party", 4).bytes)
+  )
+}
+
+test "a file can't be marked whole with too few pieces, or too many" {
+  count = each(0..3)
+  party = sample("party", 4)
+  is_kept = is_allowed(state => {
+    for number in 0..count { state.pieces.put((slot, "party", 4, number), party.bytes) }
+    state.readings.put((slot, "party", 4), Reading { header: party.header, progress: :whole })
+  })
+
+  expect is_kept == (count == 1)
 }

@@ -5,7 +5,7 @@ import ./file { Header, Name, Revision }
 import ./quota
 import ./reading { Progress, Reading }
 import ./rejection { Rejection }
-import ./state { piece_id, ReadingId, SlotId, State }
+import ./state { joined, piece_id, ReadingId, SlotId, State }
 
 // `revision` is the one that the file had just after these bytes were read.
 pub data Piece { file: Name, revision: Revision, number: Int, bytes: List<u8> }
@@ -13,6 +13,13 @@ pub data Piece { file: Name, revision: Revision, number: Int, bytes: List<u8> }
 // Begins a reading, or resumes the one that has the same header.
 pub fn announce(edit state: State, slot: SlotId, name: Name, header: Header) -> Progress
     fails Rejection {
+  claim if succeeds {
+    state.readings.row((slot, name, header.revision)) == Reading { header, progress: result }
+  }
+
+  claim state.has_no_new_pieces(old state)
+  claim if succeeds { state.keeps_integrity(old state) }
+
   if state.published_revision(slot, name) is some(published) and header.revision < published {
     fail Rejection.old
   }
@@ -31,6 +38,23 @@ pub fn announce(edit state: State, slot: SlotId, name: Name, header: Header) -> 
 }
 
 pub fn add_piece(edit state: State, slot: SlotId, piece: Piece) -> Progress fails Rejection {
+  // **Revisions are never joined.** All that it stores is this piece, under the piece's own
+  // revision and number.
+  claim every at: ReadingId {
+    every number: Int {
+      if state.pieces.row(piece_id(at, number)) is some(bytes)
+          and (old state).pieces.row(piece_id(at, number)) != bytes {
+        at == (slot, piece.file, piece.revision) and number == piece.number and bytes == piece.bytes
+      }
+    }
+  }
+
+  claim if succeeds and result is :whole {
+    state.readings.row((slot, piece.file, piece.revision))?.progress == :whole
+  }
+
+  claim if succeeds { state.keeps_integrity(old state) }
+
   id: ReadingId = (slot, piece.file, piece.revision)
   Reading { header, progress } = state.readings.get(id) else return tear_overtaken(edit state, id)
   :open(missing) = progress else return progress
@@ -40,11 +64,27 @@ pub fn add_piece(edit state: State, slot: SlotId, piece: Piece) -> Progress fail
   if not missing.has(piece.number) { return progress }
 
   state.pieces.insert(piece_id(id, piece.number), piece.bytes)
-  advance(edit state, id, header, missing.filter(number => number != piece.number))
+  still_missing = missing.filter(number => number != piece.number)
+  prove if (old state).is_valid() {
+    state.has_pieces_except(id, header, still_missing) and not (old state).is_published(id)
+  }
+
+  prove state.differs_only_at(old state, id)
+  next = advance(edit state, id, header, still_missing)
+  prove state.differs_only_at(old state, id)
+  next
 }
 
 // Records which pieces are still missing. Once none is, the digest decides if the file is whole.
 fn advance(edit state: State, id: ReadingId, header: Header, missing: List<Int>) -> Progress {
+  claim state.readings.row(id) is some(now)
+    and identical(now.header, header)
+    and now.progress == result
+  claim state.differs_only_at(old state, id)
+  claim if header.revision == id.2 and (old state).has_pieces_except(id, header, missing) {
+    state.is_sound(id)
+  }
+
   if missing.is_empty() and not pieces_match_digest(state, id, header) {
     return tear(edit state, id, header)
   }
@@ -55,8 +95,28 @@ fn advance(edit state: State, id: ReadingId, header: Header, missing: List<Int>)
 }
 
 fn pieces_match_digest(state: State, id: ReadingId, header: Header) -> Bool {
+  claim if state.has_pieces_except(id, header, []) { result == state.has_file(id, header) }
+
   var hash = Sha256()
-  for number in header.piece_numbers() { hash.add(state.piece(id, number)) }
+  for number in 0..header.piece_count() {
+    spec so_far = joined(state.pieces, id, number)
+
+    invariant if state.has_pieces_except(id, header, []) {
+      hash.has_input(so_far) and so_far.size <= number * file.piece_size
+    }
+
+    spec was = hash
+    piece = state.piece(id, number)
+    hash.add(piece)
+    prove if state.has_pieces_except(id, header, []) { hash.has_input(so_far + piece) } by {
+      hash.add_appends_input(was, so_far, piece)
+    }
+  }
+
+  spec contents = joined(state.pieces, id, header.piece_count())
+  prove if hash.has_input(contents) { hash.digest_spec() == sha256.sha256_of(contents) } by {
+    hash.digest_matches_spec(contents)
+  }
 
   hash.digest()[..] == header.digest
 }
@@ -64,6 +124,9 @@ fn pieces_match_digest(state: State, id: ReadingId, header: Header) -> Bool {
 // A piece of a revision that was never announced shows that the game has rewritten the file, so the
 // unfinished readings of earlier revisions can't be finished.
 fn tear_overtaken(edit state: State, later: ReadingId) -> Progress fails Rejection {
+  claim state.has_no_new_pieces(old state)
+  claim if succeeds { state.keeps_integrity(old state) }
+
   (slot, name, revision) = later
   overtaken = state.readings_of(slot, name)
     .filter(each => each.header.revision < revision and each.progress is not :whole)
@@ -77,6 +140,10 @@ fn tear_overtaken(edit state: State, later: ReadingId) -> Progress fails Rejecti
 }
 
 fn tear(edit state: State, id: ReadingId, header: Header) -> Progress {
+  claim result is :torn
+    and identical(state.readings.row(id), some(Reading { header, progress: :torn }))
+  claim state.has_no_pieces(id) and state.differs_only_at(old state, id)
+
   state.remove_pieces(id)
   state.readings.put(id, Reading { header, progress: :torn })
   :torn

@@ -1,0 +1,140 @@
+// What's true of the stored files after every change. `State.rules` has that proved, and none of
+// this runs.
+part of state
+
+import sha256
+import ./file { Header }
+
+type Pieces = store.Table<PieceId, List<u8>, store.OnDisk>
+
+// What every change has to do.
+pub spec fn State.keeps_integrity(self, was: State) -> Bool {
+  not was.is_valid() or (@is_valid() and @keeps_whole_files(was) and @keeps_published_files(was))
+}
+
+spec fn State.keeps_published_files(self, was: State) -> Bool {
+  every id: ReadingId {
+    if @is_published(id) { @has_same_reading(was, id) }
+  }
+}
+
+pub spec fn State.is_valid(self) -> Bool {
+  (every id: ReadingId { @is_sound(id) }) and every slot: SlotId { @has_saved_files(slot) }
+}
+
+pub proof fn new_state_is_valid() { claim State {}.is_valid() }
+
+// **A published file is the one that was announced.** All of its pieces are stored under its
+// revision, each has its right length, and together they have the announced SHA-256.
+pub proof fn published_file_is_intact(state: State, slot: SlotId, name: Name, header: Header) {
+  require state.is_valid()
+  require state.saves.row(slot) is some(published) and published.files.get(name) == header
+  claim state.has_file((slot, name, header.revision), header)
+}
+
+// A reading has just the pieces that it says have arrived. If it's whole, they have its digest.
+pub spec fn State.is_sound(self, id: ReadingId) -> Bool {
+  match @readings.row(id) {
+    none => @has_no_pieces(id)
+    some(Reading { header, progress }) => header.revision == id.2 and match progress {
+      :torn => @has_no_pieces(id)
+      :open(missing) => @has_pieces_except(id, header, missing)
+      :whole => @has_file(id, header)
+    }
+  }
+}
+
+pub spec fn State.has_no_pieces(self, id: ReadingId) -> Bool {
+  every number: Int { @pieces.row(piece_id(id, number)) is none }
+}
+
+// Each piece of the file is there at its right length, unless it's `missing`, and no other is.
+pub spec fn State.has_pieces_except(self, id: ReadingId, header: Header, missing: [Int]) -> Bool {
+  every number: Int {
+    @pieces.row(piece_id(id, number))?.size
+      == if missing.has(number) { none } else { header.piece_length(number) }
+  }
+}
+
+pub spec fn State.has_file(self, id: ReadingId, header: Header) -> Bool {
+  @has_pieces_except(id, header, [])
+    and sha256.sha256_of(joined(@pieces, id, header.piece_count())) == header.digest
+}
+
+// The bytes of a reading's first `count` pieces, in order.
+pub spec fn joined(pieces: Pieces, id: ReadingId, count: Int) -> [u8] {
+  if not (0 < count <= file.max_pieces) { return [] }
+  joined(pieces, id, count - 1) + (pieces.row(piece_id(id, count - 1)) else [])
+}
+
+spec fn State.has_saved_files(self, slot: SlotId) -> Bool {
+  @saves.row(slot) is not some(published) or every name, header in published.files {
+    @readings.row((slot, name, header.revision)) is some(held)
+      and held.progress is :whole
+      and held.header == header
+  }
+}
+
+// The reading and all of its pieces are the same in both states.
+pub spec fn State.has_same_reading(self, was: State, id: ReadingId) -> Bool {
+  identical(@readings.row(id), was.readings.row(id)) and has_same_pieces(@pieces, was.pieces, id)
+}
+
+pub spec fn has_same_pieces(now: Pieces, was: Pieces, id: ReadingId) -> Bool {
+  every number: Int {
+    now.row(piece_id(id, number)) == was.row(piece_id(id, number))
+  }
+}
+
+pub spec fn State.differs_only_at(self, was: State, id: ReadingId) -> Bool {
+  identical(@saves, was.saves)
+    and every other: ReadingId { other == id or @has_same_reading(was, other) }
+}
+
+proof fn same_pieces_join_alike(now: Pieces, was: Pieces, id: ReadingId, count: Int) {
+  about joined(now, id, count), joined(was, id, count)
+  claim if has_same_pieces(now, was, id) { joined(now, id, count) == joined(was, id, count) }
+}
+
+pub proof fn same_reading_stays_sound(now: State, was: State, id: ReadingId) {
+  claim if now.has_same_reading(was, id) and was.is_sound(id) { now.is_sound(id) }
+}
+
+// A file that's still whole, under the same header, has the very pieces that it had.
+pub spec fn State.keeps_whole_files(self, was: State) -> Bool {
+  every id: ReadingId {
+    if was.readings.row(id) is some(held)
+        and held.progress is :whole
+        and @readings.row(id) is some(now)
+        and now.progress is :whole
+        and held.header == now.header {
+      has_same_pieces(@pieces, was.pieces, id)
+    }
+  }
+}
+
+// A change to one unpublished reading only has to leave that one sound.
+pub proof fn one_edit_keeps_valid(now: State, was: State, id: ReadingId) {
+  about now.differs_only_at(was, id)
+
+  require was.is_valid(), not was.is_published(id), now.differs_only_at(was, id), now.is_sound(id)
+
+  claim now.is_valid()
+
+  prove every other: ReadingId { now.is_sound(other) } by {
+    same_reading_stays_sound(now, was, other)
+  }
+}
+
+// Each reading is either as it was, or gone along with all of its pieces.
+pub spec fn State.only_removes_from(self, was: State) -> Bool {
+  identical(@saves, was.saves) and every id: ReadingId {
+    @has_same_reading(was, id) or (@readings.row(id) is none and @has_no_pieces(id))
+  }
+}
+
+pub spec fn State.has_no_new_pieces(self, was: State) -> Bool {
+  every id: ReadingId {
+    has_same_pieces(@pieces, was.pieces, id) or @has_no_pieces(id)
+  }
+}
