@@ -20,6 +20,7 @@ SPEC.md doesn't settle these. Each has the answer that the server gives today.
 ## Other rules
 - Files that expect nothing of each other always fit, even if they're from different moments.
 - If several sets fit, the search prefers later revisions, first of the published save's files and then of new ones, each in the order of their names.
+- If the preferred set is over the size limit, no other is tried. The reply names the files to read again, and is only `ERR too_large` once the latest revisions are whole and agree.
 - A file keeps eight unpublished revisions. A ninth evicts the earliest that's torn or unfinished, or else the earliest of all.
 - Publishing drops earlier revisions, and all revisions of any file that wasn't listed, even one that another connection is still sending.
 - Announcing an unpublished revision with a different header starts it again. A published revision can't be altered, so the game has to write a later one.

@@ -29,8 +29,7 @@ pub fn attempt(edit state: State, slot: SlotId, names: [Name]) -> Outcome fails 
   }
 
   answer = search.best_set(candidates(held, last))
-  if answer is :found(files) and successor(last, files) is some(next) {
-    if files.values().sum(header => header.size) > quota.max_save_size { fail Rejection.too_large }
+  if answer is :found(files) and quota.allows_save(files) and successor(last, files) is some(next) {
     state.saves.put(slot, next)
     return :published(next.generation)
   }
@@ -38,10 +37,11 @@ pub fn attempt(edit state: State, slot: SlotId, names: [Name]) -> Outcome fails 
   rereads = reread.needed(Map.of_pairs(held.map((name, readings) => (name, readings.last()))))
   if not rereads.is_empty() { return :reread(rereads, answer is :gave_up) }
 
-  // The latest revisions agree, so the search has found them, and they weren't newer.
+  // The latest revisions agree, so the search has found them, and they can't be published.
   :found(latest) = answer else panic("the search always finds latest revisions that agree")
   if last is some(kept) and kept.files == latest { return :current(kept.generation) }
-  fail Rejection.not_newer
+  is_newer = successor(last, latest) is not none
+  fail if is_newer { Rejection.too_large } else { Rejection.not_newer }
 }
 
 // The files of the last save come first, so that the search advances one of them if it can.

@@ -2,6 +2,7 @@
 // the unpublished revisions that its files may have at the same sizes.
 import ./file { Name }
 import ./rejection { Rejection }
+import ./save { Files }
 import ./state { SlotId, State }
 
 pub const max_save_size = 64 << 20
@@ -10,6 +11,10 @@ pub const max_unpublished_revisions = 8  // of one file
 const max_slots = 32
 const max_readings_per_slot = (max_unpublished_revisions + 1) * file.max_files
 const max_bytes_per_slot = (max_unpublished_revisions + 1) * max_save_size
+
+pub fn allows_save(files: Files) -> Bool {
+  files.values().sum(header => header.size) <= max_save_size
+}
 
 // Makes room for a new reading of a file. Its whole size is counted from now on, so a piece is
 // never over a quota.

@@ -2,7 +2,8 @@ import ./cleanup
 import ./file { Header }
 import ./publish
 import ./reading { Reading }
-import ./samples { remove_all, sample, slot, upload_all }
+import ./reread { Reread }
+import ./samples { remove_all, Sample, sample, slot, upload_all }
 import ./upload
 
 fn revisions_held(state: State, name: Name) -> List<Int> {
@@ -16,6 +17,12 @@ fn discard(edit state: State, from: SlotId) {
 // Nothing is sent, so the size needn't match the digest.
 fn announce(edit state: State, name: Name, revision: Int, size: Int, to: SlotId = slot) {
   _ = upload.announce(edit state, to, name, Header { ..sample(name, revision).header, size })
+}
+
+// This stands in for uploading a large file.
+fn mark_whole(edit state: State, game_file: Sample, size: Int) {
+  header = Header { ..game_file.header, size }
+  state.readings.put((slot, game_file.name, header.revision), Reading { header, progress: :whole })
 }
 
 test "a ninth unpublished revision evicts an unfinished one, or else the earliest" {
@@ -62,11 +69,21 @@ test "a save may take 64 MiB and no more" {
   var state = State {}
   sizes = [16 << 20, 16 << 20, 16 << 20, 16 << 20, 1]
   names: List<Name> = ["a", "b", "c", "d", "e"]
-  for i, name in names {
-    header = Header { ..sample(name, 1).header, size: sizes[i] }
-    state.readings.put((slot, name, 1), Reading { header, progress: :whole })
-  }
+  for i, name in names { mark_whole(edit state, sample(name, 1), sizes[i]) }
 
   expect publish.attempt(edit state, slot, names) fails :too_large
   expect publish.attempt(edit state, slot, names[..4]) == :published(1)
+}
+
+test "an earlier set that's too large doesn't hide the files to read again" {
+  var state = State {}
+  names: List<Name> = ["a", "b", "c", "bag", "party"]
+  for name in names { mark_whole(edit state, sample(name, 1), 16 << 20) }
+
+  upload_all(edit state, [sample("party", 2, "bag=2")])
+  expect publish.attempt(edit state, slot, names)
+    == :reread([Reread { file: "bag", reason: :behind("party") }], false)
+
+  upload_all(edit state, [sample("bag", 2)])
+  expect publish.attempt(edit state, slot, names) == :published(1)
 }
