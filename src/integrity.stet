@@ -138,3 +138,20 @@ pub spec fn State.has_no_new_pieces(self, was: State) -> Bool {
     has_same_pieces(@pieces, was.pieces, id) or @has_no_pieces(id)
   }
 }
+
+pub spec fn State.are_readings_of(self, slot: SlotId, name: Name, readings: [Reading]) -> Bool {
+  is_earliest_first(readings)
+    and (every held in readings {
+      identical(@readings.row((slot, name, held.header.revision)), some(held))
+    })
+    and every revision: Revision {
+      @readings.row((slot, name, revision)) is none
+        or any held in readings { held.header.revision == revision }
+    }
+}
+
+pub spec fn is_earliest_first(readings: [Reading]) -> Bool {
+  every j in 0..readings.size {
+    every i in 0..j { readings[i].header.revision < readings[j].header.revision }
+  }
+}

@@ -1,65 +1,154 @@
 // Publishes a slot's save, or says why it can't be. This edits a draft of the State, so the save
 // is replaced in one step or not at all.
+part publish_proof
+
 import ./file { Name }
 import ./quota
 import ./reading { Reading }
 import ./rejection { Rejection }
-import ./reread { Reread }
+import ./reread { Latest, Reread }
 import ./save { Files, Save }
 import ./search { Candidates }
-import ./state { SlotId, State }
+import ./state { is_earliest_first, SlotId, State }
 
 pub type Outcome =
   | published(generation: Int)
   | current(generation: Int)  // The published save already has the latest of every file.
   | reread(files: List<Reread>, search_gave_up: Bool)
 
+// Each listed file's readings, from its earliest revision to its latest.
+type Held = Map<Name, List<Reading>>
+
 // `names` are the files that make up the save.
 pub fn attempt(edit state: State, slot: SlotId, names: [Name]) -> Outcome fails Rejection {
-  claim if succeeds { state.keeps_integrity(old state) }
+  spec was = old state
+  spec last_save = was.saves.row(slot)
 
-  last = state.saves.get(slot)
-  held = Map.of(names.sorted(), name => (name, state.readings_of(slot, name)))
-  prove if state.is_valid() {
-    every name, readings in held {
-      every one in readings {
-        identical(state.readings.row((slot, name, one.header.revision)), some(one))
-      }
+  // **If a newer set fits, a save is published,** unless the search gives up or a set is too large.
+  claim if was.is_valid()
+      and has_newer_set(was, slot, names)
+      and all_sets_are_allowed(was, slot, names) {
+    succeeds and result is :published(_) | :reread(_, true)
+  }
+
+  // **PUBLISHED means that there's a new save,** of just the listed files.
+  claim if was.is_valid() and succeeds and result is :published(generation) {
+    state.saves.row(slot) is some(next)
+      and is_complete(next.files, was, slot, names)
+      and would_replace(next.files, last_save)
+      and generation == next.generation
+      and generation == (last_save?.generation else 0) + 1
+  }
+
+  // **CURRENT means that there's nothing later,** and is always the reply then.
+  claim if was.is_valid() {
+    (succeeds and result is :current(_)) == is_current(was, slot, names)
+  }
+
+  claim if succeeds and result is :current(generation) { last_save?.generation == generation }
+
+  // **REREAD names what `reread.needed` asks for,** going by each file's highest revision.
+  claim if was.is_valid() and succeeds and result is :reread(asked, _) {
+    not asked.is_empty() and any latest: Latest {
+      is_latest(latest, was, slot, names) and asked == reread.needed(latest)
     }
   }
 
-  answer = search.best_set(candidates(held, last))
-  if answer is :found(files) and quota.allows_save(files) and successor(last, files) is some(next) {
+  // **A rejection never hides a file to read again.**
+  claim if was.is_valid() and fails {
+    any latest: Latest {
+      is_latest(latest, was, slot, names) and reread.needed(latest).is_empty()
+    }
+  }
+
+  claim (succeeds and result is :published(_)) or identical(state, was)
+  claim state.keeps_integrity(was)
+
+  last = state.saves.get(slot)
+  held = held_readings(state, slot, names)
+  files = candidates(held, last)
+  answer = search.best_set(files)
+  prove if state.is_valid() { is_right_answer(answer, state, slot, names) } by {
+    search_is_right(answer, files, state, slot, names)
+  }
+
+  if answer is :found(best) and successor(last, best) is some(next) and quota.allows_save(best) {
     state.saves.put(slot, next)
     return :published(next.generation)
   }
 
-  rereads = reread.needed(Map.of_pairs(held.map((name, readings) => (name, readings.last()))))
+  latest = latest_readings(held)
+  prove if state.is_valid() { is_latest(latest, state, slot, names) }
+  proof up_to_date_is_current(latest, state, slot, names)
+  if last is some(kept) and is_up_to_date(kept, latest) { return :current(kept.generation) }
+
+  rereads = reread.needed(latest)
   if not rereads.is_empty() { return :reread(rereads, answer is :gave_up) }
 
   // The latest revisions agree, so the search has found them, and they can't be published.
-  :found(latest) = answer else panic("the search always finds latest revisions that agree")
-  if last is some(kept) and kept.files == latest { return :current(kept.generation) }
-  is_newer = successor(last, latest) is not none
-  fail if is_newer { Rejection.too_large } else { Rejection.not_newer }
+  :found(best) = answer else panic("the search always finds latest revisions that agree")
+  fail if successor(last, best) is none { Rejection.not_newer } else { Rejection.too_large }
+}
+
+fn held_readings(state: State, slot: SlotId, names: [Name]) -> Held {
+  claim if state.is_valid() { is_held(result, state, slot, names) }
+
+  Map.of(names.sorted(), name => (name, state.readings_of(slot, name)))
+}
+
+fn latest_readings(held: Held) -> Latest {
+  claim every name, _ in held { result.has(name) }
+  claim every name, reading in result { held.has(name) and identical(reading, held[name].last()) }
+
+  Map.of_pairs(held.map((name, readings) => (name, readings.last())))
+}
+
+fn is_up_to_date(kept: Save, latest: Latest) -> Bool {
+  claim result
+    == ((every name, _ in kept.files { latest.has(name) }) and every name, reading in latest {
+      reading is some(held) and kept.files.get(name) == held.header
+    })
+
+  kept.files.all((name, _) => latest.has(name))
+    and latest.all((name, reading) => reading is some(held) and kept.files.get(name) == held.header)
 }
 
 // The files of the last save come first, so that the search advances one of them if it can.
-fn candidates(held: Map<Name, List<Reading>>, last: Save?) -> List<Candidates> {
+fn candidates(held: Held, last: Save?) -> List<Candidates> {
+  claim every name, _ in held {
+    any each in result { each.name == name }
+  }
+
   claim every each in result {
-    held.has(each.name) and every header in each.headers {
-      any one in held[each.name] { one.progress is :whole and identical(one.header, header) }
+    held.has(each.name)
+      and are_usable(each.headers, held[each.name], last?.revision_of(each.name) else 0)
+      and (search.is_latest_first(each.headers) or not is_earliest_first(held[each.name]))
+  }
+
+  claim every j in 0..result.size {
+    every i in 0..j { result[i].name != result[j].name }
+  }
+
+  claim every j in 0..result.size {
+    every i in 0..j {
+      is_saved(last, result[i].name) or not is_saved(last, result[j].name)
     }
   }
 
   files = held.map((name, readings) => {
     // Revisions from before the last save may not have been cleaned up yet.
-    earliest = last?.revision_of(name) else 0
-    usable = readings.filter(each => each.progress is :whole and each.header.revision >= earliest)
-    Candidates { name, headers: usable.reversed().map(each => each.header) }
+    Candidates { name, headers: usable_headers(readings, last?.revision_of(name) else 0) }
   })
 
   files.sorted_by(each => if last is some(kept) and kept.files.has(each.name) { 0 } else { 1 })
+}
+
+fn usable_headers(readings: [Reading], earliest: Int) -> List<Header> {
+  claim are_usable(result, readings, earliest)
+  claim if is_earliest_first(readings) { search.is_latest_first(result) }
+
+  usable = readings.filter(each => each.progress is :whole and each.header.revision >= earliest)
+  usable.reversed().map(each => each.header)
 }
 
 // Returns none if the files aren't newer than the last save.

@@ -24,17 +24,7 @@ pub type Answer = found(Files) | impossible | gave_up
 
 // Finds the set with the latest revision of the first file, then of the second, and so on.
 pub fn best_set(files: [Candidates], budget: Int = default_budget) -> Answer {
-  claim if result is :found(set) {
-    every name, header in set {
-      any each in files {
-        each.name == name and any other in each.headers { identical(other, header) }
-      }
-    }
-  }
-
-  claim if result is :found(set) {
-    every each in files { set.has(each.name) }
-  }
+  claim if are_in_order(files) and result is :found(set) { is_drawn_from(set, files) }
 
   // **No set is missed.** Unless it gives up, it finds one that's as good as any that agrees.
   claim every other: Files {

@@ -96,3 +96,13 @@ test "the largest save is found among nine moments, of which only the earliest i
 
   expect best_set(files) is :found(found) and found.all((_, header) => header.revision == 1)
 }
+
+// The proofs allow the search to give up, so this is what shows that its budget is enough.
+test "the latest revisions of the largest save are found if they agree" {
+  are_linked = each(false, true)
+  files = List.filled_by(256, own => candidates(List.filled_by(9, age => {
+    sample("f{own}", 9 - age, if are_linked { "f{(own + 1) % 256}={9 - age}" } else { "" })
+  })))
+
+  expect best_set(files) is :found(found) and found.all((_, header) => header.revision == 9)
+}

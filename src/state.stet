@@ -99,15 +99,25 @@ pub fn State.is_published(self, id: ReadingId) -> Bool { @published_revision(id.
 
 // The readings of one file, from its earliest revision to its latest.
 pub fn State.readings_of(self, slot: SlotId, name: Name) -> List<Reading> {
-  claim if @is_valid() {
-    every held in result {
-      identical(@readings.row((slot, name, held.header.revision)), some(held))
-    }
-  }
+  claim if @is_valid() { @are_readings_of(slot, name, result) }
 
   rows = @readings.all().under((slot, name)).to_list()
   prove every (id, held) in rows {
     id.0 == slot and id.1 == name and identical(@readings.row(id), some(held))
+  }
+
+  prove every revision: Revision {
+    if @readings.row((slot, name, revision)) is not none {
+      any (id, _) in rows { id.2 == revision }
+    }
+  }
+
+  prove every j in 0..rows.size {
+    every i in 0..j { rows[i].0 < rows[j].0 }
+  }
+
+  prove every j in 0..rows.size {
+    every i in 0..j { rows[i].0.2 < rows[j].0.2 }
   }
 
   var readings = List<Reading>()

@@ -1,0 +1,187 @@
+// The terms in which `attempt` makes its claims, and the lemmas that prove them. The terms read the
+// stored rows directly, and share no lookup with the code.
+part of publish
+
+import ./file { Header, Revision }
+
+// The set has just the listed files, each has arrived whole, and they agree.
+pub spec fn is_complete(set: Files, state: State, slot: SlotId, names: [Name]) -> Bool {
+  save.agrees(set)
+    and (every name in names { set.has(name) })
+    and every name, header in set { names.has(name) and has_whole(state, slot, name, header) }
+}
+
+spec fn has_whole(state: State, slot: SlotId, name: Name, header: Header) -> Bool {
+  state.readings.row((slot, name, header.revision)) is some(held)
+    and held.progress is :whole
+    and identical(held.header, header)
+}
+
+pub spec fn would_replace(set: Files, last: Save?) -> Bool {
+  last is not some(kept) or save.is_newer(set, kept.files)
+}
+
+pub spec fn has_newer_set(state: State, slot: SlotId, names: [Name]) -> Bool {
+  any set: Files {
+    is_complete(set, state, slot, names) and would_replace(set, state.saves.row(slot))
+  }
+}
+
+pub spec fn all_sets_are_allowed(state: State, slot: SlotId, names: [Name]) -> Bool {
+  every set: Files {
+    if is_complete(set, state, slot, names) { quota.allows_save(set) }
+  }
+}
+
+// The published save has just the listed files, and the slot has no later reading of any of them,
+// not even an unfinished or a torn one.
+pub spec fn is_current(state: State, slot: SlotId, names: [Name]) -> Bool {
+  state.saves.row(slot) is some(kept)
+    and (every name in names { kept.files.has(name) })
+    and every name, header in kept.files {
+      names.has(name) and has_none_after(state, slot, name, header.revision)
+    }
+}
+
+spec fn has_none_after(state: State, slot: SlotId, name: Name, revision: Int) -> Bool {
+  every later: Revision {
+    later <= revision or state.readings.row((slot, name, later)) is none
+  }
+}
+
+// `latest` has just the listed files, each with the reading of its highest revision.
+pub spec fn is_latest(latest: Latest, state: State, slot: SlotId, names: [Name]) -> Bool {
+  (every name in names { latest.has(name) }) and every name, reading in latest {
+    names.has(name) and match reading {
+      some(held) => identical(state.readings.row((slot, name, held.header.revision)), reading)
+        and has_none_after(state, slot, name, held.header.revision)
+      none => has_none_after(state, slot, name, -1)
+    }
+  }
+}
+
+spec fn is_held(held: Held, state: State, slot: SlotId, names: [Name]) -> Bool {
+  (every name in names { held.has(name) }) and every name, readings in held {
+    names.has(name) and state.are_readings_of(slot, name, readings)
+  }
+}
+
+// The headers are just those of the whole readings from revision `earliest` on.
+spec fn are_usable(headers: [Header], readings: [Reading], earliest: Int) -> Bool {
+  (every header in headers {
+    header.revision >= earliest
+      and any one in readings { one.progress is :whole and identical(one.header, header) }
+  })
+    and every one in readings {
+      if one.progress is :whole and one.header.revision >= earliest {
+        any header in headers { identical(one.header, header) }
+      }
+    }
+}
+
+spec fn is_saved(last: Save?, name: Name) -> Bool { last is some(kept) and kept.files.has(name) }
+
+// The search is given just the listed files, with the last save's first, and each has all of its
+// whole revisions that aren't before the published one.
+spec fn are_candidates(files: [Candidates], state: State, slot: SlotId, names: [Name]) -> Bool {
+  last = state.saves.row(slot)
+  search.are_in_order(files)
+    and (every j in 0..files.size {
+      every i in 0..j {
+        is_saved(last, files[i].name) or not is_saved(last, files[j].name)
+      }
+    })
+    and (every name in names {
+      any each in files { each.name == name }
+    })
+    and every each in files {
+      names.has(each.name)
+        and are_whole_since(each, state, slot, last?.revision_of(each.name) else 0)
+    }
+}
+
+spec fn are_whole_since(each: Candidates, state: State, slot: SlotId, earliest: Int) -> Bool {
+  (every header in each.headers {
+    header.revision >= earliest and has_whole(state, slot, each.name, header)
+  })
+    and every header: Header {
+      if header.revision >= earliest and has_whole(state, slot, each.name, header) {
+        any one in each.headers { identical(one, header) }
+      }
+    }
+}
+
+// If any set is newer then the best one is, since the search prefers to advance a published file.
+proof fn best_is_newer(
+  state: State,
+  slot: SlotId,
+  names: [Name],
+  files: [Candidates],
+  best: Files,
+  set: Files,
+) {
+  require are_candidates(files, state, slot, names)
+  require search.is_drawn_from(best, files),
+    search.is_drawn_from(set, files),
+    search.is_as_good(best, set, files)
+  require would_replace(set, state.saves.row(slot))
+  claim would_replace(best, state.saves.row(slot))
+
+  if state.saves.row(slot) is some(kept) {
+    prove not save.has_later_file(kept.files, best)
+    prove if save.has_later_file(set, kept.files) { save.has_later_file(best, kept.files) }
+    prove save.has_names_of(best, set) and save.has_names_of(set, best)
+  }
+}
+
+proof fn newer_set_is_candidate(
+  state: State,
+  slot: SlotId,
+  names: [Name],
+  files: [Candidates],
+  set: Files,
+) {
+  require are_candidates(files, state, slot, names)
+  require is_complete(set, state, slot, names), would_replace(set, state.saves.row(slot))
+  claim search.is_drawn_from(set, files)
+}
+
+spec fn is_right_answer(answer: search.Answer, state: State, slot: SlotId, names: [Name]) -> Bool {
+  match answer {
+    :found(best) => (is_complete(best, state, slot, names) or not save.agrees(best))
+      and (would_replace(best, state.saves.row(slot)) or not has_newer_set(state, slot, names))
+    :impossible => not has_newer_set(state, slot, names)
+    :gave_up => true
+  }
+}
+
+proof fn search_is_right(
+  answer: search.Answer,
+  files: [Candidates],
+  state: State,
+  slot: SlotId,
+  names: [Name],
+) {
+  require are_candidates(files, state, slot, names), identical(answer, search.best_set(files))
+  claim is_right_answer(answer, state, slot, names)
+
+  last = state.saves.row(slot)
+  prove every set: Files {
+    if is_complete(set, state, slot, names) and would_replace(set, last) {
+      answer is :gave_up or (answer is :found(best) and would_replace(best, last))
+    }
+  } by {
+    newer_set_is_candidate(state, slot, names, files, set)
+    if answer is :found(best) { best_is_newer(state, slot, names, files, best, set) }
+  }
+}
+
+proof fn up_to_date_is_current(latest: Latest, state: State, slot: SlotId, names: [Name]) {
+  claim if state.is_valid()
+      and is_latest(latest, state, slot, names)
+      and state.saves.row(slot) is some(kept) {
+    is_up_to_date(kept, latest) == is_current(state, slot, names)
+  }
+
+  claim not (is_current(state, slot, names) and has_newer_set(state, slot, names))
+}
