@@ -1,39 +1,57 @@
 // Removes the readings that a slot no longer needs. They may take hundreds of megabytes, which one
 // change would hold in memory while every other writer waited, so they're listed first and then
 // removed in batches. Any that a crash leaves behind are listed again the next time.
+import ./file { Name, Revision }
 import ./state { ReadingId, SlotId, State }
 
 const batch_bytes = 4 << 20
 const batch_readings = 128
 
+// One of a slot's readings. It doesn't say whose, so a list can't lead a removal to another slot.
+pub type Listed = (Name, Revision)
+
 // The readings that the published save has made useless, which is all but its own files and their
 // later revisions.
-pub fn superseded(state: State, slot: SlotId) -> List<ReadingId> {
-  state.readings.all().under(slot).keys().filter(((_, name, revision)) => {
+pub fn superseded(state: State, slot: SlotId) -> List<Listed> {
+  all_readings(state, slot).filter(((name, revision)) => {
     state.published_revision(slot, name) is not some(published) or revision < published
   })
 }
 
-pub fn unpublished(state: State, slot: SlotId) -> List<ReadingId> {
-  state.readings.all().under(slot).keys().filter(id => not state.is_published(id))
+pub fn unpublished(state: State, slot: SlotId) -> List<Listed> {
+  all_readings(state, slot)
+    .filter(((name, revision)) => state.published_revision(slot, name) != revision)
 }
 
-// Removes the first few of these readings, and returns how many of the ids it got through.
-pub fn remove_batch(edit state: State, ids: [ReadingId]) -> Size {
+fn all_readings(state: State, slot: SlotId) -> List<Listed> {
+  state.readings.all().under(slot).keys().map(((_, name, revision)) => (name, revision))
+}
+
+// Removes the first few of these readings, and returns how many of them it got through.
+pub fn remove_batch(edit state: State, slot: SlotId, listed: [Listed]) -> Size {
+  // **However stale the list is, a published file is safe,** and so is any that wasn't listed.
+  claim every id: ReadingId {
+    if (old state).is_published(id) or not listed.has((id.1, id.2)) {
+      state.has_same_reading(old state, id)
+    }
+  }
+
+  claim state.differs_only_in(old state, slot)
   claim state.keeps_integrity(old state)
 
   var bytes = 0
-  for done, id in ids {
+  for done, (name, revision) in listed {
     if bytes >= batch_bytes or done == batch_readings { return done }
 
     // Since it was listed, another connection may have published or removed it.
+    id: ReadingId = (slot, name, revision)
     if state.is_published(id) { continue }
     bytes += (state.readings.get(id) else continue).header.size
     state.remove_reading(id)
-    release_if_empty(edit state, id.0)
+    release_if_empty(edit state, slot)
   }
 
-  ids.size
+  listed.size
 }
 
 // A slot with a published save is never empty.

@@ -30,6 +30,6 @@ test "a batch is limited in bytes and in readings" {
   header = file.Header { ..sample("town", 1).header, size }
   for i in 0..200 { _ = upload.announce(edit state, slot, "town-{i}", header) }
 
-  expect remove_batch(edit state, unpublished(state, slot)) == batch
+  expect remove_batch(edit state, slot, unpublished(state, slot)) == batch
   expect state.readings.size() == 200 - batch
 }

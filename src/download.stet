@@ -13,6 +13,9 @@ import ./state { database, ReadingId, SlotId, State }
 const time_limit = 30m
 
 pub fn send_save(edit connection: listener.Connection, slot: SlotId) {
+  // It only reads pieces of this slot's published files, at their published revisions.
+  claim before read_piece(from, id, _) { id.0 == slot and from.is_published(id) }
+
   snapshot = database.state()
   published = snapshot.saves.get(slot) else fail Rejection.no_save
   tasks.limit_waits(time_limit, () => {

@@ -155,3 +155,12 @@ pub spec fn is_earliest_first(readings: [Reading]) -> Bool {
     every i in 0..j { readings[i].header.revision < readings[j].header.revision }
   }
 }
+
+// Every other slot has the same save, readings and pieces as it had, and is still counted or not.
+pub spec fn State.differs_only_in(self, was: State, slot: SlotId) -> Bool {
+  (every other: SlotId {
+    other == slot
+      or (identical(@saves.row(other), was.saves.row(other))
+        and @slots.row((other.player, other.name)) == was.slots.row((other.player, other.name)))
+  }) and every id: ReadingId { id.0 == slot or @has_same_reading(was, id) }
+}

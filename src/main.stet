@@ -12,6 +12,9 @@ import server/saved_state_disk
 import ./state { database }
 import ./talk
 
+// Nothing gets round the proof that a change stays in its slot.
+claim never uses saved_state.Database.change except [talk.change]
+
 data Options is cli.Cli {
   listen: net.Address,  // where clients connect
   data: cli.File?,      // the folder that holds the saves (data by default)

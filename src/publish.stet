@@ -62,6 +62,7 @@ pub fn attempt(edit state: State, slot: SlotId, names: [Name]) -> Outcome fails 
   }
 
   claim (succeeds and result is :published(_)) or identical(state, was)
+  claim state.differs_only_in(was, slot)
   claim state.keeps_integrity(was)
 
   last = state.saves.get(slot)

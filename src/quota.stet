@@ -19,6 +19,7 @@ pub fn allows_save(files: Files) -> Bool {
 // Makes room for a new reading of a file. Its whole size is counted from now on, so a piece is
 // never over a quota.
 pub fn make_room(edit state: State, slot: SlotId, name: Name, size: Int) fails Rejection {
+  claim state.differs_only_in(old state, slot)
   claim state.only_removes_from(old state)
   claim state.keeps_integrity(old state)
 
@@ -37,6 +38,7 @@ pub fn make_room(edit state: State, slot: SlotId, name: Name, size: Int) fails R
 // If the file has all the revisions that it may, drops the earliest that isn't whole, or else the
 // earliest of all.
 fn evict_revision(edit state: State, slot: SlotId, name: Name) {
+  claim state.differs_only_in(old state, slot)
   claim state.only_removes_from(old state)
   claim state.keeps_integrity(old state)
 

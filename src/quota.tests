@@ -11,7 +11,7 @@ fn revisions_held(state: State, name: Name) -> List<Int> {
 }
 
 fn discard(edit state: State, from: SlotId) {
-  remove_all(edit state, cleanup.unpublished(state, from))
+  remove_all(edit state, cleanup.unpublished(state, from), from)
 }
 
 // Nothing is sent, so the size needn't match the digest.

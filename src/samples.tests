@@ -3,7 +3,7 @@ import codec
 import sha256
 import ./cleanup
 import ./file { Header, Name, Revision }
-import ./state { ReadingId, SlotId, State }
+import ./state { SlotId, State }
 import ./upload { Piece }
 
 pub const slot = SlotId { player: "ann", name: "quest" }
@@ -71,7 +71,9 @@ pub fn upload_all(edit state: State, game_files: [Sample]) {
   }
 }
 
-pub fn remove_all(edit state: State, ids: [ReadingId]) {
+pub fn remove_all(edit state: State, listed: [cleanup.Listed], from: SlotId = slot) {
   var done = 0
-  while done < ids.size { done += cleanup.remove_batch(edit state, ids[done..]) }
+  while done < listed.size {
+    done += cleanup.remove_batch(edit state, from, listed[done..])
+  }
 }

@@ -11,7 +11,7 @@ import ./download
 import ./protocol { Command }
 import ./publish
 import ./rejection { Rejection }
-import ./state { database, ReadingId, SlotId, State }
+import ./state { database, SlotId, State }
 import ./upload
 
 const max_token_line_size = 1_024
@@ -25,6 +25,15 @@ pub const options: listener.Options = listener.Options {
 }
 
 pub fn handle_connection(edit connection: listener.Connection, tokens: config.Tokens) {
+  // **A connection only changes or downloads the slots of the player whose token it gave.**
+  claim before change(slot, _) {
+    any auth_throttle.verify_token_text returned :valid(owner) { slot.player == owner }
+  }
+
+  claim before download.send_save(_, slot) {
+    any auth_throttle.verify_token_text returned :valid(owner) { slot.player == owner }
+  }
+
   player = sign_in(edit connection, tokens) catch Rejection(reason) {
     return connection.send(protocol.rejection_reply(reason))
   }
@@ -66,43 +75,55 @@ fn sign_in(edit connection: listener.Connection, tokens: config.Tokens) -> Text 
 fn respond(edit connection: listener.Connection, slot: SlotId, command: Command) {
   match command {
     :announce(name, header) => {
-      progress = change(state => upload.announce(edit state, slot, name, header))
+      progress = change(slot, (state, own) => upload.announce(edit state, own, name, header))
       connection.send(protocol.announcement_reply(progress))
     }
     :piece(name, revision, number, length) => {
       piece = upload.Piece { file: name, revision, number, bytes: connection.read_exact(length) }
-      progress = change(state => upload.add_piece(edit state, slot, piece))
+      progress = change(slot, (state, own) => upload.add_piece(edit state, own, piece))
       connection.send(protocol.piece_reply(progress))
     }
     :publish(names) => {
-      outcome = change(state => publish.attempt(edit state, slot, names))
+      outcome = change(slot, (state, own) => publish.attempt(edit state, own, names))
       if outcome is :published(_) {
-        remove_readings(
-          store.read_state(database.state(), state => cleanup.superseded(state, slot))
-        )
+        listed = store.read_state(database.state(), state => cleanup.superseded(state, slot))
+        remove_readings(slot, listed)
       }
 
       connection.send(protocol.publish_reply(outcome))
     }
     :download => download.send_save(edit connection, slot)
     :discard => {
-      remove_readings(store.read_state(database.state(), state => cleanup.unpublished(state, slot)))
+      listed = store.read_state(database.state(), state => cleanup.unpublished(state, slot))
+      remove_readings(slot, listed)
       connection.send("OK\n")
     }
   }
 }
 
-fn remove_readings(ids: [ReadingId]) {
+fn remove_readings(slot: SlotId, listed: [cleanup.Listed]) {
   var done = 0
-  while done < ids.size {
-    left = ids[done..]
-    done += change(state => cleanup.remove_batch(edit state, left))
+  while done < listed.size {
+    left = listed[done..]
+    done += change(slot, (state, own) => cleanup.remove_batch(edit state, own, left))
   }
 }
 
-// Runs `apply` on a draft of the State, and waits until its edits are on disk.
-fn change<T: Copy + Owned>(apply: fn(edit State) -> T fails Rejection) -> T {
-  database.change(rules.no_caller(), (state, _) => apply(edit state))
+// Runs `apply` on a draft of the State, and waits until its edits are on disk. It's passed the
+// slot, since the proof below doesn't know what a closure has captured.
+fn change<T: Copy + Owned>(slot: SlotId, apply: fn(edit State, SlotId) -> T fails Rejection) -> T {
+  database.change(rules.no_caller(), (state, _) => apply_in_slot(edit state, slot, apply))
+}
+
+fn apply_in_slot<T: Copy + Owned>(
+  edit state: State,
+  slot: SlotId,
+  apply: fn(edit State, SlotId) -> T fails Rejection,
+) -> T {
+  // **A change touches only its own slot.** This is proved of each function that's passed in.
+  claim state.differs_only_in(old state, slot)
+
+  apply(edit state, slot)
 }
 
 pub fn send_goodbye(socket: net.Conn, reason: listener.EndReason) {

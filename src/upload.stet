@@ -17,6 +17,7 @@ pub fn announce(edit state: State, slot: SlotId, name: Name, header: Header) -> 
     state.readings.row((slot, name, header.revision)) == Reading { header, progress: result }
   }
 
+  claim state.differs_only_in(old state, slot)
   claim state.has_no_new_pieces(old state)
   claim if succeeds { state.keeps_integrity(old state) }
 
@@ -53,6 +54,7 @@ pub fn add_piece(edit state: State, slot: SlotId, piece: Piece) -> Progress fail
     state.readings.row((slot, piece.file, piece.revision))?.progress == :whole
   }
 
+  claim state.differs_only_in(old state, slot)
   claim if succeeds { state.keeps_integrity(old state) }
 
   id: ReadingId = (slot, piece.file, piece.revision)
@@ -124,6 +126,7 @@ fn pieces_match_digest(state: State, id: ReadingId, header: Header) -> Bool {
 // A piece of a revision that was never announced shows that the game has rewritten the file, so the
 // unfinished readings of earlier revisions can't be finished.
 fn tear_overtaken(edit state: State, later: ReadingId) -> Progress fails Rejection {
+  claim state.differs_only_in(old state, later.0)
   claim state.has_no_new_pieces(old state)
   claim if succeeds { state.keeps_integrity(old state) }
 
