@@ -1,4 +1,5 @@
 // These tests run the real main on a simulated network, disk and clock.
+import random
 import server/scenarios {
   checkpoint, close, power_loss, send_sigterm, set_disk_fault, start, write_bytes,
   write_bytes_until,
@@ -8,7 +9,7 @@ import ./samples { piece_request, Sample, sample }
 with scenarios
 
 fn with_server(scenario: fn()) {
-  tokens = "TOKENS=ann:token-of-player-ann,bob:token-of-player-bob"
+  tokens = "TOKENS=ann:token-of-player-ann,bob:token-of-player-bob,anna:token-of-player-anna"
   scenarios.run(main, settings: [tokens, "--listen", "127.0.0.1:8090"], scenario)
 }
 
@@ -201,6 +202,100 @@ test "players and slots don't share files" {
 
     expect publish_files("bob", moment(1)) == "PUBLISHED 1\n"
     expect download("ann") == as_downloaded(1, moment(5))
+  })
+}
+
+// Random requests of every kind. Each player uses the same names and revisions, with other bytes.
+fn random_requests(edit rng: random.Rng, player: Str) -> List<Text> {
+  var requests = List<Text>()
+  for _ in 0..30 {
+    files = moment(1 + rng.below(3), size: 20 + player.size)
+    game_file = files[rng.below(2)]
+    announcement = game_file.announcement()
+    piece = piece_request(game_file.piece(0)).utf8_lossy()
+    steps: List<Text> = match rng.below(12) {
+      0..=4 => [announcement, piece]
+      5 => [announcement]
+      6 => [piece]
+      7..=8 => ["PUBLISH quest bag party\n"]
+      9 => ["PUBLISH quest bag\n"]
+      10 => ["DOWNLOAD quest\n"]
+      else => ["DISCARD quest\n"]
+    }
+
+    slot = if rng.below(4) == 0 { " aquest" } else { " quest" }
+    for step in steps { requests.push(step.replace(" quest", slot)) }
+  }
+
+  requests + ["DOWNLOAD quest\n", "DOWNLOAD aquest\n"]
+}
+
+// Runs the players' requests on a new server, in turns, and returns the replies that each got.
+fn replies_to(scripts: [(Text, List<Text>)]) -> List<List<Text>> {
+  var replies = scripts.map(_ => List<Text>())
+  with_server(() => {
+    for (player, _) in scripts { sign_in(player, player) }
+    for turn in 0..(scripts.map(((_, requests)) => requests.size).max() else 0) {
+      for i, (player, requests) in scripts {
+        if requests.get(turn) is some(request) { replies[i].push(send(player, request)) }
+      }
+    }
+  })
+
+  replies
+}
+
+// Returns Ann's replies. One name begins the other, and "ann" with "aquest" spells the same as
+// "anna" with "quest", in case keys are ever joined or matched by their start.
+fn expect_same_replies_as_alone(ann: List<Text>, anna: List<Text>) -> List<Text> {
+  together = replies_to([("ann", ann), ("anna", anna)])
+  expect together == replies_to([("ann", ann)]) + replies_to([("anna", anna)])
+  expect together.all(replies => not replies.has("") and not replies.has("ERR bad\n"))
+  together[0]
+}
+
+test "no reply to one player depends on what another does" (seed: u32) {
+  set_time_limit(120s)
+  var rng = random.new(seed)
+  _ = expect_same_replies_as_alone(
+    random_requests(edit rng, "ann"),
+    random_requests(edit rng, "anna"),
+  )
+}
+
+// Only its announcement is sent, so it needs no bytes.
+fn large_announcement(name: Str, slot: Str = "quest") -> Text {
+  "FILE {slot} {name} 1 {16 << 20} {"0".repeat(64)}\n"
+}
+
+test "a player reaches each limit at the same point, however much another keeps" {
+  set_time_limit(120s)
+  requests = List.filled_by(37, i => large_announcement("town-{i}", "heavy"))
+    + List.filled_by(9, i => sample("party", i).announcement())
+    + List.filled_by(2, i => piece_request(sample("party", i).piece(0)).utf8_lossy())
+    + List.filled_by(31, i => large_announcement("town", "slot-{i}"))
+
+  replies = expect_same_replies_as_alone(requests, requests)
+  expect replies.filter(reply => reply.starts_with("ERR"))
+    == ["ERR full\n", "ERR unannounced\n", "ERR too_many_slots\n"]
+}
+
+test "one player's DISCARD and cleanup leave another's unpublished readings alone" {
+  with_server(() => {
+    for player in ["ann", "anna"] { sign_in(player, player) }
+    [bag, party] = moment(1, size: 70_000) else panic("a moment has two files")
+    upload("anna", [bag])
+    expect send("anna", concat([party.announcement(), piece_request(party.piece(0))]))
+      == "SEND 0 1\nMORE 1\n"
+
+    upload("ann", moment(1))
+    expect send("ann", "DISCARD quest\n") == "OK\n"
+    upload("ann", moment(1))
+    expect publish_files("ann", moment(2)) == "PUBLISHED 1\n"
+
+    expect send("anna", piece_request(party.piece(1))) == "WHOLE\n"
+    expect send("anna", "PUBLISH quest bag party\n") == "PUBLISHED 1\n"
+    expect download("anna") == as_downloaded(1, [bag, party])
   })
 }
 
