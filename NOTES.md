@@ -23,6 +23,7 @@ SPEC.md doesn't settle these. Each has the answer that the server gives today.
 - If the preferred set is over the size limit, no other is tried. The reply names the files to read again, and is only `ERR too_large` once the latest revisions are whole and agree.
 - A file keeps eight unpublished revisions. A ninth evicts the earliest that's torn or unfinished, or else the earliest of all.
 - Publishing drops earlier revisions, and all revisions of any file that wasn't listed, even one that another connection is still sending.
+- DISCARD, and the cleanup after publishing, go a few files at a time. A revision that another connection publishes meanwhile is kept, but one that it only sends again may still be dropped. A crash can leave some behind, intact, until the next DISCARD or new save.
 - Announcing an unpublished revision with a different header starts it again. A published revision can't be altered, so the game has to write a later one.
 - A piece that repeats one that has arrived, or belongs to a whole file, is ignored.
 - A revision that was announced by mistake counts as the file's latest until a later one comes or DISCARD drops it.

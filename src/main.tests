@@ -1,10 +1,11 @@
 // These tests run the real main on a simulated network, disk and clock.
 import random
 import server/scenarios {
-  checkpoint, close, power_loss, send_sigterm, set_disk_fault, start, write_bytes,
+  checkpoint, close, power_loss, send_sigterm, set_disk_fault, start, wait, write_bytes,
   write_bytes_until,
 }
 import ./samples { piece_request, Sample, sample }
+import ./upload { Piece }
 
 with scenarios
 
@@ -353,6 +354,169 @@ test "whatever fails, the old save or the new one is downloadable, and a confirm
     sign_in("later")
     expect download("later") == as_downloaded(2, moment(2))
   })
+}
+
+// Publishes moment 1, and uploads moment 2. Cleanup goes by name, and a large reading ends its
+// batch, so the two here make a DISCARD remove the bag in its second batch and the party in its
+// third.
+fn prepare_long_discard() {
+  for connection in ["discarder", "uploader"] { sign_in(connection) }
+  expect publish_files("uploader", moment(1)) == "PUBLISHED 1\n"
+  upload("uploader", moment(2))
+  for name in ["abbey", "mill"] {
+    expect send("uploader", large_announcement(name)).starts_with("SEND")
+  }
+}
+
+// Whether the server would ask for this one-piece file again.
+fn is_forgotten(connection: Str, game_file: Sample) -> Bool {
+  reply = send(connection, game_file.announcement())
+  expect reply is "SEND 0\n" | "WHOLE\n"
+  reply == "SEND 0\n"
+}
+
+// Sends `first`, and while it's running on a slow disk, sends `second`. Returns both replies.
+fn overlap(first: Str, delay: Duration, second: [u8]) -> List<Text> {
+  set_disk_fault(:slow(200ms))
+  replies = tasks.map_index(2, i => {
+    if i == 0 { return send("discarder", first) }
+    wait(delay)
+    send("uploader", second)
+  })
+
+  set_disk_fault(:ok)
+  replies
+}
+
+test "a PUBLISH between the batches of a DISCARD makes a whole save, or leaves the last one" {
+  var seen = List<Text>()
+  for step in 0..8 {
+    with_server(() => {
+      prepare_long_discard()
+      replies = overlap("DISCARD quest\n", 100ms * step, "PUBLISH quest bag party\n")
+      expect replies[0] == "OK\n"
+      seen.push_unique(replies[1])
+
+      at = if replies[1] == "PUBLISHED 2\n" { 2 } else { 1 }
+      expect download("uploader") == as_downloaded(at, moment(at))
+      for each in moment(2) { expect is_forgotten("uploader", each) == (at == 1) }
+    })
+  }
+
+  expect seen == ["PUBLISHED 2\n", "REREAD 1\nbag behind party\n", "CURRENT 1\n"]
+}
+
+test "a piece that arrives during a DISCARD leaves nothing behind to join a later reading" {
+  var seen = List<Text>()
+  for step in 0..8 {
+    with_server(() => {
+      prepare_long_discard()
+      town = sample("town", 1, size: 65_537)
+      expect send("uploader", town.announcement()) == "SEND 0 1\n"
+      stray = piece_request(Piece { ..town.piece(1), bytes: [0] })
+      replies = overlap("DISCARD quest\n", 100ms * step, stray)
+      expect replies[0] == "OK\n"
+      seen.push_unique(replies[1])
+
+      expect send("uploader", town.requests()) == "SEND 0 1\nMORE 1\nWHOLE\n"
+      expect send("uploader", "PUBLISH quest bag party town\n") == "PUBLISHED 2\n"
+      expect download("uploader") == as_downloaded(2, moment(1) + [town])
+    })
+  }
+
+  expect seen == ["MORE 1\n", "ERR unannounced\n"]
+}
+
+test "a file that one save's cleanup has listed is kept if the next save takes it in time" {
+  var seen = List<Text>()
+  for step in 1..10 {
+    with_server(() => {
+      prepare_long_discard()
+      town = sample("town", 1)
+      upload("uploader", [town])
+      replies = overlap("PUBLISH quest bag party\n", 100ms * step, "PUBLISH quest bag party town\n")
+      expect replies[0] == "PUBLISHED 2\n"
+      seen.push_unique(replies[1])
+
+      is_taken = replies[1] == "PUBLISHED 3\n"
+      expected = if is_taken {
+        as_downloaded(3, moment(2) + [town])
+      } else {
+        as_downloaded(2, moment(2))
+      }
+
+      expect download("uploader") == expected
+    })
+  }
+
+  expect seen == ["PUBLISHED 3\n", "REREAD 1\ntown missing\n"]
+}
+
+test "when a DISCARD, an upload and a download run at once, the save is always one moment" {
+  with_server(() => {
+    prepare_long_discard()
+    sign_in("downloader")
+    requests = moment(3).map(each => each.requests()).join([]) + "PUBLISH quest bag party\n".bytes
+    replies = simulate(only: [], () => tasks.map_index(3, i => match i {
+      0 => send("discarder", "DISCARD quest\n")
+      1 => send("uploader", requests)
+      else => download("downloader")
+    }))
+
+    expect replies[0] == "OK\n" and not replies[1].contains("ERR down")
+    saves =
+      [(1, 1), (2, 2), (2, 3)].map(((generation, at)) => as_downloaded(generation, moment(at)))
+    found = download("downloader")
+    expect saves.has(found) and (found != saves[0]) == replies[1].ends_with("PUBLISHED 2\n")
+    expect replies[2] == saves[0] or replies[2] == found
+
+    _ = publish_files("uploader", moment(3))
+    expect download("downloader") == as_downloaded(if found == saves[1] { 3 } else { 2 }, moment(3))
+  })
+}
+
+// Checks the slot after a DISCARD that may have been cut short, and returns which of moment 2's
+// files were gone.
+fn recover_from_discard() -> List<Bool> {
+  sign_in("after")
+  expect download("after") == as_downloaded(1, moment(1))
+  forgotten = moment(2).map(each => is_forgotten("after", each))
+  expect publish_files("after", moment(2)) == "PUBLISHED 2\n"
+  expect download("after") == as_downloaded(2, moment(2))
+  forgotten
+}
+
+test "whatever fails in a DISCARD, the save stays, and each other file is either intact or gone" {
+  with_server(() => {
+    prepare_long_discard()
+    reply = simulate(() => send("discarder", "DISCARD quest\n"))
+    forgotten = recover_from_discard()
+    if reply == "OK\n" { expect forgotten == [true, true] }
+  })
+}
+
+test "after a power failure between the batches of a DISCARD, the player can go on or discard again" {
+  discards_again = each(false, true)
+  var seen = List<List<Bool>>()
+  for step in 0..8 {
+    with_server(() => {
+      prepare_long_discard()
+      set_disk_fault(:slow(200ms))
+      _ = write_bytes("discarder", "DISCARD quest\n", 50ms + 100ms * step)
+      power_loss()
+      set_disk_fault(:ok)
+      start([])
+      if discards_again {
+        sign_in("again")
+        expect send("again", "DISCARD quest\n") == "OK\n"
+      }
+
+      seen.push_unique(recover_from_discard())
+    })
+  }
+
+  stages: List<List<Bool>> = [[false, false], [true, false], [true, true]]
+  expect seen == if discards_again { stages[2..] } else { stages[..] }
 }
 
 test "with a full disk, an upload is refused and the save can still be downloaded" {
