@@ -96,10 +96,6 @@ proof fn same_pieces_join_alike(now: Pieces, was: Pieces, id: ReadingId, count: 
   claim if has_same_pieces(now, was, id) { joined(now, id, count) == joined(was, id, count) }
 }
 
-pub proof fn same_reading_stays_sound(now: State, was: State, id: ReadingId) {
-  claim if now.has_same_reading(was, id) and was.is_sound(id) { now.is_sound(id) }
-}
-
 // A file that's still whole, under the same header, has the very pieces that it had.
 pub spec fn State.keeps_whole_files(self, was: State) -> Bool {
   every id: ReadingId {
@@ -120,10 +116,6 @@ pub proof fn one_edit_keeps_valid(now: State, was: State, id: ReadingId) {
   require was.is_valid(), not was.is_published(id), now.differs_only_at(was, id), now.is_sound(id)
 
   claim now.is_valid()
-
-  prove every other: ReadingId { now.is_sound(other) } by {
-    same_reading_stays_sound(now, was, other)
-  }
 }
 
 // Each reading is either as it was, or gone along with all of its pieces.

@@ -242,15 +242,10 @@ fn Search.fitting_any(self, own: Int, revisions: Choices) -> List<Choices> {
 
   var allowed = List.filled(@fitting.size, u16(0))
   for revision, fitting in @fitting[own] {
-    invariant allowed.size == @fitting.size
     invariant every picks: List<Int> {
       if are_allowed(picks, @fitting) and picks[own] < revision and has(revisions, picks[own]) {
         are_among(picks, allowed)
       }
-    }
-
-    prove if has(revisions, revision) { (revisions & bit(revision)) != 0 } by {
-      one_bit(revisions, revision)
     }
 
     if (revisions & bit(revision)) != 0 { add_choices(edit allowed, fitting) }
@@ -274,8 +269,5 @@ fn add_choices(edit allowed: [Choices], more: [Choices]) {
     }
   }
 
-  for other, choices in more {
-    proof in_either(allowed[other], choices)
-    allowed[other] |= choices
-  }
+  for other, choices in more { allowed[other] |= choices }
 }

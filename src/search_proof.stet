@@ -59,12 +59,6 @@ proof fn in_both(a: Choices, b: Choices) {
   }
 }
 
-proof fn in_either(a: Choices, b: Choices) {
-  claim every position in 0..16 {
-    has(a | b, position) == (has(a, position) or has(b, position))
-  }
-}
-
 proof fn one_bit(choices: Choices, at: Int) {
   require 0 <= at < 16
   claim has(choices, at) == ((choices & bit(at)) != 0)
@@ -100,10 +94,8 @@ proof fn latest_guess_wins(choices: [Choices], undecided: Int, solution: [Choice
     }
   }
 
-  lowest_bit(choices[undecided])
   one_bit(0, choices[undecided].trailing_zeros())
   lowest_bit(solution[undecided])
-  prove solution[undecided].trailing_zeros() == choices[undecided].trailing_zeros()
   prove every i in 0..undecided {
     every position in 0..16 {
       if has(choices[i], position) { solution[i].trailing_zeros() == position }

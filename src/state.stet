@@ -113,10 +113,6 @@ pub fn State.readings_of(self, slot: SlotId, name: Name) -> List<Reading> {
   }
 
   prove every j in 0..rows.size {
-    every i in 0..j { rows[i].0 < rows[j].0 }
-  }
-
-  prove every j in 0..rows.size {
     every i in 0..j { rows[i].0.2 < rows[j].0.2 }
   }
 

@@ -107,17 +107,7 @@ fn pieces_match_digest(state: State, id: ReadingId, header: Header) -> Bool {
       hash.has_input(so_far) and so_far.size <= number * file.piece_size
     }
 
-    spec was = hash
-    piece = state.piece(id, number)
-    hash.add(piece)
-    prove if state.has_pieces_except(id, header, []) { hash.has_input(so_far + piece) } by {
-      hash.add_appends_input(was, so_far, piece)
-    }
-  }
-
-  spec contents = joined(state.pieces, id, header.piece_count())
-  prove if hash.has_input(contents) { hash.digest_spec() == sha256.sha256_of(contents) } by {
-    hash.digest_matches_spec(contents)
+    hash.add(state.piece(id, number))
   }
 
   hash.digest()[..] == header.digest
