@@ -94,3 +94,12 @@ test "a revision that a crash left behind doesn't hide a newer save" {
   expect attempt(edit state, slot, ["bag", "party"]) == :published(2)
   expect state.saves.get(slot)?.files == files_of([sample("bag", 2), sample("party", 2)])
 }
+
+test "of two sets that fit, the one that's later in the first file by name is published" {
+  var state = State {}
+  preferred = [sample("bag", 2, "party=1"), sample("party", 1)]
+  upload_all(edit state, preferred + [sample("bag", 1), sample("party", 2, "bag=1")])
+  names: List<Name> = ["bag", "party"]
+  expect attempt(edit state, slot, each(names, names.reversed())) == :published(1)
+  expect state.saves.get(slot)?.files == files_of(preferred)
+}
