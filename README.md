@@ -65,17 +65,38 @@ Any request may get `ERR word`, which src/rejection.stet explains, or `ERR down`
 **Limits.** A name has up to 64 letters, digits, dots, dashes and underscores, and doesn't begin with a dot. A file may take 16 MiB, and a save 64 MiB in 256 files. A player has 32 slots, and each holds 576 MiB in 2,304 revisions.
 
 ## What's proved
-- A published save has every file that one of its members expects, at exactly the expected revision.
-- A published save is never removed, and is only replaced by a newer one, in which no file that they share goes back. This assumes that the store works as its authors say.
-- Given each listed file's latest revision, the list of files to read again is empty exactly when those are all whole and agree.
-- Once the game has stopped with a complete save, and just its files are listed, that list leaves out any file whose last revision has arrived whole. This assumes that nothing sent earlier had or expected a later revision. Looking up the latest revisions, and the reasons that are given, are only tested.
+The proofs assume that the store and the other libraries work as their authors say, and that the data began empty and was only changed by this code. They don't rule out a panic, which discards the change that it's in. Parsing requests and wording replies are only tested.
 
-These are checked as the server runs: a file's SHA-256 before it counts as whole, that every file of a published save is whole, and that no change touches a published file.
+**A save agrees, and only moves forward.**
+- A published save has every file that one of its members expects, at exactly the expected revision. The search's answer is checked for that on every call.
+- A published save is never removed, and is only replaced by a newer one, in which no file that they share goes back.
+- A set counts as newer if it advances a file and takes none back, or only adds files. Only dropping files doesn't count.
 
-The rest is only tested. That includes that the search finds the best set (against trying every set), that pieces of different revisions are never joined and an uploader catches up (against a game that rewrites its files at random moments), that players are kept apart, the limits, downloads, races, and crashes and disk faults at each write.
+**Revisions are never joined.**
+- A piece is only ever stored under the revision and number that it was sent with.
+- After every change, each whole file has all of its pieces, at their right lengths, and together they have the announced SHA-256. They don't change while it stays whole under that header.
+- Every file of a published save is whole, and no change touches it. That includes a cleanup whose list is out of date.
+- A download reads pieces only of the slot's published files, at their published revisions. That it sends them all, in order, is only tested, and so is that a good upload is accepted.
+
+**PUBLISH publishes, or says what to read again.**
+- If some whole revisions of the listed files agree and would be newer, a newer save of just those files is published. The exceptions are when the reply says `search-gave-up`, and when some set that agrees is over the size limit. That the search never gives up if the latest revisions agree, and that it only proposes sets that agree, are only tested.
+- Unless it gives up, the search passes over no set that agrees and comes earlier in its order of preference. That this order goes by name is only tested.
+- The reply is `CURRENT` exactly when the published save has just the listed files, and the server holds no later revision of any, even an unfinished or a torn one.
+- `REREAD` goes by each listed file's latest revision, and names at least one file. A `PUBLISH` is only rejected if those revisions are all whole and agree.
+- Once the game has stopped with a complete save, and just its files are listed, `REREAD` leaves out any file whose last revision has arrived whole. This assumes that nothing sent earlier had or expected a later revision. The reasons that it gives are only tested, and so is that an uploader catches up in the end (against a game that rewrites its files at random moments).
+
+**Players are kept apart.**
+- A connection only changes or downloads slots of the player whose token it gave. Matching a token to its player is the library's job.
+- A change to one slot, including DISCARD and cleanup, leaves every other slot's save, readings and pieces as they were.
+- That no reply depends on another player's data is only tested, by giving two players random requests, and ones that reach the quotas, and comparing their replies with those that each gets alone. Players do share the disk, the memory and the queue of writes, so one can slow another down, or cause `ERR down` or `ERR busy`.
+
+These are also checked as the server runs: that a file is only marked whole with the right number of pieces and the right SHA-256, that a whole file's pieces aren't changed, that every file of a published save is whole, and that no change touches a published file.
+
+The rest is only tested. That includes the limits, which readings cleanup lists, races (among uploads, downloads, PUBLISH, and the batches of a DISCARD or a cleanup), and crashes and disk faults at each write, including those of a DISCARD.
 
 ## How it's built
 - **main.stet**, **talk.stet** and **protocol.stet** start the server, handle each connection and parse its requests. **download.stet** streams a save.
 - **upload.stet** collects pieces, **quota.stet** limits them and **cleanup.stet** removes those that are no longer needed.
 - **publish.stet** asks **search.stet** for a set, has **save.stet** check it, and otherwise asks **reread.stet** what to read again.
 - **state.stet** has the stored tables, and the rules that every change has to keep.
+- **integrity.stet**, **publish_proof.stet** and **search_proof.stet** have the terms and lemmas for the proofs, and never run.
