@@ -1,76 +1,9 @@
 #!/usr/bin/env python3
 # Runs the largest uploads that the limits allow through the built server, and many players at once,
 # in less memory than one full slot holds.
-# The test runner sets PROGRAM and PORT.
-import hashlib
-import os
-import socket
-import subprocess
-import time
 from concurrent.futures import ThreadPoolExecutor
 
-PIECE_SIZE = 64 << 10
-PLAYERS = [f"player-{i}" for i in range(50)]
-PORT = int(os.environ["PORT"])
-
-
-def start_server():
-    tokens = ",".join(f"{player}:token-for-the-{player}" for player in PLAYERS)
-    server = subprocess.Popen(
-        [os.environ["PROGRAM"], "--listen", f"127.0.0.1:{PORT}"],
-        env={**os.environ, "TOKENS": tokens, "STET_MEMORY": "384M"},
-        stdout=subprocess.PIPE,
-    )
-    assert server.stdout.readline().startswith(b"listening")
-    return server
-
-
-class Client:
-    def __init__(self, player=PLAYERS[0]):
-        self.socket = socket.create_connection(("127.0.0.1", PORT), timeout=60)
-        self.replies = self.socket.makefile("rb")
-        assert self.ask(f"AUTH token-for-the-{player}") == f"OK {player}"
-
-    def line(self):
-        return self.replies.readline().decode().rstrip("\n")
-
-    def ask(self, request, body=b""):
-        self.socket.sendall(f"{request}\n".encode() + body)
-        return self.line()
-
-    def upload(self, slot, name, revision, contents, expects):
-        digest = hashlib.sha256(contents).hexdigest()
-        expected = "".join(f" {other}={at}" for other, at in expects.items())
-        reply = self.ask(f"FILE {slot} {name} {revision} {len(contents)} {digest}{expected}")
-        assert reply.startswith("SEND"), reply
-        for number in map(int, reply.split()[1:]):
-            piece = contents[number * PIECE_SIZE : (number + 1) * PIECE_SIZE]
-            reply = self.ask(f"PIECE {slot} {name} {revision} {number} {len(piece)}", piece)
-        assert reply == "WHOLE", reply
-
-    def publish(self, slot, names):
-        started = time.monotonic()
-        reply = self.ask(f"PUBLISH {slot} {' '.join(names)}")
-        if len(names) > 2:
-            print(f"{slot}: {reply} in {time.monotonic() - started:.2f} s")
-        return reply
-
-    # Returns each file's revision and contents.
-    def download(self, slot):
-        files = {}
-        for _ in range(int(self.ask(f"DOWNLOAD {slot}").split()[2])):
-            _, name, revision, size, *_ = self.line().split()
-            files[name] = (int(revision), self.replies.read(int(size)))
-        return files
-
-
-# Uploads a revision of every file, each expecting all the others, and returns what was sent.
-def upload_moment(client, slot, names, revision, size):
-    files = {name: (revision, os.urandom(size)) for name in names}
-    for name, (_, contents) in files.items():
-        expects = {other: revision for other in names if other != name}
-        client.upload(slot, name, revision, contents, expects)
-    return files
+from harness import PLAYERS, Client, start_server, upload_moment
 
 
 # Fills a slot with a save and eight later moments, and then publishes the last of them.

@@ -1,0 +1,30 @@
+#!/usr/bin/env python3
+# One player fills every slot with the widest save, and stalls many downloads of it. That has to
+# leave enough memory for another player to publish and download one.
+from harness import PLAYERS, Client, start_server, upload_moment
+
+NAMES = [f"{i:064}" for i in range(256)]
+
+
+def publish_widest(client, slot, size):
+    files = upload_moment(client, slot, NAMES, 2**63 - 1, size)
+    assert client.ask(f"PUBLISH {slot} {' '.join(NAMES)}") == "PUBLISHED 1"
+    return files
+
+
+server = start_server()
+try:
+    greedy = Client(PLAYERS[0])
+    publish_widest(greedy, "stalled", 50_000)  # This is more than a socket's buffers hold.
+    for i in range(31):
+        publish_widest(greedy, f"slot-{i}", 0)
+
+    stalled = [Client(PLAYERS[0]) for _ in range(60)]
+    for client in stalled:
+        assert client.ask("DOWNLOAD stalled") == "SAVE 1 256"
+
+    other = Client(PLAYERS[1])
+    files = publish_widest(other, "quest", 100)
+    assert other.download("quest") == files
+finally:
+    server.kill()
