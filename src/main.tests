@@ -113,6 +113,22 @@ test "a save is downloaded byte for byte" {
   })
 }
 
+// The store refuses a save's row if it's large, so this shows that the row doesn't grow with them.
+test "a save is published and downloaded however many expectations its files have" {
+  names = List.filled_by(32, i => i.zero_pad(64))
+  count = each(0, 1, 16, 31)
+  files = List.filled_by(names.size, own => {
+    expects = List.filled_by(count, i => "{names[(own + 1 + i) % names.size]}=1")
+    sample(names[own], 1, expects.join(" "))
+  })
+
+  with_server(() => {
+    sign_in("ann")
+    expect publish_files("ann", files) == "PUBLISHED 1\n"
+    expect download("ann") == as_downloaded(1, files)
+  })
+}
+
 test "the last complete save stays downloadable until a newer one is complete" {
   with_server(() => {
     sign_in("ann")

@@ -22,10 +22,14 @@ pub ReadingIndexes is store.Indexes<ReadingId, Reading> {
   fn add_keys(edit self, id: ReadingId, row: Reading) { @bytes.add_amount(id.0, row.header.size) }
 }
 
+// Every save stays in memory for good, and each download copies one, so it has to be small. This is
+// enough for the name and the revision of each of its files.
+const max_save_row_bytes = 128 * file.max_files
+
 pub type State {
   // The set of slots in use, by player.
   pub slots: store.Table<(Text, Name), Bool> = store.Table(),
-  pub saves: store.Table<SlotId, Save> = store.Table(),
+  pub saves: store.Table<SlotId, Save> = store.Table(max_row_bytes: max_save_row_bytes),
   pub readings: store.Table<ReadingId, Reading, store.OnDisk, ReadingIndexes> = store.Table(),
 
   // The key includes the revision, so the pieces of two revisions are never side by side.
