@@ -3,7 +3,7 @@
 part of state
 
 import sha256
-import ./file { Header }
+import ./file
 
 type Pieces = store.Table<PieceId, List<u8>, store.OnDisk>
 
@@ -26,10 +26,18 @@ pub proof fn new_state_is_valid() { claim State {}.is_valid() }
 
 // **A published file is the one that was announced.** All of its pieces are stored under its
 // revision, each has its right length, and together they have the announced SHA-256.
-pub proof fn published_file_is_intact(state: State, slot: SlotId, name: Name, header: Header) {
-  require state.is_valid()
-  require state.saves.row(slot) is some(published) and published.files.get(name) == header
-  claim state.has_file((slot, name, header.revision), header)
+pub proof fn published_file_is_intact(state: State, id: ReadingId) {
+  require state.is_valid(), state.is_published(id)
+  claim state.readings.row(id) is some(held)
+    and held.header.revision == id.2
+    and state.has_file(id, held.header)
+}
+
+// **A save agrees with itself.** It has each file that a member expects, at just that revision.
+pub proof fn published_save_agrees(state: State, id: ReadingId) {
+  require state.is_valid(), state.is_published(id)
+  claim state.readings.row(id) is some(held)
+    and every name, revision in held.header.expects { state.is_published((id.0, name, revision)) }
 }
 
 // A reading has just the pieces that it says have arrived. If it's whole, they have its digest.
@@ -68,10 +76,12 @@ pub spec fn joined(pieces: Pieces, id: ReadingId, count: Int) -> [u8] {
 }
 
 spec fn State.has_saved_files(self, slot: SlotId) -> Bool {
-  @saves.row(slot) is not some(published) or every name, header in published.files {
-    @readings.row((slot, name, header.revision)) is some(held)
+  @saves.row(slot) is not some(published) or every name, revision in published.revisions {
+    @readings.row((slot, name, revision)) is some(held)
       and held.progress is :whole
-      and held.header == header
+      and every other, expected in held.header.expects {
+        published.revisions.get(other) == expected
+      }
   }
 }
 

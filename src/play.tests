@@ -7,7 +7,7 @@ import ./cleanup
 import ./file { Name }
 import ./publish
 import ./rejection { Rejection }
-import ./samples { files_of, remove_all, Sample, sample, slot }
+import ./samples { files_of, published_files, remove_all, Sample, sample, slot }
 import ./state { State }
 import ./upload { Piece }
 
@@ -81,11 +81,11 @@ fn read(edit state: State, game: Game, name: Name, step: Int) -> Bool {
 // has to be there, down to its bytes. A town that was founded later, and breaks nothing, may be
 // there too.
 fn published_moment(state: State, game: Game) -> Int {
-  published = state.saves.get(slot) else return 0
-  number = published.files["party"].revision
-  for each in game.moments[number - 1] { expect published.files.get(each.name) == each.header }
+  published = published_files(state) else return 0
+  number = published["party"].revision
+  for each in game.moments[number - 1] { expect published.get(each.name) == each.header }
 
-  for name, header in published.files {
+  for name, header in published {
     stored = state.pieces.all().under((slot, name, header.revision)).values().join([])
     expect stored == sample(name, header.revision, "", size).bytes
   }
@@ -134,7 +134,7 @@ test "whenever the game writes, only its real moments are published, and its las
 
     catch_up(edit state, game)
     expect published_moment(state, game) == game.moments.size
-    expect state.saves.get(slot)?.files == files_of(game.moments[game.moments.size - 1])
+    expect published_files(state) == files_of(game.moments[game.moments.size - 1])
   }
 
   expect tears > 40 and publications > 40

@@ -34,10 +34,13 @@ pub fn attempt(edit state: State, slot: SlotId, names: [Name]) -> Outcome fails 
   // **PUBLISHED means that there's a new save,** of just the listed files.
   claim if was.is_valid() and succeeds and result is :published(generation) {
     state.saves.row(slot) is some(next)
-      and is_complete(next.files, was, slot, names)
-      and would_replace(next.files, last_save)
       and generation == next.generation
       and generation == (last_save?.generation else 0) + 1
+      and any set: Files {
+        is_complete(set, was, slot, names)
+          and would_replace(set, last_save)
+          and next.revisions == save.revisions_of(set)
+      }
   }
 
   // **CURRENT means that there's nothing later,** and is always the reply then.
@@ -65,6 +68,7 @@ pub fn attempt(edit state: State, slot: SlotId, names: [Name]) -> Outcome fails 
   claim state.differs_only_in(was, slot)
   claim state.keeps_integrity(was)
 
+  proof current_has_no_newer_set(state, slot, names)
   last = state.saves.get(slot)
   held = held_readings(state, slot, names)
   files = candidates(held, last)
@@ -75,6 +79,15 @@ pub fn attempt(edit state: State, slot: SlotId, names: [Name]) -> Outcome fails 
 
   if answer is :found(best) and successor(last, best) is some(next) and quota.allows_save(best) {
     state.saves.put(slot, next)
+    prove if was.is_valid() {
+      is_complete(best, was, slot, names) and would_replace(best, last)
+    }
+
+    prove if was.is_valid() { has_newer_set(was, slot, names) }
+    prove if was.is_valid() { state.keeps_integrity(was) } by {
+      storing_keeps_integrity(state, was, slot, names, best)
+    }
+
     return :published(next.generation)
   }
 
@@ -106,12 +119,14 @@ fn latest_readings(held: Held) -> Latest {
 
 fn is_up_to_date(kept: Save, latest: Latest) -> Bool {
   claim result
-    == ((every name, _ in kept.files { latest.has(name) }) and every name, reading in latest {
-      reading is some(held) and kept.files.get(name) == held.header
+    == ((every name, _ in kept.revisions { latest.has(name) }) and every name, reading in latest {
+      reading is some(held) and kept.revision_of(name) == held.header.revision
     })
 
-  kept.files.all((name, _) => latest.has(name))
-    and latest.all((name, reading) => reading is some(held) and kept.files.get(name) == held.header)
+  kept.revisions.all((name, _) => latest.has(name))
+    and latest.all(
+      (name, reading) => reading is some(held) and kept.revision_of(name) == held.header.revision
+    )
 }
 
 // The files of the last save come first, so that the search advances one of them if it can.
@@ -141,7 +156,7 @@ fn candidates(held: Held, last: Save?) -> List<Candidates> {
     Candidates { name, headers: usable_headers(readings, last?.revision_of(name) else 0) }
   })
 
-  files.sorted_by(each => if last is some(kept) and kept.files.has(each.name) { 0 } else { 1 })
+  files.sorted_by(each => if last is some(kept) and kept.revisions.has(each.name) { 0 } else { 1 })
 }
 
 fn usable_headers(readings: [Reading], earliest: Int) -> List<Header> {

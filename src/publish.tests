@@ -1,5 +1,5 @@
 import ./cleanup
-import ./samples { files_of, remove_all, sample, slot, upload_all }
+import ./samples { files_of, published_files, remove_all, sample, slot, upload_all }
 import ./upload
 
 test "files that disagree are published once the one that's behind has been read again" {
@@ -12,7 +12,7 @@ test "files that disagree are published once the one that's behind has been read
 
   upload_all(edit state, [sample("bag", 2)])
   expect attempt(edit state, slot, ["party", "bag"]) == :published(1)
-  expect state.saves.get(slot)?.files == files_of([party, sample("bag", 2)])
+  expect published_files(state) == files_of([party, sample("bag", 2)])
   expect attempt(edit state, slot, ["bag", "party"]) == :current(1)
 }
 
@@ -54,7 +54,7 @@ test "an earlier moment is published while a later one is still incomplete" {
   earlier = [sample("party", 1, "bag=1"), sample("bag", 1)]
   upload_all(edit state, earlier + [sample("party", 2, "bag=2")])
   expect attempt(edit state, slot, ["party", "bag"]) == :published(1)
-  expect state.saves.get(slot)?.files == files_of(earlier)
+  expect published_files(state) == files_of(earlier)
   expect attempt(edit state, slot, ["party", "bag"])
     == :reread([Reread { file: "bag", reason: :behind("party") }], false)
 
@@ -82,7 +82,7 @@ test "a set that advances a published file is preferred to one with a later new 
   newer = [sample("party", 2), sample("cave", 1)]
   upload_all(edit state, newer + [sample("cave", 2, "party=1")])
   expect attempt(edit state, slot, ["party", "cave"]) == :published(2)
-  expect state.saves.get(slot)?.files == files_of(newer)
+  expect published_files(state) == files_of(newer)
 }
 
 test "a revision that a crash left behind doesn't hide a newer save" {
@@ -92,7 +92,7 @@ test "a revision that a crash left behind doesn't hide a newer save" {
 
   upload_all(edit state, [sample("bag", 2), sample("bag", 3, "party=1")])
   expect attempt(edit state, slot, ["bag", "party"]) == :published(2)
-  expect state.saves.get(slot)?.files == files_of([sample("bag", 2), sample("party", 2)])
+  expect published_files(state) == files_of([sample("bag", 2), sample("party", 2)])
 }
 
 test "of two sets that fit, the one that's later in the first file by name is published" {
@@ -101,5 +101,5 @@ test "of two sets that fit, the one that's later in the first file by name is pu
   upload_all(edit state, preferred + [sample("bag", 1), sample("party", 2, "bag=1")])
   names: List<Name> = ["bag", "party"]
   expect attempt(edit state, slot, each(names, names.reversed())) == :published(1)
-  expect state.saves.get(slot)?.files == files_of(preferred)
+  expect published_files(state) == files_of(preferred)
 }

@@ -18,7 +18,7 @@ spec fn has_whole(state: State, slot: SlotId, name: Name, header: Header) -> Boo
 }
 
 pub spec fn would_replace(set: Files, last: Save?) -> Bool {
-  last is not some(kept) or save.is_newer(set, kept.files)
+  last is not some(kept) or save.is_newer(save.revisions_of(set), kept.revisions)
 }
 
 pub spec fn has_newer_set(state: State, slot: SlotId, names: [Name]) -> Bool {
@@ -37,9 +37,9 @@ pub spec fn all_sets_are_allowed(state: State, slot: SlotId, names: [Name]) -> B
 // not even an unfinished or a torn one.
 pub spec fn is_current(state: State, slot: SlotId, names: [Name]) -> Bool {
   state.saves.row(slot) is some(kept)
-    and (every name in names { kept.files.has(name) })
-    and every name, header in kept.files {
-      names.has(name) and has_none_after(state, slot, name, header.revision)
+    and (every name in names { kept.revisions.has(name) })
+    and every name, revision in kept.revisions {
+      names.has(name) and has_none_after(state, slot, name, revision)
     }
 }
 
@@ -79,7 +79,9 @@ spec fn are_usable(headers: [Header], readings: [Reading], earliest: Int) -> Boo
     }
 }
 
-spec fn is_saved(last: Save?, name: Name) -> Bool { last is some(kept) and kept.files.has(name) }
+spec fn is_saved(last: Save?, name: Name) -> Bool {
+  last is some(kept) and kept.revisions.has(name)
+}
 
 // The search is given just the listed files, with the last save's first, and each has all of its
 // whole revisions that aren't before the published one.
@@ -128,9 +130,29 @@ proof fn best_is_newer(
   claim would_replace(best, state.saves.row(slot))
 
   if state.saves.row(slot) is some(kept) {
-    prove not save.has_later_file(kept.files, best)
-    prove if save.has_later_file(set, kept.files) { save.has_later_file(best, kept.files) }
-    prove save.has_names_of(best, set) and save.has_names_of(set, best)
+    found = save.revisions_of(best)
+    other = save.revisions_of(set)
+    prove every each in files {
+      found.has(each.name)
+        and other.has(each.name)
+        and found[each.name] == best[each.name].revision
+        and other[each.name] == set[each.name].revision
+    }
+
+    prove every name, _ in found {
+      any each in files { each.name == name }
+    }
+
+    prove every name, _ in other {
+      any each in files { each.name == name }
+    }
+
+    prove not save.has_later_file(kept.revisions, found)
+    prove if save.has_later_file(other, kept.revisions) {
+      save.has_later_file(found, kept.revisions)
+    }
+
+    prove save.has_names_of(found, other) and save.has_names_of(other, found)
   }
 }
 
@@ -176,12 +198,40 @@ proof fn search_is_right(
   }
 }
 
+// Storing the revisions of a complete set leaves every file as it was, and the save complete.
+proof fn storing_keeps_integrity(now: State, was: State, slot: SlotId, names: [Name], set: Files) {
+  require is_complete(set, was, slot, names)
+  require now.saves.row(slot) is some(next) and next.revisions == save.revisions_of(set)
+  require every other: SlotId {
+    other == slot or identical(now.saves.row(other), was.saves.row(other))
+  }
+
+  require identical(now.readings, was.readings), identical(now.pieces, was.pieces)
+  claim now.keeps_integrity(was)
+
+  if now.saves.row(slot) is some(stored) {
+    prove every name, header in set { stored.revisions.get(name) == header.revision }
+    prove every _, header in set {
+      every other, expected in header.expects { stored.revisions.get(other) == expected }
+    }
+
+    prove every name, revision in stored.revisions {
+      set.has(name)
+        and now.readings.row((slot, name, revision)) is some(held)
+        and held.progress is :whole
+        and identical(held.header, set[name])
+    }
+  }
+}
+
 proof fn up_to_date_is_current(latest: Latest, state: State, slot: SlotId, names: [Name]) {
   claim if state.is_valid()
       and is_latest(latest, state, slot, names)
       and state.saves.row(slot) is some(kept) {
     is_up_to_date(kept, latest) == is_current(state, slot, names)
   }
+}
 
+proof fn current_has_no_newer_set(state: State, slot: SlotId, names: [Name]) {
   claim not (is_current(state, slot, names) and has_newer_set(state, slot, names))
 }

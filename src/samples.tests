@@ -36,6 +36,12 @@ pub fn files_of(game_files: [Sample]) -> Map<Name, Header> {
   Map.of(game_files, each => (each.name, each.header))
 }
 
+// The published save's files, with the headers that a download would send.
+pub fn published_files(state: State) -> Map<Name, Header>? {
+  revisions = (try state.saves.get(slot)).revisions
+  Map.of_pairs(revisions.map((name, revision) => (name, state.header((slot, name, revision)))))
+}
+
 // The header as it's written in a FILE line.
 pub fn Sample.description(self) -> Text {
   expects = @header.expects.map((name, revision) => " {name}={revision}").join("")

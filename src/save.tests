@@ -24,3 +24,9 @@ test "a save isn't replaced by itself, by one that goes back, or by one that jus
   revisions = each("bag=2 party=2", "party=9 bag=1", "party=2", "party=2 town=9", "town=9", "")
   expect after(last, loose_files(revisions)) fails :not_newer
 }
+
+test "a save that was stored with its headers keeps its generation, and its revisions in order" {
+  upgraded = Save.upgrade(SaveV1 { generation: 7, files: loose_files("party=5 bag=2") })
+  expect upgraded.generation == 7
+  expect upgraded.revisions.into_list() == [("party", 5), ("bag", 2)]
+}

@@ -3,7 +3,7 @@ part integrity
 
 import server/saved_state
 import server/store
-import ./file { Name, Revision }
+import ./file { Header, Name, Revision }
 import ./reading { Reading }
 import ./save { Save }
 
@@ -44,17 +44,17 @@ pub State is saved_state.Stored {
   // This runs after every change, and nothing is saved if a rule is broken.
   fn rules(before: State, after: State, edit tx: saved_state.Tx) {
     only_advances = after.saves.all_changes(before.saves, (_, was, now) => {
-      now is some(next) and (was is not some(last) or save.is_newer(next.files, last.files))
+      now is some(next) and (was is not some(last) or save.is_newer(next.revisions, last.revisions))
     })
 
     kept_only_advances = tx.keeps_rule("a save stays until a newer one replaces it", only_advances)
     proved require kept_only_advances
 
     is_complete = after.saves.all_changes(before.saves, (slot, _, now) => {
-      now is not some(next) or after.has_whole_files(slot, next)
+      now is not some(next) or after.is_complete(slot, next)
     })
 
-    tx.guard_rule("every file of a published save has arrived whole", is_complete)
+    tx.guard_rule("every file of a published save is whole, and has what it expects", is_complete)
 
     keeps_readings =
       after.readings.all_changes(before.readings, (id, _, _) => { not after.is_published(id) })
@@ -89,9 +89,10 @@ pub State is saved_state.Stored {
   }
 }
 
-fn State.has_whole_files(self, slot: SlotId, published: Save) -> Bool {
-  published.files.all((name, header) => {
-    @readings.get((slot, name, header.revision)) == Reading { header, progress: :whole }
+fn State.is_complete(self, slot: SlotId, published: Save) -> Bool {
+  published.revisions.all((name, revision) => {
+    @readings.get((slot, name, revision)) is some(Reading { header, progress: :whole })
+      and header.expects.all((other, expected) => published.revision_of(other) == expected)
   })
 }
 
@@ -124,6 +125,10 @@ pub fn State.readings_of(self, slot: SlotId, name: Name) -> List<Reading> {
   for (_, held) in take rows { readings.push(held) }
 
   readings
+}
+
+pub fn State.header(self, id: ReadingId) -> Header {
+  (@readings.get(id) else panic("a published file's reading is kept")).header
 }
 
 pub fn State.piece(self, id: ReadingId, number: Int) -> List<u8> {

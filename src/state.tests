@@ -35,6 +35,13 @@ test "a save is replaced only by a newer one whose files have all arrived" {
   })
 }
 
+test "a save can't be stored if its readings expect something else" {
+  expect not is_allowed(state => {
+    upload_all(edit state, [sample("party", 4, "bag=1")])
+    put_save(edit state, 4)
+  })
+}
+
 test "a published file can't be touched" {
   expect is_allowed(state => state.remove_reading((slot, "party", 3)))
   expect not is_allowed(state => state.readings.remove((slot, "party", 2)))
