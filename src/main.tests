@@ -1,8 +1,8 @@
 // These tests run the real main on a simulated network, disk and clock.
 import random
 import server/scenarios {
-  checkpoint, close, power_loss, send_sigterm, set_disk_fault, start, wait, write_bytes,
-  write_bytes_until,
+  checkpoint, close, day, move_clock, power_loss, send_sigterm, set_disk_fault, start, wait,
+  write_bytes, write_bytes_until,
 }
 import ./samples { piece_request, Sample, sample }
 import ./upload { Piece }
@@ -157,6 +157,39 @@ test "a download that has begun isn't disturbed by the next save" {
     expect publish_files("uploader", moment(2)) == "PUBLISHED 2\n"
     expected = as_downloaded(1, first)
     expect slow.read_exact(expected.size) == expected.bytes
+  })
+}
+
+// The store compacts its files a few times a day, which ends any snapshot that's out of date.
+fn let_store_compact() {
+  move_clock(day)
+  wait(30s)
+}
+
+// Publishes Ann's save, and downloads it 64 KB at a time, calling `meanwhile` after each read.
+fn expect_slow_download(meanwhile: fn(Int)) {
+  sign_in("ann")
+  files = moment(1, size: 200_000)
+  expect publish_files("ann", files) == "PUBLISHED 1\n"
+  wait(2m)  // By now the pieces have been moved from memory to the store's files.
+
+  socket = net.connect("127.0.0.1", 8090)
+  var slow = listener.wrap_outgoing(socket.id(), 10s)
+  slow.send("AUTH token-of-player-ann\nDOWNLOAD quest\n")
+  expect slow.read_line(100) == "OK ann"
+  for turn, expected in as_downloaded(1, files).bytes.chunks(64 << 10).list() {
+    expect slow.read_exact(expected.size) == expected
+    meanwhile(turn)
+  }
+}
+
+test "a slow download finishes while another player saves and the store compacts" {
+  with_server(() => {
+    sign_in("bob", "bob")
+    expect_slow_download(turn => {
+      expect publish_files("bob", moment(turn)) == "PUBLISHED {turn + 1}\n"
+      let_store_compact()
+    })
   })
 }
 
