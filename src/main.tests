@@ -193,6 +193,38 @@ test "a slow download finishes while another player saves and the store compacts
   })
 }
 
+// Whatever may happen during a download, short of replacing its save.
+type Disturbance = other_player | other_slot | upload | reread | discard | compaction | pause
+
+fn disturb(disturbance: Disturbance, turn: Int) {
+  later = moment(2 + turn)
+  match disturbance {
+    :other_player => expect publish_files("bob", later).starts_with("PUBLISHED")
+    :other_slot => {
+      requests = later[0].requests() + later[1].requests() + "PUBLISH quest bag party\n".bytes
+      expect send("ann", requests.replace(" quest", " other")).contains("PUBLISHED")
+    }
+    :upload => upload("ann", later[..1])
+    :reread => expect publish_files("ann", later[..1]).starts_with("REREAD")
+    :discard => expect send("ann", "DISCARD quest\n") == "OK\n"
+    :compaction => let_store_compact()
+    :pause => wait(15s)
+  }
+}
+
+test "a download finishes whatever goes on, so long as its save is the published one" {
+  set_time_limit(120s)
+  var rng = random.new(each(0..12))
+  with_server(() => {
+    sign_in("bob", "bob")
+    expect_slow_download(turn => {
+      var disturbances = copy Disturbance.all[..]
+      rng.shuffle(edit disturbances)
+      for disturbance in disturbances[..3] { disturb(disturbance, turn) }
+    })
+  })
+}
+
 test "publishing frees the files that the save leaves out" {
   with_server(() => {
     sign_in("ann")
