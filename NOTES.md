@@ -28,4 +28,5 @@ SPEC.md doesn't settle these. Each has the answer that the server gives today.
 - A piece that repeats one that has arrived, or belongs to a whole file, is ignored.
 - A revision that was announced by mistake counts as the file's latest until a later one comes or DISCARD drops it.
 - Names are case-sensitive.
-- A connection is closed after five idle minutes, if a request takes over a minute to arrive, or if a download takes over half an hour.
+- A download goes on with the save that it began with. If that has been replaced, the connection may be reset partway, and the client has to download the new one.
+- A connection is closed after five idle minutes, if a request takes over a minute to arrive, if the client reads nothing of a reply for a minute, or if a download takes over half an hour.

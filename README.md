@@ -76,7 +76,7 @@ The proofs assume that the store and the other libraries work as their authors s
 - A piece is only ever stored under the revision and number that it was sent with.
 - After every change, each whole file has all of its pieces, at their right lengths, and together they have the announced SHA-256. They don't change while it stays whole under that header.
 - Every file of a published save is whole, and no change touches it. That includes a cleanup whose list is out of date.
-- A download reads pieces only of the slot's published files, at their published revisions. That it sends them all, in order, is only tested, and so is that a good upload is accepted.
+- A download reads headers and pieces only of the one save that it began with. That it sends them all, in order, is only tested, and so is that a good upload is accepted.
 
 **PUBLISH publishes, or says what to read again.**
 - If some whole revisions of the listed files agree and would be newer, a newer save of just those files is published. The exceptions are when the reply says `search-gave-up`, and when some set that agrees is over the size limit. That the search never gives up if the latest revisions agree, and that it only proposes sets that agree, are only tested.

@@ -1,5 +1,5 @@
-// Sends a published save. It's all read from one snapshot of the State, so a save that's published
-// meanwhile doesn't disturb it.
+// Sends a published save. It's all read from snapshots of the State that have that very save, so
+// one that's published meanwhile is never mixed into it.
 import error
 import tasks
 import server/listener
@@ -7,28 +7,51 @@ import server/store
 import ./file { Header }
 import ./protocol
 import ./rejection { Rejection }
+import ./save { Save }
 import ./state { database, ReadingId, SlotId, State }
 
-// The store keeps a snapshot's rows for as long as it's held, so a slow client can't hold it
-// forever.
+// So that a client that reads a byte now and then can't keep its connection forever.
 const time_limit = 30m
 
 pub fn send_save(edit connection: listener.Connection, slot: SlotId) {
-  // It only reads this slot's published files, at their published revisions.
-  claim before read_header(from, id) { id.0 == slot and from.is_published(id) }
-  claim before read_piece(from, id, _) { id.0 == slot and from.is_published(id) }
+  // **It only reads the files of one save,** which is the one that it announced from this slot.
+  claim before read_header(from, id) { id.0 == slot and is_in_announced_save(from, id) }
+  claim before read_piece(from, id, _) { id.0 == slot and is_in_announced_save(from, id) }
 
-  snapshot = database.state()
+  var snapshot = database.state()
   published = snapshot.saves.get(slot) else fail Rejection.no_save
   tasks.limit_waits(time_limit, () => {
     connection.send(protocol.save_line(published))
     for name, revision in published.revisions {
+      invariant snapshot.saves.row(slot) == published
+
       id: ReadingId = (slot, name, revision)
+      refresh(edit snapshot, slot, published)
       header = read_header(snapshot, id)
       connection.send(protocol.file_line(name, header))
-      for number in header.piece_numbers() { connection.send(read_piece(snapshot, id, number)) }
+      for number in header.piece_numbers() {
+        invariant snapshot.saves.row(slot) == published
+
+        refresh(edit snapshot, slot, published)
+        connection.send(read_piece(snapshot, id, number))
+      }
     }
   })
+}
+
+spec fn is_in_announced_save(from: Frozen<State>, id: ReadingId) -> Bool {
+  from.is_published(id)
+    and protocol.save_line called
+    and every protocol.save_line(announced) returned _ { from.saves.row(id.0) == announced }
+}
+
+// The store ends an outdated snapshot when it compacts its files, so call this after any wait for
+// the client. Once the save has been replaced, the last snapshot that had it is all that's left.
+fn refresh(edit snapshot: Frozen<State>, slot: SlotId, published: Save) {
+  claim if (old snapshot).saves.row(slot) == published { snapshot.saves.row(slot) == published }
+
+  latest = database.state()
+  if latest.saves.get(slot) == published { snapshot = latest }
 }
 
 fn read_header(snapshot: Frozen<State>, id: ReadingId) -> Header {

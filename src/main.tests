@@ -166,8 +166,9 @@ fn let_store_compact() {
   wait(30s)
 }
 
-// Publishes Ann's save, and downloads it 64 KB at a time, calling `meanwhile` after each read.
-fn expect_slow_download(meanwhile: fn(Int)) {
+// Publishes Ann's save, and downloads it 64 KB at a time, calling `meanwhile` after each read. All
+// that arrives has to be right. Returns false if the connection is reset before the end.
+fn finishes_slow_download(meanwhile: fn(Int)) -> Bool {
   sign_in("ann")
   files = moment(1, size: 200_000)
   expect publish_files("ann", files) == "PUBLISHED 1\n"
@@ -178,15 +179,18 @@ fn expect_slow_download(meanwhile: fn(Int)) {
   slow.send("AUTH token-of-player-ann\nDOWNLOAD quest\n")
   expect slow.read_line(100) == "OK ann"
   for turn, expected in as_downloaded(1, files).bytes.chunks(64 << 10).list() {
-    expect slow.read_exact(expected.size) == expected
+    arrived = slow.read_exact(expected.size) catch :aborted { return false }
+    expect arrived == expected
     meanwhile(turn)
   }
+
+  true
 }
 
 test "a slow download finishes while another player saves and the store compacts" {
   with_server(() => {
     sign_in("bob", "bob")
-    expect_slow_download(turn => {
+    expect finishes_slow_download(turn => {
       expect publish_files("bob", moment(turn)) == "PUBLISHED {turn + 1}\n"
       let_store_compact()
     })
@@ -217,11 +221,23 @@ test "a download finishes whatever goes on, so long as its save is the published
   var rng = random.new(each(0..12))
   with_server(() => {
     sign_in("bob", "bob")
-    expect_slow_download(turn => {
+    expect finishes_slow_download(turn => {
       var disturbances = copy Disturbance.all[..]
       rng.shuffle(edit disturbances)
       for disturbance in disturbances[..3] { disturb(disturbance, turn) }
     })
+  })
+}
+
+test "a download whose save is replaced goes on until the store compacts, and is then reset" {
+  compacts = each(false, true)
+  with_server(() => {
+    has_finished = finishes_slow_download(turn => {
+      expect publish_files("ann", moment(2 + turn, size: 70_000)) == "PUBLISHED {2 + turn}\n"
+      if compacts { let_store_compact() } else { wait(30s) }
+    })
+
+    expect has_finished == not compacts
   })
 }
 
