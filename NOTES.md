@@ -6,8 +6,13 @@ SPEC.md doesn't settle these. Each has the answer that the server gives today.
 - **What makes a save newer?** Files have revisions, but a save has no clock. A save is newer if no file that it shares with the published one goes back, and either one of those goes forward, or it only adds files. So a file can't be dropped until another one advances, and a new game, whose revisions start again, needs a new slot.
 - **Is an expectation exact?** Yes. A file that expects revision 4 of another isn't content with revision 5, nor with a save that lacks that file.
 - **Which files make up a save?** Those that the uploader lists when it asks to publish. The server can't tell that a file was left out, unless another file expects it.
-- **How is a change seen if the revision doesn't move?** By a SHA-256 that the uploader announces before it sends the pieces. If the game stalls halfway through a write, and the uploader both hashes and sends that same half-written file under a valid revision, nothing tells the server.
-- **May a player delete a save?** No, since the last complete save has to stay downloadable.
+- **How is a change seen if the revision doesn't move?** By a SHA-256 that the uploader announces before it sends the pieces. If the game stalls halfway through a write, and the uploader both hashes and sends that same half-written file under a valid revision, nothing tells the server. It can then replace the last good save, and the finished file gets `ERR conflict` until the game writes a later revision. Keeping the previous save too would give the player a way back.
+- **May a player delete a save?** No, since the last complete save has to stay downloadable. So a player who has begun 32 games can never begin another. Nor can they list their slots. The alternative is a request for each.
+- **Can a file's revision go back?** No. If a player loads an earlier save, or a town is founded again at revision 1, the file gets `ERR old`, and `REREAD` goes on naming the files that expect it. They need a new slot.
+- **May a dropped file come back?** Yes, at any revision, since only the published save is remembered. So an uploader with an old copy can bring back a razed town, if no file expects otherwise.
+- **What if an uploader announces a revision that the game never had,** as it may from a half-written file? It counts as that file's latest until a later one comes or DISCARD drops it, since it looks like another connection's upload. Until then `REREAD` may name only that file, however often it's read again, so rule 5 needs the DISCARD in README.md's steps. The alternative is for an announcement to drop later unfinished revisions, which lets two uploaders undo each other's work.
+- **Must a download outlast its save?** No. One whose save is replaced usually finishes, but it's reset if the store compacts meanwhile, and the client has to download the new save. Any download is reset after half an hour, so the largest save needs 37 KB/s. The alternatives are to keep a replaced save while it's being sent, and to let a download resume.
+- **Does each player get a fair share?** No, since those with tokens are trusted not to flood the server. One can take every connection, or hold up everyone's writes: a `PUBLISH` of the widest slot takes half a second, and a hundred at once delayed another player by 40 s. The alternative is a limit on each player's connections and pace.
 
 ## Rules that must always hold
 1. My published save never contains a file whose expectations another member breaks, and never lacks a file that a member expects.
@@ -26,7 +31,5 @@ SPEC.md doesn't settle these. Each has the answer that the server gives today.
 - DISCARD, and the cleanup after publishing, go a few files at a time. A revision that another connection publishes meanwhile is kept, but one that it only sends again may still be dropped. A crash can leave some behind, intact, until the next DISCARD or new save.
 - Announcing an unpublished revision with a different header starts it again. A published revision can't be altered, so the game has to write a later one.
 - A piece that repeats one that has arrived, or belongs to a whole file, is ignored.
-- A revision that was announced by mistake counts as the file's latest until a later one comes or DISCARD drops it.
 - Names are case-sensitive.
-- A download goes on with the save that it began with. If that has been replaced, the connection may be reset partway, and the client has to download the new one.
-- A connection is closed after five idle minutes, if a request takes over a minute to arrive, if the client reads nothing of a reply for a minute, or if a download takes over half an hour.
+- A connection is closed after five idle minutes, if a request takes over a minute to arrive, or if the client reads nothing of a reply for a minute.

@@ -61,6 +61,8 @@ Any request may get `ERR word`, which src/rejection.stet explains, or `ERR down`
 1. List the game's folder. For each file, read its revision and expectations, hash it, and send `FILE`. One that the server already has costs just that line.
 2. Read each piece that's asked for afresh, and label it with the revision that the file has just *after* that read.
 3. Send `PUBLISH`. After `REREAD`, go round again. `PUBLISHED` may be an earlier moment than the latest files that were sent, so to catch up, go on until `CURRENT`.
+4. Send `DISCARD` and go round again after `ERR full`, or if `REREAD` comes though every file was `WHOLE` and the game hasn't written since. The server may be waiting for a revision that was misread.
+5. After `ERR old` or `ERR conflict`, read the file again, and tell the player if that doesn't help. The server has a different copy of it, even if `PUBLISH` says `CURRENT`.
 
 **Limits.** A name has up to 64 letters, digits, dots, dashes and underscores, and doesn't begin with a dot. A file may take 16 MiB, and a save 64 MiB in 256 files. A player has 32 slots, and each holds 576 MiB in 2,304 revisions.
 
@@ -82,7 +84,7 @@ The proofs assume that the store and the other libraries work as their authors s
 - If some whole revisions of the listed files agree and would be newer, a newer save of just those files is published. The exceptions are when the reply says `search-gave-up`, and when some set that agrees is over the size limit. That the search never gives up if the latest revisions agree, and that it only proposes sets that agree, are only tested.
 - Unless it gives up, the search passes over no set that agrees and comes earlier in its order of preference. That this order goes by name is only tested.
 - The reply is `CURRENT` exactly when the published save has just the listed files, and the server holds no later revision of any, even an unfinished or a torn one.
-- `REREAD` goes by each listed file's latest revision, and names at least one file. A `PUBLISH` is only rejected if those revisions are all whole and agree.
+- `REREAD` goes by each listed file's latest revision, and names at least one file. It isn't proved to name all that need reading. A `PUBLISH` is only rejected if those revisions are all whole and agree.
 - Once the game has stopped with a complete save, and just its files are listed, `REREAD` leaves out any file whose last revision has arrived whole. This assumes that nothing sent earlier had or expected a later revision. The reasons that it gives are only tested, and so is that an uploader catches up in the end (against a game that rewrites its files at random moments).
 
 **Players are kept apart.**
@@ -90,9 +92,9 @@ The proofs assume that the store and the other libraries work as their authors s
 - A change to one slot, including DISCARD and cleanup, leaves every other slot's save, readings and pieces as they were.
 - That no reply depends on another player's data is only tested, by giving two players random requests, and ones that reach the quotas, and comparing their replies with those that each gets alone. Players do share the disk, the memory and the queue of writes, so one can slow another down, or cause `ERR down` or `ERR busy`.
 
-These are also checked as the server runs: that a file is only marked whole with the right number of pieces and the right SHA-256, that a whole file's pieces aren't changed, that every file of a published save is whole, and that no change touches a published file.
+These are also checked as the server runs: that a file is only marked whole with the right number of pieces and the right SHA-256, that a whole file's pieces aren't changed, that every file of a published save is whole and has what it expects, and that no change touches a published file.
 
-The rest is only tested. That includes the limits, which readings cleanup lists, races (among uploads, downloads, PUBLISH, and the batches of a DISCARD or a cleanup), and crashes and disk faults at each write, including those of a DISCARD.
+The rest is only tested. That includes the limits, the memory that saves and downloads take, that a slow download finishes, which readings are evicted or cleaned up, races (among uploads, downloads, PUBLISH, and the batches of a DISCARD or a cleanup), and crashes and disk faults at each write, including those of a DISCARD.
 
 ## How it's built
 - **main.stet**, **talk.stet** and **protocol.stet** start the server, handle each connection and parse its requests. **download.stet** streams a save.

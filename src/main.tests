@@ -261,6 +261,19 @@ test "DISCARD forgets a revision that was sent by mistake, and keeps the publish
   })
 }
 
+test "after a misread revision, DISCARD lets REREAD name the file that's really behind" {
+  with_server(() => {
+    sign_in("ann")
+    expect send("ann", sample("party", 199).announcement()) == "SEND 0\n"
+    files = [sample("bag", 99), sample("party", 100, "bag=100")]
+    expect publish_files("ann", files) == "REREAD 1\nparty unfinished\n"
+
+    expect send("ann", "DISCARD quest\n") == "OK\n"
+    expect publish_files("ann", files) == "REREAD 1\nbag behind party\n"
+    expect publish_files("ann", [sample("bag", 100), files[1]]) == "PUBLISHED 1\n"
+  })
+}
+
 test "when the search gives up, the reply says so and still names files to read again" {
   with_server(() => {
     sign_in("ann")
