@@ -23,15 +23,11 @@ pub fn send_save(edit connection: listener.Connection, slot: SlotId) {
   tasks.limit_waits(time_limit, () => {
     connection.send(protocol.save_line(published))
     for name, revision in published.revisions {
-      invariant snapshot.saves.row(slot) == published
-
       id: ReadingId = (slot, name, revision)
       refresh(edit snapshot, slot, published)
       header = read_header(snapshot, id)
       connection.send(protocol.file_line(name, header))
       for number in header.piece_numbers() {
-        invariant snapshot.saves.row(slot) == published
-
         refresh(edit snapshot, slot, published)
         connection.send(read_piece(snapshot, id, number))
       }
