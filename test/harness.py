@@ -68,3 +68,18 @@ def upload_moment(client, slot, names, revision, size):
         expects = {other: revision for other in names if other != name}
         client.upload(slot, name, revision, contents, expects)
     return files
+
+
+# Fills a slot with a save and eight later moments, and then publishes the last of them.
+def fill_and_publish(slot, names, size):
+    client = Client()
+    first_revision = 2**63 - 9
+    upload_moment(client, slot, names, first_revision, size)
+    assert client.publish(slot, names) == "PUBLISHED 1"
+    for revision in range(first_revision + 1, first_revision + 9):
+        files = upload_moment(client, slot, names, revision, size)
+
+    assert client.ask(f"FILE {slot} extra 1 1 {'0' * 64}") == "ERR full"
+    assert client.publish(slot, names) == "PUBLISHED 2"
+    assert client.download(slot) == files
+    return files

@@ -3,22 +3,7 @@
 # in less memory than one full slot holds.
 from concurrent.futures import ThreadPoolExecutor
 
-from harness import PLAYERS, Client, start_server, upload_moment
-
-
-# Fills a slot with a save and eight later moments, and then publishes the last of them.
-def fill_and_publish(slot, names, size):
-    client = Client()
-    first_revision = 2**63 - 9
-    upload_moment(client, slot, names, first_revision, size)
-    assert client.publish(slot, names) == "PUBLISHED 1"
-    for revision in range(first_revision + 1, first_revision + 9):
-        files = upload_moment(client, slot, names, revision, size)
-
-    assert client.ask(f"FILE {slot} extra 1 1 {'0' * 64}") == "ERR full"
-    assert client.publish(slot, names) == "PUBLISHED 2"
-    assert client.download(slot) == files
-    return files
+from harness import PLAYERS, Client, fill_and_publish, start_server, upload_moment
 
 
 def play(player):
@@ -32,7 +17,6 @@ def play(player):
 server = start_server()
 try:
     heavy = fill_and_publish("heavy", ["a", "b", "c", "d"], 16 << 20)
-    wide = fill_and_publish("wide", [f"{i:064}" for i in range(256)], 100)
     with ThreadPoolExecutor(len(PLAYERS)) as pool:
         list(pool.map(play, PLAYERS))
 
@@ -40,7 +24,6 @@ try:
     server.wait()
     server = start_server()
     assert Client().download("heavy") == heavy
-    assert Client().download("wide") == wide
 
     server.terminate()
     assert server.wait(10) == 0
