@@ -50,6 +50,20 @@ fn moment(revision: Int, size: Int = 20) -> List<Sample> {
   ]
 }
 
+// A save in which only the party expects the other file.
+fn one_way_moment(revision: Int) -> List<Sample> {
+  [sample("bag", revision), sample("party", revision, "bag={revision}")]
+}
+
+// Ann has signed in, and published `one_way_moment(1)`.
+fn with_first_save(scenario: fn()) {
+  with_server(() => {
+    sign_in("ann")
+    expect publish_files("ann", one_way_moment(1)) == "PUBLISHED 1\n"
+    scenario()
+  })
+}
+
 test "an announced file's pieces are asked for by number" {
   with_server(() => {
     sign_in("ann")
@@ -655,6 +669,30 @@ test "a bad line closes the connection, and the lines after it aren't run" {
     bad_line = each("HELLO\n", "PIECE quest party 1 0 65537\n", "{"x".repeat(40_000)}\n")
     reply = write_bytes("ann", bad_line + sample("party", 1).announcement(), 1s)
     expect reply.bytes() == "ERR bad\n" and reply.is_closed()
+  })
+}
+
+test "PUBLISH refuses a malformed revision, and a name that's listed twice in either form" {
+  words = each(
+    "bag=",
+    "=1",
+    "bag=-1",
+    "bag=+1",
+    "bag=1=1",
+    "bag=9223372036854775808",
+    "bag bag=1",
+    "bag=1 bag",
+    "bag=1 bag=1",
+  )
+  with_first_save(() => { expect send("ann", "PUBLISH quest {words}\n") == "ERR bad\n" })
+}
+
+test "the longest PUBLISH is answered" {
+  names = List.filled_by(256, i => i.zero_pad(64))
+  with_first_save(() => {
+    words = names.map(name => "{name}=9223372036854775807")
+    expect send("ann", "PUBLISH quest {words.join(" ")}\n")
+      == "REREAD 256\n{names.map(name => "{name} missing\n").join("")}"
   })
 }
 

@@ -1,7 +1,7 @@
 // Parses requests and words replies. README.md describes both.
 import codec
 import ./file { Digest, FileSize, Header, Name, PieceLength, Revision }
-import ./publish
+import ./publish { Manifest }
 import ./reading { Progress }
 import ./rejection { Rejection }
 import ./reread
@@ -13,7 +13,7 @@ pub data Request { slot: Name, command: Command }
 pub type Command =
   | announce(name: Name, header: Header)
   | piece(name: Name, revision: Revision, number: Int, length: PieceLength)  // Its bytes follow.
-  | publish(names: List<Name>)
+  | publish(manifest: Manifest)
   | download
   | discard
 
@@ -42,7 +42,7 @@ fn parse_command(verb: Str, arguments: [Str]) -> Command? {
       try number.parse_digits(10),
       try PieceLength.of(try length.parse_digits(10)),
     )
-    ("PUBLISH", [_, ..]) => :publish(try parse_names(arguments))
+    ("PUBLISH", [_, ..]) => :publish(try parse_manifest(arguments))
     ("DOWNLOAD", []) => :download
     ("DISCARD", []) => :discard
     else => none
@@ -65,14 +65,18 @@ fn parse_expectations(own_name: Str, words: [Str]) -> Map<Name, Revision>? {
   expects
 }
 
-fn parse_names(words: [Str]) -> List<Name>? {
+// Each word is like "inventory" or "inventory=4", and names a different file.
+fn parse_manifest(words: [Str]) -> Manifest? {
   if words.size > file.max_files { return none }
-  var names = Set<Name>()
+  var manifest: Manifest = Map()
   for word in words {
-    if not names.add(try Name.of(word)) { return none }
+    (before, after) = word.cut('=')
+    name = try Name.of(before)
+    if manifest.has(name) { return none }
+    manifest[name] = if after is some(digits) { some(try parse_revision(digits)) } else { none }
   }
 
-  names.keys()
+  manifest
 }
 
 pub fn announcement_reply(progress: Progress) -> Text {

@@ -41,8 +41,15 @@ test "a save lists from 1 to 256 different files" {
   expect parse_request("PUBLISH quest party bag party") is none
 }
 
+test "any file of a save may be given a revision" {
+  manifest: Manifest = Map.of_pairs([("bag", some(0)), ("inn", none), ("party", some(92))])
+  expect parse_request("PUBLISH quest bag=0 inn party=92")
+    == Request { slot: "quest", command: :publish(manifest) }
+}
+
 test "no line makes the parser panic" (line: List<u8>) {
   _ = parse_token(line)
   _ = parse_request(line)
   _ = parse_request(concat(["FILE quest party 1 5 {digest} ", line]))
+  _ = parse_request(concat(["PUBLISH quest bag=", line]))
 }

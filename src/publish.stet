@@ -2,7 +2,7 @@
 // is replaced in one step or not at all.
 part publish_proof
 
-import ./file { Name }
+import ./file { Name, Revision }
 import ./quota
 import ./reading { Reading }
 import ./rejection { Rejection }
@@ -10,6 +10,9 @@ import ./reread { Latest, Reread }
 import ./save { Files, Save }
 import ./search { Candidates }
 import ./state { is_earliest_first, SlotId, State }
+
+// The files that make up a save. Each may be given the revision that the uploader last read.
+pub type Manifest = Map<Name, Revision?>
 
 pub type Outcome =
   | published(generation: Int)
@@ -19,15 +22,14 @@ pub type Outcome =
 // Each listed file's readings, from its earliest revision to its latest.
 type Held = Map<Name, List<Reading>>
 
-// `names` are the files that make up the save.
-pub fn attempt(edit state: State, slot: SlotId, names: [Name]) -> Outcome fails Rejection {
+pub fn attempt(edit state: State, slot: SlotId, manifest: Manifest) -> Outcome fails Rejection {
   spec was = old state
   spec last_save = was.saves.row(slot)
 
   // **If a newer set fits, a save is published,** unless the search gives up or a set is too large.
   claim if was.is_valid()
-      and has_newer_set(was, slot, names)
-      and all_sets_are_allowed(was, slot, names) {
+      and has_newer_set(was, slot, manifest)
+      and all_sets_are_allowed(was, slot, manifest) {
     succeeds and result is :published(_) | :reread(_, true)
   }
 
@@ -37,7 +39,7 @@ pub fn attempt(edit state: State, slot: SlotId, names: [Name]) -> Outcome fails 
       and generation == next.generation
       and generation == (last_save?.generation else 0) + 1
       and any set: Files {
-        is_complete(set, was, slot, names)
+        is_complete(set, was, slot, manifest)
           and would_replace(set, last_save)
           and next.revisions == save.revisions_of(set)
       }
@@ -45,7 +47,7 @@ pub fn attempt(edit state: State, slot: SlotId, names: [Name]) -> Outcome fails 
 
   // **CURRENT means that there's nothing later,** and is always the reply then.
   claim if was.is_valid() {
-    (succeeds and result is :current(_)) == is_current(was, slot, names)
+    (succeeds and result is :current(_)) == is_current(was, slot, manifest)
   }
 
   claim if succeeds and result is :current(generation) { last_save?.generation == generation }
@@ -53,14 +55,14 @@ pub fn attempt(edit state: State, slot: SlotId, names: [Name]) -> Outcome fails 
   // **REREAD names what `reread.needed` asks for,** going by each file's highest revision.
   claim if was.is_valid() and succeeds and result is :reread(asked, _) {
     not asked.is_empty() and any latest: Latest {
-      is_latest(latest, was, slot, names) and asked == reread.needed(latest)
+      is_latest(latest, was, slot, manifest) and asked == reread.needed(latest)
     }
   }
 
   // **A rejection never hides a file to read again.**
   claim if was.is_valid() and fails {
     any latest: Latest {
-      is_latest(latest, was, slot, names) and reread.needed(latest).is_empty()
+      is_latest(latest, was, slot, manifest) and reread.needed(latest).is_empty()
     }
   }
 
@@ -68,32 +70,32 @@ pub fn attempt(edit state: State, slot: SlotId, names: [Name]) -> Outcome fails 
   claim state.differs_only_in(was, slot)
   claim state.keeps_integrity(was)
 
-  proof current_has_no_newer_set(state, slot, names)
+  proof current_has_no_newer_set(state, slot, manifest)
   last = state.saves.get(slot)
-  held = held_readings(state, slot, names)
+  held = held_readings(state, slot, manifest)
   files = candidates(held, last)
   answer = search.best_set(files)
-  prove if state.is_valid() { is_right_answer(answer, state, slot, names) } by {
-    search_is_right(answer, files, state, slot, names)
+  prove if state.is_valid() { is_right_answer(answer, state, slot, manifest) } by {
+    search_is_right(answer, files, state, slot, manifest)
   }
 
   if answer is :found(best) and successor(last, best) is some(next) and quota.allows_save(best) {
     state.saves.put(slot, next)
     prove if was.is_valid() {
-      is_complete(best, was, slot, names) and would_replace(best, last)
+      is_complete(best, was, slot, manifest) and would_replace(best, last)
     }
 
-    prove if was.is_valid() { has_newer_set(was, slot, names) }
+    prove if was.is_valid() { has_newer_set(was, slot, manifest) }
     prove if was.is_valid() { state.keeps_integrity(was) } by {
-      storing_keeps_integrity(state, was, slot, names, best)
+      storing_keeps_integrity(state, was, slot, manifest, best)
     }
 
     return :published(next.generation)
   }
 
   latest = latest_readings(held)
-  prove if state.is_valid() { is_latest(latest, state, slot, names) }
-  proof up_to_date_is_current(latest, state, slot, names)
+  prove if state.is_valid() { is_latest(latest, state, slot, manifest) }
+  proof up_to_date_is_current(latest, state, slot, manifest)
   if last is some(kept) and is_up_to_date(kept, latest) { return :current(kept.generation) }
 
   rereads = reread.needed(latest)
@@ -104,10 +106,10 @@ pub fn attempt(edit state: State, slot: SlotId, names: [Name]) -> Outcome fails 
   fail if successor(last, best) is none { Rejection.not_newer } else { Rejection.too_large }
 }
 
-fn held_readings(state: State, slot: SlotId, names: [Name]) -> Held {
-  claim if state.is_valid() { is_held(result, state, slot, names) }
+fn held_readings(state: State, slot: SlotId, manifest: Manifest) -> Held {
+  claim if state.is_valid() { is_held(result, state, slot, manifest) }
 
-  Map.of(names.sorted(), name => (name, state.readings_of(slot, name)))
+  Map.of(manifest.keys().sorted(), name => (name, state.readings_of(slot, name)))
 }
 
 fn latest_readings(held: Held) -> Latest {

@@ -2,13 +2,13 @@
 // stored rows directly, and share no lookup with the code.
 part of publish
 
-import ./file { Header, Revision }
+import ./file { Header }
 
 // The set has just the listed files, each has arrived whole, and they agree.
-pub spec fn is_complete(set: Files, state: State, slot: SlotId, names: [Name]) -> Bool {
+pub spec fn is_complete(set: Files, state: State, slot: SlotId, manifest: Manifest) -> Bool {
   save.agrees(set)
-    and (every name in names { set.has(name) })
-    and every name, header in set { names.has(name) and has_whole(state, slot, name, header) }
+    and (every name, _ in manifest { set.has(name) })
+    and every name, header in set { manifest.has(name) and has_whole(state, slot, name, header) }
 }
 
 spec fn has_whole(state: State, slot: SlotId, name: Name, header: Header) -> Bool {
@@ -21,25 +21,25 @@ pub spec fn would_replace(set: Files, last: Save?) -> Bool {
   last is not some(kept) or save.is_newer(save.revisions_of(set), kept.revisions)
 }
 
-pub spec fn has_newer_set(state: State, slot: SlotId, names: [Name]) -> Bool {
+pub spec fn has_newer_set(state: State, slot: SlotId, manifest: Manifest) -> Bool {
   any set: Files {
-    is_complete(set, state, slot, names) and would_replace(set, state.saves.row(slot))
+    is_complete(set, state, slot, manifest) and would_replace(set, state.saves.row(slot))
   }
 }
 
-pub spec fn all_sets_are_allowed(state: State, slot: SlotId, names: [Name]) -> Bool {
+pub spec fn all_sets_are_allowed(state: State, slot: SlotId, manifest: Manifest) -> Bool {
   every set: Files {
-    if is_complete(set, state, slot, names) { quota.allows_save(set) }
+    if is_complete(set, state, slot, manifest) { quota.allows_save(set) }
   }
 }
 
 // The published save has just the listed files, and the slot has no later reading of any of them,
 // not even an unfinished or a torn one.
-pub spec fn is_current(state: State, slot: SlotId, names: [Name]) -> Bool {
+pub spec fn is_current(state: State, slot: SlotId, manifest: Manifest) -> Bool {
   state.saves.row(slot) is some(kept)
-    and (every name in names { kept.revisions.has(name) })
+    and (every name, _ in manifest { kept.revisions.has(name) })
     and every name, revision in kept.revisions {
-      names.has(name) and has_none_after(state, slot, name, revision)
+      manifest.has(name) and has_none_after(state, slot, name, revision)
     }
 }
 
@@ -50,9 +50,9 @@ spec fn has_none_after(state: State, slot: SlotId, name: Name, revision: Int) ->
 }
 
 // `latest` has just the listed files, each with the reading of its highest revision.
-pub spec fn is_latest(latest: Latest, state: State, slot: SlotId, names: [Name]) -> Bool {
-  (every name in names { latest.has(name) }) and every name, reading in latest {
-    names.has(name) and match reading {
+pub spec fn is_latest(latest: Latest, state: State, slot: SlotId, manifest: Manifest) -> Bool {
+  (every name, _ in manifest { latest.has(name) }) and every name, reading in latest {
+    manifest.has(name) and match reading {
       some(held) => identical(state.readings.row((slot, name, held.header.revision)), reading)
         and has_none_after(state, slot, name, held.header.revision)
       none => has_none_after(state, slot, name, -1)
@@ -60,9 +60,9 @@ pub spec fn is_latest(latest: Latest, state: State, slot: SlotId, names: [Name])
   }
 }
 
-spec fn is_held(held: Held, state: State, slot: SlotId, names: [Name]) -> Bool {
-  (every name in names { held.has(name) }) and every name, readings in held {
-    names.has(name) and state.are_readings_of(slot, name, readings)
+spec fn is_held(held: Held, state: State, slot: SlotId, manifest: Manifest) -> Bool {
+  (every name, _ in manifest { held.has(name) }) and every name, readings in held {
+    manifest.has(name) and state.are_readings_of(slot, name, readings)
   }
 }
 
@@ -85,7 +85,12 @@ spec fn is_saved(last: Save?, name: Name) -> Bool {
 
 // The search is given just the listed files, with the last save's first, and each has all of its
 // whole revisions that aren't before the published one.
-spec fn are_candidates(files: [Candidates], state: State, slot: SlotId, names: [Name]) -> Bool {
+spec fn are_candidates(
+  files: [Candidates],
+  state: State,
+  slot: SlotId,
+  manifest: Manifest,
+) -> Bool {
   last = state.saves.row(slot)
   search.are_in_order(files)
     and (every j in 0..files.size {
@@ -93,11 +98,11 @@ spec fn are_candidates(files: [Candidates], state: State, slot: SlotId, names: [
         is_saved(last, files[i].name) or not is_saved(last, files[j].name)
       }
     })
-    and (every name in names {
+    and (every name, _ in manifest {
       any each in files { each.name == name }
     })
     and every each in files {
-      names.has(each.name)
+      manifest.has(each.name)
         and are_whole_since(each, state, slot, last?.revision_of(each.name) else 0)
     }
 }
@@ -117,12 +122,12 @@ spec fn are_whole_since(each: Candidates, state: State, slot: SlotId, earliest: 
 proof fn best_is_newer(
   state: State,
   slot: SlotId,
-  names: [Name],
+  manifest: Manifest,
   files: [Candidates],
   best: Files,
   set: Files,
 ) {
-  require are_candidates(files, state, slot, names)
+  require are_candidates(files, state, slot, manifest)
   require search.is_drawn_from(best, files),
     search.is_drawn_from(set, files),
     search.is_as_good(best, set, files)
@@ -159,20 +164,25 @@ proof fn best_is_newer(
 proof fn newer_set_is_candidate(
   state: State,
   slot: SlotId,
-  names: [Name],
+  manifest: Manifest,
   files: [Candidates],
   set: Files,
 ) {
-  require are_candidates(files, state, slot, names)
-  require is_complete(set, state, slot, names), would_replace(set, state.saves.row(slot))
+  require are_candidates(files, state, slot, manifest)
+  require is_complete(set, state, slot, manifest), would_replace(set, state.saves.row(slot))
   claim search.is_drawn_from(set, files)
 }
 
-spec fn is_right_answer(answer: search.Answer, state: State, slot: SlotId, names: [Name]) -> Bool {
+spec fn is_right_answer(
+  answer: search.Answer,
+  state: State,
+  slot: SlotId,
+  manifest: Manifest,
+) -> Bool {
   match answer {
-    :found(best) => (is_complete(best, state, slot, names) or not save.agrees(best))
-      and (would_replace(best, state.saves.row(slot)) or not has_newer_set(state, slot, names))
-    :impossible => not has_newer_set(state, slot, names)
+    :found(best) => (is_complete(best, state, slot, manifest) or not save.agrees(best))
+      and (would_replace(best, state.saves.row(slot)) or not has_newer_set(state, slot, manifest))
+    :impossible => not has_newer_set(state, slot, manifest)
     :gave_up => true
   }
 }
@@ -182,25 +192,31 @@ proof fn search_is_right(
   files: [Candidates],
   state: State,
   slot: SlotId,
-  names: [Name],
+  manifest: Manifest,
 ) {
-  require are_candidates(files, state, slot, names), identical(answer, search.best_set(files))
-  claim is_right_answer(answer, state, slot, names)
+  require are_candidates(files, state, slot, manifest), identical(answer, search.best_set(files))
+  claim is_right_answer(answer, state, slot, manifest)
 
   last = state.saves.row(slot)
   prove every set: Files {
-    if is_complete(set, state, slot, names) and would_replace(set, last) {
+    if is_complete(set, state, slot, manifest) and would_replace(set, last) {
       answer is :gave_up or (answer is :found(best) and would_replace(best, last))
     }
   } by {
-    newer_set_is_candidate(state, slot, names, files, set)
-    if answer is :found(best) { best_is_newer(state, slot, names, files, best, set) }
+    newer_set_is_candidate(state, slot, manifest, files, set)
+    if answer is :found(best) { best_is_newer(state, slot, manifest, files, best, set) }
   }
 }
 
 // Storing the revisions of a complete set leaves every file as it was, and the save complete.
-proof fn storing_keeps_integrity(now: State, was: State, slot: SlotId, names: [Name], set: Files) {
-  require is_complete(set, was, slot, names)
+proof fn storing_keeps_integrity(
+  now: State,
+  was: State,
+  slot: SlotId,
+  manifest: Manifest,
+  set: Files,
+) {
+  require is_complete(set, was, slot, manifest)
   require now.saves.row(slot) is some(next) and next.revisions == save.revisions_of(set)
   require every other: SlotId {
     other == slot or identical(now.saves.row(other), was.saves.row(other))
@@ -224,14 +240,14 @@ proof fn storing_keeps_integrity(now: State, was: State, slot: SlotId, names: [N
   }
 }
 
-proof fn up_to_date_is_current(latest: Latest, state: State, slot: SlotId, names: [Name]) {
+proof fn up_to_date_is_current(latest: Latest, state: State, slot: SlotId, manifest: Manifest) {
   claim if state.is_valid()
-      and is_latest(latest, state, slot, names)
+      and is_latest(latest, state, slot, manifest)
       and state.saves.row(slot) is some(kept) {
-    is_up_to_date(kept, latest) == is_current(state, slot, names)
+    is_up_to_date(kept, latest) == is_current(state, slot, manifest)
   }
 }
 
-proof fn current_has_no_newer_set(state: State, slot: SlotId, names: [Name]) {
-  claim not (is_current(state, slot, names) and has_newer_set(state, slot, names))
+proof fn current_has_no_newer_set(state: State, slot: SlotId, manifest: Manifest) {
+  claim not (is_current(state, slot, manifest) and has_newer_set(state, slot, manifest))
 }

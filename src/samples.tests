@@ -3,6 +3,7 @@ import codec
 import sha256
 import ./cleanup
 import ./file { Header, Name, Revision }
+import ./publish { Manifest }
 import ./state { SlotId, State }
 import ./upload { Piece }
 
@@ -31,6 +32,9 @@ pub fn parse_revisions(text: Str) -> Map<Name, Revision> {
 
   revisions
 }
+
+// Lists the files without giving their revisions.
+pub fn bare(names: [Name]) -> Manifest { Map.of(names, name => (name, none)) }
 
 pub fn files_of(game_files: [Sample]) -> Map<Name, Header> {
   Map.of(game_files, each => (each.name, each.header))

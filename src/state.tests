@@ -1,13 +1,13 @@
 // These tests break each rule in `State.rules` on purpose, which no request does.
 import ./publish
-import ./samples { files_of, sample, slot, upload_all }
+import ./samples { bare, files_of, sample, slot, upload_all }
 
 // Returns whether the rules allow this edit, when revision 2 of the party is published and
 // revision 3 has arrived.
 fn is_allowed<E>(make_edit: fn(edit State) fails E) -> Bool {
   var before = State {}
   upload_all(edit before, [sample("party", 2)])
-  _ = publish.attempt(edit before, slot, ["party"])
+  _ = publish.attempt(edit before, slot, bare(["party"]))
   upload_all(edit before, [sample("party", 3)])
 
   var after = copy before, tx = saved_state.fake_tx("", Moment.epoch())

@@ -83,8 +83,8 @@ fn respond(edit connection: listener.Connection, slot: SlotId, command: Command)
       progress = change(slot, (state, own) => upload.add_piece(edit state, own, piece))
       connection.send(protocol.piece_reply(progress))
     }
-    :publish(names) => {
-      outcome = change(slot, (state, own) => publish.attempt(edit state, own, names))
+    :publish(manifest) => {
+      outcome = change(slot, (state, own) => publish.attempt(edit state, own, manifest))
       if outcome is :published(_) {
         listed = store.read_state(database.state(), state => cleanup.superseded(state, slot))
         remove_readings(slot, listed)
