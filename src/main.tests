@@ -288,6 +288,34 @@ test "after a misread revision, DISCARD lets REREAD name the file that's really 
   })
 }
 
+test "a misread revision that arrived whole isn't published once the true one is given" {
+  with_first_save(() => {
+    upload("ann", [sample("party", 92, "bag=2")])
+    expect send("ann", "PUBLISH quest bag=1 party=92\n") == "REREAD 1\nbag behind party\n"
+
+    upload("ann", one_way_moment(2))
+    expect send("ann", "PUBLISH quest bag=2 party=2\n") == "PUBLISHED 2\n"
+    expect send("ann", "PUBLISH quest bag=2 party=2\n") == "CURRENT 2\n"
+    expect download("ann") == as_downloaded(2, one_way_moment(2))
+
+    upload("ann", one_way_moment(3))
+    expect send("ann", "PUBLISH quest bag=3 party=3\n") == "PUBLISHED 3\n"
+  })
+}
+
+test "a misread revision that was left unfinished doesn't hide the file that's behind" {
+  with_first_save(() => {
+    expect send("ann", sample("party", 92, "bag=2").announcement()) == "SEND 0\n"
+    upload("ann", [sample("party", 2, "bag=2")])
+    expect send("ann", "PUBLISH quest bag=1 party=2\n") == "REREAD 1\nbag behind party\n"
+
+    upload("ann", [sample("bag", 2)])
+    expect send("ann", "PUBLISH quest bag party=2\n") == "PUBLISHED 2\n"
+    expect send("ann", "PUBLISH quest bag party=2\n") == "CURRENT 2\n"
+    expect send("ann", "PUBLISH quest bag party\n") == "REREAD 1\nparty unfinished\n"
+  })
+}
+
 test "when the search gives up, the reply says so and still names files to read again" {
   with_server(() => {
     sign_in("ann")
