@@ -45,6 +45,34 @@ pub fn attempt(edit state: State, slot: SlotId, manifest: Manifest) -> Outcome f
       }
   }
 
+  // **A file is never published at a higher revision than was given for it.**
+  claim if was.is_valid() and succeeds and result is :published(_) {
+    every name, given in manifest {
+      if given is some(highest) {
+        state.published_revision(slot, name) is some(revision) and revision <= highest
+      }
+    }
+  }
+
+  // **No other revision gets in the way of the given ones.** Say that they're those of the complete
+  // save on the player's `disk`. Once it has all arrived, nothing else is published in its place,
+  // and until then, no file that has arrived is asked for again.
+  claim every disk: Files {
+    if was.is_valid() and gives_revisions_of(manifest, disk) and succeeds {
+      match result {
+        :published(_) => if is_complete(disk, was, slot, manifest) {
+          is_published(disk, state, slot)
+        }
+        :current(_) => is_published(disk, state, slot)
+        :reread(asked, _) => if save.agrees(disk) and has_no_other_copy(disk, was, slot) {
+          every each in asked {
+            disk.get(each.file) is some(header) and not has_whole(was, slot, each.file, header)
+          }
+        }
+      }
+    }
+  }
+
   // **CURRENT means that there's nothing later,** and is always the reply then.
   claim if was.is_valid() {
     (succeeds and result is :current(_)) == is_current(was, slot, manifest)
@@ -52,15 +80,18 @@ pub fn attempt(edit state: State, slot: SlotId, manifest: Manifest) -> Outcome f
 
   claim if succeeds and result is :current(generation) { last_save?.generation == generation }
 
-  // **REREAD names what `reread.needed` asks for,** going by each file's highest revision.
+  // **REREAD names what `reread.needed` asks for,** going by each file's latest revision.
   claim if was.is_valid() and succeeds and result is :reread(asked, _) {
     not asked.is_empty() and any latest: Latest {
       is_latest(latest, was, slot, manifest) and asked == reread.needed(latest)
     }
   }
 
-  // **A rejection never hides a file to read again.**
-  claim if was.is_valid() and fails {
+  // **A given revision that's before the published one is rejected.**
+  claim (fails Rejection.old) == gives_old_revision(manifest, last_save)
+
+  // **No other rejection hides a file to read again.**
+  claim if was.is_valid() and fails and not gives_old_revision(manifest, last_save) {
     any latest: Latest {
       is_latest(latest, was, slot, manifest) and reread.needed(latest).is_empty()
     }

@@ -4,11 +4,41 @@ part of publish
 
 import ./file { Header }
 
-// The set has just the listed files, each has arrived whole, and they agree.
+// The set has just the listed files, each has arrived whole and isn't passed over, and they agree.
 pub spec fn is_complete(set: Files, state: State, slot: SlotId, manifest: Manifest) -> Bool {
-  save.agrees(set)
-    and (every name, _ in manifest { set.has(name) })
-    and every name, header in set { manifest.has(name) and has_whole(state, slot, name, header) }
+  save.agrees(set) and (every name, _ in manifest { set.has(name) }) and every name, header in set {
+    manifest.has(name)
+      and has_whole(state, slot, name, header)
+      and not is_passed_over(header.revision, manifest[name])
+  }
+}
+
+spec fn is_passed_over(revision: Int, given: Revision?) -> Bool {
+  given is some(highest) and revision > highest
+}
+
+spec fn gives_old_revision(manifest: Manifest, last: Save?) -> Bool {
+  last is some(kept) and any name, given in manifest {
+    kept.revisions.has(name) and is_passed_over(kept.revisions[name], given)
+  }
+}
+
+spec fn gives_revisions_of(manifest: Manifest, set: Files) -> Bool {
+  (every name, _ in manifest { set.has(name) })
+    and every name, header in set { manifest.has(name) and manifest[name] == header.revision }
+}
+
+// None of the set's revisions has arrived whole under a different header.
+spec fn has_no_other_copy(set: Files, state: State, slot: SlotId) -> Bool {
+  every name, header in set {
+    if state.readings.row((slot, name, header.revision)) is some(held) and held.progress is :whole {
+      identical(held.header, header)
+    }
+  }
+}
+
+spec fn is_published(set: Files, state: State, slot: SlotId) -> Bool {
+  state.saves.row(slot) is some(kept) and kept.revisions == save.revisions_of(set)
 }
 
 spec fn has_whole(state: State, slot: SlotId, name: Name, header: Header) -> Bool {
@@ -33,13 +63,16 @@ pub spec fn all_sets_are_allowed(state: State, slot: SlotId, manifest: Manifest)
   }
 }
 
-// The published save has just the listed files, and the slot has no later reading of any of them,
-// not even an unfinished or a torn one.
+// The published save has just the listed files, and every revision that was given. The slot has no
+// later reading of any of the other files, not even an unfinished or a torn one.
 pub spec fn is_current(state: State, slot: SlotId, manifest: Manifest) -> Bool {
   state.saves.row(slot) is some(kept)
     and (every name, _ in manifest { kept.revisions.has(name) })
     and every name, revision in kept.revisions {
-      manifest.has(name) and has_none_after(state, slot, name, revision)
+      manifest.has(name) and match manifest[name] {
+        some(given) => given == revision
+        none => has_none_after(state, slot, name, revision)
+      }
     }
 }
 
@@ -49,14 +82,22 @@ spec fn has_none_after(state: State, slot: SlotId, name: Name, revision: Int) ->
   }
 }
 
-// `latest` has just the listed files, each with the reading of its highest revision.
+// `latest` has just the listed files, each with the reading of its given revision, or of its
+// highest if none was given.
 pub spec fn is_latest(latest: Latest, state: State, slot: SlotId, manifest: Manifest) -> Bool {
   (every name, _ in manifest { latest.has(name) }) and every name, reading in latest {
-    manifest.has(name) and match reading {
-      some(held) => identical(state.readings.row((slot, name, held.header.revision)), reading)
-        and has_none_after(state, slot, name, held.header.revision)
-      none => has_none_after(state, slot, name, -1)
+    manifest.has(name) and match manifest[name] {
+      some(given) => identical(state.readings.row((slot, name, given)), reading)
+      none => is_highest(reading, state, slot, name)
     }
+  }
+}
+
+spec fn is_highest(reading: Reading?, state: State, slot: SlotId, name: Name) -> Bool {
+  match reading {
+    some(held) => identical(state.readings.row((slot, name, held.header.revision)), reading)
+      and has_none_after(state, slot, name, held.header.revision)
+    none => has_none_after(state, slot, name, -1)
   }
 }
 
