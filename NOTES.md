@@ -10,7 +10,6 @@ SPEC.md doesn't settle these. Each has the answer that the server gives today.
 - **May a player delete a save?** No, since the last complete save has to stay downloadable. So a player who has begun 32 games can never begin another. Nor can they list their slots. The alternative is a request for each.
 - **Can a file's revision go back?** No. If a player loads an earlier save, or a town is founded again at revision 1, the file gets `ERR old`, and `REREAD` goes on naming the files that expect it. They need a new slot.
 - **May a dropped file come back?** Yes, at any revision, since only the published save is remembered. So an uploader with an old copy can bring back a razed town, if no file expects otherwise.
-- **What if an uploader announces a revision that the game never had,** as it may from a half-written file? It counts as that file's latest until a later one comes or DISCARD drops it, since it looks like another connection's upload. Until then `REREAD` may name only that file, however often it's read again, so rule 5 needs the DISCARD in README.md's steps. The alternative is for an announcement to drop later unfinished revisions, which lets two uploaders undo each other's work.
 - **Must a download outlast its save?** No. One whose save is replaced usually finishes, but it's reset if the store compacts meanwhile, and the client has to download the new save. Any download is reset after half an hour, so the largest save needs 37 KB/s. The alternatives are to keep a replaced save while it's being sent, and to let a download resume.
 - **Does each player get a fair share?** No, since those with tokens are trusted not to flood the server. One can take every connection, or hold up everyone's writes: a `PUBLISH` of the widest slot takes half a second, and a hundred at once delayed another player by 40 s. The alternative is a limit on each player's connections and pace.
 
@@ -21,6 +20,8 @@ SPEC.md doesn't settle these. Each has the answer that the server gives today.
 4. Publishing never takes one of my files back to an earlier revision than the save that it replaces.
 5. If my save can't be published because its files disagree, I'm told which to read again, and once the game stops writing, doing so gets it published.
 6. Nobody else can read or change my saves.
+7. A PUBLISH never publishes a file at a higher revision than I gave for it.
+8. Once the game has stopped with a complete, newer save within the limits, giving its revisions and reading again just the files that I'm told to gets that save published and then `CURRENT`, whatever higher revisions I misread and left unpublished.
 
 ## Other rules
 - Files that expect nothing of each other always fit, even if they're from different moments.

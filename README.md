@@ -47,11 +47,16 @@ A request is one line of words, and requests may be pipelined. A *slot* holds on
 | `AUTH token`, first and once | `OK player` |
 | `FILE slot name revision size sha256 other=revision…` announces a file, or resumes it | `SEND` and the numbers of the missing pieces, `WHOLE` or `TORN` |
 | `PIECE slot name revision number length`, and then that many bytes | `MORE` and how many are missing, `WHOLE` or `TORN` |
-| `PUBLISH slot name…` lists all the files of the save | `PUBLISHED generation`, `CURRENT generation` if there's nothing later, or `REREAD n` and n lines |
+| `PUBLISH slot name=revision…` lists all the files of the save. Any `=revision` may be left out | `PUBLISHED generation`, `CURRENT generation` if there's nothing later, or `REREAD n` and n lines |
 | `DOWNLOAD slot` | `SAVE generation n`, and then n times a `FILE` line and that file's bytes |
 | `DISCARD slot` drops all that isn't published | `OK` |
 
 Pieces are numbered from 0, may come in any order and on any connection, and are 65,536 bytes apart from the last. A file is `TORN` if a piece has a later revision that wasn't announced, if a piece has the wrong length, or if the pieces together don't have the announced SHA-256. Its pieces are then dropped, and it has to be announced again.
+
+In `PUBLISH`, a name may carry the revision that the uploader last read, as in `PUBLISH quest bag party=2`.
+- That request passes over every higher revision of the file, both in what it publishes and in its reply. It may still publish an earlier set that fits. What's passed over stays stored, and nothing is remembered for the next request.
+- If nothing is published, the reply takes the given revision as the file's latest. If the server doesn't hold it, the file is `missing`, and no other is `behind` it. A bare name's latest is the highest revision that the server holds, even an unfinished or a torn one.
+- A given revision that's lower than the published save's gets `ERR old`. One that `FILE` wouldn't take, or a name that's listed twice, gets `ERR bad`.
 
 A line of `REREAD` is a file's name, and then `missing`, `unfinished`, `torn`, `behind OTHER` or `expects-unlisted OTHER`. The first line ends with `search-gave-up` if the expectations were too tangled to rule out every earlier set. The latest revisions are always found if they agree.
 

@@ -316,6 +316,45 @@ test "a misread revision that was left unfinished doesn't hide the file that's b
   })
 }
 
+test "a revision that's passed over is kept for the connection that's sending it" {
+  with_first_save(() => {
+    sign_in("second")
+    party = sample("party", 3, "bag=2", size: 70_000)
+    expect send("second", concat([party.announcement(), piece_request(party.piece(0))]))
+      == "SEND 0 1\nMORE 1\n"
+
+    upload("ann", one_way_moment(2))
+    expect send("ann", "PUBLISH quest bag=2 party=2\n") == "PUBLISHED 2\n"
+
+    expect send("second", piece_request(party.piece(1))) == "WHOLE\n"
+    expect send("second", "PUBLISH quest bag=2 party=3\n") == "PUBLISHED 3\n"
+    expect download("ann") == as_downloaded(3, [sample("bag", 2), party])
+  })
+}
+
+test "a given revision that the server lacks is missing, though an earlier set may be published" {
+  with_first_save(() => {
+    upload("ann", one_way_moment(2))
+    expect send("ann", "PUBLISH quest bag=3 party=2\n") == "PUBLISHED 2\n"
+    expect download("ann") == as_downloaded(2, one_way_moment(2))
+    expect send("ann", "PUBLISH quest bag=3 party=2\n") == "REREAD 1\nbag missing\n"
+
+    // The party isn't behind this one either.
+    upload("ann", [sample("bag", 4, "party=4")])
+    expect send("ann", "PUBLISH quest bag=3 party=2\n") == "REREAD 1\nbag missing\n"
+  })
+}
+
+test "a given revision that's before the published one is rejected, and changes nothing" {
+  with_first_save(() => {
+    upload("ann", one_way_moment(2))
+    expect send("ann", "PUBLISH quest bag=2 party=0\n") == "ERR old\n"
+    expect download("ann") == as_downloaded(1, one_way_moment(1))
+    expect send("ann", "PUBLISH quest bag=1 party=1\n") == "CURRENT 1\n"
+    expect send("ann", "PUBLISH quest bag party\n") == "PUBLISHED 2\n"
+  })
+}
+
 test "when the search gives up, the reply says so and still names files to read again" {
   with_server(() => {
     sign_in("ann")
@@ -458,6 +497,21 @@ test "when two uploaders publish the same files at once, there's one new save" {
     replies =
       simulate(only: [], () => tasks.map_index(2, i => publish_files("uploader-{i}", moment(1))))
     expect replies.sorted() == ["CURRENT 1\n", "PUBLISHED 1\n"]
+  })
+}
+
+test "when two uploaders give different revisions at once, the later ones end up published" {
+  with_first_save(() => {
+    for i in 0..2 { sign_in("uploader-{i}") }
+    upload("ann", one_way_moment(2) + one_way_moment(3) + one_way_moment(92))
+    replies = simulate(only: [], () => tasks.map_index(2, i => {
+      send("uploader-{i}", "PUBLISH quest bag={2 + i} party={2 + i}\n")
+    }))
+
+    expect replies == ["PUBLISHED 2\n", "PUBLISHED 3\n"]
+      or replies == ["ERR old\n", "PUBLISHED 2\n"]
+    generation = 1 + replies.count(reply => reply.starts_with("PUBLISHED"))
+    expect download("ann") == as_downloaded(generation, one_way_moment(3))
   })
 }
 

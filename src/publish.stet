@@ -103,8 +103,10 @@ pub fn attempt(edit state: State, slot: SlotId, manifest: Manifest) -> Outcome f
 
   proof current_has_no_newer_set(state, slot, manifest)
   last = state.saves.get(slot)
+  if last is some(kept) and is_outdated(manifest, kept) { fail Rejection.old }
+
   held = held_readings(state, slot, manifest)
-  files = candidates(held, last)
+  files = candidates(held, manifest, last)
   answer = search.best_set(files)
   prove if state.is_valid() { is_right_answer(answer, state, slot, manifest) } by {
     search_is_right(answer, files, state, slot, manifest)
@@ -124,7 +126,7 @@ pub fn attempt(edit state: State, slot: SlotId, manifest: Manifest) -> Outcome f
     return :published(next.generation)
   }
 
-  latest = latest_readings(held)
+  latest = latest_readings(held, manifest)
   prove if state.is_valid() { is_latest(latest, state, slot, manifest) }
   proof up_to_date_is_current(latest, state, slot, manifest)
   if last is some(kept) and is_up_to_date(kept, latest) { return :current(kept.generation) }
@@ -137,17 +139,32 @@ pub fn attempt(edit state: State, slot: SlotId, manifest: Manifest) -> Outcome f
   fail if successor(last, best) is none { Rejection.not_newer } else { Rejection.too_large }
 }
 
+fn is_outdated(manifest: Manifest, kept: Save) -> Bool {
+  kept.revisions.any(
+    (name, published) => manifest.get(name) is some(some(given)) and given < published
+  )
+}
+
 fn held_readings(state: State, slot: SlotId, manifest: Manifest) -> Held {
   claim if state.is_valid() { is_held(result, state, slot, manifest) }
 
   Map.of(manifest.keys().sorted(), name => (name, state.readings_of(slot, name)))
 }
 
-fn latest_readings(held: Held) -> Latest {
+fn latest_readings(held: Held, manifest: Manifest) -> Latest {
+  require every name, _ in held { manifest.has(name) }
   claim every name, _ in held { result.has(name) }
-  claim every name, reading in result { held.has(name) and identical(reading, held[name].last()) }
+  claim every name, reading in result {
+    held.has(name) and identical(reading, latest_reading(held[name], manifest[name]))
+  }
 
-  Map.of_pairs(held.map((name, readings) => (name, readings.last())))
+  Map.of_pairs(held.map((name, readings) => (name, latest_reading(readings, manifest[name]))))
+}
+
+// A given revision counts as the file's latest, even if the server has only others.
+fn latest_reading(readings: [Reading], given: Revision?) -> Reading? {
+  revision = given else return readings.last()
+  readings.first_where(each => each.header.revision == revision)
 }
 
 fn is_up_to_date(kept: Save, latest: Latest) -> Bool {
@@ -163,14 +180,20 @@ fn is_up_to_date(kept: Save, latest: Latest) -> Bool {
 }
 
 // The files of the last save come first, so that the search advances one of them if it can.
-fn candidates(held: Held, last: Save?) -> List<Candidates> {
+fn candidates(held: Held, manifest: Manifest, last: Save?) -> List<Candidates> {
+  require every name, _ in held { manifest.has(name) }
   claim every name, _ in held {
     any each in result { each.name == name }
   }
 
   claim every each in result {
     held.has(each.name)
-      and are_usable(each.headers, held[each.name], last?.revision_of(each.name) else 0)
+      and are_usable(
+        each.headers,
+        held[each.name],
+        last?.revision_of(each.name) else 0,
+        manifest[each.name],
+      )
       and (search.is_latest_first(each.headers) or not is_earliest_first(held[each.name]))
   }
 
@@ -186,17 +209,20 @@ fn candidates(held: Held, last: Save?) -> List<Candidates> {
 
   files = held.map((name, readings) => {
     // Revisions from before the last save may not have been cleaned up yet.
-    Candidates { name, headers: usable_headers(readings, last?.revision_of(name) else 0) }
+    earliest = last?.revision_of(name) else 0
+    Candidates { name, headers: usable_headers(readings, earliest, manifest[name]) }
   })
 
   files.sorted_by(each => if last is some(kept) and kept.revisions.has(each.name) { 0 } else { 1 })
 }
 
-fn usable_headers(readings: [Reading], earliest: Int) -> List<Header> {
-  claim are_usable(result, readings, earliest)
+fn usable_headers(readings: [Reading], earliest: Int, given: Revision?) -> List<Header> {
+  claim are_usable(result, readings, earliest, given)
   claim if is_earliest_first(readings) { search.is_latest_first(result) }
 
-  usable = readings.filter(each => each.progress is :whole and each.header.revision >= earliest)
+  highest = given else Int.max_value()
+  usable =
+    readings.filter(each => each.progress is :whole and earliest <= each.header.revision <= highest)
   usable.reversed().map(each => each.header)
 }
 

@@ -1,5 +1,5 @@
 import ./cleanup
-import ./samples { bare, files_of, published_files, remove_all, sample, slot, upload_all }
+import ./samples { bare, files_of, giving, published_files, remove_all, sample, slot, upload_all }
 import ./upload
 
 test "files that disagree are published once the one that's behind has been read again" {
@@ -94,6 +94,34 @@ test "a revision that a crash left behind doesn't hide a newer save" {
   upload_all(edit state, [sample("bag", 2), sample("bag", 3, "party=1")])
   expect attempt(edit state, slot, bare(["bag", "party"])) == :published(2)
   expect published_files(state) == files_of([sample("bag", 2), sample("party", 2)])
+}
+
+test "a given revision is old even if a crash left it behind" {
+  var state = State {}
+  upload_all(edit state, [sample("party", 1), sample("party", 2)])
+  expect attempt(edit state, slot, giving("party=2")) == :published(1)
+  expect attempt(edit state, slot, giving("party=1")) fails :old
+}
+
+test "a revision that's passed over doesn't make a save that only drops a file newer" {
+  var state = State {}
+  upload_all(edit state, [sample("party", 1), sample("inn", 1), sample("party", 92)])
+  expect attempt(edit state, slot, giving("party=1 inn=1")) == :published(1)
+  expect attempt(edit state, slot, giving("party=1")) fails :not_newer
+
+  upload_all(edit state, [sample("party", 2)])
+  expect attempt(edit state, slot, giving("party=2")) == :published(2)
+}
+
+test "a misreading under the given revision is taken at its word until it's replaced" {
+  var state = State {}
+  upload_all(edit state, [sample("party", 2)])
+  expect attempt(edit state, slot, giving("party=12")) == :published(1)
+  expect attempt(edit state, slot, giving("party=12"))
+    == :reread([Reread { file: "party", reason: :missing }], false)
+
+  upload_all(edit state, [sample("party", 12)])
+  expect attempt(edit state, slot, giving("party=12")) == :published(2)
 }
 
 test "of two sets that fit, the one that's later in the first file by name is published" {

@@ -107,14 +107,23 @@ spec fn is_held(held: Held, state: State, slot: SlotId, manifest: Manifest) -> B
   }
 }
 
-// The headers are just those of the whole readings from revision `earliest` on.
-spec fn are_usable(headers: [Header], readings: [Reading], earliest: Int) -> Bool {
+spec fn is_in_range(revision: Int, earliest: Int, given: Revision?) -> Bool {
+  revision >= earliest and not is_passed_over(revision, given)
+}
+
+// The headers are just those of the whole readings from revision `earliest` to any given one.
+spec fn are_usable(
+  headers: [Header],
+  readings: [Reading],
+  earliest: Int,
+  given: Revision?,
+) -> Bool {
   (every header in headers {
-    header.revision >= earliest
+    is_in_range(header.revision, earliest, given)
       and any one in readings { one.progress is :whole and identical(one.header, header) }
   })
     and every one in readings {
-      if one.progress is :whole and one.header.revision >= earliest {
+      if one.progress is :whole and is_in_range(one.header.revision, earliest, given) {
         any header in headers { identical(one.header, header) }
       }
     }
@@ -125,7 +134,7 @@ spec fn is_saved(last: Save?, name: Name) -> Bool {
 }
 
 // The search is given just the listed files, with the last save's first, and each has all of its
-// whole revisions that aren't before the published one.
+// whole revisions that aren't before the published one, or passed over.
 spec fn are_candidates(
   files: [Candidates],
   state: State,
@@ -144,16 +153,29 @@ spec fn are_candidates(
     })
     and every each in files {
       manifest.has(each.name)
-        and are_whole_since(each, state, slot, last?.revision_of(each.name) else 0)
+        and are_whole_since(
+          each,
+          state,
+          slot,
+          last?.revision_of(each.name) else 0,
+          manifest[each.name],
+        )
     }
 }
 
-spec fn are_whole_since(each: Candidates, state: State, slot: SlotId, earliest: Int) -> Bool {
+spec fn are_whole_since(
+  each: Candidates,
+  state: State,
+  slot: SlotId,
+  earliest: Int,
+  given: Revision?,
+) -> Bool {
   (every header in each.headers {
-    header.revision >= earliest and has_whole(state, slot, each.name, header)
+    is_in_range(header.revision, earliest, given) and has_whole(state, slot, each.name, header)
   })
     and every header: Header {
-      if header.revision >= earliest and has_whole(state, slot, each.name, header) {
+      if is_in_range(header.revision, earliest, given)
+          and has_whole(state, slot, each.name, header) {
         any one in each.headers { identical(one, header) }
       }
     }

@@ -3,7 +3,7 @@ import ./file { Header }
 import ./publish
 import ./reading { Reading }
 import ./reread { Reread }
-import ./samples { bare, remove_all, Sample, sample, slot, upload_all }
+import ./samples { bare, giving, remove_all, Sample, sample, slot, upload_all }
 import ./upload
 
 fn revisions_held(state: State, name: Name) -> List<Int> {
@@ -86,4 +86,23 @@ test "an earlier set that's too large doesn't hide the files to read again" {
 
   upload_all(edit state, [sample("bag", 2)])
   expect publish.attempt(edit state, slot, bare(names)) == :published(1)
+}
+
+test "a smaller revision that's passed over doesn't stand in for one that's too large" {
+  var state = State {}
+  for name in ["a", "b", "c", "d", "party"] { mark_whole(edit state, sample(name, 1), 16 << 20) }
+
+  upload_all(edit state, [sample("party", 92, size: 0)])
+  expect publish.attempt(edit state, slot, giving("a=1 b=1 c=1 d=1 party=1")) fails :too_large
+}
+
+test "revisions that are passed over take up room until they're discarded" {
+  var state = State {}
+  for i in 0..36 { announce(edit state, "town-{i}", 92, 16 << 20) }
+
+  expect publish.attempt(edit state, slot, giving("town-0=1"))
+    == :reread([Reread { file: "town-0", reason: :missing }], false)
+  expect announce(edit state, "town-0", 1, size: 1) fails :full
+  discard(edit state, slot)
+  announce(edit state, "town-0", 1, size: 1)
 }

@@ -15,7 +15,8 @@ pub type Reason =
 
 pub data Reread { file: Name, reason: Reason }
 
-// Each listed file, with the reading of its latest revision if the server has any.
+// Each listed file, with the reading of its latest revision if the server has it. That's the
+// revision that the uploader gave, or else the highest.
 pub type Latest = Map<Name, Reading?>
 
 pub fn needed(latest: Latest) -> List<Reread> {

@@ -36,6 +36,11 @@ pub fn parse_revisions(text: Str) -> Map<Name, Revision> {
 // Lists the files without giving their revisions.
 pub fn bare(names: [Name]) -> Manifest { Map.of(names, name => (name, none)) }
 
+// `revisions` is like "inventory=4 town=2".
+pub fn giving(revisions: Str) -> Manifest {
+  Map.of_pairs(parse_revisions(revisions).map((name, revision) => (name, some(revision))))
+}
+
 pub fn files_of(game_files: [Sample]) -> Map<Name, Header> {
   Map.of(game_files, each => (each.name, each.header))
 }
