@@ -65,9 +65,7 @@ pub fn attempt(edit state: State, slot: SlotId, manifest: Manifest) -> Outcome f
         }
         :current(_) => is_published(disk, state, slot)
         :reread(asked, _) => if save.agrees(disk) and has_no_other_copy(disk, was, slot) {
-          every each in asked {
-            disk.get(each.file) is some(header) and not has_whole(was, slot, each.file, header)
-          }
+          have_not_arrived(asked, disk, was, slot)
         }
       }
     }
@@ -113,6 +111,16 @@ pub fn attempt(edit state: State, slot: SlotId, manifest: Manifest) -> Outcome f
   }
 
   if answer is :found(best) and successor(last, best) is some(next) and quota.allows_save(best) {
+    prove every disk: Files {
+      if was.is_valid()
+          and gives_revisions_of(manifest, disk)
+          and is_complete(disk, was, slot, manifest) {
+        save.revisions_of(best) == save.revisions_of(disk)
+      }
+    } by {
+      given_set_is_best(was, slot, manifest, files, best, disk)
+    }
+
     state.saves.put(slot, next)
     prove if was.is_valid() {
       is_complete(best, was, slot, manifest) and would_replace(best, last)
@@ -132,6 +140,17 @@ pub fn attempt(edit state: State, slot: SlotId, manifest: Manifest) -> Outcome f
   if last is some(kept) and is_up_to_date(kept, latest) { return :current(kept.generation) }
 
   rereads = reread.needed(latest)
+  prove every disk: Files {
+    if was.is_valid()
+        and gives_revisions_of(manifest, disk)
+        and save.agrees(disk)
+        and has_no_other_copy(disk, was, slot) {
+      have_not_arrived(rereads, disk, was, slot)
+    }
+  } by {
+    arrived_file_is_not_reread(latest, was, slot, manifest, disk)
+  }
+
   if not rereads.is_empty() { return :reread(rereads, answer is :gave_up) }
 
   // The latest revisions agree, so the search has found them, and they can't be published.
@@ -148,7 +167,17 @@ fn is_outdated(manifest: Manifest, kept: Save) -> Bool {
 fn held_readings(state: State, slot: SlotId, manifest: Manifest) -> Held {
   claim if state.is_valid() { is_held(result, state, slot, manifest) }
 
-  Map.of(manifest.keys().sorted(), name => (name, state.readings_of(slot, name)))
+  names = manifest.keys().sorted()
+  prove every name in names { manifest.has(name) }
+  prove every name, _ in manifest { names.has(name) }
+  held: Held = Map.of(names, name => (name, state.readings_of(slot, name)))
+  prove every name in names { held.has(name) }
+  prove every name, _ in held { names.has(name) }
+  prove if state.is_valid() {
+    every name, readings in held { state.are_readings_of(slot, name, readings) }
+  }
+
+  held
 }
 
 fn latest_readings(held: Held, manifest: Manifest) -> Latest {

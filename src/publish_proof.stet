@@ -37,6 +37,12 @@ spec fn has_no_other_copy(set: Files, state: State, slot: SlotId) -> Bool {
   }
 }
 
+spec fn have_not_arrived(asked: [Reread], set: Files, state: State, slot: SlotId) -> Bool {
+  every each in asked {
+    set.get(each.file) is some(header) and not has_whole(state, slot, each.file, header)
+  }
+}
+
 spec fn is_published(set: Files, state: State, slot: SlotId) -> Bool {
   state.saves.row(slot) is some(kept) and kept.revisions == save.revisions_of(set)
 }
@@ -268,6 +274,64 @@ proof fn search_is_right(
   } by {
     newer_set_is_candidate(state, slot, manifest, files, set)
     if answer is :found(best) { best_is_newer(state, slot, manifest, files, best, set) }
+  }
+}
+
+// No candidate is later than the given revisions, so if those are complete, the search finds them.
+proof fn given_set_is_best(
+  state: State,
+  slot: SlotId,
+  manifest: Manifest,
+  files: [Candidates],
+  best: Files,
+  set: Files,
+) {
+  require are_candidates(files, state, slot, manifest),
+    search.best_set(files) is :found(found) and identical(found, best)
+  require gives_revisions_of(manifest, set), is_complete(set, state, slot, manifest)
+  require not gives_old_revision(manifest, state.saves.row(slot))
+  claim save.revisions_of(best) == save.revisions_of(set)
+
+  prove search.is_drawn_from(set, files)
+  prove search.is_drawn_from(best, files) and search.is_as_good(best, set, files)
+  prove every each in files {
+    best.has(each.name)
+      and set.has(each.name)
+      and best[each.name].revision <= set[each.name].revision
+  }
+
+  prove every each in files { best[each.name].revision == set[each.name].revision }
+  prove every name, header in best { set.has(name) and set[name].revision == header.revision }
+  prove every name, _ in set { best.has(name) }
+}
+
+proof fn arrived_file_is_not_reread(
+  latest: Latest,
+  state: State,
+  slot: SlotId,
+  manifest: Manifest,
+  set: Files,
+) {
+  require is_latest(latest, state, slot, manifest), gives_revisions_of(manifest, set)
+  require state.is_valid(), save.agrees(set), has_no_other_copy(set, state, slot)
+  claim have_not_arrived(reread.needed(latest), set, state, slot)
+
+  prove every name, reading in latest {
+    set.has(name) and identical(state.readings.row((slot, name, set[name].revision)), reading)
+  }
+
+  prove every name, reading in latest {
+    if reading is some(held) { held.header.revision == set[name].revision }
+  } by {
+    prove state.is_sound((slot, name, set[name].revision))
+  }
+
+  prove every name, reading in latest {
+    if reading is some(held) and held.progress is :whole { identical(held.header, set[name]) }
+  }
+
+  prove every name, header in set {
+    if has_whole(state, slot, name, header) { reread.is_settled(latest, name) }
   }
 }
 

@@ -47,7 +47,7 @@ spec fn is_ready(latest: Latest, name: Name) -> Bool {
 }
 
 // Whether the file is whole, and nothing suggests that the game has rewritten it.
-spec fn is_settled(latest: Latest, name: Name) -> Bool {
+pub spec fn is_settled(latest: Latest, name: Name) -> Bool {
   latest.get(name) is some(some(own))
     and own.progress is :whole
     and looks_current(latest, name, own.header)
