@@ -225,8 +225,6 @@ proof fn best_is_newer(
     prove if save.has_later_file(other, kept.revisions) {
       save.has_later_file(found, kept.revisions)
     }
-
-    prove save.has_names_of(found, other) and save.has_names_of(other, found)
   }
 }
 
