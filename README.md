@@ -64,12 +64,18 @@ Any request may get `ERR word`, which src/rejection.stet explains, or `ERR down`
 
 **An uploader** goes in rounds:
 1. List the game's folder. For each file, read its revision and expectations, hash it, and send `FILE`. One that the server already has costs just that line.
-2. Read each piece that's asked for afresh, and label it with the revision that the file has just *after* that read.
-3. Send `PUBLISH`. After `REREAD`, go round again. `PUBLISHED` may be an earlier moment than the latest files that were sent, so to catch up, go on until `CURRENT`.
-4. Send `DISCARD` and go round again after `ERR full`, or if `REREAD` comes though every file was `WHOLE` and the game hasn't written since. The server may be waiting for a revision that was misread.
-5. After `ERR old` or `ERR conflict`, read the file again, and tell the player if that doesn't help. The server has a different copy of it, even if `PUBLISH` says `CURRENT`.
+2. Read each piece that's asked for afresh, and label it with the revision that the file has just *after* that read. After `TORN` or `ERR unannounced`, leave the file for the next round.
+3. Send `PUBLISH`, and give each file the revision that was last read for it. Then go by the reply:
+   - `CURRENT`: stop until the game saves again.
+   - `REREAD` or `PUBLISHED`: go round again, since even what's published may be an earlier moment. Step 1 corrects a misread revision, so that needs no `DISCARD`.
+   - `ERR not_newer`: the files drop one of the published save's, and advance none. List the folder again in case one was missed. If none was, stop until the game saves again.
+   - `ERR too_large`: tell the player that this save is over the limit, and stop until the game saves again. The published one stays.
+4. After `ERR old` or `ERR conflict`, go round again, and if that doesn't help, stop and tell the player. The server has published a later or a different copy of a file, and the reply to `FILE` shows which. After `ERR conflict`, that's so even if `PUBLISH` says `CURRENT`.
+5. After `ERR full`, send `DISCARD` and go round again. That also drops what other connections are sending to the slot.
 
-**Limits.** A name has up to 64 letters, digits, dots, dashes and underscores, and doesn't begin with a dot. A file may take 16 MiB, and a save 64 MiB in 256 files. A player has 32 slots, and each holds 576 MiB in 2,304 revisions.
+**A misreading that a request doesn't pass over is taken at its word until it's replaced.** That's one at or under the true revision, one whose revision the request itself gives, or any of a bare name. It can be published if it arrived whole and fits, and then only a newer save replaces it.
+
+**Limits.** A name has up to 64 letters, digits, dots, dashes and underscores, and doesn't begin with a dot. A file may take 16 MiB, and a save 64 MiB in 256 files. A player has 32 slots, and each holds 576 MiB in 2,304 revisions, counting any that were passed over.
 
 ## What's proved
 The proofs assume that the store and the other libraries work as their authors say, and that the data began empty and was only changed by this code. They don't rule out a panic, which discards the change that it's in. Parsing requests and wording replies are only tested.
@@ -86,11 +92,14 @@ The proofs assume that the store and the other libraries work as their authors s
 - A download reads headers and pieces only of the one save that it began with. That it sends them all, in order, is only tested, and so is that a good upload is accepted.
 
 **PUBLISH publishes, or says what to read again.**
-- If some whole revisions of the listed files agree and would be newer, a newer save of just those files is published. The exceptions are when the reply says `search-gave-up`, and when some set that agrees is over the size limit. That the search never gives up if the latest revisions agree, and that it only proposes sets that agree, are only tested.
+- A file is never published at a higher revision than the request gave for it.
+- If some whole revisions of the listed files agree, aren't passed over and would be newer, a newer save of just those files is published. The exceptions are when the reply says `search-gave-up`, and when some set that agrees is over the size limit. That the search never gives up if the latest revisions agree, and that it only proposes sets that agree, are only tested.
 - Unless it gives up, the search passes over no set that agrees and comes earlier in its order of preference. That this order goes by name is only tested.
-- The reply is `CURRENT` exactly when the published save has just the listed files, and the server holds no later revision of any, even an unfinished or a torn one.
-- `REREAD` goes by each listed file's latest revision, and names at least one file. It isn't proved to name all that need reading. A `PUBLISH` is only rejected if those revisions are all whole and agree.
-- Once the game has stopped with a complete save, and just its files are listed, `REREAD` leaves out any file whose last revision has arrived whole. This assumes that nothing sent earlier had or expected a later revision. The reasons that it gives are only tested, and so is that an uploader catches up in the end (against a game that rewrites its files at random moments).
+- The reply is `CURRENT` exactly when the published save has just the listed files and every given revision, and the server holds no later revision of any bare name, even an unfinished or a torn one.
+- `REREAD` goes by each listed file's given revision, or else its highest, and names at least one file. It isn't proved to name all that need reading.
+- The reply is `ERR old` exactly when a given revision is lower than the published one. A `PUBLISH` is otherwise only rejected if the revisions that `REREAD` would go by are all whole and agree. One that doesn't publish changes nothing.
+- Say that the game has stopped with a complete save, and the request gives all of its revisions. Once they've all arrived whole, no others are published in their place. Until then, `REREAD` leaves out those that have, unless one arrived whole under a wrong header. Both hold whatever other revisions were sent. With bare names, the second assumes that nothing sent earlier had or expected a later revision.
+- The reasons that `REREAD` gives are only tested, and so is that an uploader catches up in the end (against a game that rewrites its files at random moments, and after random misreadings).
 
 **Players are kept apart.**
 - A connection only changes or downloads slots of the player whose token it gave. Matching a token to its player is the library's job.
