@@ -1,17 +1,7 @@
 # Notes
 
 ## Open questions
-SPEC.md doesn't settle these. Each has the answer that the server gives today.
-
-- **What makes a save newer?** Files have revisions, but a save has no clock. A save is newer if no file that it shares with the published one goes back, and either one of those goes forward, or it only adds files. So a file can't be dropped until another one advances, and a new game, whose revisions start again, needs a new slot.
-- **Is an expectation exact?** Yes. A file that expects revision 4 of another isn't content with revision 5, nor with a save that lacks that file.
-- **Which files make up a save?** Those that the uploader lists when it asks to publish. The server can't tell that a file was left out, unless another file expects it.
-- **How is a change seen if the revision doesn't move?** By a SHA-256 that the uploader announces before it sends the pieces. If the game stalls halfway through a write, and the uploader both hashes and sends that same half-written file under a valid revision, nothing tells the server. It can then replace the last good save, and the finished file gets `ERR conflict` until the game writes a later revision. Keeping the previous save too would give the player a way back.
-- **May a player delete a save?** No, since the last complete save has to stay downloadable. So a player who has begun 32 games can never begin another. Nor can they list their slots. The alternative is a request for each.
-- **Can a file's revision go back?** No. If a player loads an earlier save, or a town is founded again at revision 1, the file gets `ERR old`, and `REREAD` goes on naming the files that expect it. They need a new slot.
-- **May a dropped file come back?** Yes, at any revision, since only the published save is remembered. So an uploader with an old copy can bring back a razed town, if no file expects otherwise.
-- **Must a download outlast its save?** No. One whose save is replaced usually finishes, but it's reset if the store compacts meanwhile, and the client has to download the new save. Any download is reset after half an hour, so the largest save needs 37 KB/s. The alternatives are to keep a replaced save while it's being sent, and to let a download resume.
-- **Does each player get a fair share?** No, since those with tokens are trusted not to flood the server. One can take every connection, or hold up everyone's writes: a `PUBLISH` of the widest slot takes half a second, and a hundred at once delayed another player by 40 s. The alternative is a limit on each player's connections and pace.
+- **Should misreadings give way when a slot is full?** Today they don't, since what's passed over stays stored. A misread revision counts at its announced size until it's evicted, cleaned up or discarded, so 36 of the largest fill a slot. The true file then gets `ERR full`, and needs a DISCARD. Rule 8's "within the limits" is taken to include that room. The alternative is to evict from other files, which could undo another connection's upload.
 
 ## Rules that must always hold
 1. My published save never contains a file whose expectations another member breaks, and never lacks a file that a member expects.
@@ -24,6 +14,11 @@ SPEC.md doesn't settle these. Each has the answer that the server gives today.
 8. Once the game has stopped with a complete, newer save within the limits, giving its revisions and reading again just the files that I'm told to gets that save published and then `CURRENT`, whatever higher revisions I misread and left unpublished.
 
 ## Other rules
+- A save is made of the files that the uploader lists when it asks to publish.
+- A save is newer if no file that it shares with the published one goes back, and either one of those goes forward, or it only adds files. So a file can't be dropped until another one advances.
+- A file's revision can't go back. In a new game, after loading an earlier save, or if a town is founded again at revision 1, the file gets `ERR old`. So does a `PUBLISH` that gives that revision, and with bare names, `REREAD` goes on naming the files that expect it. The player needs a new slot.
+- A dropped file may come back at any revision, since only the published save is remembered. So an uploader with an old copy can bring back a razed town, if no file expects otherwise.
+- An expectation is exact. A file that expects revision 4 of another isn't content with revision 5, nor with a save that lacks that file.
 - Files that expect nothing of each other always fit, even if they're from different moments.
 - If several sets fit, the search prefers later revisions, first of the published save's files and then of new ones, each in the order of their names.
 - If the preferred set is over the size limit, no other is tried. The reply names the files to read again, and is only `ERR too_large` once the latest revisions are whole and agree.
@@ -34,3 +29,11 @@ SPEC.md doesn't settle these. Each has the answer that the server gives today.
 - A piece that repeats one that has arrived, or belongs to a whole file, is ignored.
 - Names are case-sensitive.
 - A connection is closed after five idle minutes, if a request takes over a minute to arrive, or if the client reads nothing of a reply for a minute.
+
+### Limits
+- After a misread higher revision, rule 5 needs the uploader to give that file's revision, or to DISCARD. With a bare name, `REREAD` may name only that file, however often it's read again.
+- The server can't tell that a file was left out of a save, unless another file expects it.
+- A change that doesn't move the revision is only seen by the announced SHA-256. If the game stalls halfway through a write, and the uploader both hashes and sends that half-written file under its true revision, nothing tells the server. It can then replace the last good save, which isn't kept, and the finished file gets `ERR conflict` until the game writes a later revision.
+- A player can't delete a save or list their slots. So one who has published 32 games can never begin another.
+- A download whose save is replaced usually finishes, but it's reset if the store compacts meanwhile, and the client has to download the new save. Any download is reset after half an hour, so the largest save needs 37 KB/s.
+- Players get no fair share, since those with tokens are trusted not to flood the server. One can take every connection, or hold up everyone's writes: a `PUBLISH` of the widest slot takes half a second, and a hundred at once delayed another player by 40 s.
