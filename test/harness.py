@@ -80,6 +80,7 @@ def fill_and_publish(slot, names, size):
         files = upload_moment(client, slot, names, revision, size)
 
     assert client.ask(f"FILE {slot} extra 1 1 {'0' * 64}") == "ERR full"
+    assert client.publish(slot, [f"{name}={first_revision}" for name in names]) == "CURRENT 1"
     assert client.publish(slot, names) == "PUBLISHED 2"
     assert client.download(slot) == files
     return files
