@@ -55,6 +55,11 @@ fn one_way_moment(revision: Int) -> List<Sample> {
   [sample("bag", revision), sample("party", revision, "bag={revision}")]
 }
 
+// The same as `moment`, but both files hold this text.
+fn holding(revision: Int, text: Str) -> List<Sample> {
+  moment(revision).map(each => each.with_text(text))
+}
+
 // Ann has signed in, and published `one_way_moment(1)`.
 fn with_first_save(scenario: fn()) {
   with_server(() => {
@@ -352,6 +357,42 @@ test "a given revision that's before the published one is rejected, and changes 
     expect download("ann") == as_downloaded(1, one_way_moment(1))
     expect send("ann", "PUBLISH quest bag=1 party=1\n") == "CURRENT 1\n"
     expect send("ann", "PUBLISH quest bag party\n") == "PUBLISHED 2\n"
+  })
+}
+
+test "a PUBLISH that gives the wrong current generation is refused, ahead of any other reply" {
+  with_server(() => {
+    sign_in("desk")
+    sign_in("laptop")
+    upload("desk", holding(1, "a"))
+    expect send("desk", "PUBLISH quest @1 bag=1 party=1\n") == "ERR moved\n"
+    expect send("desk", "PUBLISH quest @0 bag=1 party=1\n") == "PUBLISHED 1\n"
+    upload("desk", holding(5, "desk"))
+    expect send("desk", "PUBLISH quest @1 bag=5 party=5\n") == "PUBLISHED 2\n"
+
+    upload("laptop", holding(6, "laptop"))
+    for files in ["bag=6 party=6", "bag=5 party=5", "bag=1 party=1", "bag party town"] {
+      for current in [0, 1, 3] {
+        expect send("laptop", "PUBLISH quest @{current} {files}\n") == "ERR moved\n"
+      }
+    }
+
+    expect download("laptop") == as_downloaded(2, holding(5, "desk"))
+    expect send("laptop", "PUBLISH quest @2 bag=6 party=6\n") == "PUBLISHED 3\n"
+  })
+}
+
+test "when two devices publish from the same generation at once, only one replaces it" {
+  with_first_save(() => {
+    for i in 0..2 { sign_in("device-{i}") }
+    upload("ann", one_way_moment(2) + one_way_moment(3))
+    replies = simulate(only: [], () => tasks.map_index(2, i => {
+      send("device-{i}", "PUBLISH quest @1 bag={2 + i} party={2 + i}\n")
+    }))
+
+    expect replies.sorted() == ["ERR moved\n", "PUBLISHED 2\n"]
+    winner = if replies[0] == "PUBLISHED 2\n" { 2 } else { 3 }
+    expect download("ann") == as_downloaded(2, one_way_moment(winner))
   })
 }
 
@@ -767,6 +808,18 @@ test "PUBLISH refuses a malformed revision, and a name that's listed twice in ei
     "bag=1 bag=1",
   )
   with_first_save(() => { expect send("ann", "PUBLISH quest {words}\n") == "ERR bad\n" })
+}
+
+test "a generation that's malformed or out of place is refused" {
+  line = each(
+    "PUBLISH quest @0",
+    "PUBLISH quest @ bag",
+    "PUBLISH quest @-1 bag",
+    "PUBLISH quest @9223372036854775808 bag",
+    "PUBLISH quest bag @0",
+    "PUBLISH quest @0 @0 bag",
+  )
+  with_first_save(() => { expect send("ann", "{line}\n") == "ERR bad\n" })
 }
 
 test "the longest PUBLISH is answered" {

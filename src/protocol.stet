@@ -5,7 +5,7 @@ import ./publish { Manifest }
 import ./reading { Progress }
 import ./rejection { Rejection }
 import ./reread
-import ./save { Save }
+import ./save { Generation, Save }
 
 // Every request is about one of the player's slots.
 pub data Request { slot: Name, command: Command }
@@ -13,7 +13,7 @@ pub data Request { slot: Name, command: Command }
 pub type Command =
   | announce(name: Name, header: Header)
   | piece(name: Name, revision: Revision, number: Int, length: PieceLength)  // Its bytes follow.
-  | publish(manifest: Manifest)
+  | publish(current: Generation?, manifest: Manifest)
   | download
   | discard
 
@@ -42,7 +42,9 @@ fn parse_command(verb: Str, arguments: [Str]) -> Command? {
       try number.parse_digits(10),
       try PieceLength.of(try length.parse_digits(10)),
     )
-    ("PUBLISH", [_, ..]) => :publish(try parse_manifest(arguments))
+    ("PUBLISH", [current, _, ..]) if current.starts_with("@") =>
+      :publish(try parse_current(current), try parse_manifest(arguments[1..]))
+    ("PUBLISH", [_, ..]) => :publish(none, try parse_manifest(arguments))
     ("DOWNLOAD", []) => :download
     ("DISCARD", []) => :discard
     else => none
@@ -50,6 +52,11 @@ fn parse_command(verb: Str, arguments: [Str]) -> Command? {
 }
 
 fn parse_revision(word: Str) -> Revision? { Revision.of(try word.parse_digits(10)) }
+
+fn parse_generation(word: Str) -> Generation? { Generation.of(try word.parse_digits(10)) }
+
+// The word is like "@3".
+fn parse_current(word: Str) -> Generation? { parse_generation(try word.strip_prefix("@")) }
 
 // Each word is like "inventory=4". A file names each other file once at most, and never itself.
 fn parse_expectations(own_name: Str, words: [Str]) -> Map<Name, Revision>? {

@@ -44,7 +44,14 @@ test "a save lists from 1 to 256 different files" {
 test "any file of a save may be given a revision" {
   manifest: Manifest = Map.of_pairs([("bag", some(0)), ("inn", none), ("party", some(92))])
   expect parse_request("PUBLISH quest bag=0 inn party=92")
-    == Request { slot: "quest", command: :publish(manifest) }
+    == Request { slot: "quest", command: :publish(none, manifest) }
+}
+
+test "the current generation may come before a save's files, and isn't one of them" {
+  count = each(0, 1, 256, 257)
+  names = List.filled_by(count, i => "town-{i}").join(" ")
+  expect (parse_request("PUBLISH quest @7 {names}")?.command is some(:publish(some(7), _)))
+    == (count is 1 | 256)
 }
 
 test "no line makes the parser panic" (line: List<u8>) {

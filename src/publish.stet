@@ -7,7 +7,7 @@ import ./quota
 import ./reading { Reading }
 import ./rejection { Rejection }
 import ./reread { Latest, Reread }
-import ./save { Files, Save }
+import ./save { Files, Generation, Save }
 import ./search { Candidates }
 import ./state { is_earliest_first, SlotId, State }
 
@@ -21,6 +21,20 @@ pub type Outcome =
 
 // Each listed file's readings, from its earliest revision to its latest.
 type Held = Map<Name, List<Reading>>
+
+// `current` is the generation that the client believes is published, if it gave one.
+pub fn attempt_from(
+  edit state: State,
+  slot: SlotId,
+  current: Generation?,
+  manifest: Manifest,
+) -> Outcome fails Rejection {
+  claim state.differs_only_in(old state, slot)
+  claim state.keeps_integrity(old state)
+
+  if current is some(believed) and believed != state.generation(slot) { fail Rejection.moved }
+  attempt(edit state, slot, manifest)
+}
 
 pub fn attempt(edit state: State, slot: SlotId, manifest: Manifest) -> Outcome fails Rejection {
   spec was = old state

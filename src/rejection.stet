@@ -6,6 +6,7 @@ pub type Rejection =
   | unannounced     // The piece belongs to no reading that the server has.
   | old             // The published save has a later revision of this file.
   | conflict        // The published save has this revision of the file, with a different header.
+  | moved           // The published generation isn't the one that the request gave as current.
   | not_newer       // The files agree, but they drop one of the published save's and advance none.
   | no_save         // Nothing has been published in this slot.
   | too_many_slots  // The player has all the slots that one may.

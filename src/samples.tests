@@ -23,6 +23,12 @@ pub fn sample(name: Str, revision: Revision, expects: Str = "", size: Int = 20) 
   }
 }
 
+// The same revision of the file, with other contents.
+pub fn Sample.with_text(self, text: Str) -> Sample {
+  header = Header { ..@header, size: text.size, digest: copy sha256.sha256(text)[..] }
+  Sample { name: @name, header, bytes: copy text.bytes }
+}
+
 pub fn parse_revisions(text: Str) -> Map<Name, Revision> {
   var revisions = Map<Name, Revision>()
   for word in text.words() {

@@ -2,6 +2,9 @@
 import server/store
 import ./file { Header, Name, Revision }
 
+// A slot's saves are numbered from 1, and 0 stands for none.
+pub type Generation = Int where it >= 0
+
 pub type Files = Map<Name, Header>
 pub type Revisions = Map<Name, Revision>
 

@@ -96,6 +96,11 @@ fn State.is_complete(self, slot: SlotId, published: Save) -> Bool {
   })
 }
 
+// The published save's generation, or 0 if the slot has none.
+pub fn State.generation(self, slot: SlotId) -> Int {
+  @saves.read(slot, published => published.generation) else 0
+}
+
 pub fn State.published_revision(self, slot: SlotId, name: Name) -> Revision? {
   try @saves.read(slot, published => published.revision_of(name))
 }

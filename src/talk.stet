@@ -83,8 +83,9 @@ fn respond(edit connection: listener.Connection, slot: SlotId, command: Command)
       progress = change(slot, (state, own) => upload.add_piece(edit state, own, piece))
       connection.send(protocol.piece_reply(progress))
     }
-    :publish(manifest) => {
-      outcome = change(slot, (state, own) => publish.attempt(edit state, own, manifest))
+    :publish(current, manifest) => {
+      outcome =
+        change(slot, (state, own) => publish.attempt_from(edit state, own, current, manifest))
       if outcome is :published(_) {
         listed = store.read_state(database.state(), state => cleanup.superseded(state, slot))
         remove_readings(slot, listed)
