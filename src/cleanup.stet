@@ -2,7 +2,7 @@
 // change would hold in memory while every other writer waited, so they're listed first and then
 // removed in batches. Any that a crash leaves behind are listed again the next time.
 import ./file { Name, Revision }
-import ./state { ReadingId, SlotId, State }
+import ./state { file_id, ReadingId, SlotId, State }
 
 const batch_bytes = 4 << 20
 const batch_readings = 128
@@ -46,8 +46,9 @@ pub fn remove_batch(edit state: State, slot: SlotId, listed: [Listed]) -> Size {
     // Since it was listed, another connection may have published or removed it.
     id: ReadingId = (slot, name, revision)
     if state.is_published(id) { continue }
-    bytes += (state.readings.get(id) else continue).header.size
-    state.remove_reading(id)
+    held = state.readings.get(id) else continue
+    bytes += held.header.size
+    state.remove_reading(file_id(id, held.stamp))
     release_if_empty(edit state, slot)
   }
 

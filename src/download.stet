@@ -8,7 +8,7 @@ import ./file { Header }
 import ./protocol
 import ./rejection { Rejection }
 import ./save { Save }
-import ./state { database, ReadingId, SlotId, State }
+import ./state { database, FileId, saved_id, SlotId, State }
 
 // So that a client that reads a byte now and then can't keep its connection forever.
 const time_limit = 30m
@@ -22,8 +22,8 @@ pub fn send_save(edit connection: listener.Connection, slot: SlotId) {
   published = snapshot.saves.get(slot) else fail Rejection.no_save
   tasks.limit_waits(time_limit, () => {
     connection.send(protocol.save_line(published))
-    for name, revision in published.revisions {
-      id: ReadingId = (slot, name, revision)
+    for name, version in published.files {
+      id = saved_id(slot, name, version)
       refresh(edit snapshot, slot, published)
       header = read_header(snapshot, id)
       connection.send(protocol.file_line(name, header))
@@ -35,8 +35,8 @@ pub fn send_save(edit connection: listener.Connection, slot: SlotId) {
   })
 }
 
-spec fn is_in_announced_save(from: Frozen<State>, id: ReadingId) -> Bool {
-  from.is_published(id)
+spec fn is_in_announced_save(from: Frozen<State>, id: FileId) -> Bool {
+  from.is_published_file(id)
     and protocol.save_line called
     and every protocol.save_line(announced) returned _ { from.saves.row(id.0) == announced }
 }
@@ -50,11 +50,11 @@ fn refresh(edit snapshot: Frozen<State>, slot: SlotId, published: Save) {
   if latest.saves.get(slot) == published { snapshot = latest }
 }
 
-fn read_header(snapshot: Frozen<State>, id: ReadingId) -> Header {
+fn read_header(snapshot: Frozen<State>, id: FileId) -> Header {
   read_or_abort(snapshot, state => state.header(id))
 }
 
-fn read_piece(snapshot: Frozen<State>, id: ReadingId, number: Int) -> List<u8> {
+fn read_piece(snapshot: Frozen<State>, id: FileId, number: Int) -> List<u8> {
   read_or_abort(snapshot, state => state.piece(id, number))
 }
 

@@ -4,6 +4,7 @@ part of state
 
 import sha256
 import ./file
+import ./reading { Progress }
 
 type Pieces = store.Table<PieceId, List<u8>, store.OnDisk>
 
@@ -19,16 +20,18 @@ spec fn State.keeps_published_files(self, was: State) -> Bool {
 }
 
 pub spec fn State.is_valid(self) -> Bool {
-  (every id: ReadingId { @is_sound(id) }) and every slot: SlotId { @has_saved_files(slot) }
+  (every id: ReadingId { @is_sound(id) })
+    and (every id: FileId { @is_accounted_for(id) })
+    and every slot: SlotId { @has_saved_files(slot) }
 }
 
 pub proof fn new_state_is_valid() { claim State {}.is_valid() }
 
 // **A published file is the one that was announced.** All of its pieces are stored under its
 // revision, each has its right length, and together they have the announced SHA-256.
-pub proof fn published_file_is_intact(state: State, id: ReadingId) {
-  require state.is_valid(), state.is_published(id)
-  claim state.readings.row(id) is some(held)
+pub proof fn published_file_is_intact(state: State, id: FileId) {
+  require state.is_valid(), state.is_published_file(id)
+  claim state.readings.row(reading_id(id)) is some(held)
     and held.header.revision == id.2
     and state.has_file(id, held.header)
 }
@@ -40,68 +43,81 @@ pub proof fn published_save_agrees(state: State, id: ReadingId) {
     and every name, revision in held.header.expects { state.is_published((id.0, name, revision)) }
 }
 
-// A reading has just the pieces that it says have arrived. If it's whole, they have its digest.
 pub spec fn State.is_sound(self, id: ReadingId) -> Bool {
-  match @readings.row(id) {
-    none => @has_no_pieces(id)
-    some(Reading { header, progress }) => header.revision == id.2 and match progress {
-      :torn => @has_no_pieces(id)
-      :open(missing) => @has_pieces_except(id, header, missing)
-      :whole => @has_file(id, header)
-    }
+  @readings.row(id) is not some(held)
+    or (held.header.revision == id.2
+      and @has_what_arrived(file_id(id, held.stamp), held.header, held.progress))
+}
+
+// A reading has just the pieces that it says have arrived. If it's whole, they have its digest.
+pub spec fn State.has_what_arrived(self, id: FileId, header: Header, progress: Progress) -> Bool {
+  match progress {
+    :torn => @has_no_pieces(id)
+    :open(missing) => @has_pieces_except(id, header, missing)
+    :whole => @has_file(id, header)
   }
 }
 
-pub spec fn State.has_no_pieces(self, id: ReadingId) -> Bool {
+spec fn State.is_accounted_for(self, id: FileId) -> Bool { @is_reading(id) or @has_no_pieces(id) }
+
+pub spec fn State.is_reading(self, id: FileId) -> Bool {
+  @readings.row(reading_id(id)) is some(held) and held.stamp == id.3
+}
+
+pub spec fn State.has_no_pieces(self, id: FileId) -> Bool {
   every number: Int { @pieces.row(piece_id(id, number)) is none }
 }
 
 // Each piece of the file is there at its right length, unless it's `missing`, and no other is.
-pub spec fn State.has_pieces_except(self, id: ReadingId, header: Header, missing: [Int]) -> Bool {
+pub spec fn State.has_pieces_except(self, id: FileId, header: Header, missing: [Int]) -> Bool {
   every number: Int {
     @pieces.row(piece_id(id, number))?.size
       == if missing.has(number) { none } else { header.piece_length(number) }
   }
 }
 
-pub spec fn State.has_file(self, id: ReadingId, header: Header) -> Bool {
+pub spec fn State.has_file(self, id: FileId, header: Header) -> Bool {
   @has_pieces_except(id, header, [])
     and sha256.sha256_of(joined(@pieces, id, header.piece_count())) == header.digest
 }
 
-// The bytes of a reading's first `count` pieces, in order.
-pub spec fn joined(pieces: Pieces, id: ReadingId, count: Int) -> [u8] {
+// The bytes of a file's first `count` pieces, in order.
+pub spec fn joined(pieces: Pieces, id: FileId, count: Int) -> [u8] {
   if not (0 < count <= file.max_pieces) { return [] }
   joined(pieces, id, count - 1) + (pieces.row(piece_id(id, count - 1)) else [])
 }
 
 spec fn State.has_saved_files(self, slot: SlotId) -> Bool {
-  @saves.row(slot) is not some(published) or every name, revision in published.revisions {
-    @readings.row((slot, name, revision)) is some(held)
+  @saves.row(slot) is not some(published) or every name, version in published.files {
+    @readings.row((slot, name, version.revision)) is some(held)
+      and held.stamp == version.stamp
       and held.progress is :whole
-      and every other, expected in held.header.expects {
-        published.revisions.get(other) == expected
-      }
+      and every other, expected in held.header.expects { published.revision_of(other) == expected }
   }
 }
 
 // The reading and all of its pieces are the same in both states.
 pub spec fn State.has_same_reading(self, was: State, id: ReadingId) -> Bool {
-  identical(@readings.row(id), was.readings.row(id)) and has_same_pieces(@pieces, was.pieces, id)
+  identical(@readings.row(id), was.readings.row(id))
+    and (@readings.row(id) is not some(held)
+      or has_same_pieces(@pieces, was.pieces, file_id(id, held.stamp)))
 }
 
-pub spec fn has_same_pieces(now: Pieces, was: Pieces, id: ReadingId) -> Bool {
+pub spec fn has_same_pieces(now: Pieces, was: Pieces, id: FileId) -> Bool {
   every number: Int {
     now.row(piece_id(id, number)) == was.row(piece_id(id, number))
   }
 }
 
-pub spec fn State.differs_only_at(self, was: State, id: ReadingId) -> Bool {
+pub spec fn State.differs_only_at(self, was: State, id: FileId) -> Bool {
   identical(@saves, was.saves)
-    and every other: ReadingId { other == id or @has_same_reading(was, other) }
+    and (every other: ReadingId {
+      other == reading_id(id) or identical(@readings.row(other), was.readings.row(other))
+    })
+    and every other: FileId { other == id or has_same_pieces(@pieces, was.pieces, other) }
 }
 
-proof fn same_pieces_join_alike(now: Pieces, was: Pieces, id: ReadingId, count: Int) {
+proof fn same_pieces_join_alike(now: Pieces, was: Pieces, id: FileId, count: Int) {
   about joined(now, id, count), joined(was, id, count)
   claim if has_same_pieces(now, was, id) { joined(now, id, count) == joined(was, id, count) }
 }
@@ -114,29 +130,31 @@ pub spec fn State.keeps_whole_files(self, was: State) -> Bool {
         and @readings.row(id) is some(now)
         and now.progress is :whole
         and held.header == now.header {
-      has_same_pieces(@pieces, was.pieces, id)
+      held.stamp == now.stamp and has_same_pieces(@pieces, was.pieces, file_id(id, held.stamp))
     }
   }
 }
 
 // A change to one unpublished reading only has to leave that one sound.
-pub proof fn one_edit_keeps_valid(now: State, was: State, id: ReadingId) {
+pub proof fn one_edit_keeps_valid(now: State, was: State, id: FileId) {
   about now.differs_only_at(was, id)
 
-  require was.is_valid(), not was.is_published(id), now.differs_only_at(was, id), now.is_sound(id)
+  require was.is_valid(), not was.is_published(reading_id(id)), now.differs_only_at(was, id)
+  require was.is_reading(id) or was.readings.row(reading_id(id)) is none
+  require now.is_sound(reading_id(id)), now.is_accounted_for(id)
 
   claim now.is_valid()
 }
 
 // Each reading is either as it was, or gone along with all of its pieces.
 pub spec fn State.only_removes_from(self, was: State) -> Bool {
-  identical(@saves, was.saves) and every id: ReadingId {
-    @has_same_reading(was, id) or (@readings.row(id) is none and @has_no_pieces(id))
-  }
+  identical(@saves, was.saves)
+    and @has_no_new_pieces(was)
+    and every id: ReadingId { @has_same_reading(was, id) or @readings.row(id) is none }
 }
 
 pub spec fn State.has_no_new_pieces(self, was: State) -> Bool {
-  every id: ReadingId {
+  every id: FileId {
     has_same_pieces(@pieces, was.pieces, id) or @has_no_pieces(id)
   }
 }
@@ -164,5 +182,9 @@ pub spec fn State.differs_only_in(self, was: State, slot: SlotId) -> Bool {
     other == slot
       or (identical(@saves.row(other), was.saves.row(other))
         and @slots.row((other.player, other.name)) == was.slots.row((other.player, other.name)))
-  }) and every id: ReadingId { id.0 == slot or @has_same_reading(was, id) }
+  })
+    and (every id: ReadingId {
+      id.0 == slot or identical(@readings.row(id), was.readings.row(id))
+    })
+    and every id: FileId { id.0 == slot or has_same_pieces(@pieces, was.pieces, id) }
 }

@@ -121,9 +121,7 @@ fn reason_text(reason: reread.Reason) -> Text {
   }
 }
 
-pub fn save_line(published: Save) -> Text {
-  "SAVE {published.generation} {published.revisions.size}\n"
-}
+pub fn save_line(published: Save) -> Text { "SAVE {published.generation} {published.files.size}\n" }
 
 pub fn file_line(name: Name, header: Header) -> Text {
   expects = header.expects.map((other, revision) => " {other}={revision}").join("")

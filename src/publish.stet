@@ -55,7 +55,7 @@ pub fn attempt(edit state: State, slot: SlotId, manifest: Manifest) -> Outcome f
       and any set: Files {
         is_complete(set, was, slot, manifest)
           and would_replace(set, last_save)
-          and next.revisions == save.revisions_of(set)
+          and next.revisions() == save.revisions_of(set)
       }
   }
 
@@ -124,7 +124,9 @@ pub fn attempt(edit state: State, slot: SlotId, manifest: Manifest) -> Outcome f
     search_is_right(answer, files, state, slot, manifest)
   }
 
-  if answer is :found(best) and successor(last, best) is some(next) and quota.allows_save(best) {
+  if answer is :found(best)
+      and successor(last, best, held) is some(next)
+      and quota.allows_save(best) {
     prove every disk: Files {
       if was.is_valid()
           and gives_revisions_of(manifest, disk)
@@ -169,13 +171,12 @@ pub fn attempt(edit state: State, slot: SlotId, manifest: Manifest) -> Outcome f
 
   // The latest revisions agree, so the search has found them, and they can't be published.
   :found(best) = answer else panic("the search always finds latest revisions that agree")
-  fail if successor(last, best) is none { Rejection.not_newer } else { Rejection.too_large }
+  fail if successor(last, best, held) is none { Rejection.not_newer } else { Rejection.too_large }
 }
 
 fn is_outdated(manifest: Manifest, kept: Save) -> Bool {
-  kept.revisions.any(
-    (name, published) => manifest.get(name) is some(some(given)) and given < published
-  )
+  kept.revisions()
+    .any((name, published) => manifest.get(name) is some(some(given)) and given < published)
 }
 
 fn held_readings(state: State, slot: SlotId, manifest: Manifest) -> Held {
@@ -212,11 +213,11 @@ fn latest_reading(readings: [Reading], given: Revision?) -> Reading? {
 
 fn is_up_to_date(kept: Save, latest: Latest) -> Bool {
   claim result
-    == ((every name, _ in kept.revisions { latest.has(name) }) and every name, reading in latest {
+    == ((every name, _ in kept.revisions() { latest.has(name) }) and every name, reading in latest {
       reading is some(held) and kept.revision_of(name) == held.header.revision
     })
 
-  kept.revisions.all((name, _) => latest.has(name))
+  kept.revisions().all((name, _) => latest.has(name))
     and latest.all(
       (name, reading) => reading is some(held) and kept.revision_of(name) == held.header.revision
     )
@@ -256,7 +257,7 @@ fn candidates(held: Held, manifest: Manifest, last: Save?) -> List<Candidates> {
     Candidates { name, headers: usable_headers(readings, earliest, manifest[name]) }
   })
 
-  files.sorted_by(each => if last is some(kept) and kept.revisions.has(each.name) { 0 } else { 1 })
+  files.sorted_by(each => if last is some(kept) and kept.files.has(each.name) { 0 } else { 1 })
 }
 
 fn usable_headers(readings: [Reading], earliest: Int, given: Revision?) -> List<Header> {
@@ -270,8 +271,14 @@ fn usable_headers(readings: [Reading], earliest: Int, given: Revision?) -> List<
 }
 
 // Returns none if the files aren't newer than the last save.
-fn successor(last: Save?, files: Files) -> Save? {
-  save.after(last, files) catch refusal {
+fn successor(last: Save?, files: Files, held: Held) -> Save? {
+  stamps = files.map((name, header) => {
+    chosen =
+      latest_reading(held[name], header.revision) else panic("the search proposes held files")
+    (name, chosen.stamp)
+  })
+
+  save.after(last, files, Map.of_pairs(stamps)) catch refusal {
     match refusal {
       :not_newer => none
       :disagrees => panic("the search proposed files that disagree")

@@ -19,7 +19,7 @@ spec fn is_passed_over(revision: Int, given: Revision?) -> Bool {
 
 spec fn gives_old_revision(manifest: Manifest, last: Save?) -> Bool {
   last is some(kept) and any name, given in manifest {
-    kept.revisions.has(name) and is_passed_over(kept.revisions[name], given)
+    kept.files.has(name) and is_passed_over(kept.revisions()[name], given)
   }
 }
 
@@ -44,7 +44,7 @@ spec fn have_not_arrived(asked: [Reread], set: Files, state: State, slot: SlotId
 }
 
 spec fn is_published(set: Files, state: State, slot: SlotId) -> Bool {
-  state.saves.row(slot) is some(kept) and kept.revisions == save.revisions_of(set)
+  state.saves.row(slot) is some(kept) and kept.revisions() == save.revisions_of(set)
 }
 
 spec fn has_whole(state: State, slot: SlotId, name: Name, header: Header) -> Bool {
@@ -54,7 +54,7 @@ spec fn has_whole(state: State, slot: SlotId, name: Name, header: Header) -> Boo
 }
 
 pub spec fn would_replace(set: Files, last: Save?) -> Bool {
-  last is not some(kept) or save.is_newer(save.revisions_of(set), kept.revisions)
+  last is not some(kept) or save.is_newer(save.revisions_of(set), kept.revisions())
 }
 
 pub spec fn has_newer_set(state: State, slot: SlotId, manifest: Manifest) -> Bool {
@@ -73,8 +73,8 @@ pub spec fn all_sets_are_allowed(state: State, slot: SlotId, manifest: Manifest)
 // later reading of any of the other files, not even an unfinished or a torn one.
 pub spec fn is_current(state: State, slot: SlotId, manifest: Manifest) -> Bool {
   state.saves.row(slot) is some(kept)
-    and (every name, _ in manifest { kept.revisions.has(name) })
-    and every name, revision in kept.revisions {
+    and (every name, _ in manifest { kept.files.has(name) })
+    and every name, revision in kept.revisions() {
       manifest.has(name) and match manifest[name] {
         some(given) => given == revision
         none => has_none_after(state, slot, name, revision)
@@ -135,9 +135,7 @@ spec fn are_usable(
     }
 }
 
-spec fn is_saved(last: Save?, name: Name) -> Bool {
-  last is some(kept) and kept.revisions.has(name)
-}
+spec fn is_saved(last: Save?, name: Name) -> Bool { last is some(kept) and kept.files.has(name) }
 
 // The search is given just the listed files, with the last save's first, and each has all of its
 // whole revisions that aren't before the published one, or passed over.
@@ -221,9 +219,9 @@ proof fn best_is_newer(
       any each in files { each.name == name }
     }
 
-    prove not save.has_later_file(kept.revisions, found)
-    prove if save.has_later_file(other, kept.revisions) {
-      save.has_later_file(found, kept.revisions)
+    prove not save.has_later_file(kept.revisions(), found)
+    prove if save.has_later_file(other, kept.revisions()) {
+      save.has_later_file(found, kept.revisions())
     }
   }
 }
@@ -342,7 +340,7 @@ proof fn storing_keeps_integrity(
   set: Files,
 ) {
   require is_complete(set, was, slot, manifest)
-  require now.saves.row(slot) is some(next) and next.revisions == save.revisions_of(set)
+  require now.saves.row(slot) is some(next) and next.revisions() == save.revisions_of(set)
   require every other: SlotId {
     other == slot or identical(now.saves.row(other), was.saves.row(other))
   }
@@ -351,12 +349,12 @@ proof fn storing_keeps_integrity(
   claim now.keeps_integrity(was)
 
   if now.saves.row(slot) is some(stored) {
-    prove every name, header in set { stored.revisions.get(name) == header.revision }
+    prove every name, header in set { stored.revisions().get(name) == header.revision }
     prove every _, header in set {
-      every other, expected in header.expects { stored.revisions.get(other) == expected }
+      every other, expected in header.expects { stored.revisions().get(other) == expected }
     }
 
-    prove every name, revision in stored.revisions {
+    prove every name, revision in stored.revisions() {
       set.has(name)
         and now.readings.row((slot, name, revision)) is some(held)
         and held.progress is :whole

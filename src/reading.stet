@@ -6,4 +6,8 @@ pub type Progress =
   | whole                     // Every piece arrived, and together they have the announced digest.
   | torn                      // The file changed while it was read, so its pieces were dropped.
 
-pub data Reading { header: Header, progress: Progress }
+// Tells apart the uploads of one revision of a file, which a game may write again with other
+// contents. It's the generation that was published when the upload began, or 0.
+pub type Stamp = Int where it >= 0
+
+pub data Reading { header: Header, progress: Progress, stamp: Stamp = 0 }

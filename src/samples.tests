@@ -4,7 +4,7 @@ import sha256
 import ./cleanup
 import ./file { Header, Name, Revision }
 import ./publish { Manifest }
-import ./state { SlotId, State }
+import ./state { saved_id, SlotId, State }
 import ./upload { Piece }
 
 pub const slot = SlotId { player: "ann", name: "quest" }
@@ -53,8 +53,8 @@ pub fn files_of(game_files: [Sample]) -> Map<Name, Header> {
 
 // The published save's files, with the headers that a download would send.
 pub fn published_files(state: State) -> Map<Name, Header>? {
-  revisions = (try state.saves.get(slot)).revisions
-  Map.of_pairs(revisions.map((name, revision) => (name, state.header((slot, name, revision)))))
+  files = (try state.saves.get(slot)).files
+  Map.of_pairs(files.map((name, version) => (name, state.header(saved_id(slot, name, version)))))
 }
 
 // The header as it's written in a FILE line.

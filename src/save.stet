@@ -1,6 +1,7 @@
 // A complete save, and when one may replace another. Other modules can't build a Save themselves.
 import server/store
 import ./file { Header, Name, Revision }
+import ./reading { Stamp }
 
 // A slot's saves are numbered from 1, and 0 stands for none.
 pub type Generation = Int where it >= 0
@@ -8,14 +9,26 @@ pub type Generation = Int where it >= 0
 pub type Files = Map<Name, Header>
 pub type Revisions = Map<Name, Revision>
 
-// A slot's saves are numbered from 1 by their `generation`. The files' headers may take megabytes,
-// so they stay on disk, in the readings of these revisions.
-pub type Save { pub readonly generation: Int, pub readonly revisions: Revisions }
+// Which upload of a file a save has.
+pub data Version { revision: Revision, stamp: Stamp }
+
+// The files' headers may take megabytes, so they stay on disk, with the files themselves.
+pub type Save { pub readonly generation: Int, pub readonly files: Map<Name, Version> }
 
 pub Save is store.Row {
+  version = 3
+  fn upgrade(take old: SaveV2) -> Save {
+    files = old.revisions.map((name, revision) => (name, Version { revision, stamp: 0 }))
+    Save { generation: old.generation, files: Map.of_pairs(files) }
+  }
+}
+
+type SaveV2 { generation: Int, revisions: Revisions }
+
+pub SaveV2 is store.Row {
   version = 2
-  fn upgrade(take old: SaveV1) -> Save {
-    Save { generation: old.generation, revisions: revisions_of(old.files) }
+  fn upgrade(take old: SaveV1) -> SaveV2 {
+    SaveV2 { generation: old.generation, revisions: revisions_of(old.files) }
   }
 }
 
@@ -25,18 +38,27 @@ pub SaveV1 is store.Row
 pub type Refusal = disagrees | not_newer
 
 // Returns the save that follows `last`, which is none if the slot has no save yet.
-pub fn after(last: Save?, files: Files) -> Save fails Refusal {
+pub fn after(last: Save?, files: Files, stamps: Map<Name, Stamp>) -> Save fails Refusal {
+  require every name, _ in files { stamps.has(name) }
   claim succeeds
     == (agrees(files)
-      and (last is not some(earlier) or is_newer(revisions_of(files), earlier.revisions)))
+      and (last is not some(earlier) or is_newer(revisions_of(files), earlier.revisions())))
   claim if succeeds {
-    result.revisions == revisions_of(files) and result.generation == (last?.generation else 0) + 1
+    result.revisions() == revisions_of(files) and result.generation == (last?.generation else 0) + 1
+  }
+
+  claim if succeeds {
+    every name, version in result.files { stamps.get(name) == version.stamp }
   }
 
   if not agrees(files) { fail Refusal.disagrees }
-  revisions = revisions_of(files)
-  if last is some(earlier) and not is_newer(revisions, earlier.revisions) { fail Refusal.not_newer }
-  Save { generation: (last?.generation else 0) + 1, revisions }
+  if last is some(earlier) and not is_newer(revisions_of(files), earlier.revisions()) {
+    fail Refusal.not_newer
+  }
+
+  versions =
+    files.map((name, header) => (name, Version { revision: header.revision, stamp: stamps[name] }))
+  Save { generation: (last?.generation else 0) + 1, files: Map.of_pairs(versions) }
 }
 
 pub fn revisions_of(files: Files) -> Revisions {
@@ -46,7 +68,16 @@ pub fn revisions_of(files: Files) -> Revisions {
   Map.of_pairs(files.map((name, header) => (name, header.revision)))
 }
 
-pub fn Save.revision_of(self, name: Name) -> Revision? { @revisions.get(name) }
+pub fn Save.revisions(self) -> Revisions {
+  claim every name, version in @files { result.has(name) and result[name] == version.revision }
+  claim every name, revision in result { @files.has(name) and @files[name].revision == revision }
+
+  Map.of_pairs(@files.map((name, version) => (name, version.revision)))
+}
+
+pub fn Save.revision_of(self, name: Name) -> Revision? { @files.get(name)?.revision }
+
+pub fn Save.has_file(self, name: Name, version: Version) -> Bool { @files.get(name) == version }
 
 pub fn agrees(files: Files) -> Bool {
   claim result == every _, header in files {

@@ -5,28 +5,34 @@ fn loose_files(revisions: Str) -> Files {
   files_of(samples.parse_revisions(revisions).map((name, revision) => sample(name, revision)))
 }
 
+fn following(last: Save?, files: Files) -> Save {
+  after(last, files, Map.of(files.keys(), name => (name, 0)))
+}
+
 test "a save needs each expected file, at exactly the expected revision" {
   party = sample("party", 5, "bag=2")
-  expect after(none, files_of([party, sample("bag", 2, "party=5")])).generation == 1
+  expect following(none, files_of([party, sample("bag", 2, "party=5")])).generation == 1
 
   bag = each(sample("bag", 1), sample("bag", 3), sample("bag", 2, "party=4"), sample("town", 2))
-  expect after(none, files_of([party, bag])) fails :disagrees
+  expect following(none, files_of([party, bag])) fails :disagrees
 }
 
 test "a save is replaced by one that advances a file, or only adds files" {
-  last = after(none, loose_files("party=2 bag=2"))
+  last = following(none, loose_files("party=2 bag=2"))
   revisions = each("party=3 bag=2", "party=2 bag=2 town=0", "party=3", "party=3 town=1")
-  expect after(last, loose_files(revisions)).generation == 2
+  expect following(last, loose_files(revisions)).generation == 2
 }
 
 test "a save isn't replaced by itself, by one that goes back, or by one that just drops a file" {
-  last = after(none, loose_files("party=2 bag=2"))
+  last = following(none, loose_files("party=2 bag=2"))
   revisions = each("bag=2 party=2", "party=9 bag=1", "party=2", "party=2 town=9", "town=9", "")
-  expect after(last, loose_files(revisions)) fails :not_newer
+  expect following(last, loose_files(revisions)) fails :not_newer
 }
 
 test "a save that was stored with its headers keeps its generation, and its revisions in order" {
-  upgraded = Save.upgrade(SaveV1 { generation: 7, files: loose_files("party=5 bag=2") })
+  upgraded =
+    Save.upgrade(SaveV2.upgrade(SaveV1 { generation: 7, files: loose_files("party=5 bag=2") }))
   expect upgraded.generation == 7
-  expect upgraded.revisions.into_list() == [("party", 5), ("bag", 2)]
+  expect upgraded.revisions().into_list() == [("party", 5), ("bag", 2)]
+  expect upgraded.files.all((_, version) => version.stamp == 0)
 }

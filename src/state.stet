@@ -4,17 +4,26 @@ part integrity
 import server/saved_state
 import server/store
 import ./file { Header, Name, Revision }
-import ./reading { Reading }
-import ./save { Save }
+import ./reading { Reading, Stamp }
+import ./save { Save, Version }
 
 // A slot is where a player keeps one save. Every key begins with one, so players share no rows.
 pub data SlotId { player: Text, name: Name }
 pub SlotId is Ordered
 
 pub type ReadingId = (SlotId, Name, Revision)
-pub type PieceId = (SlotId, Name, Revision, Int)
+pub type FileId = (SlotId, Name, Revision, Stamp)  // one upload of a revision
+pub type PieceId = (SlotId, Name, Revision, Stamp, Int)
 
-pub fn piece_id(id: ReadingId, number: Int) -> PieceId { (id.0, id.1, id.2, number) }
+pub fn file_id(id: ReadingId, stamp: Stamp) -> FileId { (id.0, id.1, id.2, stamp) }
+
+pub fn saved_id(slot: SlotId, name: Name, version: Version) -> FileId {
+  (slot, name, version.revision, version.stamp)
+}
+
+pub fn reading_id(id: FileId) -> ReadingId { (id.0, id.1, id.2) }
+
+pub fn piece_id(id: FileId, number: Int) -> PieceId { (id.0, id.1, id.2, id.3, number) }
 
 pub data ReadingIndexes { bytes: store.Index<SlotId> }
 
@@ -23,7 +32,7 @@ pub ReadingIndexes is store.Indexes<ReadingId, Reading> {
 }
 
 // Every save stays in memory for good, and each download copies one, so it has to be small. This is
-// enough for the name and the revision of each of its files.
+// enough for the name and the version of each of its files.
 const max_save_row_bytes = 128 * file.max_files
 
 pub type State {
@@ -32,11 +41,16 @@ pub type State {
   pub saves: store.Table<SlotId, Save> = store.Table(max_row_bytes: max_save_row_bytes),
   pub readings: store.Table<ReadingId, Reading, store.OnDisk, ReadingIndexes> = store.Table(),
 
-  // The key includes the revision, so the pieces of two revisions are never side by side.
+  // The key includes the revision and the stamp, so the pieces of two uploads are never side by
+  // side.
   pub pieces: store.Table<PieceId, List<u8>, store.OnDisk> = store.Table(),
 }
 
-pub State is store.Tables
+pub State is store.Tables { pieces as store.key_version(2, by: with_first_stamp) }
+
+fn with_first_stamp(key: (SlotId, Name, Revision, Int)) -> PieceId? {
+  (key.0, key.1, key.2, 0, key.3)
+}
 
 pub const database = saved_state.Database<State>.new()
 
@@ -44,7 +58,8 @@ pub State is saved_state.Stored {
   // This runs after every change, and nothing is saved if a rule is broken.
   fn rules(before: State, after: State, edit tx: saved_state.Tx) {
     only_advances = after.saves.all_changes(before.saves, (_, was, now) => {
-      now is some(next) and (was is not some(last) or save.is_newer(next.revisions, last.revisions))
+      now is some(next)
+        and (was is not some(last) or save.is_newer(next.revisions(), last.revisions()))
     })
 
     kept_only_advances = tx.keeps_rule("a save stays until a newer one replaces it", only_advances)
@@ -59,23 +74,31 @@ pub State is saved_state.Stored {
     keeps_readings =
       after.readings.all_changes(before.readings, (id, _, _) => { not after.is_published(id) })
 
-    keeps_pieces = after.pieces.all_changes(before.pieces, ((slot, name, revision, _), _, _) => {
-      not after.is_published((slot, name, revision))
-    })
+    keeps_pieces = after.pieces.all_changes(
+      before.pieces,
+      ((slot, name, revision, stamp, _), _, _) => {
+        not after.is_published_file((slot, name, revision, stamp))
+      },
+    )
 
     tx.guard_rule("a published file is never changed or removed", keeps_readings and keeps_pieces)
 
     has_all_pieces = after.readings.all_changes(before.readings, (id, _, now) => {
-      now is not some(Reading { header, progress: :whole })
-        or after.pieces.count_under(id) == header.piece_count()
+      now is not some(Reading { header, progress: :whole, stamp })
+        or after.pieces.count_under(file_id(id, stamp)) == header.piece_count()
     })
 
     tx.guard_rule("a file is marked whole only with all of its pieces", has_all_pieces)
 
-    keeps_whole = after.pieces.all_changes(before.pieces, ((slot, name, revision, _), _, _) => {
-      now = after.readings.get((slot, name, revision))
-      now?.progress != :whole or before.readings.get((slot, name, revision)) != now
-    })
+    keeps_whole = after.pieces.all_changes(
+      before.pieces,
+      ((slot, name, revision, stamp, _), _, _) => {
+        now = after.readings.get((slot, name, revision))
+        now?.progress != :whole
+          or now?.stamp != stamp
+          or before.readings.get((slot, name, revision)) != now
+      },
+    )
 
     tx.guard_rule(
       "a whole file's pieces stay as they were when its digest was checked",
@@ -90,8 +113,10 @@ pub State is saved_state.Stored {
 }
 
 fn State.is_complete(self, slot: SlotId, published: Save) -> Bool {
-  published.revisions.all((name, revision) => {
-    @readings.get((slot, name, revision)) is some(Reading { header, progress: :whole })
+  published.files.all((name, version) => {
+    @readings.get((slot, name, version.revision))
+        is some(Reading { header, progress: :whole, stamp })
+      and stamp == version.stamp
       and header.expects.all((other, expected) => published.revision_of(other) == expected)
   })
 }
@@ -106,6 +131,11 @@ pub fn State.published_revision(self, slot: SlotId, name: Name) -> Revision? {
 }
 
 pub fn State.is_published(self, id: ReadingId) -> Bool { @published_revision(id.0, id.1) == id.2 }
+
+pub fn State.is_published_file(self, id: FileId) -> Bool {
+  @saves.read(id.0, published => published.has_file(id.1, Version { revision: id.2, stamp: id.3 }))
+    else false
+}
 
 // The readings of one file, from its earliest revision to its latest.
 pub fn State.readings_of(self, slot: SlotId, name: Name) -> List<Reading> {
@@ -132,28 +162,31 @@ pub fn State.readings_of(self, slot: SlotId, name: Name) -> List<Reading> {
   readings
 }
 
-pub fn State.header(self, id: ReadingId) -> Header {
-  (@readings.get(id) else panic("a published file's reading is kept")).header
+pub fn State.header(self, id: FileId) -> Header {
+  (@readings.get(reading_id(id)) else panic("a published file's reading is kept")).header
 }
 
-pub fn State.piece(self, id: ReadingId, number: Int) -> List<u8> {
+pub fn State.piece(self, id: FileId, number: Int) -> List<u8> {
   @pieces.get(piece_id(id, number))
     else panic("a piece that arrived is kept as long as its reading")
 }
 
-pub fn State.remove_reading(edit self, id: ReadingId) {
-  claim @readings.row(id) is none and @has_no_pieces(id)
+pub fn State.remove_reading(edit self, id: FileId) {
+  claim @readings.row(reading_id(id)) is none and @has_no_pieces(id)
   claim @differs_only_at(old self, id)
 
   @remove_pieces(id)
-  @readings.remove(id)
+  @readings.remove(reading_id(id))
 }
 
-pub fn State.remove_pieces(edit self, id: ReadingId) {
+pub fn State.remove_pieces(edit self, id: FileId) {
   claim @has_no_pieces(id)
   claim @differs_only_at(old self, id)
 
   keys = @pieces.keys_in(:under(id))
-  prove every key in keys { key.0 == id.0 and key.1 == id.1 and key.2 == id.2 }
+  prove every key in keys {
+    key.0 == id.0 and key.1 == id.1 and key.2 == id.2 and key.3 == id.3
+  }
+
   for key in keys { @pieces.remove(key) }
 }

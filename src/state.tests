@@ -3,7 +3,7 @@ import ./publish
 import ./samples { bare, files_of, sample, slot, upload_all }
 
 // Returns whether the rules allow this edit, when revision 2 of the party is published and
-// revision 3 has arrived.
+// revision 3 has arrived. Their stamps are 0 and 1.
 fn is_allowed<E>(make_edit: fn(edit State) fails E) -> Bool {
   var before = State {}
   upload_all(edit before, [sample("party", 2)])
@@ -16,13 +16,15 @@ fn is_allowed<E>(make_edit: fn(edit State) fails E) -> Bool {
   tx.broken_rule is none
 }
 
-fn put_save(edit state: State, revision: Revision) {
-  state.saves.put(slot, save.after(none, files_of([sample("party", revision)])))
+fn put_save(edit state: State, revision: Revision, stamp: Stamp = 1) {
+  stamps = Map<Name, Stamp>.of_pairs([("party", stamp)])
+  state.saves.put(slot, save.after(none, files_of([sample("party", revision)]), stamps))
 }
 
 test "a save is replaced only by a newer one whose files have all arrived" {
   expect is_allowed(state => put_save(edit state, 3))
   expect not is_allowed(state => put_save(edit state, 4))
+  expect not is_allowed(state => put_save(edit state, 3, stamp: 0))
   expect not is_allowed(state => state.saves.remove(slot))
   expect not is_allowed(state => {
     state.readings.put((slot, "party", 1), Reading {
@@ -30,8 +32,8 @@ test "a save is replaced only by a newer one whose files have all arrived" {
       progress: :whole,
     })
 
-    state.pieces.put((slot, "party", 1, 0), sample("party", 1).bytes)
-    put_save(edit state, 1)
+    state.pieces.put((slot, "party", 1, 0, 0), sample("party", 1).bytes)
+    put_save(edit state, 1, stamp: 0)
   })
 }
 
@@ -43,16 +45,16 @@ test "a save can't be stored if its readings expect something else" {
 }
 
 test "a published file can't be touched" {
-  expect is_allowed(state => state.remove_reading((slot, "party", 3)))
+  expect is_allowed(state => state.remove_reading((slot, "party", 3, 1)))
   expect not is_allowed(state => state.readings.remove((slot, "party", 2)))
-  expect not is_allowed(state => state.remove_pieces((slot, "party", 2)))
-  expect not is_allowed(state => state.pieces.put((slot, "party", 2, 0), [1]))
+  expect not is_allowed(state => state.remove_pieces((slot, "party", 2, 0)))
+  expect not is_allowed(state => state.pieces.put((slot, "party", 2, 0, 0), [1]))
 }
 
 test "a whole file's pieces can't be touched while it waits to be published" {
-  expect not is_allowed(state => state.remove_pieces((slot, "party", 3)))
+  expect not is_allowed(state => state.remove_pieces((slot, "party", 3, 1)))
   expect not is_allowed(
-    state => state.pieces.put((slot, "party", 3, each(0, 1)), sample("party", 4).bytes)
+    state => state.pieces.put((slot, "party", 3, 1, each(0, 1)), sample("party", 4).bytes)
   )
 }
 
@@ -60,7 +62,7 @@ test "a file can't be marked whole with too few pieces, or too many" {
   count = each(0..3)
   party = sample("party", 4)
   is_kept = is_allowed(state => {
-    for number in 0..count { state.pieces.put((slot, "party", 4, number), party.bytes) }
+    for number in 0..count { state.pieces.put((slot, "party", 4, 0, number), party.bytes) }
     state.readings.put((slot, "party", 4), Reading { header: party.header, progress: :whole })
   })
 

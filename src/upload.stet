@@ -5,7 +5,7 @@ import ./file { Header, Name, Revision }
 import ./quota
 import ./reading { Progress, Reading }
 import ./rejection { Rejection }
-import ./state { joined, piece_id, ReadingId, SlotId, State }
+import ./state { file_id, FileId, joined, piece_id, reading_id, ReadingId, SlotId, State }
 
 // `revision` is the one that the file had just after these bytes were read.
 pub data Piece { file: Name, revision: Revision, number: Int, bytes: List<u8> }
@@ -14,7 +14,9 @@ pub data Piece { file: Name, revision: Revision, number: Int, bytes: List<u8> }
 pub fn announce(edit state: State, slot: SlotId, name: Name, header: Header) -> Progress
     fails Rejection {
   claim if succeeds {
-    state.readings.row((slot, name, header.revision)) == Reading { header, progress: result }
+    state.readings.row((slot, name, header.revision)) is some(held)
+      and held.header == header
+      and held.progress == result
   }
 
   claim state.differs_only_in(old state, slot)
@@ -31,21 +33,24 @@ pub fn announce(edit state: State, slot: SlotId, name: Name, header: Header) -> 
     if state.is_published(id) { fail Rejection.conflict }
 
     // If one revision has two headers, the earlier one was read before the game finished writing.
-    state.remove_reading(id)
+    state.remove_reading(file_id(id, earlier.stamp))
   }
 
   quota.make_room(edit state, slot, name, header.size)
-  advance(edit state, id, header, header.piece_numbers())
+  advance(edit state, file_id(id, state.generation(slot)), header, header.piece_numbers())
 }
 
 pub fn add_piece(edit state: State, slot: SlotId, piece: Piece) -> Progress fails Rejection {
   // **Revisions are never joined.** All that it stores is this piece, under the piece's own
   // revision and number.
-  claim every at: ReadingId {
+  claim every at: FileId {
     every number: Int {
       if state.pieces.row(piece_id(at, number)) is some(bytes)
           and (old state).pieces.row(piece_id(at, number)) != bytes {
-        at == (slot, piece.file, piece.revision) and number == piece.number and bytes == piece.bytes
+        reading_id(at) == (slot, piece.file, piece.revision)
+          and (old state).is_reading(at)
+          and number == piece.number
+          and bytes == piece.bytes
       }
     }
   }
@@ -57,8 +62,10 @@ pub fn add_piece(edit state: State, slot: SlotId, piece: Piece) -> Progress fail
   claim state.differs_only_in(old state, slot)
   claim if succeeds { state.keeps_integrity(old state) }
 
-  id: ReadingId = (slot, piece.file, piece.revision)
-  Reading { header, progress } = state.readings.get(id) else return tear_overtaken(edit state, id)
+  sent: ReadingId = (slot, piece.file, piece.revision)
+  Reading { header, progress, stamp } =
+    state.readings.get(sent) else return tear_overtaken(edit state, sent)
+  id = file_id(sent, stamp)
   :open(missing) = progress else return progress
 
   // A piece of the wrong length means that the file has shrunk or grown.
@@ -68,7 +75,7 @@ pub fn add_piece(edit state: State, slot: SlotId, piece: Piece) -> Progress fail
   state.pieces.insert(piece_id(id, piece.number), piece.bytes)
   still_missing = missing.filter(number => number != piece.number)
   prove if (old state).is_valid() {
-    state.has_pieces_except(id, header, still_missing) and not (old state).is_published(id)
+    state.has_pieces_except(id, header, still_missing) and not (old state).is_published(sent)
   }
 
   prove state.differs_only_at(old state, id)
@@ -78,13 +85,14 @@ pub fn add_piece(edit state: State, slot: SlotId, piece: Piece) -> Progress fail
 }
 
 // Records which pieces are still missing. Once none is, the digest decides if the file is whole.
-fn advance(edit state: State, id: ReadingId, header: Header, missing: List<Int>) -> Progress {
-  claim state.readings.row(id) is some(now)
+fn advance(edit state: State, id: FileId, header: Header, missing: List<Int>) -> Progress {
+  claim state.readings.row(reading_id(id)) is some(now)
     and identical(now.header, header)
     and now.progress == result
+    and now.stamp == id.3
   claim state.differs_only_at(old state, id)
   claim if header.revision == id.2 and (old state).has_pieces_except(id, header, missing) {
-    state.is_sound(id)
+    state.has_what_arrived(id, header, result)
   }
 
   if missing.is_empty() and not pieces_match_digest(state, id, header) {
@@ -92,11 +100,11 @@ fn advance(edit state: State, id: ReadingId, header: Header, missing: List<Int>)
   }
 
   progress: Progress = if missing.is_empty() { :whole } else { :open(missing) }
-  state.readings.put(id, Reading { header, progress })
+  state.readings.put(reading_id(id), Reading { header, progress, stamp: id.3 })
   progress
 }
 
-fn pieces_match_digest(state: State, id: ReadingId, header: Header) -> Bool {
+fn pieces_match_digest(state: State, id: FileId, header: Header) -> Bool {
   claim if state.has_pieces_except(id, header, []) { result == state.has_file(id, header) }
 
   var hash = Sha256()
@@ -126,18 +134,21 @@ fn tear_overtaken(edit state: State, later: ReadingId) -> Progress fails Rejecti
   if overtaken.is_empty() { fail Rejection.unannounced }
 
   for each in overtaken {
-    _ = tear(edit state, (slot, name, each.header.revision), each.header)
+    _ = tear(edit state, (slot, name, each.header.revision, each.stamp), each.header)
   }
 
   :torn
 }
 
-fn tear(edit state: State, id: ReadingId, header: Header) -> Progress {
+fn tear(edit state: State, id: FileId, header: Header) -> Progress {
   claim result is :torn
-    and identical(state.readings.row(id), some(Reading { header, progress: :torn }))
+    and identical(
+      state.readings.row(reading_id(id)),
+      some(Reading { header, progress: :torn, stamp: id.3 }),
+    )
   claim state.has_no_pieces(id) and state.differs_only_at(old state, id)
 
   state.remove_pieces(id)
-  state.readings.put(id, Reading { header, progress: :torn })
+  state.readings.put(reading_id(id), Reading { header, progress: :torn, stamp: id.3 })
   :torn
 }

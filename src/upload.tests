@@ -1,4 +1,5 @@
-import ./samples { Sample, sample, slot }
+import ./publish
+import ./samples { bare, Sample, sample, slot, upload_all }
 
 const three_pieces = 2 * file.piece_size + 10
 
@@ -75,4 +76,20 @@ test "a new header for the same revision starts the file again" {
   expect send(edit state, half_written.piece(0)) == :whole
   expect begin(edit state, sample("party", 1, size: three_pieces)) == :open([0, 1, 2])
   expect state.pieces.size() == 0
+}
+
+test "an upload keeps the stamp that it began with, and one that starts again gets a new one" {
+  var state = State {}
+  party = sample("party", 1, size: three_pieces)
+  _ = begin(edit state, party)
+  _ = send(edit state, party.piece(0))
+  upload_all(edit state, [sample("bag", 1)])
+  _ = publish.attempt(edit state, slot, bare(["bag"]))
+
+  expect begin(edit state, party) == :open([1, 2])
+  _ = send(edit state, party.piece(1))
+  expect state.pieces.all().under((slot, "party")).keys().map(key => key.3) == [0, 0]
+
+  upload_all(edit state, [sample("party", 1)])
+  expect state.pieces.all().under((slot, "party")).keys().map(key => key.3) == [1]
 }
