@@ -1,11 +1,11 @@
-// Removes the readings that a slot no longer needs. They may take hundreds of megabytes, which one
+// Removes the files that a slot no longer needs. They may take hundreds of megabytes, which one
 // change would hold in memory while every other writer waited, so they're listed first and then
 // removed in batches. Any that a crash leaves behind are listed again the next time.
 import ./file { Name, Revision }
 import ./state { file_id, ReadingId, SlotId, State }
 
 const batch_bytes = 4 << 20
-const batch_readings = 128
+const batch_files = 128
 
 // One of a slot's readings. It doesn't say whose, so a list can't lead a removal to another slot.
 pub type Listed = (Name, Revision)
@@ -41,7 +41,7 @@ pub fn remove_batch(edit state: State, slot: SlotId, listed: [Listed]) -> Size {
 
   var bytes = 0
   for done, (name, revision) in listed {
-    if bytes >= batch_bytes or done == batch_readings { return done }
+    if bytes >= batch_bytes or done == batch_files { return done }
 
     // Since it was listed, another connection may have published or removed it.
     id: ReadingId = (slot, name, revision)
@@ -53,6 +53,22 @@ pub fn remove_batch(edit state: State, slot: SlotId, listed: [Listed]) -> Size {
   }
 
   listed.size
+}
+
+pub fn has_trash(state: State, slot: SlotId) -> Bool { state.trash.count_under(slot) > 0 }
+
+// Removes the first few files of the slot's trash.
+pub fn free_batch(edit state: State, slot: SlotId) {
+  claim state.differs_only_in(old state, slot)
+  claim state.keeps_integrity(old state)
+
+  var bytes = 0
+  for (id, size) in state.trash.all().under(slot).limit(batch_files).to_list() {
+    if bytes >= batch_bytes { return }
+    bytes += size
+    state.remove_pieces(id)
+    state.trash.remove(id)
+  }
 }
 
 // A slot with a published save is never empty.

@@ -33,3 +33,13 @@ test "a batch is limited in bytes and in readings" {
   expect remove_batch(edit state, slot, unpublished(state, slot)) == batch
   expect state.readings.size() == 200 - batch
 }
+
+test "a batch of trash is limited in the same way, and is all of one slot" {
+  var state = State {}
+  (size, batch) = each((2 << 20, 2), (1, 128))
+  state.trash.put((SlotId { ..slot, name: "other" }, "town", 1, 0), size)
+  for i in 0..200 { state.trash.put((slot, "town-{i}", 1, 0), size) }
+
+  free_batch(edit state, slot)
+  expect state.trash.count_under(slot) == 200 - batch
+}

@@ -1,34 +1,36 @@
-// Sends a published save. It's all read from snapshots of the State that have that very save, so
-// one that's published meanwhile is never mixed into it.
+// Sends a kept save. It's all read from snapshots of the State that have that very save, so one
+// that's published meanwhile is never mixed into it.
 import error
 import tasks
 import server/listener
 import server/store
 import ./file { Header }
+import ./history
 import ./protocol
-import ./rejection { Rejection }
-import ./save { Save }
+import ./save { Generation, Save, Version }
 import ./state { database, FileId, saved_id, SlotId, State }
 
 // So that a client that reads a byte now and then can't keep its connection forever.
 const time_limit = 30m
 
-pub fn send_save(edit connection: listener.Connection, slot: SlotId) {
+// Without a `generation`, it sends the published save.
+pub fn send_save(edit connection: listener.Connection, slot: SlotId, generation: Generation?) {
   // **It only reads the files of one save,** which is the one that it announced from this slot.
   claim before read_header(from, id) { id.0 == slot and is_in_announced_save(from, id) }
   claim before read_piece(from, id, _) { id.0 == slot and is_in_announced_save(from, id) }
 
   var snapshot = database.state()
-  published = snapshot.saves.get(slot) else fail Rejection.no_save
+  wanted = generation else snapshot.generation(slot)
+  kept = store.read_state(copy snapshot, state => history.find(state, slot, wanted))
   tasks.limit_waits(time_limit, () => {
-    connection.send(protocol.save_line(published))
-    for name, version in published.files {
+    connection.send(protocol.save_line(kept))
+    for name, version in kept.files {
       id = saved_id(slot, name, version)
-      refresh(edit snapshot, slot, published)
+      refresh(edit snapshot, slot, kept)
       header = read_header(snapshot, id)
       connection.send(protocol.file_line(name, header))
       for number in header.piece_numbers() {
-        refresh(edit snapshot, slot, published)
+        refresh(edit snapshot, slot, kept)
         connection.send(read_piece(snapshot, id, number))
       }
     }
@@ -36,18 +38,23 @@ pub fn send_save(edit connection: listener.Connection, slot: SlotId) {
 }
 
 spec fn is_in_announced_save(from: Frozen<State>, id: FileId) -> Bool {
-  from.is_published_file(id)
-    and protocol.save_line called
-    and every protocol.save_line(announced) returned _ { from.saves.row(id.0) == announced }
+  protocol.save_line called and every protocol.save_line(announced) returned _ {
+    from.kept_row(id.0, announced.generation) == announced
+      and announced.has_file(id.1, Version { revision: id.2, stamp: id.3 })
+  }
 }
 
 // The store ends an outdated snapshot when it compacts its files, so call this after any wait for
-// the client. Once the save has been replaced, the last snapshot that had it is all that's left.
-fn refresh(edit snapshot: Frozen<State>, slot: SlotId, published: Save) {
-  claim if (old snapshot).saves.row(slot) == published { snapshot.saves.row(slot) == published }
+// the client. Once the save is no longer kept, the last snapshot that had it is all that's left.
+fn refresh(edit snapshot: Frozen<State>, slot: SlotId, kept: Save) {
+  claim if (old snapshot).kept_row(slot, kept.generation) == kept {
+    snapshot.kept_row(slot, kept.generation) == kept
+  }
 
   latest = database.state()
-  if latest.saves.get(slot) == published { snapshot = latest }
+  if read_or_abort(latest, state => state.kept_save(slot, kept.generation) == kept) {
+    snapshot = latest
+  }
 }
 
 fn read_header(snapshot: Frozen<State>, id: FileId) -> Header {
@@ -61,7 +68,7 @@ fn read_piece(snapshot: Frozen<State>, id: FileId, number: Int) -> List<u8> {
 // A failure aborts the connection, since the client would take an ERR line for part of the save.
 fn read_or_abort<T: Copy + Owned>(snapshot: Frozen<State>, look_up: fn(State) -> T) -> T {
   store.read_state(copy snapshot, state => look_up(state)) catch error.Error(failure) {
-    Log.line("can't read a published file: {failure}")
+    Log.line("can't read a kept save: {failure}")
     fail listener.EndReason.aborted
   }
 }

@@ -25,6 +25,15 @@ pub spec fn State.is_valid(self) -> Bool {
     and every slot: SlotId { @has_saved_files(slot) }
 }
 
+// The slot's save of this generation, if it's kept.
+pub spec fn State.kept_row(self, slot: SlotId, generation: Int) -> Save? {
+  if @saves.row(slot)?.generation == generation {
+    @saves.row(slot)
+  } else {
+    @earlier_saves.row((slot, generation))
+  }
+}
+
 pub proof fn new_state_is_valid() { claim State {}.is_valid() }
 
 // **A published file is the one that was announced.** All of its pieces are stored under its

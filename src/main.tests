@@ -36,6 +36,10 @@ fn publish_files(connection: Str, game_files: [Sample]) -> Text {
 
 fn download(connection: Str) -> Text { send(connection, "DOWNLOAD quest\n") }
 
+fn download_kept(connection: Str, generation: Int) -> Text {
+  send(connection, "DOWNLOAD quest {generation}\n")
+}
+
 // The reply to DOWNLOAD for these files, which are in the order of their names.
 fn as_downloaded(generation: Int, game_files: [Sample]) -> Text {
   contents = game_files.map(each => "FILE {each.description()}\n{each.bytes.utf8_lossy()}")
@@ -58,6 +62,25 @@ fn one_way_moment(revision: Int) -> List<Sample> {
 // The same as `moment`, but both files hold this text.
 fn holding(revision: Int, text: Str) -> List<Sample> {
   moment(revision).map(each => each.with_text(text))
+}
+
+// Uploads the files, and publishes them with their revisions.
+fn play(connection: Str, game_files: [Sample]) -> Text {
+  upload(connection, game_files)
+  listed = game_files.map(each => "{each.name}={each.header.revision}")
+  send(connection, "PUBLISH quest {listed.join(" ")}\n")
+}
+
+// Ann has signed in, and published moments 1, 2 and so on, which hold these texts.
+fn with_saves(texts: [Str], scenario: fn()) {
+  with_server(() => {
+    sign_in("ann")
+    for i, text in texts {
+      expect play("ann", holding(i + 1, text)) == "PUBLISHED {i + 1}\n"
+    }
+
+    scenario()
+  })
 }
 
 // Ann has signed in, and published `one_way_moment(1)`.
@@ -248,15 +271,68 @@ test "a download finishes whatever goes on, so long as its save is the published
   })
 }
 
-test "a download whose save is replaced goes on until the store compacts, and is then reset" {
+test "a download whose save is replaced finishes, even if the store compacts" {
   compacts = each(false, true)
   with_server(() => {
-    has_finished = finishes_slow_download(turn => {
+    expect finishes_slow_download(turn => {
       expect publish_files("ann", moment(2 + turn, size: 70_000)) == "PUBLISHED {2 + turn}\n"
       if compacts { let_store_compact() } else { wait(30s) }
     })
+  })
+}
 
-    expect has_finished == not compacts
+test "a download whose save is no longer kept goes on until the store compacts, and is then reset" {
+  (last, compacts) = each((10, true), (11, false), (11, true))
+  with_server(() => {
+    has_finished = finishes_slow_download(turn => {
+      if turn == 0 {
+        for at in 2..=last {
+          expect publish_files("ann", moment(at)) == "PUBLISHED {at}\n"
+        }
+      }
+
+      if compacts { let_store_compact() } else { wait(30s) }
+    })
+
+    expect has_finished == (last == 10 or not compacts)
+  })
+}
+
+test "an earlier save is downloaded as it was, even after a DISCARD and a power failure" {
+  with_saves(["a", "b", "c"], () => {
+    if each(false, true) {
+      expect send("ann", "DISCARD quest\n") == "OK\n"
+      power_loss()
+      start([])
+    }
+
+    sign_in("after")
+    for i, text in ["a", "b", "c"] {
+      expect download_kept("after", i + 1) == as_downloaded(i + 1, holding(i + 1, text))
+    }
+
+    for generation in [0, 4] {
+      expect download_kept("after", generation) == "ERR not_kept\n"
+    }
+
+    expect send("after", holding(1, "a")[0].announcement()) == "ERR old\n"
+    sign_in("bob", "bob")
+    expect download_kept("bob", 1) == "ERR no_save\n"
+  })
+}
+
+test "a file that was dropped has to be sent again, and may come back with other contents" {
+  with_server(() => {
+    sign_in("ann")
+    first = [sample("bag", 1), sample("town", 1).with_text("old")]
+    third = [sample("bag", 2), sample("town", 1).with_text("new")]
+    expect publish_files("ann", first) == "PUBLISHED 1\n"
+    expect publish_files("ann", third[..1]) == "PUBLISHED 2\n"
+    expect send("ann", "PUBLISH quest bag town\n") == "REREAD 1\ntown missing\n"
+
+    expect publish_files("ann", third) == "PUBLISHED 3\n"
+    expect download_kept("ann", 1) == as_downloaded(1, first)
+    expect download_kept("ann", 3) == as_downloaded(3, third)
   })
 }
 
@@ -379,6 +455,7 @@ test "a PUBLISH that gives the wrong current generation is refused, ahead of any
 
     expect download("laptop") == as_downloaded(2, holding(5, "desk"))
     expect send("laptop", "PUBLISH quest @2 bag=6 party=6\n") == "PUBLISHED 3\n"
+    expect download_kept("laptop", 2) == as_downloaded(2, holding(5, "desk"))
   })
 }
 
@@ -812,6 +889,10 @@ test "PUBLISH refuses a malformed revision, and a name that's listed twice in ei
 
 test "a generation that's malformed or out of place is refused" {
   line = each(
+    "DOWNLOAD quest -1",
+    "DOWNLOAD quest 1 2",
+    "DOWNLOAD quest @1",
+    "DOWNLOAD quest 9223372036854775808",
     "PUBLISH quest @0",
     "PUBLISH quest @ bag",
     "PUBLISH quest @-1 bag",

@@ -14,7 +14,7 @@ pub type Command =
   | announce(name: Name, header: Header)
   | piece(name: Name, revision: Revision, number: Int, length: PieceLength)  // Its bytes follow.
   | publish(current: Generation?, manifest: Manifest)
-  | download
+  | download(generation: Generation?)  // Without one, it's of the published save.
   | discard
 
 pub fn parse_token(line: [u8]) -> Str? {
@@ -45,7 +45,8 @@ fn parse_command(verb: Str, arguments: [Str]) -> Command? {
     ("PUBLISH", [current, _, ..]) if current.starts_with("@") =>
       :publish(try parse_current(current), try parse_manifest(arguments[1..]))
     ("PUBLISH", [_, ..]) => :publish(none, try parse_manifest(arguments))
-    ("DOWNLOAD", []) => :download
+    ("DOWNLOAD", []) => :download(none)
+    ("DOWNLOAD", [generation]) => :download(try parse_generation(generation))
     ("DISCARD", []) => :discard
     else => none
   }
@@ -121,7 +122,7 @@ fn reason_text(reason: reread.Reason) -> Text {
   }
 }
 
-pub fn save_line(published: Save) -> Text { "SAVE {published.generation} {published.files.size}\n" }
+pub fn save_line(kept: Save) -> Text { "SAVE {kept.generation} {kept.files.size}\n" }
 
 pub fn file_line(name: Name, header: Header) -> Text {
   expects = header.expects.map((other, revision) => " {other}={revision}").join("")

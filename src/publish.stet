@@ -3,6 +3,7 @@
 part publish_proof
 
 import ./file { Name, Revision }
+import ./history
 import ./quota
 import ./reading { Reading }
 import ./rejection { Rejection }
@@ -137,7 +138,7 @@ pub fn attempt(edit state: State, slot: SlotId, manifest: Manifest) -> Outcome f
       given_set_is_best(was, slot, manifest, files, best, disk)
     }
 
-    state.saves.put(slot, next)
+    history.replace_save(edit state, slot, next)
     prove if was.is_valid() {
       is_complete(best, was, slot, manifest) and would_replace(best, last)
     }

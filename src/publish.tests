@@ -16,7 +16,7 @@ test "files that disagree are published once the one that's behind has been read
   expect attempt(edit state, slot, bare(["bag", "party"])) == :current(1)
 }
 
-test "the next save needs only the files that changed, and frees what it replaces" {
+test "the next save needs only the files that changed, and sets aside what it replaces" {
   var state = State {}
   upload_all(edit state, [sample("party", 1), sample("bag", 1), sample("cave", 1)])
   expect attempt(edit state, slot, bare(["party", "bag", "cave"])) == :published(1)
@@ -25,7 +25,8 @@ test "the next save needs only the files that changed, and frees what it replace
   expect attempt(edit state, slot, bare(["party", "bag"])) == :published(2)
   remove_all(edit state, cleanup.superseded(state, slot))
   expect state.readings.all().keys() == [(slot, "bag", 1), (slot, "party", 2)]
-  expect state.pieces.size() == 2
+  expect state.earlier_files.all().keys() == [(slot, "cave", 1, 0), (slot, "party", 1, 0)]
+  expect state.pieces.size() == 4
 }
 
 test "a published file can't be taken back, altered or left out" {

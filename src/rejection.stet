@@ -9,6 +9,7 @@ pub type Rejection =
   | moved           // The published generation isn't the one that the request gave as current.
   | not_newer       // The files agree, but they drop one of the published save's and advance none.
   | no_save         // Nothing has been published in this slot.
+  | not_kept        // The slot has no save of this generation, or no longer does.
   | too_many_slots  // The player has all the slots that one may.
   | full            // The slot has no room for another reading. DISCARD makes some.
   | too_large       // The files add up to more than a save may.

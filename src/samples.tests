@@ -98,3 +98,9 @@ pub fn remove_all(edit state: State, listed: [cleanup.Listed], from: SlotId = sl
     done += cleanup.remove_batch(edit state, from, listed[done..])
   }
 }
+
+// What follows a PUBLISH that has published a save.
+pub fn clean_up(edit state: State) {
+  remove_all(edit state, cleanup.superseded(state, slot))
+  while cleanup.has_trash(state, slot) { cleanup.free_batch(edit state, slot) }
+}

@@ -3,11 +3,14 @@ part integrity
 
 import server/saved_state
 import server/store
-import ./file { Header, Name, Revision }
+import ./file { FileSize, Header, Name, Revision }
 import ./reading { Reading, Stamp }
 import ./save { Save, Version }
 
-// A slot is where a player keeps one save. Every key begins with one, so players share no rows.
+pub const max_kept_saves = 10  // in one slot, counting the published one
+
+// A slot is where a player keeps one game's saves. Every key begins with one, so players share no
+// rows.
 pub data SlotId { player: Text, name: Name }
 pub SlotId is Ordered
 
@@ -31,7 +34,7 @@ pub ReadingIndexes is store.Indexes<ReadingId, Reading> {
   fn add_keys(edit self, id: ReadingId, row: Reading) { @bytes.add_amount(id.0, row.header.size) }
 }
 
-// Every save stays in memory for good, and each download copies one, so it has to be small. This is
+// A published save stays in memory, and each download copies one, so it has to be small. This is
 // enough for the name and the version of each of its files.
 const max_save_row_bytes = 128 * file.max_files
 
@@ -44,6 +47,14 @@ pub type State {
   // The key includes the revision and the stamp, so the pieces of two uploads are never side by
   // side.
   pub pieces: store.Table<PieceId, List<u8>, store.OnDisk> = store.Table(),
+
+  // The kept saves that have been replaced, by generation, and those of their files that the
+  // published save doesn't have. These files aren't readings, so uploads never see them.
+  pub earlier_saves: store.Table<(SlotId, Int), Save, store.OnDisk> = store.Table(),
+  pub earlier_files: store.Table<FileId, Header, store.OnDisk> = store.Table(),
+
+  // The files that nothing has any more, until their pieces have been removed.
+  pub trash: store.Table<FileId, FileSize, store.OnDisk> = store.Table(),
 }
 
 pub State is store.Tables { pieces as store.key_version(2, by: with_first_stamp) }
@@ -77,11 +88,11 @@ pub State is saved_state.Stored {
     keeps_pieces = after.pieces.all_changes(
       before.pieces,
       ((slot, name, revision, stamp, _), _, _) => {
-        not after.is_published_file((slot, name, revision, stamp))
+        not after.is_kept_file((slot, name, revision, stamp))
       },
     )
 
-    tx.guard_rule("a published file is never changed or removed", keeps_readings and keeps_pieces)
+    tx.guard_rule("a kept save's file is never changed or removed", keeps_readings and keeps_pieces)
 
     has_all_pieces = after.readings.all_changes(before.readings, (id, _, now) => {
       now is not some(Reading { header, progress: :whole, stamp })
@@ -137,6 +148,18 @@ pub fn State.is_published_file(self, id: FileId) -> Bool {
     else false
 }
 
+pub fn State.is_kept_file(self, id: FileId) -> Bool {
+  @is_published_file(id) or @earlier_files.has(id)
+}
+
+pub fn State.kept_save(self, slot: SlotId, generation: Int) -> Save? {
+  if generation == @generation(slot) {
+    @saves.get(slot)
+  } else {
+    @earlier_saves.get((slot, generation))
+  }
+}
+
 // The readings of one file, from its earliest revision to its latest.
 pub fn State.readings_of(self, slot: SlotId, name: Name) -> List<Reading> {
   claim if @is_valid() { @are_readings_of(slot, name, result) }
@@ -162,13 +185,14 @@ pub fn State.readings_of(self, slot: SlotId, name: Name) -> List<Reading> {
   readings
 }
 
+// The header of a file that a kept save has.
 pub fn State.header(self, id: FileId) -> Header {
+  if @earlier_files.get(id) is some(header) { return header }
   (@readings.get(reading_id(id)) else panic("a published file's reading is kept")).header
 }
 
 pub fn State.piece(self, id: FileId, number: Int) -> List<u8> {
-  @pieces.get(piece_id(id, number))
-    else panic("a piece that arrived is kept as long as its reading")
+  @pieces.get(piece_id(id, number)) else panic("a piece that arrived is kept as long as its file")
 }
 
 pub fn State.remove_reading(edit self, id: FileId) {

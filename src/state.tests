@@ -51,6 +51,13 @@ test "a published file can't be touched" {
   expect not is_allowed(state => state.pieces.put((slot, "party", 2, 0, 0), [1]))
 }
 
+test "an earlier save's file can't be touched" {
+  expect not is_allowed(state => {
+    _ = publish.attempt(edit state, slot, bare(["party"]))
+    state.remove_pieces((slot, "party", 2, 0))
+  })
+}
+
 test "a whole file's pieces can't be touched while it waits to be published" {
   expect not is_allowed(state => state.remove_pieces((slot, "party", 3, 1)))
   expect not is_allowed(

@@ -30,7 +30,7 @@ pub fn handle_connection(edit connection: listener.Connection, tokens: config.To
     any auth_throttle.verify_token_text returned :valid(owner) { slot.player == owner }
   }
 
-  claim before download.send_save(_, slot) {
+  claim before download.send_save(_, slot, _) {
     any auth_throttle.verify_token_text returned :valid(owner) { slot.player == owner }
   }
 
@@ -89,14 +89,16 @@ fn respond(edit connection: listener.Connection, slot: SlotId, command: Command)
       if outcome is :published(_) {
         listed = store.read_state(database.state(), state => cleanup.superseded(state, slot))
         remove_readings(slot, listed)
+        empty_trash(slot)
       }
 
       connection.send(protocol.publish_reply(outcome))
     }
-    :download => download.send_save(edit connection, slot)
+    :download(generation) => download.send_save(edit connection, slot, generation)
     :discard => {
       listed = store.read_state(database.state(), state => cleanup.unpublished(state, slot))
       remove_readings(slot, listed)
+      empty_trash(slot)
       connection.send("OK\n")
     }
   }
@@ -107,6 +109,12 @@ fn remove_readings(slot: SlotId, listed: [cleanup.Listed]) {
   while done < listed.size {
     left = listed[done..]
     done += change(slot, (state, own) => cleanup.remove_batch(edit state, own, left))
+  }
+}
+
+fn empty_trash(slot: SlotId) {
+  while store.read_state(database.state(), state => cleanup.has_trash(state, slot)) {
+    change(slot, (state, own) => cleanup.free_batch(edit state, own))
   }
 }
 

@@ -1,0 +1,52 @@
+import ./file { Header }
+import ./publish
+import ./samples { bare, clean_up, Sample, sample, slot, upload_all }
+import ./upload
+
+fn play(edit state: State, game_files: [Sample]) {
+  upload_all(edit state, game_files)
+  expect publish.attempt(edit state, slot, bare(game_files.map(each => each.name))) is :published(_)
+  clean_up(edit state)
+}
+
+// The revision of each piece that's stored of this file.
+fn stored_revisions(state: State, name: Str) -> List<Int> {
+  state.pieces.all().under((slot, name)).keys().map(key => key.2)
+}
+
+test "an eleventh save drops the earliest, and frees the files that only it had" {
+  var state = State {}
+  for at in 1..=12 {
+    play(edit state, [sample("map", 1), sample("party", at), sample("town", (at + 1) / 2)])
+
+    earliest = max(at - 9, 1)
+    generations = List.filled_by(at + 1 - earliest, i => earliest + i)
+    expect kept_saves(state, slot).map(each => each.generation) == generations.reversed()
+    expect stored_revisions(state, "map") == [1]
+    expect stored_revisions(state, "party") == generations
+    expect stored_revisions(state, "town") == Set.of(generations.map(each => (each + 1) / 2)).keys()
+    expect state.readings.size() + state.earlier_files.size() == state.pieces.size()
+    expect state.trash.size() == 0
+  }
+}
+
+test "earlier saves take none of the slot's room" {
+  var state = State {}
+  for at in 1..=10 {
+    play(edit state, [sample("party", at, size: if at < 10 { 20 } else { 0 })])
+  }
+
+  (count, size) = each((36, 16 << 20), (2_303, 1))
+  header = Header { ..sample("town", 1).header, size }
+  for i in 0..count { _ = upload.announce(edit state, slot, "town-{i}", header) }
+
+  expect upload.announce(edit state, slot, "inn", header) fails :full
+}
+
+test "PUBLISH doesn't draw on the last save's files, even before any cleanup" {
+  var state = State {}
+  play(edit state, [sample("bag", 1), sample("town", 1)])
+  upload_all(edit state, [sample("bag", 2)])
+  expect publish.attempt(edit state, slot, bare(["bag"])) == :published(2)
+  expect publish.attempt(edit state, slot, bare(["bag", "town"])) is :reread(_, _)
+}
