@@ -1,11 +1,12 @@
 import ./file { Header }
 import ./publish
-import ./samples { bare, clean_up, Sample, sample, slot, upload_all }
+import ./samples { bare, clean_up, noon, Sample, sample, slot, upload_all }
 import ./upload
 
 fn play(edit state: State, game_files: [Sample]) {
   upload_all(edit state, game_files)
-  expect publish.attempt(edit state, slot, bare(game_files.map(each => each.name))) is :published(_)
+  expect publish.attempt(edit state, slot, bare(game_files.map(each => each.name)), noon)
+    is :published(_)
   clean_up(edit state)
 }
 
@@ -47,6 +48,6 @@ test "PUBLISH doesn't draw on the last save's files, even before any cleanup" {
   var state = State {}
   play(edit state, [sample("bag", 1), sample("town", 1)])
   upload_all(edit state, [sample("bag", 2)])
-  expect publish.attempt(edit state, slot, bare(["bag"])) == :published(2)
-  expect publish.attempt(edit state, slot, bare(["bag", "town"])) is :reread(_, _)
+  expect publish.attempt(edit state, slot, bare(["bag"]), noon) == :published(2)
+  expect publish.attempt(edit state, slot, bare(["bag", "town"]), noon) is :reread(_, _)
 }

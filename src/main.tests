@@ -321,6 +321,48 @@ test "an earlier save is downloaded as it was, even after a DISCARD and a power 
   })
 }
 
+test "HISTORY gives each save's time, which stays the same after a DISCARD and a power failure" {
+  with_server(() => {
+    var expected = ""
+    for at in 1..=3 {
+      sign_in("ann-{at}")
+      upload("ann-{at}", moment(at))
+
+      // The request arrives early in a second, some time after its files.
+      wait(3s - 1ms * (Clock.now().ms() % 1000))
+      expected = "{at} {Clock.now().seconds()} bag={at} party={at}\n{expected}"
+      expect send("ann-{at}", "PUBLISH quest party bag\n") == "PUBLISHED {at}\n"
+      expect send("ann-{at}", "HISTORY quest\n") == "HISTORY {at}\n{expected}"
+    }
+
+    expect send("ann-3", "DISCARD quest\n") == "OK\n"
+    power_loss()
+    start([])
+    for player in ["ann", "bob"] { sign_in(player, player) }
+    expect send("ann", "HISTORY quest\n") == "HISTORY 3\n{expected}"
+    expect send("bob", "HISTORY quest\n") == "HISTORY 0\n"
+  })
+}
+
+// The lines of HISTORY after its first, without their times.
+fn saves_listed(connection: Str) -> List<Text> {
+  lines =
+    send(connection, "HISTORY quest\n").lines().map(line => line.words().map(word => "{word}"))
+  expect lines[0] == ["HISTORY", "{lines.size - 1}"]
+  lines[1..].map(words => "{words[0]} {words[2..].join(" ")}")
+}
+
+test "HISTORY has a save's names in DOWNLOAD's order, which isn't always the alphabet's" {
+  with_server(() => {
+    sign_in("ann")
+    files = [sample("party", 1), sample("bag", 1)]
+    expect play("ann", files[..1]) == "PUBLISHED 1\n"
+    expect play("ann", files) == "PUBLISHED 2\n"
+    expect download("ann") == as_downloaded(2, files)
+    expect saves_listed("ann") == ["2 party=1 bag=1", "1 party=1"]
+  })
+}
+
 test "a file that was dropped has to be sent again, and may come back with other contents" {
   with_server(() => {
     sign_in("ann")
@@ -889,6 +931,7 @@ test "PUBLISH refuses a malformed revision, and a name that's listed twice in ei
 
 test "a generation that's malformed or out of place is refused" {
   line = each(
+    "HISTORY quest 1",
     "DOWNLOAD quest -1",
     "DOWNLOAD quest 1 2",
     "DOWNLOAD quest @1",

@@ -3,7 +3,7 @@
 import random
 import ./cleanup
 import ./publish { Manifest, Outcome }
-import ./samples { files_of, published_files, remove_all, Sample, sample, slot, upload_all }
+import ./samples { files_of, noon, published_files, remove_all, Sample, sample, slot, upload_all }
 import ./state { State }
 import ./upload { Piece }
 
@@ -42,7 +42,7 @@ fn send_somehow(edit state: State, edit rng: random.Rng, game_file: Sample) {
 
 fn publish_giving_revisions(edit state: State, files: [Sample]) -> Outcome {
   manifest: Manifest = Map.of(files, each => (each.name, some(each.header.revision)))
-  outcome = publish.attempt(edit state, slot, manifest)
+  outcome = publish.attempt(edit state, slot, manifest, noon)
   if outcome is :published(_) {
     remove_all(edit state, cleanup.superseded(state, slot))
     for each in files {

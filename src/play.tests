@@ -7,7 +7,7 @@ import ./cleanup
 import ./file { Name }
 import ./publish
 import ./rejection { Rejection }
-import ./samples { bare, files_of, published_files, remove_all, Sample, sample, slot }
+import ./samples { bare, files_of, noon, published_files, remove_all, Sample, sample, slot }
 import ./state { State }
 import ./upload { Piece }
 
@@ -111,7 +111,10 @@ test "whenever the game writes, only its real moments are published, and its las
         31 => _ =
           change(edit state, draft => remove_all(edit draft, cleanup.superseded(draft, slot)))
         32..=40 => {
-          _ = change(edit state, draft => publish.attempt(edit draft, slot, bare(game.disk.keys())))
+          _ = change(
+            edit state,
+            draft => publish.attempt(edit draft, slot, bare(game.disk.keys()), noon),
+          )
           now = published_moment(state, game)
           expect now >= moment
           if now > moment { publications += 1 }
@@ -150,7 +153,10 @@ fn catch_up(edit state: State, game: Game) {
       for step in 0..3 { expect not read(edit state, game, name, step) }
     }
 
-    match change(edit state, draft => publish.attempt(edit draft, slot, bare(game.disk.keys()))) {
+    match change(
+      edit state,
+      draft => publish.attempt(edit draft, slot, bare(game.disk.keys()), noon),
+    ) {
       some(:current(_)) => return
       some(:published(_)) => asked = []
       some(:reread(files, _)) => asked = files.map(each => each.file)

@@ -15,6 +15,7 @@ pub type Command =
   | piece(name: Name, revision: Revision, number: Int, length: PieceLength)  // Its bytes follow.
   | publish(current: Generation?, manifest: Manifest)
   | download(generation: Generation?)  // Without one, it's of the published save.
+  | history
   | discard
 
 pub fn parse_token(line: [u8]) -> Str? {
@@ -47,6 +48,7 @@ fn parse_command(verb: Str, arguments: [Str]) -> Command? {
     ("PUBLISH", [_, ..]) => :publish(none, try parse_manifest(arguments))
     ("DOWNLOAD", []) => :download(none)
     ("DOWNLOAD", [generation]) => :download(try parse_generation(generation))
+    ("HISTORY", []) => :history
     ("DISCARD", []) => :discard
     else => none
   }
@@ -120,6 +122,15 @@ fn reason_text(reason: reread.Reason) -> Text {
     :behind(other) => "behind {other}"
     :unlisted(other) => "expects-unlisted {other}"
   }
+}
+
+pub fn history_reply(saves: [Save]) -> Text {
+  lines = saves.map(kept => {
+    files = kept.files.map((name, version) => " {name}={version.revision}").join("")
+    "{kept.generation} {kept.published_at.seconds()}{files}\n"
+  })
+
+  "HISTORY {saves.size}\n{lines.join("")}"
 }
 
 pub fn save_line(kept: Save) -> Text { "SAVE {kept.generation} {kept.files.size}\n" }

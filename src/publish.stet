@@ -29,15 +29,17 @@ pub fn attempt_from(
   slot: SlotId,
   current: Generation?,
   manifest: Manifest,
+  now: Moment,
 ) -> Outcome fails Rejection {
   claim state.differs_only_in(old state, slot)
   claim state.keeps_integrity(old state)
 
   if current is some(believed) and believed != state.generation(slot) { fail Rejection.moved }
-  attempt(edit state, slot, manifest)
+  attempt(edit state, slot, manifest, now)
 }
 
-pub fn attempt(edit state: State, slot: SlotId, manifest: Manifest) -> Outcome fails Rejection {
+pub fn attempt(edit state: State, slot: SlotId, manifest: Manifest, now: Moment) -> Outcome
+    fails Rejection {
   spec was = old state
   spec last_save = was.saves.row(slot)
 
@@ -126,7 +128,7 @@ pub fn attempt(edit state: State, slot: SlotId, manifest: Manifest) -> Outcome f
   }
 
   if answer is :found(best)
-      and successor(last, best, held) is some(next)
+      and successor(last, best, held, now) is some(next)
       and quota.allows_save(best) {
     prove every disk: Files {
       if was.is_valid()
@@ -172,7 +174,11 @@ pub fn attempt(edit state: State, slot: SlotId, manifest: Manifest) -> Outcome f
 
   // The latest revisions agree, so the search has found them, and they can't be published.
   :found(best) = answer else panic("the search always finds latest revisions that agree")
-  fail if successor(last, best, held) is none { Rejection.not_newer } else { Rejection.too_large }
+  fail if successor(last, best, held, now) is none {
+    Rejection.not_newer
+  } else {
+    Rejection.too_large
+  }
 }
 
 fn is_outdated(manifest: Manifest, kept: Save) -> Bool {
@@ -272,14 +278,14 @@ fn usable_headers(readings: [Reading], earliest: Int, given: Revision?) -> List<
 }
 
 // Returns none if the files aren't newer than the last save.
-fn successor(last: Save?, files: Files, held: Held) -> Save? {
+fn successor(last: Save?, files: Files, held: Held, now: Moment) -> Save? {
   stamps = files.map((name, header) => {
     chosen =
       latest_reading(held[name], header.revision) else panic("the search proposes held files")
     (name, chosen.stamp)
   })
 
-  save.after(last, files, Map.of_pairs(stamps)) catch refusal {
+  save.after(last, files, Map.of_pairs(stamps), now) catch refusal {
     match refusal {
       :not_newer => none
       :disagrees => panic("the search proposed files that disagree")

@@ -8,6 +8,7 @@ import ./state { saved_id, SlotId, State }
 import ./upload { Piece }
 
 pub const slot = SlotId { player: "ann", name: "quest" }
+pub const noon = Moment.epoch() + 12h
 
 pub data Sample { name: Name, header: Header, bytes: List<u8> }
 

@@ -13,13 +13,17 @@ pub type Revisions = Map<Name, Revision>
 pub data Version { revision: Revision, stamp: Stamp }
 
 // The files' headers may take megabytes, so they stay on disk, with the files themselves.
-pub type Save { pub readonly generation: Int, pub readonly files: Map<Name, Version> }
+pub type Save {
+  pub readonly generation: Int,
+  pub readonly published_at: Moment,
+  pub readonly files: Map<Name, Version>,
+}
 
 pub Save is store.Row {
   version = 3
   fn upgrade(take old: SaveV2) -> Save {
     files = old.revisions.map((name, revision) => (name, Version { revision, stamp: 0 }))
-    Save { generation: old.generation, files: Map.of_pairs(files) }
+    Save { generation: old.generation, published_at: Moment.epoch(), files: Map.of_pairs(files) }
   }
 }
 
@@ -38,7 +42,8 @@ pub SaveV1 is store.Row
 pub type Refusal = disagrees | not_newer
 
 // Returns the save that follows `last`, which is none if the slot has no save yet.
-pub fn after(last: Save?, files: Files, stamps: Map<Name, Stamp>) -> Save fails Refusal {
+pub fn after(last: Save?, files: Files, stamps: Map<Name, Stamp>, now: Moment) -> Save
+    fails Refusal {
   require every name, _ in files { stamps.has(name) }
   claim succeeds
     == (agrees(files)
@@ -58,7 +63,11 @@ pub fn after(last: Save?, files: Files, stamps: Map<Name, Stamp>) -> Save fails 
 
   versions =
     files.map((name, header) => (name, Version { revision: header.revision, stamp: stamps[name] }))
-  Save { generation: (last?.generation else 0) + 1, files: Map.of_pairs(versions) }
+  Save {
+    generation: (last?.generation else 0) + 1,
+    published_at: now,
+    files: Map.of_pairs(versions),
+  }
 }
 
 pub fn revisions_of(files: Files) -> Revisions {

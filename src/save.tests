@@ -1,4 +1,4 @@
-import ./samples { files_of, sample }
+import ./samples { files_of, noon, sample }
 
 // `revisions` is like "party=2 bag=1", and the files expect nothing.
 fn loose_files(revisions: Str) -> Files {
@@ -6,7 +6,7 @@ fn loose_files(revisions: Str) -> Files {
 }
 
 fn following(last: Save?, files: Files) -> Save {
-  after(last, files, Map.of(files.keys(), name => (name, 0)))
+  after(last, files, Map.of(files.keys(), name => (name, 0)), noon)
 }
 
 test "a save needs each expected file, at exactly the expected revision" {
@@ -32,7 +32,7 @@ test "a save isn't replaced by itself, by one that goes back, or by one that jus
 test "a save that was stored with its headers keeps its generation, and its revisions in order" {
   upgraded =
     Save.upgrade(SaveV2.upgrade(SaveV1 { generation: 7, files: loose_files("party=5 bag=2") }))
-  expect upgraded.generation == 7
+  expect upgraded.generation == 7 and upgraded.published_at.seconds() == 0
   expect upgraded.revisions().into_list() == [("party", 5), ("bag", 2)]
   expect upgraded.files.all((_, version) => version.stamp == 0)
 }

@@ -1,13 +1,13 @@
 // These tests break each rule in `State.rules` on purpose, which no request does.
 import ./publish
-import ./samples { bare, files_of, sample, slot, upload_all }
+import ./samples { bare, files_of, noon, sample, slot, upload_all }
 
 // Returns whether the rules allow this edit, when revision 2 of the party is published and
 // revision 3 has arrived. Their stamps are 0 and 1.
 fn is_allowed<E>(make_edit: fn(edit State) fails E) -> Bool {
   var before = State {}
   upload_all(edit before, [sample("party", 2)])
-  _ = publish.attempt(edit before, slot, bare(["party"]))
+  _ = publish.attempt(edit before, slot, bare(["party"]), noon)
   upload_all(edit before, [sample("party", 3)])
 
   var after = copy before, tx = saved_state.fake_tx("", Moment.epoch())
@@ -18,7 +18,7 @@ fn is_allowed<E>(make_edit: fn(edit State) fails E) -> Bool {
 
 fn put_save(edit state: State, revision: Revision, stamp: Stamp = 1) {
   stamps = Map<Name, Stamp>.of_pairs([("party", stamp)])
-  state.saves.put(slot, save.after(none, files_of([sample("party", revision)]), stamps))
+  state.saves.put(slot, save.after(none, files_of([sample("party", revision)]), stamps, noon))
 }
 
 test "a save is replaced only by a newer one whose files have all arrived" {
@@ -53,7 +53,7 @@ test "a published file can't be touched" {
 
 test "an earlier save's file can't be touched" {
   expect not is_allowed(state => {
-    _ = publish.attempt(edit state, slot, bare(["party"]))
+    _ = publish.attempt(edit state, slot, bare(["party"]), noon)
     state.remove_pieces((slot, "party", 2, 0))
   })
 }

@@ -8,9 +8,11 @@ import server/rules
 import server/store
 import ./cleanup
 import ./download
+import ./history
 import ./protocol { Command }
 import ./publish
 import ./rejection { Rejection }
+import ./save { Save }
 import ./state { database, SlotId, State }
 import ./upload
 
@@ -25,12 +27,16 @@ pub const options: listener.Options = listener.Options {
 }
 
 pub fn handle_connection(edit connection: listener.Connection, tokens: config.Tokens) {
-  // **A connection only changes or downloads the slots of the player whose token it gave.**
+  // **A connection only changes, lists or downloads the slots of the player whose token it gave.**
   claim before change(slot, _) {
     any auth_throttle.verify_token_text returned :valid(owner) { slot.player == owner }
   }
 
   claim before download.send_save(_, slot, _) {
+    any auth_throttle.verify_token_text returned :valid(owner) { slot.player == owner }
+  }
+
+  claim before read_history(slot) {
     any auth_throttle.verify_token_text returned :valid(owner) { slot.player == owner }
   }
 
@@ -75,17 +81,19 @@ fn sign_in(edit connection: listener.Connection, tokens: config.Tokens) -> Text 
 fn respond(edit connection: listener.Connection, slot: SlotId, command: Command) {
   match command {
     :announce(name, header) => {
-      progress = change(slot, (state, own) => upload.announce(edit state, own, name, header))
+      progress = change(slot, (state, own, _) => upload.announce(edit state, own, name, header))
       connection.send(protocol.announcement_reply(progress))
     }
     :piece(name, revision, number, length) => {
       piece = upload.Piece { file: name, revision, number, bytes: connection.read_exact(length) }
-      progress = change(slot, (state, own) => upload.add_piece(edit state, own, piece))
+      progress = change(slot, (state, own, _) => upload.add_piece(edit state, own, piece))
       connection.send(protocol.piece_reply(progress))
     }
     :publish(current, manifest) => {
-      outcome =
-        change(slot, (state, own) => publish.attempt_from(edit state, own, current, manifest))
+      outcome = change(
+        slot,
+        (state, own, now) => publish.attempt_from(edit state, own, current, manifest, now),
+      )
       if outcome is :published(_) {
         listed = store.read_state(database.state(), state => cleanup.superseded(state, slot))
         remove_readings(slot, listed)
@@ -95,6 +103,7 @@ fn respond(edit connection: listener.Connection, slot: SlotId, command: Command)
       connection.send(protocol.publish_reply(outcome))
     }
     :download(generation) => download.send_save(edit connection, slot, generation)
+    :history => connection.send(protocol.history_reply(read_history(slot)))
     :discard => {
       listed = store.read_state(database.state(), state => cleanup.unpublished(state, slot))
       remove_readings(slot, listed)
@@ -104,35 +113,43 @@ fn respond(edit connection: listener.Connection, slot: SlotId, command: Command)
   }
 }
 
+fn read_history(slot: SlotId) -> List<Save> {
+  store.read_state(database.state(), state => history.kept_saves(state, slot))
+}
+
 fn remove_readings(slot: SlotId, listed: [cleanup.Listed]) {
   var done = 0
   while done < listed.size {
     left = listed[done..]
-    done += change(slot, (state, own) => cleanup.remove_batch(edit state, own, left))
+    done += change(slot, (state, own, _) => cleanup.remove_batch(edit state, own, left))
   }
 }
 
 fn empty_trash(slot: SlotId) {
   while store.read_state(database.state(), state => cleanup.has_trash(state, slot)) {
-    change(slot, (state, own) => cleanup.free_batch(edit state, own))
+    change(slot, (state, own, _) => cleanup.free_batch(edit state, own))
   }
 }
 
 // Runs `apply` on a draft of the State, and waits until its edits are on disk. It's passed the
 // slot, since the proof below doesn't know what a closure has captured.
-fn change<T: Copy + Owned>(slot: SlotId, apply: fn(edit State, SlotId) -> T fails Rejection) -> T {
-  database.change(rules.no_caller(), (state, _) => apply_in_slot(edit state, slot, apply))
+fn change<T: Copy + Owned>(
+  slot: SlotId,
+  apply: fn(edit State, SlotId, Moment) -> T fails Rejection,
+) -> T {
+  database.change(rules.no_caller(), (state, tx) => apply_in_slot(edit state, slot, tx.now, apply))
 }
 
 fn apply_in_slot<T: Copy + Owned>(
   edit state: State,
   slot: SlotId,
-  apply: fn(edit State, SlotId) -> T fails Rejection,
+  now: Moment,
+  apply: fn(edit State, SlotId, Moment) -> T fails Rejection,
 ) -> T {
   // **A change touches only its own slot.** This is proved of each function that's passed in.
   claim state.differs_only_in(old state, slot)
 
-  apply(edit state, slot)
+  apply(edit state, slot, now)
 }
 
 pub fn send_goodbye(socket: net.Conn, reason: listener.EndReason) {
