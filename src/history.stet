@@ -1,5 +1,6 @@
 // Keeps a slot's last few saves. A file's pieces never move or get copied. Only its header does,
-// from the readings to the earlier files, so that uploads no longer see it.
+// between the readings, which uploads see, and the earlier files, which they don't.
+import ./reading { Reading }
 import ./rejection { Rejection }
 import ./save { Generation, Save }
 import ./state { max_kept_saves, reading_id, saved_id, SlotId, State }
@@ -22,6 +23,7 @@ pub fn replace_save(edit state: State, slot: SlotId, next: Save) {
     state.earlier_saves.insert((slot, last.generation), last)
   }
 
+  bring_back(edit state, slot, next)
   state.saves.put(slot, next)
   drop_save(edit state, slot, next.generation - max_kept_saves)
 }
@@ -33,6 +35,21 @@ fn set_aside(edit state: State, slot: SlotId, last: Save, next: Save) {
     id = saved_id(slot, name, version)
     state.earlier_files.insert(id, state.header(id))
     state.readings.remove(reading_id(id))
+  }
+}
+
+// Makes a reading of each earlier file that `next` has. Only a restored save has any.
+fn bring_back(edit state: State, slot: SlotId, next: Save) {
+  for name, version in next.files {
+    id = saved_id(slot, name, version)
+    header = state.earlier_files.get(id) else continue
+    state.readings.insert(reading_id(id), Reading {
+      header,
+      progress: :whole,
+      stamp: version.stamp,
+    })
+
+    state.earlier_files.remove(id)
   }
 }
 

@@ -318,6 +318,7 @@ test "an earlier save is downloaded as it was, even after a DISCARD and a power 
     expect send("after", holding(1, "a")[0].announcement()) == "ERR old\n"
     sign_in("bob", "bob")
     expect download_kept("bob", 1) == "ERR no_save\n"
+    expect send("bob", "RESTORE quest @0 1\nRESTORE quest @3 1\n") == "ERR no_save\nERR moved\n"
   })
 }
 
@@ -375,6 +376,70 @@ test "a file that was dropped has to be sent again, and may come back with other
     expect publish_files("ann", third) == "PUBLISHED 3\n"
     expect download_kept("ann", 1) == as_downloaded(1, first)
     expect download_kept("ann", 3) == as_downloaded(3, third)
+  })
+}
+
+test "after a RESTORE, the same revisions upload with other contents, and it can be undone" {
+  with_saves(["a", "b", "c"], () => {
+    expect send("ann", "RESTORE quest @3 1\n") == "PUBLISHED 4\n"
+    expect send("ann", "RESTORE quest @3 1\n") == "ERR moved\n"
+    expect send("ann", "PUBLISH quest bag party\n") == "CURRENT 4\n"
+
+    expect play("ann", holding(2, "x")) == "PUBLISHED 5\n"
+    expect download_kept("ann", 2) == as_downloaded(2, holding(2, "b"))
+    expect download_kept("ann", 5) == as_downloaded(5, holding(2, "x"))
+
+    expect send("ann", "RESTORE quest @5 2\n") == "PUBLISHED 6\n"
+    expect download("ann") == as_downloaded(6, holding(2, "b"))
+    expect send("ann", holding(2, "x")[0].announcement()) == "ERR conflict\n"
+    expect send("ann", holding(2, "b")[0].announcement()) == "WHOLE\n"
+  })
+}
+
+test "a RESTORE drops every unpublished revision, unless it's of the published save" {
+  with_saves(["a", "b"], () => {
+    upload("ann", holding(3, "c"))
+    sign_in("second")
+    bag = sample("bag", 4, size: 70_000)
+    expect send("second", concat([bag.announcement(), piece_request(bag.piece(0))]))
+      == "SEND 0 1\nMORE 1\n"
+
+    expect send("ann", "RESTORE quest @2 2\n") == "CURRENT 2\n"
+    expect send("ann", "RESTORE quest @1 1\nRESTORE quest @2 3\n") == "ERR moved\nERR not_kept\n"
+    expect send("second", bag.announcement()) == "SEND 1\n"
+
+    expect send("ann", "RESTORE quest @2 1\n") == "PUBLISHED 3\n"
+    expect send("second", piece_request(bag.piece(1))) == "ERR unannounced\n"
+    expect send("ann", "PUBLISH quest bag party\n") == "CURRENT 3\n"
+    expect send("ann", "PUBLISH quest bag=2 party=2\n") == "REREAD 2\nbag missing\nparty missing\n"
+    expect send("ann", holding(2, "b")[0].announcement()) == "SEND 0\n"
+  })
+}
+
+test "the earliest of ten saves can be restored, though that's what pushes it out" {
+  with_server(() => {
+    sign_in("ann")
+    map = sample("map", 1)
+    for at in 1..=11 { expect play("ann", moment(at) + [map]) == "PUBLISHED {at}\n" }
+
+    // The map has been in the save for as long as the others, so they go by name.
+    lines = List.filled_by(10, i => "{11 - i} bag={11 - i} map=1 party={11 - i}")
+    expect saves_listed("ann") == lines
+    expect send("ann", "DOWNLOAD quest 1\nRESTORE quest @11 1\n") == "ERR not_kept\n".repeat(2)
+
+    expect send("ann", "RESTORE quest @11 2\n") == "PUBLISHED 12\n"
+    expect saves_listed("ann") == ["12 bag=2 map=1 party=2"] + lines[..9]
+    expect download("ann") == as_downloaded(12, [moment(2)[0], map, moment(2)[1]])
+  })
+}
+
+test "a restored save has the time of the RESTORE" {
+  with_saves(["a", "b"], () => {
+    before = send("ann", "HISTORY quest\n").trim_prefix("HISTORY 2\n").lines().join("\n")
+    wait(30s - 1ms * (Clock.now().ms() % 1000))
+    now = Clock.now().seconds()
+    expect send("ann", "RESTORE quest @2 1\n") == "PUBLISHED 3\n"
+    expect send("ann", "HISTORY quest\n") == "HISTORY 3\n3 {now} bag=1 party=1\n{before}\n"
   })
 }
 
@@ -936,6 +1001,12 @@ test "a generation that's malformed or out of place is refused" {
     "DOWNLOAD quest 1 2",
     "DOWNLOAD quest @1",
     "DOWNLOAD quest 9223372036854775808",
+    "RESTORE quest 1",
+    "RESTORE quest @1",
+    "RESTORE quest 1 @1",
+    "RESTORE quest 1 1",
+    "RESTORE quest @1 @1",
+    "RESTORE quest @1 1 1",
     "PUBLISH quest @0",
     "PUBLISH quest @ bag",
     "PUBLISH quest @-1 bag",

@@ -16,6 +16,7 @@ pub type Command =
   | publish(current: Generation?, manifest: Manifest)
   | download(generation: Generation?)  // Without one, it's of the published save.
   | history
+  | restore(current: Generation, generation: Generation)
   | discard
 
 pub fn parse_token(line: [u8]) -> Str? {
@@ -49,6 +50,8 @@ fn parse_command(verb: Str, arguments: [Str]) -> Command? {
     ("DOWNLOAD", []) => :download(none)
     ("DOWNLOAD", [generation]) => :download(try parse_generation(generation))
     ("HISTORY", []) => :history
+    ("RESTORE", [current, generation]) =>
+      :restore(try parse_current(current), try parse_generation(generation))
     ("DISCARD", []) => :discard
     else => none
   }

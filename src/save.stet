@@ -70,6 +70,11 @@ pub fn after(last: Save?, files: Files, stamps: Map<Name, Stamp>, now: Moment) -
   }
 }
 
+// The same files as a new save, which follows generation `current` whether or not it's newer.
+pub fn Save.again_after(self, current: Generation, now: Moment) -> Save {
+  Save { generation: current + 1, published_at: now, files: @files }
+}
+
 pub fn revisions_of(files: Files) -> Revisions {
   claim every name, header in files { result.has(name) and result[name] == header.revision }
   claim every name, revision in result { files.has(name) and files[name].revision == revision }

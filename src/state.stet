@@ -68,12 +68,15 @@ pub const database = saved_state.Database<State>.new()
 pub State is saved_state.Stored {
   // This runs after every change, and nothing is saved if a rule is broken.
   fn rules(before: State, after: State, edit tx: saved_state.Tx) {
-    only_advances = after.saves.all_changes(before.saves, (_, was, now) => {
+    only_advances = after.saves.all_changes(before.saves, (slot, was, now) => {
       now is some(next)
-        and (was is not some(last) or save.is_newer(next.revisions(), last.revisions()))
+        and (was is not some(last)
+          or save.is_newer(next.revisions(), last.revisions())
+          or before.has_earlier_save_of(slot, next.files))
     })
 
-    kept_only_advances = tx.keeps_rule("a save stays until a newer one replaces it", only_advances)
+    kept_only_advances =
+      tx.keeps_rule("a save stays until a newer or a restored one replaces it", only_advances)
     proved require kept_only_advances
 
     is_complete = after.saves.all_changes(before.saves, (slot, _, now) => {
@@ -82,8 +85,11 @@ pub State is saved_state.Stored {
 
     tx.guard_rule("every file of a published save is whole, and has what it expects", is_complete)
 
-    keeps_readings =
-      after.readings.all_changes(before.readings, (id, _, _) => { not after.is_published(id) })
+    keeps_readings = after.readings.all_changes(before.readings, (id, _, now) => {
+      not after.is_published(id)
+        or (now is some(Reading { header, progress: :whole, stamp })
+          and before.earlier_files.get(file_id(id, stamp)) == header)
+    })
 
     keeps_pieces = after.pieces.all_changes(
       before.pieces,
@@ -121,6 +127,10 @@ pub State is saved_state.Stored {
       proved require after.keeps_integrity(before)
     }
   }
+}
+
+fn State.has_earlier_save_of(self, slot: SlotId, files: Map<Name, Version>) -> Bool {
+  @earlier_saves.all().under(slot).values().any(earlier => earlier.files == files)
 }
 
 fn State.is_complete(self, slot: SlotId, published: Save) -> Bool {

@@ -1,5 +1,6 @@
 // These tests break each rule in `State.rules` on purpose, which no request does.
 import ./publish
+import ./restore
 import ./samples { bare, files_of, noon, sample, slot, upload_all }
 
 // Returns whether the rules allow this edit, when revision 2 of the party is published and
@@ -35,6 +36,24 @@ test "a save is replaced only by a newer one whose files have all arrived" {
     state.pieces.put((slot, "party", 1, 0, 0), sample("party", 1).bytes)
     put_save(edit state, 1, stamp: 0)
   })
+}
+
+test "an earlier save may come back, but not with another header" {
+  var before = State {}
+  for revision in 1..=2 {
+    upload_all(edit before, [sample("party", revision)])
+    _ = publish.attempt(edit before, slot, bare(["party"]), noon)
+  }
+
+  var after = copy before, tx = saved_state.fake_tx("", Moment.epoch())
+  _ = restore.go_back(edit after, slot, 2, 1, noon)
+  is_altered = each(false, true)
+  if is_altered {
+    _ = after.readings.update((slot, "party", 1), held => { held.header.size -= 1 })
+  }
+
+  saved_state.run_rules(before, after, edit tx)
+  expect (tx.broken_rule is none) == not is_altered
 }
 
 test "a save can't be stored if its readings expect something else" {

@@ -12,6 +12,7 @@ import ./history
 import ./protocol { Command }
 import ./publish
 import ./rejection { Rejection }
+import ./restore
 import ./save { Save }
 import ./state { database, SlotId, State }
 import ./upload
@@ -104,6 +105,14 @@ fn respond(edit connection: listener.Connection, slot: SlotId, command: Command)
     }
     :download(generation) => download.send_save(edit connection, slot, generation)
     :history => connection.send(protocol.history_reply(read_history(slot)))
+    :restore(current, generation) => {
+      outcome = change(
+        slot,
+        (state, own, now) => restore.go_back(edit state, own, current, generation, now),
+      )
+      if outcome is :published(_) { empty_trash(slot) }
+      connection.send(protocol.publish_reply(outcome))
+    }
     :discard => {
       listed = store.read_state(database.state(), state => cleanup.unpublished(state, slot))
       remove_readings(slot, listed)
