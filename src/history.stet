@@ -12,8 +12,10 @@ pub fn find(state: State, slot: SlotId, generation: Generation) -> Save fails Re
 
 // From the published save to the earliest.
 pub fn kept_saves(state: State, slot: SlotId) -> List<Save> {
-  published = state.saves.get(slot) else return []
-  [published] + state.earlier_saves.all().under(slot).reversed().values()
+  latest = state.generation(slot)
+  List
+    .filled_by(max_kept_saves, age => latest - age)
+    .filter_map(generation => state.kept_save(slot, generation))
 }
 
 // Publishes `next`, and keeps the save that it replaces.
