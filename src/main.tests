@@ -281,6 +281,21 @@ test "a download whose save is replaced finishes, even if the store compacts" {
   })
 }
 
+test "a download finishes while its save is replaced, restored and replaced again" {
+  with_server(() => {
+    expect finishes_slow_download(turn => {
+      reply = if turn % 2 == 0 {
+        play("ann", holding(2, "{turn}"))
+      } else {
+        send("ann", "RESTORE quest @{turn + 1} 1\n")
+      }
+
+      expect reply == "PUBLISHED {turn + 2}\n"
+      let_store_compact()
+    })
+  })
+}
+
 test "a download whose save is no longer kept goes on until the store compacts, and is then reset" {
   (last, compacts) = each((10, true), (11, false), (11, true))
   with_server(() => {
@@ -619,6 +634,11 @@ test "players and slots don't share files" {
 
     expect publish_files("bob", moment(1)) == "PUBLISHED 1\n"
     expect download("ann") == as_downloaded(1, moment(5))
+
+    expect publish_files("bob", moment(2)) == "PUBLISHED 2\n"
+    expect send("bob", "RESTORE quest @2 1\n") == "PUBLISHED 3\n"
+    expect saves_listed("ann") == ["1 bag=5 party=5"]
+    expect send("bob", "HISTORY other\n") == "HISTORY 0\n"
   })
 }
 
@@ -630,13 +650,15 @@ fn random_requests(edit rng: random.Rng, player: Str) -> List<Text> {
     game_file = files[rng.below(2)]
     announcement = game_file.announcement()
     piece = piece_request(game_file.piece(0)).utf8_lossy()
-    steps: List<Text> = match rng.below(12) {
+    steps: List<Text> = match rng.below(15) {
       0..=4 => [announcement, piece]
       5 => [announcement]
       6 => [piece]
       7..=8 => ["PUBLISH quest bag party\n"]
       9 => ["PUBLISH quest bag\n"]
       10 => ["DOWNLOAD quest\n"]
+      11 => ["DOWNLOAD quest {rng.below(3)}\n"]
+      12..=13 => ["RESTORE quest @{rng.below(3)} 1\n"]
       else => ["DISCARD quest\n"]
     }
 
@@ -948,6 +970,95 @@ test "after a power failure between the batches of a DISCARD, the player can go 
 
   stages: List<List<Bool>> = [[false, false], [true, false], [true, true]]
   expect seen == if discards_again { stages[2..] } else { stages[..] }
+}
+
+// Ann has ten saves, so the next pushes one out, and has uploaded an eleventh moment.
+fn with_full_history(scenario: fn()) {
+  with_saves(["1", "2", "3", "4", "5", "6", "7", "8", "9", "10"], () => {
+    upload("ann", holding(11, "11"))
+    scenario()
+  })
+}
+
+// Checks every save of `with_full_history`, which may be followed by one that holds moment `next`.
+fn expect_history(connection: Str, next: Int?) {
+  last = if next is none { 10 } else { 11 }
+  expect saves_listed(connection).size == 10
+  expect download_kept(connection, last - 10) == "ERR not_kept\n"
+  for generation in last - 9..=last {
+    at = if generation == 11 and next is some(held) { held } else { generation }
+    expect download_kept(connection, generation) == as_downloaded(generation, holding(at, "{at}"))
+  }
+}
+
+test "whatever fails in a RESTORE, it happens entirely or not at all, and ten saves are kept" {
+  set_time_limit(120s)
+  with_full_history(() => {
+    reply = simulate(() => send("ann", "RESTORE quest @10 1\n"))
+
+    sign_in("after")
+    is_restored = download("after").starts_with("SAVE 11")
+    expect is_restored or reply != "PUBLISHED 11\n"
+    expect_history("after", if is_restored { 1 } else { none })
+    expect send("after", "PUBLISH quest bag party\n")
+      == if is_restored { "CURRENT 11\n" } else { "PUBLISHED 11\n" }
+
+    // What a crash left in the trash doesn't get in the way of the same revisions.
+    if is_restored {
+      expect play("after", holding(11, "again")) == "PUBLISHED 12\n"
+      expect download("after") == as_downloaded(12, holding(11, "again"))
+    }
+  })
+}
+
+test "whatever fails in a PUBLISH that pushes out a save, ten saves are kept" {
+  set_time_limit(120s)
+  with_full_history(() => {
+    reply = simulate(() => send("ann", "PUBLISH quest @10 bag party\n"))
+
+    sign_in("after")
+    is_published = download("after").starts_with("SAVE 11")
+    expect is_published or reply != "PUBLISHED 11\n"
+    expect_history("after", if is_published { 11 } else { none })
+  })
+}
+
+test "when two RESTOREs, a PUBLISH and a download run at once, just one replaces the save" {
+  set_time_limit(120s)
+  requests = [
+    "RESTORE quest @10 1",
+    "RESTORE quest @10 2",
+    "PUBLISH quest @10 bag party",
+    "DOWNLOAD quest 1",
+  ]
+  with_full_history(() => {
+    for i in 0..4 { sign_in("device-{i}") }
+    replies =
+      simulate(only: [], () => tasks.map_index(4, i => send("device-{i}", "{requests[i]}\n")))
+
+    expect replies[..3].sorted() == ["ERR moved\n", "ERR moved\n", "PUBLISHED 11\n"]
+    expect replies[3] == as_downloaded(1, holding(1, "1")) or replies[3] == "ERR not_kept\n"
+    winner = replies.find("PUBLISHED 11\n") else panic("one request has published")
+    expect_history("ann", [1, 2, 11][winner])
+  })
+}
+
+test "a revision that's sent again while a RESTORE is still cleaning up is kept" {
+  for step in 1..8 {
+    with_server(() => {
+      prepare_long_discard()
+      expect send("uploader", "PUBLISH quest bag party\n") == "PUBLISHED 2\n"
+      for name in ["abbey", "mill"] { _ = send("uploader", large_announcement(name)) }
+      upload("uploader", moment(3))
+
+      again = holding(3, "again")
+      replies = overlap("RESTORE quest @2 1\n", 100ms * step, again[1].requests())
+      expect replies == ["PUBLISHED 3\n", "SEND 0\nWHOLE\n"]
+      upload("uploader", again[..1])
+      expect send("uploader", "PUBLISH quest bag party\n") == "PUBLISHED 4\n"
+      expect download("uploader") == as_downloaded(4, again)
+    })
+  }
 }
 
 test "with a full disk, an upload is refused and the save can still be downloaded" {

@@ -1,0 +1,169 @@
+// Random uploads, PUBLISHes, DISCARDs and RESTOREs are compared with a plain model, which keeps a
+// whole copy of every save. The same few revisions keep coming back with other contents.
+import random
+import server/saved_state
+import ./cleanup
+import ./file { Name }
+import ./publish
+import ./samples { noon, remove_all, Sample, sample, slot, upload_all }
+import ./state { saved_id }
+
+// No file here expects anything, and every upload is whole.
+type Model { saves: List<Map<Name, Sample>> = [], unpublished: List<Sample> = [] }
+
+fn Model.published(self) -> Map<Name, Sample> { @saves.last() else Map() }
+
+fn Model.is_kept(self, generation: Int) -> Bool {
+  max(@saves.size - 10, 0) < generation <= @saves.size
+}
+
+fn is_same_revision(one: Sample, other: Sample) -> Bool {
+  one.name == other.name and one.header.revision == other.header.revision
+}
+
+fn Model.upload(edit self, sent: Sample) -> Text {
+  if @published().get(sent.name) is some(held) {
+    if sent.header.revision < held.header.revision { return "old" }
+    if is_same_revision(sent, held) {
+      return if sent == held { "ok" } else { "conflict" }
+    }
+  }
+
+  @unpublished.retain(each => not is_same_revision(each, sent))
+  @unpublished.push(sent)
+  "ok"
+}
+
+fn Model.publish(edit self, current: Int, names: [Name]) -> Text {
+  if current != @saves.size { return "moved" }
+  last = @published()
+  var next = Map<Name, Sample>()
+  for name in names {
+    held = (last.values() + @unpublished).filter(each => each.name == name)
+    next[name] = held.max_by(each => each.header.revision) else return "reread"
+  }
+
+  if next == last { return "current" }
+  advances = last.any((name, was) => next.get(name) is some(now) and now != was)
+  if not advances and last.any((name, _) => not next.has(name)) { return "not_newer" }
+
+  @saves.push(next)
+  @unpublished.clear()  // Each was published, is earlier than one that was, or wasn't listed.
+  "published"
+}
+
+fn Model.restore(edit self, current: Int, generation: Int) -> Text {
+  if current != @saves.size { return "moved" }
+  if @saves.is_empty() { return "no_save" }
+  if not @is_kept(generation) { return "not_kept" }
+  if generation == @saves.size { return "current" }
+
+  @saves.push(@saves[generation - 1])
+  @unpublished.clear()
+  "published"
+}
+
+// Makes a change as the store does, and expects it to keep the stored rules.
+fn change(edit state: State, apply: fn(edit State) -> Text fails Rejection) -> Text {
+  var draft = copy state, tx = saved_state.fake_tx("", noon)
+  reply = apply(edit draft) catch reason { return reason.name }
+  saved_state.run_rules(state, draft, edit tx)
+  expect tx.broken_rule is none
+  state = draft
+  reply
+}
+
+fn outcome_name(outcome: Outcome) -> Text {
+  match outcome {
+    :published(_) => "published"
+    :current(_) => "current"
+    :reread(_, _) => "reread"
+  }
+}
+
+fn take_random_step(edit state: State, edit model: Model, edit rng: random.Rng) {
+  names: List<Name> = ["bag", "map", "town"]
+  current = if rng.below(8) == 0 { rng.below(model.saves.size + 2) } else { model.saves.size }
+  match rng.below(16) {
+    0..=7 => {
+      sent = sample(names[rng.below(3)], rng.below(6)).with_text(["", "a", "b"][rng.below(3)])
+      expect model.upload(sent) == change(edit state, draft => {
+        upload_all(edit draft, [sent])
+        "ok"
+      })
+    }
+    8..=11 => {
+      listed = names.filter(name => name == "bag" or rng.below(3) > 0)
+      reply = change(edit state, draft => {
+        outcome_name(publish.attempt_from(edit draft, slot, current, samples.bare(listed), noon))
+      })
+
+      expect reply == model.publish(current, listed)
+      if reply == "published" { remove_all(edit state, cleanup.superseded(state, slot)) }
+    }
+    12..=13 => {
+      generation = max(model.saves.size + 1 - rng.below(13), 0)
+      expect model.restore(current, generation) == change(
+        edit state,
+        draft => outcome_name(go_back(edit draft, slot, current, generation, noon)),
+      )
+    }
+    14 => {
+      model.unpublished.clear()
+      remove_all(edit state, cleanup.unpublished(state, slot))
+    }
+
+    // The trash may stay for a while, as it does after a crash.
+    else => _ = change(edit state, draft => {
+      cleanup.free_batch(edit draft, slot)
+      ""
+    })
+  }
+}
+
+fn expect_same_saves(state: State, model: Model) {
+  kept = history.kept_saves(state, slot)
+  expect kept.size == min(model.saves.size, 10)
+  for i, each in kept {
+    expect each.generation == model.saves.size - i
+    files = each.files.map((name, version) => {
+      id = saved_id(slot, name, version)
+      bytes = state.pieces.all().under(id).values().join([])
+      (name, Sample { name, header: state.header(id), bytes })
+    })
+
+    expect Map.of_pairs(files) == model.saves[each.generation - 1]
+  }
+}
+
+// Once the trash is gone, all that's stored belongs to a kept save or an unpublished revision.
+fn expect_nothing_left_over(take state: State, model: Model) {
+  while cleanup.has_trash(state, slot) { cleanup.free_batch(edit state, slot) }
+
+  kept = history.kept_saves(state, slot)
+  ids = Set.of(
+    kept.flat_map(each => each.files.map((name, version) => saved_id(slot, name, version)))
+  )
+  expect state.saves.size() + state.earlier_saves.size() == kept.size
+  expect state.readings.size() + state.earlier_files.size() == ids.size + model.unpublished.size
+  expect state.pieces.size()
+    == ids.count(id => state.header(id).size > 0)
+      + model.unpublished.count(each => each.header.size > 0)
+}
+
+test "whatever is uploaded, discarded or restored, the last ten saves are those that were published" {
+  set_time_limit(120s)
+  var long_histories = 0
+  for seed in 0..20 {
+    var rng = random.new(seed), state = State {}, model = Model {}
+    for step in 0..300 {
+      take_random_step(edit state, edit model, edit rng)
+      expect_same_saves(state, model)
+      if step % 10 == 9 { expect_nothing_left_over(copy state, model) }
+    }
+
+    if model.saves.size > 20 { long_histories += 1 }
+  }
+
+  expect long_histories > 10
+}
