@@ -52,10 +52,16 @@ class Client:
             print(f"{slot}: {reply} in {time.monotonic() - started:.2f} s")
         return reply
 
+    def restore(self, slot, current, generation):
+        started = time.monotonic()
+        reply = self.ask(f"RESTORE {slot} @{current} {generation}")
+        print(f"{slot}: RESTORE gave {reply} in {time.monotonic() - started:.2f} s")
+        return reply
+
     # Returns each file's revision and contents.
-    def download(self, slot):
+    def download(self, slot, generation=""):
         files = {}
-        for _ in range(int(self.ask(f"DOWNLOAD {slot}").split()[2])):
+        for _ in range(int(self.ask(f"DOWNLOAD {slot} {generation}").split()[2])):
             _, name, revision, size, *_ = self.line().split()
             files[name] = (int(revision), self.replies.read(int(size)))
         return files
