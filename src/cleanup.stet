@@ -36,11 +36,15 @@ pub fn remove_batch(edit state: State, slot: SlotId, listed: [Listed]) -> Size {
     }
   }
 
+  claim state.has_same_history(old state)
   claim state.differs_only_in(old state, slot)
   claim state.keeps_integrity(old state)
 
   var bytes = 0
   for done, (name, revision) in listed {
+    invariant state.only_removes_from(old state)
+    invariant if (old state).is_valid() { state.is_valid() }
+
     if bytes >= batch_bytes or done == batch_files { return done }
 
     // Since it was listed, another connection may have published or removed it.
@@ -59,11 +63,16 @@ pub fn has_trash(state: State, slot: SlotId) -> Bool { state.trash.count_under(s
 
 // Removes the first few files of the slot's trash.
 pub fn free_batch(edit state: State, slot: SlotId) {
+  claim state.has_same_history(old state)
   claim state.differs_only_in(old state, slot)
   claim state.keeps_integrity(old state)
 
   var bytes = 0
-  for (id, size) in state.trash.all().under(slot).limit(batch_files).to_list() {
+  batch = state.trash.all().under(slot).limit(batch_files).to_list()
+  prove every (id, _) in batch { id.0 == slot and state.trash.row(id) is not none }
+  for (id, size) in batch {
+    invariant state.has_only_freed_trash(old state, slot)
+
     if bytes >= batch_bytes { return }
     bytes += size
     state.remove_pieces(id)

@@ -7,7 +7,7 @@ import server/store
 import ./file { Header }
 import ./history
 import ./protocol
-import ./save { Generation, Save, Version }
+import ./save { Generation, Save }
 import ./state { database, FileId, saved_id, SlotId, State }
 
 // So that a client that reads a byte now and then can't keep its connection forever.
@@ -15,46 +15,74 @@ const time_limit = 30m
 
 // Without a `generation`, it sends the published save.
 pub fn send_save(edit connection: listener.Connection, slot: SlotId, generation: Generation?) {
-  // **It only reads the files of one save,** which is the one that it announced from this slot.
-  claim before read_header(from, id) { id.0 == slot and is_in_announced_save(from, id) }
-  claim before read_piece(from, id, _) { id.0 == slot and is_in_announced_save(from, id) }
+  // **It sends the save that was asked for,** and only that one.
+  claim send_files.calls.size <= 1
+  claim before send_files(_, from, own, wanted, kept) {
+    own == slot
+      and wanted == (generation else from.generation(slot))
+      and from.kept_row(slot, wanted) == kept
+  }
 
   var snapshot = database.state()
   wanted = generation else snapshot.generation(slot)
   kept = store.read_state(copy snapshot, state => history.find(state, slot, wanted))
-  tasks.limit_waits(time_limit, () => {
-    connection.send(protocol.save_line(kept))
-    for name, version in kept.files {
-      id = saved_id(slot, name, version)
-      refresh(edit snapshot, slot, kept)
-      header = read_header(snapshot, id)
-      connection.send(protocol.file_line(name, header))
-      for number in header.piece_numbers() {
-        refresh(edit snapshot, slot, kept)
-        connection.send(read_piece(snapshot, id, number))
-      }
-    }
-  })
+  tasks.limit_waits(
+    time_limit,
+    () => send_files(edit connection, edit snapshot, slot, wanted, kept),
+  )
 }
 
-spec fn is_in_announced_save(from: Frozen<State>, id: FileId) -> Bool {
-  protocol.save_line called and every protocol.save_line(announced) returned _ {
-    from.kept_row(id.0, announced.generation) == announced
-      and announced.has_file(id.1, Version { revision: id.2, stamp: id.3 })
+// It edits the caller's `snapshot`, so that an outdated one isn't held for the whole download.
+fn send_files(
+  edit connection: listener.Connection,
+  edit snapshot: Frozen<State>,
+  slot: SlotId,
+  generation: Int,
+  kept: Save,
+) {
+  proved require snapshot.kept_row(slot, generation) == kept
+
+  // **It only reads the files of one save,** which is the one that it announced from this slot.
+  claim before protocol.save_line(announced) { identical(announced, kept) }
+  claim before read_header(from, id) { is_file_of(kept, from, slot, generation, id) }
+  claim before read_piece(from, id, _) { is_file_of(kept, from, slot, generation, id) }
+
+  connection.send(protocol.save_line(kept))
+  for name, version in kept.files {
+    invariant snapshot.kept_row(slot, generation) == kept
+
+    id = saved_id(slot, name, version)
+    refresh(edit snapshot, slot, generation, kept)
+    header = read_header(snapshot, id)
+    connection.send(protocol.file_line(name, header))
+    for number in header.piece_numbers() {
+      invariant snapshot.kept_row(slot, generation) == kept
+
+      refresh(edit snapshot, slot, generation, kept)
+      connection.send(read_piece(snapshot, id, number))
+    }
   }
+}
+
+spec fn is_file_of(
+  kept: Save,
+  from: Frozen<State>,
+  slot: SlotId,
+  generation: Int,
+  id: FileId,
+) -> Bool {
+  from.kept_row(slot, generation) == kept and history.is_in(kept, slot, id)
 }
 
 // The store ends an outdated snapshot when it compacts its files, so call this after any wait for
 // the client. Once the save is no longer kept, the last snapshot that had it is all that's left.
-fn refresh(edit snapshot: Frozen<State>, slot: SlotId, kept: Save) {
-  claim if (old snapshot).kept_row(slot, kept.generation) == kept {
-    snapshot.kept_row(slot, kept.generation) == kept
+fn refresh(edit snapshot: Frozen<State>, slot: SlotId, generation: Int, kept: Save) {
+  claim if (old snapshot).kept_row(slot, generation) == kept {
+    snapshot.kept_row(slot, generation) == kept
   }
 
   latest = database.state()
-  if read_or_abort(latest, state => state.kept_save(slot, kept.generation) == kept) {
-    snapshot = latest
-  }
+  if read_or_abort(latest, state => state.kept_save(slot, generation) == kept) { snapshot = latest }
 }
 
 fn read_header(snapshot: Frozen<State>, id: FileId) -> Header {

@@ -10,39 +10,122 @@ type Pieces = store.Table<PieceId, List<u8>, store.OnDisk>
 
 // What every change has to do.
 pub spec fn State.keeps_integrity(self, was: State) -> Bool {
-  not was.is_valid() or (@is_valid() and @keeps_whole_files(was) and @keeps_published_files(was))
+  not was.is_valid()
+    or (@is_valid() and @keeps_whole_files(was) and @keeps_saved_files(was) and @keeps_saves(was))
 }
 
-spec fn State.keeps_published_files(self, was: State) -> Bool {
-  every id: ReadingId {
-    if @is_published(id) { @has_same_reading(was, id) }
+// Each file that a save now has was whole before the change, with the same header and pieces.
+spec fn State.keeps_saved_files(self, was: State) -> Bool {
+  every id: FileId {
+    if @kept_header(id) is some(header) {
+      identical(was.whole_header(id), some(header)) and has_same_pieces(@pieces, was.pieces, id)
+    }
+  }
+}
+
+// A slot gains one generation at most, and a save stays as it is until there are ten later ones.
+pub spec fn State.keeps_saves(self, was: State) -> Bool {
+  every slot: SlotId {
+    was.generation(slot) <= @generation(slot) <= was.generation(slot) + 1
+      and every generation: Int {
+        if was.kept_row(slot, generation) is some(kept) and generation > @generation(slot) - 10 {
+          identical(@kept_row(slot, generation), some(kept))
+        }
+      }
   }
 }
 
 pub spec fn State.is_valid(self) -> Bool {
+  @is_consistent()
+    and every slot: SlotId { @has_unused_stamp(slot) and @has_ten_saves_at_most(slot) }
+}
+
+// This much also holds partway through replacing a save.
+pub spec fn State.is_consistent(self) -> Bool {
   (every id: ReadingId { @is_sound(id) })
     and (every id: FileId { @is_accounted_for(id) })
-    and every slot: SlotId { @has_saved_files(slot) }
+    and (every slot: SlotId { @has_saved_files(slot) })
+    and every key: (SlotId, Int) { @has_earlier_files(key) }
+}
+
+// No earlier file or trash has the stamp that the next upload will get.
+pub spec fn State.has_unused_stamp(self, slot: SlotId) -> Bool {
+  every id: FileId {
+    if id.0 == slot and @is_retired(id) { id.3 < @generation(slot) }
+  }
+}
+
+pub spec fn State.has_ten_saves_at_most(self, slot: SlotId) -> Bool {
+  every generation: Int {
+    @earlier_saves.row((slot, generation)) is none or generation > @generation(slot) - 10
+  }
 }
 
 // The slot's save of this generation, if it's kept.
 pub spec fn State.kept_row(self, slot: SlotId, generation: Int) -> Save? {
-  if @saves.row(slot)?.generation == generation {
+  if generation == @generation(slot) {
     @saves.row(slot)
   } else {
     @earlier_saves.row((slot, generation))
   }
 }
 
+// The header of an earlier file, or of a whole reading.
+pub spec fn State.whole_header(self, id: FileId) -> Header? {
+  if @earlier_files.row(id) is some(header) { return header }
+  held = try @readings.row(reading_id(id))
+  if held.stamp == id.3 and held.progress is :whole { held.header } else { none }
+}
+
+// The same, unless the file is unpublished.
+pub spec fn State.kept_header(self, id: FileId) -> Header? {
+  if @earlier_files.row(id) is not none or @is_published_file(id) {
+    @whole_header(id)
+  } else {
+    none
+  }
+}
+
 pub proof fn new_state_is_valid() { claim State {}.is_valid() }
 
-// **A published file is the one that was announced.** All of its pieces are stored under its
+// **A kept save's file is the one that was announced.** All of its pieces are stored under its
 // revision, each has its right length, and together they have the announced SHA-256.
-pub proof fn published_file_is_intact(state: State, id: FileId) {
-  require state.is_valid(), state.is_published_file(id)
-  claim state.readings.row(reading_id(id)) is some(held)
-    and held.header.revision == id.2
-    and state.has_file(id, held.header)
+pub proof fn kept_file_is_intact(
+  state: State,
+  slot: SlotId,
+  generation: Int,
+  kept: Save,
+  name: Name,
+) {
+  require state.is_valid(),
+    identical(state.kept_row(slot, generation), some(kept)),
+    kept.files.has(name)
+
+  spec id = saved_id(slot, name, kept.files[name])
+  claim state.kept_header(id) is some(header)
+    and header.revision == id.2
+    and state.has_file(id, header)
+}
+
+// **No change touches one of the last ten saves,** nor the header or any piece of one of its files.
+pub proof fn kept_save_is_unchanged(
+  now: State,
+  was: State,
+  slot: SlotId,
+  generation: Int,
+  kept: Save,
+  name: Name,
+) {
+  require was.is_valid(), now.keeps_integrity(was), generation > now.generation(slot) - 10
+  require identical(was.kept_row(slot, generation), some(kept)), kept.files.has(name)
+
+  spec id = saved_id(slot, name, kept.files[name])
+  claim identical(now.kept_row(slot, generation), some(kept))
+  claim identical(now.kept_header(id), was.kept_header(id))
+    and has_same_pieces(now.pieces, was.pieces, id)
+
+  kept_file_is_intact(was, slot, generation, kept, name)
+  kept_file_is_intact(now, slot, generation, kept, name)
 }
 
 // **A save agrees with itself.** It has each file that a member expects, at just that revision.
@@ -55,6 +138,7 @@ pub proof fn published_save_agrees(state: State, id: ReadingId) {
 pub spec fn State.is_sound(self, id: ReadingId) -> Bool {
   @readings.row(id) is not some(held)
     or (held.header.revision == id.2
+      and held.stamp <= @generation(id.0)
       and @has_what_arrived(file_id(id, held.stamp), held.header, held.progress))
 }
 
@@ -67,7 +151,18 @@ pub spec fn State.has_what_arrived(self, id: FileId, header: Header, progress: P
   }
 }
 
-spec fn State.is_accounted_for(self, id: FileId) -> Bool { @is_reading(id) or @has_no_pieces(id) }
+// A file that has pieces is a reading, an earlier file or trash, and only one of those.
+pub spec fn State.is_accounted_for(self, id: FileId) -> Bool {
+  if not @is_retired(id) { return @is_reading(id) or @has_no_pieces(id) }
+  not @is_reading(id)
+    and id.3 <= @generation(id.0)
+    and (@earlier_files.row(id) is not some(header)
+      or (@trash.row(id) is none and header.revision == id.2 and @has_file(id, header)))
+}
+
+pub spec fn State.is_retired(self, id: FileId) -> Bool {
+  @earlier_files.row(id) is not none or @trash.row(id) is not none
+}
 
 pub spec fn State.is_reading(self, id: FileId) -> Bool {
   @readings.row(reading_id(id)) is some(held) and held.stamp == id.3
@@ -96,13 +191,34 @@ pub spec fn joined(pieces: Pieces, id: FileId, count: Int) -> [u8] {
   joined(pieces, id, count - 1) + (pieces.row(piece_id(id, count - 1)) else [])
 }
 
-spec fn State.has_saved_files(self, slot: SlotId) -> Bool {
+pub spec fn State.has_saved_files(self, slot: SlotId) -> Bool {
   @saves.row(slot) is not some(published) or every name, version in published.files {
     @readings.row((slot, name, version.revision)) is some(held)
       and held.stamp == version.stamp
       and held.progress is :whole
-      and every other, expected in held.header.expects { published.revision_of(other) == expected }
+      and is_content_with(held.header, published)
   }
+}
+
+pub spec fn State.has_earlier_files(self, key: (SlotId, Int)) -> Bool {
+  @earlier_saves.row(key) is not some(earlier)
+    or (earlier.generation == key.1
+      and key.1 < @generation(key.0)
+      and @saves.row(key.0) is not none
+      and every name, version in earlier.files {
+        @kept_header(saved_id(key.0, name, version)) is some(header)
+          and is_content_with(header, earlier)
+      })
+}
+
+pub spec fn is_content_with(header: Header, kept: Save) -> Bool {
+  every other, expected in header.expects { kept.revision_of(other) == expected }
+}
+
+pub spec fn State.has_same_history(self, was: State) -> Bool {
+  identical(@saves, was.saves)
+    and identical(@earlier_saves, was.earlier_saves)
+    and identical(@earlier_files, was.earlier_files)
 }
 
 // The reading and all of its pieces are the same in both states.
@@ -119,7 +235,8 @@ pub spec fn has_same_pieces(now: Pieces, was: Pieces, id: FileId) -> Bool {
 }
 
 pub spec fn State.differs_only_at(self, was: State, id: FileId) -> Bool {
-  identical(@saves, was.saves)
+  @has_same_history(was)
+    and identical(@trash, was.trash)
     and (every other: ReadingId {
       other == reading_id(id) or identical(@readings.row(other), was.readings.row(other))
     })
@@ -133,14 +250,17 @@ proof fn same_pieces_join_alike(now: Pieces, was: Pieces, id: FileId, count: Int
 
 // A file that's still whole, under the same header, has the very pieces that it had.
 pub spec fn State.keeps_whole_files(self, was: State) -> Bool {
-  every id: ReadingId {
-    if was.readings.row(id) is some(held)
-        and held.progress is :whole
-        and @readings.row(id) is some(now)
-        and now.progress is :whole
-        and held.header == now.header {
-      held.stamp == now.stamp and has_same_pieces(@pieces, was.pieces, file_id(id, held.stamp))
+  every id: FileId {
+    if was.whole_header(id) is some(header) and @whole_header(id) is some(now) and header == now {
+      has_same_pieces(@pieces, was.pieces, id)
     }
+  }
+}
+
+// No piece has changed, and no file has become whole or got another header.
+pub spec fn State.only_moves_files(self, was: State) -> Bool {
+  identical(@pieces, was.pieces) and every id: FileId {
+    @whole_header(id) is none or identical(@whole_header(id), was.whole_header(id))
   }
 }
 
@@ -149,17 +269,76 @@ pub proof fn one_edit_keeps_valid(now: State, was: State, id: FileId) {
   about now.differs_only_at(was, id)
 
   require was.is_valid(), not was.is_published(reading_id(id)), now.differs_only_at(was, id)
-  require was.is_reading(id) or was.readings.row(reading_id(id)) is none
-  require now.is_sound(reading_id(id)), now.is_accounted_for(id)
+  require was.is_reading(id)
+    or (was.readings.row(reading_id(id)) is none and id.3 == was.generation(id.0))
+  require now.is_reading(id) or (now.readings.row(reading_id(id)) is none and now.has_no_pieces(id))
+  require now.is_sound(reading_id(id))
 
   claim now.is_valid()
 }
 
 // Each reading is either as it was, or gone along with all of its pieces.
 pub spec fn State.only_removes_from(self, was: State) -> Bool {
-  identical(@saves, was.saves)
-    and @has_no_new_pieces(was)
-    and every id: ReadingId { @has_same_reading(was, id) or @readings.row(id) is none }
+  @has_same_history(was)
+    and identical(@trash, was.trash)
+    and (every id: FileId {
+      has_same_pieces(@pieces, was.pieces, id)
+        or (was.is_reading(id) and not @is_reading(id) and @has_no_pieces(id))
+    })
+    and every id: ReadingId {
+      identical(@readings.row(id), was.readings.row(id)) or @readings.row(id) is none
+    }
+}
+
+// Some of the slot's trash has gone, along with all of its pieces, and nothing else has changed.
+pub spec fn State.has_only_freed_trash(self, was: State, slot: SlotId) -> Bool {
+  @has_same_history(was)
+    and identical(@slots, was.slots)
+    and identical(@readings, was.readings)
+    and every id: FileId {
+      (has_same_pieces(@pieces, was.pieces, id) and @trash.row(id) == was.trash.row(id))
+        or (id.0 == slot
+          and was.trash.row(id) is not none
+          and @trash.row(id) is none
+          and @has_no_pieces(id))
+    }
+}
+
+pub proof fn freeing_trash_keeps_integrity(now: State, was: State, slot: SlotId) {
+  about now.has_only_freed_trash(was, slot)
+
+  require now.has_only_freed_trash(was, slot)
+
+  claim now.keeps_integrity(was)
+
+  if was.is_valid() {
+    prove every id: FileId {
+      if was.is_reading(id) or was.earlier_files.row(id) is not none {
+        has_same_pieces(now.pieces, was.pieces, id)
+      }
+    } by {
+      prove was.is_accounted_for(id)
+    }
+
+    prove every id: ReadingId { now.is_sound(id) } by { prove was.is_sound(id) }
+    prove every id: FileId { now.is_accounted_for(id) } by { prove was.is_accounted_for(id) }
+    prove every other: SlotId { now.has_saved_files(other) } by { prove was.has_saved_files(other) }
+    prove every key: (SlotId, Int) { now.has_earlier_files(key) } by {
+      prove was.has_earlier_files(key)
+    }
+  }
+}
+
+pub proof fn removing_keeps_integrity(now: State, was: State) {
+  about now.only_removes_from(was)
+
+  require now.only_removes_from(was), now.is_valid()
+
+  claim now.keeps_integrity(was)
+
+  prove every id: FileId {
+    now.whole_header(id) is none or identical(now.whole_header(id), was.whole_header(id))
+  }
 }
 
 pub spec fn State.has_no_new_pieces(self, was: State) -> Bool {
@@ -185,7 +364,7 @@ pub spec fn is_earliest_first(readings: [Reading]) -> Bool {
   }
 }
 
-// Every other slot has the same save, readings and pieces as it had, and is still counted or not.
+// Every other slot has the same saves, files and pieces as it had, and is still counted or not.
 pub spec fn State.differs_only_in(self, was: State, slot: SlotId) -> Bool {
   (every other: SlotId {
     other == slot
@@ -195,5 +374,13 @@ pub spec fn State.differs_only_in(self, was: State, slot: SlotId) -> Bool {
     and (every id: ReadingId {
       id.0 == slot or identical(@readings.row(id), was.readings.row(id))
     })
-    and every id: FileId { id.0 == slot or has_same_pieces(@pieces, was.pieces, id) }
+    and (every key: (SlotId, Int) {
+      key.0 == slot or identical(@earlier_saves.row(key), was.earlier_saves.row(key))
+    })
+    and every id: FileId {
+      id.0 == slot
+        or (has_same_pieces(@pieces, was.pieces, id)
+          and identical(@earlier_files.row(id), was.earlier_files.row(id))
+          and @trash.row(id) == was.trash.row(id))
+    }
 }

@@ -10,7 +10,7 @@ import ./rejection { Rejection }
 import ./reread { Latest, Reread }
 import ./save { Files, Generation, Save }
 import ./search { Candidates }
-import ./state { is_earliest_first, SlotId, State }
+import ./state { is_earliest_first, ReadingId, SlotId, State }
 
 // The files that make up a save. Each may be given the revision that the uploader last read.
 pub type Manifest = Map<Name, Revision?>
@@ -31,6 +31,11 @@ pub fn attempt_from(
   manifest: Manifest,
   now: Moment,
 ) -> Outcome fails Rejection {
+  // **It never replaces any save but the one that it names.**
+  spec is_wrong = current is some(believed) and believed != (old state).generation(slot)
+  claim (fails Rejection.moved) == is_wrong
+  claim if is_wrong { identical(state, old state) }
+
   claim state.differs_only_in(old state, slot)
   claim state.keeps_integrity(old state)
 
@@ -112,11 +117,20 @@ pub fn attempt(edit state: State, slot: SlotId, manifest: Manifest, now: Moment)
     }
   }
 
+  // **It never brings back an earlier save's file,** or one that a RESTORE dropped.
+  claim if was.is_valid() {
+    every id: ReadingId {
+      state.readings.row(id) is none or identical(state.readings.row(id), was.readings.row(id))
+    }
+  }
+
+  claim never (fails Rejection.moved)
   claim (succeeds and result is :published(_)) or identical(state, was)
   claim state.differs_only_in(was, slot)
   claim state.keeps_integrity(was)
 
   proof current_has_no_newer_set(state, slot, manifest)
+  proof old_revision_has_no_newer_set(state, slot, manifest)
   last = state.saves.get(slot)
   if last is some(kept) and is_outdated(manifest, kept) { fail Rejection.old }
 
@@ -124,6 +138,7 @@ pub fn attempt(edit state: State, slot: SlotId, manifest: Manifest, now: Moment)
   files = candidates(held, manifest, last)
   answer = search.best_set(files)
   prove if state.is_valid() { is_right_answer(answer, state, slot, manifest) } by {
+    candidates_are_right(files, held, state, slot, manifest)
     search_is_right(answer, files, state, slot, manifest)
   }
 
@@ -140,22 +155,33 @@ pub fn attempt(edit state: State, slot: SlotId, manifest: Manifest, now: Moment)
       given_set_is_best(was, slot, manifest, files, best, disk)
     }
 
-    history.replace_save(edit state, slot, next)
     prove if was.is_valid() {
       is_complete(best, was, slot, manifest) and would_replace(best, last)
     }
 
     prove if was.is_valid() { has_newer_set(was, slot, manifest) }
-    prove if was.is_valid() { state.keeps_integrity(was) } by {
-      storing_keeps_integrity(state, was, slot, manifest, best)
+    prove if was.is_valid() {
+      history.is_ready_for(was, slot, next) and has_no_earlier_file(next, was, slot)
+    } by {
+      complete_set_is_ready(was, slot, manifest, held, best, next)
     }
 
+    prove every name, header in best { next.revision_of(name) == header.revision }
+    history.replace_save(edit state, slot, next)
     return :published(next.generation)
   }
 
   latest = latest_readings(held, manifest)
   prove if state.is_valid() { is_latest(latest, state, slot, manifest) }
   proof up_to_date_is_current(latest, state, slot, manifest)
+  prove every disk: Files {
+    if is_current(was, slot, manifest) and gives_revisions_of(manifest, disk) {
+      is_published(disk, was, slot)
+    }
+  } by {
+    current_has_given_revisions(was, slot, manifest, disk)
+  }
+
   if last is some(kept) and is_up_to_date(kept, latest) { return :current(kept.generation) }
 
   rereads = reread.needed(latest)
@@ -182,8 +208,11 @@ pub fn attempt(edit state: State, slot: SlotId, manifest: Manifest, now: Moment)
 }
 
 fn is_outdated(manifest: Manifest, kept: Save) -> Bool {
-  kept.revisions()
-    .any((name, published) => manifest.get(name) is some(some(given)) and given < published)
+  claim result == gives_old_revision(manifest, kept)
+
+  kept.files.any(
+    (name, published) => manifest.get(name) is some(some(given)) and given < published.revision
+  )
 }
 
 fn held_readings(state: State, slot: SlotId, manifest: Manifest) -> Held {
@@ -220,11 +249,11 @@ fn latest_reading(readings: [Reading], given: Revision?) -> Reading? {
 
 fn is_up_to_date(kept: Save, latest: Latest) -> Bool {
   claim result
-    == ((every name, _ in kept.revisions() { latest.has(name) }) and every name, reading in latest {
+    == ((every name, _ in kept.files { latest.has(name) }) and every name, reading in latest {
       reading is some(held) and kept.revision_of(name) == held.header.revision
     })
 
-  kept.revisions().all((name, _) => latest.has(name))
+  kept.files.all((name, _) => latest.has(name))
     and latest.all(
       (name, reading) => reading is some(held) and kept.revision_of(name) == held.header.revision
     )
@@ -279,6 +308,15 @@ fn usable_headers(readings: [Reading], earliest: Int, given: Revision?) -> List<
 
 // Returns none if the files aren't newer than the last save.
 fn successor(last: Save?, files: Files, held: Held, now: Moment) -> Save? {
+  claim (result is not none) == would_replace(files, last)
+  claim if result is some(next) {
+    save.agrees(files)
+      and next.revisions() == save.revisions_of(files)
+      and (last is not some(kept) or save.is_newer(next.revisions(), kept.revisions()))
+      and next.generation == (last?.generation else 0) + 1
+      and has_stamps_of(next, held)
+  }
+
   stamps = files.map((name, header) => {
     chosen =
       latest_reading(held[name], header.revision) else panic("the search proposes held files")

@@ -3,6 +3,7 @@
 part of publish
 
 import ./file { Header }
+import ./state { is_content_with, saved_id }
 
 // The set has just the listed files, each has arrived whole and isn't passed over, and they agree.
 pub spec fn is_complete(set: Files, state: State, slot: SlotId, manifest: Manifest) -> Bool {
@@ -19,7 +20,7 @@ spec fn is_passed_over(revision: Int, given: Revision?) -> Bool {
 
 spec fn gives_old_revision(manifest: Manifest, last: Save?) -> Bool {
   last is some(kept) and any name, given in manifest {
-    kept.files.has(name) and is_passed_over(kept.revisions()[name], given)
+    kept.files.has(name) and is_passed_over(kept.files[name].revision, given)
   }
 }
 
@@ -74,10 +75,10 @@ pub spec fn all_sets_are_allowed(state: State, slot: SlotId, manifest: Manifest)
 pub spec fn is_current(state: State, slot: SlotId, manifest: Manifest) -> Bool {
   state.saves.row(slot) is some(kept)
     and (every name, _ in manifest { kept.files.has(name) })
-    and every name, revision in kept.revisions() {
+    and every name, version in kept.files {
       manifest.has(name) and match manifest[name] {
-        some(given) => given == revision
-        none => has_none_after(state, slot, name, revision)
+        some(given) => given == version.revision
+        none => has_none_after(state, slot, name, version.revision)
       }
     }
 }
@@ -183,6 +184,18 @@ spec fn are_whole_since(
         any one in each.headers { identical(one, header) }
       }
     }
+}
+
+proof fn candidates_are_right(
+  files: [Candidates],
+  held: Held,
+  state: State,
+  slot: SlotId,
+  manifest: Manifest,
+) {
+  require is_held(held, state, slot, manifest),
+    identical(files, candidates(held, manifest, state.saves.row(slot))[..])
+  claim are_candidates(files, state, slot, manifest)
 }
 
 // If any set is newer then the best one is, since the search prefers to advance a published file.
@@ -331,35 +344,49 @@ proof fn arrived_file_is_not_reread(
   }
 }
 
-// Storing the revisions of a complete set leaves every file as it was, and the save complete.
-proof fn storing_keeps_integrity(
-  now: State,
-  was: State,
+spec fn has_stamps_of(next: Save, held: Held) -> Bool {
+  every name, version in next.files {
+    held.has(name) and any one in held[name] {
+      one.header.revision == version.revision and one.stamp == version.stamp
+    }
+  }
+}
+
+spec fn has_no_earlier_file(next: Save, state: State, slot: SlotId) -> Bool {
+  every name, version in next.files {
+    state.earlier_files.row(saved_id(slot, name, version)) is none
+  }
+}
+
+// A save of a complete set has whole readings, and agrees.
+proof fn complete_set_is_ready(
+  state: State,
   slot: SlotId,
   manifest: Manifest,
+  held: Held,
   set: Files,
+  next: Save,
 ) {
-  require is_complete(set, was, slot, manifest)
-  require now.saves.row(slot) is some(next) and next.revisions() == save.revisions_of(set)
-  require every other: SlotId {
-    other == slot or identical(now.saves.row(other), was.saves.row(other))
+  require state.is_valid(),
+    is_complete(set, state, slot, manifest),
+    is_held(held, state, slot, manifest)
+  require next.revisions() == save.revisions_of(set), has_stamps_of(next, held)
+  require next.generation == state.generation(slot) + 1
+  claim history.is_ready_for(state, slot, next) and has_no_earlier_file(next, state, slot)
+
+  prove every name, header in set { next.revision_of(name) == header.revision }
+  prove every _, header in set { is_content_with(header, next) }
+  prove every name, version in next.files {
+    set.has(name)
+      and set[name].revision == version.revision
+      and state.is_reading(saved_id(slot, name, version))
   }
 
-  require identical(now.readings, was.readings), identical(now.pieces, was.pieces)
-  claim now.keeps_integrity(was)
-
-  if now.saves.row(slot) is some(stored) {
-    prove every name, header in set { stored.revisions().get(name) == header.revision }
-    prove every _, header in set {
-      every other, expected in header.expects { stored.revisions().get(other) == expected }
-    }
-
-    prove every name, revision in stored.revisions() {
-      set.has(name)
-        and now.readings.row((slot, name, revision)) is some(held)
-        and held.progress is :whole
-        and identical(held.header, set[name])
-    }
+  prove every name, version in next.files {
+    state.earlier_files.row(saved_id(slot, name, version)) is none
+      and identical(state.whole_header(saved_id(slot, name, version)), some(set[name]))
+  } by {
+    prove state.is_accounted_for(saved_id(slot, name, version))
   }
 }
 
@@ -369,6 +396,17 @@ proof fn up_to_date_is_current(latest: Latest, state: State, slot: SlotId, manif
       and state.saves.row(slot) is some(kept) {
     is_up_to_date(kept, latest) == is_current(state, slot, manifest)
   }
+}
+
+proof fn current_has_given_revisions(state: State, slot: SlotId, manifest: Manifest, set: Files) {
+  claim if is_current(state, slot, manifest) and gives_revisions_of(manifest, set) {
+    is_published(set, state, slot)
+  }
+}
+
+proof fn old_revision_has_no_newer_set(state: State, slot: SlotId, manifest: Manifest) {
+  claim not (gives_old_revision(manifest, state.saves.row(slot))
+    and has_newer_set(state, slot, manifest))
 }
 
 proof fn current_has_no_newer_set(state: State, slot: SlotId, manifest: Manifest) {

@@ -20,7 +20,9 @@ pub fn allows_save(files: Files) -> Bool {
 // never over a quota.
 pub fn make_room(edit state: State, slot: SlotId, name: Name, size: Int) fails Rejection {
   claim state.differs_only_in(old state, slot)
-  claim state.only_removes_from(old state)
+  claim state.has_same_history(old state) and identical(state.trash, (old state).trash)
+  claim state.has_no_new_pieces(old state)
+  claim if (old state).is_valid() { state.only_removes_from(old state) }
   claim state.keeps_integrity(old state)
 
   if not state.slots.has((slot.player, slot.name)) {
@@ -39,7 +41,9 @@ pub fn make_room(edit state: State, slot: SlotId, name: Name, size: Int) fails R
 // earliest of all.
 fn evict_revision(edit state: State, slot: SlotId, name: Name) {
   claim state.differs_only_in(old state, slot)
-  claim state.only_removes_from(old state)
+  claim state.has_same_history(old state) and identical(state.trash, (old state).trash)
+  claim state.has_no_new_pieces(old state)
+  claim if (old state).is_valid() { state.only_removes_from(old state) }
   claim state.keeps_integrity(old state)
 
   unpublished = state.readings_of(slot, name)
@@ -47,5 +51,9 @@ fn evict_revision(edit state: State, slot: SlotId, name: Name) {
   if unpublished.size < max_unpublished_revisions { return }
 
   victim = unpublished.first_where(each => each.progress is not :whole) else unpublished[0]
+  prove if state.is_valid() {
+    state.is_reading((slot, name, victim.header.revision, victim.stamp))
+  }
+
   state.remove_reading((slot, name, victim.header.revision, victim.stamp))
 }

@@ -52,6 +52,7 @@ pub fn after(last: Save?, files: Files, stamps: Map<Name, Stamp>, now: Moment) -
     result.revisions() == revisions_of(files) and result.generation == (last?.generation else 0) + 1
   }
 
+  claim if succeeds and last is some(earlier) { is_newer(result.revisions(), earlier.revisions()) }
   claim if succeeds {
     every name, version in result.files { stamps.get(name) == version.stamp }
   }
@@ -63,11 +64,20 @@ pub fn after(last: Save?, files: Files, stamps: Map<Name, Stamp>, now: Moment) -
 
   versions =
     files.map((name, header) => (name, Version { revision: header.revision, stamp: stamps[name] }))
-  Save {
+  next = Save {
     generation: (last?.generation else 0) + 1,
     published_at: now,
     files: Map.of_pairs(versions),
   }
+
+  prove next.revisions() == revisions_of(files)
+  prove if last is some(earlier) { is_newer(next.revisions(), earlier.revisions()) } by {
+    if last is some(kept) {
+      order_does_not_make_newer(next.revisions(), revisions_of(files), kept.revisions())
+    }
+  }
+
+  next
 }
 
 // The same files as a new save, which follows generation `current` whether or not it's newer.
@@ -129,6 +139,11 @@ pub spec fn has_later_file(files: Revisions, than: Revisions) -> Bool {
 
 pub spec fn has_names_of(files: Revisions, other: Revisions) -> Bool {
   every name, _ in other { files.has(name) }
+}
+
+proof fn order_does_not_make_newer(first: Revisions, second: Revisions, than: Revisions) {
+  require first == second
+  claim is_newer(first, than) == is_newer(second, than)
 }
 
 // **Only dropping files doesn't count,** and nor does sending the same save again.

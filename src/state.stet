@@ -144,6 +144,8 @@ fn State.is_complete(self, slot: SlotId, published: Save) -> Bool {
 
 // The published save's generation, or 0 if the slot has none.
 pub fn State.generation(self, slot: SlotId) -> Int {
+  claim result == (@saves.row(slot)?.generation else 0)
+
   @saves.read(slot, published => published.generation) else 0
 }
 
@@ -163,6 +165,8 @@ pub fn State.is_kept_file(self, id: FileId) -> Bool {
 }
 
 pub fn State.kept_save(self, slot: SlotId, generation: Int) -> Save? {
+  claim identical(result, @kept_row(slot, generation))
+
   if generation == @generation(slot) {
     @saves.get(slot)
   } else {
@@ -197,6 +201,8 @@ pub fn State.readings_of(self, slot: SlotId, name: Name) -> List<Reading> {
 
 // The header of a file that a kept save has.
 pub fn State.header(self, id: FileId) -> Header {
+  claim @whole_header(id) is none or identical(@whole_header(id), some(result))
+
   if @earlier_files.get(id) is some(header) { return header }
   (@readings.get(reading_id(id)) else panic("a published file's reading is kept")).header
 }
@@ -214,6 +220,7 @@ pub fn State.remove_reading(edit self, id: FileId) {
 }
 
 pub fn State.remove_pieces(edit self, id: FileId) {
+  claim identical(@readings, old @readings)
   claim @has_no_pieces(id)
   claim @differs_only_at(old self, id)
 

@@ -19,6 +19,7 @@ pub fn announce(edit state: State, slot: SlotId, name: Name, header: Header) -> 
       and held.progress == result
   }
 
+  claim state.has_same_history(old state) and identical(state.trash, (old state).trash)
   claim state.differs_only_in(old state, slot)
   claim state.has_no_new_pieces(old state)
   claim if succeeds { state.keeps_integrity(old state) }
@@ -59,6 +60,7 @@ pub fn add_piece(edit state: State, slot: SlotId, piece: Piece) -> Progress fail
     state.readings.row((slot, piece.file, piece.revision))?.progress == :whole
   }
 
+  claim state.has_same_history(old state) and identical(state.trash, (old state).trash)
   claim state.differs_only_in(old state, slot)
   claim if succeeds { state.keeps_integrity(old state) }
 
@@ -90,7 +92,7 @@ fn advance(edit state: State, id: FileId, header: Header, missing: List<Int>) ->
     and identical(now.header, header)
     and now.progress == result
     and now.stamp == id.3
-  claim state.differs_only_at(old state, id)
+  claim state.differs_only_at(old state, id) and state.has_no_new_pieces(old state)
   claim if header.revision == id.2 and (old state).has_pieces_except(id, header, missing) {
     state.has_what_arrived(id, header, result)
   }
