@@ -35,7 +35,7 @@ pub fn go_back(
 
   // **It publishes exactly the chosen save's files,** and leaves the slot no other reading.
   claim if succeeds and result is :published(number) {
-    was.kept_row(slot, generation) is some(chosen)
+    was.earlier_saves.row((slot, generation)) is some(chosen)
       and state.saves.row(slot) is some(next)
       and next.generation == number
       and identical(next.files, chosen.files)

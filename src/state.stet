@@ -130,6 +130,10 @@ pub State is saved_state.Stored {
 }
 
 fn State.has_earlier_save_of(self, slot: SlotId, files: Map<Name, Version>) -> Bool {
+  claim every generation: Int {
+    if @earlier_saves.row((slot, generation)) is some(earlier) and earlier.files == files { result }
+  }
+
   @earlier_saves.all().under(slot).values().any(earlier => earlier.files == files)
 }
 
