@@ -56,8 +56,6 @@ fn send_files(
     header = read_header(snapshot, id)
     connection.send(protocol.file_line(name, header))
     for number in header.piece_numbers() {
-      invariant snapshot.kept_row(slot, generation) == kept
-
       refresh(edit snapshot, slot, generation, kept)
       connection.send(read_piece(snapshot, id, number))
     }

@@ -226,7 +226,6 @@ proof fn switch_moves_file(now: State, was: State, slot: SlotId, next: Save, id:
   prove was.is_accounted_for(id) and was.is_sound(reading_id(id)) and was.has_saved_files(slot)
   prove is_switched_reading(now, was, slot, next, reading_id(id))
     and is_switched_file(now, was, slot, next, id)
-  prove now.generation(id.0) == was.generation(id.0) + if id.0 == slot { 1 } else { 0 }
 }
 
 proof fn drop_is_consistent(now: State, was: State, slot: SlotId, generation: Int) {
@@ -270,17 +269,4 @@ proof fn replacing_is_valid(now: State, switched: State, was: State, slot: SlotI
   require now.is_consistent(), switched.has_unused_stamp(slot)
   require every id: FileId { now.is_retired(id) == switched.is_retired(id) }
   claim now.is_valid() and now.keeps_saves(was)
-
-  prove every other: SlotId {
-    now.generation(other) == was.generation(other) + if other == slot { 1 } else { 0 }
-  }
-
-  prove every key: (SlotId, Int) { was.has_earlier_files(key) }
-  prove every other: SlotId { now.has_ten_saves_at_most(other) } by {
-    prove was.has_ten_saves_at_most(other)
-  }
-
-  prove every other: SlotId { now.has_unused_stamp(other) } by {
-    prove other == slot or was.has_unused_stamp(other)
-  }
 }

@@ -124,7 +124,6 @@ pub proof fn kept_save_is_unchanged(
   claim identical(now.kept_header(id), was.kept_header(id))
     and has_same_pieces(now.pieces, was.pieces, id)
 
-  kept_file_is_intact(was, slot, generation, kept, name)
   kept_file_is_intact(now, slot, generation, kept, name)
 }
 
@@ -312,20 +311,8 @@ pub proof fn freeing_trash_keeps_integrity(now: State, was: State, slot: SlotId)
   claim now.keeps_integrity(was)
 
   if was.is_valid() {
-    prove every id: FileId {
-      if was.is_reading(id) or was.earlier_files.row(id) is not none {
-        has_same_pieces(now.pieces, was.pieces, id)
-      }
-    } by {
-      prove was.is_accounted_for(id)
-    }
-
     prove every id: ReadingId { now.is_sound(id) } by { prove was.is_sound(id) }
-    prove every id: FileId { now.is_accounted_for(id) } by { prove was.is_accounted_for(id) }
-    prove every other: SlotId { now.has_saved_files(other) } by { prove was.has_saved_files(other) }
-    prove every key: (SlotId, Int) { now.has_earlier_files(key) } by {
-      prove was.has_earlier_files(key)
-    }
+    prove every key: (SlotId, Int) { now.has_earlier_files(key) }
   }
 }
 
@@ -335,10 +322,6 @@ pub proof fn removing_keeps_integrity(now: State, was: State) {
   require now.only_removes_from(was), now.is_valid()
 
   claim now.keeps_integrity(was)
-
-  prove every id: FileId {
-    now.whole_header(id) is none or identical(now.whole_header(id), was.whole_header(id))
-  }
 }
 
 pub spec fn State.has_no_new_pieces(self, was: State) -> Bool {

@@ -156,11 +156,6 @@ pub fn attempt(edit state: State, slot: SlotId, manifest: Manifest, now: Moment)
     }
 
     prove if was.is_valid() {
-      is_complete(best, was, slot, manifest) and would_replace(best, last)
-    }
-
-    prove if was.is_valid() { has_newer_set(was, slot, manifest) }
-    prove if was.is_valid() {
       history.is_ready_for(was, slot, next) and has_no_earlier_file(next, was, slot)
     } by {
       complete_set_is_ready(was, slot, manifest, held, best, next)

@@ -51,9 +51,6 @@ fn evict_revision(edit state: State, slot: SlotId, name: Name) {
   if unpublished.size < max_unpublished_revisions { return }
 
   victim = unpublished.first_where(each => each.progress is not :whole) else unpublished[0]
-  prove if state.is_valid() {
-    state.is_reading((slot, name, victim.header.revision, victim.stamp))
-  }
 
   state.remove_reading((slot, name, victim.header.revision, victim.stamp))
 }
