@@ -1,11 +1,13 @@
 # Saves Caught Mid Write
 
-A TCP server that collects a many-file game save while play continues. Each file carries a revision, and the revisions of other files that it expects. The server notices files that changed while they were read, and searches the revisions that it has received for a set that fits together. It publishes that save, or names the files to read again.
+A TCP server that collects a many-file game save while play continues. Each file carries a revision, and the revisions of other files that it expects. The server notices files that changed while they were read, and searches the revisions that it has received for a set that fits together. It publishes that save, or names the files to read again. It keeps the last ten saves, and a player can go back to any of them.
 
     stet build
     TOKENS=ann:a-long-random-token tmp/main --listen 127.0.0.1:7400 --data data
 
 `TOKENS` lists `player:token` pairs, separated by commas. The protocol isn't encrypted, so put it behind a TLS tunnel on any network that you don't trust.
+
+Data from before there was history still opens, with each slot's published save as its only kept one, at time 0. That first start rewrites every piece, which takes about 7 s a gigabyte and may double the folder's size for a while. An older build can't open the folder afterward, so take a backup first.
 
 ## A session
 `>` marks what the client sends, and `<` what the server does. Each file here is one line of five bytes. The game saves again between the reading of the bag and of the party.
@@ -39,17 +41,50 @@ A TCP server that collects a many-file game save while play continues. Each file
     < FILE party 2 5 c3ecf011969b7487f300a275a0d83426fac38cebd124ddedb6d4f3136c17dd7b bag=2
     < hp 9
 
+## Going back
+Two saves later, the player wants the first one again. They download it into the game's folder, load it and play on. The game then writes revision 3 a second time, with other contents.
+
+    > HISTORY quest
+    < HISTORY 3
+    < 3 1799413200 bag=4 party=4
+    < 2 1799411400 bag=3 party=3
+    < 1 1799409600 bag=2 party=2
+    > RESTORE quest @3 1
+    < PUBLISHED 4
+    > DOWNLOAD quest 4
+    < SAVE 4 2
+    < FILE bag 2 5 23270be54b22b665778aec8bf7d5f473d28d99f3c8154f282d7256d49a7d3074 party=2
+    < lamp
+    < FILE party 2 5 c3ecf011969b7487f300a275a0d83426fac38cebd124ddedb6d4f3136c17dd7b bag=2
+    < hp 9
+    > FILE quest bag 3 5 ced2b58878e0c267d7ab11c2a6ef9edae1c8c1d9a8772c1811469648e0ccbf23 party=3
+    < SEND 0
+    > PIECE quest bag 3 0 5
+    > harp
+    < WHOLE
+    > FILE quest party 3 5 9ba00a6441bae06e1f5993b55cfe161fb71f0e8a7bffd6158e02f012a4315f80 bag=3
+    < SEND 0
+    > PIECE quest party 3 0 5
+    > hp 7
+    < WHOLE
+    > PUBLISH quest @4 bag=3 party=3
+    < PUBLISHED 5
+
+Stop the game and its uploader before the `RESTORE`, and start them again once the folder has just the downloaded files. Otherwise the uploader sends the abandoned ones again. Generation 3 is still kept, so `RESTORE quest @5 3` would undo all of this.
+
 ## The protocol
-A request is one line of words, and requests may be pipelined. A *slot* holds one of a player's saves. A reply to a write comes once it's on disk.
+A request is one line of words, and requests may be pipelined. A *slot* holds the last ten saves of one game, the published one included. They're numbered from 1 by their *generation*. A reply to a write comes once it's on disk.
 
 | Request | Replies |
 |-|-|
 | `AUTH token`, first and once | `OK player` |
 | `FILE slot name revision size sha256 other=revision…` announces a file, or resumes it | `SEND` and the numbers of the missing pieces, `WHOLE` or `TORN` |
 | `PIECE slot name revision number length`, and then that many bytes | `MORE` and how many are missing, `WHOLE` or `TORN` |
-| `PUBLISH slot name=revision…` lists all the files of the save. Any `=revision` may be left out | `PUBLISHED generation`, `CURRENT generation` if there's nothing later, or `REREAD n` and n lines |
-| `DOWNLOAD slot` | `SAVE generation n`, and then n times a `FILE` line and that file's bytes |
-| `DISCARD slot` drops all that isn't published | `OK` |
+| `PUBLISH slot @current name=revision…` lists all the files of the save. `@current` and any `=revision` may be left out | `PUBLISHED generation`, `CURRENT generation` if there's nothing later, or `REREAD n` and n lines |
+| `DOWNLOAD slot generation` sends a kept save, or without `generation` the published one | `SAVE generation n`, and then n times a `FILE` line and that file's bytes |
+| `HISTORY slot` lists the kept saves | `HISTORY n`, and n lines of `generation time name=revision…`, latest first. The time is in Unix seconds |
+| `RESTORE slot @current generation` publishes a kept save's files again, and drops every unpublished revision | `PUBLISHED` and the next generation, or `CURRENT generation` if it's the published one, which changes nothing |
+| `DISCARD slot` drops every unpublished revision | `OK` |
 
 Pieces are numbered from 0, may come in any order and on any connection, and are 65,536 bytes apart from the last. A file is `TORN` if a piece has a later revision that wasn't announced, if a piece has the wrong length, or if the pieces together don't have the announced SHA-256. Its pieces are then dropped, and it has to be announced again.
 
@@ -58,40 +93,59 @@ In `PUBLISH`, a name may carry the revision that the uploader last read, as in `
 - If nothing is published, the reply takes the given revision as the file's latest. If the server doesn't hold it, the file is `missing`, and no other is `behind` it. A bare name's latest is the highest revision that the server holds, even an unfinished or a torn one.
 - A given revision that's lower than the published save's gets `ERR old`. One that `FILE` wouldn't take, or a name that's listed twice, gets `ERR bad`.
 
+`@current` is the generation that the client believes is published, or `@0` for none. If it's wrong, the reply is `ERR moved`, ahead of any other but `ERR bad`. In `DOWNLOAD` and `RESTORE`, a generation that isn't kept gets `ERR not_kept`, or `ERR no_save` if the slot has no save.
+
+Earlier saves change no reply to `FILE`, `PIECE`, `PUBLISH` or `DISCARD`. After a `RESTORE`, `ERR old`, `ERR conflict` and what's newer go by the restored save.
+
 A line of `REREAD` is a file's name, and then `missing`, `unfinished`, `torn`, `behind OTHER` or `expects-unlisted OTHER`. The first line ends with `search-gave-up` if the expectations were too tangled to rule out every earlier set. The latest revisions are always found if they agree.
 
 Any request may get `ERR word`, which src/rejection.stet explains, or `ERR down` if the disk fails or is full. After `ERR down` a write may or may not have happened, and it's safe to send it again. The server closes the connection after `bad`, `denied`, `busy` and `down`.
 
-**An uploader** goes in rounds:
+**An uploader** remembers, on its own disk, the generation that the game's folder follows from. That's the last one that it published or downloaded, or 0 in a new slot. It goes in rounds:
 1. List the game's folder. For each file, read its revision and expectations, hash it, and send `FILE`. One that the server already has costs just that line.
 2. Read each piece that's asked for afresh, and label it with the revision that the file has just *after* that read. After `TORN` or `ERR unannounced`, leave the file for the next round.
-3. Send `PUBLISH`, and give each file the revision that was last read for it. Then go by the reply:
+3. Send `PUBLISH` with that generation as `@current`, and give each file the revision that was last read for it. Then go by the reply:
    - `CURRENT`: stop until the game saves again.
-   - `REREAD` or `PUBLISHED`: go round again, since even what's published may be an earlier moment. Step 1 corrects a misread revision, so that needs no `DISCARD`.
+   - `REREAD` or `PUBLISHED`: go round again, since even what's published may be an earlier moment. After `PUBLISHED`, first remember its generation. Step 1 corrects a misread revision, so that needs no `DISCARD`.
+   - `ERR moved`: stop, and find out who replaced the save, as below.
    - `ERR not_newer`: the files drop one of the published save's, and advance none. List the folder again in case one was missed. If none was, stop until the game saves again.
    - `ERR too_large`: tell the player that this save is over the limit, and stop until the game saves again. The published one stays.
 4. After `ERR old` or `ERR conflict`, go round again, and if that doesn't help, stop and tell the player. The server has published a later or a different copy of a file, and the reply to `FILE` shows which. After `ERR conflict`, that's so even if `PUBLISH` says `CURRENT`.
 5. After `ERR full`, send `DISCARD` and go round again. That also drops what other connections are sending to the slot.
 
-**A misreading that a request doesn't pass over is taken at its word until it's replaced.** That's one at or under the true revision, one whose revision the request itself gives, or any of a bare name. It can be published if it arrived whole and fits, and then only a newer save replaces it.
+**After `ERR moved`,** never just retry with the new generation, which would undo another device's progress or a restore.
+- If the reply to your own last `PUBLISH` was lost, or was `ERR down`, that request may have published. Send `DOWNLOAD slot`. If the save is generation `@current` + 1, and its `FILE` lines are just those that you sent in that round, remember that generation and go round again. Compare the whole lines, since two devices can write the same revisions with other contents.
+- For a lost reply to `RESTORE`, do the same, and compare with the `FILE` lines of the save that was chosen.
+- Otherwise show the player `HISTORY`, and let them choose. To take the server's save, send `DISCARD`, download it into the game's folder and remember its generation. To keep this device's, remember the published generation and go round again. The save that it replaces is kept. If this device's isn't newer, that gets `ERR old` or `ERR conflict`, and the player first has to restore a save that it follows from.
 
-**Limits.** A name has up to 64 letters, digits, dots, dashes and underscores, and doesn't begin with a dot. A file may take 16 MiB, and a save 64 MiB in 256 files. A player has 32 slots, and each holds 576 MiB in 2,304 revisions, counting any that were passed over.
+**Devices still share a slot's unpublished revisions.** `@current` guards the save that's replaced, but not whose files replace it. What one device has sent, even one that then got `ERR moved`, can go into another's `PUBLISH` if it fits and isn't passed over. A `DISCARD` or a `RESTORE` drops every device's.
+
+**A misreading that a request doesn't pass over is taken at its word until it's replaced.** That's one at or under the true revision, one whose revision the request itself gives, or any of a bare name. It can be published if it arrived whole and fits, and then only a newer save or a `RESTORE` replaces it.
+
+**Limits.** A name has up to 64 letters, digits, dots, dashes and underscores, and doesn't begin with a dot. A file may take 16 MiB, and a save 64 MiB in 256 files. A player has 32 slots, and each holds 576 MiB in 2,304 revisions, counting any that were passed over. Misreadings don't give way when it's full. Earlier saves take none of that room, so they may take another 576 MiB of the disk. A file that's unchanged from one save to the next is stored once.
 
 ## What's proved
 The proofs assume that the store and the other libraries work as their authors say, and that the data began empty and was only changed by this code. They don't rule out a panic, which discards the change that it's in. Parsing requests and wording replies are only tested.
 
-**A save agrees, and only moves forward.**
+**A save agrees, and only `RESTORE` takes it back.**
 - A published save has every file that one of its members expects, at exactly the expected revision. The search's answer is checked for that on every call.
-- A published save is never removed, and is only replaced by a newer one, in which no file that they share goes back.
+- A published save is never removed. `PUBLISH` only replaces it by a newer one, in which no file that they share goes back, and `RESTORE` by an earlier one's files. Uploads, `DISCARD` and cleanup leave every save as it is.
 - A set counts as newer if it advances a file and takes none back, or only adds files. Only dropping files doesn't count.
+
+**The last ten saves are kept, and a player can go back to one.**
+- Until a save has ten later ones, no change alters it, or the header or any piece of one of its files. That includes a cleanup whose list is out of date. No more than ten are kept.
+- A `PUBLISH` or a `RESTORE` gets `ERR moved` exactly when its `@current` is wrong, and then changes nothing.
+- With the right `@current`, `RESTORE` succeeds exactly when the generation is kept. For the published one it changes nothing. For any other, the next generation has exactly the chosen save's files, and the slot is left with no other revision for a `PUBLISH` to draw on.
+- No upload or `PUBLISH` brings back an earlier save's file, or one that `RESTORE` dropped.
+- What `HISTORY` lists, the times, that an unchanged file is stored once, that a dropped save's files are freed, and that old data opens are only tested.
 
 **Revisions are never joined.**
 - A piece is only ever stored under the revision and number that it was sent with.
-- After every change, each whole file has all of its pieces, at their right lengths, and together they have the announced SHA-256. They don't change while it stays whole under that header.
-- Every file of a published save is whole, and no change touches it. That includes a cleanup whose list is out of date.
-- A download reads headers and pieces only of the one save that it began with. That it sends them all, in order, is only tested, and so is that a good upload is accepted.
+- After every change, each whole file has all of its pieces, at their right lengths, and together they have the announced SHA-256. They don't change while that upload stays whole under that header.
+- Every file of a kept save is whole.
+- A download reads headers and pieces only of the one save that it was asked for. That it sends them all, in order, is only tested, and so is that a good upload is accepted.
 
-**PUBLISH publishes, or says what to read again.**
+**PUBLISH publishes, or says what to read again,** unless it gets `ERR moved`.
 - A file is never published at a higher revision than the request gave for it.
 - If some whole revisions of the listed files agree, aren't passed over and would be newer, a newer save of just those files is published. The exceptions are when the reply says `search-gave-up`, and when some set that agrees is over the size limit. That the search never gives up if the latest revisions agree, and that it only proposes sets that agree, are only tested.
 - Unless it gives up, the search passes over no set that agrees and comes earlier in its order of preference. That this order goes by name is only tested.
@@ -102,17 +156,18 @@ The proofs assume that the store and the other libraries work as their authors s
 - The reasons that `REREAD` gives are only tested, and so is that an uploader catches up in the end (against a game that rewrites its files at random moments, and after random misreadings).
 
 **Players are kept apart.**
-- A connection only changes or downloads slots of the player whose token it gave. Matching a token to its player is the library's job.
-- A change to one slot, including DISCARD and cleanup, leaves every other slot's save, readings and pieces as they were.
+- A connection only changes, lists or downloads slots of the player whose token it gave. Matching a token to its player is the library's job.
+- A change to one slot, including DISCARD and cleanup, leaves every other slot's saves, readings and pieces as they were.
 - That no reply depends on another player's data is only tested, by giving two players random requests, and ones that reach the quotas, and comparing their replies with those that each gets alone. Players do share the disk, the memory and the queue of writes, so one can slow another down, or cause `ERR down` or `ERR busy`.
 
-These are also checked as the server runs: that a file is only marked whole with the right number of pieces and the right SHA-256, that a whole file's pieces aren't changed, that every file of a published save is whole and has what it expects, and that no change touches a published file.
+These are also checked as the server runs: that a file is only marked whole with the right number of pieces and the right SHA-256, that a whole file's pieces aren't changed, that every file of a published save is whole and has what it expects, and that no change touches a published file, or an earlier save's pieces.
 
-The rest is only tested. That includes the limits, the memory that saves and downloads take, that a slow download finishes, which readings are evicted or cleaned up, races (among uploads, downloads, PUBLISH, and the batches of a DISCARD or a cleanup), and crashes and disk faults at each write, including those of a DISCARD.
+The rest is only tested. That includes the limits, the memory that saves and downloads take, that a slow download finishes, which readings are evicted or cleaned up, races (among uploads, downloads, PUBLISH, RESTORE, and the batches of a DISCARD or a cleanup), and crashes and disk faults at each write, including those of a DISCARD and a RESTORE. Random uploads, saves and restores are also compared with a plain model.
 
 ## How it's built
 - **main.stet**, **talk.stet** and **protocol.stet** start the server, handle each connection and parse its requests. **download.stet** streams a save.
 - **upload.stet** collects pieces, **quota.stet** limits them and **cleanup.stet** removes those that are no longer needed.
 - **publish.stet** asks **search.stet** for a set, has **save.stet** check it, and otherwise asks **reread.stet** what to read again.
+- **history.stet** keeps the save that's replaced and drops the earliest, and **restore.stet** goes back to one. Pieces are stored under the *stamp* of their upload, so saves can share a file, or have different ones of the same revision.
 - **state.stet** has the stored tables, and the rules that every change has to keep.
-- **integrity.stet**, **publish_proof.stet** and **search_proof.stet** have the terms and lemmas for the proofs, and never run.
+- **integrity.stet**, **history_proof.stet**, **publish_proof.stet** and **search_proof.stet** have the terms and lemmas for the proofs, and never run.

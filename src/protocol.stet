@@ -105,6 +105,7 @@ pub fn piece_reply(progress: Progress) -> Text {
   if progress is :open(missing) { "MORE {missing.size}\n" } else { announcement_reply(progress) }
 }
 
+// RESTORE's reply is worded in the same way.
 pub fn publish_reply(outcome: publish.Outcome) -> Text {
   match outcome {
     :published(generation) => "PUBLISHED {generation}\n"
