@@ -4,6 +4,7 @@ import server/scenarios {
   checkpoint, close, day, move_clock, power_loss, send_sigterm, set_disk_fault, start, wait,
   write_bytes, write_bytes_until,
 }
+import server/scenarios_disk { disk_store_rows }
 import ./samples { piece_request, Sample, sample }
 import ./upload { Piece }
 
@@ -991,6 +992,19 @@ fn expect_history(connection: Str, next: Int?) {
   }
 }
 
+test "PUBLISH and RESTORE free what they drop before they reply, and store no file twice" {
+  with_full_history(() => {
+    expect disk_store_rows("pieces").size == 22
+    expect send("ann", "PUBLISH quest bag party\n") == "PUBLISHED 11\n"
+    expect disk_store_rows("pieces").size == 20
+
+    // Save 2 is pushed out, and the new one shares the files of save 5.
+    upload("ann", moment(12))
+    expect send("ann", "RESTORE quest @11 5\n") == "PUBLISHED 12\n"
+    expect disk_store_rows("pieces").size == 18
+  })
+}
+
 test "whatever fails in a RESTORE, it happens entirely or not at all, and ten saves are kept" {
   set_time_limit(120s)
   with_full_history(() => {
@@ -1008,6 +1022,8 @@ test "whatever fails in a RESTORE, it happens entirely or not at all, and ten sa
       expect play("after", holding(11, "again")) == "PUBLISHED 12\n"
       expect download("after") == as_downloaded(12, holding(11, "again"))
     }
+
+    expect disk_store_rows("pieces").size == 20
   })
 }
 
@@ -1020,6 +1036,9 @@ test "whatever fails in a PUBLISH that pushes out a save, ten saves are kept" {
     is_published = download("after").starts_with("SAVE 11")
     expect is_published or reply != "PUBLISHED 11\n"
     expect_history("after", if is_published { 11 } else { none })
+
+    expect send("after", "DISCARD quest\n") == "OK\n"
+    expect disk_store_rows("pieces").size == 20
   })
 }
 
