@@ -1,10 +1,10 @@
 // These tests run the real main on a simulated network, disk and clock.
 import random
 import server/scenarios {
-  checkpoint, close, day, move_clock, power_loss, send_sigterm, set_disk_fault, start, wait,
-  write_bytes, write_bytes_until,
+  checkpoint, close, connect_to, day, move_clock, power_loss, send_sigterm, set_disk_fault, start,
+  wait, write_bytes, write_bytes_until,
 }
-import server/scenarios_disk { disk_store_rows }
+import server/store
 import ./samples { piece_request, Sample, sample }
 import ./upload { Piece }
 
@@ -992,16 +992,83 @@ fn expect_history(connection: Str, next: Int?) {
   }
 }
 
-test "PUBLISH and RESTORE free what they drop before they reply, and store no file twice" {
-  with_full_history(() => {
-    expect disk_store_rows("pieces").size == 22
+const counter_port = 7401
+
+// The server, with a second port that answers any line with the number of pieces in the store.
+fn main_that_counts() -> u8 {
+  serve_and_count() catch _ { return 1 }
+  0
+}
+
+fn serve_and_count() {
+  tokens = config.tokens_from_env("TOKENS")
+  address = cli.read<Options>("saves").listen
+  with saved_state.Store = saved_state_disk.open_in(database, "data") {
+    database.upkeep().run(
+      () => tasks.cancel_when(
+        () => run_listener(address, tokens),
+        () => {
+          _ = listener.serve(
+            address.host,
+            counter_port,
+            talk.options,
+            _ => {},
+            connection => count_pieces(edit connection),
+            talk.send_goodbye,
+          )
+        },
+      )
+    )
+  }
+}
+
+fn count_pieces(edit connection: listener.Connection) {
+  _ = connection.read_line(10)
+  count = store.read_state(database.state(), state => state.pieces.size()) catch _ { return }
+  connection.send("{count}")
+}
+
+fn stored_pieces() -> Text {
+  connect_to("counter", counter_port)
+  count = send("counter", "count\n")
+  close("counter")
+  count
+}
+
+// Ann has published moments 1 to 10, and uploaded moment 11.
+fn with_counted_history(scenario: fn()) {
+  settings: List<Text> = ["TOKENS=ann:token-of-player-ann", "--listen", "127.0.0.1:8090"]
+  scenarios.run(main_that_counts, settings: settings, () => {
+    sign_in("ann")
+    for at in 1..=10 { expect play("ann", moment(at)) == "PUBLISHED {at}\n" }
+
+    upload("ann", moment(11))
+    expect stored_pieces() == "22"
+    scenario()
+  })
+}
+
+test "PUBLISH and RESTORE free what they drop, and store no file twice" {
+  with_counted_history(() => {
     expect send("ann", "PUBLISH quest bag party\n") == "PUBLISHED 11\n"
-    expect disk_store_rows("pieces").size == 20
+    expect stored_pieces() == "20"
 
     // Save 2 is pushed out, and the new one shares the files of save 5.
     upload("ann", moment(12))
     expect send("ann", "RESTORE quest @11 5\n") == "PUBLISHED 12\n"
-    expect disk_store_rows("pieces").size == 18
+    expect stored_pieces() == "18"
+  })
+}
+
+test "whatever fails in a PUBLISH or a RESTORE, the next DISCARD frees what's left over" {
+  set_time_limit(120s)
+  request = each("PUBLISH quest bag party\n", "RESTORE quest @10 1\n")
+  with_counted_history(() => {
+    _ = simulate(() => send("ann", request))
+
+    sign_in("after")
+    expect send("after", "DISCARD quest\n") == "OK\n"
+    expect stored_pieces() == "20"
   })
 }
 
@@ -1022,8 +1089,6 @@ test "whatever fails in a RESTORE, it happens entirely or not at all, and ten sa
       expect play("after", holding(11, "again")) == "PUBLISHED 12\n"
       expect download("after") == as_downloaded(12, holding(11, "again"))
     }
-
-    expect disk_store_rows("pieces").size == 20
   })
 }
 
@@ -1036,9 +1101,19 @@ test "whatever fails in a PUBLISH that pushes out a save, ten saves are kept" {
     is_published = download("after").starts_with("SAVE 11")
     expect is_published or reply != "PUBLISHED 11\n"
     expect_history("after", if is_published { 11 } else { none })
+  })
+}
 
-    expect send("after", "DISCARD quest\n") == "OK\n"
-    expect disk_store_rows("pieces").size == 20
+test "when a RESTORE and a PUBLISH name the same save at once, only one replaces it" {
+  requests = ["RESTORE quest @2 1\n", "PUBLISH quest @2 bag party\n"]
+  with_saves(["a", "b"], () => {
+    upload("ann", holding(3, "c"))
+    for i in 0..2 { sign_in("device-{i}") }
+    replies = simulate(only: [], () => tasks.map_index(2, i => send("device-{i}", requests[i])))
+
+    expect replies.sorted() == ["ERR moved\n", "PUBLISHED 3\n"]
+    winner = if replies[0] == "PUBLISHED 3\n" { holding(1, "a") } else { holding(3, "c") }
+    expect download("ann") == as_downloaded(3, winner)
   })
 }
 
