@@ -1,6 +1,7 @@
 import ./file { Header }
 import ./publish
 import ./samples { bare, clean_up, noon, Sample, sample, slot, upload_all }
+import ./state { Deleted }
 import ./upload
 
 fn play(edit state: State, game_files: [Sample]) {
@@ -50,4 +51,15 @@ test "PUBLISH doesn't draw on the last save's files, even before any cleanup" {
   upload_all(edit state, [sample("bag", 2)])
   expect publish.attempt(edit state, slot, bare(["bag"]), noon) == :published(2)
   expect publish.attempt(edit state, slot, bare(["bag", "town"]), noon) is :reread(_, _)
+}
+
+test "a game under a deleted slot's name reuses none of its generations or stamps" {
+  var state = State {}
+  state.deleted.put(slot, Deleted { times: 1, last_generation: 12 })
+  expect state.generation(slot) == 0
+
+  for at in 1..=2 { play(edit state, [sample("party", at)]) }
+
+  expect kept_saves(state, slot).map(each => (each.generation, each.files["party"].stamp))
+    == [(14, 14), (13, 13)]
 }

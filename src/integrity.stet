@@ -61,6 +61,16 @@ pub spec fn State.has_ten_saves_at_most(self, slot: SlotId) -> Bool {
   }
 }
 
+// How many saves have been published under the slot's name, counting those that were deleted.
+pub spec fn State.generations_used(self, slot: SlotId) -> Int {
+  @saves.row(slot)?.generation else @deleted.row(slot)?.last_generation else 0
+}
+
+// The stamp that the slot's next upload will get.
+pub spec fn State.stamp_in_use(self, slot: SlotId) -> Int {
+  @generations_used(slot) + (@deleted.row(slot)?.times else 0)
+}
+
 // The slot's save of this generation, if it's kept.
 pub spec fn State.kept_row(self, slot: SlotId, generation: Int) -> Save? {
   if generation == @generation(slot) {

@@ -59,7 +59,7 @@ pub fn attempt(edit state: State, slot: SlotId, manifest: Manifest, now: Moment)
   claim if was.is_valid() and succeeds and result is :published(generation) {
     state.saves.row(slot) is some(next)
       and generation == next.generation
-      and generation == (last_save?.generation else 0) + 1
+      and generation == was.generations_used(slot) + 1
       and any set: Files {
         is_complete(set, was, slot, manifest)
           and would_replace(set, last_save)
@@ -134,6 +134,7 @@ pub fn attempt(edit state: State, slot: SlotId, manifest: Manifest, now: Moment)
   last = state.saves.get(slot)
   if last is some(kept) and is_outdated(manifest, kept) { fail Rejection.old }
 
+  next_generation = state.last_generation(slot) + 1
   held = held_readings(state, slot, manifest)
   files = candidates(held, manifest, last)
   answer = search.best_set(files)
@@ -143,7 +144,7 @@ pub fn attempt(edit state: State, slot: SlotId, manifest: Manifest, now: Moment)
   }
 
   if answer is :found(best)
-      and successor(last, best, held, now) is some(next)
+      and successor(last, next_generation, best, held, now) is some(next)
       and quota.allows_save(best) {
     prove every disk: Files {
       if was.is_valid()
@@ -195,7 +196,7 @@ pub fn attempt(edit state: State, slot: SlotId, manifest: Manifest, now: Moment)
 
   // The latest revisions agree, so the search has found them, and they can't be published.
   :found(best) = answer else panic("the search always finds latest revisions that agree")
-  fail if successor(last, best, held, now) is none {
+  fail if successor(last, next_generation, best, held, now) is none {
     Rejection.not_newer
   } else {
     Rejection.too_large
@@ -302,13 +303,13 @@ fn usable_headers(readings: [Reading], earliest: Int, given: Revision?) -> List<
 }
 
 // Returns none if the files aren't newer than the last save.
-fn successor(last: Save?, files: Files, held: Held, now: Moment) -> Save? {
+fn successor(last: Save?, generation: Int, files: Files, held: Held, now: Moment) -> Save? {
   claim (result is not none) == would_replace(files, last)
   claim if result is some(next) {
     save.agrees(files)
       and next.revisions() == save.revisions_of(files)
       and (last is not some(kept) or save.is_newer(next.revisions(), kept.revisions()))
-      and next.generation == (last?.generation else 0) + 1
+      and next.generation == generation
       and has_stamps_of(next, held)
   }
 
@@ -318,7 +319,7 @@ fn successor(last: Save?, files: Files, held: Held, now: Moment) -> Save? {
     (name, chosen.stamp)
   })
 
-  save.after(last, files, Map.of_pairs(stamps), now) catch refusal {
+  save.after(last, generation, files, Map.of_pairs(stamps), now) catch refusal {
     match refusal {
       :not_newer => none
       :disagrees => panic("the search proposed files that disagree")

@@ -7,7 +7,7 @@ pub type Progress =
   | torn                      // The file changed while it was read, so its pieces were dropped.
 
 // Tells apart the uploads of one revision of a file, which a game may write again with other
-// contents. It's the generation that was published when the upload began, or 0.
+// contents. It's `State.next_stamp` as the upload began.
 pub type Stamp = Int where it >= 0
 
 pub data Reading { header: Header, progress: Progress, stamp: Stamp = 0 }

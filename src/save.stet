@@ -3,7 +3,7 @@ import server/store
 import ./file { Header, Name, Revision }
 import ./reading { Stamp }
 
-// A slot's saves are numbered from 1, and 0 stands for none.
+// The saves under one slot name are numbered from 1, and 0 stands for none.
 pub type Generation = Int where it >= 0
 
 pub type Files = Map<Name, Header>
@@ -42,14 +42,19 @@ pub SaveV1 is store.Row
 pub type Refusal = disagrees | not_newer
 
 // Returns the save that follows `last`, which is none if the slot has no save yet.
-pub fn after(last: Save?, files: Files, stamps: Map<Name, Stamp>, now: Moment) -> Save
-    fails Refusal {
+pub fn after(
+  last: Save?,
+  generation: Int,
+  files: Files,
+  stamps: Map<Name, Stamp>,
+  now: Moment,
+) -> Save fails Refusal {
   require every name, _ in files { stamps.has(name) }
   claim succeeds
     == (agrees(files)
       and (last is not some(earlier) or is_newer(revisions_of(files), earlier.revisions())))
   claim if succeeds {
-    result.revisions() == revisions_of(files) and result.generation == (last?.generation else 0) + 1
+    result.revisions() == revisions_of(files) and result.generation == generation
   }
 
   claim if succeeds and last is some(earlier) { is_newer(result.revisions(), earlier.revisions()) }
@@ -64,12 +69,7 @@ pub fn after(last: Save?, files: Files, stamps: Map<Name, Stamp>, now: Moment) -
 
   versions =
     files.map((name, header) => (name, Version { revision: header.revision, stamp: stamps[name] }))
-  next = Save {
-    generation: (last?.generation else 0) + 1,
-    published_at: now,
-    files: Map.of_pairs(versions),
-  }
-
+  next = Save { generation, published_at: now, files: Map.of_pairs(versions) }
   prove next.revisions() == revisions_of(files)
   prove if last is some(earlier) { is_newer(next.revisions(), earlier.revisions()) } by {
     if last is some(kept) {

@@ -6,7 +6,7 @@ fn loose_files(revisions: Str) -> Files {
 }
 
 fn following(last: Save?, files: Files) -> Save {
-  after(last, files, Map.of(files.keys(), name => (name, 0)), noon)
+  after(last, (last?.generation else 0) + 1, files, Map.of(files.keys(), name => (name, 0)), noon)
 }
 
 test "a save needs each expected file, at exactly the expected revision" {

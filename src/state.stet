@@ -28,6 +28,10 @@ pub fn reading_id(id: FileId) -> ReadingId { (id.0, id.1, id.2) }
 
 pub fn piece_id(id: FileId, number: Int) -> PieceId { (id.0, id.1, id.2, id.3, number) }
 
+// All that's remembered of the slots that were deleted under one name, so that the next game there
+// reuses none of their generations or stamps.
+pub data Deleted { times: Int, last_generation: Int }
+
 pub data ReadingIndexes { bytes: store.Index<SlotId> }
 
 pub ReadingIndexes is store.Indexes<ReadingId, Reading> {
@@ -55,6 +59,8 @@ pub type State {
 
   // The files that nothing has any more, until their pieces have been removed.
   pub trash: store.Table<FileId, FileSize, store.OnDisk> = store.Table(),
+
+  pub deleted: store.Table<SlotId, Deleted, store.OnDisk> = store.Table(),
 }
 
 pub State is store.Tables { pieces as store.key_version(2, by: with_first_stamp) }
@@ -151,6 +157,25 @@ pub fn State.generation(self, slot: SlotId) -> Int {
   claim result == (@saves.row(slot)?.generation else 0)
 
   @saves.read(slot, published => published.generation) else 0
+}
+
+// The latest generation under the slot's name, even if it was deleted, or 0 if there has been none.
+pub fn State.last_generation(self, slot: SlotId) -> Int {
+  claim result == @generations_used(slot)
+
+  @saves.read(slot, published => published.generation)
+    else @deleted.get(slot)?.last_generation
+    else 0
+}
+
+pub fn State.times_deleted(self, slot: SlotId) -> Int { @deleted.get(slot)?.times else 0 }
+
+// It goes up with each save and each deletion, so a new upload is never taken for a file that one
+// of those has set aside or put in the trash.
+pub fn State.next_stamp(self, slot: SlotId) -> Int {
+  claim result == @stamp_in_use(slot)
+
+  @last_generation(slot) + @times_deleted(slot)
 }
 
 pub fn State.published_revision(self, slot: SlotId, name: Name) -> Revision? {

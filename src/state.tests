@@ -19,7 +19,7 @@ fn is_allowed<E>(make_edit: fn(edit State) fails E) -> Bool {
 
 fn put_save(edit state: State, revision: Revision, stamp: Stamp = 1) {
   stamps = Map<Name, Stamp>.of_pairs([("party", stamp)])
-  state.saves.put(slot, save.after(none, files_of([sample("party", revision)]), stamps, noon))
+  state.saves.put(slot, save.after(none, 1, files_of([sample("party", revision)]), stamps, noon))
 }
 
 test "a save is replaced only by a newer one whose files have all arrived" {

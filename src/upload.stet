@@ -38,7 +38,7 @@ pub fn announce(edit state: State, slot: SlotId, name: Name, header: Header) -> 
   }
 
   quota.make_room(edit state, slot, name, header.size)
-  advance(edit state, file_id(id, state.generation(slot)), header, header.piece_numbers())
+  advance(edit state, file_id(id, state.next_stamp(slot)), header, header.piece_numbers())
 }
 
 pub fn add_piece(edit state: State, slot: SlotId, piece: Piece) -> Progress fails Rejection {
