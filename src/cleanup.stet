@@ -2,7 +2,7 @@
 // change would hold in memory while every other writer waited, so they're listed first and then
 // removed in batches. Any that a crash leaves behind are listed again the next time.
 import ./file { Name, Revision }
-import ./state { file_id, ReadingId, SlotId, State }
+import ./state { file_id, FileId, ReadingId, SlotId, State }
 
 const batch_bytes = 4 << 20
 const batch_files = 128
@@ -83,4 +83,52 @@ pub fn free_batch(edit state: State, slot: SlotId) {
 // A slot with a published save is never empty.
 fn release_if_empty(edit state: State, slot: SlotId) {
   if state.readings.count_under(slot) == 0 { state.slots.remove((slot.player, slot.name)) }
+}
+
+// Moves all the slot's unpublished readings to the trash at once, and leaves their pieces for
+// `free_batch`.
+pub fn drop_unpublished(edit state: State, slot: SlotId) {
+  claim has_dropped_unpublished(state, old state, slot)
+
+  ids = state.readings.keys_in(:under(slot))
+  prove every id in ids { id.0 == slot }
+  prove every id: ReadingId {
+    if id.0 == slot and state.readings.row(id) is not none { ids.has(id) }
+  }
+
+  for done, id in ids {
+    invariant has_dropped_some(state, old state, slot)
+    invariant every i in 0..done {
+      state.is_published(ids[i]) or state.readings.row(ids[i]) is none
+    }
+
+    if state.is_published(id) { continue }
+    held = state.readings.get(id) else panic("a reading that was just listed is there")
+    state.trash.insert(file_id(id, held.stamp), held.header.size)
+    state.readings.remove(id)
+  }
+}
+
+pub spec fn has_dropped_unpublished(now: State, was: State, slot: SlotId) -> Bool {
+  has_dropped_some(now, was, slot) and every id: ReadingId {
+    id.0 != slot or was.is_published(id) or now.readings.row(id) is none
+  }
+}
+
+// Some of the slot's unpublished readings have gone to the trash, and nothing else has changed.
+spec fn has_dropped_some(now: State, was: State, slot: SlotId) -> Bool {
+  now.has_same_history(was)
+    and identical(now.slots, was.slots)
+    and identical(now.pieces, was.pieces)
+    and (every id: ReadingId {
+      identical(now.readings.row(id), was.readings.row(id))
+        or (id.0 == slot and not was.is_published(id) and now.readings.row(id) is none)
+    })
+    and every id: FileId {
+      if was.is_reading(id) and not now.is_reading(id) {
+        now.trash.row(id) is not none
+      } else {
+        now.trash.row(id) == was.trash.row(id)
+      }
+    }
 }

@@ -5,6 +5,7 @@ import ./publish { Outcome }
 import ./rejection { Rejection }
 import ./save { Generation, Save }
 import ./state { file_id, FileId, reading_id, ReadingId, SlotId, State }
+import ./cleanup
 
 // `current` is the generation that the client believes is published.
 pub fn go_back(
@@ -54,7 +55,7 @@ pub fn go_back(
   chosen = history.find(state, slot, generation)
   if generation == current { return :current(current) }
 
-  drop_unpublished(edit state, slot)
+  cleanup.drop_unpublished(edit state, slot)
   next = chosen.again_after(current, now)
   prove if was.is_valid() {
     history.is_ready_for(state, slot, next) and state.only_moves_files(was)
@@ -66,53 +67,6 @@ pub fn go_back(
   :published(next.generation)
 }
 
-// Their pieces may be too many for one change, so those are left for the cleanup.
-fn drop_unpublished(edit state: State, slot: SlotId) {
-  claim has_dropped_unpublished(state, old state, slot)
-
-  ids = state.readings.keys_in(:under(slot))
-  prove every id in ids { id.0 == slot }
-  prove every id: ReadingId {
-    if id.0 == slot and state.readings.row(id) is not none { ids.has(id) }
-  }
-
-  for done, id in ids {
-    invariant has_dropped_some(state, old state, slot)
-    invariant every i in 0..done {
-      state.is_published(ids[i]) or state.readings.row(ids[i]) is none
-    }
-
-    if state.is_published(id) { continue }
-    held = state.readings.get(id) else panic("a reading that was just listed is there")
-    state.trash.insert(file_id(id, held.stamp), held.header.size)
-    state.readings.remove(id)
-  }
-}
-
-spec fn has_dropped_unpublished(now: State, was: State, slot: SlotId) -> Bool {
-  has_dropped_some(now, was, slot) and every id: ReadingId {
-    id.0 != slot or was.is_published(id) or now.readings.row(id) is none
-  }
-}
-
-// Some of the slot's unpublished readings have gone to the trash, and nothing else has changed.
-spec fn has_dropped_some(now: State, was: State, slot: SlotId) -> Bool {
-  now.has_same_history(was)
-    and identical(now.slots, was.slots)
-    and identical(now.pieces, was.pieces)
-    and (every id: ReadingId {
-      identical(now.readings.row(id), was.readings.row(id))
-        or (id.0 == slot and not was.is_published(id) and now.readings.row(id) is none)
-    })
-    and every id: FileId {
-      if was.is_reading(id) and not now.is_reading(id) {
-        now.trash.row(id) is not none
-      } else {
-        now.trash.row(id) == was.trash.row(id)
-      }
-    }
-}
-
 proof fn dropping_leaves_it_ready(
   now: State,
   was: State,
@@ -120,7 +74,7 @@ proof fn dropping_leaves_it_ready(
   generation: Int,
   next: Save,
 ) {
-  require was.is_valid(), has_dropped_unpublished(now, was, slot)
+  require was.is_valid(), cleanup.has_dropped_unpublished(now, was, slot)
   require was.earlier_saves.row((slot, generation)) is some(chosen)
     and identical(chosen.files, next.files)
   require next.generation == was.generation(slot) + 1
