@@ -459,6 +459,119 @@ test "a restored save has the time of the RESTORE" {
   })
 }
 
+test "a deleted slot has no saves and no files, even after a power failure" {
+  with_saves(["a", "b", "c"], () => {
+    expect send("ann", "DELETE quest @3\n") == "OK\n"
+    expect send("ann", "DELETE quest @3\n") == "ERR moved\n"
+    expect_no_slot("ann")
+
+    power_loss()
+    start([])
+    sign_in("after")
+    expect_no_slot("after")
+  })
+}
+
+fn expect_no_slot(connection: Str) {
+  expect send(connection, "HISTORY quest\n") == "HISTORY 0\n"
+  for request in ["DOWNLOAD quest", "DOWNLOAD quest 2", "RESTORE quest @0 2"] {
+    expect send(connection, "{request}\n") == "ERR no_save\n"
+  }
+
+  expect send(connection, "PUBLISH quest bag party\n") == "REREAD 2\nbag missing\nparty missing\n"
+}
+
+test "a DELETE that gives the wrong current generation changes nothing" {
+  with_saves(["a", "b"], () => {
+    upload("ann", holding(3, "c"))
+    for current in [0, 1, 3] {
+      expect send("ann", "DELETE quest @{current}\n") == "ERR moved\n"
+    }
+
+    expect saves_listed("ann") == ["2 bag=2 party=2", "1 bag=1 party=1"]
+    expect send("ann", "PUBLISH quest @2 bag=3 party=3\n") == "PUBLISHED 3\n"
+  })
+}
+
+test "after a DELETE, every file has to be sent again, and may have any revision" {
+  with_server(() => {
+    for connection in ["ann", "second"] { sign_in(connection) }
+    expect play("ann", moment(5)) == "PUBLISHED 1\n"
+    bag = sample("bag", 6, size: 70_000)
+    expect send("second", concat([bag.announcement(), piece_request(bag.piece(0))]))
+      == "SEND 0 1\nMORE 1\n"
+
+    expect send("ann", "DELETE quest @1\n") == "OK\n"
+    expect send("second", piece_request(bag.piece(1))) == "ERR unannounced\n"
+    expect send("second", bag.announcement()) == "SEND 0 1\n"
+    expect send("ann", moment(1)[0].announcement()) == "SEND 0\n"
+    expect send("ann", moment(5)[1].announcement()) == "SEND 0\n"
+  })
+}
+
+test "a deleted slot makes room for one other, and the rest are as they were" {
+  set_time_limit(120s)
+  with_server(() => {
+    sign_in("ann")
+    for i in 1..=32 {
+      for each in moment(i) { expect send_to("s{i}", each.requests()) == "SEND 0\nWHOLE\n" }
+
+      expect send_to("s{i}", "PUBLISH quest bag party\n") == "PUBLISHED 1\n"
+    }
+
+    announcement = moment(1)[0].announcement()
+    expect send_to("s33", announcement) == "ERR too_many_slots\n"
+    expect send("ann", "DELETE s7 @1\n") == "OK\n"
+    expect send_to("s33", announcement) == "SEND 0\n"
+    for slot in ["s34", "s7"] { expect send_to(slot, announcement) == "ERR too_many_slots\n" }
+
+    for i in 1..=32 {
+      expect send("ann", "DOWNLOAD s{i}\n")
+        == if i == 7 { "ERR no_save\n" } else { as_downloaded(1, moment(i)) }
+    }
+  })
+}
+
+// Sends Ann's requests to this slot, in place of "quest".
+fn send_to(slot: Str, requests: [u8]) -> Text { send("ann", requests.replace(" quest", " {slot}")) }
+
+test "DELETE with @0 removes a slot that has no save, and leaves another player's alone" {
+  with_server(() => {
+    for player in ["ann", "anna"] { sign_in(player, player) }
+    expect play("anna", holding(1, "hers")) == "PUBLISHED 1\n"
+    upload("ann", moment(1))
+
+    expect send("ann", "DELETE quest @1\n") == "ERR moved\n"
+    expect send("ann", "DELETE quest @0\n") == "OK\n"
+    expect_no_slot("ann")
+    expect send("ann", "DELETE unused @0\n") == "OK\n"
+    expect download("anna") == as_downloaded(1, holding(1, "hers"))
+    expect play("ann", moment(1)) == "PUBLISHED 1\n"
+  })
+}
+
+test "no generation of a deleted game names a save of the next" {
+  with_saves(["a", "b"], () => {
+    expect send("ann", "DELETE quest @2\nDELETE quest @0\n") == "OK\nOK\n"
+    power_loss()
+    start([])
+    for connection in ["new", "stale"] { sign_in(connection) }
+
+    upload("new", holding(1, "x"))
+    expect send("new", "PUBLISH quest @0 bag=1 party=1\n") == "PUBLISHED 3\n"
+    expect play("new", holding(2, "y")) == "PUBLISHED 4\n"
+
+    upload("stale", holding(3, "c"))
+    for request in ["DELETE quest @2", "PUBLISH quest @2 bag party", "RESTORE quest @2 1"] {
+      expect send("stale", "{request}\n") == "ERR moved\n"
+    }
+
+    expect send("stale", "DOWNLOAD quest 2\nRESTORE quest @4 1\n") == "ERR not_kept\n".repeat(2)
+    expect saves_listed("new") == ["4 bag=2 party=2", "3 bag=1 party=1"]
+    expect download("new") == as_downloaded(4, holding(2, "y"))
+  })
+}
+
 test "publishing frees the files that the save leaves out" {
   with_server(() => {
     sign_in("ann")
@@ -1060,6 +1173,13 @@ test "PUBLISH and RESTORE free what they drop, and store no file twice" {
   })
 }
 
+test "DELETE frees all of a slot's pieces before it replies" {
+  with_counted_history(() => {
+    expect send("ann", "DELETE quest @10\n") == "OK\n"
+    expect stored_pieces() == "0"
+  })
+}
+
 test "whatever fails in a PUBLISH or a RESTORE, the next DISCARD frees what's left over" {
   set_time_limit(120s)
   request = each("PUBLISH quest bag party\n", "RESTORE quest @10 1\n")
@@ -1220,6 +1340,15 @@ test "a generation that's malformed or out of place is refused" {
     "PUBLISH quest @0 @0 bag",
   )
   with_first_save(() => { expect send("ann", "{line}\n") == "ERR bad\n" })
+}
+
+test "a DELETE without just a slot and its current generation is refused" {
+  words = each("quest", "quest 1", "quest @", "quest @-1", "quest @1 1", ".quest @0")
+  with_first_save(() => {
+    expect send("ann", "DELETE {words}\n") == "ERR bad\n"
+    sign_in("after")
+    expect download("after") == as_downloaded(1, one_way_moment(1))
+  })
 }
 
 test "the longest PUBLISH is answered" {

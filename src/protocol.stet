@@ -18,6 +18,7 @@ pub type Command =
   | history
   | restore(current: Generation, generation: Generation)
   | discard
+  | delete(current: Generation)
 
 pub fn parse_token(line: [u8]) -> Str? {
   ["AUTH", token] = (try line.utf8()).words().list() else return none
@@ -53,6 +54,7 @@ fn parse_command(verb: Str, arguments: [Str]) -> Command? {
     ("RESTORE", [current, generation]) =>
       :restore(try parse_current(current), try parse_generation(generation))
     ("DISCARD", []) => :discard
+    ("DELETE", [current]) => :delete(try parse_current(current))
     else => none
   }
 }

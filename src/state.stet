@@ -75,14 +75,18 @@ pub State is saved_state.Stored {
   // This runs after every change, and nothing is saved if a rule is broken.
   fn rules(before: State, after: State, edit tx: saved_state.Tx) {
     only_advances = after.saves.all_changes(before.saves, (slot, was, now) => {
-      now is some(next)
-        and (was is not some(last)
+      match now {
+        some(next) => was is not some(last)
           or save.is_newer(next.revisions(), last.revisions())
-          or before.has_earlier_save_of(slot, next.files))
+          or before.has_earlier_save_of(slot, next.files)
+        none => after.times_deleted(slot) > before.times_deleted(slot)
+      }
     })
 
-    kept_only_advances =
-      tx.keeps_rule("a save stays until a newer or a restored one replaces it", only_advances)
+    kept_only_advances = tx.keeps_rule(
+      "a save stays until a newer or a restored one replaces it, or it's deleted",
+      only_advances,
+    )
     proved require kept_only_advances
 
     is_complete = after.saves.all_changes(before.saves, (slot, _, now) => {

@@ -7,6 +7,7 @@ import server/listener
 import server/rules
 import server/store
 import ./cleanup
+import ./deletion
 import ./download
 import ./history
 import ./protocol { Command }
@@ -116,6 +117,19 @@ fn respond(edit connection: listener.Connection, slot: SlotId, command: Command)
     :discard => {
       listed = store.read_state(database.state(), state => cleanup.unpublished(state, slot))
       remove_readings(slot, listed)
+      empty_trash(slot)
+      connection.send("OK\n")
+    }
+    :delete(current) => {
+      change(
+        slot,
+        (state, own, _) => deletion.delete_slot(edit state, own, current),
+      ) catch Rejection(reason) {
+        // This may be the same request again, after a crash that cut its cleanup short.
+        empty_trash(slot)
+        fail reason
+      }
+
       empty_trash(slot)
       connection.send("OK\n")
     }
