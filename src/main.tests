@@ -764,7 +764,7 @@ fn random_requests(edit rng: random.Rng, player: Str) -> List<Text> {
     game_file = files[rng.below(2)]
     announcement = game_file.announcement()
     piece = piece_request(game_file.piece(0)).utf8_lossy()
-    steps: List<Text> = match rng.below(15) {
+    steps: List<Text> = match rng.below(16) {
       0..=4 => [announcement, piece]
       5 => [announcement]
       6 => [piece]
@@ -773,6 +773,7 @@ fn random_requests(edit rng: random.Rng, player: Str) -> List<Text> {
       10 => ["DOWNLOAD quest\n"]
       11 => ["DOWNLOAD quest {rng.below(3)}\n"]
       12..=13 => ["RESTORE quest @{rng.below(3)} 1\n"]
+      14 => ["DELETE quest @{rng.below(3)}\n"]
       else => ["DISCARD quest\n"]
     }
 

@@ -1,20 +1,29 @@
-// Random uploads, PUBLISHes, DISCARDs and RESTOREs are compared with a plain model, which keeps a
-// whole copy of every save. The same few revisions keep coming back with other contents.
+// Random uploads, PUBLISHes, DISCARDs, RESTOREs and DELETEs are compared with a plain model, which
+// keeps a whole copy of every save. The same few revisions keep coming back with other contents.
 import random
 import server/saved_state
 import ./cleanup
+import ./deletion
 import ./file { Name }
 import ./publish
 import ./samples { noon, remove_all, Sample, sample, slot, upload_all }
 import ./state { saved_id }
 
 // No file here expects anything, and every upload is whole.
-type Model { saves: List<Map<Name, Sample>> = [], unpublished: List<Sample> = [] }
+type Model {
+  saves: List<Map<Name, Sample>> = [],
+  deleted: Int = 0,  // This many of the first saves were in games that have been deleted.
+  unpublished: List<Sample> = [],
+}
 
-fn Model.published(self) -> Map<Name, Sample> { @saves.last() else Map() }
+fn Model.published(self) -> Map<Name, Sample> { @saves[@deleted..].last() else Map() }
+
+fn Model.current(self) -> Int {
+  if @saves.size == @deleted { 0 } else { @saves.size }
+}
 
 fn Model.is_kept(self, generation: Int) -> Bool {
-  max(@saves.size - 10, 0) < generation <= @saves.size
+  max(@saves.size - 10, @deleted) < generation <= @saves.size
 }
 
 fn is_same_revision(one: Sample, other: Sample) -> Bool {
@@ -35,7 +44,7 @@ fn Model.upload(edit self, sent: Sample) -> Text {
 }
 
 fn Model.publish(edit self, current: Int, names: [Name]) -> Text {
-  if current != @saves.size { return "moved" }
+  if current != @current() { return "moved" }
   last = @published()
   var next = Map<Name, Sample>()
   for name in names {
@@ -53,14 +62,21 @@ fn Model.publish(edit self, current: Int, names: [Name]) -> Text {
 }
 
 fn Model.restore(edit self, current: Int, generation: Int) -> Text {
-  if current != @saves.size { return "moved" }
-  if @saves.is_empty() { return "no_save" }
+  if current != @current() { return "moved" }
+  if current == 0 { return "no_save" }
   if not @is_kept(generation) { return "not_kept" }
   if generation == @saves.size { return "current" }
 
   @saves.push(@saves[generation - 1])
   @unpublished.clear()
   "published"
+}
+
+fn Model.delete(edit self, current: Int) -> Text {
+  if current != @current() { return "moved" }
+  @deleted = @saves.size
+  @unpublished.clear()
+  "ok"
 }
 
 // Makes a change as the store does, and expects it to keep the stored rules.
@@ -81,9 +97,13 @@ fn outcome_name(outcome: Outcome) -> Text {
   }
 }
 
+fn random_current(model: Model, edit rng: random.Rng) -> Int {
+  if rng.below(8) == 0 { rng.below(model.saves.size + 2) } else { model.current() }
+}
+
 fn take_random_step(edit state: State, edit model: Model, edit rng: random.Rng) {
   names: List<Name> = ["bag", "map", "town"]
-  current = if rng.below(8) == 0 { rng.below(model.saves.size + 2) } else { model.saves.size }
+  current = random_current(model, edit rng)
   match rng.below(16) {
     0..=7 => {
       sent = sample(names[rng.below(3)], rng.below(6)).with_text(["", "a", "b"][rng.below(3)])
@@ -123,7 +143,7 @@ fn take_random_step(edit state: State, edit model: Model, edit rng: random.Rng) 
 
 fn expect_same_saves(state: State, model: Model) {
   kept = history.kept_saves(state, slot)
-  expect kept.size == min(model.saves.size, 10)
+  expect kept.size == min(model.saves.size - model.deleted, 10)
   for i, each in kept {
     expect each.generation == model.saves.size - i
     files = each.files.map((name, version) => {
@@ -166,4 +186,33 @@ test "whatever is uploaded, discarded or restored, the last ten saves are those 
   }
 
   expect long_histories > 10
+}
+
+test "whenever the slot is deleted, the next game has nothing of the last, and nothing is left over" {
+  set_time_limit(120s)
+  var deleted_sizes = Set<Int>()
+  for seed in 0..20 {
+    var rng = random.new(seed), state = State {}, model = Model {}
+    for step in 0..300 {
+      if rng.below(if seed % 2 == 0 { 10 } else { 150 }) == 0 {
+        current = random_current(model, edit rng)
+        size = history.kept_saves(state, slot).size
+        reply = change(edit state, draft => {
+          deletion.delete_slot(edit draft, slot, current)
+          "ok"
+        })
+
+        expect reply == model.delete(current)
+        if reply == "ok" { deleted_sizes.add(size) }
+      } else {
+        take_random_step(edit state, edit model, edit rng)
+      }
+
+      expect_same_saves(state, model)
+      expect state.slots.size() == min(state.saves.size() + model.unpublished.size, 1)
+      if step % 10 == 9 { expect_nothing_left_over(copy state, model) }
+    }
+  }
+
+  expect [0, 1, 10].all(size => deleted_sizes.has(size))
 }

@@ -1,4 +1,5 @@
 // These tests break each rule in `State.rules` on purpose, which no request does.
+import ./deletion
 import ./publish
 import ./restore
 import ./samples { bare, files_of, noon, sample, slot, upload_all }
@@ -35,6 +36,14 @@ test "a save is replaced only by a newer one whose files have all arrived" {
 
     state.pieces.put((slot, "party", 1, 0, 0), sample("party", 1).bytes)
     put_save(edit state, 1, stamp: 0)
+  })
+}
+
+test "a save is only removed by a deletion that's remembered" {
+  expect is_allowed(state => deletion.delete_slot(edit state, slot, 1))
+  expect not is_allowed(state => {
+    deletion.delete_slot(edit state, slot, 1)
+    state.deleted.remove(slot)
   })
 }
 
