@@ -314,6 +314,22 @@ test "a download whose save is no longer kept goes on until the store compacts, 
   })
 }
 
+test "a download that began before a DELETE has nothing of the next game, and may be reset" {
+  compacts = each(false, true)
+  with_server(() => {
+    has_finished = finishes_slow_download(turn => {
+      if turn == 0 {
+        expect send("ann", "DELETE quest @1\n") == "OK\n"
+        expect play("ann", holding(1, "next")) == "PUBLISHED 2\n"
+      }
+
+      if compacts { let_store_compact() } else { wait(30s) }
+    })
+
+    expect has_finished == not compacts
+  })
+}
+
 test "an earlier save is downloaded as it was, even after a DISCARD and a power failure" {
   with_saves(["a", "b", "c"], () => {
     if each(false, true) {
@@ -1272,6 +1288,111 @@ test "a revision that's sent again while a RESTORE is still cleaning up is kept"
       upload("uploader", again[..1])
       expect send("uploader", "PUBLISH quest bag party\n") == "PUBLISHED 4\n"
       expect download("uploader") == as_downloaded(4, again)
+    })
+  }
+}
+
+test "whatever fails in a DELETE, the whole slot goes or none of it, and another slot stays" {
+  set_time_limit(120s)
+  with_full_history(() => {
+    for each in moment(1) { _ = send_to("other", each.requests()) }
+    expect send("ann", "PUBLISH other bag party\n") == "PUBLISHED 1\n"
+    reply = simulate(() => send("ann", "DELETE quest @10\n"))
+
+    sign_in("after")
+    expect send("after", "DOWNLOAD other\n") == as_downloaded(1, moment(1))
+    if reply == "OK\n" or saves_listed("after").is_empty() {
+      expect_no_slot("after")
+
+      // What a crash left in the trash doesn't get in the way of the same revisions.
+      expect play("after", holding(11, "again")) == "PUBLISHED 11\n"
+      expect download("after") == as_downloaded(11, holding(11, "again"))
+    } else {
+      expect_history("after", none)
+      expect send("after", "PUBLISH quest bag party\n") == "PUBLISHED 11\n"
+    }
+  })
+}
+
+test "what a crash leaves of a deleted slot is freed by the next DELETE, DISCARD or new save" {
+  set_time_limit(120s)
+  new_game = moment(1).map(each => each.requests().utf8_lossy()).join("")
+  (request, expected, pieces_left) = each(
+    ("DELETE quest @10\n", "ERR moved\n", "0"),
+    ("DELETE quest @0\n", "OK\n", "0"),
+    ("DISCARD quest\n", "OK\n", "0"),
+    ("{new_game}PUBLISH quest @0 bag party\n", "{"SEND 0\nWHOLE\n".repeat(2)}PUBLISHED 11\n", "2"),
+  )
+
+  var seen = List<Text>()
+  for step in 0..8 {
+    with_counted_history(() => {
+      // This ends a batch, which then has only the bags.
+      expect send("ann", large_announcement("mill")).starts_with("SEND")
+      set_disk_fault(:slow(200ms))
+      _ = write_bytes("ann", "DELETE quest @10\n", 50ms + 100ms * step)
+      power_loss()
+      set_disk_fault(:ok)
+      start([])
+
+      sign_in("after")
+      if saves_listed("after").is_empty() {
+        seen.push_unique(stored_pieces())
+        expect send("after", request) == expected
+        expect stored_pieces() == pieces_left
+      }
+    })
+  }
+
+  expect seen == ["22", "11", "0"]
+}
+
+test "when a DELETE and a PUBLISH or a RESTORE name the same save at once, only one succeeds" {
+  set_time_limit(120s)
+  (rival, files) =
+    each(("PUBLISH quest @2 bag party", holding(3, "c")), ("RESTORE quest @2 1", holding(1, "a")))
+  requests = ["DELETE quest @2", rival]
+  with_saves(["a", "b"], () => {
+    upload("ann", holding(3, "c"))
+    for i in 0..2 { sign_in("device-{i}") }
+    replies =
+      simulate(only: [], () => tasks.map_index(2, i => send("device-{i}", "{requests[i]}\n")))
+
+    if replies[0] == "OK\n" {
+      expect replies[1] == "ERR moved\n"
+      expect_no_slot("ann")
+    } else {
+      expect replies == ["ERR moved\n", "PUBLISHED 3\n"]
+      expect download("ann") == as_downloaded(3, files)
+    }
+  })
+}
+
+test "when two DELETEs and a download run at once, one deletes, and the download is all or nothing" {
+  set_time_limit(120s)
+  requests = ["DELETE quest @2\n", "DELETE quest @2\n", "DOWNLOAD quest 1\n"]
+  with_saves(["a", "b"], () => {
+    for i in 0..3 { sign_in("device-{i}") }
+    replies = simulate(only: [], () => tasks.map_index(3, i => send("device-{i}", requests[i])))
+
+    expect replies[..2].sorted() == ["ERR moved\n", "OK\n"]
+    expect replies[2] == as_downloaded(1, holding(1, "a")) or replies[2] == "ERR no_save\n"
+    expect_no_slot("ann")
+  })
+}
+
+test "a new game that begins while a DELETE is still cleaning up is kept" {
+  for step in 1..8 {
+    with_server(() => {
+      prepare_long_discard()
+      again = holding(2, "again")
+      replies = overlap("DELETE quest @1\n", 100ms * step, again[1].requests())
+      expect replies == ["OK\n", "SEND 0\nWHOLE\n"]
+      expect send("uploader", "PUBLISH quest @0 bag party\n") == "REREAD 1\nbag missing\n"
+
+      upload("uploader", again[..1])
+      expect send("uploader", "PUBLISH quest @0 bag party\n") == "PUBLISHED 2\n"
+      expect download("uploader") == as_downloaded(2, again)
     })
   }
 }
