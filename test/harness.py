@@ -58,6 +58,12 @@ class Client:
         print(f"{slot}: RESTORE gave {reply} in {time.monotonic() - started:.2f} s")
         return reply
 
+    def delete(self, slot, current):
+        started = time.monotonic()
+        reply = self.ask(f"DELETE {slot} @{current}")
+        print(f"{slot}: DELETE gave {reply} in {time.monotonic() - started:.2f} s")
+        return reply
+
     # Returns each file's revision and contents.
     def download(self, slot, generation=""):
         files = {}

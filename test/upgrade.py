@@ -20,5 +20,8 @@ try:
     assert client.restore("quest", 3, 2) == "PUBLISHED 4"
     assert client.download("quest", 2) == client.download("quest", 4) == SECOND
     assert client.download("quest", 3) == {**SECOND, "party": (3, b"hp 5")}
+
+    assert client.delete("quest", 4) == "OK"
+    assert client.ask("HISTORY quest") == "HISTORY 0"
 finally:
     server.kill()
