@@ -3,14 +3,56 @@
 import ./cleanup
 import ./rejection { Rejection }
 import ./save { Generation }
-import ./state { Deleted, SlotId, State }
+import ./state { Deleted, FileId, reading_id, ReadingId, SlotId, State }
 
 // `current` is the generation that the client believes is published.
 pub fn delete_slot(edit state: State, slot: SlotId, current: Generation) fails Rejection {
+  spec was = old state
+
+  // **It only deletes the save that it names,** and is refused for no other reason.
+  claim (fails Rejection.moved) == (current != was.generation(slot))
+  claim succeeds == (current == was.generation(slot))
+  claim succeeds or identical(state, was)
+
+  // **The whole slot goes,** and any of its pieces that's still stored is in the trash.
+  claim if was.is_valid() and succeeds {
+    state.has_nothing_in(slot) and every id: FileId {
+      id.0 != slot or state.has_no_pieces(id) or state.trash.row(id) is not none
+    }
+  }
+
+  claim state.differs_only_in(was, slot)
+  claim state.may_follow(was)
+
   if current != state.generation(slot) { fail Rejection.moved }
+  state.slots.remove((slot.player, slot.name))
 
   // Nothing is remembered of a name that isn't in use.
-  if not state.slots.has((slot.player, slot.name)) { return }
+  if not state.saves.has(slot) and state.readings.count_under(slot) == 0 {
+    prove every id: FileId {
+      if was.is_valid() and id.0 == slot {
+        was.is_accounted_for(id) and was.readings.row(reading_id(id)) is none
+      }
+    }
+
+    return
+  }
+
+  drop_saves(edit state, slot)
+  cleanup.drop_unpublished(edit state, slot)  // Without a save, that's every reading.
+  drop_earlier_files(edit state, slot)
+  prove state.has_nothing_in(slot)
+  prove state.differs_only_in(was, slot)
+  prove state.has_deleted(was, slot)
+  prove if was.is_valid() { state.is_valid() } by { deleting_is_valid(state, was, slot) }
+}
+
+fn drop_saves(edit state: State, slot: SlotId) {
+  claim state.differs_only_in(old state, slot)
+  claim state.saves.row(slot) is none
+    and every generation: Int { state.earlier_saves.row((slot, generation)) is none }
+  claim state.generations_used(slot) == (old state).generations_used(slot)
+    and state.stamp_in_use(slot) == (old state).stamp_in_use(slot) + 1
 
   deleted = Deleted {
     times: state.times_deleted(slot) + 1,
@@ -18,16 +60,65 @@ pub fn delete_slot(edit state: State, slot: SlotId, current: Generation) fails R
   }
 
   state.deleted.put(slot, deleted)
-  state.slots.remove((slot.player, slot.name))
   state.saves.remove(slot)
   _ = state.earlier_saves.remove_range(:under(slot))
-  cleanup.drop_unpublished(edit state, slot)  // Without a save, that's every reading.
-  drop_earlier_files(edit state, slot)
 }
 
 fn drop_earlier_files(edit state: State, slot: SlotId) {
-  for id in state.earlier_files.keys_in(:under(slot)) {
+  claim has_dropped_earlier_files(state, old state, slot)
+  claim every id: FileId { id.0 != slot or state.earlier_files.row(id) is none }
+
+  ids = state.earlier_files.keys_in(:under(slot))
+  prove every id in ids { id.0 == slot and state.earlier_files.row(id) is not none }
+  prove every id: FileId {
+    if id.0 == slot and state.earlier_files.row(id) is not none { ids.has(id) }
+  }
+
+  for done, id in ids {
+    invariant has_dropped_earlier_files(state, old state, slot)
+    invariant every i in 0..done { state.earlier_files.row(ids[i]) is none }
+
     state.trash.insert(id, state.header(id).size)
     state.earlier_files.remove(id)
+  }
+}
+
+// Some of the slot's earlier files have gone to the trash, and nothing else has changed.
+spec fn has_dropped_earlier_files(now: State, was: State, slot: SlotId) -> Bool {
+  identical(now, State { ..was, earlier_files: now.earlier_files, trash: now.trash })
+    and every id: FileId {
+      (identical(now.earlier_files.row(id), was.earlier_files.row(id))
+          and now.trash.row(id) == was.trash.row(id))
+        or (id.0 == slot
+          and was.earlier_files.row(id) is not none
+          and now.earlier_files.row(id) is none
+          and now.trash.row(id) is not none)
+    }
+}
+
+proof fn deleting_is_valid(now: State, was: State, slot: SlotId) {
+  require was.is_valid(), now.has_deleted(was, slot)
+  require every id: FileId {
+    if id.0 == slot {
+      (now.trash.row(id) is not none) == (was.is_reading(id) or was.is_retired(id))
+    }
+  }
+
+  claim now.is_valid()
+
+  prove every other: SlotId {
+    other == slot or now.stamp_in_use(other) == was.stamp_in_use(other)
+  }
+
+  prove every id: ReadingId { now.is_sound(id) } by { prove was.is_sound(id) }
+  prove every id: FileId { now.is_accounted_for(id) } by {
+    prove was.is_accounted_for(id) and was.is_sound(reading_id(id))
+  }
+
+  prove every other: SlotId { now.has_unused_stamp(other) } by { prove was.has_unused_stamp(other) }
+
+  prove every other: SlotId { now.has_saved_files(other) } by { prove was.has_saved_files(other) }
+  prove every key: (SlotId, Int) { now.has_earlier_files(key) } by {
+    prove was.has_earlier_files(key)
   }
 }

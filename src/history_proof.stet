@@ -13,7 +13,7 @@ pub spec fn is_ready_for(state: State, slot: SlotId, next: Save) -> Bool {
     and (every other: SlotId {
       state.has_ten_saves_at_most(other) and (other == slot or state.has_unused_stamp(other))
     })
-    and next.generation == state.generation(slot) + 1
+    and next.generation == state.generations_used(slot) + 1
     and every name, version in next.files {
       state.whole_header(saved_id(slot, name, version)) is some(header)
         and is_content_with(header, next)
@@ -47,6 +47,7 @@ spec fn brought_back(state: State, slot: SlotId, next: Save, id: ReadingId) -> R
 
 spec fn has_only_moved_headers(now: State, was: State) -> Bool {
   identical(now.slots, was.slots)
+    and identical(now.deleted, was.deleted)
     and identical(now.saves, was.saves)
     and identical(now.pieces, was.pieces)
     and identical(now.earlier_saves, was.earlier_saves)
@@ -100,6 +101,7 @@ spec fn has_brought_back(
 spec fn is_switched(now: State, was: State, slot: SlotId, next: Save) -> Bool {
   last = was.saves.row(slot)
   identical(now.slots, was.slots)
+    and identical(now.deleted, was.deleted)
     and identical(now.pieces, was.pieces)
     and identical(now.trash, was.trash)
     and (every other: SlotId {
@@ -142,6 +144,7 @@ spec fn is_switched_file(now: State, was: State, slot: SlotId, next: Save, id: F
 // The save is gone, and any file that has gone to the trash is in none of the last ten.
 spec fn is_dropped(now: State, was: State, slot: SlotId, generation: Int) -> Bool {
   identical(now.slots, was.slots)
+    and identical(now.deleted, was.deleted)
     and identical(now.saves, was.saves)
     and identical(now.readings, was.readings)
     and identical(now.pieces, was.pieces)
@@ -180,7 +183,7 @@ proof fn switch_is_consistent(now: State, was: State, slot: SlotId, next: Save) 
   claim now.is_consistent() and now.only_moves_files(was) and now.has_unused_stamp(slot)
 
   prove every other: SlotId {
-    now.generation(other) == was.generation(other) + if other == slot { 1 } else { 0 }
+    now.stamp_in_use(other) == was.stamp_in_use(other) + if other == slot { 1 } else { 0 }
   }
 
   prove every id: FileId { identical(now.whole_header(id), was.whole_header(id)) } by {
@@ -198,7 +201,7 @@ proof fn switch_is_consistent(now: State, was: State, slot: SlotId, next: Save) 
   }
 
   prove every id: FileId {
-    if id.0 == slot and now.is_retired(id) { id.3 < now.generation(slot) }
+    if id.0 == slot and now.is_retired(id) { id.3 < now.stamp_in_use(slot) }
   } by {
     switch_moves_file(now, was, slot, next, id)
   }
@@ -221,7 +224,7 @@ proof fn switch_moves_file(now: State, was: State, slot: SlotId, next: Save, id:
   claim identical(now.whole_header(id), was.whole_header(id))
   claim now.is_accounted_for(id)
   claim was.kept_header(id) is none or identical(now.kept_header(id), was.kept_header(id))
-  claim if id.0 == slot and now.is_retired(id) { id.3 < now.generation(slot) }
+  claim if id.0 == slot and now.is_retired(id) { id.3 < now.stamp_in_use(slot) }
 
   prove was.is_accounted_for(id) and was.is_sound(reading_id(id)) and was.has_saved_files(slot)
   prove is_switched_reading(now, was, slot, next, reading_id(id))
@@ -265,7 +268,8 @@ proof fn drop_is_consistent(now: State, was: State, slot: SlotId, generation: In
 
 proof fn replacing_is_valid(now: State, switched: State, was: State, slot: SlotId, next: Save) {
   require is_ready_for(was, slot, next), is_switched(switched, was, slot, next)
-  require is_dropped(now, switched, slot, next.generation - 10)
+  require next.generation - 10 >= Int.min_value(),
+    is_dropped(now, switched, slot, next.generation - 10)
   require now.is_consistent(), switched.has_unused_stamp(slot)
   require every id: FileId { now.is_retired(id) == switched.is_retired(id) }
   claim now.is_valid() and now.keeps_saves(was)

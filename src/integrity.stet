@@ -9,6 +9,29 @@ import ./reading { Progress }
 type Pieces = store.Table<PieceId, List<u8>, store.OnDisk>
 
 // What every change has to do.
+pub spec fn State.may_follow(self, was: State) -> Bool {
+  @keeps_integrity(was) or any slot: SlotId { @is_valid() and @has_deleted(was, slot) }
+}
+
+// The slot has gone, its name's generations are remembered, and nothing else has changed.
+pub spec fn State.has_deleted(self, was: State, slot: SlotId) -> Bool {
+  @has_nothing_in(slot)
+    and @generations_used(slot) == was.generations_used(slot)
+    and @stamp_in_use(slot) > was.stamp_in_use(slot)
+    and identical(@pieces, was.pieces)
+    and @differs_only_in(was, slot)
+}
+
+// The slot isn't counted, and has nothing to download, restore or publish. Only trash may be left.
+pub spec fn State.has_nothing_in(self, slot: SlotId) -> Bool {
+  @slots.row((slot.player, slot.name)) is none
+    and @saves.row(slot) is none
+    and (every generation: Int { @earlier_saves.row((slot, generation)) is none })
+    and (every id: ReadingId { id.0 != slot or @readings.row(id) is none })
+    and every id: FileId { id.0 != slot or @earlier_files.row(id) is none }
+}
+
+// What every change but a deletion does.
 pub spec fn State.keeps_integrity(self, was: State) -> Bool {
   not was.is_valid()
     or (@is_valid() and @keeps_whole_files(was) and @keeps_saved_files(was) and @keeps_saves(was))
@@ -23,10 +46,11 @@ spec fn State.keeps_saved_files(self, was: State) -> Bool {
   }
 }
 
-// A slot gains one generation at most, and a save stays as it is until there are ten later ones.
+// A new save has the next generation, and a save stays as it is until there are ten later ones.
 pub spec fn State.keeps_saves(self, was: State) -> Bool {
-  every slot: SlotId {
-    was.generation(slot) <= @generation(slot) <= was.generation(slot) + 1
+  identical(@deleted, was.deleted) and every slot: SlotId {
+    (identical(@saves.row(slot), was.saves.row(slot))
+        or (@saves.row(slot) is some(next) and next.generation == was.generations_used(slot) + 1))
       and every generation: Int {
         if was.kept_row(slot, generation) is some(kept) and generation > @generation(slot) - 10 {
           identical(@kept_row(slot, generation), some(kept))
@@ -51,7 +75,7 @@ pub spec fn State.is_consistent(self) -> Bool {
 // No earlier file or trash has the stamp that the next upload will get.
 pub spec fn State.has_unused_stamp(self, slot: SlotId) -> Bool {
   every id: FileId {
-    if id.0 == slot and @is_retired(id) { id.3 < @generation(slot) }
+    if id.0 == slot and @is_retired(id) { id.3 < @stamp_in_use(slot) }
   }
 }
 
@@ -117,7 +141,8 @@ pub proof fn kept_file_is_intact(
     and state.has_file(id, header)
 }
 
-// **No change touches one of the last ten saves,** nor the header or any piece of one of its files.
+// **No change but a deletion touches one of the last ten saves,** nor the header or any piece of
+// one of its files.
 pub proof fn kept_save_is_unchanged(
   now: State,
   was: State,
@@ -137,6 +162,16 @@ pub proof fn kept_save_is_unchanged(
   kept_file_is_intact(now, slot, generation, kept, name)
 }
 
+// **A stale `@current` never names another save,** even that of a new game in a deleted slot. Once
+// a generation has been used under a name, it stays used, and no other save gets it.
+pub proof fn generation_is_never_reused(now: State, was: State, slot: SlotId, used: Int) {
+  require was.is_valid(), now.may_follow(was), used <= was.generations_used(slot)
+  claim used <= now.generations_used(slot)
+  claim if now.saves.row(slot) is some(published) and published.generation == used {
+    identical(was.saves.row(slot), some(published))
+  }
+}
+
 // **A save agrees with itself.** It has each file that a member expects, at just that revision.
 pub proof fn published_save_agrees(state: State, id: ReadingId) {
   require state.is_valid(), state.is_published(id)
@@ -147,7 +182,7 @@ pub proof fn published_save_agrees(state: State, id: ReadingId) {
 pub spec fn State.is_sound(self, id: ReadingId) -> Bool {
   @readings.row(id) is not some(held)
     or (held.header.revision == id.2
-      and held.stamp <= @generation(id.0)
+      and held.stamp <= @stamp_in_use(id.0)
       and @has_what_arrived(file_id(id, held.stamp), held.header, held.progress))
 }
 
@@ -164,9 +199,12 @@ pub spec fn State.has_what_arrived(self, id: FileId, header: Header, progress: P
 pub spec fn State.is_accounted_for(self, id: FileId) -> Bool {
   if not @is_retired(id) { return @is_reading(id) or @has_no_pieces(id) }
   not @is_reading(id)
-    and id.3 <= @generation(id.0)
+    and id.3 <= @stamp_in_use(id.0)
     and (@earlier_files.row(id) is not some(header)
-      or (@trash.row(id) is none and header.revision == id.2 and @has_file(id, header)))
+      or (@saves.row(id.0) is not none
+        and @trash.row(id) is none
+        and header.revision == id.2
+        and @has_file(id, header)))
 }
 
 pub spec fn State.is_retired(self, id: FileId) -> Bool {
@@ -228,6 +266,7 @@ pub spec fn State.has_same_history(self, was: State) -> Bool {
   identical(@saves, was.saves)
     and identical(@earlier_saves, was.earlier_saves)
     and identical(@earlier_files, was.earlier_files)
+    and identical(@deleted, was.deleted)
 }
 
 // The reading and all of its pieces are the same in both states.
@@ -279,7 +318,7 @@ pub proof fn one_edit_keeps_valid(now: State, was: State, id: FileId) {
 
   require was.is_valid(), not was.is_published(reading_id(id)), now.differs_only_at(was, id)
   require was.is_reading(id)
-    or (was.readings.row(reading_id(id)) is none and id.3 == was.generation(id.0))
+    or (was.readings.row(reading_id(id)) is none and id.3 == was.stamp_in_use(id.0))
   require now.is_reading(id) or (now.readings.row(reading_id(id)) is none and now.has_no_pieces(id))
   require now.is_sound(reading_id(id))
 
@@ -362,6 +401,7 @@ pub spec fn State.differs_only_in(self, was: State, slot: SlotId) -> Bool {
   (every other: SlotId {
     other == slot
       or (identical(@saves.row(other), was.saves.row(other))
+        and @deleted.row(other) == was.deleted.row(other)
         and @slots.row((other.player, other.name)) == was.slots.row((other.player, other.name)))
   })
     and (every id: ReadingId {

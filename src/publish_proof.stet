@@ -371,7 +371,7 @@ proof fn complete_set_is_ready(
     is_complete(set, state, slot, manifest),
     is_held(held, state, slot, manifest)
   require next.revisions() == save.revisions_of(set), has_stamps_of(next, held)
-  require next.generation == state.generation(slot) + 1
+  require next.generation == state.generations_used(slot) + 1
   claim history.is_ready_for(state, slot, next) and has_no_earlier_file(next, state, slot)
 
   prove every name, header in set { next.revision_of(name) == header.revision }

@@ -134,7 +134,7 @@ pub State is saved_state.Stored {
 
     // Checking this would mean hashing every file, so it's proved instead.
     if not tx.skips_proof {
-      proved require after.keeps_integrity(before)
+      proved require after.may_follow(before)
     }
   }
 }
@@ -172,7 +172,11 @@ pub fn State.last_generation(self, slot: SlotId) -> Int {
     else 0
 }
 
-pub fn State.times_deleted(self, slot: SlotId) -> Int { @deleted.get(slot)?.times else 0 }
+pub fn State.times_deleted(self, slot: SlotId) -> Int {
+  claim result == (@deleted.row(slot)?.times else 0)
+
+  @deleted.get(slot)?.times else 0
+}
 
 // It goes up with each save and each deletion, so a new upload is never taken for a file that one
 // of those has set aside or put in the trash.

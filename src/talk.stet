@@ -81,6 +81,9 @@ fn sign_in(edit connection: listener.Connection, tokens: config.Tokens) -> Text 
 }
 
 fn respond(edit connection: listener.Connection, slot: SlotId, command: Command) {
+  // **No other request deletes a slot.**
+  claim before deletion.delete_slot(_, _, current) { command == :delete(current) }
+
   match command {
     :announce(name, header) => {
       progress = change(slot, (state, own, _) => upload.announce(edit state, own, name, header))
