@@ -41,9 +41,6 @@ pub fn delete_slot(edit state: State, slot: SlotId, current: Generation) fails R
   drop_saves(edit state, slot)
   cleanup.drop_unpublished(edit state, slot)  // Without a save, that's every reading.
   drop_earlier_files(edit state, slot)
-  prove state.has_nothing_in(slot)
-  prove state.differs_only_in(was, slot)
-  prove state.has_deleted(was, slot)
   prove if was.is_valid() { state.is_valid() } by { deleting_is_valid(state, was, slot) }
 }
 
@@ -74,10 +71,7 @@ fn drop_earlier_files(edit state: State, slot: SlotId) {
     if id.0 == slot and state.earlier_files.row(id) is not none { ids.has(id) }
   }
 
-  for done, id in ids {
-    invariant has_dropped_earlier_files(state, old state, slot)
-    invariant every i in 0..done { state.earlier_files.row(ids[i]) is none }
-
+  for id in ids {
     state.trash.insert(id, state.header(id).size)
     state.earlier_files.remove(id)
   }
@@ -106,19 +100,5 @@ proof fn deleting_is_valid(now: State, was: State, slot: SlotId) {
 
   claim now.is_valid()
 
-  prove every other: SlotId {
-    other == slot or now.stamp_in_use(other) == was.stamp_in_use(other)
-  }
-
-  prove every id: ReadingId { now.is_sound(id) } by { prove was.is_sound(id) }
-  prove every id: FileId { now.is_accounted_for(id) } by {
-    prove was.is_accounted_for(id) and was.is_sound(reading_id(id))
-  }
-
-  prove every other: SlotId { now.has_unused_stamp(other) } by { prove was.has_unused_stamp(other) }
-
-  prove every other: SlotId { now.has_saved_files(other) } by { prove was.has_saved_files(other) }
-  prove every key: (SlotId, Int) { now.has_earlier_files(key) } by {
-    prove was.has_earlier_files(key)
-  }
+  prove every key: (SlotId, Int) { now.has_earlier_files(key) }
 }

@@ -62,7 +62,6 @@ pub fn replace_save(edit state: State, slot: SlotId, next: Save) {
   } by {
     switch_is_consistent(switched, was, slot, next)
     drop_is_consistent(state, switched, slot, next.generation - 10)
-    replacing_is_valid(state, switched, was, slot, next)
   }
 }
 

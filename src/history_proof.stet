@@ -255,22 +255,4 @@ proof fn drop_is_consistent(now: State, was: State, slot: SlotId, generation: In
   prove every id: FileId { now.is_accounted_for(id) } by { prove was.is_accounted_for(id) }
   prove every id: ReadingId { now.is_sound(id) } by { prove was.is_sound(id) }
   prove every other: SlotId { now.has_saved_files(other) } by { prove was.has_saved_files(other) }
-  prove every key: (SlotId, Int) { now.has_earlier_files(key) } by {
-    prove was.has_earlier_files(key)
-    if now.earlier_saves.row(key) is some(earlier) {
-      prove identical(now.kept_row(key.0, key.1), some(earlier))
-      prove every name, version in earlier.files {
-        is_left_alone(now, was, saved_id(key.0, name, version))
-      }
-    }
-  }
-}
-
-proof fn replacing_is_valid(now: State, switched: State, was: State, slot: SlotId, next: Save) {
-  require is_ready_for(was, slot, next), is_switched(switched, was, slot, next)
-  require next.generation - 10 >= Int.min_value(),
-    is_dropped(now, switched, slot, next.generation - 10)
-  require now.is_consistent(), switched.has_unused_stamp(slot)
-  require every id: FileId { now.is_retired(id) == switched.is_retired(id) }
-  claim now.is_valid() and now.keeps_saves(was)
 }

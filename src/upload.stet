@@ -80,7 +80,6 @@ pub fn add_piece(edit state: State, slot: SlotId, piece: Piece) -> Progress fail
     state.has_pieces_except(id, header, still_missing) and not (old state).is_published(sent)
   }
 
-  prove state.differs_only_at(old state, id)
   next = advance(edit state, id, header, still_missing)
   prove state.differs_only_at(old state, id)
   next
