@@ -31,6 +31,7 @@ None.
 - Publishing drops earlier revisions, and all revisions of any file that wasn't listed, even one that another connection is still sending.
 - DISCARD, and the cleanup after publishing, go a few files at a time. A revision that another connection publishes meanwhile is kept, but one that it only sends again may still be dropped. A crash can leave some behind, intact, until the next DELETE, DISCARD or new save.
 - The files of a save that's no longer kept, and those that RESTORE or DELETE drops, are out of reach at once. Their disk space is freed before the reply, or after a crash by the next DELETE, DISCARD or new save under that name. That includes a DELETE that gets `ERR moved`, as one that's sent again after the crash does.
+- Disk space counts as freed once the store holds none of those pieces. Its files shrink later, as it merges them in the background. That took seconds after a large DELETE, but removed bytes may stay in them for a day.
 - A generation is never used twice under one name, or a late `@3` could replace or delete the next game's third save, against rule 11. So after `DELETE q @3`, a new game in `q` begins with `@0`, and its first save is generation 4.
 - A restored save counts as a new one. It has the time of the RESTORE, and pushes out the earliest of ten, even if that's the one that was restored.
 - RESTORE only gives `CURRENT` for the published generation itself. An earlier one with the very same files is published again.
@@ -50,4 +51,4 @@ None.
 - A player can't list their slots, or delete one save of a slot.
 - A deleted slot leaves its name and two numbers on the disk for good. They count toward no limit.
 - A download whose save stops being kept, or is deleted, usually finishes, but it's reset if the store compacts meanwhile, and the client has to download another save. Any download is reset after half an hour, so the largest save needs 37 KB/s.
-- Players get no fair share, since those with tokens are trusted not to flood the server. One can take every connection, or hold up everyone's writes: a `PUBLISH` of the widest slot takes half a second, and a hundred at once delayed another player by 40 s.
+- Players get no fair share, since those with tokens are trusted not to flood the server. One can take every connection, or hold up everyone's writes: a `PUBLISH` of the widest slot takes half a second, and a hundred at once delayed another player by 40 s. A `DELETE` of it takes two seconds.

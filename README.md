@@ -1,13 +1,13 @@
 # Saves Caught Mid Write
 
-A TCP server that collects a many-file game save while play continues. Each file carries a revision, and the revisions of other files that it expects. The server notices files that changed while they were read, and searches the revisions that it has received for a set that fits together. It publishes that save, or names the files to read again. It keeps the last ten saves, and a player can go back to any of them.
+A TCP server that collects a many-file game save while play continues. Each file carries a revision, and the revisions of other files that it expects. The server notices files that changed while they were read, and searches the revisions that it has received for a set that fits together. It publishes that save, or names the files to read again. It keeps the last ten saves, and a player can go back to any of them, or delete the whole game.
 
     stet build
     TOKENS=ann:a-long-random-token tmp/main --listen 127.0.0.1:7400 --data data
 
 `TOKENS` lists `player:token` pairs, separated by commas. The protocol isn't encrypted, so put it behind a TLS tunnel on any network that you don't trust.
 
-Data from before there was history still opens, with each slot's published save as its only kept one, at time 0. That first start rewrites every piece, which takes about 7 s a gigabyte and may double the folder's size for a while. An older build can't open the folder afterward, so take a backup first.
+Data from before there was history still opens, with each slot's published save as its only kept one, at time 0. That first start rewrites every piece, which takes about 7 s a gigabyte and may double the folder's size for a while. An older build can't open the folder afterward, so take a backup first. A build from before `DELETE` can't be gone back to either.
 
 ## A session
 `>` marks what the client sends, and `<` what the server does. Each file here is one line of five bytes. The game saves again between the reading of the bag and of the party.
@@ -72,8 +72,24 @@ Two saves later, the player wants the first one again. They download it into the
 
 Stop the game and its uploader before the `RESTORE`, and start them again once the folder has just the downloaded files. Otherwise the uploader sends the abandoned ones again. Generation 3 is still kept, so `RESTORE quest @5 3` would undo all of this.
 
+## Deleting a game
+`DELETE` removes a slot with all of its saves and unpublished revisions, and can't be undone. The slot no longer counts among the player's 32, and its name is free for a new game.
+
+    > DELETE quest @5
+    < OK
+    > HISTORY quest
+    < HISTORY 0
+
+Stop the game's uploaders first, on every device. Otherwise they send the old files again, which takes up a slot and offers those files to the next game.
+
+A new game's files may begin at any revision, and its uploader begins with `@0`. Its saves are numbered on from the deleted ones, so here the first gets `PUBLISHED 6`. That way, a device that still says `@5` can never replace or delete one of them.
+
+**If the reply is lost,** or is `ERR down`, send the very same request again, before beginning a new game there. That also frees any disk space that a crash left.
+- `OK`: the slot is deleted.
+- `ERR moved`: send `HISTORY`. If that gives `HISTORY 0`, the saves have been deleted. If it lists any, another device has published or restored since, in the same game or a new one. Show them to the player, and never just retry with the new generation.
+
 ## The protocol
-A request is one line of words, and requests may be pipelined. A *slot* holds the last ten saves of one game, the published one included. They're numbered from 1 by their *generation*. A reply to a write comes once it's on disk.
+A request is one line of words, and requests may be pipelined. A *slot* holds the last ten saves of one game, the published one included. They're numbered from 1 by their *generation*, and no number is used twice under one name, even after a `DELETE`. A reply to a write comes once it's on disk.
 
 | Request | Replies |
 |-|-|
@@ -85,6 +101,7 @@ A request is one line of words, and requests may be pipelined. A *slot* holds th
 | `HISTORY slot` lists the kept saves | `HISTORY n`, and n lines of `generation time name=revision…`, latest first. The time is in Unix seconds |
 | `RESTORE slot @current generation` publishes a kept save's files again, and drops every unpublished revision | `PUBLISHED` and the next generation, or `CURRENT generation` if it's the published one, which changes nothing |
 | `DISCARD slot` drops every unpublished revision | `OK` |
+| `DELETE slot @current` removes the slot, with its kept saves and unpublished revisions | `OK`, even for a name that isn't in use if it gives `@0` |
 
 Pieces are numbered from 0, may come in any order and on any connection, and are 65,536 bytes apart from the last. A file is `TORN` if a piece has a later revision that wasn't announced, if a piece has the wrong length, or if the pieces together don't have the announced SHA-256. Its pieces are then dropped, and it has to be announced again.
 
@@ -114,11 +131,12 @@ Any request may get `ERR word`, which src/rejection.stet explains, or `ERR down`
 5. After `ERR full`, send `DISCARD` and go round again. That also drops what other connections are sending to the slot.
 
 **After `ERR moved`,** never just retry with the new generation, which would undo another device's progress or a restore.
-- If the reply to your own last `PUBLISH` was lost, or was `ERR down`, that request may have published. Send `DOWNLOAD slot`. If the save is generation `@current` + 1, and its `FILE` lines are just those that you sent in that round, remember that generation and go round again. Compare the whole lines, since two devices can write the same revisions with other contents.
+- If the reply to your own last `PUBLISH` was lost, or was `ERR down`, that request may have published. Send `DOWNLOAD slot`. If the save is generation `@current` + 1, or after `@0` the only one in `HISTORY`, and its `FILE` lines are just those that you sent in that round, remember its generation and go round again. Compare the whole lines, since two devices can write the same revisions with other contents.
 - For a lost reply to `RESTORE`, do the same, and compare with the `FILE` lines of the save that was chosen.
+- If `HISTORY` gives `HISTORY 0`, the slot has been deleted, so ask the player. To put this device's game back, remember 0 and go round again. To let it go, send `DELETE slot @0`, which drops what was just sent.
 - Otherwise show the player `HISTORY`, and let them choose. To take the server's save, send `DISCARD`, download it into the game's folder and remember its generation. To keep this device's, remember the published generation and go round again. The save that it replaces is kept. If this device's isn't newer, that gets `ERR old` or `ERR conflict`, and the player first has to restore a save that it follows from.
 
-**Devices still share a slot's unpublished revisions.** `@current` guards the save that's replaced, but not whose files replace it. What one device has sent, even one that then got `ERR moved`, can go into another's `PUBLISH` if it fits and isn't passed over. A `DISCARD` or a `RESTORE` drops every device's.
+**Devices still share a slot's unpublished revisions.** `@current` guards the save that's replaced, but not whose files replace it. What one device has sent, even one that then got `ERR moved`, can go into another's `PUBLISH` if it fits and isn't passed over. A `DISCARD`, a `RESTORE` or a `DELETE` drops every device's.
 
 **A misreading that a request doesn't pass over is taken at its word until it's replaced.** That's one at or under the true revision, one whose revision the request itself gives, or any of a bare name. It can be published if it arrived whole and fits, and then only a newer save or a `RESTORE` replaces it.
 
@@ -129,15 +147,21 @@ The proofs assume that the store and the other libraries work as their authors s
 
 **A save agrees, and only `RESTORE` takes it back.**
 - A published save has every file that one of its members expects, at exactly the expected revision. The search's answer is checked for that on every call.
-- A published save is never removed. `PUBLISH` only replaces it by a newer one, in which no file that they share goes back, and `RESTORE` by an earlier one's files. Uploads, `DISCARD` and cleanup leave every save as it is.
+- A published save is only removed by `DELETE`. `PUBLISH` only replaces it by a newer one, in which no file that they share goes back, and `RESTORE` by an earlier one's files. Uploads, `DISCARD` and cleanup leave every save as it is.
 - A set counts as newer if it advances a file and takes none back, or only adds files. Only dropping files doesn't count.
 
 **The last ten saves are kept, and a player can go back to one.**
-- Until a save has ten later ones, no change alters it, or the header or any piece of one of its files. That includes a cleanup whose list is out of date. No more than ten are kept.
+- Until a save has ten later ones, or its slot is deleted, no change alters it, or the header or any piece of one of its files. That includes a cleanup whose list is out of date. No more than ten are kept.
 - A `PUBLISH` or a `RESTORE` gets `ERR moved` exactly when its `@current` is wrong, and then changes nothing.
 - With the right `@current`, `RESTORE` succeeds exactly when the generation is kept. For the published one it changes nothing. For any other, the next generation has exactly the chosen save's files, and the slot is left with no other revision for a `PUBLISH` to draw on.
-- No upload or `PUBLISH` brings back an earlier save's file, or one that `RESTORE` dropped.
+- No upload or `PUBLISH` brings back an earlier save's file, or one that `RESTORE` or `DELETE` dropped.
 - What `HISTORY` lists, the times, that an unchanged file is stored once, that a dropped save's files are freed, and that old data opens are only tested.
+
+**`DELETE` removes the whole slot or nothing.**
+- It succeeds exactly when its `@current` is right. Otherwise it gets `ERR moved`, and changes no save or revision.
+- In one change, the slot stops being counted, and is left with no save to download or restore and no revision for a `PUBLISH` to draw on. Any of its pieces that's still stored is listed for the cleanup.
+- No generation is used twice under one name, so a stale `@current` never names a save of the next game.
+- That the pieces are freed before the reply, or by a later request after a crash, is only tested.
 
 **Revisions are never joined.**
 - A piece is only ever stored under the revision and number that it was sent with.
@@ -157,17 +181,18 @@ The proofs assume that the store and the other libraries work as their authors s
 
 **Players are kept apart.**
 - A connection only changes, lists or downloads slots of the player whose token it gave. Matching a token to its player is the library's job.
-- A change to one slot, including DISCARD and cleanup, leaves every other slot's saves, readings and pieces as they were.
+- A change to one slot, including DISCARD, DELETE and cleanup, leaves every other slot's saves, readings and pieces as they were.
 - That no reply depends on another player's data is only tested, by giving two players random requests, and ones that reach the quotas, and comparing their replies with those that each gets alone. Players do share the disk, the memory and the queue of writes, so one can slow another down, or cause `ERR down` or `ERR busy`.
 
-These are also checked as the server runs: that a file is only marked whole with the right number of pieces and the right SHA-256, that a whole file's pieces aren't changed, that every file of a published save is whole and has what it expects, and that no change touches a published file, or an earlier save's pieces.
+These are also checked as the server runs: that a file is only marked whole with the right number of pieces and the right SHA-256, that a whole file's pieces aren't changed, that every file of a published save is whole and has what it expects, and that no change touches a file that stays published, or the pieces of a save that stays kept.
 
-The rest is only tested. That includes the limits, the memory that saves and downloads take, that a slow download finishes, which readings are evicted or cleaned up, races (among uploads, downloads, PUBLISH, RESTORE, and the batches of a DISCARD or a cleanup), and crashes and disk faults at each write, including those of a DISCARD and a RESTORE. Random uploads, saves and restores are also compared with a plain model.
+The rest is only tested. That includes the limits, the memory that saves and downloads take, that a slow download finishes, which readings are evicted or cleaned up, races (among uploads, downloads, PUBLISH, RESTORE, DELETE, and the batches of a DISCARD or a cleanup), and crashes and disk faults at each write, including those of a DISCARD, a RESTORE and a DELETE. Random uploads, saves, restores and deletions are also compared with a plain model.
 
 ## How it's built
 - **main.stet**, **talk.stet** and **protocol.stet** start the server, handle each connection and parse its requests. **download.stet** streams a save.
 - **upload.stet** collects pieces, **quota.stet** limits them and **cleanup.stet** removes those that are no longer needed.
 - **publish.stet** asks **search.stet** for a set, has **save.stet** check it, and otherwise asks **reread.stet** what to read again.
 - **history.stet** keeps the save that's replaced and drops the earliest, and **restore.stet** goes back to one. Pieces are stored under the *stamp* of their upload, so saves can share a file, or have different ones of the same revision.
+- **deletion.stet** removes a slot, and leaves its pieces for the cleanup.
 - **state.stet** has the stored tables, and the rules that every change has to keep.
 - **integrity.stet**, **history_proof.stet**, **publish_proof.stet** and **search_proof.stet** have the terms and lemmas for the proofs, and never run.
