@@ -143,24 +143,26 @@ Any request may get `ERR word`, which src/rejection.stet explains, or `ERR down`
 **Limits.** A name has up to 64 letters, digits, dots, dashes and underscores, and doesn't begin with a dot. A file may take 16 MiB, and a save 64 MiB in 256 files. A player has 32 slots, and each holds 576 MiB in 2,304 revisions, counting any that were passed over. Misreadings don't give way when it's full. Earlier saves take none of that room, so they may take another 576 MiB of the disk. A file that's unchanged from one save to the next is stored once.
 
 ## What's proved
-The proofs assume that the store and the other libraries work as their authors say, and that the data began empty and was only changed by this code. They don't rule out a panic, which discards the change that it's in. Parsing requests and wording replies are only tested.
+The proofs assume that the store and the other libraries work as their authors say, and that the data began empty and was only changed by this code. They don't rule out a panic, which discards the change that it's in. Parsing a request, handing it to the proved code and wording the reply are only tested.
+
+The server takes each file's revision, expectations and SHA-256 at the uploader's word. So a file that's hashed and sent while it's half written counts as whole, and can be published.
 
 **A save agrees, and only `RESTORE` takes it back.**
 - A published save has every file that one of its members expects, at exactly the expected revision. The search's answer is checked for that on every call.
 - A published save is only removed by `DELETE`. `PUBLISH` only replaces it by a newer one, in which no file that they share goes back, and `RESTORE` by an earlier one's files. Uploads, `DISCARD` and cleanup leave every save as it is.
-- A set counts as newer if it advances a file and takes none back, or only adds files. Only dropping files doesn't count.
+- A set counts as newer if it advances a file and takes none back, even if it drops others, or if it only adds files. Only dropping files doesn't count.
 
 **The last ten saves are kept, and a player can go back to one.**
 - Until a save has ten later ones, or its slot is deleted, no change alters it, or the header or any piece of one of its files. That includes a cleanup whose list is out of date. No more than ten are kept.
 - A `PUBLISH` or a `RESTORE` gets `ERR moved` exactly when its `@current` is wrong, and then changes nothing.
 - With the right `@current`, `RESTORE` succeeds exactly when the generation is kept. For the published one it changes nothing. For any other, the next generation has exactly the chosen save's files, and the slot is left with no other revision for a `PUBLISH` to draw on.
-- No upload or `PUBLISH` brings back an earlier save's file, or one that `RESTORE` or `DELETE` dropped.
+- A file that only an earlier save has, or that `RESTORE` or `DELETE` dropped, gets into no later `PUBLISH` unless it's sent again. Any of the player's devices can still send it.
 - What `HISTORY` lists, the times, that an unchanged file is stored once, that a dropped save's files are freed, and that old data opens are only tested.
 
 **`DELETE` removes the whole slot or nothing.**
 - It succeeds exactly when its `@current` is right. Otherwise it gets `ERR moved`, and changes no save or revision.
 - In one change, the slot stops being counted, and is left with no save to download or restore and no revision for a `PUBLISH` to draw on. Any of its pieces that's still stored is listed for the cleanup.
-- No generation is used twice under one name, so a stale `@current` never names a save of the next game.
+- No generation is used twice under one name, so a stale `@current` never names a save of the next game. A stale `@0` is still accepted until that game's first save.
 - That the pieces are freed before the reply, or by a later request after a crash, is only tested.
 
 **Revisions are never joined.**
@@ -169,24 +171,25 @@ The proofs assume that the store and the other libraries work as their authors s
 - Every file of a kept save is whole.
 - A download reads headers and pieces only of the one save that it was asked for. That it sends them all, in order, is only tested, and so is that a good upload is accepted.
 
-**PUBLISH publishes, or says what to read again,** unless it gets `ERR moved`.
+**`PUBLISH` publishes, or says why not.** These assume that any `@current` is right.
 - A file is never published at a higher revision than the request gave for it.
 - If some whole revisions of the listed files agree, aren't passed over and would be newer, a newer save of just those files is published. The exceptions are when the reply says `search-gave-up`, and when some set that agrees is over the size limit. That the search never gives up if the latest revisions agree, and that it only proposes sets that agree, are only tested.
-- Unless it gives up, the search passes over no set that agrees and comes earlier in its order of preference. That this order goes by name is only tested.
-- The reply is `CURRENT` exactly when the published save has just the listed files and every given revision, and the server holds no later revision of any bare name, even an unfinished or a torn one.
-- `REREAD` goes by each listed file's given revision, or else its highest, and names at least one file. It isn't proved to name all that need reading.
+- Unless it gives up, the search misses no set that agrees and that it would prefer. That it prefers files by name, and that its choice is the set that's published, are only tested.
+- The reply is `CURRENT` exactly when the published save has just the listed files and every given revision, and the server holds no later revision of any bare name, even an unfinished or a torn one. It compares revisions, and not contents.
+- `REREAD` goes by each listed file's given revision, or else its highest, and names at least one file. After a misreading, it may leave out the file that really needs reading.
 - The reply is `ERR old` exactly when a given revision is lower than the published one. A `PUBLISH` is otherwise only rejected if the revisions that `REREAD` would go by are all whole and agree. One that doesn't publish changes nothing.
-- Say that the game has stopped with a complete save, and the request gives all of its revisions. Once they've all arrived whole, no others are published in their place. Until then, `REREAD` leaves out those that have, unless one arrived whole under a wrong header. Both hold whatever other revisions were sent. With bare names, the second assumes that nothing sent earlier had or expected a later revision.
+- If a request gives every file's revision, and those have all arrived whole and agree, no other revisions are published in their place.
+- Once the game has stopped with a complete save, `REREAD` doesn't ask again for a file of it that has arrived whole, unless one of its files arrived whole under a wrong header. If the request gives all of that save's revisions, that holds whatever others were sent. With bare names, it only holds if nothing that was sent had or expected a later revision.
 - The reasons that `REREAD` gives are only tested, and so is that an uploader catches up in the end (against a game that rewrites its files at random moments, and after random misreadings).
 
 **Players are kept apart.**
-- A connection only changes, lists or downloads slots of the player whose token it gave. Matching a token to its player is the library's job.
-- A change to one slot, including DISCARD, DELETE and cleanup, leaves every other slot's saves, readings and pieces as they were.
-- That no reply depends on another player's data is only tested, by giving two players random requests, and ones that reach the quotas, and comparing their replies with those that each gets alone. Players do share the disk, the memory and the queue of writes, so one can slow another down, or cause `ERR down` or `ERR busy`.
+- A connection only changes or downloads slots of the player whose token it gave. Matching a token to its player is the library's job.
+- A change to one slot, including DISCARD, DELETE and cleanup, leaves every other slot's saves and unpublished revisions as they were.
+- That `HISTORY` lists only the player's own saves, and that no other reply depends on another player's data, are only tested, by giving two players random requests, and ones that reach the quotas, and comparing their replies with those that each gets alone. Players do share the disk, the memory and the queue of writes, so one can slow another down, or cause `ERR down` or `ERR busy`.
 
 These are also checked as the server runs: that a file is only marked whole with the right number of pieces and the right SHA-256, that a whole file's pieces aren't changed, that every file of a published save is whole and has what it expects, and that no change touches a file that stays published, or the pieces of a save that stays kept.
 
-The rest is only tested. That includes the limits, the memory that saves and downloads take, that a slow download finishes, which readings are evicted or cleaned up, races (among uploads, downloads, PUBLISH, RESTORE, DELETE, and the batches of a DISCARD or a cleanup), and crashes and disk faults at each write, including those of a DISCARD, a RESTORE and a DELETE. Random uploads, saves, restores and deletions are also compared with a plain model.
+The rest is only tested. That includes the limits, the memory that saves and downloads take, that a slow download finishes, which revisions are evicted or cleaned up, races (among uploads, downloads, PUBLISH, RESTORE, DELETE, and the batches of a DISCARD or a cleanup), and crashes and disk faults at each write, including those of a DISCARD, a RESTORE and a DELETE. Random uploads, saves, restores and deletions are also compared with a plain model.
 
 ## How it's built
 - **main.stet**, **talk.stet** and **protocol.stet** start the server, handle each connection and parse its requests. **download.stet** streams a save.
