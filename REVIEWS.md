@@ -23,3 +23,44 @@ README.md or NOTES.md names each of these gaps, so none counts as a bug. Each wa
 8. **A forgotten slot can't be deleted.** One `FILE` in each of 32 slots gives `ERR too_many_slots` from then on, and no request lists their names. Should one?
 9. **Deleted bytes can stay on the disk.** A small save was still readable in the data folder a minute after DELETE's `OK`. After a kill during a large DELETE, `HISTORY` gave `HISTORY 0` but all 644 MB stayed until the DELETE was sent again, and no limit counts them. Should DELETE erase, and should the server finish the cleanup when it starts?
 10. **One player can hold up the rest.** A hundred `PUBLISH`es of the widest slot delayed another player's `FILE` by 13 s. Deleted names also add up without limit: 20,000 took 6 s to make. Are all players with tokens still trusted?
+
+## 2027-01-08, of 0e7dcd5
+**One bug found.** This review looked where the last one didn't, again on the built server.
+
+### Bug: README's uploader publishes a save that's half of one game and half of another
+Here the bag expects nothing, and the party expects the bag. A desk and a laptop both played on from save 1, and each file holds the name of the device that wrote it.
+
+1. Send bag 1, and party 1 expecting `bag=1`. `PUBLISH q @0 bag=1 party=1` gives `PUBLISHED 1`.
+2. The desk sends bag 2, and party 2 expecting `bag=2`. `PUBLISH q @1 bag=2 party=2` gives `PUBLISHED 2`.
+3. The laptop has its own bag 2, and party 3 expecting `bag=2`. Its round ends in `ERR moved`, and the player chooses to keep the laptop's save.
+4. As README says, it remembers generation 2 and goes round again. The bag gets `ERR conflict`, the party gets `WHOLE`, and it sends `PUBLISH q @2 bag=2 party=3`.
+
+**The right answer.** README gives that choice two outcomes: this device's save is published, or it's refused "and the player first has to restore a save that it follows from". So the desk's save 2 should stay until that restore. A party with another game's bag is the mixture that SPEC.md exists to stop.
+
+**What it did.** It replied `PUBLISHED 3`, and `DOWNLOAD q` gave the desk's bag with the laptop's party. Later rounds got `ERR conflict` and `CURRENT 3`, so the mixture stayed published, and nothing in `HISTORY` or `DOWNLOAD` marks it. Save 2 was still kept, and `RESTORE q @3 1` and another round did publish the laptop's.
+
+- **One device is enough.** Do steps 1 and 2, load save 1 in the game, play to the laptop's files, and do step 4.
+- **It can happen with no error at all.** In step 4, let the laptop's game write bag 3 after the party is read. Both files get `WHOLE`, and `PUBLISH q @2 bag=3 party=3` gives `PUBLISHED 3`, again with the desk's bag 2. So an uploader that stops at `ERR conflict` isn't safe either.
+
+The revision numbers do agree, so no claim is broken. It isn't the named limit that devices share *unpublished* revisions: the wrong bag is the published one, and the uploader sent nothing but its own true files.
+
+### What else was tried
+- 150 games of up to 123 files, whose expectations change as the party travels, rewritten during 6,000 rounds of README's uploader. Each caught up, and the search never gave up. Where one file expected all the towns, only real moments were published.
+- 70,000 saves in one slot, and 1,000 saves of 256 files. No `PUBLISH` took over 0.1 s.
+- Fifty players sending 9.4 GiB at once, and 150 slow downloads during uploads, each in 384 MB of memory. Filling the memory with saves gave `ERR down`, and `DOWNLOAD`, `DELETE` and a restart still worked.
+- The time limits, in real time. The largest download finished at 38.5 KB/s, and at 30 KB/s was reset after half an hour. Pipelined uploads and downloads ran for over three minutes, and an idle connection was closed after five.
+- Half-closed connections, CRLF, a bad line with 30 MB behind it, and a download piped back in.
+- Forty stops by SIGTERM, SIGINT or SIGHUP among eight busy players. No acknowledged save was lost.
+- Upgrading 1.9 GiB from before history, with a stop partway, and going back to two older builds. Neither of those harmed the data.
+- A data folder that's reached through a link, or swapped for a copy while in use, which gave `ERR down` at the next large upload.
+- One `PIECE` that tears eight nearly finished revisions of 16 MiB. That worked in 384 MB of memory, but in 128 MB the connection was reset.
+- Twenty-one forms of `TOKENS`. A token with a space in it, or of 1,120 bytes, is accepted at the start but can never sign in.
+
+### For the owner to decide
+README.md or NOTES.md names each of these gaps or limits, and the last review didn't list them. Each was seen. The worst come first, numbered on from that review's.
+
+11. **Another device can swap a file just before a `PUBLISH`.** After step 1 above, the desk sends its bag 2 and party 2, and the laptop then sends its own bag 2. The desk's `PUBLISH q @1 bag=2 party=2` publishes the laptop's bag with the desk's party, though every `FILE` and `PIECE` was accepted. Should `PUBLISH` be able to give each file's SHA-256?
+12. **A game that renames all of its files is never saved again, and the player isn't told.** Play 1, and then send only `bag.dat` and `party.dat`. Revisions 2, 3 and 50 each got `ERR not_newer`, after which README's uploader just waits for the next save. Should such a set count as newer, or should the uploader tell the player?
+13. **Paused downloads can use up the memory.** With 150 downloads that each paused for up to 50 s, and six players uploading flat out, the server grew to 1.3 GB. With `STET_MEMORY=384M`, thousands of writes got `ERR down`, and 749 downloads of a save that was still published were reset. Fifty paused downloads did no harm, and it recovered afterward. Should downloads be limited in number?
+14. **Switching between two saves pushes out the other eight.** Play 1 to 10, and restore the ninth and the tenth in turn, nine times in all. `HISTORY` then has only copies of those two. Should a restored save take a second place among the ten?
+15. **A save that's far too large never gets `ERR too_large`.** With 37 files of 16 MiB, the last gets `ERR full` after every `DISCARD`, so README's uploader would send 576 MiB a round forever. A file of over 16 MiB, a 257th file or a name like `New Town.sav` gets `ERR bad`, for which it has no step. Should it check the limits first, and tell the player?
