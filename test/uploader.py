@@ -1,0 +1,99 @@
+# The uploader that README.md describes, so that its steps can be tested. Change the two together.
+import hashlib
+from collections import namedtuple
+
+from harness import PIECE_SIZE
+
+MAX_ROUNDS = 12  # No test needs more, unless the uploader would never stop.
+
+GameFile = namedtuple("GameFile", "revision contents expects")
+
+
+class Uploader:
+    # `folder` maps names to GameFiles. `meanwhile` is called before each read of one, so that the
+    # game or another device can act at that point.
+    def __init__(self, client, slot, folder, generation=0, meanwhile=lambda: None):
+        self.client = client
+        self.slot = slot
+        self.folder = folder
+        self.generation = generation
+        self.meanwhile = meanwhile
+        self.requests = []
+
+    # Goes in rounds until it stops. Returns what it tells the player, if anything.
+    def run(self):
+        previous = None
+        for _ in range(MAX_ROUNDS):
+            names = list(self.folder)
+            reply = self.round(names)
+            if reply == "CURRENT":
+                return None
+            elif reply == "ERR moved":
+                return "another device has replaced the save"
+            elif reply == "ERR not_newer":
+                if list(self.folder) == names:
+                    return None
+            elif reply == "ERR too_large":
+                return "this save is over 64 MiB"
+            elif reply in ("ERR old", "ERR conflict"):
+                if reply == previous:
+                    return "the server has a later or a different copy of a file"
+            elif reply == "ERR full":
+                assert self.ask(f"DISCARD {self.slot}") == "OK"
+            else:
+                assert reply in ("REREAD", "PUBLISHED"), f"README.md has no step for {reply}"
+            previous = reply
+        raise AssertionError(f"the uploader never stops, and last got {reply}")
+
+    # What the player may choose after ERR moved.
+    def keep_own_save(self):
+        count = int(self.ask(f"HISTORY {self.slot}").split()[1])
+        saves = [self.client.line() for _ in range(count)]
+        self.generation = int(saves[0].split()[0])
+
+    # Returns the reply that decides what to do next, without its numbers.
+    def round(self, names):
+        refusal = None
+        revisions = {}
+        for name in names:
+            game_file = self.read(name)
+            revisions[name] = game_file.revision
+            reply = self.send_file(name, game_file)
+            if reply in ("ERR old", "ERR conflict"):
+                refusal = reply
+            elif reply not in ("WHOLE", "TORN", "ERR unannounced"):
+                return reply
+
+        reply = self.publish(f"{name}={revision}" for name, revision in revisions.items())
+        return reply if reply == "ERR moved" else refusal or reply
+
+    def send_file(self, name, game_file):
+        revision, contents, expects = game_file
+        digest = hashlib.sha256(contents).hexdigest()
+        expected = "".join(f" {other}={at}" for other, at in expects.items())
+        reply = self.ask(f"FILE {self.slot} {name} {revision} {len(contents)} {digest}{expected}")
+        for number in map(int, reply.split()[1:] if reply.startswith("SEND") else []):
+            revision, contents, _ = self.read(name)
+            piece = contents[number * PIECE_SIZE : (number + 1) * PIECE_SIZE]
+            reply = self.ask(f"PIECE {self.slot} {name} {revision} {number} {len(piece)}", piece)
+            if not reply.startswith("MORE"):
+                break
+        return reply
+
+    def publish(self, words):
+        reply = self.ask(f"PUBLISH {self.slot} @{self.generation} {' '.join(words)}")
+        verb, number, *_ = reply.split()
+        if verb == "PUBLISHED":
+            self.generation = int(number)
+        elif verb == "REREAD":
+            for _ in range(int(number)):
+                self.client.line()
+        return reply if verb == "ERR" else verb
+
+    def read(self, name):
+        self.meanwhile()
+        return self.folder[name]
+
+    def ask(self, request, body=b""):
+        self.requests.append(request)
+        return self.client.ask(request, body)
