@@ -725,6 +725,86 @@ test "when two devices publish from the same generation at once, only one replac
   })
 }
 
+// A device's own copies of a bag, which expects nothing, and of a party that expects bag 2.
+fn own_files(device: Str, bag: Int, party: Int) -> List<Sample> {
+  [sample("bag", bag), sample("party", party, "bag=2")].map(
+    each => each.with_text("{device} {each.name} {each.header.revision}")
+  )
+}
+
+// Gives each file its revision and its hash.
+fn publish_own(current: Int, game_files: [Sample]) -> Text {
+  listed = game_files.map(each => "{each.name}={each.header.revision}:{each.hash()}")
+  "PUBLISH quest @{current} {listed.join(" ")}\n"
+}
+
+test "a PUBLISH with hashes is refused if the published copy of a given revision is another's" {
+  (desk, laptop) = (own_files("desk", 2, 2), own_files("laptop", 2, 3))
+  with_first_save(() => {
+    expect play("ann", desk) == "PUBLISHED 2\n"
+    sign_in("laptop")
+    expect send("laptop", laptop[0].announcement()) == "ERR conflict\n"
+    upload("laptop", laptop[1..])
+    expect send("laptop", publish_own(2, laptop)) == "ERR conflict\n"
+    expect send("laptop", publish_own(1, laptop)) == "ERR moved\n"
+    expect send("laptop", publish_own(2, [laptop[0], sample("party", 1)])) == "ERR old\n"
+    expect download("laptop") == as_downloaded(2, desk)
+
+    expect send("laptop", "RESTORE quest @2 1\n") == "PUBLISHED 3\n"
+    upload("laptop", laptop)
+    expect send("laptop", publish_own(3, laptop)) == "PUBLISHED 4\n"
+    expect download("laptop") == as_downloaded(4, laptop)
+    expect send("laptop", publish_own(4, laptop)) == "CURRENT 4\n"
+    expect send("ann", "PUBLISH quest @4 bag=2:{desk[0].hash()} party\n") == "ERR conflict\n"
+  })
+}
+
+test "hashes pass over the published copy of an earlier revision, and revisions alone don't" {
+  (desk, laptop) = (own_files("desk", 2, 2), own_files("laptop", 3, 3))
+  with_first_save(() => {
+    expect play("ann", desk) == "PUBLISHED 2\n"
+    sign_in("laptop")
+    upload("laptop", laptop)
+    expect send("laptop", publish_own(2, laptop)) == "REREAD 1\nparty behind bag\n"
+    expect download("laptop") == as_downloaded(2, desk)
+
+    expect send("laptop", "PUBLISH quest @2 bag=3 party=3\n") == "PUBLISHED 3\n"
+  })
+}
+
+test "a file that another device has swapped is missing, and no other is behind it" {
+  (desk, laptop) = (own_files("desk", 2, 2), own_files("laptop", 2, 3))
+  with_first_save(() => {
+    upload("ann", desk)
+    sign_in("laptop")
+    match each(0..3) {
+      0 => upload("laptop", laptop[..1])
+      1 => upload("laptop", [sample("bag", 2, "party=3")])
+      else => expect send("laptop", laptop[0].announcement()) == "SEND 0\n"
+    }
+
+    expect send("ann", publish_own(1, desk)) == "REREAD 1\nbag missing\n"
+
+    upload("ann", desk[..1])
+    expect send("ann", publish_own(1, desk)) == "PUBLISHED 2\n"
+    expect download("ann") == as_downloaded(2, desk)
+  })
+}
+
+test "an earlier set is only published if its hashes are given, and what's passed over stays" {
+  with_saves(["a"], () => {
+    [bag, party] = moment(2) else panic("a moment has two files")
+    later_bag = moment(3)[0]
+    upload("ann", [bag, party, later_bag])
+    expect send("ann", publish_own(1, [later_bag, party])) == "REREAD 1\nparty behind bag\n"
+
+    listed = "bag=3:{later_bag.hash()}:{bag.hash()} party=2:{party.hash()}"
+    expect send("ann", "PUBLISH quest @1 {listed}\n") == "PUBLISHED 2\n"
+    expect download("ann") == as_downloaded(2, moment(2))
+    expect send("ann", later_bag.announcement()) == "WHOLE\n"
+  })
+}
+
 test "when the search gives up, the reply says so and still names files to read again" {
   with_server(() => {
     sign_in("ann")
@@ -1441,6 +1521,24 @@ test "PUBLISH refuses a malformed revision, and a name that's listed twice in ei
   with_first_save(() => { expect send("ann", "PUBLISH quest {words}\n") == "ERR bad\n" })
 }
 
+test "PUBLISH refuses any colon but those before one to four hashes of a given revision" {
+  hash = sample("bag", 2).hash()
+  word = each(
+    "bag:{hash}",
+    "bag=:{hash}",
+    "bag=2:",
+    "bag=2:{hash}:",
+    "bag=2::{hash}",
+    "bag=2:{hash[1..]}",
+    "bag=2:{hash}00",
+    "bag=2:g{hash[1..]}",
+    "bag=2{":{hash}".repeat(5)}",
+    "bag=2 :{hash}",
+    "@1:{hash} bag=2",
+  )
+  with_first_save(() => { expect send("ann", "PUBLISH quest {word}\n") == "ERR bad\n" })
+}
+
 test "a generation that's malformed or out of place is refused" {
   line = each(
     "HISTORY quest 1",
@@ -1479,6 +1577,24 @@ test "the longest PUBLISH is answered" {
     words = names.map(name => "{name}=9223372036854775807")
     expect send("ann", "PUBLISH quest {words.join(" ")}\n")
       == "REREAD 256\n{names.map(name => "{name} missing\n").join("")}"
+  })
+}
+
+test "the longest PUBLISH with hashes is accepted, and any of a file's four may be the right one" {
+  set_time_limit(120s)
+  slot = "s".repeat(64)
+  files = List.filled_by(256, i => sample(i.zero_pad(64), Int.max_value(), size: 100))
+  words = files.map(each => {
+    wrong = List.filled_by(3, i => ":{i.zero_pad(64)}").join("")
+    "{each.name}={each.header.revision}{wrong}:{each.hash()}"
+  })
+
+  with_server(() => {
+    sign_in("ann")
+    for each in files { expect send_to(slot, each.requests()) == "SEND 0\nWHOLE\n" }
+
+    expect send("ann", "PUBLISH {slot} @{Int.max_value()} {words.join(" ")}\r\n") == "ERR moved\n"
+    expect send("ann", "PUBLISH {slot} @0 {words.join(" ")}\n") == "PUBLISHED 1\n"
   })
 }
 

@@ -61,8 +61,10 @@ pub fn published_files(state: State) -> Map<Name, Header>? {
 // The header as it's written in a FILE line.
 pub fn Sample.description(self) -> Text {
   expects = @header.expects.map((name, revision) => " {name}={revision}").join("")
-  "{@name} {@header.revision} {@header.size} {codec.hex(@header.digest)}{expects}"
+  "{@name} {@header.revision} {@header.size} {@hash()}{expects}"
 }
+
+pub fn Sample.hash(self) -> Text { codec.hex(@header.digest) }
 
 pub fn Sample.announcement(self) -> Text { "FILE quest {@description()}\n" }
 

@@ -53,6 +53,24 @@ def the_player_may_keep_a_later_save_from_another_device(client):
     assert is_published(client, laptop.folder)
 
 
+@case
+def keeping_a_save_that_parted_earlier_mixes_nothing(client):
+    desk = after_first_save(client)
+    desk.folder = moment("desk", 2, 2)
+    assert desk.run() is None
+
+    laptop = Uploader(client, "q", moment("laptop", 2, 3), generation=1)
+    assert "another device" in laptop.run()
+    laptop.keep_own_save()
+    assert "different copy" in laptop.run()
+    assert is_published(client, desk.folder)
+
+    assert client.restore("q", 2, 1) == "PUBLISHED 3"
+    laptop.keep_own_save()
+    assert laptop.run() is None
+    assert is_published(client, laptop.folder)
+
+
 server = start_server()
 try:
     for i, check in enumerate(CASES):
