@@ -1500,7 +1500,12 @@ test "a client without a valid token is turned away" {
 test "a bad line closes the connection, and the lines after it aren't run" {
   with_server(() => {
     sign_in("ann")
-    bad_line = each("HELLO\n", "PIECE quest party 1 0 65537\n", "{"x".repeat(40_000)}\n")
+    bad_line = each(
+      "HELLO\n",
+      "PIECE quest party 1 0 65537\n",
+      "{"x".repeat(40_000)}\n",
+      "{"x".repeat(100_000)}\n",
+    )
     reply = write_bytes("ann", bad_line + sample("party", 1).announcement(), 1s)
     expect reply.bytes() == "ERR bad\n" and reply.is_closed()
   })

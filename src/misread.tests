@@ -2,7 +2,7 @@
 // publishes and asks for is compared with what the game really saved.
 import random
 import ./cleanup
-import ./publish { Manifest, Outcome }
+import ./publish { Given, Manifest, Outcome }
 import ./samples { files_of, noon, published_files, remove_all, Sample, sample, slot, upload_all }
 import ./state { State }
 import ./upload { Piece }
@@ -41,7 +41,8 @@ fn send_somehow(edit state: State, edit rng: random.Rng, game_file: Sample) {
 }
 
 fn publish_giving_revisions(edit state: State, files: [Sample]) -> Outcome {
-  manifest: Manifest = Map.of(files, each => (each.name, some(each.header.revision)))
+  manifest: Manifest =
+    Map.of(files, each => (each.name, some(Given { revision: each.header.revision })))
   outcome = publish.attempt(edit state, slot, manifest, noon)
   if outcome is :published(_) {
     remove_all(edit state, cleanup.superseded(state, slot))

@@ -1,11 +1,13 @@
 // Parses requests and words replies. README.md describes both.
 import codec
 import ./file { Digest, FileSize, Header, Name, PieceLength, Revision }
-import ./publish { Manifest }
+import ./publish { Given, Manifest }
 import ./reading { Progress }
 import ./rejection { Rejection }
 import ./reread
 import ./save { Generation, Save }
+
+const max_given_digests = 4  // for one file of a PUBLISH
 
 // Every request is about one of the player's slots.
 pub data Request { slot: Name, command: Command }
@@ -36,7 +38,7 @@ fn parse_command(verb: Str, arguments: [Str]) -> Command? {
     ("FILE", [name, revision, size, digest, ..]) => :announce(try Name.of(name), Header {
       revision: try parse_revision(revision),
       size: try FileSize.of(try size.parse_digits(10)),
-      digest: try Digest.of(try codec.from_hex(digest)),
+      digest: try parse_digest(digest),
       expects: try parse_expectations(name, arguments[4..]),
     })
     ("PIECE", [name, revision, number, length]) => :piece(
@@ -61,6 +63,8 @@ fn parse_command(verb: Str, arguments: [Str]) -> Command? {
 
 fn parse_revision(word: Str) -> Revision? { Revision.of(try word.parse_digits(10)) }
 
+fn parse_digest(word: Str) -> Digest? { Digest.of(try codec.from_hex(word)) }
+
 fn parse_generation(word: Str) -> Generation? { Generation.of(try word.parse_digits(10)) }
 
 // The word is like "@3".
@@ -80,7 +84,7 @@ fn parse_expectations(own_name: Str, words: [Str]) -> Map<Name, Revision>? {
   expects
 }
 
-// Each word is like "inventory" or "inventory=4", and names a different file.
+// Each word is like "inventory", "inventory=4" or "inventory=4:HASH", and names a different file.
 fn parse_manifest(words: [Str]) -> Manifest? {
   if words.size > file.max_files { return none }
   var manifest: Manifest = Map()
@@ -88,10 +92,23 @@ fn parse_manifest(words: [Str]) -> Manifest? {
     (before, after) = word.cut('=')
     name = try Name.of(before)
     if manifest.has(name) { return none }
-    manifest[name] = if after is some(digits) { some(try parse_revision(digits)) } else { none }
+    manifest[name] = if after is some(given) { some(try parse_given(given)) } else { none }
   }
 
   manifest
+}
+
+// The text is like "4" or "4:HASH:HASH".
+fn parse_given(text: Str) -> Given? {
+  (revision, after) = text.cut(':')
+  var given = Given { revision: try parse_revision(revision) }
+  hashes = after else return given
+  for hash in hashes.split(':') {
+    if given.digests.size == max_given_digests { return none }
+    given.digests.push(try parse_digest(hash))
+  }
+
+  given
 }
 
 pub fn announcement_reply(progress: Progress) -> Text {

@@ -42,9 +42,21 @@ test "a save lists from 1 to 256 different files" {
 }
 
 test "any file of a save may be given a revision" {
-  manifest: Manifest = Map.of_pairs([("bag", some(0)), ("inn", none), ("party", some(92))])
+  manifest: Manifest = Map.of_pairs([
+    ("bag", some(Given { revision: 0 })),
+    ("inn", none),
+    ("party", some(Given { revision: 92 })),
+  ])
   expect parse_request("PUBLISH quest bag=0 inn party=92")
     == Request { slot: "quest", command: :publish(none, manifest) }
+}
+
+test "a given revision may have up to four hashes, which are written as in FILE" {
+  count = each(0..=5)
+  given = Given { revision: 3, digests: List.filled(count, List.filled(32, u8(0xab))) }
+  hashes = ":{each(digest, digest.upper_ascii())}".repeat(count)
+  expect parse_manifest(["bag=3{hashes}"])?.get("bag")
+    == if count <= 4 { some(some(given)) } else { none }
 }
 
 test "the current generation may come before a save's files, and isn't one of them" {
@@ -59,4 +71,5 @@ test "no line makes the parser panic" (line: List<u8>) {
   _ = parse_request(line)
   _ = parse_request(concat(["FILE quest party 1 5 {digest} ", line]))
   _ = parse_request(concat(["PUBLISH quest bag=", line]))
+  _ = parse_request(concat(["PUBLISH quest bag=1:", line]))
 }

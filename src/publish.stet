@@ -2,7 +2,7 @@
 // is replaced in one step or not at all.
 part publish_proof
 
-import ./file { Name, Revision }
+import ./file { Digest, Name, Revision }
 import ./history
 import ./quota
 import ./reading { Reading }
@@ -12,8 +12,12 @@ import ./save { Files, Generation, Save }
 import ./search { Candidates }
 import ./state { is_earliest_first, ReadingId, SlotId, State }
 
-// The files that make up a save. Each may be given the revision that the uploader last read.
-pub type Manifest = Map<Name, Revision?>
+// The revision of a file that the uploader last read, and the SHA-256s of the copies that are its
+// own. Without any of those, every copy counts as its own.
+pub data Given { revision: Revision, digests: List<Digest> = [] }
+
+// The files that make up a save. A bare name is given nothing.
+pub type Manifest = Map<Name, Given?>
 
 pub type Outcome =
   | published(generation: Int)
@@ -71,9 +75,14 @@ pub fn attempt(edit state: State, slot: SlotId, manifest: Manifest, now: Moment)
   claim if was.is_valid() and succeeds and result is :published(_) {
     every name, given in manifest {
       if given is some(highest) {
-        state.published_revision(slot, name) is some(revision) and revision <= highest
+        state.published_revision(slot, name) is some(revision) and revision <= highest.revision
       }
     }
+  }
+
+  // **A file that's given hashes is only published, or called CURRENT, if it has one of them.**
+  claim if was.is_valid() and succeeds and result is :published(_) | :current(_) {
+    has_own_copies(state, slot, manifest)
   }
 
   // **No other revision gets in the way of the given ones.** Say that they're those of the complete
@@ -207,7 +216,8 @@ fn is_outdated(manifest: Manifest, kept: Save) -> Bool {
   claim result == gives_old_revision(manifest, kept)
 
   kept.files.any(
-    (name, published) => manifest.get(name) is some(some(given)) and given < published.revision
+    (name, published) => manifest.get(name) is some(some(given))
+      and given.revision < published.revision
   )
 }
 
@@ -238,8 +248,12 @@ fn latest_readings(held: Held, manifest: Manifest) -> Latest {
 }
 
 // A given revision counts as the file's latest, even if the server has only others.
-fn latest_reading(readings: [Reading], given: Revision?) -> Reading? {
-  revision = given else return readings.last()
+fn latest_reading(readings: [Reading], given: Given?) -> Reading? {
+  own = given else return readings.last()
+  reading_at(readings, own.revision)
+}
+
+fn reading_at(readings: [Reading], revision: Revision) -> Reading? {
   readings.first_where(each => each.header.revision == revision)
 }
 
@@ -292,11 +306,11 @@ fn candidates(held: Held, manifest: Manifest, last: Save?) -> List<Candidates> {
   files.sorted_by(each => if last is some(kept) and kept.files.has(each.name) { 0 } else { 1 })
 }
 
-fn usable_headers(readings: [Reading], earliest: Int, given: Revision?) -> List<Header> {
+fn usable_headers(readings: [Reading], earliest: Int, given: Given?) -> List<Header> {
   claim are_usable(result, readings, earliest, given)
   claim if is_earliest_first(readings) { search.is_latest_first(result) }
 
-  highest = given else Int.max_value()
+  highest = given?.revision else Int.max_value()
   usable =
     readings.filter(each => each.progress is :whole and earliest <= each.header.revision <= highest)
   usable.reversed().map(each => each.header)
@@ -314,8 +328,7 @@ fn successor(last: Save?, generation: Int, files: Files, held: Held, now: Moment
   }
 
   stamps = files.map((name, header) => {
-    chosen =
-      latest_reading(held[name], header.revision) else panic("the search proposes held files")
+    chosen = reading_at(held[name], header.revision) else panic("the search proposes held files")
     (name, chosen.stamp)
   })
 

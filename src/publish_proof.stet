@@ -14,8 +14,19 @@ pub spec fn is_complete(set: Files, state: State, slot: SlotId, manifest: Manife
   }
 }
 
-spec fn is_passed_over(revision: Int, given: Revision?) -> Bool {
-  given is some(highest) and revision > highest
+spec fn is_passed_over(revision: Int, given: Given?) -> Bool {
+  given is some(highest) and revision > highest.revision
+}
+
+// The published save has each file that was given hashes, and that copy has one of them.
+spec fn has_own_copies(state: State, slot: SlotId, manifest: Manifest) -> Bool {
+  state.saves.row(slot) is some(kept) and every name, given in manifest {
+    if given is some(own) and own.digests.size > 0 {
+      kept.files.get(name) is some(version)
+        and state.whole_header(saved_id(slot, name, version)) is some(header)
+        and own.digests.has(header.digest)
+    }
+  }
 }
 
 spec fn gives_old_revision(manifest: Manifest, last: Save?) -> Bool {
@@ -25,8 +36,9 @@ spec fn gives_old_revision(manifest: Manifest, last: Save?) -> Bool {
 }
 
 spec fn gives_revisions_of(manifest: Manifest, set: Files) -> Bool {
-  (every name, _ in manifest { set.has(name) })
-    and every name, header in set { manifest.has(name) and manifest[name] == header.revision }
+  (every name, _ in manifest { set.has(name) }) and every name, header in set {
+    manifest.has(name) and manifest[name]?.revision == header.revision
+  }
 }
 
 // None of the set's revisions has arrived whole under a different header.
@@ -77,7 +89,7 @@ pub spec fn is_current(state: State, slot: SlotId, manifest: Manifest) -> Bool {
     and (every name, _ in manifest { kept.files.has(name) })
     and every name, version in kept.files {
       manifest.has(name) and match manifest[name] {
-        some(given) => given == version.revision
+        some(given) => given.revision == version.revision
         none => has_none_after(state, slot, name, version.revision)
       }
     }
@@ -94,7 +106,7 @@ spec fn has_none_after(state: State, slot: SlotId, name: Name, revision: Int) ->
 pub spec fn is_latest(latest: Latest, state: State, slot: SlotId, manifest: Manifest) -> Bool {
   (every name, _ in manifest { latest.has(name) }) and every name, reading in latest {
     manifest.has(name) and match manifest[name] {
-      some(given) => identical(state.readings.row((slot, name, given)), reading)
+      some(given) => identical(state.readings.row((slot, name, given.revision)), reading)
       none => is_highest(reading, state, slot, name)
     }
   }
@@ -114,17 +126,12 @@ spec fn is_held(held: Held, state: State, slot: SlotId, manifest: Manifest) -> B
   }
 }
 
-spec fn is_in_range(revision: Int, earliest: Int, given: Revision?) -> Bool {
+spec fn is_in_range(revision: Int, earliest: Int, given: Given?) -> Bool {
   revision >= earliest and not is_passed_over(revision, given)
 }
 
 // The headers are just those of the whole readings from revision `earliest` to any given one.
-spec fn are_usable(
-  headers: [Header],
-  readings: [Reading],
-  earliest: Int,
-  given: Revision?,
-) -> Bool {
+spec fn are_usable(headers: [Header], readings: [Reading], earliest: Int, given: Given?) -> Bool {
   (every header in headers {
     is_in_range(header.revision, earliest, given)
       and any one in readings { one.progress is :whole and identical(one.header, header) }
@@ -173,7 +180,7 @@ spec fn are_whole_since(
   state: State,
   slot: SlotId,
   earliest: Int,
-  given: Revision?,
+  given: Given?,
 ) -> Bool {
   (every header in each.headers {
     is_in_range(header.revision, earliest, given) and has_whole(state, slot, each.name, header)

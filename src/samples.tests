@@ -3,7 +3,7 @@ import codec
 import sha256
 import ./cleanup
 import ./file { Header, Name, Revision }
-import ./publish { Manifest }
+import ./publish { Given, Manifest }
 import ./state { saved_id, SlotId, State }
 import ./upload { Piece }
 
@@ -45,7 +45,7 @@ pub fn bare(names: [Name]) -> Manifest { Map.of(names, name => (name, none)) }
 
 // `revisions` is like "inventory=4 town=2".
 pub fn giving(revisions: Str) -> Manifest {
-  Map.of_pairs(parse_revisions(revisions).map((name, revision) => (name, some(revision))))
+  Map.of_pairs(parse_revisions(revisions).map((name, revision) => (name, some(Given { revision }))))
 }
 
 pub fn files_of(game_files: [Sample]) -> Map<Name, Header> {

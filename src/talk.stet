@@ -19,7 +19,7 @@ import ./state { database, SlotId, State }
 import ./upload
 
 const max_token_line_size = 1_024
-const max_line_size = 32 << 10  // The longest header, with every expectation, takes about 22 KB.
+const max_line_size = 96 << 10  // The longest PUBLISH, with every hash, takes about 88 KB.
 
 pub const options: listener.Options = listener.Options {
   idle_timeout: 5m,
