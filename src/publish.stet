@@ -2,7 +2,7 @@
 // is replaced in one step or not at all.
 part publish_proof
 
-import ./file { Digest, Name, Revision }
+import ./file { Digest, Header, Name, Revision }
 import ./history
 import ./quota
 import ./reading { Reading }
@@ -15,6 +15,13 @@ import ./state { is_earliest_first, ReadingId, SlotId, State }
 // The revision of a file that the uploader last read, and the SHA-256s of the copies that are its
 // own. Without any of those, every copy counts as its own.
 pub data Given { revision: Revision, digests: List<Digest> = [] }
+
+// Whether the request may use this copy of the file. It passes over any other.
+fn Given.allows(self, header: Header) -> Bool {
+  claim result == not is_passed_over(header, self)
+
+  header.revision <= @revision and (@digests.is_empty() or @digests.has(header.digest))
+}
 
 // The files that make up a save. A bare name is given nothing.
 pub type Manifest = Map<Name, Given?>
@@ -95,7 +102,7 @@ pub fn attempt(edit state: State, slot: SlotId, manifest: Manifest, now: Moment)
           is_published(disk, state, slot)
         }
         :current(_) => is_published(disk, state, slot)
-        :reread(asked, _) => if save.agrees(disk) and has_no_other_copy(disk, was, slot) {
+        :reread(asked, _) => if save.agrees(disk) and has_no_other_copy(disk, was, slot, manifest) {
           have_not_arrived(asked, disk, was, slot)
         }
       }
@@ -119,8 +126,16 @@ pub fn attempt(edit state: State, slot: SlotId, manifest: Manifest, now: Moment)
   // **A given revision that's before the published one is rejected.**
   claim (fails Rejection.old) == gives_old_revision(manifest, last_save)
 
+  // **So is the published revision, if that copy has none of the given hashes.**
+  claim if was.is_valid() and not gives_old_revision(manifest, last_save) {
+    (fails Rejection.conflict) == gives_other_copy(was, slot, manifest)
+  }
+
   // **No other rejection hides a file to read again.**
-  claim if was.is_valid() and fails and not gives_old_revision(manifest, last_save) {
+  claim if was.is_valid()
+      and fails
+      and not gives_old_revision(manifest, last_save)
+      and not gives_other_copy(was, slot, manifest) {
     any latest: Latest {
       is_latest(latest, was, slot, manifest) and reread.needed(latest).is_empty()
     }
@@ -140,11 +155,15 @@ pub fn attempt(edit state: State, slot: SlotId, manifest: Manifest, now: Moment)
 
   proof current_has_no_newer_set(state, slot, manifest)
   proof old_revision_has_no_newer_set(state, slot, manifest)
+  proof other_copy_has_no_newer_set(state, slot, manifest)
   last = state.saves.get(slot)
   if last is some(kept) and is_outdated(manifest, kept) { fail Rejection.old }
 
-  next_generation = state.last_generation(slot) + 1
   held = held_readings(state, slot, manifest)
+  proof conflict_is_other_copy(held, state, slot, manifest)
+  if last is some(kept) and has_conflict(held, manifest, kept) { fail Rejection.conflict }
+
+  next_generation = state.last_generation(slot) + 1
   files = candidates(held, manifest, last)
   answer = search.best_set(files)
   prove if state.is_valid() { is_right_answer(answer, state, slot, manifest) } by {
@@ -173,12 +192,17 @@ pub fn attempt(edit state: State, slot: SlotId, manifest: Manifest, now: Moment)
 
     prove every name, header in best { next.revision_of(name) == header.revision }
     history.replace_save(edit state, slot, next)
+    prove if was.is_valid() { has_own_copies(state, slot, manifest) } by {
+      published_set_has_own_copies(state, was, slot, manifest, best, next)
+    }
+
     return :published(next.generation)
   }
 
   latest = latest_readings(held, manifest)
   prove if state.is_valid() { is_latest(latest, state, slot, manifest) }
   proof up_to_date_is_current(latest, state, slot, manifest)
+  proof current_has_own_copies(state, slot, manifest)
   prove every disk: Files {
     if is_current(was, slot, manifest) and gives_revisions_of(manifest, disk) {
       is_published(disk, was, slot)
@@ -194,7 +218,7 @@ pub fn attempt(edit state: State, slot: SlotId, manifest: Manifest, now: Moment)
     if was.is_valid()
         and gives_revisions_of(manifest, disk)
         and save.agrees(disk)
-        and has_no_other_copy(disk, was, slot) {
+        and has_no_other_copy(disk, was, slot, manifest) {
       have_not_arrived(rereads, disk, was, slot)
     }
   } by {
@@ -218,6 +242,15 @@ fn is_outdated(manifest: Manifest, kept: Save) -> Bool {
   kept.files.any(
     (name, published) => manifest.get(name) is some(some(given))
       and given.revision < published.revision
+  )
+}
+
+// The published reading is always held, so it's only absent if the request passes over it.
+fn has_conflict(held: Held, manifest: Manifest, kept: Save) -> Bool {
+  held.any(
+    (name, readings) => manifest.get(name) is some(some(given))
+      and kept.revision_of(name) == given.revision
+      and latest_reading(readings, given) is none
   )
 }
 
@@ -247,10 +280,12 @@ fn latest_readings(held: Held, manifest: Manifest) -> Latest {
   Map.of_pairs(held.map((name, readings) => (name, latest_reading(readings, manifest[name]))))
 }
 
-// A given revision counts as the file's latest, even if the server has only others.
+// A given revision counts as the file's latest, even if the server has only others, or only a copy
+// that's passed over.
 fn latest_reading(readings: [Reading], given: Given?) -> Reading? {
   own = given else return readings.last()
-  reading_at(readings, own.revision)
+  held = try reading_at(readings, own.revision)
+  if own.allows(held.header) { held } else { none }
 }
 
 fn reading_at(readings: [Reading], revision: Revision) -> Reading? {
@@ -310,9 +345,11 @@ fn usable_headers(readings: [Reading], earliest: Int, given: Given?) -> List<Hea
   claim are_usable(result, readings, earliest, given)
   claim if is_earliest_first(readings) { search.is_latest_first(result) }
 
-  highest = given?.revision else Int.max_value()
-  usable =
-    readings.filter(each => each.progress is :whole and earliest <= each.header.revision <= highest)
+  usable = readings.filter(
+    each => each.progress is :whole
+      and each.header.revision >= earliest
+      and (given is not some(own) or own.allows(each.header))
+  )
   usable.reversed().map(each => each.header)
 }
 

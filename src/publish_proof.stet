@@ -2,20 +2,21 @@
 // stored rows directly, and share no lookup with the code.
 part of publish
 
-import ./file { Header }
-import ./state { is_content_with, saved_id }
+import ./state { FileId, is_content_with, saved_id }
 
 // The set has just the listed files, each has arrived whole and isn't passed over, and they agree.
 pub spec fn is_complete(set: Files, state: State, slot: SlotId, manifest: Manifest) -> Bool {
   save.agrees(set) and (every name, _ in manifest { set.has(name) }) and every name, header in set {
     manifest.has(name)
       and has_whole(state, slot, name, header)
-      and not is_passed_over(header.revision, manifest[name])
+      and not is_passed_over(header, manifest[name])
   }
 }
 
-spec fn is_passed_over(revision: Int, given: Given?) -> Bool {
-  given is some(highest) and revision > highest.revision
+spec fn is_passed_over(header: Header, given: Given?) -> Bool {
+  given is some(own)
+    and (header.revision > own.revision
+      or (own.digests.size > 0 and not own.digests.has(header.digest)))
 }
 
 // The published save has each file that was given hashes, and that copy has one of them.
@@ -31,21 +32,34 @@ spec fn has_own_copies(state: State, slot: SlotId, manifest: Manifest) -> Bool {
 
 spec fn gives_old_revision(manifest: Manifest, last: Save?) -> Bool {
   last is some(kept) and any name, given in manifest {
-    kept.files.has(name) and is_passed_over(kept.files[name].revision, given)
+    kept.files.has(name) and given is some(own) and own.revision < kept.files[name].revision
   }
 }
 
+// Some given revision is the published one, and that copy has none of the file's hashes.
+spec fn gives_other_copy(state: State, slot: SlotId, manifest: Manifest) -> Bool {
+  state.saves.row(slot) is some(kept) and any name, given in manifest {
+    kept.files.has(name)
+      and given?.revision == kept.files[name].revision
+      and state.readings.row((slot, name, kept.files[name].revision)) is some(held)
+      and is_passed_over(held.header, given)
+  }
+}
+
+// Any file that's given hashes is given the set's among them.
 spec fn gives_revisions_of(manifest: Manifest, set: Files) -> Bool {
   (every name, _ in manifest { set.has(name) }) and every name, header in set {
-    manifest.has(name) and manifest[name]?.revision == header.revision
+    manifest.has(name)
+      and manifest[name]?.revision == header.revision
+      and not is_passed_over(header, manifest[name])
   }
 }
 
-// None of the set's revisions has arrived whole under a different header.
-spec fn has_no_other_copy(set: Files, state: State, slot: SlotId) -> Bool {
+// None of the set's revisions has arrived whole under a different header that isn't passed over.
+spec fn has_no_other_copy(set: Files, state: State, slot: SlotId, manifest: Manifest) -> Bool {
   every name, header in set {
     if state.readings.row((slot, name, header.revision)) is some(held) and held.progress is :whole {
-      identical(held.header, header)
+      identical(held.header, header) or is_passed_over(held.header, manifest.get(name) else none)
     }
   }
 }
@@ -82,10 +96,12 @@ pub spec fn all_sets_are_allowed(state: State, slot: SlotId, manifest: Manifest)
   }
 }
 
-// The published save has just the listed files, and every revision that was given. The slot has no
-// later reading of any of the other files, not even an unfinished or a torn one.
+// The published save has just the listed files, and every revision that was given, in a copy that
+// isn't passed over. The slot has no later reading of any of the other files, not even an
+// unfinished or a torn one.
 pub spec fn is_current(state: State, slot: SlotId, manifest: Manifest) -> Bool {
   state.saves.row(slot) is some(kept)
+    and not gives_other_copy(state, slot, manifest)
     and (every name, _ in manifest { kept.files.has(name) })
     and every name, version in kept.files {
       manifest.has(name) and match manifest[name] {
@@ -101,15 +117,20 @@ spec fn has_none_after(state: State, slot: SlotId, name: Name, revision: Int) ->
   }
 }
 
-// `latest` has just the listed files, each with the reading of its given revision, or of its
-// highest if none was given.
+// `latest` has just the listed files, each with the reading of its given revision unless that's
+// passed over, or of its highest if none was given.
 pub spec fn is_latest(latest: Latest, state: State, slot: SlotId, manifest: Manifest) -> Bool {
   (every name, _ in manifest { latest.has(name) }) and every name, reading in latest {
     manifest.has(name) and match manifest[name] {
-      some(given) => identical(state.readings.row((slot, name, given.revision)), reading)
+      some(given) => identical(given_reading(state, slot, name, given), reading)
       none => is_highest(reading, state, slot, name)
     }
   }
+}
+
+spec fn given_reading(state: State, slot: SlotId, name: Name, given: Given) -> Reading? {
+  held = try state.readings.row((slot, name, given.revision))
+  if is_passed_over(held.header, given) { none } else { held }
 }
 
 spec fn is_highest(reading: Reading?, state: State, slot: SlotId, name: Name) -> Bool {
@@ -126,18 +147,19 @@ spec fn is_held(held: Held, state: State, slot: SlotId, manifest: Manifest) -> B
   }
 }
 
-spec fn is_in_range(revision: Int, earliest: Int, given: Given?) -> Bool {
-  revision >= earliest and not is_passed_over(revision, given)
+spec fn is_in_range(header: Header, earliest: Int, given: Given?) -> Bool {
+  header.revision >= earliest and not is_passed_over(header, given)
 }
 
-// The headers are just those of the whole readings from revision `earliest` to any given one.
+// The headers are just those of the whole readings from revision `earliest` on that aren't
+// passed over.
 spec fn are_usable(headers: [Header], readings: [Reading], earliest: Int, given: Given?) -> Bool {
   (every header in headers {
-    is_in_range(header.revision, earliest, given)
+    is_in_range(header, earliest, given)
       and any one in readings { one.progress is :whole and identical(one.header, header) }
   })
     and every one in readings {
-      if one.progress is :whole and is_in_range(one.header.revision, earliest, given) {
+      if one.progress is :whole and is_in_range(one.header, earliest, given) {
         any header in headers { identical(one.header, header) }
       }
     }
@@ -183,11 +205,10 @@ spec fn are_whole_since(
   given: Given?,
 ) -> Bool {
   (every header in each.headers {
-    is_in_range(header.revision, earliest, given) and has_whole(state, slot, each.name, header)
+    is_in_range(header, earliest, given) and has_whole(state, slot, each.name, header)
   })
     and every header: Header {
-      if is_in_range(header.revision, earliest, given)
-          and has_whole(state, slot, each.name, header) {
+      if is_in_range(header, earliest, given) and has_whole(state, slot, each.name, header) {
         any one in each.headers { identical(one, header) }
       }
     }
@@ -329,11 +350,14 @@ proof fn arrived_file_is_not_reread(
   set: Files,
 ) {
   require is_latest(latest, state, slot, manifest), gives_revisions_of(manifest, set)
-  require state.is_valid(), save.agrees(set), has_no_other_copy(set, state, slot)
+  require state.is_valid(), save.agrees(set), has_no_other_copy(set, state, slot, manifest)
   claim have_not_arrived(reread.needed(latest), set, state, slot)
 
   prove every name, reading in latest {
-    set.has(name) and identical(state.readings.row((slot, name, set[name].revision)), reading)
+    set.has(name)
+      and manifest[name] is some(given)
+      and given.revision == set[name].revision
+      and identical(given_reading(state, slot, name, given), reading)
   }
 
   prove every name, reading in latest {
@@ -397,6 +421,54 @@ proof fn complete_set_is_ready(
   }
 }
 
+proof fn published_set_has_own_copies(
+  now: State,
+  was: State,
+  slot: SlotId,
+  manifest: Manifest,
+  set: Files,
+  next: Save,
+) {
+  require is_complete(set, was, slot, manifest), identical(now.saves.row(slot), some(next))
+  require every name, header in set { next.revision_of(name) == header.revision }
+  require now.has_saved_files(slot),
+    every id: ReadingId {
+      now.readings.row(id) is none or identical(now.readings.row(id), was.readings.row(id))
+    }
+
+  require every id: FileId { now.is_accounted_for(id) }
+  claim has_own_copies(now, slot, manifest)
+
+  prove every name, version in next.files {
+    now.earlier_files.row(saved_id(slot, name, version)) is none
+  } by {
+    prove now.is_accounted_for(saved_id(slot, name, version))
+  }
+}
+
+proof fn current_has_own_copies(state: State, slot: SlotId, manifest: Manifest) {
+  claim if state.is_valid() and is_current(state, slot, manifest) {
+    has_own_copies(state, slot, manifest)
+  }
+
+  if state.is_valid() and state.saves.row(slot) is some(kept) {
+    prove state.has_saved_files(slot)
+    prove every name, version in kept.files {
+      state.earlier_files.row(saved_id(slot, name, version)) is none
+    } by {
+      prove state.is_accounted_for(saved_id(slot, name, version))
+    }
+  }
+}
+
+proof fn conflict_is_other_copy(held: Held, state: State, slot: SlotId, manifest: Manifest) {
+  claim if state.is_valid()
+      and is_held(held, state, slot, manifest)
+      and state.saves.row(slot) is some(kept) {
+    has_conflict(held, manifest, kept) == gives_other_copy(state, slot, manifest)
+  }
+}
+
 proof fn up_to_date_is_current(latest: Latest, state: State, slot: SlotId, manifest: Manifest) {
   claim if state.is_valid()
       and is_latest(latest, state, slot, manifest)
@@ -414,6 +486,10 @@ proof fn current_has_given_revisions(state: State, slot: SlotId, manifest: Manif
 proof fn old_revision_has_no_newer_set(state: State, slot: SlotId, manifest: Manifest) {
   claim not (gives_old_revision(manifest, state.saves.row(slot))
     and has_newer_set(state, slot, manifest))
+}
+
+proof fn other_copy_has_no_newer_set(state: State, slot: SlotId, manifest: Manifest) {
+  claim not (gives_other_copy(state, slot, manifest) and has_newer_set(state, slot, manifest))
 }
 
 proof fn current_has_no_newer_set(state: State, slot: SlotId, manifest: Manifest) {

@@ -7,7 +7,7 @@ import ./reading { Reading }
 import ./save
 
 pub type Reason =
-  | missing         // The server has no reading of it.
+  | missing         // The server has no reading of it, or only one with none of the given hashes.
   | unfinished      // Some of its pieces haven't arrived.
   | torn            // It changed while it was read.
   | behind(Name)    // It's from an earlier moment than this other file.
@@ -16,7 +16,7 @@ pub type Reason =
 pub data Reread { file: Name, reason: Reason }
 
 // Each listed file, with the reading of its latest revision if the server has it. That's the
-// revision that the uploader gave, or else the highest.
+// revision that the uploader gave, or else the highest. A copy that's passed over doesn't count.
 pub type Latest = Map<Name, Reading?>
 
 pub fn needed(latest: Latest) -> List<Reread> {

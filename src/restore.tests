@@ -5,7 +5,7 @@ import server/saved_state
 import ./cleanup
 import ./deletion
 import ./file { Name }
-import ./publish
+import ./publish { Given, Manifest }
 import ./samples { noon, remove_all, Sample, sample, slot, upload_all }
 import ./state { saved_id }
 
@@ -43,22 +43,55 @@ fn Model.upload(edit self, sent: Sample) -> Text {
   "ok"
 }
 
-fn Model.publish(edit self, current: Int, names: [Name]) -> Text {
+fn Model.publish(edit self, current: Int, manifest: Manifest) -> Text {
   if current != @current() { return "moved" }
   last = @published()
+  if last.any(
+    (name, was) => given_for(manifest, name) is some(given) and given.revision < was.header.revision
+  ) {
+    return "old"
+  }
+
+  if last.any(
+    (name, was) => given_for(manifest, name) is some(given)
+      and given.revision == was.header.revision
+      and is_foreign(was, given)
+  ) {
+    return "conflict"
+  }
+
   var next = Map<Name, Sample>()
-  for name in names {
-    held = (last.values() + @unpublished).filter(each => each.name == name)
+  for name, given in manifest {
+    held = (last.values() + @unpublished).filter(
+      each => each.name == name
+        and (given is not some(own)
+          or (each.header.revision <= own.revision and not is_foreign(each, own)))
+    )
     next[name] = held.max_by(each => each.header.revision) else return "reread"
   }
 
-  if next == last { return "current" }
   advances = last.any((name, was) => next.get(name) is some(now) and now != was)
-  if not advances and last.any((name, _) => not next.has(name)) { return "not_newer" }
+  if next == last or (not advances and last.any((name, _) => not next.has(name))) {
+    if manifest.any(
+      (name, given) => given is some(own) and own.revision != next[name].header.revision
+    ) {
+      return "reread"
+    }
+
+    return if next == last { "current" } else { "not_newer" }
+  }
 
   @saves.push(next)
-  @unpublished.clear()  // Each was published, is earlier than one that was, or wasn't listed.
+  @unpublished.retain(
+    each => next.get(each.name) is some(now) and each.header.revision > now.header.revision
+  )
   "published"
+}
+
+fn given_for(manifest: Manifest, name: Name) -> Given? { try manifest.get(name) }
+
+fn is_foreign(held: Sample, given: Given) -> Bool {
+  given.digests.size > 0 and given.digests.all(digest => digest != held.header.digest)
 }
 
 fn Model.restore(edit self, current: Int, generation: Int) -> Text {
@@ -101,12 +134,27 @@ fn random_current(model: Model, edit rng: random.Rng) -> Int {
   if rng.below(8) == 0 { rng.below(model.saves.size + 2) } else { model.current() }
 }
 
+const texts: List<Text> = ["", "a", "b"]
+
+// Most names are bare. The others get a revision, with the hashes of any of the texts.
+fn random_manifest(names: [Name], edit rng: random.Rng) -> Manifest {
+  var manifest = samples.bare(names)
+  for name in names {
+    if rng.below(6) > 0 { continue }
+    own = texts.filter(_ => rng.below(2) == 0)
+    digests = own.map(text => sample(name, 0).with_text(text).header.digest)
+    manifest[name] = Given { revision: rng.below(6), digests }
+  }
+
+  manifest
+}
+
 fn take_random_step(edit state: State, edit model: Model, edit rng: random.Rng) {
   names: List<Name> = ["bag", "map", "town"]
   current = random_current(model, edit rng)
   match rng.below(16) {
     0..=7 => {
-      sent = sample(names[rng.below(3)], rng.below(6)).with_text(["", "a", "b"][rng.below(3)])
+      sent = sample(names[rng.below(3)], rng.below(6)).with_text(texts[rng.below(3)])
       expect model.upload(sent) == change(edit state, draft => {
         upload_all(edit draft, [sent])
         "ok"
@@ -114,11 +162,12 @@ fn take_random_step(edit state: State, edit model: Model, edit rng: random.Rng) 
     }
     8..=11 => {
       listed = names.filter(name => name == "bag" or rng.below(3) > 0)
+      manifest = random_manifest(listed, edit rng)
       reply = change(edit state, draft => {
-        outcome_name(publish.attempt_from(edit draft, slot, current, samples.bare(listed), noon))
+        outcome_name(publish.attempt_from(edit draft, slot, current, manifest, noon))
       })
 
-      expect reply == model.publish(current, listed)
+      expect reply == model.publish(current, manifest)
       if reply == "published" { remove_all(edit state, cleanup.superseded(state, slot)) }
     }
     12..=13 => {
