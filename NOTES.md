@@ -17,6 +17,7 @@ None.
 11. A request with `@current` never replaces or deletes any save but the one that it names.
 12. A DELETE removes the whole slot or nothing, even if the server crashes, and leaves every other slot as it was.
 13. Once I've deleted a slot, no later request downloads or publishes a file that I sent to it before, unless I send that file again.
+14. A file that I give hashes for is only published, or called `CURRENT`, if it has one of them.
 
 ## Other rules
 - A save is made of the files that the uploader lists when it asks to publish.
@@ -28,7 +29,7 @@ None.
 - If several sets fit, the search prefers later revisions, first of the published save's files and then of new ones, each in the order of their names.
 - If the preferred set is over the size limit, no other is tried. The reply names the files to read again, and is only `ERR too_large` once the latest revisions are whole and agree.
 - A file keeps eight unpublished revisions. A ninth evicts the earliest that's torn or unfinished, or else the earliest of all.
-- Publishing drops earlier revisions, and all revisions of any file that wasn't listed, even one that another connection is still sending.
+- Publishing drops earlier revisions, even those that its hashes passed over, and all revisions of any file that wasn't listed, even one that another connection is still sending.
 - DISCARD, and the cleanup after publishing, go a few files at a time. A revision that another connection publishes meanwhile is kept, but one that it only sends again may still be dropped. A crash can leave some behind, intact, until the next DELETE, DISCARD or new save.
 - The files of a save that's no longer kept, and those that RESTORE or DELETE drops, are out of reach at once. Their disk space is freed before the reply, or after a crash by the next DELETE, DISCARD or new save under that name. That includes a DELETE that gets `ERR moved`, as one that's sent again after the crash does.
 - Disk space counts as freed once the store holds none of those pieces. Its files shrink later, as it merges them in the background. That took seconds after a large DELETE, but removed bytes may stay in them for a day.
@@ -44,7 +45,7 @@ None.
 
 ### Limits
 - Misreadings don't give way when a slot is full. A misread revision counts at its announced size until it's evicted, cleaned up or discarded, so 36 of the largest fill a slot. The true file then gets `ERR full`, and needs a DISCARD. Rule 8's "within the limits" includes that room.
-- Devices share a slot's unpublished revisions. `@current` guards the save that's replaced, but not whose files replace it.
+- Devices share a slot's unpublished revisions. `@current` guards the save that's replaced, and only hashes guard whose files replace it.
 - After a misread higher revision, rule 5 needs the uploader to give that file's revision, or to DISCARD. With a bare name, `REREAD` may name only that file, however often it's read again.
 - The server can't tell that a file was left out of a save, unless another file expects it.
 - A change that doesn't move the revision is only seen by the announced SHA-256. If the game stalls halfway through a write, and the uploader both hashes and sends that half-written file under its true revision, nothing tells the server. It can then replace the last good save, and the finished file gets `ERR conflict` until the game writes a later revision or the player restores the good save.

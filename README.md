@@ -96,7 +96,7 @@ A request is one line of words, and requests may be pipelined. A *slot* holds th
 | `AUTH token`, first and once | `OK player` |
 | `FILE slot name revision size sha256 other=revision…` announces a file, or resumes it | `SEND` and the numbers of the missing pieces, `WHOLE` or `TORN` |
 | `PIECE slot name revision number length`, and then that many bytes | `MORE` and how many are missing, `WHOLE` or `TORN` |
-| `PUBLISH slot @current name=revision…` lists all the files of the save. `@current` and any `=revision` may be left out | `PUBLISHED generation`, `CURRENT generation` if there's nothing later, or `REREAD n` and n lines |
+| `PUBLISH slot @current name=revision:sha256…` lists all the files of the save. `@current` may be left out, and so may a file's hashes, or those and its revision | `PUBLISHED generation`, `CURRENT generation` if there's nothing later, or `REREAD n` and n lines |
 | `DOWNLOAD slot generation` sends a kept save, or without `generation` the published one | `SAVE generation n`, and then n times a `FILE` line and that file's bytes |
 | `HISTORY slot` lists the kept saves | `HISTORY n`, and n lines of `generation time name=revision…`, latest first. The time is in Unix seconds |
 | `RESTORE slot @current generation` publishes a kept save's files again, and drops every unpublished revision | `PUBLISHED` and the next generation, or `CURRENT generation` if it's the published one, which changes nothing |
@@ -110,6 +110,11 @@ In `PUBLISH`, a name may carry the revision that the uploader last read, as in `
 - If nothing is published, the reply takes the given revision as the file's latest. If the server doesn't hold it, the file is `missing`, and no other is `behind` it. A bare name's latest is the highest revision that the server holds, even an unfinished or a torn one.
 - A given revision that's lower than the published save's gets `ERR old`. One that `FILE` wouldn't take, or a name that's listed twice, gets `ERR bad`.
 
+Two devices can write the same revision with other contents, so a given revision may be followed by one to four SHA-256s, each after a colon, as in `bag=3:HASH:HASH`. They're written as in `FILE`, and say which copies are the uploader's own. Any other use of a colon gets `ERR bad`.
+- That request also passes over every copy of the file that has none of those hashes, even the published one. So an earlier set is only published if its hashes were given too. What's passed over stays stored, until a later revision is published.
+- If the given revision is the published one, and that copy has none of the hashes, the reply is `ERR conflict`, and nothing changes. Only `ERR bad`, `ERR moved` and `ERR old` come ahead of that.
+- If nothing is published, and an unpublished copy of the given revision has none of the hashes, the file is `missing`, and no other is `behind` it.
+
 `@current` is the generation that the client believes is published, or `@0` for none. If it's wrong, the reply is `ERR moved`, ahead of any other but `ERR bad`. In `DOWNLOAD` and `RESTORE`, a generation that isn't kept gets `ERR not_kept`, or `ERR no_save` if the slot has no save.
 
 Earlier saves change no reply to `FILE`, `PIECE`, `PUBLISH` or `DISCARD`. After a `RESTORE`, `ERR old`, `ERR conflict` and what's newer go by the restored save.
@@ -118,27 +123,34 @@ A line of `REREAD` is a file's name, and then `missing`, `unfinished`, `torn`, `
 
 Any request may get `ERR word`, which src/rejection.stet explains, or `ERR down` if the disk fails or is full. After `ERR down` a write may or may not have happened, and it's safe to send it again. The server closes the connection after `bad`, `denied`, `busy` and `down`.
 
-**An uploader** remembers, on its own disk, the generation that the game's folder follows from. That's the last one that it published or downloaded, or 0 in a new slot. It goes in rounds:
+**An uploader** remembers, on its own disk, the generation that the game's folder follows from. That's the last one that it published or downloaded, or 0 in a new slot. In memory alone, it keeps the last four different hashes that it has read itself for each file. It forgets those whenever it gets `PUBLISHED` or `CURRENT`, since the player may then load another save. It goes in rounds:
 1. List the game's folder. For each file, read its revision and expectations, hash it, and send `FILE`. One that the server already has costs just that line.
 2. Read each piece that's asked for afresh, and label it with the revision that the file has just *after* that read. After `TORN` or `ERR unannounced`, leave the file for the next round.
-3. Send `PUBLISH` with that generation as `@current`, and give each file the revision that was last read for it. Then go by the reply:
+3. Send `PUBLISH` with that generation as `@current`, and always give each file the revision that was last read for it, and the hashes that are kept for it. Then go by the reply:
    - `CURRENT`: stop until the game saves again.
    - `REREAD` or `PUBLISHED`: go round again, since even what's published may be an earlier moment. After `PUBLISHED`, first remember its generation. Step 1 corrects a misread revision, so that needs no `DISCARD`.
    - `ERR moved`: stop, and find out who replaced the save, as below.
    - `ERR not_newer`: the files drop one of the published save's, and advance none. List the folder again in case one was missed. If none was, stop until the game saves again.
    - `ERR too_large`: tell the player that this save is over the limit, and stop until the game saves again. The published one stays.
-4. After `ERR old` or `ERR conflict`, go round again, and if that doesn't help, stop and tell the player. The server has published a later or a different copy of a file, and the reply to `FILE` shows which. After `ERR conflict`, that's so even if `PUBLISH` says `CURRENT`.
+4. After `ERR old` or `ERR conflict`, to `FILE` or to `PUBLISH`, go round again, and if that doesn't help, stop and tell the player. The server has published a later or a different copy of a file, and the reply to `FILE` shows which. After `ERR conflict`, that's so even if `PUBLISH` says `CURRENT`.
 5. After `ERR full`, send `DISCARD` and go round again. That also drops what other connections are sending to the slot.
 
 **After `ERR moved`,** never just retry with the new generation, which would undo another device's progress or a restore.
-- If the reply to your own last `PUBLISH` was lost, or was `ERR down`, that request may have published. Send `DOWNLOAD slot`. If the save is generation `@current` + 1, or after `@0` the only one in `HISTORY`, and its `FILE` lines are just those that you sent in that round, remember its generation and go round again. Compare the whole lines, since two devices can write the same revisions with other contents.
+- If the reply to your own last `PUBLISH` was lost, or was `ERR down`, that request may have published. Send `DOWNLOAD slot`. If the save is generation `@current` + 1, or after `@0` the only one in `HISTORY`, and its `FILE` lines are just those that you sent in that round, go on as after `PUBLISHED` with its generation. Compare the whole lines, since two devices can write the same revisions with other contents.
 - For a lost reply to `RESTORE`, do the same, and compare with the `FILE` lines of the save that was chosen.
 - If `HISTORY` gives `HISTORY 0`, the slot has been deleted, so ask the player. To put this device's game back, remember 0 and go round again. To let it go, send `DELETE slot @0`, which drops what was just sent.
-- Otherwise show the player `HISTORY`, and let them choose. To take the server's save, send `DISCARD`, download it into the game's folder and remember its generation. To keep this device's, remember the published generation and go round again. The save that it replaces is kept. If this device's isn't newer, that gets `ERR old` or `ERR conflict`, and the player first has to restore a save that it follows from.
+- Otherwise show the player `HISTORY`, and let them choose. To take the server's save, send `DISCARD`, download it into the game's folder, remember its generation and forget the hashes. To keep this device's, remember the published generation and go round again. The save that it replaces is kept. If this device's isn't newer, or has another copy of a published revision, that gets `ERR old` or `ERR conflict`, and the player first has to restore a save that it follows from.
 
-**Devices still share a slot's unpublished revisions.** `@current` guards the save that's replaced, but not whose files replace it. What one device has sent, even one that then got `ERR moved`, can go into another's `PUBLISH` if it fits and isn't passed over. A `DISCARD`, a `RESTORE` or a `DELETE` drops every device's.
+**What can still be mixed.** `@current` guards the save that's replaced, and hashes guard whose files replace it. But:
+- A name without hashes takes any device's copy that fits and isn't passed over, whether it's the published one, or was sent by a device that then got `ERR moved`.
+- All the hashes that an uploader gives count as one game's. If the player loads another save, or begins a new game, while it still keeps some or is partway through a round, a file from before can be published with one from after. Stopping the uploader first prevents that.
+- If the folder itself has files of two games, and their revisions agree, they're published together.
+- Files that expect nothing of each other may be from different moments.
+- A hash covers a file's bytes alone. A copy with the same bytes counts as the uploader's own, whatever revision and expectations it was announced with.
 
-**A misreading that a request doesn't pass over is taken at its word until it's replaced.** That's one at or under the true revision, one whose revision the request itself gives, or any of a bare name. It can be published if it arrived whole and fits, and then only a newer save or a `RESTORE` replaces it.
+**Devices still share a slot's unpublished revisions.** One device's copy of a revision replaces another's, which then has to be sent again. A `DISCARD`, a `RESTORE` or a `DELETE` drops every device's.
+
+**A misreading that a request doesn't pass over is taken at its word until it's replaced.** That's one at or under the true revision, one whose revision the request itself gives, or any of a bare name, unless the request has hashes for the file and leaves its hash out. It can be published if it arrived whole and fits, and then only a newer save or a `RESTORE` replaces it.
 
 **Limits.** A name has up to 64 letters, digits, dots, dashes and underscores, and doesn't begin with a dot. A file may take 16 MiB, and a save 64 MiB in 256 files. A player has 32 slots, and each holds 576 MiB in 2,304 revisions, counting any that were passed over. Misreadings don't give way when it's full. Earlier saves take none of that room, so they may take another 576 MiB of the disk. A file that's unchanged from one save to the next is stored once.
 
@@ -173,13 +185,14 @@ The server takes each file's revision, expectations and SHA-256 at the uploader'
 
 **`PUBLISH` publishes, or says why not.** These assume that any `@current` is right.
 - A file is never published at a higher revision than the request gave for it.
+- A file that's given hashes is only published, or called `CURRENT`, if it has one of them. That the uploader above gives the right ones is only tested.
 - If some whole revisions of the listed files agree, aren't passed over and would be newer, a newer save of just those files is published. The exceptions are when the reply says `search-gave-up`, and when some set that agrees is over the size limit. That the search never gives up if the latest revisions agree, and that it only proposes sets that agree, are only tested.
 - Unless it gives up, the search misses no set that agrees and that it would prefer. That it prefers files by name, and that its choice is the set that's published, are only tested.
-- The reply is `CURRENT` exactly when the published save has just the listed files and every given revision, and the server holds no later revision of any bare name, even an unfinished or a torn one. It compares revisions, and not contents.
+- The reply is `CURRENT` exactly when the published save has just the listed files and every given revision, in a copy that isn't passed over, and the server holds no later revision of any bare name, even an unfinished or a torn one. Without hashes, it compares revisions, and not contents.
 - `REREAD` goes by each listed file's given revision, or else its highest, and names at least one file. After a misreading, it may leave out the file that really needs reading.
-- The reply is `ERR old` exactly when a given revision is lower than the published one. A `PUBLISH` is otherwise only rejected if the revisions that `REREAD` would go by are all whole and agree. One that doesn't publish changes nothing.
-- If a request gives every file's revision, and those have all arrived whole and agree, no other revisions are published in their place.
-- Once the game has stopped with a complete save, `REREAD` doesn't ask again for a file of it that has arrived whole, unless one of its files arrived whole under a wrong header. If the request gives all of that save's revisions, that holds whatever others were sent. With bare names, it only holds if nothing that was sent had or expected a later revision.
+- The reply is `ERR old` exactly when a given revision is lower than the published one. Failing that, it's `ERR conflict` exactly when a given revision is the published one, and that copy has none of the file's hashes. A `PUBLISH` is otherwise only rejected if the revisions that `REREAD` would go by are all whole and agree. One that doesn't publish changes nothing.
+- If a request gives every file's revision, and those have all arrived whole, agree and aren't passed over, no other revisions are published in their place.
+- Once the game has stopped with a complete save, `REREAD` doesn't ask again for a file of it that has arrived whole, unless one of its files arrived whole under a wrong header that isn't passed over. If the request gives all of that save's revisions, and its hashes among any others, that holds whatever others were sent. With bare names, it only holds if nothing that was sent had or expected a later revision.
 - The reasons that `REREAD` gives are only tested, and so is that an uploader catches up in the end (against a game that rewrites its files at random moments, and after random misreadings).
 
 **Players are kept apart.**
@@ -199,3 +212,4 @@ The rest is only tested. That includes the limits, the memory that saves and dow
 - **deletion.stet** removes a slot, and leaves its pieces for the cleanup.
 - **state.stet** has the stored tables, and the rules that every change has to keep.
 - **integrity.stet**, **history_proof.stet**, **publish_proof.stet** and **search_proof.stet** have the terms and lemmas for the proofs, and never run.
+- **test/uploader.py** follows the uploader's steps above, so that they can be tested against the built server.

@@ -6,7 +6,10 @@ from harness import PIECE_SIZE
 
 MAX_ROUNDS = 12  # No test needs more, unless the uploader would never stop.
 
-GameFile = namedtuple("GameFile", "revision contents expects")
+
+class GameFile(namedtuple("GameFile", "revision contents expects")):
+    def hash(self):
+        return hashlib.sha256(self.contents).hexdigest()
 
 
 class Uploader:
@@ -19,6 +22,7 @@ class Uploader:
         self.generation = generation
         self.meanwhile = meanwhile
         self.requests = []
+        self.hashes = {}  # of each file, as read since the start, PUBLISHED or CURRENT
 
     # Goes in rounds until it stops. Returns what it tells the player, if anything.
     def run(self):
@@ -54,22 +58,24 @@ class Uploader:
     # Returns the reply that decides what to do next, without its numbers.
     def round(self, names):
         refusal = None
-        revisions = {}
+        words = []
         for name in names:
             game_file = self.read(name)
-            revisions[name] = game_file.revision
+            others = [each for each in self.hashes.get(name, []) if each != game_file.hash()]
+            self.hashes[name] = [game_file.hash(), *others[:3]]
+            words.append(f"{name}={game_file.revision}:{':'.join(self.hashes[name])}")
             reply = self.send_file(name, game_file)
             if reply in ("ERR old", "ERR conflict"):
                 refusal = reply
             elif reply not in ("WHOLE", "TORN", "ERR unannounced"):
                 return reply
 
-        reply = self.publish(f"{name}={revision}" for name, revision in revisions.items())
+        reply = self.publish(words)
         return reply if reply == "ERR moved" else refusal or reply
 
     def send_file(self, name, game_file):
         revision, contents, expects = game_file
-        digest = hashlib.sha256(contents).hexdigest()
+        digest = game_file.hash()
         expected = "".join(f" {other}={at}" for other, at in expects.items())
         reply = self.ask(f"FILE {self.slot} {name} {revision} {len(contents)} {digest}{expected}")
         for number in map(int, reply.split()[1:] if reply.startswith("SEND") else []):
@@ -83,6 +89,8 @@ class Uploader:
     def publish(self, words):
         reply = self.ask(f"PUBLISH {self.slot} @{self.generation} {' '.join(words)}")
         verb, number, *_ = reply.split()
+        if verb in ("PUBLISHED", "CURRENT"):
+            self.hashes.clear()
         if verb == "PUBLISHED":
             self.generation = int(number)
         elif verb == "REREAD":

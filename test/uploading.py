@@ -1,5 +1,7 @@
 #!/usr/bin/env python3
 # Runs README.md's uploader against the built server. Each case has a player of its own.
+import random
+
 from harness import PLAYERS, Client, start_server
 from uploader import GameFile, Uploader
 
@@ -69,6 +71,58 @@ def keeping_a_save_that_parted_earlier_mixes_nothing(client):
     laptop.keep_own_save()
     assert laptop.run() is None
     assert is_published(client, laptop.folder)
+
+
+@case
+def loading_an_earlier_save_mixes_nothing(client):
+    uploader = after_first_save(client)
+    uploader.folder = moment("first try", 2, 2)
+    assert uploader.run() is None
+
+    uploader.folder = moment("second try", 2, 3)
+    assert "different copy" in uploader.run()
+    assert is_published(client, moment("first try", 2, 2))
+
+
+# At any read by either uploader, its game may save, or the other uploader may run. Both players
+# always choose to keep their own save.
+@case
+def whenever_two_devices_play_and_upload_each_save_is_one_devices(client):
+    winners = set()
+    for seed in range(30):
+        rng = random.Random(seed)
+        slot = f"seed-{seed}"
+        devices = {name: Uploader(client, slot, moment(name, 1, 1)) for name in ["desk", "laptop"]}
+        running = set()
+
+        def play(name):
+            bag, party = (each.revision for each in devices[name].folder.values())
+            devices[name].folder.update(moment(name, bag + rng.randrange(2), party + 1))
+
+        def upload(name):
+            running.add(name)
+            if devices[name].run() == "another device has replaced the save":
+                devices[name].keep_own_save()
+            running.remove(name)
+
+        def meanwhile():
+            name = rng.choice(list(devices))
+            if rng.randrange(6) == 0:
+                play(name)
+            elif rng.randrange(3) == 0 and name not in running:
+                upload(name)
+
+        for each in devices.values():
+            each.meanwhile = meanwhile
+        for _ in range(8):
+            upload(rng.choice(list(devices)))
+
+        for generation in range(1, max(each.generation for each in devices.values()) + 1)[-10:]:
+            files = client.download(slot, generation).values()
+            writers = {contents.split()[0] for _, contents in files}
+            assert len(writers) == 1, (seed, generation, files)
+            winners |= writers
+    assert len(winners) == 2
 
 
 server = start_server()
