@@ -448,6 +448,27 @@ test "a RESTORE drops every unpublished revision, unless it's of the published s
   })
 }
 
+test "a RESTORE of the published save abandons what came after, and adds no save" {
+  with_saves(["a"], () => {
+    listed = send("ann", "HISTORY quest\n")
+    wait(5s)
+    upload("ann", moment(2))
+    expect send("ann", "RESTORE quest @0 1\n") == "ERR moved\n"
+    expect not is_forgotten("ann", moment(2)[0])
+
+    expect send("ann", "RESTORE quest @1 1\n") == "CURRENT 1\n"
+    if each(false, true) {
+      power_loss()
+      start([])
+    }
+
+    sign_in("after")
+    expect send("after", "PUBLISH quest @1 bag party\n") == "CURRENT 1\n"
+    expect send("after", "HISTORY quest\n") == listed
+    expect is_forgotten("after", moment(2)[0])
+  })
+}
+
 test "the earliest of ten saves can be restored, though that's what pushes it out" {
   with_server(() => {
     sign_in("ann")
@@ -1267,6 +1288,13 @@ test "PUBLISH and RESTORE free what they drop, and store no file twice" {
     upload("ann", moment(12))
     expect send("ann", "RESTORE quest @11 5\n") == "PUBLISHED 12\n"
     expect stored_pieces() == "18"
+  })
+}
+
+test "a RESTORE of the published save frees what it drops before it replies" {
+  with_counted_history(() => {
+    expect send("ann", "RESTORE quest @10 10\n") == "CURRENT 10\n"
+    expect stored_pieces() == "20"
   })
 }
 
