@@ -34,7 +34,7 @@ pub fn go_back(
     }
   }
 
-  // **It publishes exactly the chosen save's files,** and leaves the slot no other reading.
+  // **It publishes exactly the chosen save's files.**
   claim if succeeds and result is :published(number) {
     was.earlier_saves.row((slot, generation)) is some(chosen)
       and state.saves.row(slot) is some(next)
@@ -42,7 +42,8 @@ pub fn go_back(
       and identical(next.files, chosen.files)
   }
 
-  claim if succeeds and result is :published(_) {
+  // **Whichever save is restored, the slot is left no other reading** for a PUBLISH to draw on.
+  claim if succeeds {
     every id: ReadingId {
       if id.0 == slot and state.readings.row(id) is not none { state.is_published(id) }
     }

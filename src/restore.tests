@@ -98,10 +98,10 @@ fn Model.restore(edit self, current: Int, generation: Int) -> Text {
   if current != @current() { return "moved" }
   if current == 0 { return "no_save" }
   if not @is_kept(generation) { return "not_kept" }
-  if generation == @saves.size { return "current" }
 
-  @saves.push(@saves[generation - 1])
   @unpublished.clear()
+  if generation == @saves.size { return "current" }
+  @saves.push(@saves[generation - 1])
   "published"
 }
 
