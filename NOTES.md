@@ -13,7 +13,7 @@ None.
 7. A PUBLISH never publishes a file at a higher revision than I gave for it.
 8. Once the game has stopped with a complete, newer save within the limits, giving its revisions and reading again just the files that I'm told to gets that save published and then `CURRENT`, whatever higher revisions I misread and left unpublished.
 9. Until I delete the slot, each of my last ten saves downloads byte for byte as it was published, whatever I upload, discard or restore, and even if the server crashes.
-10. A restore publishes exactly the save that I chose. No other file that I sent before it gets into a later PUBLISH unless it's sent again, even after a crash.
+10. A restore publishes exactly the save that I chose. Once any RESTORE has succeeded, even of the published save, no other file that I sent before it gets into a later PUBLISH unless it's sent again, even after a crash.
 11. A request with `@current` never replaces or deletes any save but the one that it names.
 12. A DELETE removes the whole slot or nothing, even if the server crashes, and leaves every other slot as it was.
 13. Once I've deleted a slot, no later request downloads or publishes a file that I sent to it before, unless I send that file again.
@@ -50,6 +50,6 @@ None.
 - The server can't tell that a file was left out of a save, unless another file expects it.
 - A change that doesn't move the revision is only seen by the announced SHA-256. If the game stalls halfway through a write, and the uploader both hashes and sends that half-written file under its true revision, nothing tells the server. It can then replace the last good save, and the finished file gets `ERR conflict` until the game writes a later revision or the player restores the good save.
 - A player can't list their slots, or delete one save of a slot.
-- A deleted slot leaves its name and two numbers on the disk for good. They count toward no limit.
+- A deleted slot leaves its name and up to three numbers on the disk for good. They count toward no limit.
 - A download whose save stops being kept, or is deleted, usually finishes, but it's reset if the store compacts meanwhile, and the client has to download another save. Any download is reset after half an hour, so the largest save needs 37 KB/s.
 - Players get no fair share, since those with tokens are trusted not to flood the server. One can take every connection, or hold up everyone's writes: a `PUBLISH` of the widest slot takes half a second, and a hundred at once delayed another player by 40 s. A `DELETE` of it takes two seconds.

@@ -7,7 +7,7 @@ A TCP server that collects a many-file game save while play continues. Each file
 
 `TOKENS` lists `player:token` pairs, separated by commas. The protocol isn't encrypted, so put it behind a TLS tunnel on any network that you don't trust.
 
-Data from before there was history still opens, with each slot's published save as its only kept one, at time 0. That first start rewrites every piece, which takes about 7 s a gigabyte and may double the folder's size for a while. An older build can't open the folder afterward, so take a backup first. A build from before `DELETE` can't be gone back to either.
+Data from before there was history still opens, with each slot's published save as its only kept one, at time 0. That first start rewrites every piece, which takes about 7 s a gigabyte and may double the folder's size for a while. An older build can't open the folder afterward, so take a backup first. A build from before `DELETE` can't be gone back to either. Nor can one from before `PUBLISH` took hashes, once a `RESTORE` has replied `CURRENT`.
 
 ## A session
 `>` marks what the client sends, and `<` what the server does. Each file here is one line of five bytes. The game saves again between the reading of the bag and of the party.
@@ -70,7 +70,7 @@ Two saves later, the player wants the first one again. They download it into the
     > PUBLISH quest @4 bag=3 party=3
     < PUBLISHED 5
 
-Stop the game and its uploader before the `RESTORE`, and start them again once the folder has just the downloaded files. Otherwise the uploader sends the abandoned ones again. Generation 3 is still kept, so `RESTORE quest @5 3` would undo all of this.
+Stop the game and its uploader before the `RESTORE`, and start them again once the folder has just the downloaded files. Otherwise the uploader sends the abandoned ones again. Generation 3 is still kept, so `RESTORE quest @5 3` would undo all of this. To abandon only what was sent after the latest save, restore that one.
 
 ## Deleting a game
 `DELETE` removes a slot with all of its saves and unpublished revisions, and can't be undone. The slot no longer counts among the player's 32, and its name is free for a new game.
@@ -99,7 +99,7 @@ A request is one line of words, and requests may be pipelined. A *slot* holds th
 | `PUBLISH slot @current name=revision:sha256…` lists all the files of the save. `@current` may be left out, and so may a file's hashes, or those and its revision | `PUBLISHED generation`, `CURRENT generation` if there's nothing later, or `REREAD n` and n lines |
 | `DOWNLOAD slot generation` sends a kept save, or without `generation` the published one | `SAVE generation n`, and then n times a `FILE` line and that file's bytes |
 | `HISTORY slot` lists the kept saves | `HISTORY n`, and n lines of `generation time name=revision…`, latest first. The time is in Unix seconds |
-| `RESTORE slot @current generation` publishes a kept save's files again, and drops every unpublished revision | `PUBLISHED` and the next generation, or `CURRENT generation` if it's the published one, which changes nothing |
+| `RESTORE slot @current generation` publishes a kept save's files again, and drops every unpublished revision | `PUBLISHED` and the next generation, or `CURRENT generation` if it's the published one, which adds no save |
 | `DISCARD slot` drops every unpublished revision | `OK` |
 | `DELETE slot @current` removes the slot, with its kept saves and unpublished revisions | `OK`, even for a name that isn't in use if it gives `@0` |
 
@@ -167,7 +167,7 @@ The server takes each file's revision, expectations and SHA-256 at the uploader'
 **The last ten saves are kept, and a player can go back to one.**
 - Until a save has ten later ones, or its slot is deleted, no change alters it, or the header or any piece of one of its files. That includes a cleanup whose list is out of date. No more than ten are kept.
 - A `PUBLISH` or a `RESTORE` gets `ERR moved` exactly when its `@current` is wrong, and then changes nothing.
-- With the right `@current`, `RESTORE` succeeds exactly when the generation is kept. For the published one it changes nothing. For any other, the next generation has exactly the chosen save's files, and the slot is left with no other revision for a `PUBLISH` to draw on.
+- With the right `@current`, `RESTORE` succeeds exactly when the generation is kept. For the published one it adds no save. For any other, the next generation has exactly the chosen save's files. Either way, in that one change, the slot is left with no other revision for a `PUBLISH` to draw on.
 - A file that only an earlier save has, or that `RESTORE` or `DELETE` dropped, gets into no later `PUBLISH` unless it's sent again. Any of the player's devices can still send it.
 - What `HISTORY` lists, the times, that an unchanged file is stored once, that a dropped save's files are freed, and that old data opens are only tested.
 

@@ -48,6 +48,7 @@ spec fn brought_back(state: State, slot: SlotId, next: Save, id: ReadingId) -> R
 spec fn has_only_moved_headers(now: State, was: State) -> Bool {
   identical(now.slots, was.slots)
     and identical(now.deleted, was.deleted)
+    and identical(now.abandonments, was.abandonments)
     and identical(now.saves, was.saves)
     and identical(now.pieces, was.pieces)
     and identical(now.earlier_saves, was.earlier_saves)
@@ -102,6 +103,7 @@ spec fn is_switched(now: State, was: State, slot: SlotId, next: Save) -> Bool {
   last = was.saves.row(slot)
   identical(now.slots, was.slots)
     and identical(now.deleted, was.deleted)
+    and identical(now.abandonments, was.abandonments)
     and identical(now.pieces, was.pieces)
     and identical(now.trash, was.trash)
     and (every other: SlotId {
@@ -145,6 +147,7 @@ spec fn is_switched_file(now: State, was: State, slot: SlotId, next: Save, id: F
 spec fn is_dropped(now: State, was: State, slot: SlotId, generation: Int) -> Bool {
   identical(now.slots, was.slots)
     and identical(now.deleted, was.deleted)
+    and identical(now.abandonments, was.abandonments)
     and identical(now.saves, was.saves)
     and identical(now.readings, was.readings)
     and identical(now.pieces, was.pieces)

@@ -92,7 +92,7 @@ pub spec fn State.generations_used(self, slot: SlotId) -> Int {
 
 // The stamp that the slot's next upload will get.
 pub spec fn State.stamp_in_use(self, slot: SlotId) -> Int {
-  @generations_used(slot) + (@deleted.row(slot)?.times else 0)
+  @generations_used(slot) + (@deleted.row(slot)?.times else 0) + (@abandonments.row(slot) else 0)
 }
 
 // The slot's save of this generation, if it's kept.
@@ -267,6 +267,7 @@ pub spec fn State.has_same_history(self, was: State) -> Bool {
     and identical(@earlier_saves, was.earlier_saves)
     and identical(@earlier_files, was.earlier_files)
     and identical(@deleted, was.deleted)
+    and identical(@abandonments, was.abandonments)
 }
 
 // The reading and all of its pieces are the same in both states.
@@ -402,6 +403,7 @@ pub spec fn State.differs_only_in(self, was: State, slot: SlotId) -> Bool {
     other == slot
       or (identical(@saves.row(other), was.saves.row(other))
         and @deleted.row(other) == was.deleted.row(other)
+        and @abandonments.row(other) == was.abandonments.row(other)
         and @slots.row((other.player, other.name)) == was.slots.row((other.player, other.name)))
   })
     and (every id: ReadingId {

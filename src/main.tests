@@ -428,7 +428,7 @@ test "after a RESTORE, the same revisions upload with other contents, and it can
   })
 }
 
-test "a RESTORE drops every unpublished revision, unless it's of the published save" {
+test "a RESTORE drops every unpublished revision, unless it's refused" {
   with_saves(["a", "b"], () => {
     upload("ann", holding(3, "c"))
     sign_in("second")
@@ -436,9 +436,14 @@ test "a RESTORE drops every unpublished revision, unless it's of the published s
     expect send("second", concat([bag.announcement(), piece_request(bag.piece(0))]))
       == "SEND 0 1\nMORE 1\n"
 
-    expect send("ann", "RESTORE quest @2 2\n") == "CURRENT 2\n"
     expect send("ann", "RESTORE quest @1 1\nRESTORE quest @2 3\n") == "ERR moved\nERR not_kept\n"
     expect send("second", bag.announcement()) == "SEND 1\n"
+
+    if each(false, true) {
+      expect send("ann", "RESTORE quest @2 2\n") == "CURRENT 2\n"
+      expect send("second", piece_request(bag.piece(1))) == "ERR unannounced\n"
+      expect send("ann", "PUBLISH quest bag party\n") == "CURRENT 2\n"
+    }
 
     expect send("ann", "RESTORE quest @2 1\n") == "PUBLISHED 3\n"
     expect send("second", piece_request(bag.piece(1))) == "ERR unannounced\n"
@@ -1337,6 +1342,16 @@ test "whatever fails in a RESTORE, it happens entirely or not at all, and ten sa
   })
 }
 
+test "whatever fails in a RESTORE of the published save, it drops every later file or none" {
+  set_time_limit(120s)
+  with_server(() => {
+    prepare_long_discard()
+    reply = simulate(() => send("discarder", "RESTORE quest @1 1\n"))
+    forgotten = recover_from_discard()
+    expect forgotten == [true, true] or (forgotten == [false, false] and reply != "CURRENT 1\n")
+  })
+}
+
 test "whatever fails in a PUBLISH that pushes out a save, ten saves are kept" {
   set_time_limit(120s)
   with_full_history(() => {
@@ -1383,6 +1398,7 @@ test "when two RESTOREs, a PUBLISH and a download run at once, just one replaces
 }
 
 test "a revision that's sent again while a RESTORE is still cleaning up is kept" {
+  (restored, reply, next) = each((1, "PUBLISHED 3\n", 4), (2, "CURRENT 2\n", 3))
   for step in 1..8 {
     with_server(() => {
       prepare_long_discard()
@@ -1391,11 +1407,11 @@ test "a revision that's sent again while a RESTORE is still cleaning up is kept"
       upload("uploader", moment(3))
 
       again = holding(3, "again")
-      replies = overlap("RESTORE quest @2 1\n", 100ms * step, again[1].requests())
-      expect replies == ["PUBLISHED 3\n", "SEND 0\nWHOLE\n"]
+      replies = overlap("RESTORE quest @2 {restored}\n", 100ms * step, again[1].requests())
+      expect replies == [reply, "SEND 0\nWHOLE\n"]
       upload("uploader", again[..1])
-      expect send("uploader", "PUBLISH quest bag party\n") == "PUBLISHED 4\n"
-      expect download("uploader") == as_downloaded(4, again)
+      expect send("uploader", "PUBLISH quest bag party\n") == "PUBLISHED {next}\n"
+      expect download("uploader") == as_downloaded(next, again)
     })
   }
 }

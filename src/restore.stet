@@ -17,9 +17,9 @@ pub fn go_back(
 ) -> Outcome fails Rejection {
   spec was = old state
 
-  // **It only replaces the save that it names.** Any other outcome changes nothing.
+  // **It only replaces the save that it names.** A refusal changes nothing.
   claim (fails Rejection.moved) == (current != was.generation(slot))
-  claim (succeeds and result is :published(_)) or identical(state, was)
+  claim succeeds or identical(state, was)
 
   // **Any kept save can be restored,** and only the published one gives CURRENT.
   claim if was.is_valid() and current == was.generation(slot) {
@@ -32,6 +32,13 @@ pub fn go_back(
     } else {
       result is :published(number) and number == current + 1
     }
+  }
+
+  // **CURRENT adds no save, and alters none.**
+  claim if succeeds and result is :current(_) {
+    identical(state.saves, was.saves)
+      and identical(state.earlier_saves, was.earlier_saves)
+      and identical(state.earlier_files, was.earlier_files)
   }
 
   // **It publishes exactly the chosen save's files.**
@@ -54,9 +61,19 @@ pub fn go_back(
 
   if current != state.generation(slot) { fail Rejection.moved }
   chosen = history.find(state, slot, generation)
-  if generation == current { return :current(current) }
-
   cleanup.drop_unpublished(edit state, slot)
+  spec dropped = state
+
+  if generation == current {
+    // There's no new save to move the stamp past those that are now in the trash.
+    state.abandonments.put(slot, state.times_abandoned(slot) + 1)
+    prove state.keeps_integrity(was) by {
+      if was.is_valid() { abandoning_keeps_integrity(state, dropped, was, slot) }
+    }
+
+    return :current(current)
+  }
+
   next = chosen.again_after(current, now)
   prove if was.is_valid() {
     history.is_ready_for(state, slot, next) and state.only_moves_files(was)
@@ -66,6 +83,50 @@ pub fn go_back(
 
   history.replace_save(edit state, slot, next)
   :published(next.generation)
+}
+
+proof fn dropping_is_consistent(now: State, was: State, slot: SlotId) {
+  require was.is_valid(), cleanup.has_dropped_unpublished(now, was, slot)
+  claim now.is_consistent() and now.only_moves_files(was)
+  claim every id: FileId { identical(now.kept_header(id), was.kept_header(id)) }
+
+  prove every id: FileId { identical(now.kept_header(id), was.kept_header(id)) }
+  prove every id: ReadingId { now.is_sound(id) } by { prove was.is_sound(id) }
+  prove every id: FileId { now.is_accounted_for(id) } by {
+    prove was.is_accounted_for(id) and was.is_sound(reading_id(id))
+  }
+
+  prove every other: SlotId { now.has_saved_files(other) } by { prove was.has_saved_files(other) }
+  prove every key: (SlotId, Int) { now.has_earlier_files(key) } by {
+    prove was.has_earlier_files(key)
+  }
+}
+
+proof fn abandoning_keeps_integrity(now: State, dropped: State, was: State, slot: SlotId) {
+  require was.is_valid(), cleanup.has_dropped_unpublished(dropped, was, slot)
+  require identical(now, State { ..dropped, abandonments: now.abandonments })
+  require every other: SlotId {
+    now.stamp_in_use(other) == dropped.stamp_in_use(other) + if other == slot { 1 } else { 0 }
+  }
+
+  claim now.keeps_integrity(was)
+
+  dropping_is_consistent(dropped, was, slot)
+  prove every id: ReadingId { now.is_sound(id) } by { prove dropped.is_sound(id) }
+  prove every id: FileId { now.is_accounted_for(id) } by { prove dropped.is_accounted_for(id) }
+  prove every other: SlotId { now.has_saved_files(other) } by {
+    prove dropped.has_saved_files(other)
+  }
+
+  prove every key: (SlotId, Int) { now.has_earlier_files(key) } by {
+    prove dropped.has_earlier_files(key)
+  }
+
+  prove every id: FileId {
+    if now.is_retired(id) { id.3 < now.stamp_in_use(id.0) }
+  } by {
+    prove dropped.is_accounted_for(id) and was.has_unused_stamp(id.0)
+  }
 }
 
 proof fn dropping_leaves_it_ready(
@@ -81,16 +142,6 @@ proof fn dropping_leaves_it_ready(
   require next.generation == was.generation(slot) + 1
   claim history.is_ready_for(now, slot, next) and now.only_moves_files(was)
 
-  prove every id: FileId { identical(now.kept_header(id), was.kept_header(id)) }
-  prove every id: ReadingId { now.is_sound(id) } by { prove was.is_sound(id) }
-  prove every id: FileId { now.is_accounted_for(id) } by {
-    prove was.is_accounted_for(id) and was.is_sound(reading_id(id))
-  }
-
-  prove every other: SlotId { now.has_saved_files(other) } by { prove was.has_saved_files(other) }
-  prove every key: (SlotId, Int) { now.has_earlier_files(key) } by {
-    prove was.has_earlier_files(key)
-  }
-
+  dropping_is_consistent(now, was, slot)
   prove was.has_earlier_files((slot, generation))
 }

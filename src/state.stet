@@ -61,6 +61,9 @@ pub type State {
   pub trash: store.Table<FileId, FileSize, store.OnDisk> = store.Table(),
 
   pub deleted: store.Table<SlotId, Deleted, store.OnDisk> = store.Table(),
+
+  // How many times the published save itself has been restored, under each slot name.
+  pub abandonments: store.Table<SlotId, Int, store.OnDisk> = store.Table(),
 }
 
 pub State is store.Tables { pieces as store.key_version(2, by: with_first_stamp) }
@@ -178,12 +181,18 @@ pub fn State.times_deleted(self, slot: SlotId) -> Int {
   @deleted.get(slot)?.times else 0
 }
 
-// It goes up with each save and each deletion, so a new upload is never taken for a file that one
-// of those has set aside or put in the trash.
+pub fn State.times_abandoned(self, slot: SlotId) -> Int {
+  claim result == (@abandonments.row(slot) else 0)
+
+  @abandonments.get(slot) else 0
+}
+
+// It goes up with each save, deletion and abandonment, so a new upload is never taken for a file
+// that one of those has set aside or put in the trash.
 pub fn State.next_stamp(self, slot: SlotId) -> Int {
   claim result == @stamp_in_use(slot)
 
-  @last_generation(slot) + @times_deleted(slot)
+  @last_generation(slot) + @times_deleted(slot) + @times_abandoned(slot)
 }
 
 pub fn State.published_revision(self, slot: SlotId, name: Name) -> Revision? {

@@ -114,7 +114,7 @@ fn respond(edit connection: listener.Connection, slot: SlotId, command: Command)
         slot,
         (state, own, now) => restore.go_back(edit state, own, current, generation, now),
       )
-      if outcome is :published(_) { empty_trash(slot) }
+      empty_trash(slot)
       connection.send(protocol.publish_reply(outcome))
     }
     :discard => {
