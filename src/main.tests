@@ -1471,6 +1471,34 @@ test "what a crash leaves of a deleted slot is freed by the next DELETE, DISCARD
   expect seen == ["22", "11", "0"]
 }
 
+// Sends Ann's request, and cuts the power after this long. The server then starts again.
+fn crash_during(request: Str, time: Duration) {
+  set_disk_fault(:slow(200ms))
+  _ = write_bytes("ann", request, time)
+  power_loss()
+  set_disk_fault(:ok)
+  start([])
+}
+
+test "what a crash leaves of a deleted slot is freed after the start, with no request" {
+  with_counted_history(() => {
+    town = sample("town", 2, size: 70_000)
+    for each in moment(1) { _ = send_to("other", each.requests()) }
+    expect send("ann", "PUBLISH other bag party\n") == "PUBLISHED 1\n"
+    expect send_to("other", concat([town.announcement(), piece_request(town.piece(0))]))
+      == "SEND 0 1\nMORE 1\n"
+
+    crash_during("DELETE quest @10\n", 150ms)
+    wait(55s)
+    expect stored_pieces() == "3"
+
+    sign_in("ann")
+    expect_no_slot("ann")
+    expect send("ann", "DOWNLOAD other\n") == as_downloaded(1, moment(1))
+    expect send_to("other", town.announcement()) == "SEND 1\n"
+  })
+}
+
 test "when a DELETE and a PUBLISH or a RESTORE name the same save at once, only one succeeds" {
   set_time_limit(120s)
   (rival, files) =
