@@ -1,8 +1,8 @@
 // These tests run the real main on a simulated network, disk and clock.
 import random
 import server/scenarios {
-  checkpoint, close, connect_to, day, move_clock, power_loss, send_sigterm, set_disk_fault, start,
-  wait, write_bytes, write_bytes_until,
+  checkpoint, close, connect_to, day, kill, move_clock, power_loss, send_sigterm, set_disk_fault,
+  start, wait, write_bytes, write_bytes_until,
 }
 import server/store
 import ./samples { piece_request, Sample, sample }
@@ -1496,6 +1496,28 @@ test "what a crash leaves of a deleted slot is freed after the start, with no re
     expect_no_slot("ann")
     expect send("ann", "DOWNLOAD other\n") == as_downloaded(1, moment(1))
     expect send_to("other", town.announcement()) == "SEND 1\n"
+  })
+}
+
+test "whatever fails in a request that drops files, after the next start just the rest are stored" {
+  set_time_limit(120s)
+  (request, pieces_left) = each(
+    ("PUBLISH quest @10 bag party\n", "20"),
+    ("RESTORE quest @10 1\n", "20"),
+    ("RESTORE quest @10 10\n", "20"),
+    ("DELETE quest @10\n", "0"),
+  )
+
+  with_counted_history(() => {
+    _ = simulate(() => send("ann", request))
+    kill()
+    start([])
+    wait(55s)
+    stored = stored_pieces()
+
+    sign_in("after")
+    has_happened = send("after", "PUBLISH quest @10 bag party\n") != "PUBLISHED 11\n"
+    expect stored == if has_happened { pieces_left } else { "22" }
   })
 }
 
