@@ -1,7 +1,7 @@
 # Notes
 
 ## Open questions
-None.
+- Should the start also free the revisions that a crash left partway through a DISCARD, or the cleanup after publishing? It keeps them, since it has to keep every unpublished revision, though one that's earlier than the published one can't be used again. They count toward their slot's room until its next DELETE, DISCARD, RESTORE or new save.
 
 ## Rules that must always hold
 1. My published save never contains a file whose expectations another member breaks, and never lacks a file that a member expects.
@@ -18,6 +18,7 @@ None.
 12. A DELETE removes the whole slot or nothing, even if the server crashes, and leaves every other slot as it was.
 13. Once I've deleted a slot, no later request downloads or publishes a file that I sent to it before, unless I send that file again.
 14. A file that I give hashes for is only published, or called `CURRENT`, if it has one of them.
+15. Within a minute of starting, and with no request, the server frees any files that a crash left out of reach. It keeps every kept save and unpublished revision.
 
 ## Other rules
 - A save is made of the files that the uploader lists when it asks to publish.
@@ -30,8 +31,8 @@ None.
 - If the preferred set is over the size limit, no other is tried. The reply names the files to read again, and is only `ERR too_large` once the latest revisions are whole and agree.
 - A file keeps eight unpublished revisions. A ninth evicts the earliest that's torn or unfinished, or else the earliest of all.
 - Publishing drops earlier revisions, even those that its hashes passed over, and all revisions of any file that wasn't listed, even one that another connection is still sending.
-- DISCARD, and the cleanup after publishing, go a few files at a time. A revision that another connection publishes meanwhile is kept, but one that it only sends again may still be dropped. A crash can leave some behind, intact, until the next DELETE, DISCARD or new save.
-- The files of a save that's no longer kept, and those that RESTORE or DELETE drops, are out of reach at once. Their disk space is freed before the reply, or after a crash by the next DELETE, DISCARD or new save under that name. That includes a DELETE that gets `ERR moved`, as one that's sent again after the crash does.
+- DISCARD, and the cleanup after publishing, go a few files at a time. A revision that another connection publishes meanwhile is kept, but one that it only sends again may still be dropped. A crash can leave some behind, intact, until the next DELETE, DISCARD, RESTORE or new save.
+- The files of a save that's no longer kept, and those that RESTORE or DELETE drops, are out of reach at once. Their disk space is freed before the reply. If that's cut short, it's freed at the next start, which tries again every five seconds while the disk fails, or by the next DELETE, DISCARD, RESTORE or new save under that name. That includes a DELETE that gets `ERR moved`, as one that's sent again does.
 - Disk space counts as freed once the store holds none of those pieces. Its files shrink later, as it merges them in the background. That took seconds after a large DELETE, but removed bytes may stay in them for a day.
 - A generation is never used twice under one name, or a late `@3` could replace or delete the next game's third save, against rule 11. So after `DELETE q @3`, a new game in `q` begins with `@0`, and its first save is generation 4.
 - A restored save counts as a new one. It has the time of the RESTORE, and pushes out the earliest of ten, even if that's the one that was restored.

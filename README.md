@@ -7,6 +7,8 @@ A TCP server that collects a many-file game save while play continues. Each file
 
 `TOKENS` lists `player:token` pairs, separated by commas. The protocol isn't encrypted, so put it behind a TLS tunnel on any network that you don't trust.
 
+As it starts, the server frees the disk space of any files that a crash left out of reach, such as those of a slot that was being deleted. It answers requests meanwhile.
+
 Data from before there was history still opens, with each slot's published save as its only kept one, at time 0. That first start rewrites every piece, which takes about 7 s a gigabyte and may double the folder's size for a while. An older build can't open the folder afterward, so take a backup first. A build from before `DELETE` can't be gone back to either. Nor can one from before `PUBLISH` took hashes, once a `RESTORE` has replied `CURRENT`.
 
 ## A session
@@ -84,7 +86,7 @@ Stop the game's uploaders first, on every device. Otherwise they send the old fi
 
 A new game's files may begin at any revision, and its uploader begins with `@0`. Its saves are numbered on from the deleted ones, so here the first gets `PUBLISHED 6`. That way, a device that still says `@5` can never replace or delete one of them.
 
-**If the reply is lost,** or is `ERR down`, send the very same request again, before beginning a new game there. That also frees any disk space that a crash left.
+**If the reply is lost,** or is `ERR down`, send the very same request again, before beginning a new game there.
 - `OK`: the slot is deleted.
 - `ERR moved`: send `HISTORY`. If that gives `HISTORY 0`, the saves have been deleted. If it lists any, another device has published or restored since, in the same game or a new one. Show them to the player, and never just retry with the new generation.
 
@@ -175,7 +177,7 @@ The server takes each file's revision, expectations and SHA-256 at the uploader'
 - It succeeds exactly when its `@current` is right. Otherwise it gets `ERR moved`, and changes no save or revision.
 - In one change, the slot stops being counted, and is left with no save to download or restore and no revision for a `PUBLISH` to draw on. Any of its pieces that's still stored is listed for the cleanup.
 - No generation is used twice under one name, so a stale `@current` never names a save of the next game. A stale `@0` is still accepted until that game's first save.
-- That the pieces are freed before the reply, or by a later request after a crash, is only tested.
+- Freeing what's listed, as the server also does when it starts, leaves every kept save and unpublished revision as it was. That the pieces are freed before the reply, or after a crash within a minute of the start, is only tested.
 
 **Revisions are never joined.**
 - A piece is only ever stored under the revision and number that it was sent with.
@@ -206,7 +208,7 @@ The rest is only tested. That includes the limits, the memory that saves and dow
 
 ## How it's built
 - **main.stet**, **talk.stet** and **protocol.stet** start the server, handle each connection and parse its requests. **download.stet** streams a save.
-- **upload.stet** collects pieces, **quota.stet** limits them and **cleanup.stet** removes those that are no longer needed.
+- **upload.stet** collects pieces, **quota.stet** limits them and **cleanup.stet** removes those that are no longer needed. After a start, talk.stet has it free what a crash left in the *trash*.
 - **publish.stet** asks **search.stet** for a set, has **save.stet** check it, and otherwise asks **reread.stet** what to read again.
 - **history.stet** keeps the save that's replaced and drops the earliest, and **restore.stet** goes back to one. Pieces are stored under the *stamp* of their upload, so saves can share a file, or have different ones of the same revision.
 - **deletion.stet** removes a slot, and leaves its pieces for the cleanup.

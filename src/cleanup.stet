@@ -61,8 +61,18 @@ pub fn remove_batch(edit state: State, slot: SlotId, listed: [Listed]) -> Size {
 
 pub fn has_trash(state: State, slot: SlotId) -> Bool { state.trash.count_under(slot) > 0 }
 
+// Any one of them, whoever's it is.
+pub fn slot_with_trash(state: State) -> SlotId? {
+  (try state.trash.all().limit(1).keys().first()).0
+}
+
 // Removes the first few files of the slot's trash.
 pub fn free_batch(edit state: State, slot: SlotId) {
+  // **Every published file and unpublished revision is safe,** whole or not.
+  claim if (old state).is_valid() {
+    every id: ReadingId { state.has_same_reading(old state, id) }
+  }
+
   claim state.has_same_history(old state)
   claim state.differs_only_in(old state, slot)
   claim state.keeps_integrity(old state)

@@ -1242,7 +1242,11 @@ fn serve_and_count() {
   with saved_state.Store = saved_state_disk.open_in(database, "data") {
     database.upkeep().run(
       () => tasks.cancel_when(
-        () => run_listener(address, tokens),
+        () => if Env.get("KEEP_TRASH") != "1" {
+          run_listener(address, tokens)
+        } else {
+          serve_only(address, tokens)
+        },
         () => {
           _ = listener.serve(
             address.host,
@@ -1256,6 +1260,18 @@ fn serve_and_count() {
       )
     )
   }
+}
+
+// It leaves the trash alone as it starts, so that a test can see what a crash left.
+fn serve_only(address: net.Address, tokens: config.Tokens) {
+  _ = listener.serve(
+    address.host,
+    address.port,
+    talk.options,
+    _ => {},
+    connection => talk.handle_connection(edit connection, tokens),
+    talk.send_goodbye,
+  )
 }
 
 fn count_pieces(edit connection: listener.Connection) {
@@ -1438,6 +1454,22 @@ test "whatever fails in a DELETE, the whole slot goes or none of it, and another
   })
 }
 
+// Sends Ann's request, and cuts the power after this long. The server then starts again, without
+// freeing anything.
+fn crash_during(request: Str, time: Duration) {
+  set_disk_fault(:slow(200ms))
+  _ = write_bytes("ann", request, time)
+  power_loss()
+  close("ann")
+  set_disk_fault(:ok)
+  start(["KEEP_TRASH=1"])
+}
+
+fn restart() {
+  kill()
+  start(["KEEP_TRASH=0"])
+}
+
 test "what a crash leaves of a deleted slot is freed by the next DELETE, DISCARD or new save" {
   set_time_limit(120s)
   new_game = moment(1).map(each => each.requests().utf8_lossy()).join("")
@@ -1453,11 +1485,7 @@ test "what a crash leaves of a deleted slot is freed by the next DELETE, DISCARD
     with_counted_history(() => {
       // This ends a batch, which then has only the bags.
       expect send("ann", large_announcement("mill")).starts_with("SEND")
-      set_disk_fault(:slow(200ms))
-      _ = write_bytes("ann", "DELETE quest @10\n", 50ms + 100ms * step)
-      power_loss()
-      set_disk_fault(:ok)
-      start([])
+      crash_during("DELETE quest @10\n", 50ms + 100ms * step)
 
       sign_in("after")
       if saves_listed("after").is_empty() {
@@ -1471,15 +1499,6 @@ test "what a crash leaves of a deleted slot is freed by the next DELETE, DISCARD
   expect seen == ["22", "11", "0"]
 }
 
-// Sends Ann's request, and cuts the power after this long. The server then starts again.
-fn crash_during(request: Str, time: Duration) {
-  set_disk_fault(:slow(200ms))
-  _ = write_bytes("ann", request, time)
-  power_loss()
-  set_disk_fault(:ok)
-  start([])
-}
-
 test "what a crash leaves of a deleted slot is freed after the start, with no request" {
   with_counted_history(() => {
     town = sample("town", 2, size: 70_000)
@@ -1488,7 +1507,10 @@ test "what a crash leaves of a deleted slot is freed after the start, with no re
     expect send_to("other", concat([town.announcement(), piece_request(town.piece(0))]))
       == "SEND 0 1\nMORE 1\n"
 
-    crash_during("DELETE quest @10\n", 150ms)
+    crash_during("DELETE quest @10\n", 250ms)
+    expect stored_pieces() == "25"
+
+    restart()
     wait(55s)
     expect stored_pieces() == "3"
 
@@ -1510,14 +1532,71 @@ test "whatever fails in a request that drops files, after the next start just th
 
   with_counted_history(() => {
     _ = simulate(() => send("ann", request))
-    kill()
-    start([])
+    restart()
     wait(55s)
     stored = stored_pieces()
 
     sign_in("after")
     has_happened = send("after", "PUBLISH quest @10 bag party\n") != "PUBLISHED 11\n"
     expect stored == if has_happened { pieces_left } else { "22" }
+  })
+}
+
+// A crash has left the trash of two deleted slots, and the server has just begun to free it, on a
+// slow disk. Each large file ends a batch, so that takes over twenty.
+fn with_long_sweep(scenario: fn()) {
+  with_counted_history(() => {
+    for each in moment(1) { _ = send_to("other", each.requests()) }
+    for i in 0..20 {
+      expect send("ann", large_announcement("mill-{i}")).starts_with("SEND")
+    }
+
+    for request in ["DELETE quest @10\n", "DELETE other @0\n"] {
+      crash_during(request, 250ms)
+      sign_in("ann")
+    }
+
+    expect stored_pieces() == "24"
+    restart()
+    set_disk_fault(:slow(200ms))
+    scenario()
+  })
+}
+
+test "a new game is saved while a crash's leftovers are freed, and is kept" {
+  with_long_sweep(() => {
+    sign_in("new")
+    files = holding(11, "again")
+    for each in files { expect send("new", each.announcement()) == "SEND 0\n" }
+    for each in files {
+      expect send("new", piece_request(each.piece(0))) == "WHOLE\n"
+    }
+
+    expect stored_pieces() == "13"  // The deleted parties are still there.
+    wait(50s)
+    expect stored_pieces() == "2"
+    expect send("new", "PUBLISH quest @0 bag party\n") == "PUBLISHED 11\n"
+    expect download("new") == as_downloaded(11, files)
+  })
+}
+
+test "a crash's leftovers are still freed if the disk fails for a while, or the server is stopped" {
+  with_long_sweep(() => {
+    wait(1s)
+    if each(false, true) {
+      set_disk_fault(:full)
+      wait(20s)
+      expect stored_pieces() == "11"
+      set_disk_fault(:ok)
+    } else {
+      since = checkpoint()
+      send_sigterm()
+      expect since.exit_codes() == [0] and checkpoint().at - since.at < 1000
+      start([])
+    }
+
+    wait(30s)
+    expect stored_pieces() == "0"
   })
 }
 

@@ -1,10 +1,13 @@
-// Handles one connection. A write gets its reply only once it's safely on disk.
+// Handles one connection, and finishes the cleanup that a crash cut short. A write gets its reply
+// only once it's safely on disk.
 import error
 import net
+import tasks
 import server/auth_throttle
 import server/config
 import server/listener
 import server/rules
+import server/saved_state
 import server/store
 import ./cleanup
 import ./deletion
@@ -20,6 +23,7 @@ import ./upload
 
 const max_token_line_size = 1_024
 const max_line_size = 96 << 10  // The longest PUBLISH, with every hash, takes about 88 KB.
+const retry_delay = 5s
 
 pub const options: listener.Options = listener.Options {
   idle_timeout: 5m,
@@ -148,6 +152,29 @@ fn remove_readings(slot: SlotId, listed: [cleanup.Listed]) {
   while done < listed.size {
     left = listed[done..]
     done += change(slot, (state, own, _) => cleanup.remove_batch(edit state, own, left))
+  }
+}
+
+// Empties every slot's trash. It runs once, beside the connections, as the server starts.
+pub fn free_leftovers() {
+  // **It only frees trash.**
+  claim never uses saved_state.Database.change except [empty_trash]
+
+  loop {
+    // A panic or a disk that's failing mustn't stop the server.
+    tasks.isolated(() => empty_all_trash()) catch e {
+      if tasks.is_canceled() { return }
+      Log.line("can't free the files that a crash left: {e}")
+      if tasks.sleep(retry_delay) is :woke { continue }
+    }
+
+    return
+  }
+}
+
+fn empty_all_trash() {
+  while store.read_state(database.state(), state => cleanup.slot_with_trash(state)) is some(slot) {
+    empty_trash(slot)
   }
 }
 

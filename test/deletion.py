@@ -1,23 +1,10 @@
 #!/usr/bin/env python3
 # Deletes ten of the largest saves, and one more revision of each file, from the built server. It's
-# killed as soon as it replies, so only the pieces that it had freed by then can leave the disk.
-import pathlib
-import time
-
-from harness import Client, start_server, upload_moment
+# killed as soon as it replies, and their space has to leave the disk all the same.
+from harness import Client, start_server, stored_bytes, upload_moment, wait_until_stored_is_under
 
 NAMES = ["a", "b", "c", "d"]
 SIZE = 16 << 20
-
-
-# The store holds some of the disk in reserve, in a file called room.
-def stored_bytes():
-    try:
-        paths = pathlib.Path("data").rglob("*")
-        return sum(path.stat().st_size for path in paths if path.name != "room")
-    except FileNotFoundError:  # The store has just merged a file away.
-        return stored_bytes()
-
 
 server = start_server()
 try:
@@ -34,10 +21,6 @@ try:
     server = start_server()
     assert Client().ask("HISTORY heavy") == "HISTORY 0"
 
-    # The store's files shrink as it merges them, in the background.
-    deadline = time.monotonic() + 60
-    while stored_bytes() >= SIZE:
-        assert time.monotonic() < deadline, f"{stored_bytes()} bytes are still stored"
-        time.sleep(0.2)
+    wait_until_stored_is_under(SIZE)
 finally:
     server.kill()

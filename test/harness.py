@@ -2,6 +2,7 @@
 # The test runner sets PROGRAM and PORT.
 import hashlib
 import os
+import pathlib
 import socket
 import subprocess
 import time
@@ -20,6 +21,23 @@ def start_server():
     )
     assert server.stdout.readline().startswith(b"listening")
     return server
+
+
+# The store holds some of the disk in reserve, in a file called room.
+def stored_bytes():
+    try:
+        paths = pathlib.Path("data").rglob("*")
+        return sum(path.stat().st_size for path in paths if path.name != "room")
+    except FileNotFoundError:  # The store has just merged a file away.
+        return stored_bytes()
+
+
+# The store's files shrink as it merges them, in the background.
+def wait_until_stored_is_under(size):
+    deadline = time.monotonic() + 60
+    while stored_bytes() >= size:
+        assert time.monotonic() < deadline, f"{stored_bytes()} bytes are still stored"
+        time.sleep(0.2)
 
 
 class Client:

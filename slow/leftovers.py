@@ -1,0 +1,45 @@
+#!/usr/bin/env python3
+# Kills the built server as soon as a DELETE of ten of the largest saves has taken effect. After the
+# next start, their space has to be freed with no request, and another slot has to be as it was.
+#
+# It takes over a minute, so the gate leaves it out. Run it in an empty folder, with PROGRAM and PORT.
+import hashlib
+import pathlib
+import sys
+
+sys.path.append(str(pathlib.Path(__file__).parent.with_name("test")))
+from harness import PIECE_SIZE, Client, start_server, upload_moment, wait_until_stored_is_under
+
+NAMES = ["a", "b", "c", "d"]
+SIZE = 16 << 20
+TOWN = f"FILE other town 2 {PIECE_SIZE + 1} {hashlib.sha256(bytes(PIECE_SIZE + 1)).hexdigest()}"
+
+server = start_server()
+try:
+    client = Client()
+    other = upload_moment(client, "other", ["town"], 1, 100)
+    assert client.publish("other", ["town"]) == "PUBLISHED 1"
+    assert client.ask(TOWN) == "SEND 0 1"
+    assert client.ask(f"PIECE other town 2 0 {PIECE_SIZE}", bytes(PIECE_SIZE)) == "MORE 1"
+
+    for revision in range(1, 11):
+        upload_moment(client, "heavy", NAMES, revision, SIZE)
+        assert client.publish("heavy", NAMES) == f"PUBLISHED {revision}"
+
+    watcher = Client()
+    client.socket.sendall(b"DELETE heavy @10\n")
+    while watcher.ask("HISTORY heavy") == "HISTORY 10":
+        for _ in range(10):
+            watcher.line()
+    server.kill()
+    server.wait()
+
+    server = start_server()
+    wait_until_stored_is_under(SIZE)
+
+    client = Client()
+    assert client.ask("HISTORY heavy") == "HISTORY 0"
+    assert client.download("other") == other
+    assert client.ask(TOWN) == "SEND 1"
+finally:
+    server.kill()
