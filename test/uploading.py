@@ -125,6 +125,20 @@ def whenever_two_devices_play_and_upload_each_save_is_one_devices(client):
     assert len(winners) == 2
 
 
+@case
+def the_player_is_told_when_every_file_is_renamed(client):
+    uploader = after_first_save(client)
+    uploader.folder = {
+        "bag.dat": GameFile(2, b"rope", {"party.dat": 2}),
+        "party.dat": GameFile(2, b"hp 9", {"bag.dat": 2}),
+    }
+    told = uploader.run()
+    assert told and "wasn't published" in told and "new slot" in told, told
+    assert is_published(client, moment("desk", 1, 1))
+
+    assert Uploader(client, "renamed", uploader.folder).run() is None
+
+
 server = start_server()
 try:
     for i, check in enumerate(CASES):
