@@ -20,8 +20,8 @@ def moment(device, bag, party):
     }
 
 
-def is_published(client, folder):
-    return client.download("q") == {name: each[:2] for name, each in folder.items()}
+def is_published(client, folder, slot="q"):
+    return client.download(slot) == {name: each[:2] for name, each in folder.items()}
 
 
 # Returns an uploader that has published the first save.
@@ -137,6 +137,32 @@ def the_player_is_told_when_every_file_is_renamed(client):
     assert is_published(client, moment("desk", 1, 1))
 
     assert Uploader(client, "renamed", uploader.folder).run() is None
+
+
+# A complete save of a few files, which may be earlier or later than any other, or unrelated to it.
+def random_folder(rng):
+    names = rng.sample(["bag", "party", "bag.dat", "party.dat"], rng.randint(1, 3))
+    revisions = {name: rng.randrange(4) for name in names}
+    return {
+        name: GameFile(
+            revision,
+            rng.choice([b"", b"a", b"b"]),
+            {other: at for other, at in revisions.items() if other != name and rng.randrange(2)},
+        )
+        for name, revision in revisions.items()
+    }
+
+
+# There are more games than the player may have slots.
+@case
+def whatever_is_in_the_folder_it_is_published_or_the_player_is_told(client):
+    for seed in range(34):
+        rng = random.Random(seed)
+        uploader = Uploader(client, f"seed-{seed}", {})
+        for _ in range(8):
+            uploader.folder = random_folder(rng)
+            told = uploader.run()
+            assert told or is_published(client, uploader.folder, uploader.slot), f"seed {seed}"
 
 
 server = start_server()
