@@ -132,10 +132,11 @@ Any request may get `ERR word`, which src/rejection.stet explains, or `ERR down`
    - `CURRENT`: stop until the game saves again.
    - `REREAD` or `PUBLISHED`: go round again, since even what's published may be an earlier moment. After `PUBLISHED`, first remember its generation. Step 1 corrects a misread revision, so that needs no `DISCARD`.
    - `ERR moved`: stop, and find out who replaced the save, as below.
-   - `ERR not_newer`: the files drop one of the published save's, and advance none. List the folder again in case one was missed. If none was, stop until the game saves again.
+   - `ERR not_newer`: the files drop one of the published save's, and advance none. List the folder again in case one was missed. If that doesn't help, tell the player that this save wasn't published, and that a game whose files were all renamed needs a new slot. Then stop until the game saves again.
    - `ERR too_large`: tell the player that this save is over the limit, and stop until the game saves again. The published one stays.
 4. After `ERR old` or `ERR conflict`, to `FILE` or to `PUBLISH`, go round again, and if that doesn't help, stop and tell the player. The server has published a later or a different copy of a file, and the reply to `FILE` shows which. After `ERR conflict`, that's so even if `PUBLISH` says `CURRENT`.
 5. After `ERR full`, send `DISCARD` and go round again. That also drops what other connections are sending to the slot.
+6. After `ERR down` or `ERR busy`, connect again later. After any other error, such as `ERR too_many_slots`, tell the player that this save wasn't published, and why, and stop until the game saves again.
 
 **After `ERR moved`,** never just retry with the new generation, which would undo another device's progress or a restore.
 - If the reply to your own last `PUBLISH` was lost, or was `ERR down`, that request may have published. Send `DOWNLOAD slot`. If the save is generation `@current` + 1, or after `@0` the only one in `HISTORY`, and its `FILE` lines are just those that you sent in that round, go on as after `PUBLISHED` with its generation. Compare the whole lines, since two devices can write the same revisions with other contents.

@@ -36,7 +36,10 @@ class Uploader:
                 return "another device has replaced the save"
             elif reply == "ERR not_newer":
                 if list(self.folder) == names:
-                    return None
+                    return (
+                        "this save wasn't published, and a game whose files were all renamed"
+                        " needs a new slot"
+                    )
             elif reply == "ERR too_large":
                 return "this save is over 64 MiB"
             elif reply in ("ERR old", "ERR conflict"):
@@ -44,8 +47,9 @@ class Uploader:
                     return "the server has a later or a different copy of a file"
             elif reply == "ERR full":
                 assert self.ask(f"DISCARD {self.slot}") == "OK"
-            else:
-                assert reply in ("REREAD", "PUBLISHED"), f"README.md has no step for {reply}"
+            elif reply not in ("REREAD", "PUBLISHED"):
+                assert reply not in ("ERR down", "ERR busy"), "no test makes the server fail"
+                return f"this save wasn't published, because of {reply}"
             previous = reply
         raise AssertionError(f"the uploader never stops, and last got {reply}")
 
