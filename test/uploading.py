@@ -5,6 +5,7 @@ import random
 from harness import PLAYERS, Client, start_server
 from uploader import GameFile, Uploader
 
+MIB = 1 << 20
 CASES = []
 
 
@@ -137,6 +138,26 @@ def the_player_is_told_when_every_file_is_renamed(client):
     assert is_published(client, moment("desk", 1, 1))
 
     assert Uploader(client, "renamed", uploader.folder).run() is None
+
+
+def files_of(sizes):
+    return {f"town-{i}": GameFile(2, bytes(size), {}) for i, size in enumerate(sizes)}
+
+
+@case
+def a_save_over_a_limit_is_not_sent_and_the_player_is_told_which(client):
+    uploader = after_first_save(client)
+    for more, limit in [
+        (files_of([16 * MIB] * 37), "64 MiB"),
+        (files_of([1] * 255), "256 files"),
+        (files_of([16 * MIB + 1]), "16 MiB"),
+        ({"New Town.sav": GameFile(2, b"", {})}, "name"),
+    ]:
+        uploader.folder = moment("desk", 2, 2) | more
+        uploader.requests.clear()
+        assert limit in uploader.run()
+        assert uploader.requests == []
+        assert is_published(client, moment("desk", 1, 1))
 
 
 # A complete save of a few files, which may be earlier or later than any other, or unrelated to it.
