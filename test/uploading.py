@@ -1,6 +1,7 @@
 #!/usr/bin/env python3
 # Runs README.md's uploader against the built server. Each case has a player of its own.
 import random
+import string
 
 from harness import PLAYERS, Client, start_server
 from uploader import GameFile, Uploader
@@ -158,6 +159,33 @@ def a_save_over_a_limit_is_not_sent_and_the_player_is_told_which(client):
         assert limit in uploader.run()
         assert uploader.requests == []
         assert is_published(client, moment("desk", 1, 1))
+
+
+# Folders on both sides of every limit, each with whether it's within them.
+def folders_at_the_limits():
+    for over in (0, 1):
+        yield files_of([0] * (1 - over)), not over
+        yield files_of([0] * (256 + over)), not over
+        yield files_of([16 * MIB + over]), not over
+        yield files_of([16 * MIB] * 4 + [over]), not over
+        yield {"n" * (64 + over): GameFile(1, b"", {})}, not over
+    for c in string.printable + "é٣":
+        is_allowed = c in string.ascii_letters + string.digits + ".-_"
+        yield {f"a{c}": GameFile(1, b"", {})}, is_allowed
+        yield {f"{c}a": GameFile(1, b"", {})}, is_allowed and c != "."
+    yield {"party": GameFile(1, b"", {"New Town.sav": 1})}, False
+
+
+@case
+def a_save_is_published_if_it_is_within_the_limits_and_otherwise_none_of_it_is_sent(client):
+    for folder, is_within in folders_at_the_limits():
+        uploader = Uploader(client, "q", folder)
+        told = uploader.run()
+        if is_within:
+            assert is_published(client, folder), (list(folder), told)
+            assert client.ask(f"DELETE q @{uploader.generation}") == "OK"
+        else:
+            assert told and not uploader.requests, f"{list(folder)} was sent"
 
 
 # A complete save of a few files, which may be earlier or later than any other, or unrelated to it.
