@@ -126,17 +126,16 @@ A line of `REREAD` is a file's name, and then `missing`, `unfinished`, `torn`, `
 Any request may get `ERR word`, which src/rejection.stet explains, or `ERR down` if the disk fails or is full. After `ERR down` a write may or may not have happened, and it's safe to send it again. The server closes the connection after `bad`, `denied`, `busy` and `down`.
 
 **An uploader** remembers, on its own disk, the generation that the game's folder follows from. That's the last one that it published or downloaded, or 0 in a new slot. In memory alone, it keeps the last four different hashes that it has read itself for each file. It forgets those whenever it gets `PUBLISHED` or `CURRENT`, since the player may then load another save. It goes in rounds:
-1. List the game's folder. For each file, read its revision and expectations, hash it, and send `FILE`. One that the server already has costs just that line.
-2. Read each piece that's asked for afresh, and label it with the revision that the file has just *after* that read. After `TORN` or `ERR unannounced`, leave the file for the next round.
+1. List the game's folder. For each file, read its revision and expectations, and hash it. Before sending any of it, check what was read against the limits below: each name, including those that a file expects, each file's size, their total, and the number of files. If the save breaks one, tell the player which, and stop until the game saves again. The published one stays.
+2. Send `FILE` for each. One that the server already has costs just that line. Read each piece that's asked for afresh, and label it with the revision that the file has just *after* that read. After `TORN` or `ERR unannounced`, leave the file for the next round.
 3. Send `PUBLISH` with that generation as `@current`, and always give each file the revision that was last read for it, and the hashes that are kept for it. Then go by the reply:
    - `CURRENT`: stop until the game saves again.
    - `REREAD` or `PUBLISHED`: go round again, since even what's published may be an earlier moment. After `PUBLISHED`, first remember its generation. Step 1 corrects a misread revision, so that needs no `DISCARD`.
    - `ERR moved`: stop, and find out who replaced the save, as below.
    - `ERR not_newer`: the files drop one of the published save's, and advance none. List the folder again in case one was missed. If that doesn't help, tell the player that this save wasn't published, and that a game whose files were all renamed needs a new slot. Then stop until the game saves again.
-   - `ERR too_large`: tell the player that this save is over the limit, and stop until the game saves again. The published one stays.
 4. After `ERR old` or `ERR conflict`, to `FILE` or to `PUBLISH`, go round again, and if that doesn't help, stop and tell the player. The server has published a later or a different copy of a file, and the reply to `FILE` shows which. After `ERR conflict`, that's so even if `PUBLISH` says `CURRENT`.
 5. After `ERR full`, send `DISCARD` and go round again. That also drops what other connections are sending to the slot.
-6. After `ERR down` or `ERR busy`, connect again later. After any other error, such as `ERR too_many_slots`, tell the player that this save wasn't published, and why, and stop until the game saves again.
+6. After `ERR down` or `ERR busy`, connect again later. After any other error, such as `ERR too_many_slots` or `ERR too_large`, tell the player that this save wasn't published, and why, and stop until the game saves again.
 
 **After `ERR moved`,** never just retry with the new generation, which would undo another device's progress or a restore.
 - If the reply to your own last `PUBLISH` was lost, or was `ERR down`, that request may have published. Send `DOWNLOAD slot`. If the save is generation `@current` + 1, or after `@0` the only one in `HISTORY`, and its `FILE` lines are just those that you sent in that round, go on as after `PUBLISHED` with its generation. Compare the whole lines, since two devices can write the same revisions with other contents.
@@ -155,7 +154,7 @@ Any request may get `ERR word`, which src/rejection.stet explains, or `ERR down`
 
 **A misreading that a request doesn't pass over is taken at its word until it's replaced.** That's one at or under the true revision, one whose revision the request itself gives, or any of a bare name, unless the request has hashes for the file and leaves its hash out. It can be published if it arrived whole and fits, and then only a newer save or a `RESTORE` replaces it.
 
-**Limits.** A name has up to 64 letters, digits, dots, dashes and underscores, and doesn't begin with a dot. A file may take 16 MiB, and a save 64 MiB in 256 files. A player has 32 slots, and each holds 576 MiB in 2,304 revisions, counting any that were passed over. Misreadings don't give way when it's full. Earlier saves take none of that room, so they may take another 576 MiB of the disk. A file that's unchanged from one save to the next is stored once.
+**Limits.** A name has up to 64 ASCII letters, digits, dots, dashes and underscores, and doesn't begin with a dot. A file may take 16 MiB, and a save 64 MiB in 1 to 256 files. A player has 32 slots, and each holds 576 MiB in 2,304 revisions, counting any that were passed over. Misreadings don't give way when it's full. Earlier saves take none of that room, so they may take another 576 MiB of the disk. A file that's unchanged from one save to the next is stored once.
 
 ## What's proved
 The proofs assume that the store and the other libraries work as their authors say, and that the data began empty and was only changed by this code. They don't rule out a panic, which discards the change that it's in. Parsing a request, handing it to the proved code and wording the reply are only tested.

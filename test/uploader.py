@@ -1,5 +1,6 @@
 # The uploader that README.md describes, so that its steps can be tested. Change the two together.
 import hashlib
+import re
 from collections import namedtuple
 
 from harness import PIECE_SIZE
@@ -10,6 +11,20 @@ MAX_ROUNDS = 12  # No test needs more, unless the uploader would never stop.
 class GameFile(namedtuple("GameFile", "revision contents expects")):
     def hash(self):
         return hashlib.sha256(self.contents).hexdigest()
+
+
+def broken_limit(files):
+    for name, game_file in files.items():
+        for each in [name, *game_file.expects]:
+            if not re.fullmatch(r"(?!\.)[A-Za-z0-9._-]{1,64}", each):
+                return f"{each} isn't allowed as a name"
+        if len(game_file.contents) > 16 << 20:
+            return f"{name} is over 16 MiB"
+    if not 1 <= len(files) <= 256:
+        return "a save has to have from 1 to 256 files"
+    if sum(len(each.contents) for each in files.values()) > 64 << 20:
+        return "this save is over 64 MiB"
+    return None
 
 
 class Uploader:
@@ -29,7 +44,11 @@ class Uploader:
         previous = None
         for _ in range(MAX_ROUNDS):
             names = list(self.folder)
-            reply = self.round(names)
+            files = {name: self.read(name) for name in names}
+            if limit := broken_limit(files):
+                return limit
+
+            reply = self.round(files)
             if reply == "CURRENT":
                 return None
             elif reply == "ERR moved":
@@ -40,8 +59,6 @@ class Uploader:
                         "this save wasn't published, and a game whose files were all renamed"
                         " needs a new slot"
                     )
-            elif reply == "ERR too_large":
-                return "this save is over 64 MiB"
             elif reply in ("ERR old", "ERR conflict"):
                 if reply == previous:
                     return "the server has a later or a different copy of a file"
@@ -60,11 +77,10 @@ class Uploader:
         self.generation = int(saves[0].split()[0])
 
     # Returns the reply that decides what to do next, without its numbers.
-    def round(self, names):
+    def round(self, files):
         refusal = None
         words = []
-        for name in names:
-            game_file = self.read(name)
+        for name, game_file in files.items():
             others = [each for each in self.hashes.get(name, []) if each != game_file.hash()]
             self.hashes[name] = [game_file.hash(), *others[:3]]
             words.append(f"{name}={game_file.revision}:{':'.join(self.hashes[name])}")
