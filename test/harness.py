@@ -111,6 +111,15 @@ def fill_and_publish(slot, names, size):
 
     assert client.ask(f"FILE {slot} extra 1 1 {'0' * 64}") == "ERR full"
     assert client.publish(slot, [f"{name}={first_revision}" for name in names]) == "CURRENT 1"
+
+    # No copy has these hashes, so the longest PUBLISH passes over every one.
+    wrong = f":{'0' * 64}"
+    others = [f"{name}={first_revision}{wrong * 4}" for name in names]
+    assert client.publish(slot, others) == "ERR conflict"
+
     assert client.publish(slot, names) == "PUBLISHED 2"
     assert client.download(slot) == files
+    hashes = {name: hashlib.sha256(contents).hexdigest() for name, (_, contents) in files.items()}
+    own = [f"{name}={revision}{wrong * 3}:{hashes[name]}" for name in names]
+    assert client.publish(slot, own) == "CURRENT 2"
     return files
