@@ -438,26 +438,11 @@ proof fn published_set_has_own_copies(
 
   require every id: FileId { now.is_accounted_for(id) }
   claim has_own_copies(now, slot, manifest)
-
-  prove every name, version in next.files {
-    now.earlier_files.row(saved_id(slot, name, version)) is none
-  } by {
-    prove now.is_accounted_for(saved_id(slot, name, version))
-  }
 }
 
 proof fn current_has_own_copies(state: State, slot: SlotId, manifest: Manifest) {
   claim if state.is_valid() and is_current(state, slot, manifest) {
     has_own_copies(state, slot, manifest)
-  }
-
-  if state.is_valid() and state.saves.row(slot) is some(kept) {
-    prove state.has_saved_files(slot)
-    prove every name, version in kept.files {
-      state.earlier_files.row(saved_id(slot, name, version)) is none
-    } by {
-      prove state.is_accounted_for(saved_id(slot, name, version))
-    }
   }
 }
 

@@ -90,13 +90,8 @@ proof fn dropping_is_consistent(now: State, was: State, slot: SlotId) {
   claim now.is_consistent() and now.only_moves_files(was)
   claim every id: FileId { identical(now.kept_header(id), was.kept_header(id)) }
 
-  prove every id: FileId { identical(now.kept_header(id), was.kept_header(id)) }
   prove every id: ReadingId { now.is_sound(id) } by { prove was.is_sound(id) }
-  prove every id: FileId { now.is_accounted_for(id) } by {
-    prove was.is_accounted_for(id) and was.is_sound(reading_id(id))
-  }
 
-  prove every other: SlotId { now.has_saved_files(other) } by { prove was.has_saved_files(other) }
   prove every key: (SlotId, Int) { now.has_earlier_files(key) } by {
     prove was.has_earlier_files(key)
   }
@@ -114,18 +109,10 @@ proof fn abandoning_keeps_integrity(now: State, dropped: State, was: State, slot
   dropping_is_consistent(dropped, was, slot)
   prove every id: ReadingId { now.is_sound(id) } by { prove dropped.is_sound(id) }
   prove every id: FileId { now.is_accounted_for(id) } by { prove dropped.is_accounted_for(id) }
-  prove every other: SlotId { now.has_saved_files(other) } by {
-    prove dropped.has_saved_files(other)
-  }
+  prove every other: SlotId { now.has_saved_files(other) }
 
   prove every key: (SlotId, Int) { now.has_earlier_files(key) } by {
     prove dropped.has_earlier_files(key)
-  }
-
-  prove every id: FileId {
-    if now.is_retired(id) { id.3 < now.stamp_in_use(id.0) }
-  } by {
-    prove dropped.is_accounted_for(id) and was.has_unused_stamp(id.0)
   }
 }
 
