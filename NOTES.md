@@ -50,6 +50,8 @@
 - After a misread higher revision, rule 5 needs the uploader to give that file's revision, or to DISCARD. With a bare name, `REREAD` may name only that file, however often it's read again.
 - The server can't tell that a file was left out of a save, unless another file expects it.
 - A change that doesn't move the revision is only seen by the announced SHA-256. If the game stalls halfway through a write, and the uploader both hashes and sends that half-written file under its true revision, nothing tells the server. It can then replace the last good save, and the finished file gets `ERR conflict` until the game writes a later revision or the player restores the good save.
+- If the game stops for good with files that disagree, README's uploader goes on getting `REREAD`, and doesn't tell the player, since that looks just like a save that's being written.
+- After a start, one slot of 640 MiB left the disk in ten seconds, and six at once in a minute. So a crash that leaves more than about 4 GB may take longer than rule 15 allows.
 - A player can't list their slots, or delete one save of a slot.
 - A deleted slot leaves its name and up to three numbers on the disk for good. They count toward no limit.
 - A download whose save stops being kept, or is deleted, usually finishes, but it's reset if the store compacts meanwhile, and the client has to download another save. Any download is reset after half an hour, so the largest save needs 37 KB/s.

@@ -7,7 +7,7 @@ A TCP server that collects a many-file game save while play continues. Each file
 
 `TOKENS` lists `player:token` pairs, separated by commas. The protocol isn't encrypted, so put it behind a TLS tunnel on any network that you don't trust.
 
-As it starts, the server frees the disk space of any files that a crash left out of reach, such as those of a slot that was being deleted. It answers requests meanwhile.
+Within a minute of starting, the server frees the disk space of any files that a crash left out of reach, such as those of a slot that was being deleted. It answers requests meanwhile.
 
 Data from before there was history still opens, with each slot's published save as its only kept one, at time 0. That first start rewrites every piece, which takes about 7 s a gigabyte and may double the folder's size for a while. An older build can't open the folder afterward, so take a backup first. A build from before `DELETE` can't be gone back to either. Nor can one from before `PUBLISH` took hashes, once a `RESTORE` has replied `CURRENT`.
 
@@ -125,7 +125,7 @@ A line of `REREAD` is a file's name, and then `missing`, `unfinished`, `torn`, `
 
 Any request may get `ERR word`, which src/rejection.stet explains, or `ERR down` if the disk fails or is full. After `ERR down` a write may or may not have happened, and it's safe to send it again. The server closes the connection after `bad`, `denied`, `busy` and `down`.
 
-**An uploader** remembers, on its own disk, the generation that the game's folder follows from. That's the last one that it published or downloaded, or 0 in a new slot. In memory alone, it keeps the last four different hashes that it has read itself for each file. It forgets those whenever it gets `PUBLISHED` or `CURRENT`, since the player may then load another save. It goes in rounds:
+**An uploader** remembers, on its own disk, the generation that the game's folder follows from. That's the last one that it published or downloaded, or 0 in a new slot. For each file, it also keeps the last four different hashes that it has read itself since it last started, or last got `PUBLISHED` or `CURRENT`. Any from before that may be of a game that the player has since left. It goes in rounds:
 1. List the game's folder. For each file, read its revision and expectations, and hash it. Before sending any of it, check what was read against the limits below: each name, including those that a file expects, each file's size, their total, and the number of files. If the save breaks one, tell the player which, and stop until the game saves again. The published one stays.
 2. Send `FILE` for each. One that the server already has costs just that line. Read each piece that's asked for afresh, and label it with the revision that the file has just *after* that read. After `TORN` or `ERR unannounced`, leave the file for the next round.
 3. Send `PUBLISH` with that generation as `@current`, and always give each file the revision that was last read for it, and the hashes that are kept for it. Then go by the reply:
@@ -152,7 +152,7 @@ Any request may get `ERR word`, which src/rejection.stet explains, or `ERR down`
 
 **Devices still share a slot's unpublished revisions.** One device's copy of a revision replaces another's, which then has to be sent again. A `DISCARD`, a `RESTORE` or a `DELETE` drops every device's.
 
-**A misreading that a request doesn't pass over is taken at its word until it's replaced.** That's one at or under the true revision, one whose revision the request itself gives, or any of a bare name, unless the request has hashes for the file and leaves its hash out. It can be published if it arrived whole and fits, and then only a newer save or a `RESTORE` replaces it.
+**A misreading that a request doesn't pass over is taken at its word until it's replaced.** That's one at or under the true revision, one whose revision the request itself gives, or any of a bare name. If the file is given hashes, it also has to have one of them. It can be published if it arrived whole and fits, and then only a newer save or a `RESTORE` replaces it.
 
 **Limits.** A name has up to 64 ASCII letters, digits, dots, dashes and underscores, and doesn't begin with a dot. A file may take 16 MiB, and a save 64 MiB in 1 to 256 files. A player has 32 slots, and each holds 576 MiB in 2,304 revisions, counting any that were passed over. Misreadings don't give way when it's full. Earlier saves take none of that room, so they may take another 576 MiB of the disk. A file that's unchanged from one save to the next is stored once.
 
@@ -204,7 +204,7 @@ The server takes each file's revision, expectations and SHA-256 at the uploader'
 
 These are also checked as the server runs: that a file is only marked whole with the right number of pieces and the right SHA-256, that a whole file's pieces aren't changed, that every file of a published save is whole and has what it expects, and that no change touches a file that stays published, or the pieces of a save that stays kept.
 
-The rest is only tested. That includes the limits, the memory that saves and downloads take, that a slow download finishes, which revisions are evicted or cleaned up, races (among uploads, downloads, PUBLISH, RESTORE, DELETE, and the batches of a DISCARD or a cleanup), and crashes and disk faults at each write, including those of a DISCARD, a RESTORE and a DELETE. Random uploads, saves, restores and deletions are also compared with a plain model.
+The rest is only tested. That includes the uploader's steps (apart from those after a lost reply or a failure of the server), the limits, the memory that saves and downloads take, that a slow download finishes, which revisions are evicted or cleaned up, races (among uploads, downloads, PUBLISH, RESTORE, DELETE, and the batches of a DISCARD or a cleanup), and crashes and disk faults at each write, including those of a DISCARD, a RESTORE and a DELETE. Random uploads, saves, restores and deletions are also compared with a plain model.
 
 ## How it's built
 - **main.stet**, **talk.stet** and **protocol.stet** start the server, handle each connection and parse its requests. **download.stet** streams a save.
@@ -214,4 +214,4 @@ The rest is only tested. That includes the limits, the memory that saves and dow
 - **deletion.stet** removes a slot, and leaves its pieces for the cleanup.
 - **state.stet** has the stored tables, and the rules that every change has to keep.
 - **integrity.stet**, **history_proof.stet**, **publish_proof.stet** and **search_proof.stet** have the terms and lemmas for the proofs, and never run.
-- **test/uploader.py** follows the uploader's steps above, so that they can be tested against the built server.
+- **test/uploader.py** follows the uploader's steps above, so that they can be tested against the built server. **slow/** has a script that takes too long for `stet test --scripts`.

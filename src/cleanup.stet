@@ -61,7 +61,7 @@ pub fn remove_batch(edit state: State, slot: SlotId, listed: [Listed]) -> Size {
 
 pub fn has_trash(state: State, slot: SlotId) -> Bool { state.trash.count_under(slot) > 0 }
 
-// Any one of them, whoever's it is.
+// Returns the first slot that has any trash, whichever player's it is.
 pub fn slot_with_trash(state: State) -> SlotId? {
   (try state.trash.all().limit(1).keys().first()).0
 }
