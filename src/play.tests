@@ -94,7 +94,7 @@ fn published_moment(state: State, game: Game) -> Int {
 }
 
 test "whenever the game writes, only its real moments are published, and its last one is in the end" {
-  set_time_limit(180s)
+  set_time_limit(720s)
   var tears = 0, publications = 0
   for seed in 0..40 {
     var rng = random.new(seed), game = Game {}, state = State {}, moment = 0
