@@ -6,7 +6,11 @@ import server/scenarios {
 }
 import server/store
 import ./samples { piece_request, Sample, sample }
-import ./upload { Piece }
+import ./scenes/client {
+  as_downloaded, download, download_kept, expect_no_slot, is_forgotten, large_announcement,
+  publish_by_hash, save_by_name, save_by_revision, saves_listed, send, send_to, sign_in, upload,
+}
+import ./scenes/moments { holding, moment, one_way_moment }
 
 with scenarios
 
@@ -15,69 +19,12 @@ fn with_server(scenario: fn()) {
   scenarios.run(main, settings: [tokens, "--listen", "127.0.0.1:8090"], scenario)
 }
 
-// Sends bytes on the named connection, which stays open, and returns what comes back.
-fn send(connection: Str, request: [u8]) -> Text {
-  write_bytes(connection, request, 10s).bytes().utf8_lossy()
-}
-
-fn sign_in(connection: Str, player: Str = "ann") {
-  expect send(connection, "AUTH token-of-player-{player}\n") == "OK {player}\n"
-}
-
-fn upload(connection: Str, game_files: [Sample]) {
-  for each in game_files {
-    expect send(connection, each.requests()).ends_with("WHOLE\n")
-  }
-}
-
-fn publish_files(connection: Str, game_files: [Sample]) -> Text {
-  upload(connection, game_files)
-  send(connection, "PUBLISH quest {game_files.map(each => each.name).join(" ")}\n")
-}
-
-fn download(connection: Str) -> Text { send(connection, "DOWNLOAD quest\n") }
-
-fn download_kept(connection: Str, generation: Int) -> Text {
-  send(connection, "DOWNLOAD quest {generation}\n")
-}
-
-// The reply to DOWNLOAD for these files, which are in the order of their names.
-fn as_downloaded(generation: Int, game_files: [Sample]) -> Text {
-  contents = game_files.map(each => "FILE {each.description()}\n{each.bytes.utf8_lossy()}")
-  "SAVE {generation} {game_files.size}\n{contents.join("")}"
-}
-
-// A save in which each file expects the other.
-fn moment(revision: Int, size: Int = 20) -> List<Sample> {
-  [
-    sample("bag", revision, "party={revision}", size),
-    sample("party", revision, "bag={revision}", size),
-  ]
-}
-
-// A save in which only the party expects the other file.
-fn one_way_moment(revision: Int) -> List<Sample> {
-  [sample("bag", revision), sample("party", revision, "bag={revision}")]
-}
-
-// The same as `moment`, but both files hold this text.
-fn holding(revision: Int, text: Str) -> List<Sample> {
-  moment(revision).map(each => each.with_text(text))
-}
-
-// Uploads the files, and publishes them with their revisions.
-fn play(connection: Str, game_files: [Sample]) -> Text {
-  upload(connection, game_files)
-  listed = game_files.map(each => "{each.name}={each.header.revision}")
-  send(connection, "PUBLISH quest {listed.join(" ")}\n")
-}
-
 // Ann has signed in, and published moments 1, 2 and so on, which hold these texts.
 fn with_saves(texts: [Str], scenario: fn()) {
   with_server(() => {
     sign_in("ann")
     for i, text in texts {
-      expect play("ann", holding(i + 1, text)) == "PUBLISHED {i + 1}\n"
+      expect save_by_revision("ann", holding(i + 1, text)) == "PUBLISHED {i + 1}\n"
     }
 
     scenario()
@@ -88,7 +35,7 @@ fn with_saves(texts: [Str], scenario: fn()) {
 fn with_first_save(scenario: fn()) {
   with_server(() => {
     sign_in("ann")
-    expect publish_files("ann", one_way_moment(1)) == "PUBLISHED 1\n"
+    expect save_by_name("ann", one_way_moment(1)) == "PUBLISHED 1\n"
     scenario()
   })
 }
@@ -151,7 +98,7 @@ test "a save is downloaded byte for byte" {
     expect download("ann") == "ERR no_save\n"
 
     files = [sample("bag", 3, size: 0), sample("party", 7, "bag=3", size: 140_000)]
-    expect publish_files("ann", files) == "PUBLISHED 1\n"
+    expect save_by_name("ann", files) == "PUBLISHED 1\n"
     expect download("ann") == as_downloaded(1, files)
   })
 }
@@ -167,7 +114,7 @@ test "a save is published and downloaded however many expectations its files hav
 
   with_server(() => {
     sign_in("ann")
-    expect publish_files("ann", files) == "PUBLISHED 1\n"
+    expect save_by_name("ann", files) == "PUBLISHED 1\n"
     expect download("ann") == as_downloaded(1, files)
   })
 }
@@ -175,11 +122,11 @@ test "a save is published and downloaded however many expectations its files hav
 test "the last complete save stays downloadable until a newer one is complete" {
   with_server(() => {
     sign_in("ann")
-    expect publish_files("ann", moment(1)) == "PUBLISHED 1\n"
-    expect publish_files("ann", [moment(1)[0], moment(2)[1]]) == "REREAD 1\nbag behind party\n"
+    expect save_by_name("ann", moment(1)) == "PUBLISHED 1\n"
+    expect save_by_name("ann", [moment(1)[0], moment(2)[1]]) == "REREAD 1\nbag behind party\n"
     expect download("ann") == as_downloaded(1, moment(1))
 
-    expect publish_files("ann", moment(2)) == "PUBLISHED 2\n"
+    expect save_by_name("ann", moment(2)) == "PUBLISHED 2\n"
     expect download("ann") == as_downloaded(2, moment(2))
   })
 }
@@ -188,7 +135,7 @@ test "a download that has begun isn't disturbed by the next save" {
   with_server(() => {
     sign_in("uploader")
     first = moment(1, size: 300_000)
-    expect publish_files("uploader", first) == "PUBLISHED 1\n"
+    expect save_by_name("uploader", first) == "PUBLISHED 1\n"
 
     // The server's sends wait while this client isn't reading.
     socket = net.connect("127.0.0.1", 8090)
@@ -197,7 +144,7 @@ test "a download that has begun isn't disturbed by the next save" {
     expect slow.read_line(100) == "OK ann"
     expect slow.peek(6) == "SAVE 1"
 
-    expect publish_files("uploader", moment(2)) == "PUBLISHED 2\n"
+    expect save_by_name("uploader", moment(2)) == "PUBLISHED 2\n"
     expected = as_downloaded(1, first)
     expect slow.read_exact(expected.size) == expected.bytes
   })
@@ -214,7 +161,7 @@ fn let_store_compact() {
 fn finishes_slow_download(meanwhile: fn(Int)) -> Bool {
   sign_in("ann")
   files = moment(1, size: 200_000)
-  expect publish_files("ann", files) == "PUBLISHED 1\n"
+  expect save_by_name("ann", files) == "PUBLISHED 1\n"
   wait(2m)  // By now the pieces have been moved from memory to the store's files.
 
   socket = net.connect("127.0.0.1", 8090)
@@ -234,7 +181,7 @@ test "a slow download finishes while another player saves and the store compacts
   with_server(() => {
     sign_in("bob", "bob")
     expect finishes_slow_download(turn => {
-      expect publish_files("bob", moment(turn)) == "PUBLISHED {turn + 1}\n"
+      expect save_by_name("bob", moment(turn)) == "PUBLISHED {turn + 1}\n"
       let_store_compact()
     })
   })
@@ -246,13 +193,13 @@ type Disturbance = other_player | other_slot | upload | reread | discard | compa
 fn disturb(disturbance: Disturbance, turn: Int) {
   later = moment(2 + turn)
   match disturbance {
-    :other_player => expect publish_files("bob", later).starts_with("PUBLISHED")
+    :other_player => expect save_by_name("bob", later).starts_with("PUBLISHED")
     :other_slot => {
       requests = later[0].requests() + later[1].requests() + "PUBLISH quest bag party\n".bytes
       expect send("ann", requests.replace(" quest", " other")).contains("PUBLISHED")
     }
     :upload => upload("ann", later[..1])
-    :reread => expect publish_files("ann", later[..1]).starts_with("REREAD")
+    :reread => expect save_by_name("ann", later[..1]).starts_with("REREAD")
     :discard => expect send("ann", "DISCARD quest\n") == "OK\n"
     :compaction => let_store_compact()
     :pause => wait(15s)
@@ -276,7 +223,7 @@ test "a download whose save is replaced finishes, even if the store compacts" {
   compacts = each(false, true)
   with_server(() => {
     expect finishes_slow_download(turn => {
-      expect publish_files("ann", moment(2 + turn, size: 70_000)) == "PUBLISHED {2 + turn}\n"
+      expect save_by_name("ann", moment(2 + turn, size: 70_000)) == "PUBLISHED {2 + turn}\n"
       if compacts { let_store_compact() } else { wait(30s) }
     })
   })
@@ -286,7 +233,7 @@ test "a download finishes while its save is replaced, restored and replaced agai
   with_server(() => {
     expect finishes_slow_download(turn => {
       reply = if turn % 2 == 0 {
-        play("ann", holding(2, "{turn}"))
+        save_by_revision("ann", holding(2, "{turn}"))
       } else {
         send("ann", "RESTORE quest @{turn + 1} 1\n")
       }
@@ -302,9 +249,7 @@ test "a download whose save is no longer kept goes on until the store compacts, 
   with_server(() => {
     has_finished = finishes_slow_download(turn => {
       if turn == 0 {
-        for at in 2..=last {
-          expect publish_files("ann", moment(at)) == "PUBLISHED {at}\n"
-        }
+        for at in 2..=last { expect save_by_name("ann", moment(at)) == "PUBLISHED {at}\n" }
       }
 
       if compacts { let_store_compact() } else { wait(30s) }
@@ -320,7 +265,7 @@ test "a download that began before a DELETE has nothing of the next game, and ma
     has_finished = finishes_slow_download(turn => {
       if turn == 0 {
         expect send("ann", "DELETE quest @1\n") == "OK\n"
-        expect play("ann", holding(1, "next")) == "PUBLISHED 2\n"
+        expect save_by_revision("ann", holding(1, "next")) == "PUBLISHED 2\n"
       }
 
       if compacts { let_store_compact() } else { wait(30s) }
@@ -377,20 +322,12 @@ test "HISTORY gives each save's time, which stays the same after a DISCARD and a
   })
 }
 
-// The lines of HISTORY after its first, without their times.
-fn saves_listed(connection: Str) -> List<Text> {
-  lines =
-    send(connection, "HISTORY quest\n").lines().map(line => line.words().map(word => "{word}"))
-  expect lines[0] == ["HISTORY", "{lines.size - 1}"]
-  lines[1..].map(words => "{words[0]} {words[2..].join(" ")}")
-}
-
 test "HISTORY has a save's names in DOWNLOAD's order, which isn't always the alphabet's" {
   with_server(() => {
     sign_in("ann")
     files = [sample("party", 1), sample("bag", 1)]
-    expect play("ann", files[..1]) == "PUBLISHED 1\n"
-    expect play("ann", files) == "PUBLISHED 2\n"
+    expect save_by_revision("ann", files[..1]) == "PUBLISHED 1\n"
+    expect save_by_revision("ann", files) == "PUBLISHED 2\n"
     expect download("ann") == as_downloaded(2, files)
     expect saves_listed("ann") == ["2 party=1 bag=1", "1 party=1"]
   })
@@ -401,11 +338,11 @@ test "a file that was dropped has to be sent again, and may come back with other
     sign_in("ann")
     first = [sample("bag", 1), sample("town", 1).with_text("old")]
     third = [sample("bag", 2), sample("town", 1).with_text("new")]
-    expect publish_files("ann", first) == "PUBLISHED 1\n"
-    expect publish_files("ann", third[..1]) == "PUBLISHED 2\n"
+    expect save_by_name("ann", first) == "PUBLISHED 1\n"
+    expect save_by_name("ann", third[..1]) == "PUBLISHED 2\n"
     expect send("ann", "PUBLISH quest bag town\n") == "REREAD 1\ntown missing\n"
 
-    expect publish_files("ann", third) == "PUBLISHED 3\n"
+    expect save_by_name("ann", third) == "PUBLISHED 3\n"
     expect download_kept("ann", 1) == as_downloaded(1, first)
     expect download_kept("ann", 3) == as_downloaded(3, third)
   })
@@ -417,7 +354,7 @@ test "after a RESTORE, the same revisions upload with other contents, and it can
     expect send("ann", "RESTORE quest @3 1\n") == "ERR moved\n"
     expect send("ann", "PUBLISH quest bag party\n") == "CURRENT 4\n"
 
-    expect play("ann", holding(2, "x")) == "PUBLISHED 5\n"
+    expect save_by_revision("ann", holding(2, "x")) == "PUBLISHED 5\n"
     expect download_kept("ann", 2) == as_downloaded(2, holding(2, "b"))
     expect download_kept("ann", 5) == as_downloaded(5, holding(2, "x"))
 
@@ -478,7 +415,9 @@ test "the earliest of ten saves can be restored, though that's what pushes it ou
   with_server(() => {
     sign_in("ann")
     map = sample("map", 1)
-    for at in 1..=11 { expect play("ann", moment(at) + [map]) == "PUBLISHED {at}\n" }
+    for at in 1..=11 {
+      expect save_by_revision("ann", moment(at) + [map]) == "PUBLISHED {at}\n"
+    }
 
     // The map has been in the save for as long as the others, so they go by name.
     lines = List.filled_by(10, i => "{11 - i} bag={11 - i} map=1 party={11 - i}")
@@ -514,15 +453,6 @@ test "a deleted slot has no saves and no files, even after a power failure" {
   })
 }
 
-fn expect_no_slot(connection: Str) {
-  expect send(connection, "HISTORY quest\n") == "HISTORY 0\n"
-  for request in ["DOWNLOAD quest", "DOWNLOAD quest 2", "RESTORE quest @0 2"] {
-    expect send(connection, "{request}\n") == "ERR no_save\n"
-  }
-
-  expect send(connection, "PUBLISH quest bag party\n") == "REREAD 2\nbag missing\nparty missing\n"
-}
-
 test "a DELETE that gives the wrong current generation changes nothing" {
   with_saves(["a", "b"], () => {
     upload("ann", holding(3, "c"))
@@ -538,7 +468,7 @@ test "a DELETE that gives the wrong current generation changes nothing" {
 test "after a DELETE, every file has to be sent again, and may have any revision" {
   with_server(() => {
     for connection in ["ann", "second"] { sign_in(connection) }
-    expect play("ann", moment(5)) == "PUBLISHED 1\n"
+    expect save_by_revision("ann", moment(5)) == "PUBLISHED 1\n"
     bag = sample("bag", 6, size: 70_000)
     expect send("second", concat([bag.announcement(), piece_request(bag.piece(0))]))
       == "SEND 0 1\nMORE 1\n"
@@ -574,13 +504,10 @@ test "a deleted slot makes room for one other, and the rest are as they were" {
   })
 }
 
-// Sends Ann's requests to this slot, in place of "quest".
-fn send_to(slot: Str, requests: [u8]) -> Text { send("ann", requests.replace(" quest", " {slot}")) }
-
 test "DELETE with @0 removes a slot that has no save, and leaves another player's alone" {
   with_server(() => {
     for player in ["ann", "anna"] { sign_in(player, player) }
-    expect play("anna", holding(1, "hers")) == "PUBLISHED 1\n"
+    expect save_by_revision("anna", holding(1, "hers")) == "PUBLISHED 1\n"
     upload("ann", moment(1))
 
     expect send("ann", "DELETE quest @1\n") == "ERR moved\n"
@@ -588,7 +515,7 @@ test "DELETE with @0 removes a slot that has no save, and leaves another player'
     expect_no_slot("ann")
     expect send("ann", "DELETE unused @0\n") == "OK\n"
     expect download("anna") == as_downloaded(1, holding(1, "hers"))
-    expect play("ann", moment(1)) == "PUBLISHED 1\n"
+    expect save_by_revision("ann", moment(1)) == "PUBLISHED 1\n"
   })
 }
 
@@ -601,7 +528,7 @@ test "no generation of a deleted game names a save of the next" {
 
     upload("new", holding(1, "x"))
     expect send("new", "PUBLISH quest @0 bag=1 party=1\n") == "PUBLISHED 3\n"
-    expect play("new", holding(2, "y")) == "PUBLISHED 4\n"
+    expect save_by_revision("new", holding(2, "y")) == "PUBLISHED 4\n"
 
     upload("stale", holding(3, "c"))
     for request in ["DELETE quest @2", "PUBLISH quest @2 bag party", "RESTORE quest @2 1"] {
@@ -618,7 +545,7 @@ test "publishing frees the files that the save leaves out" {
   with_server(() => {
     sign_in("ann")
     upload("ann", [sample("cave", 1)])
-    expect publish_files("ann", moment(1)) == "PUBLISHED 1\n"
+    expect save_by_name("ann", moment(1)) == "PUBLISHED 1\n"
     expect send("ann", sample("cave", 1).announcement()) == "SEND 0\n"
   })
 }
@@ -626,8 +553,8 @@ test "publishing frees the files that the save leaves out" {
 test "DISCARD forgets a revision that was sent by mistake, and keeps the published save" {
   with_server(() => {
     sign_in("ann")
-    expect publish_files("ann", moment(1)) == "PUBLISHED 1\n"
-    expect publish_files("ann", [moment(1)[0], moment(99)[1]]) == "REREAD 1\nbag behind party\n"
+    expect save_by_name("ann", moment(1)) == "PUBLISHED 1\n"
+    expect save_by_name("ann", [moment(1)[0], moment(99)[1]]) == "REREAD 1\nbag behind party\n"
 
     expect send("ann", "DISCARD quest\nPUBLISH quest bag party\n") == "OK\nCURRENT 1\n"
     expect download("ann") == as_downloaded(1, moment(1))
@@ -639,11 +566,11 @@ test "after a misread revision, DISCARD lets REREAD name the file that's really 
     sign_in("ann")
     expect send("ann", sample("party", 199).announcement()) == "SEND 0\n"
     files = [sample("bag", 99), sample("party", 100, "bag=100")]
-    expect publish_files("ann", files) == "REREAD 1\nparty unfinished\n"
+    expect save_by_name("ann", files) == "REREAD 1\nparty unfinished\n"
 
     expect send("ann", "DISCARD quest\n") == "OK\n"
-    expect publish_files("ann", files) == "REREAD 1\nbag behind party\n"
-    expect publish_files("ann", [sample("bag", 100), files[1]]) == "PUBLISHED 1\n"
+    expect save_by_name("ann", files) == "REREAD 1\nbag behind party\n"
+    expect save_by_name("ann", [sample("bag", 100), files[1]]) == "PUBLISHED 1\n"
   })
 }
 
@@ -758,29 +685,23 @@ fn own_files(device: Str, bag: Int, party: Int) -> List<Sample> {
   )
 }
 
-// Gives each file its revision and its hash.
-fn publish_own(current: Int, game_files: [Sample]) -> Text {
-  listed = game_files.map(each => "{each.name}={each.header.revision}:{each.hash()}")
-  "PUBLISH quest @{current} {listed.join(" ")}\n"
-}
-
 test "a PUBLISH with hashes is refused if the published copy of a given revision is another's" {
   (desk, laptop) = (own_files("desk", 2, 2), own_files("laptop", 2, 3))
   with_first_save(() => {
-    expect play("ann", desk) == "PUBLISHED 2\n"
+    expect save_by_revision("ann", desk) == "PUBLISHED 2\n"
     sign_in("laptop")
     expect send("laptop", laptop[0].announcement()) == "ERR conflict\n"
     upload("laptop", laptop[1..])
-    expect send("laptop", publish_own(2, laptop)) == "ERR conflict\n"
-    expect send("laptop", publish_own(1, laptop)) == "ERR moved\n"
-    expect send("laptop", publish_own(2, [laptop[0], sample("party", 1)])) == "ERR old\n"
+    expect publish_by_hash("laptop", 2, laptop) == "ERR conflict\n"
+    expect publish_by_hash("laptop", 1, laptop) == "ERR moved\n"
+    expect publish_by_hash("laptop", 2, [laptop[0], sample("party", 1)]) == "ERR old\n"
     expect download("laptop") == as_downloaded(2, desk)
 
     expect send("laptop", "RESTORE quest @2 1\n") == "PUBLISHED 3\n"
     upload("laptop", laptop)
-    expect send("laptop", publish_own(3, laptop)) == "PUBLISHED 4\n"
+    expect publish_by_hash("laptop", 3, laptop) == "PUBLISHED 4\n"
     expect download("laptop") == as_downloaded(4, laptop)
-    expect send("laptop", publish_own(4, laptop)) == "CURRENT 4\n"
+    expect publish_by_hash("laptop", 4, laptop) == "CURRENT 4\n"
     expect send("ann", "PUBLISH quest @4 bag=2:{desk[0].hash()} party\n") == "ERR conflict\n"
   })
 }
@@ -788,10 +709,10 @@ test "a PUBLISH with hashes is refused if the published copy of a given revision
 test "hashes pass over the published copy of an earlier revision, and revisions alone don't" {
   (desk, laptop) = (own_files("desk", 2, 2), own_files("laptop", 3, 3))
   with_first_save(() => {
-    expect play("ann", desk) == "PUBLISHED 2\n"
+    expect save_by_revision("ann", desk) == "PUBLISHED 2\n"
     sign_in("laptop")
     upload("laptop", laptop)
-    expect send("laptop", publish_own(2, laptop)) == "REREAD 1\nparty behind bag\n"
+    expect publish_by_hash("laptop", 2, laptop) == "REREAD 1\nparty behind bag\n"
     expect download("laptop") == as_downloaded(2, desk)
 
     expect send("laptop", "PUBLISH quest @2 bag=3 party=3\n") == "PUBLISHED 3\n"
@@ -809,10 +730,10 @@ test "a file that another device has swapped is missing, and no other is behind 
       else => expect send("laptop", laptop[0].announcement()) == "SEND 0\n"
     }
 
-    expect send("ann", publish_own(1, desk)) == "REREAD 1\nbag missing\n"
+    expect publish_by_hash("ann", 1, desk) == "REREAD 1\nbag missing\n"
 
     upload("ann", desk[..1])
-    expect send("ann", publish_own(1, desk)) == "PUBLISHED 2\n"
+    expect publish_by_hash("ann", 1, desk) == "PUBLISHED 2\n"
     expect download("ann") == as_downloaded(2, desk)
   })
 }
@@ -822,7 +743,7 @@ test "an earlier set is only published if its hashes are given, and what's passe
     [bag, party] = moment(2) else panic("a moment has two files")
     later_bag = moment(3)[0]
     upload("ann", [bag, party, later_bag])
-    expect send("ann", publish_own(1, [later_bag, party])) == "REREAD 1\nparty behind bag\n"
+    expect publish_by_hash("ann", 1, [later_bag, party]) == "REREAD 1\nparty behind bag\n"
 
     listed = "bag=3:{later_bag.hash()}:{bag.hash()} party=2:{party.hash()}"
     expect send("ann", "PUBLISH quest @1 {listed}\n") == "PUBLISHED 2\n"
@@ -863,15 +784,15 @@ test "when the search gives up, the reply says so and still names files to read 
 test "players and slots don't share files" {
   with_server(() => {
     for player in ["ann", "bob"] { sign_in(player, player) }
-    expect publish_files("ann", moment(5)) == "PUBLISHED 1\n"
+    expect save_by_name("ann", moment(5)) == "PUBLISHED 1\n"
     expect send("ann", "DOWNLOAD other\n") == "ERR no_save\n"
     expect download("bob") == "ERR no_save\n"
     expect send("bob", "PUBLISH quest bag\n") == "REREAD 1\nbag missing\n"
 
-    expect publish_files("bob", moment(1)) == "PUBLISHED 1\n"
+    expect save_by_name("bob", moment(1)) == "PUBLISHED 1\n"
     expect download("ann") == as_downloaded(1, moment(5))
 
-    expect publish_files("bob", moment(2)) == "PUBLISHED 2\n"
+    expect save_by_name("bob", moment(2)) == "PUBLISHED 2\n"
     expect send("bob", "RESTORE quest @2 1\n") == "PUBLISHED 3\n"
     expect saves_listed("ann") == ["1 bag=5 party=5"]
     expect send("bob", "HISTORY other\n") == "HISTORY 0\n"
@@ -939,11 +860,6 @@ test "no reply to one player depends on what another does" (seed: u32) {
   )
 }
 
-// Only its announcement is sent, so it needs no bytes.
-fn large_announcement(name: Str, slot: Str = "quest") -> Text {
-  "FILE {slot} {name} 1 {16 << 20} {"0".repeat(64)}\n"
-}
-
 test "a player reaches each limit at the same point, however much another keeps" {
   set_time_limit(120s)
   requests = List.filled_by(37, i => large_announcement("town-{i}", "heavy"))
@@ -967,7 +883,7 @@ test "one player's DISCARD and cleanup leave another's unpublished readings alon
     upload("ann", moment(1))
     expect send("ann", "DISCARD quest\n") == "OK\n"
     upload("ann", moment(1))
-    expect publish_files("ann", moment(2)) == "PUBLISHED 1\n"
+    expect save_by_name("ann", moment(2)) == "PUBLISHED 1\n"
 
     expect send("anna", piece_request(party.piece(1))) == "WHOLE\n"
     expect send("anna", "PUBLISH quest bag party\n") == "PUBLISHED 1\n"
@@ -979,7 +895,7 @@ test "when two uploaders publish the same files at once, there's one new save" {
   with_server(() => {
     for i in 0..2 { sign_in("uploader-{i}") }
     replies =
-      simulate(only: [], () => tasks.map_index(2, i => publish_files("uploader-{i}", moment(1))))
+      simulate(only: [], () => tasks.map_index(2, i => save_by_name("uploader-{i}", moment(1))))
     expect replies.sorted() == ["CURRENT 1\n", "PUBLISHED 1\n"]
   })
 }
@@ -1002,7 +918,7 @@ test "when two uploaders give different revisions at once, the later ones end up
 test "when two moments are uploaded at once, a download is one of them, and the later one stays" {
   with_server(() => {
     for i in 0..3 { sign_in("client-{i}") }
-    expect publish_files("client-0", moment(1)) == "PUBLISHED 1\n"
+    expect save_by_name("client-0", moment(1)) == "PUBLISHED 1\n"
 
     replies = simulate(only: [], () => tasks.map_index(3, i => {
       if i == 2 { return download("client-2") }
@@ -1027,7 +943,7 @@ test "when two moments are uploaded at once, a download is one of them, and the 
 test "whatever fails, the old save or the new one is downloadable, and a confirmed one is kept" {
   with_server(() => {
     sign_in("before")
-    expect publish_files("before", moment(1)) == "PUBLISHED 1\n"
+    expect save_by_name("before", moment(1)) == "PUBLISHED 1\n"
 
     requests = moment(2).map(each => each.requests()).join([]) + "PUBLISH quest bag party\n".bytes
     replies = simulate(() => send("before", requests))
@@ -1038,7 +954,7 @@ test "whatever fails, the old save or the new one is downloadable, and a confirm
     expect found == as_downloaded(2, moment(2))
       or (found == as_downloaded(1, moment(1)) and not is_confirmed)
 
-    expect publish_files("after", moment(2)) is "PUBLISHED 2\n" | "CURRENT 2\n"
+    expect save_by_name("after", moment(2)) is "PUBLISHED 2\n" | "CURRENT 2\n"
     power_loss()
     start([])
     sign_in("later")
@@ -1051,18 +967,11 @@ test "whatever fails, the old save or the new one is downloadable, and a confirm
 // third.
 fn prepare_long_discard() {
   for connection in ["discarder", "uploader"] { sign_in(connection) }
-  expect publish_files("uploader", moment(1)) == "PUBLISHED 1\n"
+  expect save_by_name("uploader", moment(1)) == "PUBLISHED 1\n"
   upload("uploader", moment(2))
   for name in ["abbey", "mill"] {
     expect send("uploader", large_announcement(name)).starts_with("SEND")
   }
-}
-
-// Whether the server would ask for this one-piece file again.
-fn is_forgotten(connection: Str, game_file: Sample) -> Bool {
-  reply = send(connection, game_file.announcement())
-  expect reply is "SEND 0\n" | "WHOLE\n"
-  reply == "SEND 0\n"
 }
 
 // Sends `first`, and while it's running on a slow disk, sends `second`. Returns both replies.
@@ -1103,8 +1012,9 @@ test "a piece that arrives during a DISCARD leaves nothing behind to join a late
       prepare_long_discard()
       town = sample("town", 1, size: 65_537)
       expect send("uploader", town.announcement()) == "SEND 0 1\n"
-      stray = piece_request(Piece { ..town.piece(1), bytes: [0] })
-      replies = overlap("DISCARD quest\n", 100ms * step, stray)
+      var stray = town.piece(1)
+      stray.bytes = [0]
+      replies = overlap("DISCARD quest\n", 100ms * step, piece_request(stray))
       expect replies[0] == "OK\n"
       seen.push_unique(replies[1])
 
@@ -1160,7 +1070,7 @@ test "when a DISCARD, an upload and a download run at once, the save is always o
     expect saves.has(found) and (found != saves[0]) == replies[1].ends_with("PUBLISHED 2\n")
     expect replies[2] == saves[0] or replies[2] == found
 
-    _ = publish_files("uploader", moment(3))
+    _ = save_by_name("uploader", moment(3))
     expect download("downloader") == as_downloaded(if found == saves[1] { 3 } else { 2 }, moment(3))
   })
 }
@@ -1171,7 +1081,7 @@ fn recover_from_discard() -> List<Bool> {
   sign_in("after")
   expect download("after") == as_downloaded(1, moment(1))
   forgotten = moment(2).map(each => is_forgotten("after", each))
-  expect publish_files("after", moment(2)) == "PUBLISHED 2\n"
+  expect save_by_name("after", moment(2)) == "PUBLISHED 2\n"
   expect download("after") == as_downloaded(2, moment(2))
   forgotten
 }
@@ -1292,7 +1202,9 @@ fn with_counted_history(scenario: fn()) {
   settings: List<Text> = ["TOKENS=ann:token-of-player-ann", "--listen", "127.0.0.1:8090"]
   scenarios.run(main_that_counts, settings: settings, () => {
     sign_in("ann")
-    for at in 1..=10 { expect play("ann", moment(at)) == "PUBLISHED {at}\n" }
+    for at in 1..=10 {
+      expect save_by_revision("ann", moment(at)) == "PUBLISHED {at}\n"
+    }
 
     upload("ann", moment(11))
     expect stored_pieces() == "22"
@@ -1352,7 +1264,7 @@ test "whatever fails in a RESTORE, it happens entirely or not at all, and ten sa
 
     // What a crash left in the trash doesn't get in the way of the same revisions.
     if is_restored {
-      expect play("after", holding(11, "again")) == "PUBLISHED 12\n"
+      expect save_by_revision("after", holding(11, "again")) == "PUBLISHED 12\n"
       expect download("after") == as_downloaded(12, holding(11, "again"))
     }
   })
@@ -1445,7 +1357,7 @@ test "whatever fails in a DELETE, the whole slot goes or none of it, and another
       expect_no_slot("after")
 
       // What a crash left in the trash doesn't get in the way of the same revisions.
-      expect play("after", holding(11, "again")) == "PUBLISHED 11\n"
+      expect save_by_revision("after", holding(11, "again")) == "PUBLISHED 11\n"
       expect download("after") == as_downloaded(11, holding(11, "again"))
     } else {
       expect_history("after", none)
@@ -1653,7 +1565,7 @@ test "a new game that begins while a DELETE is still cleaning up is kept" {
 test "with a full disk, an upload is refused and the save can still be downloaded" {
   with_server(() => {
     for connection in ["uploader", "downloader"] { sign_in(connection) }
-    expect publish_files("uploader", moment(1)) == "PUBLISHED 1\n"
+    expect save_by_name("uploader", moment(1)) == "PUBLISHED 1\n"
 
     set_disk_fault(:full)
     reply = write_bytes("uploader", moment(2)[0].requests(), 10s)
