@@ -20,25 +20,33 @@ data Options is cli.Cli {
   data: cli.File?,      // the folder that holds the saves (data by default)
 }
 
-fn run_listener(address: net.Address, tokens: config.Tokens) {
-  has_listened = listener.serve(
-    address.host,
-    address.port,
-    talk.options,
-    port => Console.line("listening on {address.line_with_port(port)}"),
-    connection => talk.handle_connection(edit connection, tokens),
-    talk.send_goodbye,
-    background: talk.free_leftovers,
-  )
-  if not has_listened { tasks.quit(1) }
+type Settings { address: net.Address, tokens: config.Tokens, data: Path }
+
+fn read_settings() -> Settings {
+  options = cli.read<Options>("saves")
+  tokens = config.tokens_from_env("TOKENS")
+  Settings { address: options.listen, tokens, data: options.data?.path() else "data" }
+}
+
+// Runs the store and the listener until the server is stopped.
+fn serve(settings: Settings, background: concurrent fn() = talk.free_leftovers) {
+  address = settings.address
+  database.upkeep().run(() => {
+    has_listened = listener.serve(
+      address.host,
+      address.port,
+      talk.options,
+      port => Console.line("listening on {address.line_with_port(port)}"),
+      connection => talk.handle_connection(edit connection, settings.tokens),
+      talk.send_goodbye,
+      background: background,
+    )
+    if not has_listened { tasks.quit(1) }
+  })
 }
 
 fn main() {
   system.private_file_modes()  // so that this machine's other users can't read the saves
-  options = cli.read<Options>("saves")
-  tokens = config.tokens_from_env("TOKENS")
-  data: Path = options.data?.path() else "data"
-  with saved_state.Store = saved_state_disk.open_in(database, data) {
-    database.upkeep().run(() => run_listener(options.listen, tokens))
-  }
+  settings = read_settings()
+  with saved_state.Store = saved_state_disk.open_in(database, settings.data) { serve(settings) }
 }

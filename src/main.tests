@@ -14,10 +14,66 @@ import ./scenes/moments { holding, moment, one_way_moment }
 
 with scenarios
 
-fn with_server(scenario: fn()) {
-  tokens = "TOKENS=ann:token-of-player-ann,bob:token-of-player-bob,anna:token-of-player-anna"
-  scenarios.run(main, settings: [tokens, "--listen", "127.0.0.1:8090"], scenario)
+const arguments: List<Text> = [
+  "TOKENS=ann:token-of-player-ann,bob:token-of-player-bob,anna:token-of-player-anna",
+  "--listen",
+  "127.0.0.1:8090",
+]
+
+pub fn with_server(scenario: fn()) { scenarios.run(main, settings: arguments, scenario) }
+
+// A scene can't read a table that's on disk, so this server has a second port for `stored_pieces`.
+pub fn with_counting_server(scenario: fn()) {
+  scenarios.run(() => {
+    counting_main() catch _ { return 1 }
+    0
+  }, settings: arguments, scenario)
 }
+
+const counter_port = 7401
+
+fn counting_main() {
+  settings = read_settings()
+  with saved_state.Store = saved_state_disk.open_in(database, settings.data) {
+    tasks.cancel_when(
+      () => if Env.get("LEFTOVERS") == "keep" {
+        serve(settings, () => {})
+      } else {
+        serve(settings)
+      },
+      () => serve_counter(settings.address.host),
+    )
+  }
+}
+
+fn serve_counter(host: net.Host) {
+  _ = listener.serve(
+    host,
+    counter_port,
+    talk.options,
+    _ => {},
+    connection => {
+      _ = connection.read_line(10)
+      count = store.read_state(database.state(), state => state.pieces.size()) catch _ { return }
+      connection.send("{count}")
+    },
+    talk.send_goodbye,
+  )
+}
+
+// How many pieces the counting server has stored, in all slots.
+pub fn stored_pieces() -> Text {
+  connect_to("counter", counter_port)
+  count = send("counter", "count\n")
+  close("counter")
+  count
+}
+
+// Starts the counting server without its background work, so that what a crash left stays there.
+pub fn start_without_freeing() { start(["LEFTOVERS=keep"]) }
+
+// Starts it in the usual way again.
+pub fn start_and_free() { start(["LEFTOVERS=free"]) }
 
 // Ann has signed in, and published moments 1, 2 and so on, which hold these texts.
 fn with_saves(texts: [Str], scenario: fn()) {
@@ -1138,69 +1194,9 @@ fn expect_history(connection: Str, next: Int?) {
   }
 }
 
-const counter_port = 7401
-
-// The server, with a second port that answers any line with the number of pieces in the store.
-fn main_that_counts() -> u8 {
-  serve_and_count() catch _ { return 1 }
-  0
-}
-
-fn serve_and_count() {
-  tokens = config.tokens_from_env("TOKENS")
-  address = cli.read<Options>("saves").listen
-  with saved_state.Store = saved_state_disk.open_in(database, "data") {
-    database.upkeep().run(
-      () => tasks.cancel_when(
-        () => if Env.get("KEEP_TRASH") != "1" {
-          run_listener(address, tokens)
-        } else {
-          serve_only(address, tokens)
-        },
-        () => {
-          _ = listener.serve(
-            address.host,
-            counter_port,
-            talk.options,
-            _ => {},
-            connection => count_pieces(edit connection),
-            talk.send_goodbye,
-          )
-        },
-      )
-    )
-  }
-}
-
-// It leaves the trash alone as it starts, so that a test can see what a crash left.
-fn serve_only(address: net.Address, tokens: config.Tokens) {
-  _ = listener.serve(
-    address.host,
-    address.port,
-    talk.options,
-    _ => {},
-    connection => talk.handle_connection(edit connection, tokens),
-    talk.send_goodbye,
-  )
-}
-
-fn count_pieces(edit connection: listener.Connection) {
-  _ = connection.read_line(10)
-  count = store.read_state(database.state(), state => state.pieces.size()) catch _ { return }
-  connection.send("{count}")
-}
-
-fn stored_pieces() -> Text {
-  connect_to("counter", counter_port)
-  count = send("counter", "count\n")
-  close("counter")
-  count
-}
-
 // Ann has published moments 1 to 10, and uploaded moment 11.
 fn with_counted_history(scenario: fn()) {
-  settings: List<Text> = ["TOKENS=ann:token-of-player-ann", "--listen", "127.0.0.1:8090"]
-  scenarios.run(main_that_counts, settings: settings, () => {
+  with_counting_server(() => {
     sign_in("ann")
     for at in 1..=10 {
       expect save_by_revision("ann", moment(at)) == "PUBLISHED {at}\n"
@@ -1374,12 +1370,12 @@ fn crash_during(request: Str, time: Duration) {
   power_loss()
   close("ann")
   set_disk_fault(:ok)
-  start(["KEEP_TRASH=1"])
+  start_without_freeing()
 }
 
 fn restart() {
   kill()
-  start(["KEEP_TRASH=0"])
+  start_and_free()
 }
 
 test "what a crash leaves of a deleted slot is freed by the next DELETE, DISCARD or new save" {
