@@ -11,6 +11,10 @@ import ./scenes/client {
   publish_by_hash, save_by_name, save_by_revision, saves_listed, send, send_to, sign_in, upload,
 }
 import ./scenes/moments { holding, moment, one_way_moment }
+import ./scenes/setups {
+  during_cleanup, expect_full_history, recover_from_cleanup, with_first_save, with_full_history,
+  with_full_history_counted, with_long_cleanup, with_saves,
+}
 
 with scenarios
 
@@ -74,27 +78,6 @@ pub fn start_without_freeing() { start(["LEFTOVERS=keep"]) }
 
 // Starts it in the usual way again.
 pub fn start_and_free() { start(["LEFTOVERS=free"]) }
-
-// Ann has signed in, and published moments 1, 2 and so on, which hold these texts.
-fn with_saves(texts: [Str], scenario: fn()) {
-  with_server(() => {
-    sign_in("ann")
-    for i, text in texts {
-      expect save_by_revision("ann", holding(i + 1, text)) == "PUBLISHED {i + 1}\n"
-    }
-
-    scenario()
-  })
-}
-
-// Ann has signed in, and published `one_way_moment(1)`.
-fn with_first_save(scenario: fn()) {
-  with_server(() => {
-    sign_in("ann")
-    expect save_by_name("ann", one_way_moment(1)) == "PUBLISHED 1\n"
-    scenario()
-  })
-}
 
 test "an announced file's pieces are asked for by number" {
   with_server(() => {
@@ -1018,37 +1001,11 @@ test "whatever fails, the old save or the new one is downloadable, and a confirm
   })
 }
 
-// Publishes moment 1, and uploads moment 2. Cleanup goes by name, and a large reading ends its
-// batch, so the two here make a DISCARD remove the bag in its second batch and the party in its
-// third.
-fn prepare_long_discard() {
-  for connection in ["discarder", "uploader"] { sign_in(connection) }
-  expect save_by_name("uploader", moment(1)) == "PUBLISHED 1\n"
-  upload("uploader", moment(2))
-  for name in ["abbey", "mill"] {
-    expect send("uploader", large_announcement(name)).starts_with("SEND")
-  }
-}
-
-// Sends `first`, and while it's running on a slow disk, sends `second`. Returns both replies.
-fn overlap(first: Str, delay: Duration, second: [u8]) -> List<Text> {
-  set_disk_fault(:slow(200ms))
-  replies = tasks.map_index(2, i => {
-    if i == 0 { return send("discarder", first) }
-    wait(delay)
-    send("uploader", second)
-  })
-
-  set_disk_fault(:ok)
-  replies
-}
-
 test "a PUBLISH between the batches of a DISCARD makes a whole save, or leaves the last one" {
   var seen = List<Text>()
   for step in 0..8 {
-    with_server(() => {
-      prepare_long_discard()
-      replies = overlap("DISCARD quest\n", 100ms * step, "PUBLISH quest bag party\n")
+    with_long_cleanup(() => {
+      replies = during_cleanup("DISCARD quest\n", 100ms * step, "PUBLISH quest bag party\n")
       expect replies[0] == "OK\n"
       seen.push_unique(replies[1])
 
@@ -1064,13 +1021,12 @@ test "a PUBLISH between the batches of a DISCARD makes a whole save, or leaves t
 test "a piece that arrives during a DISCARD leaves nothing behind to join a later reading" {
   var seen = List<Text>()
   for step in 0..8 {
-    with_server(() => {
-      prepare_long_discard()
+    with_long_cleanup(() => {
       town = sample("town", 1, size: 65_537)
       expect send("uploader", town.announcement()) == "SEND 0 1\n"
       var stray = town.piece(1)
       stray.bytes = [0]
-      replies = overlap("DISCARD quest\n", 100ms * step, piece_request(stray))
+      replies = during_cleanup("DISCARD quest\n", 100ms * step, piece_request(stray))
       expect replies[0] == "OK\n"
       seen.push_unique(replies[1])
 
@@ -1086,11 +1042,11 @@ test "a piece that arrives during a DISCARD leaves nothing behind to join a late
 test "a file that one save's cleanup has listed is kept if the next save takes it in time" {
   var seen = List<Text>()
   for step in 1..10 {
-    with_server(() => {
-      prepare_long_discard()
+    with_long_cleanup(() => {
       town = sample("town", 1)
       upload("uploader", [town])
-      replies = overlap("PUBLISH quest bag party\n", 100ms * step, "PUBLISH quest bag party town\n")
+      replies =
+        during_cleanup("PUBLISH quest bag party\n", 100ms * step, "PUBLISH quest bag party town\n")
       expect replies[0] == "PUBLISHED 2\n"
       seen.push_unique(replies[1])
 
@@ -1109,12 +1065,11 @@ test "a file that one save's cleanup has listed is kept if the next save takes i
 }
 
 test "when a DISCARD, an upload and a download run at once, the save is always one moment" {
-  with_server(() => {
-    prepare_long_discard()
+  with_long_cleanup(() => {
     sign_in("downloader")
     requests = moment(3).map(each => each.requests()).join([]) + "PUBLISH quest bag party\n".bytes
     replies = simulate(only: [], () => tasks.map_index(3, i => match i {
-      0 => send("discarder", "DISCARD quest\n")
+      0 => send("cleaner", "DISCARD quest\n")
       1 => send("uploader", requests)
       else => download("downloader")
     }))
@@ -1131,22 +1086,10 @@ test "when a DISCARD, an upload and a download run at once, the save is always o
   })
 }
 
-// Checks the slot after a DISCARD that may have been cut short, and returns which of moment 2's
-// files were gone.
-fn recover_from_discard() -> List<Bool> {
-  sign_in("after")
-  expect download("after") == as_downloaded(1, moment(1))
-  forgotten = moment(2).map(each => is_forgotten("after", each))
-  expect save_by_name("after", moment(2)) == "PUBLISHED 2\n"
-  expect download("after") == as_downloaded(2, moment(2))
-  forgotten
-}
-
 test "whatever fails in a DISCARD, the save stays, and each other file is either intact or gone" {
-  with_server(() => {
-    prepare_long_discard()
-    reply = simulate(() => send("discarder", "DISCARD quest\n"))
-    forgotten = recover_from_discard()
+  with_long_cleanup(() => {
+    reply = simulate(() => send("cleaner", "DISCARD quest\n"))
+    forgotten = recover_from_cleanup()
     if reply == "OK\n" { expect forgotten == [true, true] }
   })
 }
@@ -1155,10 +1098,9 @@ test "after a power failure between the batches of a DISCARD, the player can go 
   discards_again = each(false, true)
   var seen = List<List<Bool>>()
   for step in 0..8 {
-    with_server(() => {
-      prepare_long_discard()
+    with_long_cleanup(() => {
       set_disk_fault(:slow(200ms))
-      _ = write_bytes("discarder", "DISCARD quest\n", 50ms + 100ms * step)
+      _ = write_bytes("cleaner", "DISCARD quest\n", 50ms + 100ms * step)
       power_loss()
       set_disk_fault(:ok)
       start([])
@@ -1167,7 +1109,7 @@ test "after a power failure between the batches of a DISCARD, the player can go 
         expect send("again", "DISCARD quest\n") == "OK\n"
       }
 
-      seen.push_unique(recover_from_discard())
+      seen.push_unique(recover_from_cleanup())
     })
   }
 
@@ -1175,41 +1117,8 @@ test "after a power failure between the batches of a DISCARD, the player can go 
   expect seen == if discards_again { stages[2..] } else { stages[..] }
 }
 
-// Ann has ten saves, so the next pushes one out, and has uploaded an eleventh moment.
-fn with_full_history(scenario: fn()) {
-  with_saves(["1", "2", "3", "4", "5", "6", "7", "8", "9", "10"], () => {
-    upload("ann", holding(11, "11"))
-    scenario()
-  })
-}
-
-// Checks every save of `with_full_history`, which may be followed by one that holds moment `next`.
-fn expect_history(connection: Str, next: Int?) {
-  last = if next is none { 10 } else { 11 }
-  expect saves_listed(connection).size == 10
-  expect download_kept(connection, last - 10) == "ERR not_kept\n"
-  for generation in last - 9..=last {
-    at = if generation == 11 and next is some(held) { held } else { generation }
-    expect download_kept(connection, generation) == as_downloaded(generation, holding(at, "{at}"))
-  }
-}
-
-// Ann has published moments 1 to 10, and uploaded moment 11.
-fn with_counted_history(scenario: fn()) {
-  with_counting_server(() => {
-    sign_in("ann")
-    for at in 1..=10 {
-      expect save_by_revision("ann", moment(at)) == "PUBLISHED {at}\n"
-    }
-
-    upload("ann", moment(11))
-    expect stored_pieces() == "22"
-    scenario()
-  })
-}
-
 test "PUBLISH and RESTORE free what they drop, and store no file twice" {
-  with_counted_history(() => {
+  with_full_history_counted(() => {
     expect send("ann", "PUBLISH quest bag party\n") == "PUBLISHED 11\n"
     expect stored_pieces() == "20"
 
@@ -1221,14 +1130,14 @@ test "PUBLISH and RESTORE free what they drop, and store no file twice" {
 }
 
 test "a RESTORE of the published save frees what it drops before it replies" {
-  with_counted_history(() => {
+  with_full_history_counted(() => {
     expect send("ann", "RESTORE quest @10 10\n") == "CURRENT 10\n"
     expect stored_pieces() == "20"
   })
 }
 
 test "DELETE frees all of a slot's pieces before it replies" {
-  with_counted_history(() => {
+  with_full_history_counted(() => {
     expect send("ann", "DELETE quest @10\n") == "OK\n"
     expect stored_pieces() == "0"
   })
@@ -1237,7 +1146,7 @@ test "DELETE frees all of a slot's pieces before it replies" {
 test "whatever fails in a PUBLISH or a RESTORE, the next DISCARD frees what's left over" {
   set_time_limit(120s)
   request = each("PUBLISH quest bag party\n", "RESTORE quest @10 1\n")
-  with_counted_history(() => {
+  with_full_history_counted(() => {
     _ = simulate(() => send("ann", request))
 
     sign_in("after")
@@ -1254,7 +1163,7 @@ test "whatever fails in a RESTORE, it happens entirely or not at all, and ten sa
     sign_in("after")
     is_restored = download("after").starts_with("SAVE 11")
     expect is_restored or reply != "PUBLISHED 11\n"
-    expect_history("after", if is_restored { 1 } else { none })
+    expect_full_history("after", if is_restored { 1 } else { none })
     expect send("after", "PUBLISH quest bag party\n")
       == if is_restored { "CURRENT 11\n" } else { "PUBLISHED 11\n" }
 
@@ -1268,10 +1177,9 @@ test "whatever fails in a RESTORE, it happens entirely or not at all, and ten sa
 
 test "whatever fails in a RESTORE of the published save, it drops every later file or none" {
   set_time_limit(120s)
-  with_server(() => {
-    prepare_long_discard()
-    reply = simulate(() => send("discarder", "RESTORE quest @1 1\n"))
-    forgotten = recover_from_discard()
+  with_long_cleanup(() => {
+    reply = simulate(() => send("cleaner", "RESTORE quest @1 1\n"))
+    forgotten = recover_from_cleanup()
     expect forgotten == [true, true] or (forgotten == [false, false] and reply != "CURRENT 1\n")
   })
 }
@@ -1284,7 +1192,7 @@ test "whatever fails in a PUBLISH that pushes out a save, ten saves are kept" {
     sign_in("after")
     is_published = download("after").starts_with("SAVE 11")
     expect is_published or reply != "PUBLISHED 11\n"
-    expect_history("after", if is_published { 11 } else { none })
+    expect_full_history("after", if is_published { 11 } else { none })
   })
 }
 
@@ -1317,21 +1225,20 @@ test "when two RESTOREs, a PUBLISH and a download run at once, just one replaces
     expect replies[..3].sorted() == ["ERR moved\n", "ERR moved\n", "PUBLISHED 11\n"]
     expect replies[3] == as_downloaded(1, holding(1, "1")) or replies[3] == "ERR not_kept\n"
     winner = replies.find("PUBLISHED 11\n") else panic("one request has published")
-    expect_history("ann", [1, 2, 11][winner])
+    expect_full_history("ann", [1, 2, 11][winner])
   })
 }
 
 test "a revision that's sent again while a RESTORE is still cleaning up is kept" {
   (restored, reply, next) = each((1, "PUBLISHED 3\n", 4), (2, "CURRENT 2\n", 3))
   for step in 1..8 {
-    with_server(() => {
-      prepare_long_discard()
+    with_long_cleanup(() => {
       expect send("uploader", "PUBLISH quest bag party\n") == "PUBLISHED 2\n"
       for name in ["abbey", "mill"] { _ = send("uploader", large_announcement(name)) }
       upload("uploader", moment(3))
 
       again = holding(3, "again")
-      replies = overlap("RESTORE quest @2 {restored}\n", 100ms * step, again[1].requests())
+      replies = during_cleanup("RESTORE quest @2 {restored}\n", 100ms * step, again[1].requests())
       expect replies == [reply, "SEND 0\nWHOLE\n"]
       upload("uploader", again[..1])
       expect send("uploader", "PUBLISH quest bag party\n") == "PUBLISHED {next}\n"
@@ -1356,7 +1263,7 @@ test "whatever fails in a DELETE, the whole slot goes or none of it, and another
       expect save_by_revision("after", holding(11, "again")) == "PUBLISHED 11\n"
       expect download("after") == as_downloaded(11, holding(11, "again"))
     } else {
-      expect_history("after", none)
+      expect_full_history("after", none)
       expect send("after", "PUBLISH quest bag party\n") == "PUBLISHED 11\n"
     }
   })
@@ -1390,7 +1297,7 @@ test "what a crash leaves of a deleted slot is freed by the next DELETE, DISCARD
 
   var seen = List<Text>()
   for step in 0..8 {
-    with_counted_history(() => {
+    with_full_history_counted(() => {
       // This ends a batch, which then has only the bags.
       expect send("ann", large_announcement("mill")).starts_with("SEND")
       crash_during("DELETE quest @10\n", 50ms + 100ms * step)
@@ -1408,7 +1315,7 @@ test "what a crash leaves of a deleted slot is freed by the next DELETE, DISCARD
 }
 
 test "what a crash leaves of a deleted slot is freed after the start, with no request" {
-  with_counted_history(() => {
+  with_full_history_counted(() => {
     town = sample("town", 2, size: 70_000)
     for each in moment(1) { _ = send_to("other", each.requests()) }
     expect send("ann", "PUBLISH other bag party\n") == "PUBLISHED 1\n"
@@ -1438,7 +1345,7 @@ test "whatever fails in a request that drops files, after the next start just th
     ("DELETE quest @10\n", "0"),
   )
 
-  with_counted_history(() => {
+  with_full_history_counted(() => {
     _ = simulate(() => send("ann", request))
     restart()
     wait(55s)
@@ -1453,7 +1360,7 @@ test "whatever fails in a request that drops files, after the next start just th
 // A crash has left the trash of two deleted slots, and the server has just begun to free it, on a
 // slow disk. Each large file ends a batch, so that takes over twenty.
 fn with_long_sweep(scenario: fn()) {
-  with_counted_history(() => {
+  with_full_history_counted(() => {
     for each in moment(1) { _ = send_to("other", each.requests()) }
     for i in 0..20 {
       expect send("ann", large_announcement("mill-{i}")).starts_with("SEND")
@@ -1544,10 +1451,9 @@ test "when two DELETEs and a download run at once, one deletes, and the download
 
 test "a new game that begins while a DELETE is still cleaning up is kept" {
   for step in 1..8 {
-    with_server(() => {
-      prepare_long_discard()
+    with_long_cleanup(() => {
       again = holding(2, "again")
-      replies = overlap("DELETE quest @1\n", 100ms * step, again[1].requests())
+      replies = during_cleanup("DELETE quest @1\n", 100ms * step, again[1].requests())
       expect replies == ["OK\n", "SEND 0\nWHOLE\n"]
       expect send("uploader", "PUBLISH quest @0 bag party\n") == "REREAD 1\nbag missing\n"
 
