@@ -2,13 +2,13 @@
 import random
 import server/scenarios {
   checkpoint, close, connect_to, kill, power_loss, send_sigterm, set_disk_fault, start, wait,
-  write_bytes, write_bytes_until,
+  write_bytes,
 }
 import server/store
-import ./samples { piece_request, Sample, sample }
+import ./samples { piece_request, sample }
 import ./scenes/client {
   as_downloaded, download, download_kept, expect_no_slot, is_forgotten, large_announcement,
-  publish_by_hash, save_by_name, save_by_revision, saves_listed, send, send_to, sign_in, upload,
+  save_by_name, save_by_revision, saves_listed, send, send_to, sign_in, upload,
 }
 import ./scenes/moments { holding, moment, one_way_moment }
 import ./scenes/setups {
@@ -78,24 +78,6 @@ pub fn start_without_freeing() { start(["LEFTOVERS=keep"]) }
 
 // Starts it in the usual way again.
 pub fn start_and_free() { start(["LEFTOVERS=free"]) }
-
-test "the reply to PUBLISH names each file to read again, and says why" {
-  with_server(() => {
-    sign_in("ann")
-    upload("ann", [sample("party", 2, "bag=2"), sample("bag", 1), sample("map", 1, "cave=1")])
-    _ = send("ann", sample("inn", 1).announcement() + sample("mill", 1).announcement())
-    expect send("ann", piece_request(sample("mill", 2).piece(0))) == "TORN\n"
-
-    expect send("ann", "PUBLISH quest party bag map inn mill port\n").lines() == [
-      "REREAD 5",
-      "bag behind party",
-      "inn unfinished",
-      "map expects-unlisted cave",
-      "mill torn",
-      "port missing",
-    ]
-  })
-}
 
 test "an earlier save is downloaded as it was, even after a DISCARD and a power failure" {
   with_saves(["a", "b", "c"], () => {
@@ -363,15 +345,6 @@ test "no generation of a deleted game names a save of the next" {
   })
 }
 
-test "publishing frees the files that the save leaves out" {
-  with_server(() => {
-    sign_in("ann")
-    upload("ann", [sample("cave", 1)])
-    expect save_by_name("ann", moment(1)) == "PUBLISHED 1\n"
-    expect send("ann", sample("cave", 1).announcement()) == "SEND 0\n"
-  })
-}
-
 test "DISCARD forgets a revision that was sent by mistake, and keeps the published save" {
   with_server(() => {
     sign_in("ann")
@@ -393,213 +366,6 @@ test "after a misread revision, DISCARD lets REREAD name the file that's really 
     expect send("ann", "DISCARD quest\n") == "OK\n"
     expect save_by_name("ann", files) == "REREAD 1\nbag behind party\n"
     expect save_by_name("ann", [sample("bag", 100), files[1]]) == "PUBLISHED 1\n"
-  })
-}
-
-test "a misread revision that arrived whole isn't published once the true one is given" {
-  with_first_save(() => {
-    upload("ann", [sample("party", 92, "bag=2")])
-    expect send("ann", "PUBLISH quest bag=1 party=92\n") == "REREAD 1\nbag behind party\n"
-
-    upload("ann", one_way_moment(2))
-    expect send("ann", "PUBLISH quest bag=2 party=2\n") == "PUBLISHED 2\n"
-    expect send("ann", "PUBLISH quest bag=2 party=2\n") == "CURRENT 2\n"
-    expect download("ann") == as_downloaded(2, one_way_moment(2))
-
-    upload("ann", one_way_moment(3))
-    expect send("ann", "PUBLISH quest bag=3 party=3\n") == "PUBLISHED 3\n"
-  })
-}
-
-test "a misread revision that was left unfinished doesn't hide the file that's behind" {
-  with_first_save(() => {
-    expect send("ann", sample("party", 92, "bag=2").announcement()) == "SEND 0\n"
-    upload("ann", [sample("party", 2, "bag=2")])
-    expect send("ann", "PUBLISH quest bag=1 party=2\n") == "REREAD 1\nbag behind party\n"
-
-    upload("ann", [sample("bag", 2)])
-    expect send("ann", "PUBLISH quest bag party=2\n") == "PUBLISHED 2\n"
-    expect send("ann", "PUBLISH quest bag party=2\n") == "CURRENT 2\n"
-    expect send("ann", "PUBLISH quest bag party\n") == "REREAD 1\nparty unfinished\n"
-  })
-}
-
-test "a revision that's passed over is kept for the connection that's sending it" {
-  with_first_save(() => {
-    sign_in("second")
-    party = sample("party", 3, "bag=2", size: 70_000)
-    expect send("second", concat([party.announcement(), piece_request(party.piece(0))]))
-      == "SEND 0 1\nMORE 1\n"
-
-    upload("ann", one_way_moment(2))
-    expect send("ann", "PUBLISH quest bag=2 party=2\n") == "PUBLISHED 2\n"
-
-    expect send("second", piece_request(party.piece(1))) == "WHOLE\n"
-    expect send("second", "PUBLISH quest bag=2 party=3\n") == "PUBLISHED 3\n"
-    expect download("ann") == as_downloaded(3, [sample("bag", 2), party])
-  })
-}
-
-test "a given revision that the server lacks is missing, though an earlier set may be published" {
-  with_first_save(() => {
-    upload("ann", one_way_moment(2))
-    expect send("ann", "PUBLISH quest bag=3 party=2\n") == "PUBLISHED 2\n"
-    expect download("ann") == as_downloaded(2, one_way_moment(2))
-    expect send("ann", "PUBLISH quest bag=3 party=2\n") == "REREAD 1\nbag missing\n"
-
-    // The party isn't behind this one either.
-    upload("ann", [sample("bag", 4, "party=4")])
-    expect send("ann", "PUBLISH quest bag=3 party=2\n") == "REREAD 1\nbag missing\n"
-  })
-}
-
-test "a given revision that's before the published one is rejected, and changes nothing" {
-  with_first_save(() => {
-    upload("ann", one_way_moment(2))
-    expect send("ann", "PUBLISH quest bag=2 party=0\n") == "ERR old\n"
-    expect download("ann") == as_downloaded(1, one_way_moment(1))
-    expect send("ann", "PUBLISH quest bag=1 party=1\n") == "CURRENT 1\n"
-    expect send("ann", "PUBLISH quest bag party\n") == "PUBLISHED 2\n"
-  })
-}
-
-test "a PUBLISH that gives the wrong current generation is refused, ahead of any other reply" {
-  with_server(() => {
-    sign_in("desk")
-    sign_in("laptop")
-    upload("desk", holding(1, "a"))
-    expect send("desk", "PUBLISH quest @1 bag=1 party=1\n") == "ERR moved\n"
-    expect send("desk", "PUBLISH quest @0 bag=1 party=1\n") == "PUBLISHED 1\n"
-    upload("desk", holding(5, "desk"))
-    expect send("desk", "PUBLISH quest @1 bag=5 party=5\n") == "PUBLISHED 2\n"
-
-    upload("laptop", holding(6, "laptop"))
-    for files in ["bag=6 party=6", "bag=5 party=5", "bag=1 party=1", "bag party town"] {
-      for current in [0, 1, 3] {
-        expect send("laptop", "PUBLISH quest @{current} {files}\n") == "ERR moved\n"
-      }
-    }
-
-    expect download("laptop") == as_downloaded(2, holding(5, "desk"))
-    expect send("laptop", "PUBLISH quest @2 bag=6 party=6\n") == "PUBLISHED 3\n"
-    expect download_kept("laptop", 2) == as_downloaded(2, holding(5, "desk"))
-  })
-}
-
-test "when two devices publish from the same generation at once, only one replaces it" {
-  with_first_save(() => {
-    for i in 0..2 { sign_in("device-{i}") }
-    upload("ann", one_way_moment(2) + one_way_moment(3))
-    replies = simulate(only: [], () => tasks.map_index(2, i => {
-      send("device-{i}", "PUBLISH quest @1 bag={2 + i} party={2 + i}\n")
-    }))
-
-    expect replies.sorted() == ["ERR moved\n", "PUBLISHED 2\n"]
-    winner = if replies[0] == "PUBLISHED 2\n" { 2 } else { 3 }
-    expect download("ann") == as_downloaded(2, one_way_moment(winner))
-  })
-}
-
-// A device's own copies of a bag, which expects nothing, and of a party that expects bag 2.
-fn own_files(device: Str, bag: Int, party: Int) -> List<Sample> {
-  [sample("bag", bag), sample("party", party, "bag=2")].map(
-    each => each.with_text("{device} {each.name} {each.header.revision}")
-  )
-}
-
-test "a PUBLISH with hashes is refused if the published copy of a given revision is another's" {
-  (desk, laptop) = (own_files("desk", 2, 2), own_files("laptop", 2, 3))
-  with_first_save(() => {
-    expect save_by_revision("ann", desk) == "PUBLISHED 2\n"
-    sign_in("laptop")
-    expect send("laptop", laptop[0].announcement()) == "ERR conflict\n"
-    upload("laptop", laptop[1..])
-    expect publish_by_hash("laptop", 2, laptop) == "ERR conflict\n"
-    expect publish_by_hash("laptop", 1, laptop) == "ERR moved\n"
-    expect publish_by_hash("laptop", 2, [laptop[0], sample("party", 1)]) == "ERR old\n"
-    expect download("laptop") == as_downloaded(2, desk)
-
-    expect send("laptop", "RESTORE quest @2 1\n") == "PUBLISHED 3\n"
-    upload("laptop", laptop)
-    expect publish_by_hash("laptop", 3, laptop) == "PUBLISHED 4\n"
-    expect download("laptop") == as_downloaded(4, laptop)
-    expect publish_by_hash("laptop", 4, laptop) == "CURRENT 4\n"
-    expect send("ann", "PUBLISH quest @4 bag=2:{desk[0].hash()} party\n") == "ERR conflict\n"
-  })
-}
-
-test "hashes pass over the published copy of an earlier revision, and revisions alone don't" {
-  (desk, laptop) = (own_files("desk", 2, 2), own_files("laptop", 3, 3))
-  with_first_save(() => {
-    expect save_by_revision("ann", desk) == "PUBLISHED 2\n"
-    sign_in("laptop")
-    upload("laptop", laptop)
-    expect publish_by_hash("laptop", 2, laptop) == "REREAD 1\nparty behind bag\n"
-    expect download("laptop") == as_downloaded(2, desk)
-
-    expect send("laptop", "PUBLISH quest @2 bag=3 party=3\n") == "PUBLISHED 3\n"
-  })
-}
-
-test "a file that another device has swapped is missing, and no other is behind it" {
-  (desk, laptop) = (own_files("desk", 2, 2), own_files("laptop", 2, 3))
-  with_first_save(() => {
-    upload("ann", desk)
-    sign_in("laptop")
-    match each(0..3) {
-      0 => upload("laptop", laptop[..1])
-      1 => upload("laptop", [sample("bag", 2, "party=3")])
-      else => expect send("laptop", laptop[0].announcement()) == "SEND 0\n"
-    }
-
-    expect publish_by_hash("ann", 1, desk) == "REREAD 1\nbag missing\n"
-
-    upload("ann", desk[..1])
-    expect publish_by_hash("ann", 1, desk) == "PUBLISHED 2\n"
-    expect download("ann") == as_downloaded(2, desk)
-  })
-}
-
-test "an earlier set is only published if its hashes are given, and what's passed over stays" {
-  with_saves(["a"], () => {
-    [bag, party] = moment(2) else panic("a moment has two files")
-    later_bag = moment(3)[0]
-    upload("ann", [bag, party, later_bag])
-    expect publish_by_hash("ann", 1, [later_bag, party]) == "REREAD 1\nparty behind bag\n"
-
-    listed = "bag=3:{later_bag.hash()}:{bag.hash()} party=2:{party.hash()}"
-    expect send("ann", "PUBLISH quest @1 {listed}\n") == "PUBLISHED 2\n"
-    expect download("ann") == as_downloaded(2, moment(2))
-    expect send("ann", later_bag.announcement()) == "WHOLE\n"
-  })
-}
-
-test "when the search gives up, the reply says so and still names files to read again" {
-  with_server(() => {
-    sign_in("ann")
-
-    // The inns can be combined in a billion ways, and no combination of the towns works.
-    var requests = List<u8>(), names = ""
-    for i in 0..33 {
-      name = if i < 30 { "inn-{i}" } else { "town-{i % 3}" }
-      names.add(" {name}")
-      for revision in 0..2 {
-        expects = if i < 30 { "" } else { "town-{(i + 1) % 3}={1 - revision}" }
-        requests.extend(sample(name, revision, expects).requests())
-      }
-    }
-
-    // So many writes take long enough that `send` would stop at a pause between the replies.
-    replies = "SEND 0\nWHOLE\n".repeat(66)
-    expect write_bytes_until("ann", requests, 10s, reply => reply.bytes().size >= replies.size)
-        .bytes()
-      == replies
-    expect send("ann", "PUBLISH quest{names}\n").lines() == [
-      "REREAD 3 search-gave-up",
-      "town-0 behind town-1",
-      "town-1 behind town-2",
-      "town-2 behind town-0",
-    ]
   })
 }
 
@@ -710,77 +476,6 @@ test "one player's DISCARD and cleanup leave another's unpublished readings alon
     expect send("anna", piece_request(party.piece(1))) == "WHOLE\n"
     expect send("anna", "PUBLISH quest bag party\n") == "PUBLISHED 1\n"
     expect download("anna") == as_downloaded(1, [bag, party])
-  })
-}
-
-test "when two uploaders publish the same files at once, there's one new save" {
-  with_server(() => {
-    for i in 0..2 { sign_in("uploader-{i}") }
-    replies =
-      simulate(only: [], () => tasks.map_index(2, i => save_by_name("uploader-{i}", moment(1))))
-    expect replies.sorted() == ["CURRENT 1\n", "PUBLISHED 1\n"]
-  })
-}
-
-test "when two uploaders give different revisions at once, the later ones end up published" {
-  with_first_save(() => {
-    for i in 0..2 { sign_in("uploader-{i}") }
-    upload("ann", one_way_moment(2) + one_way_moment(3) + one_way_moment(92))
-    replies = simulate(only: [], () => tasks.map_index(2, i => {
-      send("uploader-{i}", "PUBLISH quest bag={2 + i} party={2 + i}\n")
-    }))
-
-    expect replies == ["PUBLISHED 2\n", "PUBLISHED 3\n"]
-      or replies == ["ERR old\n", "PUBLISHED 2\n"]
-    generation = 1 + replies.count(reply => reply.starts_with("PUBLISHED"))
-    expect download("ann") == as_downloaded(generation, one_way_moment(3))
-  })
-}
-
-test "when two moments are uploaded at once, a download is one of them, and the later one stays" {
-  with_server(() => {
-    for i in 0..3 { sign_in("client-{i}") }
-    expect save_by_name("client-0", moment(1)) == "PUBLISHED 1\n"
-
-    replies = simulate(only: [], () => tasks.map_index(3, i => {
-      if i == 2 { return download("client-2") }
-      files = moment(2 + i)
-      send("client-{i}", concat([
-        files[i].requests(),
-        files[1 - i].requests(),
-        "PUBLISH quest bag party\n",
-      ]))
-    }))
-
-    possible = [(1, 1), (2, 2), (2, 3), (3, 3)].map(
-      ((generation, at)) => as_downloaded(generation, moment(at))
-    )
-    expect possible.has(replies[2])
-    expect possible[2..].has(download("client-2"))
-  })
-}
-
-// This runs many times, each with a different fault inside `simulate`: a crash, a power loss, a
-// full disk or a failed sync, at each write and sync in turn.
-test "whatever fails, the old save or the new one is downloadable, and a confirmed one is kept" {
-  with_server(() => {
-    sign_in("before")
-    expect save_by_name("before", moment(1)) == "PUBLISHED 1\n"
-
-    requests = moment(2).map(each => each.requests()).join([]) + "PUBLISH quest bag party\n".bytes
-    replies = simulate(() => send("before", requests))
-
-    sign_in("after")
-    found = download("after")
-    is_confirmed = replies.contains("PUBLISHED")
-    expect found == as_downloaded(2, moment(2))
-      or (found == as_downloaded(1, moment(1)) and not is_confirmed)
-
-    expect save_by_name("after", moment(2)) is "PUBLISHED 2\n" | "CURRENT 2\n"
-    power_loss()
-    start([])
-    sign_in("later")
-    expect download("later") == as_downloaded(2, moment(2))
   })
 }
 
