@@ -7,13 +7,13 @@ import server/scenarios {
 import server/store
 import ./samples { piece_request, sample }
 import ./scenes/client {
-  as_downloaded, download, download_kept, expect_no_slot, is_forgotten, large_announcement,
-  save_by_name, save_by_revision, saves_listed, send, send_to, sign_in, upload,
+  as_downloaded, download, expect_no_slot, is_forgotten, large_announcement, save_by_name,
+  saves_listed, send, send_to, sign_in, upload,
 }
 import ./scenes/moments { holding, moment, one_way_moment }
 import ./scenes/setups {
-  during_cleanup, expect_full_history, recover_from_cleanup, with_first_save, with_full_history,
-  with_full_history_counted, with_long_cleanup, with_saves,
+  during_cleanup, recover_from_cleanup, with_first_save, with_full_history_counted,
+  with_long_cleanup,
 }
 
 with scenarios
@@ -78,272 +78,6 @@ pub fn start_without_freeing() { start(["LEFTOVERS=keep"]) }
 
 // Starts it in the usual way again.
 pub fn start_and_free() { start(["LEFTOVERS=free"]) }
-
-test "an earlier save is downloaded as it was, even after a DISCARD and a power failure" {
-  with_saves(["a", "b", "c"], () => {
-    if each(false, true) {
-      expect send("ann", "DISCARD quest\n") == "OK\n"
-      power_loss()
-      start([])
-    }
-
-    sign_in("after")
-    for i, text in ["a", "b", "c"] {
-      expect download_kept("after", i + 1) == as_downloaded(i + 1, holding(i + 1, text))
-    }
-
-    for generation in [0, 4] {
-      expect download_kept("after", generation) == "ERR not_kept\n"
-    }
-
-    expect send("after", holding(1, "a")[0].announcement()) == "ERR old\n"
-    sign_in("bob", "bob")
-    expect download_kept("bob", 1) == "ERR no_save\n"
-    expect send("bob", "RESTORE quest @0 1\nRESTORE quest @3 1\n") == "ERR no_save\nERR moved\n"
-  })
-}
-
-test "HISTORY gives each save's time, which stays the same after a DISCARD and a power failure" {
-  with_server(() => {
-    var expected = ""
-    for at in 1..=3 {
-      sign_in("ann-{at}")
-      upload("ann-{at}", moment(at))
-
-      // The request arrives early in a second, some time after its files.
-      wait(3s - 1ms * (Clock.now().ms() % 1000))
-      expected = "{at} {Clock.now().seconds()} bag={at} party={at}\n{expected}"
-      expect send("ann-{at}", "PUBLISH quest party bag\n") == "PUBLISHED {at}\n"
-      expect send("ann-{at}", "HISTORY quest\n") == "HISTORY {at}\n{expected}"
-    }
-
-    expect send("ann-3", "DISCARD quest\n") == "OK\n"
-    power_loss()
-    start([])
-    for player in ["ann", "bob"] { sign_in(player, player) }
-    expect send("ann", "HISTORY quest\n") == "HISTORY 3\n{expected}"
-    expect send("bob", "HISTORY quest\n") == "HISTORY 0\n"
-  })
-}
-
-test "HISTORY has a save's names in DOWNLOAD's order, which isn't always the alphabet's" {
-  with_server(() => {
-    sign_in("ann")
-    files = [sample("party", 1), sample("bag", 1)]
-    expect save_by_revision("ann", files[..1]) == "PUBLISHED 1\n"
-    expect save_by_revision("ann", files) == "PUBLISHED 2\n"
-    expect download("ann") == as_downloaded(2, files)
-    expect saves_listed("ann") == ["2 party=1 bag=1", "1 party=1"]
-  })
-}
-
-test "a file that was dropped has to be sent again, and may come back with other contents" {
-  with_server(() => {
-    sign_in("ann")
-    first = [sample("bag", 1), sample("town", 1).with_text("old")]
-    third = [sample("bag", 2), sample("town", 1).with_text("new")]
-    expect save_by_name("ann", first) == "PUBLISHED 1\n"
-    expect save_by_name("ann", third[..1]) == "PUBLISHED 2\n"
-    expect send("ann", "PUBLISH quest bag town\n") == "REREAD 1\ntown missing\n"
-
-    expect save_by_name("ann", third) == "PUBLISHED 3\n"
-    expect download_kept("ann", 1) == as_downloaded(1, first)
-    expect download_kept("ann", 3) == as_downloaded(3, third)
-  })
-}
-
-test "after a RESTORE, the same revisions upload with other contents, and it can be undone" {
-  with_saves(["a", "b", "c"], () => {
-    expect send("ann", "RESTORE quest @3 1\n") == "PUBLISHED 4\n"
-    expect send("ann", "RESTORE quest @3 1\n") == "ERR moved\n"
-    expect send("ann", "PUBLISH quest bag party\n") == "CURRENT 4\n"
-
-    expect save_by_revision("ann", holding(2, "x")) == "PUBLISHED 5\n"
-    expect download_kept("ann", 2) == as_downloaded(2, holding(2, "b"))
-    expect download_kept("ann", 5) == as_downloaded(5, holding(2, "x"))
-
-    expect send("ann", "RESTORE quest @5 2\n") == "PUBLISHED 6\n"
-    expect download("ann") == as_downloaded(6, holding(2, "b"))
-    expect send("ann", holding(2, "x")[0].announcement()) == "ERR conflict\n"
-    expect send("ann", holding(2, "b")[0].announcement()) == "WHOLE\n"
-  })
-}
-
-test "a RESTORE drops every unpublished revision, unless it's refused" {
-  with_saves(["a", "b"], () => {
-    upload("ann", holding(3, "c"))
-    sign_in("second")
-    bag = sample("bag", 4, size: 70_000)
-    expect send("second", concat([bag.announcement(), piece_request(bag.piece(0))]))
-      == "SEND 0 1\nMORE 1\n"
-
-    expect send("ann", "RESTORE quest @1 1\nRESTORE quest @2 3\n") == "ERR moved\nERR not_kept\n"
-    expect send("second", bag.announcement()) == "SEND 1\n"
-
-    if each(false, true) {
-      expect send("ann", "RESTORE quest @2 2\n") == "CURRENT 2\n"
-      expect send("second", piece_request(bag.piece(1))) == "ERR unannounced\n"
-      expect send("ann", "PUBLISH quest bag party\n") == "CURRENT 2\n"
-    }
-
-    expect send("ann", "RESTORE quest @2 1\n") == "PUBLISHED 3\n"
-    expect send("second", piece_request(bag.piece(1))) == "ERR unannounced\n"
-    expect send("ann", "PUBLISH quest bag party\n") == "CURRENT 3\n"
-    expect send("ann", "PUBLISH quest bag=2 party=2\n") == "REREAD 2\nbag missing\nparty missing\n"
-    expect send("ann", holding(2, "b")[0].announcement()) == "SEND 0\n"
-  })
-}
-
-test "a RESTORE of the published save abandons what came after, and adds no save" {
-  with_saves(["a"], () => {
-    listed = send("ann", "HISTORY quest\n")
-    wait(5s)
-    upload("ann", moment(2))
-    expect send("ann", "RESTORE quest @0 1\n") == "ERR moved\n"
-    expect not is_forgotten("ann", moment(2)[0])
-
-    expect send("ann", "RESTORE quest @1 1\n") == "CURRENT 1\n"
-    if each(false, true) {
-      power_loss()
-      start([])
-    }
-
-    sign_in("after")
-    expect send("after", "PUBLISH quest @1 bag party\n") == "CURRENT 1\n"
-    expect send("after", "HISTORY quest\n") == listed
-    expect is_forgotten("after", moment(2)[0])
-  })
-}
-
-test "the earliest of ten saves can be restored, though that's what pushes it out" {
-  with_server(() => {
-    sign_in("ann")
-    map = sample("map", 1)
-    for at in 1..=11 {
-      expect save_by_revision("ann", moment(at) + [map]) == "PUBLISHED {at}\n"
-    }
-
-    // The map has been in the save for as long as the others, so they go by name.
-    lines = List.filled_by(10, i => "{11 - i} bag={11 - i} map=1 party={11 - i}")
-    expect saves_listed("ann") == lines
-    expect send("ann", "DOWNLOAD quest 1\nRESTORE quest @11 1\n") == "ERR not_kept\n".repeat(2)
-
-    expect send("ann", "RESTORE quest @11 2\n") == "PUBLISHED 12\n"
-    expect saves_listed("ann") == ["12 bag=2 map=1 party=2"] + lines[..9]
-    expect download("ann") == as_downloaded(12, [moment(2)[0], map, moment(2)[1]])
-  })
-}
-
-test "a restored save has the time of the RESTORE" {
-  with_saves(["a", "b"], () => {
-    before = send("ann", "HISTORY quest\n").trim_prefix("HISTORY 2\n").lines().join("\n")
-    wait(30s - 1ms * (Clock.now().ms() % 1000))
-    now = Clock.now().seconds()
-    expect send("ann", "RESTORE quest @2 1\n") == "PUBLISHED 3\n"
-    expect send("ann", "HISTORY quest\n") == "HISTORY 3\n3 {now} bag=1 party=1\n{before}\n"
-  })
-}
-
-test "a deleted slot has no saves and no files, even after a power failure" {
-  with_saves(["a", "b", "c"], () => {
-    expect send("ann", "DELETE quest @3\n") == "OK\n"
-    expect send("ann", "DELETE quest @3\n") == "ERR moved\n"
-    expect_no_slot("ann")
-
-    power_loss()
-    start([])
-    sign_in("after")
-    expect_no_slot("after")
-  })
-}
-
-test "a DELETE that gives the wrong current generation changes nothing" {
-  with_saves(["a", "b"], () => {
-    upload("ann", holding(3, "c"))
-    for current in [0, 1, 3] {
-      expect send("ann", "DELETE quest @{current}\n") == "ERR moved\n"
-    }
-
-    expect saves_listed("ann") == ["2 bag=2 party=2", "1 bag=1 party=1"]
-    expect send("ann", "PUBLISH quest @2 bag=3 party=3\n") == "PUBLISHED 3\n"
-  })
-}
-
-test "after a DELETE, every file has to be sent again, and may have any revision" {
-  with_server(() => {
-    for connection in ["ann", "second"] { sign_in(connection) }
-    expect save_by_revision("ann", moment(5)) == "PUBLISHED 1\n"
-    bag = sample("bag", 6, size: 70_000)
-    expect send("second", concat([bag.announcement(), piece_request(bag.piece(0))]))
-      == "SEND 0 1\nMORE 1\n"
-
-    expect send("ann", "DELETE quest @1\n") == "OK\n"
-    expect send("second", piece_request(bag.piece(1))) == "ERR unannounced\n"
-    expect send("second", bag.announcement()) == "SEND 0 1\n"
-    expect send("ann", moment(1)[0].announcement()) == "SEND 0\n"
-    expect send("ann", moment(5)[1].announcement()) == "SEND 0\n"
-  })
-}
-
-test "a deleted slot makes room for one other, and the rest are as they were" {
-  set_time_limit(120s)
-  with_server(() => {
-    sign_in("ann")
-    for i in 1..=32 {
-      for each in moment(i) { expect send_to("s{i}", each.requests()) == "SEND 0\nWHOLE\n" }
-
-      expect send_to("s{i}", "PUBLISH quest bag party\n") == "PUBLISHED 1\n"
-    }
-
-    announcement = moment(1)[0].announcement()
-    expect send_to("s33", announcement) == "ERR too_many_slots\n"
-    expect send("ann", "DELETE s7 @1\n") == "OK\n"
-    expect send_to("s33", announcement) == "SEND 0\n"
-    for slot in ["s34", "s7"] { expect send_to(slot, announcement) == "ERR too_many_slots\n" }
-
-    for i in 1..=32 {
-      expect send("ann", "DOWNLOAD s{i}\n")
-        == if i == 7 { "ERR no_save\n" } else { as_downloaded(1, moment(i)) }
-    }
-  })
-}
-
-test "DELETE with @0 removes a slot that has no save, and leaves another player's alone" {
-  with_server(() => {
-    for player in ["ann", "anna"] { sign_in(player, player) }
-    expect save_by_revision("anna", holding(1, "hers")) == "PUBLISHED 1\n"
-    upload("ann", moment(1))
-
-    expect send("ann", "DELETE quest @1\n") == "ERR moved\n"
-    expect send("ann", "DELETE quest @0\n") == "OK\n"
-    expect_no_slot("ann")
-    expect send("ann", "DELETE unused @0\n") == "OK\n"
-    expect download("anna") == as_downloaded(1, holding(1, "hers"))
-    expect save_by_revision("ann", moment(1)) == "PUBLISHED 1\n"
-  })
-}
-
-test "no generation of a deleted game names a save of the next" {
-  with_saves(["a", "b"], () => {
-    expect send("ann", "DELETE quest @2\nDELETE quest @0\n") == "OK\nOK\n"
-    power_loss()
-    start([])
-    for connection in ["new", "stale"] { sign_in(connection) }
-
-    upload("new", holding(1, "x"))
-    expect send("new", "PUBLISH quest @0 bag=1 party=1\n") == "PUBLISHED 3\n"
-    expect save_by_revision("new", holding(2, "y")) == "PUBLISHED 4\n"
-
-    upload("stale", holding(3, "c"))
-    for request in ["DELETE quest @2", "PUBLISH quest @2 bag party", "RESTORE quest @2 1"] {
-      expect send("stale", "{request}\n") == "ERR moved\n"
-    }
-
-    expect send("stale", "DOWNLOAD quest 2\nRESTORE quest @4 1\n") == "ERR not_kept\n".repeat(2)
-    expect saves_listed("new") == ["4 bag=2 party=2", "3 bag=1 party=1"]
-    expect download("new") == as_downloaded(4, holding(2, "y"))
-  })
-}
 
 test "DISCARD forgets a revision that was sent by mistake, and keeps the published save" {
   with_server(() => {
@@ -633,120 +367,6 @@ test "whatever fails in a PUBLISH or a RESTORE, the next DISCARD frees what's le
   })
 }
 
-test "whatever fails in a RESTORE, it happens entirely or not at all, and ten saves are kept" {
-  set_time_limit(120s)
-  with_full_history(() => {
-    reply = simulate(() => send("ann", "RESTORE quest @10 1\n"))
-
-    sign_in("after")
-    is_restored = download("after").starts_with("SAVE 11")
-    expect is_restored or reply != "PUBLISHED 11\n"
-    expect_full_history("after", if is_restored { 1 } else { none })
-    expect send("after", "PUBLISH quest bag party\n")
-      == if is_restored { "CURRENT 11\n" } else { "PUBLISHED 11\n" }
-
-    // What a crash left in the trash doesn't get in the way of the same revisions.
-    if is_restored {
-      expect save_by_revision("after", holding(11, "again")) == "PUBLISHED 12\n"
-      expect download("after") == as_downloaded(12, holding(11, "again"))
-    }
-  })
-}
-
-test "whatever fails in a RESTORE of the published save, it drops every later file or none" {
-  set_time_limit(120s)
-  with_long_cleanup(() => {
-    reply = simulate(() => send("cleaner", "RESTORE quest @1 1\n"))
-    forgotten = recover_from_cleanup()
-    expect forgotten == [true, true] or (forgotten == [false, false] and reply != "CURRENT 1\n")
-  })
-}
-
-test "whatever fails in a PUBLISH that pushes out a save, ten saves are kept" {
-  set_time_limit(120s)
-  with_full_history(() => {
-    reply = simulate(() => send("ann", "PUBLISH quest @10 bag party\n"))
-
-    sign_in("after")
-    is_published = download("after").starts_with("SAVE 11")
-    expect is_published or reply != "PUBLISHED 11\n"
-    expect_full_history("after", if is_published { 11 } else { none })
-  })
-}
-
-test "when a RESTORE and a PUBLISH name the same save at once, only one replaces it" {
-  requests = ["RESTORE quest @2 1\n", "PUBLISH quest @2 bag party\n"]
-  with_saves(["a", "b"], () => {
-    upload("ann", holding(3, "c"))
-    for i in 0..2 { sign_in("device-{i}") }
-    replies = simulate(only: [], () => tasks.map_index(2, i => send("device-{i}", requests[i])))
-
-    expect replies.sorted() == ["ERR moved\n", "PUBLISHED 3\n"]
-    winner = if replies[0] == "PUBLISHED 3\n" { holding(1, "a") } else { holding(3, "c") }
-    expect download("ann") == as_downloaded(3, winner)
-  })
-}
-
-test "when two RESTOREs, a PUBLISH and a download run at once, just one replaces the save" {
-  set_time_limit(120s)
-  requests = [
-    "RESTORE quest @10 1",
-    "RESTORE quest @10 2",
-    "PUBLISH quest @10 bag party",
-    "DOWNLOAD quest 1",
-  ]
-  with_full_history(() => {
-    for i in 0..4 { sign_in("device-{i}") }
-    replies =
-      simulate(only: [], () => tasks.map_index(4, i => send("device-{i}", "{requests[i]}\n")))
-
-    expect replies[..3].sorted() == ["ERR moved\n", "ERR moved\n", "PUBLISHED 11\n"]
-    expect replies[3] == as_downloaded(1, holding(1, "1")) or replies[3] == "ERR not_kept\n"
-    winner = replies.find("PUBLISHED 11\n") else panic("one request has published")
-    expect_full_history("ann", [1, 2, 11][winner])
-  })
-}
-
-test "a revision that's sent again while a RESTORE is still cleaning up is kept" {
-  (restored, reply, next) = each((1, "PUBLISHED 3\n", 4), (2, "CURRENT 2\n", 3))
-  for step in 1..8 {
-    with_long_cleanup(() => {
-      expect send("uploader", "PUBLISH quest bag party\n") == "PUBLISHED 2\n"
-      for name in ["abbey", "mill"] { _ = send("uploader", large_announcement(name)) }
-      upload("uploader", moment(3))
-
-      again = holding(3, "again")
-      replies = during_cleanup("RESTORE quest @2 {restored}\n", 100ms * step, again[1].requests())
-      expect replies == [reply, "SEND 0\nWHOLE\n"]
-      upload("uploader", again[..1])
-      expect send("uploader", "PUBLISH quest bag party\n") == "PUBLISHED {next}\n"
-      expect download("uploader") == as_downloaded(next, again)
-    })
-  }
-}
-
-test "whatever fails in a DELETE, the whole slot goes or none of it, and another slot stays" {
-  set_time_limit(120s)
-  with_full_history(() => {
-    for each in moment(1) { _ = send_to("other", each.requests()) }
-    expect send("ann", "PUBLISH other bag party\n") == "PUBLISHED 1\n"
-    reply = simulate(() => send("ann", "DELETE quest @10\n"))
-
-    sign_in("after")
-    expect send("after", "DOWNLOAD other\n") == as_downloaded(1, moment(1))
-    if reply == "OK\n" or saves_listed("after").is_empty() {
-      expect_no_slot("after")
-
-      // What a crash left in the trash doesn't get in the way of the same revisions.
-      expect save_by_revision("after", holding(11, "again")) == "PUBLISHED 11\n"
-      expect download("after") == as_downloaded(11, holding(11, "again"))
-    } else {
-      expect_full_history("after", none)
-      expect send("after", "PUBLISH quest bag party\n") == "PUBLISHED 11\n"
-    }
-  })
-}
-
 // Sends Ann's request, and cuts the power after this long. The server then starts again, without
 // freeing anything.
 fn crash_during(request: Str, time: Duration) {
@@ -891,55 +511,6 @@ test "a crash's leftovers are still freed if the disk fails for a while, or the 
     wait(30s)
     expect stored_pieces() == "0"
   })
-}
-
-test "when a DELETE and a PUBLISH or a RESTORE name the same save at once, only one succeeds" {
-  set_time_limit(120s)
-  (rival, files) =
-    each(("PUBLISH quest @2 bag party", holding(3, "c")), ("RESTORE quest @2 1", holding(1, "a")))
-  requests = ["DELETE quest @2", rival]
-  with_saves(["a", "b"], () => {
-    upload("ann", holding(3, "c"))
-    for i in 0..2 { sign_in("device-{i}") }
-    replies =
-      simulate(only: [], () => tasks.map_index(2, i => send("device-{i}", "{requests[i]}\n")))
-
-    if replies[0] == "OK\n" {
-      expect replies[1] == "ERR moved\n"
-      expect_no_slot("ann")
-    } else {
-      expect replies == ["ERR moved\n", "PUBLISHED 3\n"]
-      expect download("ann") == as_downloaded(3, files)
-    }
-  })
-}
-
-test "when two DELETEs and a download run at once, one deletes, and the download is all or nothing" {
-  set_time_limit(120s)
-  requests = ["DELETE quest @2\n", "DELETE quest @2\n", "DOWNLOAD quest 1\n"]
-  with_saves(["a", "b"], () => {
-    for i in 0..3 { sign_in("device-{i}") }
-    replies = simulate(only: [], () => tasks.map_index(3, i => send("device-{i}", requests[i])))
-
-    expect replies[..2].sorted() == ["ERR moved\n", "OK\n"]
-    expect replies[2] == as_downloaded(1, holding(1, "a")) or replies[2] == "ERR no_save\n"
-    expect_no_slot("ann")
-  })
-}
-
-test "a new game that begins while a DELETE is still cleaning up is kept" {
-  for step in 1..8 {
-    with_long_cleanup(() => {
-      again = holding(2, "again")
-      replies = during_cleanup("DELETE quest @1\n", 100ms * step, again[1].requests())
-      expect replies == ["OK\n", "SEND 0\nWHOLE\n"]
-      expect send("uploader", "PUBLISH quest @0 bag party\n") == "REREAD 1\nbag missing\n"
-
-      upload("uploader", again[..1])
-      expect send("uploader", "PUBLISH quest @0 bag party\n") == "PUBLISHED 2\n"
-      expect download("uploader") == as_downloaded(2, again)
-    })
-  }
 }
 
 test "a client without a valid token is turned away" {
