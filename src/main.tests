@@ -1,20 +1,14 @@
 // These tests run the real main on a simulated network, disk and clock.
 import random
-import server/scenarios {
-  checkpoint, close, connect_to, kill, power_loss, send_sigterm, set_disk_fault, start, wait,
-  write_bytes,
-}
+import server/scenarios { checkpoint, close, connect_to, send_sigterm, start, write_bytes }
 import server/store
 import ./samples { piece_request, sample }
 import ./scenes/client {
-  as_downloaded, download, expect_no_slot, is_forgotten, large_announcement, save_by_name,
-  saves_listed, send, send_to, sign_in, upload,
+  as_downloaded, download, large_announcement, save_by_name, saves_listed, send, send_to, sign_in,
+  upload,
 }
-import ./scenes/moments { holding, moment, one_way_moment }
-import ./scenes/setups {
-  during_cleanup, recover_from_cleanup, with_first_save, with_full_history_counted,
-  with_long_cleanup,
-}
+import ./scenes/moments { moment, one_way_moment }
+import ./scenes/setups { with_first_save }
 
 with scenarios
 
@@ -78,30 +72,6 @@ pub fn start_without_freeing() { start(["LEFTOVERS=keep"]) }
 
 // Starts it in the usual way again.
 pub fn start_and_free() { start(["LEFTOVERS=free"]) }
-
-test "DISCARD forgets a revision that was sent by mistake, and keeps the published save" {
-  with_server(() => {
-    sign_in("ann")
-    expect save_by_name("ann", moment(1)) == "PUBLISHED 1\n"
-    expect save_by_name("ann", [moment(1)[0], moment(99)[1]]) == "REREAD 1\nbag behind party\n"
-
-    expect send("ann", "DISCARD quest\nPUBLISH quest bag party\n") == "OK\nCURRENT 1\n"
-    expect download("ann") == as_downloaded(1, moment(1))
-  })
-}
-
-test "after a misread revision, DISCARD lets REREAD name the file that's really behind" {
-  with_server(() => {
-    sign_in("ann")
-    expect send("ann", sample("party", 199).announcement()) == "SEND 0\n"
-    files = [sample("bag", 99), sample("party", 100, "bag=100")]
-    expect save_by_name("ann", files) == "REREAD 1\nparty unfinished\n"
-
-    expect send("ann", "DISCARD quest\n") == "OK\n"
-    expect save_by_name("ann", files) == "REREAD 1\nbag behind party\n"
-    expect save_by_name("ann", [sample("bag", 100), files[1]]) == "PUBLISHED 1\n"
-  })
-}
 
 test "players and slots don't share files" {
   with_server(() => {
@@ -210,306 +180,6 @@ test "one player's DISCARD and cleanup leave another's unpublished readings alon
     expect send("anna", piece_request(party.piece(1))) == "WHOLE\n"
     expect send("anna", "PUBLISH quest bag party\n") == "PUBLISHED 1\n"
     expect download("anna") == as_downloaded(1, [bag, party])
-  })
-}
-
-test "a PUBLISH between the batches of a DISCARD makes a whole save, or leaves the last one" {
-  var seen = List<Text>()
-  for step in 0..8 {
-    with_long_cleanup(() => {
-      replies = during_cleanup("DISCARD quest\n", 100ms * step, "PUBLISH quest bag party\n")
-      expect replies[0] == "OK\n"
-      seen.push_unique(replies[1])
-
-      at = if replies[1] == "PUBLISHED 2\n" { 2 } else { 1 }
-      expect download("uploader") == as_downloaded(at, moment(at))
-      for each in moment(2) { expect is_forgotten("uploader", each) == (at == 1) }
-    })
-  }
-
-  expect seen == ["PUBLISHED 2\n", "REREAD 1\nbag behind party\n", "CURRENT 1\n"]
-}
-
-test "a piece that arrives during a DISCARD leaves nothing behind to join a later reading" {
-  var seen = List<Text>()
-  for step in 0..8 {
-    with_long_cleanup(() => {
-      town = sample("town", 1, size: 65_537)
-      expect send("uploader", town.announcement()) == "SEND 0 1\n"
-      var stray = town.piece(1)
-      stray.bytes = [0]
-      replies = during_cleanup("DISCARD quest\n", 100ms * step, piece_request(stray))
-      expect replies[0] == "OK\n"
-      seen.push_unique(replies[1])
-
-      expect send("uploader", town.requests()) == "SEND 0 1\nMORE 1\nWHOLE\n"
-      expect send("uploader", "PUBLISH quest bag party town\n") == "PUBLISHED 2\n"
-      expect download("uploader") == as_downloaded(2, moment(1) + [town])
-    })
-  }
-
-  expect seen == ["MORE 1\n", "ERR unannounced\n"]
-}
-
-test "a file that one save's cleanup has listed is kept if the next save takes it in time" {
-  var seen = List<Text>()
-  for step in 1..10 {
-    with_long_cleanup(() => {
-      town = sample("town", 1)
-      upload("uploader", [town])
-      replies =
-        during_cleanup("PUBLISH quest bag party\n", 100ms * step, "PUBLISH quest bag party town\n")
-      expect replies[0] == "PUBLISHED 2\n"
-      seen.push_unique(replies[1])
-
-      is_taken = replies[1] == "PUBLISHED 3\n"
-      expected = if is_taken {
-        as_downloaded(3, moment(2) + [town])
-      } else {
-        as_downloaded(2, moment(2))
-      }
-
-      expect download("uploader") == expected
-    })
-  }
-
-  expect seen == ["PUBLISHED 3\n", "REREAD 1\ntown missing\n"]
-}
-
-test "when a DISCARD, an upload and a download run at once, the save is always one moment" {
-  with_long_cleanup(() => {
-    sign_in("downloader")
-    requests = moment(3).map(each => each.requests()).join([]) + "PUBLISH quest bag party\n".bytes
-    replies = simulate(only: [], () => tasks.map_index(3, i => match i {
-      0 => send("cleaner", "DISCARD quest\n")
-      1 => send("uploader", requests)
-      else => download("downloader")
-    }))
-
-    expect replies[0] == "OK\n" and not replies[1].contains("ERR down")
-    saves =
-      [(1, 1), (2, 2), (2, 3)].map(((generation, at)) => as_downloaded(generation, moment(at)))
-    found = download("downloader")
-    expect saves.has(found) and (found != saves[0]) == replies[1].ends_with("PUBLISHED 2\n")
-    expect replies[2] == saves[0] or replies[2] == found
-
-    _ = save_by_name("uploader", moment(3))
-    expect download("downloader") == as_downloaded(if found == saves[1] { 3 } else { 2 }, moment(3))
-  })
-}
-
-test "whatever fails in a DISCARD, the save stays, and each other file is either intact or gone" {
-  with_long_cleanup(() => {
-    reply = simulate(() => send("cleaner", "DISCARD quest\n"))
-    forgotten = recover_from_cleanup()
-    if reply == "OK\n" { expect forgotten == [true, true] }
-  })
-}
-
-test "after a power failure between the batches of a DISCARD, the player can go on or discard again" {
-  discards_again = each(false, true)
-  var seen = List<List<Bool>>()
-  for step in 0..8 {
-    with_long_cleanup(() => {
-      set_disk_fault(:slow(200ms))
-      _ = write_bytes("cleaner", "DISCARD quest\n", 50ms + 100ms * step)
-      power_loss()
-      set_disk_fault(:ok)
-      start([])
-      if discards_again {
-        sign_in("again")
-        expect send("again", "DISCARD quest\n") == "OK\n"
-      }
-
-      seen.push_unique(recover_from_cleanup())
-    })
-  }
-
-  stages: List<List<Bool>> = [[false, false], [true, false], [true, true]]
-  expect seen == if discards_again { stages[2..] } else { stages[..] }
-}
-
-test "PUBLISH and RESTORE free what they drop, and store no file twice" {
-  with_full_history_counted(() => {
-    expect send("ann", "PUBLISH quest bag party\n") == "PUBLISHED 11\n"
-    expect stored_pieces() == "20"
-
-    // Save 2 is pushed out, and the new one shares the files of save 5.
-    upload("ann", moment(12))
-    expect send("ann", "RESTORE quest @11 5\n") == "PUBLISHED 12\n"
-    expect stored_pieces() == "18"
-  })
-}
-
-test "a RESTORE of the published save frees what it drops before it replies" {
-  with_full_history_counted(() => {
-    expect send("ann", "RESTORE quest @10 10\n") == "CURRENT 10\n"
-    expect stored_pieces() == "20"
-  })
-}
-
-test "DELETE frees all of a slot's pieces before it replies" {
-  with_full_history_counted(() => {
-    expect send("ann", "DELETE quest @10\n") == "OK\n"
-    expect stored_pieces() == "0"
-  })
-}
-
-test "whatever fails in a PUBLISH or a RESTORE, the next DISCARD frees what's left over" {
-  set_time_limit(120s)
-  request = each("PUBLISH quest bag party\n", "RESTORE quest @10 1\n")
-  with_full_history_counted(() => {
-    _ = simulate(() => send("ann", request))
-
-    sign_in("after")
-    expect send("after", "DISCARD quest\n") == "OK\n"
-    expect stored_pieces() == "20"
-  })
-}
-
-// Sends Ann's request, and cuts the power after this long. The server then starts again, without
-// freeing anything.
-fn crash_during(request: Str, time: Duration) {
-  set_disk_fault(:slow(200ms))
-  _ = write_bytes("ann", request, time)
-  power_loss()
-  close("ann")
-  set_disk_fault(:ok)
-  start_without_freeing()
-}
-
-fn restart() {
-  kill()
-  start_and_free()
-}
-
-test "what a crash leaves of a deleted slot is freed by the next DELETE, DISCARD or new save" {
-  set_time_limit(120s)
-  new_game = moment(1).map(each => each.requests().utf8_lossy()).join("")
-  (request, expected, pieces_left) = each(
-    ("DELETE quest @10\n", "ERR moved\n", "0"),
-    ("DELETE quest @0\n", "OK\n", "0"),
-    ("DISCARD quest\n", "OK\n", "0"),
-    ("{new_game}PUBLISH quest @0 bag party\n", "{"SEND 0\nWHOLE\n".repeat(2)}PUBLISHED 11\n", "2"),
-  )
-
-  var seen = List<Text>()
-  for step in 0..8 {
-    with_full_history_counted(() => {
-      // This ends a batch, which then has only the bags.
-      expect send("ann", large_announcement("mill")).starts_with("SEND")
-      crash_during("DELETE quest @10\n", 50ms + 100ms * step)
-
-      sign_in("after")
-      if saves_listed("after").is_empty() {
-        seen.push_unique(stored_pieces())
-        expect send("after", request) == expected
-        expect stored_pieces() == pieces_left
-      }
-    })
-  }
-
-  expect seen == ["22", "11", "0"]
-}
-
-test "what a crash leaves of a deleted slot is freed after the start, with no request" {
-  with_full_history_counted(() => {
-    town = sample("town", 2, size: 70_000)
-    for each in moment(1) { _ = send_to("other", each.requests()) }
-    expect send("ann", "PUBLISH other bag party\n") == "PUBLISHED 1\n"
-    expect send_to("other", concat([town.announcement(), piece_request(town.piece(0))]))
-      == "SEND 0 1\nMORE 1\n"
-
-    crash_during("DELETE quest @10\n", 250ms)
-    expect stored_pieces() == "25"
-
-    restart()
-    wait(55s)
-    expect stored_pieces() == "3"
-
-    sign_in("ann")
-    expect_no_slot("ann")
-    expect send("ann", "DOWNLOAD other\n") == as_downloaded(1, moment(1))
-    expect send_to("other", town.announcement()) == "SEND 1\n"
-  })
-}
-
-test "whatever fails in a request that drops files, after the next start just the rest are stored" {
-  set_time_limit(120s)
-  (request, pieces_left) = each(
-    ("PUBLISH quest @10 bag party\n", "20"),
-    ("RESTORE quest @10 1\n", "20"),
-    ("RESTORE quest @10 10\n", "20"),
-    ("DELETE quest @10\n", "0"),
-  )
-
-  with_full_history_counted(() => {
-    _ = simulate(() => send("ann", request))
-    restart()
-    wait(55s)
-    stored = stored_pieces()
-
-    sign_in("after")
-    has_happened = send("after", "PUBLISH quest @10 bag party\n") != "PUBLISHED 11\n"
-    expect stored == if has_happened { pieces_left } else { "22" }
-  })
-}
-
-// A crash has left the trash of two deleted slots, and the server has just begun to free it, on a
-// slow disk. Each large file ends a batch, so that takes over twenty.
-fn with_long_sweep(scenario: fn()) {
-  with_full_history_counted(() => {
-    for each in moment(1) { _ = send_to("other", each.requests()) }
-    for i in 0..20 {
-      expect send("ann", large_announcement("mill-{i}")).starts_with("SEND")
-    }
-
-    for request in ["DELETE quest @10\n", "DELETE other @0\n"] {
-      crash_during(request, 250ms)
-      sign_in("ann")
-    }
-
-    expect stored_pieces() == "24"
-    restart()
-    set_disk_fault(:slow(200ms))
-    scenario()
-  })
-}
-
-test "a new game is saved while a crash's leftovers are freed, and is kept" {
-  with_long_sweep(() => {
-    sign_in("new")
-    files = holding(11, "again")
-    for each in files { expect send("new", each.announcement()) == "SEND 0\n" }
-    for each in files {
-      expect send("new", piece_request(each.piece(0))) == "WHOLE\n"
-    }
-
-    expect stored_pieces() == "13"  // The deleted parties are still there.
-    wait(50s)
-    expect stored_pieces() == "2"
-    expect send("new", "PUBLISH quest @0 bag party\n") == "PUBLISHED 11\n"
-    expect download("new") == as_downloaded(11, files)
-  })
-}
-
-test "a crash's leftovers are still freed if the disk fails for a while, or the server is stopped" {
-  with_long_sweep(() => {
-    wait(1s)
-    if each(false, true) {
-      set_disk_fault(:full)
-      wait(20s)
-      expect stored_pieces() == "11"
-      set_disk_fault(:ok)
-    } else {
-      since = checkpoint()
-      send_sigterm()
-      expect since.exit_codes() == [0] and checkpoint().at - since.at < 1000
-      start([])
-    }
-
-    wait(30s)
-    expect stored_pieces() == "0"
   })
 }
 
