@@ -4,7 +4,8 @@ import server/scenarios
 import ../main { with_server }
 import ../samples { Sample, sample }
 import ./client {
-  as_downloaded, download, download_kept, publish_by_hash, save_by_revision, send, sign_in, upload,
+  as_downloaded, download, download_kept, publish_by_hash, save_by_name, save_by_revision,
+  saves_listed, send, sign_in, upload,
 }
 import ./moments { holding, moment, one_way_moment }
 import ./setups { with_first_save, with_saves }
@@ -119,5 +120,18 @@ test "an earlier set is only published if its hashes are given, and what's passe
     expect send("ann", "PUBLISH quest @1 {listed}\n") == "PUBLISHED 2\n"
     expect download("ann") == as_downloaded(2, moment(2))
     expect send("ann", later_bag.announcement()) == "WHOLE\n"
+  })
+}
+
+test "a hash covers only the bytes, so it allows an earlier revision that has the same ones" {
+  bags = [1, 2, 3].map(revision => sample("bag", revision).with_text("rope"))
+  with_server(() => {
+    sign_in("ann")
+    expect save_by_name("ann", bags[..1]) == "PUBLISHED 1\n"
+    expect send("ann", bags[1].requests()) == "SEND 0\nWHOLE\n"
+
+    expect publish_by_hash("ann", 1, bags[2..]) == "PUBLISHED 2\n"
+    expect saves_listed("ann") == ["2 bag=2", "1 bag=1"]
+    expect publish_by_hash("ann", 2, bags[2..]) == "REREAD 1\nbag missing\n"
   })
 }

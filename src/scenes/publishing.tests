@@ -3,7 +3,7 @@ import tasks
 import server/scenarios { power_loss, start, write_bytes_until }
 import ../main { with_server }
 import ../samples { piece_request, sample }
-import ./client { as_downloaded, download, save_by_name, send, sign_in, upload }
+import ./client { as_downloaded, download, save_by_name, save_by_revision, send, sign_in, upload }
 import ./moments { moment, one_way_moment }
 import ./setups { with_first_save }
 
@@ -200,5 +200,19 @@ test "whatever fails, the old save or the new one is downloadable, and a confirm
     start([])
     sign_in("later")
     expect download("later") == as_downloaded(2, moment(2))
+  })
+}
+
+test "after a misread expectation, REREAD names the other file until the misread one is sent again" {
+  [bag, party] = one_way_moment(20) else panic("a moment has two files")
+  with_server(() => {
+    sign_in("ann")
+    expect save_by_revision("ann", [bag, sample("party", 20, "bag=29")])
+      == "REREAD 1\nbag behind party\n"
+    expect send("ann", bag.announcement()) == "WHOLE\n"
+    expect send("ann", "PUBLISH quest bag=20 party=20\n") == "REREAD 1\nbag behind party\n"
+
+    expect send("ann", party.requests()) == "SEND 0\nWHOLE\n"
+    expect send("ann", "PUBLISH quest bag=20 party=20\n") == "PUBLISHED 1\n"
   })
 }

@@ -2,7 +2,7 @@
 import server/scenarios { checkpoint, send_sigterm, write_bytes }
 import ../main { with_server }
 import ../samples { sample }
-import ./client { as_downloaded, download, send, send_to, sign_in }
+import ./client { as_downloaded, download, save_by_name, send, send_to, sign_in }
 import ./moments { one_way_moment }
 import ./setups { with_first_save }
 
@@ -129,5 +129,47 @@ test "a shutdown doesn't wait for an idle client" {
     send_sigterm()
     expect since.exit_codes() == [0]
     expect checkpoint().at - since.at < 1000
+  })
+}
+
+test "names that differ only in case are different files and slots" {
+  with_server(() => {
+    sign_in("ann")
+    files = [sample("Bag", 2), sample("bag", 1)]
+    expect save_by_name("ann", files.reversed()) == "PUBLISHED 1\n"
+    expect download("ann") == as_downloaded(1, files)
+
+    expect send("ann", "DOWNLOAD Quest\n") == "ERR no_save\n"
+    expect send("ann", "DELETE Quest @0\n") == "OK\n"
+    expect download("ann") == as_downloaded(1, files)
+  })
+}
+
+test "leading zeros, capitals in a hash and CR LF are accepted, and a second AUTH isn't" {
+  rope = sample("bag", 7).with_text("rope").hash()
+  with_server(() => {
+    sign_in("ann")
+    expect send("ann", "FILE quest bag 007 4 {rope.upper_ascii()}\r\n") == "SEND 0\n"
+    expect send("ann", "PIECE quest bag 7 0 4\nrope") == "WHOLE\n"
+    expect send("ann", "PUBLISH quest @00 bag=07\n") == "PUBLISHED 1\n"
+    expect send("ann", "DOWNLOAD quest 01\n") == "SAVE 1 1\nFILE bag 7 4 {rope}\nrope"
+
+    reply = write_bytes("ann", "AUTH token-of-player-bob\n", 1s)
+    expect reply.bytes() == "ERR bad\n" and reply.is_closed()
+  })
+}
+
+test "a piece that stalls is dropped with its connection after a minute, and an idle one stays" {
+  bag = sample("bag", 1).with_text("rope")
+  with_server(() => {
+    for connection in ["stalled", "idle"] { sign_in(connection) }
+    expect send("stalled", bag.announcement()) == "SEND 0\n"
+
+    waiting = write_bytes("stalled", "PIECE quest bag 1 0 4\nro", 55s)
+    expect waiting.bytes().is_empty() and not waiting.is_closed()
+    ended = write_bytes("stalled", "", 10s)
+    expect ended.bytes().is_empty() and ended.is_closed()
+
+    expect send("idle", bag.requests()) == "SEND 0\nWHOLE\n"
   })
 }

@@ -4,8 +4,8 @@ import server/scenarios { power_loss, start, wait }
 import ../main { with_server }
 import ../samples { piece_request, sample }
 import ./client {
-  as_downloaded, download, download_kept, is_forgotten, large_announcement, save_by_revision,
-  saves_listed, send, sign_in, upload,
+  as_downloaded, download, download_kept, is_forgotten, large_announcement, save_by_name,
+  save_by_revision, saves_listed, send, sign_in, upload,
 }
 import ./moments { holding, moment }
 import ./setups {
@@ -185,4 +185,24 @@ test "a revision that's sent again while a RESTORE is still cleaning up is kept"
       expect download("uploader") == as_downloaded(next, again)
     })
   }
+}
+
+test "restoring the same files again adds a save, and generations go on after a DELETE and a crash" {
+  with_server(() => {
+    sign_in("ann")
+    for at in 1..=2 {
+      expect save_by_name("ann", [sample("bag", at)]) == "PUBLISHED {at}\n"
+    }
+
+    expect send("ann", "RESTORE quest @2 1\n") == "PUBLISHED 3\n"
+    expect send("ann", "RESTORE quest @3 1\n") == "PUBLISHED 4\n"
+    for _ in 0..2 { expect send("ann", "RESTORE quest @4 4\n") == "CURRENT 4\n" }
+    expect send("ann", "DELETE quest @4\n") == "OK\n"
+
+    power_loss()
+    start([])
+    sign_in("after")
+    expect save_by_name("after", [sample("bag", 1).with_text("new")]) == "PUBLISHED 5\n"
+    expect saves_listed("after") == ["5 bag=1"]
+  })
 }

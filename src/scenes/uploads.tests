@@ -52,3 +52,17 @@ test "with a full disk, an upload is refused and the save can still be downloade
     expect download("downloader") == as_downloaded(1, moment(1))
   })
 }
+
+test "a header with its expectations in another order is the same, and the first order is kept" {
+  party = sample("party", 1, "map=1 bag=1").with_text("rope")
+  files = [sample("bag", 1), sample("map", 1), party]
+  with_server(() => {
+    sign_in("ann")
+    expect save_by_name("ann", files) == "PUBLISHED 1\n"
+
+    expect send("ann", "FILE quest party 1 4 {party.hash()} bag=1 map=1\n") == "WHOLE\n"
+    expect send("ann", "FILE quest party 1 4 {party.hash()} bag=1\n") == "ERR conflict\n"
+    expect send("ann", "PUBLISH quest @1 bag map party=1:{party.hash()}\n") == "CURRENT 1\n"
+    expect download("ann") == as_downloaded(1, files)
+  })
+}
