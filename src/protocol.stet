@@ -5,6 +5,7 @@ import ./publish { Given, Manifest }
 import ./reading { Progress }
 import ./rejection { Rejection }
 import ./reread
+import ./restore
 import ./save { Generation, Save }
 
 const max_given_digests = 4  // for one file of a PUBLISH
@@ -124,7 +125,6 @@ pub fn piece_reply(progress: Progress) -> Text {
   if progress is :open(missing) { "MORE {missing.size}\n" } else { announcement_reply(progress) }
 }
 
-// RESTORE's reply is worded in the same way.
 pub fn publish_reply(outcome: publish.Outcome) -> Text {
   match outcome {
     :published(generation) => "PUBLISHED {generation}\n"
@@ -144,6 +144,13 @@ fn reason_text(reason: reread.Reason) -> Text {
     :torn => "torn"
     :behind(other) => "behind {other}"
     :unlisted(other) => "expects-unlisted {other}"
+  }
+}
+
+pub fn restore_reply(outcome: restore.Outcome) -> Text {
+  match outcome {
+    :published(generation) => "PUBLISHED {generation}\n"
+    :current(generation) => "CURRENT {generation}\n"
   }
 }
 

@@ -1,11 +1,14 @@
 // Goes back to a kept save. This edits a draft of the State, so the save is published and the
 // unpublished readings are dropped in one step.
 import ./history
-import ./publish { Outcome }
 import ./rejection { Rejection }
 import ./save { Generation, Save }
 import ./state { file_id, FileId, reading_id, ReadingId, SlotId, State }
 import ./cleanup
+
+pub type Outcome =
+  | published(generation: Int)
+  | current(generation: Int)  // The chosen save is the published one, so no save is added.
 
 // `current` is the generation that the client believes is published.
 pub fn go_back(

@@ -122,7 +122,7 @@ fn change(edit state: State, apply: fn(edit State) -> Text fails Rejection) -> T
   reply
 }
 
-fn outcome_name(outcome: Outcome) -> Text {
+fn outcome_name(outcome: publish.Outcome) -> Text {
   match outcome {
     :published(_) => "published"
     :current(_) => "current"
@@ -172,10 +172,12 @@ fn take_random_step(edit state: State, edit model: Model, edit rng: random.Rng) 
     }
     12..=13 => {
       generation = max(model.saves.size + 1 - rng.below(13), 0)
-      expect model.restore(current, generation) == change(
-        edit state,
-        draft => outcome_name(go_back(edit draft, slot, current, generation, noon)),
-      )
+      expect model.restore(current, generation) == change(edit state, draft => {
+        match go_back(edit draft, slot, current, generation, noon) {
+          :published(_) => "published"
+          :current(_) => "current"
+        }
+      })
     }
     14 => {
       model.unpublished.clear()

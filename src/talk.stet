@@ -119,7 +119,7 @@ fn respond(edit connection: listener.Connection, slot: SlotId, command: Command)
         (state, own, now) => restore.go_back(edit state, own, current, generation, now),
       )
       empty_trash(slot)
-      connection.send(protocol.publish_reply(outcome))
+      connection.send(protocol.restore_reply(outcome))
     }
     :discard => {
       listed = store.read_state(database.state(), state => cleanup.unpublished(state, slot))
