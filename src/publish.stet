@@ -34,6 +34,14 @@ pub type Outcome =
 // Each listed file's readings, from its earliest revision to its latest.
 type Held = Map<Name, List<Reading>>
 
+// What comes of the search for a set to publish.
+type Proposal =
+  | save(Save)
+  | not_newer   // The best set that agrees isn't newer than the published save.
+  | too_large   // It's newer, but over the size limit.
+  | impossible  // No set agrees.
+  | gave_up
+
 // `current` is the generation that the client believes is published, if it gave one.
 pub fn attempt_from(
   edit state: State,
@@ -71,20 +79,12 @@ pub fn attempt(edit state: State, slot: SlotId, manifest: Manifest, now: Moment)
     state.saves.row(slot) is some(next)
       and generation == next.generation
       and generation == was.generations_used(slot) + 1
-      and any set: Files {
-        is_complete(set, was, slot, manifest)
-          and would_replace(set, last_save)
-          and next.revisions() == save.revisions_of(set)
-      }
+      and has_newer_set_in(next, was, slot, manifest)
   }
 
   // **A file is never published at a higher revision than was given for it.**
   claim if was.is_valid() and succeeds and result is :published(_) {
-    every name, given in manifest {
-      if given is some(highest) {
-        state.published_revision(slot, name) is some(revision) and revision <= highest.revision
-      }
-    }
+    has_no_revision_over_given(state, slot, manifest)
   }
 
   // **A file that's given hashes is only published, or called CURRENT, if it has one of them.**
@@ -153,9 +153,7 @@ pub fn attempt(edit state: State, slot: SlotId, manifest: Manifest, now: Moment)
   claim state.differs_only_in(was, slot)
   claim state.keeps_integrity(was)
 
-  proof current_has_no_newer_set(state, slot, manifest)
-  proof old_revision_has_no_newer_set(state, slot, manifest)
-  proof other_copy_has_no_newer_set(state, slot, manifest)
+  proof newer_set_is_not_refused(state, slot, manifest)
   last = state.saves.get(slot)
   if last is some(kept) and is_outdated(manifest, kept) { fail Rejection.old }
 
@@ -163,77 +161,67 @@ pub fn attempt(edit state: State, slot: SlotId, manifest: Manifest, now: Moment)
   proof conflict_is_other_copy(held, state, slot, manifest)
   if last is some(kept) and has_conflict(held, manifest, kept) { fail Rejection.conflict }
 
-  next_generation = state.last_generation(slot) + 1
-  files = candidates(held, manifest, last)
-  answer = search.best_set(files)
-  prove if state.is_valid() { is_right_answer(answer, state, slot, manifest) } by {
-    candidates_are_right(files, held, state, slot, manifest)
-    search_is_right(answer, files, state, slot, manifest)
-  }
-
-  if answer is :found(best)
-      and successor(last, next_generation, best, held, now) is some(next)
-      and quota.allows_save(best) {
-    prove every disk: Files {
-      if was.is_valid()
-          and gives_revisions_of(manifest, disk)
-          and is_complete(disk, was, slot, manifest) {
-        save.revisions_of(best) == save.revisions_of(disk)
-      }
-    } by {
-      given_set_is_best(was, slot, manifest, files, best, disk)
-    }
-
-    prove if was.is_valid() {
-      history.is_ready_for(was, slot, next) and has_no_earlier_file(next, was, slot)
-    } by {
-      complete_set_is_ready(was, slot, manifest, held, best, next)
-    }
-
-    prove every name, header in best { next.revision_of(name) == header.revision }
+  proposal = propose(state, slot, manifest, held, last, now)
+  if proposal is :save(next) {
     history.replace_save(edit state, slot, next)
-    prove if was.is_valid() { has_own_copies(state, slot, manifest) } by {
-      published_set_has_own_copies(state, was, slot, manifest, best, next)
-    }
-
+    proof proposed_save_is_as_requested(state, was, slot, manifest, next)
     return :published(next.generation)
   }
 
   latest = latest_readings(held, manifest)
   prove if state.is_valid() { is_latest(latest, state, slot, manifest) }
-  proof up_to_date_is_current(latest, state, slot, manifest)
-  proof current_has_own_copies(state, slot, manifest)
-  prove every disk: Files {
-    if is_current(was, slot, manifest) and gives_revisions_of(manifest, disk) {
-      is_published(disk, was, slot)
-    }
-  } by {
-    current_has_given_revisions(was, slot, manifest, disk)
-  }
-
+  proof latest_gives_right_reply(latest, state, slot, manifest)
   if last is some(kept) and is_up_to_date(kept, latest) { return :current(kept.generation) }
 
   rereads = reread.needed(latest)
-  prove every disk: Files {
-    if was.is_valid()
-        and gives_revisions_of(manifest, disk)
-        and save.agrees(disk)
-        and has_no_other_copy(disk, was, slot, manifest) {
-      have_not_arrived(rereads, disk, was, slot)
-    }
-  } by {
-    arrived_file_is_not_reread(latest, was, slot, manifest, disk)
-  }
-
-  if not rereads.is_empty() { return :reread(rereads, answer is :gave_up) }
+  if not rereads.is_empty() { return :reread(rereads, proposal is :gave_up) }
 
   // The latest revisions agree, so the search has found them, and they can't be published.
-  :found(best) = answer else panic("the search always finds latest revisions that agree")
-  fail if successor(last, next_generation, best, held, now) is none {
-    Rejection.not_newer
-  } else {
-    Rejection.too_large
+  match proposal {
+    :not_newer => fail Rejection.not_newer
+    :too_large => fail Rejection.too_large
+    else => panic("the search always finds latest revisions that agree")
   }
+}
+
+// Searches the held readings for the best set, and makes it the save to follow `last` if it may.
+fn propose(
+  state: State,
+  slot: SlotId,
+  manifest: Manifest,
+  held: Held,
+  last: Save?,
+  now: Moment,
+) -> Proposal {
+  spec has_right_inputs = state.is_valid()
+    and is_held(held, state, slot, manifest)
+    and identical(last, state.saves.row(slot))
+    and not gives_old_revision(manifest, last)
+  claim if has_right_inputs { is_right_proposal(result, state, slot, manifest) }
+
+  files = candidates(held, manifest, last)
+  answer = search.best_set(files)
+  prove if has_right_inputs {
+    are_candidates(files, state, slot, manifest) and is_right_answer(answer, state, slot, manifest)
+  } by {
+    candidates_are_right(files, held, state, slot, manifest)
+    search_is_right(answer, files, state, slot, manifest)
+  }
+
+  best = match take answer {
+    :found(set) => set
+    :impossible => return :impossible
+    :gave_up => return :gave_up
+  }
+
+  next = successor(last, state.last_generation(slot) + 1, best, held, now) else return :not_newer
+  if not quota.allows_save(best) { return :too_large }
+
+  prove if has_right_inputs { is_right_save(next, state, slot, manifest) } by {
+    best_set_makes_right_save(state, slot, manifest, held, files, best, next)
+  }
+
+  :save(next)
 }
 
 fn is_outdated(manifest: Manifest, kept: Save) -> Bool {
@@ -245,12 +233,13 @@ fn is_outdated(manifest: Manifest, kept: Save) -> Bool {
   )
 }
 
-// The published reading is always held, so it's only absent if the request passes over it.
+// Whether some given revision is the published one, and that copy isn't the uploader's own.
 fn has_conflict(held: Held, manifest: Manifest, kept: Save) -> Bool {
   held.any(
     (name, readings) => manifest.get(name) is some(some(given))
       and kept.revision_of(name) == given.revision
-      and latest_reading(readings, given) is none
+      and reading_at(readings, given.revision) is some(published)
+      and not given.allows(published.header)
   )
 }
 

@@ -30,6 +30,15 @@ spec fn has_own_copies(state: State, slot: SlotId, manifest: Manifest) -> Bool {
   }
 }
 
+// The published save has each file that was given a revision, at no higher one than that.
+spec fn has_no_revision_over_given(state: State, slot: SlotId, manifest: Manifest) -> Bool {
+  every name, given in manifest {
+    if given is some(own) {
+      state.published_revision(slot, name) is some(revision) and revision <= own.revision
+    }
+  }
+}
+
 spec fn gives_old_revision(manifest: Manifest, last: Save?) -> Bool {
   last is some(kept) and any name, given in manifest {
     kept.files.has(name) and given is some(own) and own.revision < kept.files[name].revision
@@ -87,6 +96,15 @@ pub spec fn would_replace(set: Files, last: Save?) -> Bool {
 pub spec fn has_newer_set(state: State, slot: SlotId, manifest: Manifest) -> Bool {
   any set: Files {
     is_complete(set, state, slot, manifest) and would_replace(set, state.saves.row(slot))
+  }
+}
+
+// `next` has just the revisions of one such set.
+spec fn has_newer_set_in(next: Save, state: State, slot: SlotId, manifest: Manifest) -> Bool {
+  any set: Files {
+    is_complete(set, state, slot, manifest)
+      and would_replace(set, state.saves.row(slot))
+      and next.revisions() == save.revisions_of(set)
   }
 }
 
@@ -421,6 +439,90 @@ proof fn complete_set_is_ready(
   }
 }
 
+spec fn is_right_proposal(
+  proposal: Proposal,
+  state: State,
+  slot: SlotId,
+  manifest: Manifest,
+) -> Bool {
+  match proposal {
+    :save(next) => is_right_save(next, state, slot, manifest)
+    :not_newer | :impossible => not has_newer_set(state, slot, manifest)
+    :too_large => not all_sets_are_allowed(state, slot, manifest)
+    :gave_up => true
+  }
+}
+
+// `next` can be published, is of a newer set, and has the given revisions if those are complete.
+spec fn is_right_save(next: Save, state: State, slot: SlotId, manifest: Manifest) -> Bool {
+  history.is_ready_for(state, slot, next)
+    and has_no_earlier_file(next, state, slot)
+    and has_newer_set_in(next, state, slot, manifest)
+    and every disk: Files {
+      if gives_revisions_of(manifest, disk) and is_complete(disk, state, slot, manifest) {
+        next.revisions() == save.revisions_of(disk)
+      }
+    }
+}
+
+proof fn best_set_makes_right_save(
+  state: State,
+  slot: SlotId,
+  manifest: Manifest,
+  held: Held,
+  files: [Candidates],
+  best: Files,
+  next: Save,
+) {
+  require state.is_valid(), is_held(held, state, slot, manifest)
+  require not gives_old_revision(manifest, state.saves.row(slot))
+  require are_candidates(files, state, slot, manifest),
+    search.best_set(files) is :found(found) and identical(found, best)
+  require is_complete(best, state, slot, manifest), would_replace(best, state.saves.row(slot))
+  require next.revisions() == save.revisions_of(best), has_stamps_of(next, held)
+  require next.generation == state.generations_used(slot) + 1
+  claim is_right_save(next, state, slot, manifest)
+
+  complete_set_is_ready(state, slot, manifest, held, best, next)
+  prove every disk: Files {
+    if gives_revisions_of(manifest, disk) and is_complete(disk, state, slot, manifest) {
+      save.revisions_of(best) == save.revisions_of(disk)
+    }
+  } by {
+    given_set_is_best(state, slot, manifest, files, best, disk)
+  }
+}
+
+// `now` has `next` as its published save, and no reading that `was` didn't.
+spec fn has_published(now: State, was: State, slot: SlotId, next: Save) -> Bool {
+  now.is_valid() and identical(now.saves.row(slot), some(next)) and every id: ReadingId {
+    now.readings.row(id) is none or identical(now.readings.row(id), was.readings.row(id))
+  }
+}
+
+proof fn proposed_save_is_as_requested(
+  now: State,
+  was: State,
+  slot: SlotId,
+  manifest: Manifest,
+  next: Save,
+) {
+  claim if has_newer_set_in(next, was, slot, manifest) and has_published(now, was, slot, next) {
+    has_own_copies(now, slot, manifest) and has_no_revision_over_given(now, slot, manifest)
+  }
+
+  prove every set: Files {
+    if is_complete(set, was, slot, manifest)
+        and next.revisions() == save.revisions_of(set)
+        and has_published(now, was, slot, next) {
+      has_own_copies(now, slot, manifest) and has_no_revision_over_given(now, slot, manifest)
+    }
+  } by {
+    prove every name, header in set { next.revision_of(name) == header.revision }
+    published_set_has_own_copies(now, was, slot, manifest, set, next)
+  }
+}
+
 proof fn published_set_has_own_copies(
   now: State,
   was: State,
@@ -454,6 +556,40 @@ proof fn conflict_is_other_copy(held: Held, state: State, slot: SlotId, manifest
   }
 }
 
+// When nothing is published, the latest readings decide rightly between CURRENT and REREAD.
+proof fn latest_gives_right_reply(latest: Latest, state: State, slot: SlotId, manifest: Manifest) {
+  spec has_right_inputs = state.is_valid() and is_latest(latest, state, slot, manifest)
+  claim if has_right_inputs and state.saves.row(slot) is some(kept) {
+    is_up_to_date(kept, latest) == is_current(state, slot, manifest)
+  }
+
+  claim if has_right_inputs and is_current(state, slot, manifest) {
+    has_own_copies(state, slot, manifest)
+  }
+
+  claim every disk: Files {
+    if is_current(state, slot, manifest) and gives_revisions_of(manifest, disk) {
+      is_published(disk, state, slot)
+    }
+  } by {
+    current_has_given_revisions(state, slot, manifest, disk)
+  }
+
+  claim every disk: Files {
+    if has_right_inputs
+        and gives_revisions_of(manifest, disk)
+        and save.agrees(disk)
+        and has_no_other_copy(disk, state, slot, manifest) {
+      have_not_arrived(reread.needed(latest), disk, state, slot)
+    }
+  } by {
+    arrived_file_is_not_reread(latest, state, slot, manifest, disk)
+  }
+
+  up_to_date_is_current(latest, state, slot, manifest)
+  current_has_own_copies(state, slot, manifest)
+}
+
 proof fn up_to_date_is_current(latest: Latest, state: State, slot: SlotId, manifest: Manifest) {
   claim if state.is_valid()
       and is_latest(latest, state, slot, manifest)
@@ -466,6 +602,19 @@ proof fn current_has_given_revisions(state: State, slot: SlotId, manifest: Manif
   claim if is_current(state, slot, manifest) and gives_revisions_of(manifest, set) {
     is_published(set, state, slot)
   }
+}
+
+// While there's a newer set, the reply isn't ERR old, ERR conflict or CURRENT.
+proof fn newer_set_is_not_refused(state: State, slot: SlotId, manifest: Manifest) {
+  claim if has_newer_set(state, slot, manifest) {
+    not gives_old_revision(manifest, state.saves.row(slot))
+      and not gives_other_copy(state, slot, manifest)
+      and not is_current(state, slot, manifest)
+  }
+
+  old_revision_has_no_newer_set(state, slot, manifest)
+  other_copy_has_no_newer_set(state, slot, manifest)
+  current_has_no_newer_set(state, slot, manifest)
 }
 
 proof fn old_revision_has_no_newer_set(state: State, slot: SlotId, manifest: Manifest) {
