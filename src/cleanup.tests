@@ -1,13 +1,12 @@
 import ./file
-import ./publish
-import ./samples { bare, noon, remove_all, sample, slot, upload_all }
+import ./samples { bare, remove_all, sample, slot, try_publish, upload_all }
 import ./upload
 
 test "a save supersedes earlier revisions and the files that it leaves out" {
   var state = State {}
   upload_all(edit state, [sample("party", 1), sample("party", 2), sample("cave", 1)])
   upload_all(edit state, [sample("party", 3, "bag=1")])
-  expect publish.attempt(edit state, slot, bare(["party"]), noon) == :published(1)
+  expect try_publish(edit state, bare(["party"])) == :published(1)
 
   remove_all(edit state, superseded(state, slot))
   expect state.readings.all().keys() == [(slot, "party", 2), (slot, "party", 3)]
@@ -18,7 +17,7 @@ test "a reading that's published after it was listed is kept" {
   var state = State {}
   upload_all(edit state, [sample("party", 1), sample("cave", 1)])
   listed = unpublished(state, slot)
-  expect publish.attempt(edit state, slot, bare(["party"]), noon) == :published(1)
+  expect try_publish(edit state, bare(["party"])) == :published(1)
 
   remove_all(edit state, listed + listed)
   expect state.readings.all().keys() == [(slot, "party", 1)]

@@ -4,7 +4,7 @@ import random
 import ./file { Name }
 import ./publish { Given, Manifest }
 import ./restore
-import ./samples { clean_up, noon, published_files, Sample, sample, slot, upload_all }
+import ./samples { clean_up, noon, published_files, Sample, sample, slot, try_publish, upload_all }
 import ./state { State }
 import ./upload
 
@@ -36,7 +36,7 @@ fn random_manifest(edit rng: random.Rng, device: Int) -> Manifest {
 
 // Returns the kind of reply.
 fn publish_as(edit state: State, device: Int, manifest: Manifest) -> Text {
-  outcome = publish.attempt(edit state, slot, manifest, noon) catch reason { return reason.name }
+  outcome = try_publish(edit state, manifest) catch reason { return reason.name }
   if outcome is :reread(_, _) { return "reread" }
 
   for name, header in published_files(state) else panic("a save is published") {

@@ -1,13 +1,11 @@
 import ./file { Header }
-import ./publish
-import ./samples { bare, clean_up, noon, Sample, sample, slot, upload_all }
+import ./samples { bare, clean_up, Sample, sample, slot, try_publish, upload_all }
 import ./state { Deleted }
 import ./upload
 
 fn play(edit state: State, game_files: [Sample]) {
   upload_all(edit state, game_files)
-  expect publish.attempt(edit state, slot, bare(game_files.map(each => each.name)), noon)
-    is :published(_)
+  expect try_publish(edit state, bare(game_files.map(each => each.name))) is :published(_)
   clean_up(edit state)
 }
 
@@ -49,8 +47,8 @@ test "PUBLISH doesn't draw on the last save's files, even before any cleanup" {
   var state = State {}
   play(edit state, [sample("bag", 1), sample("town", 1)])
   upload_all(edit state, [sample("bag", 2)])
-  expect publish.attempt(edit state, slot, bare(["bag"]), noon) == :published(2)
-  expect publish.attempt(edit state, slot, bare(["bag", "town"]), noon) is :reread(_, _)
+  expect try_publish(edit state, bare(["bag"])) == :published(2)
+  expect try_publish(edit state, bare(["bag", "town"])) is :reread(_, _)
 }
 
 test "a game under a deleted slot's name reuses none of its generations or stamps" {

@@ -3,7 +3,9 @@
 import random
 import ./cleanup
 import ./publish { Given, Manifest, Outcome }
-import ./samples { files_of, noon, published_files, remove_all, Sample, sample, slot, upload_all }
+import ./samples {
+  files_of, published_files, remove_all, Sample, sample, slot, try_publish, upload_all,
+}
 import ./state { State }
 import ./upload { Piece }
 
@@ -43,7 +45,7 @@ fn send_somehow(edit state: State, edit rng: random.Rng, game_file: Sample) {
 fn publish_giving_revisions(edit state: State, files: [Sample]) -> Outcome {
   manifest: Manifest =
     Map.of(files, each => (each.name, some(Given { revision: each.header.revision })))
-  outcome = publish.attempt(edit state, slot, manifest, noon)
+  outcome = try_publish(edit state, manifest)
   if outcome is :published(_) {
     remove_all(edit state, cleanup.superseded(state, slot))
     for each in files {

@@ -5,9 +5,8 @@ import random
 import server/saved_state
 import ./cleanup
 import ./file { Name }
-import ./publish
 import ./rejection { Rejection }
-import ./samples { bare, files_of, noon, published_files, remove_all, Sample, sample, slot }
+import ./samples { bare, files_of, published_files, remove_all, Sample, sample, slot, try_publish }
 import ./state { State }
 import ./upload { Piece }
 
@@ -111,10 +110,7 @@ test "whenever the game writes, only its real moments are published, and its las
         31 => _ =
           change(edit state, draft => remove_all(edit draft, cleanup.superseded(draft, slot)))
         32..=40 => {
-          _ = change(
-            edit state,
-            draft => publish.attempt(edit draft, slot, bare(game.disk.keys()), noon),
-          )
+          _ = change(edit state, draft => try_publish(edit draft, bare(game.disk.keys())))
           now = published_moment(state, game)
           expect now >= moment
           if now > moment { publications += 1 }
@@ -153,10 +149,7 @@ fn catch_up(edit state: State, game: Game) {
       for step in 0..3 { expect not read(edit state, game, name, step) }
     }
 
-    match change(
-      edit state,
-      draft => publish.attempt(edit draft, slot, bare(game.disk.keys()), noon),
-    ) {
+    match change(edit state, draft => try_publish(edit draft, bare(game.disk.keys()))) {
       some(:current(_)) => return
       some(:published(_)) => asked = []
       some(:reread(files, _)) => asked = files.map(each => each.file)

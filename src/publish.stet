@@ -43,32 +43,23 @@ type Proposal =
   | gave_up
 
 // `current` is the generation that the client believes is published, if it gave one.
-pub fn attempt_from(
+pub fn attempt(
   edit state: State,
   slot: SlotId,
   current: Generation?,
   manifest: Manifest,
   now: Moment,
 ) -> Outcome fails Rejection {
-  // **It never replaces any save but the one that it names.**
-  spec is_wrong = current is some(believed) and believed != (old state).generation(slot)
-  claim (fails Rejection.moved) == is_wrong
-  claim if is_wrong { identical(state, old state) }
-
-  claim state.differs_only_in(old state, slot)
-  claim state.keeps_integrity(old state)
-
-  if current is some(believed) and believed != state.generation(slot) { fail Rejection.moved }
-  attempt(edit state, slot, manifest, now)
-}
-
-pub fn attempt(edit state: State, slot: SlotId, manifest: Manifest, now: Moment) -> Outcome
-    fails Rejection {
   spec was = old state
   spec last_save = was.saves.row(slot)
+  spec has_moved = current is some(believed) and believed != was.generation(slot)
+
+  // **It never replaces any save but the one that it names.**
+  claim (fails Rejection.moved) == has_moved
 
   // **If a newer set fits, a save is published,** unless the search gives up or a set is too large.
   claim if was.is_valid()
+      and not has_moved
       and has_newer_set(was, slot, manifest)
       and all_sets_are_allowed(was, slot, manifest) {
     succeeds and result is :published(_) | :reread(_, true)
@@ -110,7 +101,7 @@ pub fn attempt(edit state: State, slot: SlotId, manifest: Manifest, now: Moment)
   }
 
   // **CURRENT means that there's nothing later,** and is always the reply then.
-  claim if was.is_valid() {
+  claim if was.is_valid() and not has_moved {
     (succeeds and result is :current(_)) == is_current(was, slot, manifest)
   }
 
@@ -124,16 +115,17 @@ pub fn attempt(edit state: State, slot: SlotId, manifest: Manifest, now: Moment)
   }
 
   // **A given revision that's before the published one is rejected.**
-  claim (fails Rejection.old) == gives_old_revision(manifest, last_save)
+  claim (fails Rejection.old) == (not has_moved and gives_old_revision(manifest, last_save))
 
   // **So is the published revision, if that copy has none of the given hashes.**
-  claim if was.is_valid() and not gives_old_revision(manifest, last_save) {
+  claim if was.is_valid() and not has_moved and not gives_old_revision(manifest, last_save) {
     (fails Rejection.conflict) == gives_other_copy(was, slot, manifest)
   }
 
   // **No other rejection hides a file to read again.**
   claim if was.is_valid()
       and fails
+      and not has_moved
       and not gives_old_revision(manifest, last_save)
       and not gives_other_copy(was, slot, manifest) {
     any latest: Latest {
@@ -148,10 +140,13 @@ pub fn attempt(edit state: State, slot: SlotId, manifest: Manifest, now: Moment)
     }
   }
 
-  claim never (fails Rejection.moved)
+  // **One that doesn't publish changes nothing.**
   claim (succeeds and result is :published(_)) or identical(state, was)
+
   claim state.differs_only_in(was, slot)
   claim state.keeps_integrity(was)
+
+  if current is some(believed) and believed != state.generation(slot) { fail Rejection.moved }
 
   proof newer_set_is_not_refused(state, slot, manifest)
   last = state.saves.get(slot)

@@ -1,9 +1,8 @@
 import ./cleanup
 import ./file { Header }
-import ./publish
 import ./reading { Reading }
 import ./reread { Reread }
-import ./samples { bare, giving, noon, remove_all, Sample, sample, slot, upload_all }
+import ./samples { bare, giving, remove_all, Sample, sample, slot, try_publish, upload_all }
 import ./upload
 
 fn revisions_held(state: State, name: Name) -> List<Int> {
@@ -28,7 +27,7 @@ fn mark_whole(edit state: State, game_file: Sample, size: Int) {
 test "a ninth unpublished revision evicts an unfinished one, or else the earliest" {
   var state = State {}
   upload_all(edit state, [sample("party", 1)])
-  _ = publish.attempt(edit state, slot, bare(["party"]), noon)
+  _ = try_publish(edit state, bare(["party"]))
   upload_all(edit state, List.filled_by(8, i => sample("party", i + 2)))
 
   announce(edit state, "party", 10, size: 5)
@@ -51,7 +50,7 @@ test "a slot holds nine of the largest saves' worth, in bytes and in readings" {
 test "a player has 32 slots, and gets back one that was never published by discarding it" {
   var state = State {}
   upload_all(edit state, [sample("party", 1)])
-  _ = publish.attempt(edit state, slot, bare(["party"]), noon)
+  _ = try_publish(edit state, bare(["party"]))
   for i in 1..32 {
     announce(edit state, "party", 1, 5, SlotId { ..slot, name: "slot-{i}" })
   }
@@ -71,8 +70,8 @@ test "a save may take 64 MiB and no more" {
   names: List<Name> = ["a", "b", "c", "d", "e"]
   for i, name in names { mark_whole(edit state, sample(name, 1), sizes[i]) }
 
-  expect publish.attempt(edit state, slot, bare(names), noon) fails :too_large
-  expect publish.attempt(edit state, slot, bare(names[..4]), noon) == :published(1)
+  expect try_publish(edit state, bare(names)) fails :too_large
+  expect try_publish(edit state, bare(names[..4])) == :published(1)
 }
 
 test "an earlier set that's too large doesn't hide the files to read again" {
@@ -81,11 +80,11 @@ test "an earlier set that's too large doesn't hide the files to read again" {
   for name in names { mark_whole(edit state, sample(name, 1), 16 << 20) }
 
   upload_all(edit state, [sample("party", 2, "bag=2")])
-  expect publish.attempt(edit state, slot, bare(names), noon)
+  expect try_publish(edit state, bare(names))
     == :reread([Reread { file: "bag", reason: :behind("party") }], false)
 
   upload_all(edit state, [sample("bag", 2)])
-  expect publish.attempt(edit state, slot, bare(names), noon) == :published(1)
+  expect try_publish(edit state, bare(names)) == :published(1)
 }
 
 test "a smaller revision that's passed over doesn't stand in for one that's too large" {
@@ -93,14 +92,14 @@ test "a smaller revision that's passed over doesn't stand in for one that's too 
   for name in ["a", "b", "c", "d", "party"] { mark_whole(edit state, sample(name, 1), 16 << 20) }
 
   upload_all(edit state, [sample("party", 92, size: 0)])
-  expect publish.attempt(edit state, slot, giving("a=1 b=1 c=1 d=1 party=1"), noon) fails :too_large
+  expect try_publish(edit state, giving("a=1 b=1 c=1 d=1 party=1")) fails :too_large
 }
 
 test "revisions that are passed over take up room until they're discarded" {
   var state = State {}
   for i in 0..36 { announce(edit state, "town-{i}", 92, 16 << 20) }
 
-  expect publish.attempt(edit state, slot, giving("town-0=1"), noon)
+  expect try_publish(edit state, giving("town-0=1"))
     == :reread([Reread { file: "town-0", reason: :missing }], false)
   expect announce(edit state, "town-0", 1, size: 1) fails :full
   discard(edit state, slot)

@@ -164,7 +164,7 @@ fn take_random_step(edit state: State, edit model: Model, edit rng: random.Rng) 
       listed = names.filter(name => name == "bag" or rng.below(3) > 0)
       manifest = random_manifest(listed, edit rng)
       reply = change(edit state, draft => {
-        outcome_name(publish.attempt_from(edit draft, slot, current, manifest, noon))
+        outcome_name(publish.attempt(edit draft, slot, current, manifest, noon))
       })
 
       expect reply == model.publish(current, manifest)

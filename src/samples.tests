@@ -95,6 +95,11 @@ pub fn upload_all(edit state: State, game_files: [Sample]) {
   }
 }
 
+// A PUBLISH without `@current`, and without the cleanup that follows one.
+pub fn try_publish(edit state: State, manifest: Manifest) -> publish.Outcome {
+  publish.attempt(edit state, slot, none, manifest, noon)
+}
+
 pub fn remove_all(edit state: State, listed: [cleanup.Listed], from: SlotId = slot) {
   var done = 0
   while done < listed.size {

@@ -1,15 +1,14 @@
 // These tests break each rule in `State.rules` on purpose, which no request does.
 import ./deletion
-import ./publish
 import ./restore
-import ./samples { bare, files_of, noon, sample, slot, upload_all }
+import ./samples { bare, files_of, noon, sample, slot, try_publish, upload_all }
 
 // Returns whether the rules allow this edit, when revision 2 of the party is published and
 // revision 3 has arrived. Their stamps are 0 and 1.
 fn is_allowed<E>(make_edit: fn(edit State) fails E) -> Bool {
   var before = State {}
   upload_all(edit before, [sample("party", 2)])
-  _ = publish.attempt(edit before, slot, bare(["party"]), noon)
+  _ = try_publish(edit before, bare(["party"]))
   upload_all(edit before, [sample("party", 3)])
 
   var after = copy before, tx = saved_state.fake_tx("", Moment.epoch())
@@ -51,7 +50,7 @@ test "an earlier save may come back, but not with another header" {
   var before = State {}
   for revision in 1..=2 {
     upload_all(edit before, [sample("party", revision)])
-    _ = publish.attempt(edit before, slot, bare(["party"]), noon)
+    _ = try_publish(edit before, bare(["party"]))
   }
 
   var after = copy before, tx = saved_state.fake_tx("", Moment.epoch())
@@ -81,7 +80,7 @@ test "a published file can't be touched" {
 
 test "an earlier save's file can't be touched" {
   expect not is_allowed(state => {
-    _ = publish.attempt(edit state, slot, bare(["party"]), noon)
+    _ = try_publish(edit state, bare(["party"]))
     state.remove_pieces((slot, "party", 2, 0))
   })
 }

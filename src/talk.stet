@@ -99,10 +99,8 @@ fn respond(edit connection: listener.Connection, slot: SlotId, command: Command)
       connection.send(protocol.piece_reply(progress))
     }
     :publish(current, manifest) => {
-      outcome = change(
-        slot,
-        (state, own, now) => publish.attempt_from(edit state, own, current, manifest, now),
-      )
+      outcome =
+        change(slot, (state, own, now) => publish.attempt(edit state, own, current, manifest, now))
       if outcome is :published(_) {
         listed = store.read_state(database.state(), state => cleanup.superseded(state, slot))
         remove_readings(slot, listed)

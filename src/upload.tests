@@ -1,5 +1,4 @@
-import ./publish
-import ./samples { bare, noon, Sample, sample, slot, upload_all }
+import ./samples { bare, Sample, sample, slot, try_publish, upload_all }
 
 const three_pieces = 2 * file.piece_size + 10
 
@@ -84,7 +83,7 @@ test "an upload keeps the stamp that it began with, and one that starts again ge
   _ = begin(edit state, party)
   _ = send(edit state, party.piece(0))
   upload_all(edit state, [sample("bag", 1)])
-  _ = publish.attempt(edit state, slot, bare(["bag"]), noon)
+  _ = try_publish(edit state, bare(["bag"]))
 
   expect begin(edit state, party) == :open([1, 2])
   _ = send(edit state, party.piece(1))
