@@ -1,9 +1,9 @@
 // Deletes a slot. This edits a draft of the State, so all of it goes in one step. Its files' pieces
 // may be too many for one change, so those are left in the trash for the cleanup.
-import ./cleanup
 import ./rejection { Rejection }
 import ./save { Generation }
 import ./state { Deleted, FileId, reading_id, ReadingId, SlotId, State }
+import ./trash
 
 // `current` is the generation that the client believes is published.
 pub fn delete_slot(edit state: State, slot: SlotId, current: Generation) fails Rejection {
@@ -39,7 +39,7 @@ pub fn delete_slot(edit state: State, slot: SlotId, current: Generation) fails R
   }
 
   drop_saves(edit state, slot)
-  cleanup.drop_unpublished(edit state, slot)  // Without a save, that's every reading.
+  trash.add_unpublished(edit state, slot)  // Without a save, that's every reading.
   drop_earlier_files(edit state, slot)
   prove if was.is_valid() { state.is_valid() } by { deleting_is_valid(state, was, slot) }
 }
@@ -71,10 +71,7 @@ fn drop_earlier_files(edit state: State, slot: SlotId) {
     if id.0 == slot and state.earlier_files.row(id) is not none { ids.has(id) }
   }
 
-  for id in ids {
-    state.trash.insert(id, state.header(id).size)
-    state.earlier_files.remove(id)
-  }
+  for id in ids { trash.add_earlier_file(edit state, id) }
 }
 
 // Some of the slot's earlier files have gone to the trash, and nothing else has changed.

@@ -1,4 +1,5 @@
 import ./samples { sample, slot, upload_all }
+import ./trash
 
 test "nothing is stored for deleting a name that isn't in use" {
   var state = State {}
@@ -14,6 +15,6 @@ test "a file that's sent again isn't freed with its deleted copy, even if nothin
   }
 
   upload_all(edit state, [sample("party", 1).with_text("third")])
-  cleanup.free_batch(edit state, slot)
+  trash.free_batch(edit state, slot)
   expect state.pieces.all().values().join([]) == "third".bytes
 }

@@ -6,6 +6,7 @@ import ./reading { Reading }
 import ./rejection { Rejection }
 import ./save { Generation, Save }
 import ./state { file_id, FileId, max_kept_saves, reading_id, ReadingId, saved_id, SlotId, State }
+import ./trash
 
 pub fn find(state: State, slot: SlotId, generation: Generation) -> Save fails Rejection {
   claim if state.is_valid() { succeeds == (state.kept_row(slot, generation) is not none) }
@@ -133,8 +134,6 @@ fn drop_save(edit state: State, slot: SlotId, generation: Int) {
   others = kept_saves(state, slot)
   for name, version in dropped.files {
     if others.any(other => other.has_file(name, version)) { continue }
-    id = saved_id(slot, name, version)
-    state.trash.insert(id, state.header(id).size)
-    state.earlier_files.remove(id)
+    trash.add_earlier_file(edit state, saved_id(slot, name, version))
   }
 }

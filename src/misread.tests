@@ -1,7 +1,7 @@
 // An uploader often reads a revision that's higher than any that the game reaches. What the server
 // publishes and asks for is compared with what the game really saved.
 import random
-import ./cleanup
+import ./pruning
 import ./publish { Given, Manifest, Outcome }
 import ./samples {
   files_of, published_files, remove_all, Sample, sample, slot, try_publish, upload_all,
@@ -47,7 +47,7 @@ fn publish_giving_revisions(edit state: State, files: [Sample]) -> Outcome {
     Map.of(files, each => (each.name, some(Given { revision: each.header.revision })))
   outcome = try_publish(edit state, manifest)
   if outcome is :published(_) {
-    remove_all(edit state, cleanup.superseded(state, slot))
+    remove_all(edit state, pruning.list_superseded(state, slot))
     for each in files {
       expect state.published_revision(slot, each.name) is some(at) and at <= each.header.revision
     }

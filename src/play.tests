@@ -3,8 +3,8 @@
 // saved.
 import random
 import server/saved_state
-import ./cleanup
 import ./file { Name }
+import ./pruning
 import ./rejection { Rejection }
 import ./samples { bare, files_of, published_files, remove_all, Sample, sample, slot, try_publish }
 import ./state { State }
@@ -106,9 +106,9 @@ test "whenever the game writes, only its real moments are published, and its las
         0..=2 => if game.pending.is_empty() { game.begin_save(edit rng) }
         3..=29 => game.write()
         30 => _ =
-          change(edit state, draft => remove_all(edit draft, cleanup.unpublished(draft, slot)))
+          change(edit state, draft => remove_all(edit draft, pruning.list_unpublished(draft, slot)))
         31 => _ =
-          change(edit state, draft => remove_all(edit draft, cleanup.superseded(draft, slot)))
+          change(edit state, draft => remove_all(edit draft, pruning.list_superseded(draft, slot)))
         32..=40 => {
           _ = change(edit state, draft => try_publish(edit draft, bare(game.disk.keys())))
           now = published_moment(state, game)

@@ -1,4 +1,4 @@
-import ./cleanup
+import ./pruning
 import ./samples {
   bare, files_of, giving, published_files, remove_all, sample, slot, try_publish, upload_all,
 }
@@ -25,7 +25,7 @@ test "the next save needs only the files that changed, and sets aside what it re
 
   upload_all(edit state, [sample("party", 2, "bag=1")])
   expect try_publish(edit state, bare(["party", "bag"])) == :published(2)
-  remove_all(edit state, cleanup.superseded(state, slot))
+  remove_all(edit state, pruning.list_superseded(state, slot))
   expect state.readings.all().keys() == [(slot, "bag", 1), (slot, "party", 2)]
   expect state.earlier_files.all().keys() == [(slot, "cave", 1, 0), (slot, "party", 1, 0)]
   expect state.pieces.size() == 4

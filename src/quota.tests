@@ -1,5 +1,5 @@
-import ./cleanup
 import ./file { Header }
+import ./pruning
 import ./reading { Reading }
 import ./reread { Reread }
 import ./samples { bare, giving, remove_all, Sample, sample, slot, try_publish, upload_all }
@@ -10,7 +10,7 @@ fn revisions_held(state: State, name: Name) -> List<Int> {
 }
 
 fn discard(edit state: State, from: SlotId) {
-  remove_all(edit state, cleanup.unpublished(state, from), from)
+  remove_all(edit state, pruning.list_unpublished(state, from), from)
 }
 
 // Nothing is sent, so the size needn't match the digest.

@@ -4,7 +4,7 @@ import ./history
 import ./rejection { Rejection }
 import ./save { Generation, Save }
 import ./state { file_id, FileId, reading_id, ReadingId, SlotId, State }
-import ./cleanup
+import ./trash
 
 pub type Outcome =
   | published(generation: Int)
@@ -64,7 +64,7 @@ pub fn go_back(
 
   if current != state.generation(slot) { fail Rejection.moved }
   chosen = history.find(state, slot, generation)
-  cleanup.drop_unpublished(edit state, slot)
+  trash.add_unpublished(edit state, slot)
   spec dropped = state
 
   if generation == current {
@@ -89,7 +89,7 @@ pub fn go_back(
 }
 
 proof fn dropping_is_consistent(now: State, was: State, slot: SlotId) {
-  require was.is_valid(), cleanup.has_dropped_unpublished(now, was, slot)
+  require was.is_valid(), trash.has_dropped_unpublished(now, was, slot)
   claim now.is_consistent() and now.only_moves_files(was)
   claim every id: FileId { identical(now.kept_header(id), was.kept_header(id)) }
 
@@ -101,7 +101,7 @@ proof fn dropping_is_consistent(now: State, was: State, slot: SlotId) {
 }
 
 proof fn abandoning_keeps_integrity(now: State, dropped: State, was: State, slot: SlotId) {
-  require was.is_valid(), cleanup.has_dropped_unpublished(dropped, was, slot)
+  require was.is_valid(), trash.has_dropped_unpublished(dropped, was, slot)
   require identical(now, State { ..dropped, abandonments: now.abandonments })
   require every other: SlotId {
     now.stamp_in_use(other) == dropped.stamp_in_use(other) + if other == slot { 1 } else { 0 }
@@ -126,7 +126,7 @@ proof fn dropping_leaves_it_ready(
   generation: Int,
   next: Save,
 ) {
-  require was.is_valid(), cleanup.has_dropped_unpublished(now, was, slot)
+  require was.is_valid(), trash.has_dropped_unpublished(now, was, slot)
   require was.earlier_saves.row((slot, generation)) is some(chosen)
     and identical(chosen.files, next.files)
   require next.generation == was.generation(slot) + 1

@@ -2,12 +2,13 @@
 // keeps a whole copy of every save. The same few revisions keep coming back with other contents.
 import random
 import server/saved_state
-import ./cleanup
 import ./deletion
 import ./file { Name }
+import ./pruning
 import ./publish { Given, Manifest }
 import ./samples { noon, remove_all, Sample, sample, slot, upload_all }
 import ./state { saved_id }
+import ./trash
 
 // No file here expects anything, and every upload is whole.
 type Model {
@@ -168,7 +169,7 @@ fn take_random_step(edit state: State, edit model: Model, edit rng: random.Rng) 
       })
 
       expect reply == model.publish(current, manifest)
-      if reply == "published" { remove_all(edit state, cleanup.superseded(state, slot)) }
+      if reply == "published" { remove_all(edit state, pruning.list_superseded(state, slot)) }
     }
     12..=13 => {
       generation = max(model.saves.size + 1 - rng.below(13), 0)
@@ -181,12 +182,12 @@ fn take_random_step(edit state: State, edit model: Model, edit rng: random.Rng) 
     }
     14 => {
       model.unpublished.clear()
-      remove_all(edit state, cleanup.unpublished(state, slot))
+      remove_all(edit state, pruning.list_unpublished(state, slot))
     }
 
     // The trash may stay for a while, as it does after a crash.
     else => _ = change(edit state, draft => {
-      cleanup.free_batch(edit draft, slot)
+      trash.free_batch(edit draft, slot)
       ""
     })
   }
@@ -209,7 +210,7 @@ fn expect_same_saves(state: State, model: Model) {
 
 // Once the trash is gone, all that's stored belongs to a kept save or an unpublished revision.
 fn expect_nothing_left_over(take state: State, model: Model) {
-  while cleanup.has_trash(state, slot) { cleanup.free_batch(edit state, slot) }
+  while trash.has_any(state, slot) { trash.free_batch(edit state, slot) }
 
   kept = history.kept_saves(state, slot)
   ids = Set.of(

@@ -1,10 +1,11 @@
 // Game files for the tests, and the requests that upload them.
 import codec
 import sha256
-import ./cleanup
 import ./file { Header, Name, Revision }
+import ./pruning
 import ./publish { Given, Manifest }
 import ./state { saved_id, SlotId, State }
+import ./trash
 import ./upload { Piece }
 
 pub const slot = SlotId { player: "ann", name: "quest" }
@@ -100,15 +101,15 @@ pub fn try_publish(edit state: State, manifest: Manifest) -> publish.Outcome {
   publish.attempt(edit state, slot, none, manifest, noon)
 }
 
-pub fn remove_all(edit state: State, listed: [cleanup.Listed], from: SlotId = slot) {
+pub fn remove_all(edit state: State, listed: [pruning.Listed], from: SlotId = slot) {
   var done = 0
   while done < listed.size {
-    done += cleanup.remove_batch(edit state, from, listed[done..])
+    done += pruning.remove_batch(edit state, from, listed[done..])
   }
 }
 
 // What follows a PUBLISH that has published a save.
 pub fn clean_up(edit state: State) {
-  remove_all(edit state, cleanup.superseded(state, slot))
-  while cleanup.has_trash(state, slot) { cleanup.free_batch(edit state, slot) }
+  remove_all(edit state, pruning.list_superseded(state, slot))
+  while trash.has_any(state, slot) { trash.free_batch(edit state, slot) }
 }

@@ -9,16 +9,17 @@ import server/listener
 import server/rules
 import server/saved_state
 import server/store
-import ./cleanup
 import ./deletion
 import ./download
 import ./history
 import ./protocol { Command }
+import ./pruning
 import ./publish
 import ./rejection { Rejection }
 import ./restore
 import ./save { Save }
 import ./state { database, SlotId, State }
+import ./trash
 import ./upload
 
 const max_token_line_size = 1_024
@@ -102,7 +103,7 @@ fn respond(edit connection: listener.Connection, slot: SlotId, command: Command)
       outcome =
         change(slot, (state, own, now) => publish.attempt(edit state, own, current, manifest, now))
       if outcome is :published(_) {
-        listed = store.read_state(database.state(), state => cleanup.superseded(state, slot))
+        listed = store.read_state(database.state(), state => pruning.list_superseded(state, slot))
         remove_readings(slot, listed)
         empty_trash(slot)
       }
@@ -120,7 +121,7 @@ fn respond(edit connection: listener.Connection, slot: SlotId, command: Command)
       connection.send(protocol.restore_reply(outcome))
     }
     :discard => {
-      listed = store.read_state(database.state(), state => cleanup.unpublished(state, slot))
+      listed = store.read_state(database.state(), state => pruning.list_unpublished(state, slot))
       remove_readings(slot, listed)
       empty_trash(slot)
       connection.send("OK\n")
@@ -145,11 +146,11 @@ fn read_history(slot: SlotId) -> List<Save> {
   store.read_state(database.state(), state => history.kept_saves(state, slot))
 }
 
-fn remove_readings(slot: SlotId, listed: [cleanup.Listed]) {
+fn remove_readings(slot: SlotId, listed: [pruning.Listed]) {
   var done = 0
   while done < listed.size {
     left = listed[done..]
-    done += change(slot, (state, own, _) => cleanup.remove_batch(edit state, own, left))
+    done += change(slot, (state, own, _) => pruning.remove_batch(edit state, own, left))
   }
 }
 
@@ -171,14 +172,14 @@ pub fn free_leftovers() {
 }
 
 fn empty_all_trash() {
-  while store.read_state(database.state(), state => cleanup.slot_with_trash(state)) is some(slot) {
+  while store.read_state(database.state(), state => trash.first_slot(state)) is some(slot) {
     empty_trash(slot)
   }
 }
 
 fn empty_trash(slot: SlotId) {
-  while store.read_state(database.state(), state => cleanup.has_trash(state, slot)) {
-    change(slot, (state, own, _) => cleanup.free_batch(edit state, own))
+  while store.read_state(database.state(), state => trash.has_any(state, slot)) {
+    change(slot, (state, own, _) => trash.free_batch(edit state, own))
   }
 }
 

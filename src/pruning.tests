@@ -8,7 +8,7 @@ test "a save supersedes earlier revisions and the files that it leaves out" {
   upload_all(edit state, [sample("party", 3, "bag=1")])
   expect try_publish(edit state, bare(["party"])) == :published(1)
 
-  remove_all(edit state, superseded(state, slot))
+  remove_all(edit state, list_superseded(state, slot))
   expect state.readings.all().keys() == [(slot, "party", 2), (slot, "party", 3)]
   expect state.pieces.size() == 2
 }
@@ -16,7 +16,7 @@ test "a save supersedes earlier revisions and the files that it leaves out" {
 test "a reading that's published after it was listed is kept" {
   var state = State {}
   upload_all(edit state, [sample("party", 1), sample("cave", 1)])
-  listed = unpublished(state, slot)
+  listed = list_unpublished(state, slot)
   expect try_publish(edit state, bare(["party"])) == :published(1)
 
   remove_all(edit state, listed + listed)
@@ -29,16 +29,6 @@ test "a batch is limited in bytes and in readings" {
   header = file.Header { ..sample("town", 1).header, size }
   for i in 0..200 { _ = upload.announce(edit state, slot, "town-{i}", header) }
 
-  expect remove_batch(edit state, slot, unpublished(state, slot)) == batch
+  expect remove_batch(edit state, slot, list_unpublished(state, slot)) == batch
   expect state.readings.size() == 200 - batch
-}
-
-test "a batch of trash is limited in the same way, and is all of one slot" {
-  var state = State {}
-  (size, batch) = each((2 << 20, 2), (1, 128))
-  state.trash.put((SlotId { ..slot, name: "other" }, "town", 1, 0), size)
-  for i in 0..200 { state.trash.put((slot, "town-{i}", 1, 0), size) }
-
-  free_batch(edit state, slot)
-  expect state.trash.count_under(slot) == 200 - batch
 }
