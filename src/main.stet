@@ -9,11 +9,13 @@ import server/config
 import server/listener
 import server/saved_state
 import server/saved_state_disk
+import ./changes
+import ./cleanup
 import ./state { database }
 import ./talk
 
 // Nothing gets round the proof that a change stays in its slot.
-claim never uses saved_state.Database.change except [talk.change]
+claim never uses saved_state.Database.change except [changes.change]
 
 data Options is cli.Cli {
   listen: net.Address,  // where clients connect
@@ -29,7 +31,7 @@ fn read_settings() -> Settings {
 }
 
 // Runs the store and the listener until the server is stopped.
-fn serve(settings: Settings, background: concurrent fn() = talk.free_leftovers) {
+fn serve(settings: Settings, background: concurrent fn() = cleanup.free_leftovers) {
   address = settings.address
   database.upkeep().run(() => {
     has_listened = listener.serve(

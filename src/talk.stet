@@ -1,30 +1,25 @@
-// Handles one connection, and finishes the cleanup that a crash cut short. A write gets its reply
-// only once it's safely on disk.
+// Handles one connection. A write gets its reply only once it's safely on disk.
 import error
 import net
-import tasks
 import server/auth_throttle
 import server/config
 import server/listener
-import server/rules
-import server/saved_state
 import server/store
+import ./changes { change }
+import ./cleanup
 import ./deletion
 import ./download
 import ./history
 import ./protocol { Command }
-import ./pruning
 import ./publish
 import ./rejection { Rejection }
 import ./restore
 import ./save { Save }
-import ./state { database, SlotId, State }
-import ./trash
+import ./state { database, SlotId }
 import ./upload
 
 const max_token_line_size = 1_024
 const max_line_size = 96 << 10  // The longest PUBLISH, with every hash, takes about 88 KB.
-const retry_delay = 5s
 
 pub const options: listener.Options = listener.Options {
   idle_timeout: 5m,
@@ -102,12 +97,7 @@ fn respond(edit connection: listener.Connection, slot: SlotId, command: Command)
     :publish(current, manifest) => {
       outcome =
         change(slot, (state, own, now) => publish.attempt(edit state, own, current, manifest, now))
-      if outcome is :published(_) {
-        listed = store.read_state(database.state(), state => pruning.list_superseded(state, slot))
-        remove_readings(slot, listed)
-        empty_trash(slot)
-      }
-
+      if outcome is :published(_) { cleanup.after_publishing(slot) }
       connection.send(protocol.publish_reply(outcome))
     }
     :download(generation) => download.send_save(edit connection, slot, generation)
@@ -117,91 +107,30 @@ fn respond(edit connection: listener.Connection, slot: SlotId, command: Command)
         slot,
         (state, own, now) => restore.go_back(edit state, own, current, generation, now),
       )
-      empty_trash(slot)
+      cleanup.empty_trash(slot)
       connection.send(protocol.restore_reply(outcome))
     }
     :discard => {
-      listed = store.read_state(database.state(), state => pruning.list_unpublished(state, slot))
-      remove_readings(slot, listed)
-      empty_trash(slot)
+      cleanup.discard(slot)
       connection.send("OK\n")
     }
     :delete(current) => {
-      change(
-        slot,
-        (state, own, _) => deletion.delete_slot(edit state, own, current),
-      ) catch Rejection(reason) {
-        // This may be the same request again, after a crash that cut its cleanup short.
-        empty_trash(slot)
-        fail reason
+      reply = {
+        change(slot, (state, own, _) => deletion.delete_slot(edit state, own, current))
+        "OK\n"
+      } catch Rejection(reason) {
+        protocol.rejection_reply(reason)
       }
 
-      empty_trash(slot)
-      connection.send("OK\n")
+      // Even a refused request may be the same one again, after a crash that cut its cleanup short.
+      cleanup.empty_trash(slot)
+      connection.send(reply)
     }
   }
 }
 
 fn read_history(slot: SlotId) -> List<Save> {
   store.read_state(database.state(), state => history.kept_saves(state, slot))
-}
-
-fn remove_readings(slot: SlotId, listed: [pruning.Listed]) {
-  var done = 0
-  while done < listed.size {
-    left = listed[done..]
-    done += change(slot, (state, own, _) => pruning.remove_batch(edit state, own, left))
-  }
-}
-
-// Empties every slot's trash. It runs once, beside the connections, as the server starts.
-pub fn free_leftovers() {
-  // **It only frees trash.**
-  claim never uses saved_state.Database.change except [empty_trash]
-
-  loop {
-    // A panic or a disk that's failing mustn't stop the server.
-    tasks.isolated(() => empty_all_trash()) catch e {
-      if tasks.is_canceled() { return }
-      Log.line("can't free the files that a crash left: {e}")
-      if tasks.sleep(retry_delay) is :woke { continue }
-    }
-
-    return
-  }
-}
-
-fn empty_all_trash() {
-  while store.read_state(database.state(), state => trash.first_slot(state)) is some(slot) {
-    empty_trash(slot)
-  }
-}
-
-fn empty_trash(slot: SlotId) {
-  while store.read_state(database.state(), state => trash.has_any(state, slot)) {
-    change(slot, (state, own, _) => trash.free_batch(edit state, own))
-  }
-}
-
-// Runs `apply` on a draft of the State, and waits until its edits are on disk. It's passed the
-// slot, since the proof below doesn't know what a closure has captured.
-fn change<T: Copy + Owned>(
-  slot: SlotId,
-  apply: fn(edit State, SlotId, Moment) -> T fails Rejection,
-) -> T {
-  database.change(rules.no_caller(), (state, tx) => apply_in_slot(edit state, slot, tx.now, apply))
-}
-
-fn apply_in_slot<T: Copy + Owned>(
-  edit state: State,
-  slot: SlotId,
-  now: Moment,
-  apply: fn(edit State, SlotId, Moment) -> T fails Rejection,
-) -> T {
-  // **A change touches only its own slot.** This is proved of each function that's passed in.
-  claim state.differs_only_in(old state, slot)
-
-  apply(edit state, slot, now)
 }
 
 pub fn send_goodbye(socket: net.Conn, reason: listener.EndReason) {
