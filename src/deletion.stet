@@ -2,7 +2,7 @@
 // may be too many for one change, so those are left in the trash for the cleanup.
 import ./rejection { Rejection }
 import ./save { Generation }
-import ./state { Deleted, FileId, reading_id, ReadingId, SlotId, State }
+import ./state { FileId, reading_id, ReadingId, SlotId, State }
 import ./trash
 
 // `current` is the generation that the client believes is published.
@@ -48,15 +48,10 @@ fn drop_saves(edit state: State, slot: SlotId) {
   claim state.differs_only_in(old state, slot)
   claim state.saves.row(slot) is none
     and every generation: Int { state.earlier_saves.row((slot, generation)) is none }
-  claim state.generations_used(slot) == (old state).generations_used(slot)
-    and state.stamp_in_use(slot) == (old state).stamp_in_use(slot) + 1
+  claim state.last_generation_spec(slot) == (old state).last_generation_spec(slot)
+    and state.next_stamp_spec(slot) == (old state).next_stamp_spec(slot) + 1
 
-  deleted = Deleted {
-    times: state.times_deleted(slot) + 1,
-    last_generation: state.last_generation(slot),
-  }
-
-  state.deleted.put(slot, deleted)
+  state.count_deletion(slot)
   state.saves.remove(slot)
   _ = state.earlier_saves.remove_range(:under(slot))
 }

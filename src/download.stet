@@ -20,7 +20,7 @@ pub fn send_save(edit connection: listener.Connection, slot: SlotId, generation:
   claim before send_files(_, from, own, wanted, kept) {
     own == slot
       and wanted == (generation else from.generation(slot))
-      and from.kept_row(slot, wanted) == kept
+      and from.kept_save_spec(slot, wanted) == kept
   }
 
   var snapshot = database.state()
@@ -40,7 +40,7 @@ fn send_files(
   generation: Int,
   kept: Save,
 ) {
-  proved require snapshot.kept_row(slot, generation) == kept
+  proved require snapshot.kept_save_spec(slot, generation) == kept
 
   // **It only reads the files of one save,** which is the one that it announced from this slot.
   claim before protocol.save_line(announced) { identical(announced, kept) }
@@ -49,7 +49,7 @@ fn send_files(
 
   connection.send(protocol.save_line(kept))
   for name, version in kept.files {
-    invariant snapshot.kept_row(slot, generation) == kept
+    invariant snapshot.kept_save_spec(slot, generation) == kept
 
     id = saved_id(slot, name, version)
     refresh(edit snapshot, slot, generation, kept)
@@ -69,14 +69,14 @@ spec fn is_file_of(
   generation: Int,
   id: FileId,
 ) -> Bool {
-  from.kept_row(slot, generation) == kept and history.is_in(kept, slot, id)
+  from.kept_save_spec(slot, generation) == kept and history.is_in(kept, slot, id)
 }
 
 // The store ends an outdated snapshot when it compacts its files, so call this after any wait for
 // the client. Once the save is no longer kept, the last snapshot that had it is all that's left.
 fn refresh(edit snapshot: Frozen<State>, slot: SlotId, generation: Int, kept: Save) {
-  claim if (old snapshot).kept_row(slot, generation) == kept {
-    snapshot.kept_row(slot, generation) == kept
+  claim if (old snapshot).kept_save_spec(slot, generation) == kept {
+    snapshot.kept_save_spec(slot, generation) == kept
   }
 
   latest = database.state()

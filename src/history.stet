@@ -9,18 +9,23 @@ import ./state { file_id, FileId, max_kept_saves, reading_id, ReadingId, saved_i
 import ./trash
 
 pub fn find(state: State, slot: SlotId, generation: Generation) -> Save fails Rejection {
-  claim if state.is_valid() { succeeds == (state.kept_row(slot, generation) is not none) }
-  claim if succeeds { identical(state.kept_row(slot, generation), some(result)) }
+  claim if state.is_valid() {
+    succeeds == (state.kept_save_spec(slot, generation) is not none)
+  }
+
+  claim if succeeds {
+    identical(state.kept_save_spec(slot, generation), some(result))
+  }
 
   if not state.saves.has(slot) { fail Rejection.no_save }
   state.kept_save(slot, generation) else fail Rejection.not_kept
 }
 
-// From the published save to the earliest.
+// From the published save to the earliest. The claims here say 10 for `max_kept_saves`, on purpose.
 pub fn kept_saves(state: State, slot: SlotId) -> List<Save> {
   claim every generation: Int {
     if 0 <= state.generation(slot) - generation < 10
-        and state.kept_row(slot, generation) is some(kept) {
+        and state.kept_save_spec(slot, generation) is some(kept) {
       any each in result { identical(each, kept) }
     }
   }

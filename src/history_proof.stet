@@ -13,7 +13,7 @@ pub spec fn is_ready_for(state: State, slot: SlotId, next: Save) -> Bool {
     and (every other: SlotId {
       state.has_ten_saves_at_most(other) and (other == slot or state.has_unused_stamp(other))
     })
-    and next.generation == state.generations_used(slot) + 1
+    and next.generation == state.last_generation_spec(slot) + 1
     and every name, version in next.files {
       state.whole_header(saved_id(slot, name, version)) is some(header)
         and is_content_with(header, next)
@@ -175,7 +175,7 @@ spec fn is_left_alone(now: State, was: State, id: FileId) -> Bool {
 spec fn is_in_no_save(state: State, slot: SlotId, id: FileId) -> Bool {
   every generation: Int {
     if 0 <= state.generation(slot) - generation < 10
-        and state.kept_row(slot, generation) is some(kept) {
+        and state.kept_save_spec(slot, generation) is some(kept) {
       not is_in(kept, slot, id)
     }
   }
@@ -186,7 +186,7 @@ proof fn switch_is_consistent(now: State, was: State, slot: SlotId, next: Save) 
   claim now.is_consistent() and now.only_moves_files(was) and now.has_unused_stamp(slot)
 
   prove every other: SlotId {
-    now.stamp_in_use(other) == was.stamp_in_use(other) + if other == slot { 1 } else { 0 }
+    now.next_stamp_spec(other) == was.next_stamp_spec(other) + if other == slot { 1 } else { 0 }
   }
 
   prove every id: FileId { identical(now.whole_header(id), was.whole_header(id)) } by {
@@ -204,7 +204,7 @@ proof fn switch_is_consistent(now: State, was: State, slot: SlotId, next: Save) 
   }
 
   prove every id: FileId {
-    if id.0 == slot and now.is_retired(id) { id.3 < now.stamp_in_use(slot) }
+    if id.0 == slot and now.is_retired(id) { id.3 < now.next_stamp_spec(slot) }
   } by {
     switch_moves_file(now, was, slot, next, id)
   }
@@ -227,7 +227,7 @@ proof fn switch_moves_file(now: State, was: State, slot: SlotId, next: Save, id:
   claim identical(now.whole_header(id), was.whole_header(id))
   claim now.is_accounted_for(id)
   claim was.kept_header(id) is none or identical(now.kept_header(id), was.kept_header(id))
-  claim if id.0 == slot and now.is_retired(id) { id.3 < now.stamp_in_use(slot) }
+  claim if id.0 == slot and now.is_retired(id) { id.3 < now.next_stamp_spec(slot) }
 
   prove was.is_accounted_for(id) and was.is_sound(reading_id(id)) and was.has_saved_files(slot)
   prove is_switched_reading(now, was, slot, next, reading_id(id))
@@ -252,7 +252,7 @@ proof fn drop_is_consistent(now: State, was: State, slot: SlotId, generation: In
       is_in_no_save(now, slot, id) and was.kept_header(id) is not none
     }
 
-    prove identical(now.kept_row(slot, now.generation(slot)), was.saves.row(slot))
+    prove identical(now.kept_save_spec(slot, now.generation(slot)), was.saves.row(slot))
   }
 
   prove every id: FileId { now.is_accounted_for(id) } by { prove was.is_accounted_for(id) }

@@ -1,5 +1,9 @@
 // What's true of the stored files after every change. `State.rules` has that proved, and none of
 // this runs.
+//
+// A function whose name ends in `_spec` is the twin of the code that has the rest of that name, and
+// the code is proved to give the same answer. Keep the two apart, or one slip would change both.
+// For the same reason, the claims have 10 where the code has `max_kept_saves`.
 part of state
 
 import sha256
@@ -16,8 +20,8 @@ pub spec fn State.may_follow(self, was: State) -> Bool {
 // The slot has gone, its name's generations are remembered, and nothing else has changed.
 pub spec fn State.has_deleted(self, was: State, slot: SlotId) -> Bool {
   @has_nothing_in(slot)
-    and @generations_used(slot) == was.generations_used(slot)
-    and @stamp_in_use(slot) > was.stamp_in_use(slot)
+    and @last_generation_spec(slot) == was.last_generation_spec(slot)
+    and @next_stamp_spec(slot) > was.next_stamp_spec(slot)
     and identical(@pieces, was.pieces)
     and @differs_only_in(was, slot)
 }
@@ -50,10 +54,12 @@ spec fn State.keeps_saved_files(self, was: State) -> Bool {
 pub spec fn State.keeps_saves(self, was: State) -> Bool {
   identical(@deleted, was.deleted) and every slot: SlotId {
     (identical(@saves.row(slot), was.saves.row(slot))
-        or (@saves.row(slot) is some(next) and next.generation == was.generations_used(slot) + 1))
+        or (@saves.row(slot) is some(next)
+          and next.generation == was.last_generation_spec(slot) + 1))
       and every generation: Int {
-        if was.kept_row(slot, generation) is some(kept) and generation > @generation(slot) - 10 {
-          identical(@kept_row(slot, generation), some(kept))
+        if was.kept_save_spec(slot, generation) is some(kept)
+            and generation > @generation(slot) - 10 {
+          identical(@kept_save_spec(slot, generation), some(kept))
         }
       }
   }
@@ -75,7 +81,7 @@ pub spec fn State.is_consistent(self) -> Bool {
 // No earlier file or trash has the stamp that the next upload will get.
 pub spec fn State.has_unused_stamp(self, slot: SlotId) -> Bool {
   every id: FileId {
-    if id.0 == slot and @is_retired(id) { id.3 < @stamp_in_use(slot) }
+    if id.0 == slot and @is_retired(id) { id.3 < @next_stamp_spec(slot) }
   }
 }
 
@@ -86,17 +92,19 @@ pub spec fn State.has_ten_saves_at_most(self, slot: SlotId) -> Bool {
 }
 
 // How many saves have been published under the slot's name, counting those that were deleted.
-pub spec fn State.generations_used(self, slot: SlotId) -> Int {
+pub spec fn State.last_generation_spec(self, slot: SlotId) -> Int {
   @saves.row(slot)?.generation else @deleted.row(slot)?.last_generation else 0
 }
 
 // The stamp that the slot's next upload will get.
-pub spec fn State.stamp_in_use(self, slot: SlotId) -> Int {
-  @generations_used(slot) + (@deleted.row(slot)?.times else 0) + (@abandonments.row(slot) else 0)
+pub spec fn State.next_stamp_spec(self, slot: SlotId) -> Int {
+  @last_generation_spec(slot)
+    + (@deleted.row(slot)?.times else 0)
+    + (@abandonments.row(slot) else 0)
 }
 
 // The slot's save of this generation, if it's kept.
-pub spec fn State.kept_row(self, slot: SlotId, generation: Int) -> Save? {
+pub spec fn State.kept_save_spec(self, slot: SlotId, generation: Int) -> Save? {
   if generation == @generation(slot) {
     @saves.row(slot)
   } else {
@@ -132,7 +140,7 @@ pub proof fn kept_file_is_intact(
   name: Name,
 ) {
   require state.is_valid(),
-    identical(state.kept_row(slot, generation), some(kept)),
+    identical(state.kept_save_spec(slot, generation), some(kept)),
     kept.files.has(name)
 
   spec id = saved_id(slot, name, kept.files[name])
@@ -152,10 +160,10 @@ pub proof fn kept_save_is_unchanged(
   name: Name,
 ) {
   require was.is_valid(), now.keeps_integrity(was), generation > now.generation(slot) - 10
-  require identical(was.kept_row(slot, generation), some(kept)), kept.files.has(name)
+  require identical(was.kept_save_spec(slot, generation), some(kept)), kept.files.has(name)
 
   spec id = saved_id(slot, name, kept.files[name])
-  claim identical(now.kept_row(slot, generation), some(kept))
+  claim identical(now.kept_save_spec(slot, generation), some(kept))
   claim identical(now.kept_header(id), was.kept_header(id))
     and has_same_pieces(now.pieces, was.pieces, id)
 
@@ -165,8 +173,8 @@ pub proof fn kept_save_is_unchanged(
 // **A stale `@current` never names another save,** even that of a new game in a deleted slot. Once
 // a generation has been used under a name, it stays used, and no other save gets it.
 pub proof fn generation_is_never_reused(now: State, was: State, slot: SlotId, used: Int) {
-  require was.is_valid(), now.may_follow(was), used <= was.generations_used(slot)
-  claim used <= now.generations_used(slot)
+  require was.is_valid(), now.may_follow(was), used <= was.last_generation_spec(slot)
+  claim used <= now.last_generation_spec(slot)
   claim if now.saves.row(slot) is some(published) and published.generation == used {
     identical(was.saves.row(slot), some(published))
   }
@@ -182,7 +190,7 @@ pub proof fn published_save_agrees(state: State, id: ReadingId) {
 pub spec fn State.is_sound(self, id: ReadingId) -> Bool {
   @readings.row(id) is not some(held)
     or (held.header.revision == id.2
-      and held.stamp <= @stamp_in_use(id.0)
+      and held.stamp <= @next_stamp_spec(id.0)
       and @has_what_arrived(file_id(id, held.stamp), held.header, held.progress))
 }
 
@@ -199,7 +207,7 @@ pub spec fn State.has_what_arrived(self, id: FileId, header: Header, progress: P
 pub spec fn State.is_accounted_for(self, id: FileId) -> Bool {
   if not @is_retired(id) { return @is_reading(id) or @has_no_pieces(id) }
   not @is_reading(id)
-    and id.3 <= @stamp_in_use(id.0)
+    and id.3 <= @next_stamp_spec(id.0)
     and (@earlier_files.row(id) is not some(header)
       or (@saves.row(id.0) is not none
         and @trash.row(id) is none
@@ -319,7 +327,7 @@ pub proof fn one_edit_keeps_valid(now: State, was: State, id: FileId) {
 
   require was.is_valid(), not was.is_published(reading_id(id)), now.differs_only_at(was, id)
   require was.is_reading(id)
-    or (was.readings.row(reading_id(id)) is none and id.3 == was.stamp_in_use(id.0))
+    or (was.readings.row(reading_id(id)) is none and id.3 == was.next_stamp_spec(id.0))
   require now.is_reading(id) or (now.readings.row(reading_id(id)) is none and now.has_no_pieces(id))
   require now.is_sound(reading_id(id))
 

@@ -69,7 +69,7 @@ pub fn attempt(
   claim if was.is_valid() and succeeds and result is :published(generation) {
     state.saves.row(slot) is some(next)
       and generation == next.generation
-      and generation == was.generations_used(slot) + 1
+      and generation == was.last_generation_spec(slot) + 1
       and has_newer_set_in(next, was, slot, manifest)
   }
 

@@ -420,7 +420,7 @@ proof fn complete_set_is_ready(
     is_complete(set, state, slot, manifest),
     is_held(held, state, slot, manifest)
   require next.revisions() == save.revisions_of(set), has_stamps_of(next, held)
-  require next.generation == state.generations_used(slot) + 1
+  require next.generation == state.last_generation_spec(slot) + 1
   claim history.is_ready_for(state, slot, next) and has_no_earlier_file(next, state, slot)
 
   prove every name, header in set { next.revision_of(name) == header.revision }
@@ -480,7 +480,7 @@ proof fn best_set_makes_right_save(
     search.best_set(files) is :found(found) and identical(found, best)
   require is_complete(best, state, slot, manifest), would_replace(best, state.saves.row(slot))
   require next.revisions() == save.revisions_of(best), has_stamps_of(next, held)
-  require next.generation == state.generations_used(slot) + 1
+  require next.generation == state.last_generation_spec(slot) + 1
   claim is_right_save(next, state, slot, manifest)
 
   complete_set_is_ready(state, slot, manifest, held, best, next)

@@ -6,8 +6,7 @@ pub type Progress =
   | whole                     // Every piece arrived, and together they have the announced digest.
   | torn                      // The file changed while it was read, so its pieces were dropped.
 
-// Tells apart the uploads of one revision of a file, which a game may write again with other
-// contents. It's `State.next_stamp` as the upload began.
+// Tells apart the uploads of one revision of a file. stamps.stet explains how.
 pub type Stamp = Int where it >= 0
 
 pub data Reading { header: Header, progress: Progress, stamp: Stamp = 0 }

@@ -26,7 +26,7 @@ pub fn go_back(
 
   // **Any kept save can be restored,** and only the published one gives CURRENT.
   claim if was.is_valid() and current == was.generation(slot) {
-    succeeds == (was.kept_row(slot, generation) is not none)
+    succeeds == (was.kept_save_spec(slot, generation) is not none)
   }
 
   claim if succeeds {
@@ -68,8 +68,7 @@ pub fn go_back(
   spec dropped = state
 
   if generation == current {
-    // There's no new save to move the stamp past those that are now in the trash.
-    state.abandonments.put(slot, state.times_abandoned(slot) + 1)
+    state.count_abandonment(slot)
     prove state.keeps_integrity(was) by {
       if was.is_valid() { abandoning_keeps_integrity(state, dropped, was, slot) }
     }
@@ -104,7 +103,7 @@ proof fn abandoning_keeps_integrity(now: State, dropped: State, was: State, slot
   require was.is_valid(), trash.has_dropped_unpublished(dropped, was, slot)
   require identical(now, State { ..dropped, abandonments: now.abandonments })
   require every other: SlotId {
-    now.stamp_in_use(other) == dropped.stamp_in_use(other) + if other == slot { 1 } else { 0 }
+    now.next_stamp_spec(other) == dropped.next_stamp_spec(other) + if other == slot { 1 } else { 0 }
   }
 
   claim now.keeps_integrity(was)

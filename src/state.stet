@@ -1,5 +1,5 @@
 // The stored data, and the rules that every change to it has to follow.
-part integrity
+part integrity, stamps
 
 import server/saved_state
 import server/store
@@ -7,7 +7,10 @@ import ./file { FileSize, Header, Name, Revision }
 import ./reading { Reading, Stamp }
 import ./save { Save, Version }
 
-pub const max_kept_saves = 10  // in one slot, counting the published one
+// In one slot, counting the published one. The claims say 10 outright, since that's what players
+// are promised. If they used this constant, a slip here would change the promise too, and still be
+// proved.
+pub const max_kept_saves = 10
 
 // A slot is where a player keeps one game's saves. Every key begins with one, so players share no
 // rows.
@@ -27,10 +30,6 @@ pub fn saved_id(slot: SlotId, name: Name, version: Version) -> FileId {
 pub fn reading_id(id: FileId) -> ReadingId { (id.0, id.1, id.2) }
 
 pub fn piece_id(id: FileId, number: Int) -> PieceId { (id.0, id.1, id.2, id.3, number) }
-
-// All that's remembered of the slots that were deleted under one name, so that the next game there
-// reuses none of their generations or stamps.
-pub data Deleted { times: Int, last_generation: Int }
 
 pub data ReadingIndexes { bytes: store.Index<SlotId> }
 
@@ -60,9 +59,8 @@ pub type State {
   // The files that nothing has any more, until their pieces have been removed.
   pub trash: store.Table<FileId, FileSize, store.OnDisk> = store.Table(),
 
+  // All that's left of a deleted slot once its trash is freed. stamps.stet says what they're for.
   pub deleted: store.Table<SlotId, Deleted, store.OnDisk> = store.Table(),
-
-  // How many times the published save itself has been restored, under each slot name.
   pub abandonments: store.Table<SlotId, Int, store.OnDisk> = store.Table(),
 }
 
@@ -166,35 +164,6 @@ pub fn State.generation(self, slot: SlotId) -> Int {
   @saves.read(slot, published => published.generation) else 0
 }
 
-// The latest generation under the slot's name, even if it was deleted, or 0 if there has been none.
-pub fn State.last_generation(self, slot: SlotId) -> Int {
-  claim result == @generations_used(slot)
-
-  @saves.read(slot, published => published.generation)
-    else @deleted.get(slot)?.last_generation
-    else 0
-}
-
-pub fn State.times_deleted(self, slot: SlotId) -> Int {
-  claim result == (@deleted.row(slot)?.times else 0)
-
-  @deleted.get(slot)?.times else 0
-}
-
-pub fn State.times_abandoned(self, slot: SlotId) -> Int {
-  claim result == (@abandonments.row(slot) else 0)
-
-  @abandonments.get(slot) else 0
-}
-
-// It goes up with each save, deletion and abandonment, so a new upload is never taken for a file
-// that one of those has set aside or put in the trash.
-pub fn State.next_stamp(self, slot: SlotId) -> Int {
-  claim result == @stamp_in_use(slot)
-
-  @last_generation(slot) + @times_deleted(slot) + @times_abandoned(slot)
-}
-
 pub fn State.published_revision(self, slot: SlotId, name: Name) -> Revision? {
   try @saves.read(slot, published => published.revision_of(name))
 }
@@ -211,7 +180,7 @@ pub fn State.is_kept_file(self, id: FileId) -> Bool {
 }
 
 pub fn State.kept_save(self, slot: SlotId, generation: Int) -> Save? {
-  claim identical(result, @kept_row(slot, generation))
+  claim identical(result, @kept_save_spec(slot, generation))
 
   if generation == @generation(slot) {
     @saves.get(slot)
