@@ -1,4 +1,5 @@
-import ./samples { sample, slot, upload_all }
+import ./samples { sample, slot }
+import ./steps { upload_all }
 import ./trash
 
 test "nothing is stored for deleting a name that isn't in use" {

@@ -4,8 +4,9 @@ import random
 import ./file { Name }
 import ./publish { Given, Manifest }
 import ./restore
-import ./samples { clean_up, noon, published_files, Sample, sample, slot, try_publish, upload_all }
+import ./samples { noon, Sample, sample, slot }
 import ./state { State }
+import ./steps { publish_and_clean_up, published_files, upload_all }
 import ./upload
 
 const names: List<Name> = ["bag", "map", "party"]
@@ -36,7 +37,7 @@ fn random_manifest(edit rng: random.Rng, device: Int) -> Manifest {
 
 // Returns the kind of reply.
 fn publish_as(edit state: State, device: Int, manifest: Manifest) -> Text {
-  outcome = try_publish(edit state, manifest) catch reason { return reason.name }
+  outcome = publish_and_clean_up(edit state, manifest) catch reason { return reason.name }
   if outcome is :reread(_, _) { return "reread" }
 
   for name, header in published_files(state) else panic("a save is published") {
@@ -44,9 +45,7 @@ fn publish_as(edit state: State, device: Int, manifest: Manifest) -> Text {
     expect manifest[name] is some(given) and given.digests.has(header.digest)
   }
 
-  if outcome is :current(_) { return "current" }
-  clean_up(edit state)
-  "published"
+  if outcome is :current(_) { "current" } else { "published" }
 }
 
 test "whatever another device sends or publishes, a save with hashes has only the sender's files" {

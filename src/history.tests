@@ -1,12 +1,12 @@
 import ./file { Header }
-import ./samples { bare, clean_up, Sample, sample, slot, try_publish, upload_all }
+import ./samples { bare, Sample, sample, slot }
 import ./state { Deleted }
+import ./steps { publish_and_clean_up, try_publish, upload_all }
 import ./upload
 
 fn play(edit state: State, game_files: [Sample]) {
   upload_all(edit state, game_files)
-  expect try_publish(edit state, bare(game_files.map(each => each.name))) is :published(_)
-  clean_up(edit state)
+  expect publish_and_clean_up(edit state, bare(game_files.map(each => each.name))) is :published(_)
 }
 
 // The revision of each piece that's stored of this file.

@@ -1,12 +1,10 @@
 // An uploader often reads a revision that's higher than any that the game reaches. What the server
 // publishes and asks for is compared with what the game really saved.
 import random
-import ./pruning
 import ./publish { Given, Manifest, Outcome }
-import ./samples {
-  files_of, published_files, remove_all, Sample, sample, slot, try_publish, upload_all,
-}
+import ./samples { files_of, Sample, sample, slot }
 import ./state { State }
+import ./steps { publish_and_clean_up, published_files, upload_all }
 import ./upload { Piece }
 
 const last_moment = 5
@@ -45,9 +43,8 @@ fn send_somehow(edit state: State, edit rng: random.Rng, game_file: Sample) {
 fn publish_giving_revisions(edit state: State, files: [Sample]) -> Outcome {
   manifest: Manifest =
     Map.of(files, each => (each.name, some(Given { revision: each.header.revision })))
-  outcome = try_publish(edit state, manifest)
+  outcome = publish_and_clean_up(edit state, manifest)
   if outcome is :published(_) {
-    remove_all(edit state, pruning.list_superseded(state, slot))
     for each in files {
       expect state.published_revision(slot, each.name) is some(at) and at <= each.header.revision
     }

@@ -2,12 +2,12 @@
 // are shuffled at random, and what the server publishes is compared with what the game really
 // saved.
 import random
-import server/saved_state
 import ./file { Name }
 import ./pruning
-import ./rejection { Rejection }
-import ./samples { bare, files_of, published_files, remove_all, Sample, sample, slot, try_publish }
+import ./publish { Outcome }
+import ./samples { bare, files_of, Sample, sample, slot }
 import ./state { State }
+import ./steps { change, published_files, remove_all, try_publish }
 import ./upload { Piece }
 
 const size = file.piece_size + 30  // two pieces
@@ -53,16 +53,6 @@ fn Game.write(edit self) {
   }
 }
 
-// Makes a change as the store does, and expects it to keep the stored rules.
-fn change<T: Copy + Owned>(edit state: State, apply: fn(edit State) -> T fails Rejection) -> T? {
-  var draft = copy state, tx = saved_state.fake_tx("", Moment.epoch())
-  result = apply(edit draft) catch _ { return none }
-  saved_state.run_rules(state, draft, edit tx)
-  expect tx.broken_rule is none
-  state = draft
-  result
-}
-
 // Step 0 announces the file, and steps 1 and 2 send its pieces. Returns whether it's now torn.
 fn read(edit state: State, game: Game, name: Name, step: Int) -> Bool {
   OnDisk { label, pieces } = game.disk.get(name) else return false
@@ -71,9 +61,15 @@ fn read(edit state: State, game: Game, name: Name, step: Int) -> Bool {
     number = step - 1
     piece = Piece { file: name, revision: label.header.revision, number, bytes: pieces[number] }
     upload.add_piece(edit draft, slot, piece)
-  })
+  }) catch _ {
+    return false
+  }
 
   progress == :torn
+}
+
+fn publish_folder(edit state: State, game: Game) -> Outcome {
+  change(edit state, draft => try_publish(edit draft, bare(game.disk.keys())))
 }
 
 // Returns which of the game's moments is published, or 0 if none is. Each of that moment's files
@@ -105,12 +101,16 @@ test "whenever the game writes, only its real moments are published, and its las
       match rng.below(100) {
         0..=2 => if game.pending.is_empty() { game.begin_save(edit rng) }
         3..=29 => game.write()
-        30 => _ =
-          change(edit state, draft => remove_all(edit draft, pruning.list_unpublished(draft, slot)))
-        31 => _ =
-          change(edit state, draft => remove_all(edit draft, pruning.list_superseded(draft, slot)))
+        30 => change(
+          edit state,
+          draft => remove_all(edit draft, pruning.list_unpublished(draft, slot)),
+        )
+        31 => change(
+          edit state,
+          draft => remove_all(edit draft, pruning.list_superseded(draft, slot)),
+        )
         32..=40 => {
-          _ = change(edit state, draft => try_publish(edit draft, bare(game.disk.keys())))
+          _ = publish_folder(edit state, game) catch _ {}
           now = published_moment(state, game)
           expect now >= moment
           if now > moment { publications += 1 }
@@ -149,11 +149,10 @@ fn catch_up(edit state: State, game: Game) {
       for step in 0..3 { expect not read(edit state, game, name, step) }
     }
 
-    match change(edit state, draft => try_publish(edit draft, bare(game.disk.keys()))) {
-      some(:current(_)) => return
-      some(:published(_)) => asked = []
-      some(:reread(files, _)) => asked = files.map(each => each.file)
-      none => panic("the last moment was rejected")
+    match publish_folder(edit state, game) {
+      :current(_) => return
+      :published(_) => asked = []
+      :reread(files, _) => asked = files.map(each => each.file)
     }
   }
 }

@@ -1,5 +1,6 @@
 import ./file
-import ./samples { bare, remove_all, sample, slot, try_publish, upload_all }
+import ./samples { bare, sample, slot }
+import ./steps { remove_all, try_publish, upload_all }
 import ./upload
 
 test "a save supersedes earlier revisions and the files that it leaves out" {

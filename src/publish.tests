@@ -1,7 +1,6 @@
 import ./pruning
-import ./samples {
-  bare, files_of, giving, published_files, remove_all, sample, slot, try_publish, upload_all,
-}
+import ./samples { bare, files_of, giving, sample, slot }
+import ./steps { published_files, remove_all, try_publish, upload_all }
 import ./upload
 
 test "files that disagree are published once the one that's behind has been read again" {

@@ -2,7 +2,8 @@ import ./file { Header }
 import ./pruning
 import ./reading { Reading }
 import ./reread { Reread }
-import ./samples { bare, giving, remove_all, Sample, sample, slot, try_publish, upload_all }
+import ./samples { bare, giving, Sample, sample, slot }
+import ./steps { remove_all, try_publish, upload_all }
 import ./upload
 
 fn revisions_held(state: State, name: Name) -> List<Int> {

@@ -1,13 +1,13 @@
 // Random uploads, PUBLISHes, DISCARDs, RESTOREs and DELETEs are compared with a plain model, which
 // keeps a whole copy of every save. The same few revisions keep coming back with other contents.
 import random
-import server/saved_state
 import ./deletion
 import ./file { Name }
 import ./pruning
 import ./publish { Given, Manifest }
-import ./samples { noon, remove_all, Sample, sample, slot, upload_all }
+import ./samples { noon, Sample, sample, slot }
 import ./state { saved_id }
+import ./steps { change, empty_trash, remove_all, upload_all }
 import ./trash
 
 // No file here expects anything, and every upload is whole.
@@ -113,14 +113,9 @@ fn Model.delete(edit self, current: Int) -> Text {
   "ok"
 }
 
-// Makes a change as the store does, and expects it to keep the stored rules.
-fn change(edit state: State, apply: fn(edit State) -> Text fails Rejection) -> Text {
-  var draft = copy state, tx = saved_state.fake_tx("", noon)
-  reply = apply(edit draft) catch reason { return reason.name }
-  saved_state.run_rules(state, draft, edit tx)
-  expect tx.broken_rule is none
-  state = draft
-  reply
+// Makes the change, and returns the kind of reply that it gets, as the model words it.
+fn reply_to(edit state: State, apply: fn(edit State) -> Text fails Rejection) -> Text {
+  change(edit state, apply) catch reason { reason.name }
 }
 
 fn outcome_name(outcome: publish.Outcome) -> Text {
@@ -156,7 +151,7 @@ fn take_random_step(edit state: State, edit model: Model, edit rng: random.Rng) 
   match rng.below(16) {
     0..=7 => {
       sent = sample(names[rng.below(3)], rng.below(6)).with_text(texts[rng.below(3)])
-      expect model.upload(sent) == change(edit state, draft => {
+      expect model.upload(sent) == reply_to(edit state, draft => {
         upload_all(edit draft, [sent])
         "ok"
       })
@@ -164,7 +159,7 @@ fn take_random_step(edit state: State, edit model: Model, edit rng: random.Rng) 
     8..=11 => {
       listed = names.filter(name => name == "bag" or rng.below(3) > 0)
       manifest = random_manifest(listed, edit rng)
-      reply = change(edit state, draft => {
+      reply = reply_to(edit state, draft => {
         outcome_name(publish.attempt(edit draft, slot, current, manifest, noon))
       })
 
@@ -173,7 +168,7 @@ fn take_random_step(edit state: State, edit model: Model, edit rng: random.Rng) 
     }
     12..=13 => {
       generation = max(model.saves.size + 1 - rng.below(13), 0)
-      expect model.restore(current, generation) == change(edit state, draft => {
+      expect model.restore(current, generation) == reply_to(edit state, draft => {
         match go_back(edit draft, slot, current, generation, noon) {
           :published(_) => "published"
           :current(_) => "current"
@@ -186,10 +181,7 @@ fn take_random_step(edit state: State, edit model: Model, edit rng: random.Rng) 
     }
 
     // The trash may stay for a while, as it does after a crash.
-    else => _ = change(edit state, draft => {
-      trash.free_batch(edit draft, slot)
-      ""
-    })
+    else => change(edit state, draft => trash.free_batch(edit draft, slot))
   }
 }
 
@@ -210,7 +202,7 @@ fn expect_same_saves(state: State, model: Model) {
 
 // Once the trash is gone, all that's stored belongs to a kept save or an unpublished revision.
 fn expect_nothing_left_over(take state: State, model: Model) {
-  while trash.has_any(state, slot) { trash.free_batch(edit state, slot) }
+  empty_trash(edit state)
 
   kept = history.kept_saves(state, slot)
   ids = Set.of(
@@ -249,7 +241,7 @@ test "whenever the slot is deleted, the next game has nothing of the last, and n
       if rng.below(if seed % 2 == 0 { 10 } else { 150 }) == 0 {
         current = random_current(model, edit rng)
         size = history.kept_saves(state, slot).size
-        reply = change(edit state, draft => {
+        reply = reply_to(edit state, draft => {
           deletion.delete_slot(edit draft, slot, current)
           "ok"
         })

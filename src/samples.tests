@@ -2,10 +2,8 @@
 import codec
 import sha256
 import ./file { Header, Name, Revision }
-import ./pruning
 import ./publish { Given, Manifest }
-import ./state { saved_id, SlotId, State }
-import ./trash
+import ./state { SlotId }
 import ./upload { Piece }
 
 pub const slot = SlotId { player: "ann", name: "quest" }
@@ -53,12 +51,6 @@ pub fn files_of(game_files: [Sample]) -> Map<Name, Header> {
   Map.of(game_files, each => (each.name, each.header))
 }
 
-// The published save's files, with the headers that a download would send.
-pub fn published_files(state: State) -> Map<Name, Header>? {
-  files = (try state.saves.get(slot)).files
-  Map.of_pairs(files.map((name, version) => (name, state.header(saved_id(slot, name, version)))))
-}
-
 // The header as it's written in a FILE line.
 pub fn Sample.description(self) -> Text {
   expects = @header.expects.map((name, revision) => " {name}={revision}").join("")
@@ -85,31 +77,4 @@ pub fn Sample.requests(self) -> List<u8> {
   for number in @header.piece_numbers() { requests.extend(piece_request(@piece(number))) }
 
   requests
-}
-
-pub fn upload_all(edit state: State, game_files: [Sample]) {
-  for each in game_files {
-    _ = upload.announce(edit state, slot, each.name, each.header)
-    for number in each.header.piece_numbers() {
-      _ = upload.add_piece(edit state, slot, each.piece(number))
-    }
-  }
-}
-
-// A PUBLISH without `@current`, and without the cleanup that follows one.
-pub fn try_publish(edit state: State, manifest: Manifest) -> publish.Outcome {
-  publish.attempt(edit state, slot, none, manifest, noon)
-}
-
-pub fn remove_all(edit state: State, listed: [pruning.Listed], from: SlotId = slot) {
-  var done = 0
-  while done < listed.size {
-    done += pruning.remove_batch(edit state, from, listed[done..])
-  }
-}
-
-// What follows a PUBLISH that has published a save.
-pub fn clean_up(edit state: State) {
-  remove_all(edit state, pruning.list_superseded(state, slot))
-  while trash.has_any(state, slot) { trash.free_batch(edit state, slot) }
 }

@@ -1,7 +1,8 @@
 // These tests break each rule in `State.rules` on purpose, which no request does.
 import ./deletion
 import ./restore
-import ./samples { bare, files_of, noon, sample, slot, try_publish, upload_all }
+import ./samples { bare, files_of, noon, sample, slot }
+import ./steps { keeps_rules, try_publish, upload_all }
 
 // Returns whether the rules allow this edit, when revision 2 of the party is published and
 // revision 3 has arrived. Their stamps are 0 and 1.
@@ -11,10 +12,9 @@ fn is_allowed<E>(make_edit: fn(edit State) fails E) -> Bool {
   _ = try_publish(edit before, bare(["party"]))
   upload_all(edit before, [sample("party", 3)])
 
-  var after = copy before, tx = saved_state.fake_tx("", Moment.epoch())
+  var after = copy before
   make_edit(edit after)
-  saved_state.run_rules(before, after, edit tx)
-  tx.broken_rule is none
+  keeps_rules(before, after)
 }
 
 fn put_save(edit state: State, revision: Revision, stamp: Stamp = 1) {
@@ -53,15 +53,14 @@ test "an earlier save may come back, but not with another header" {
     _ = try_publish(edit before, bare(["party"]))
   }
 
-  var after = copy before, tx = saved_state.fake_tx("", Moment.epoch())
+  var after = copy before
   _ = restore.go_back(edit after, slot, 2, 1, noon)
   is_altered = each(false, true)
   if is_altered {
     _ = after.readings.update((slot, "party", 1), held => { held.header.size -= 1 })
   }
 
-  saved_state.run_rules(before, after, edit tx)
-  expect (tx.broken_rule is none) == not is_altered
+  expect keeps_rules(before, after) == not is_altered
 }
 
 test "a save can't be stored if its readings expect something else" {

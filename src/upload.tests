@@ -1,4 +1,5 @@
-import ./samples { bare, Sample, sample, slot, try_publish, upload_all }
+import ./samples { bare, Sample, sample, slot }
+import ./steps { try_publish, upload_all }
 
 const three_pieces = 2 * file.piece_size + 10
 
