@@ -1,12 +1,16 @@
-// Random uploads, PUBLISHes, DISCARDs, RESTOREs and DELETEs are compared with a plain model, which
-// keeps a whole copy of every save. The same few revisions keep coming back with other contents.
+// Random uploads, PUBLISHes, DISCARDs, RESTOREs and DELETEs are compared with a plain model of a
+// whole slot, which keeps a copy of every save. The same few revisions keep coming back with other
+// contents.
 import random
 import ./deletion
 import ./file { Name }
+import ./history
 import ./pruning
 import ./publish { Given, Manifest }
+import ./rejection { Rejection }
+import ./restore
 import ./samples { noon, Sample, sample, slot }
-import ./state { saved_id }
+import ./state { saved_id, State }
 import ./steps { change, empty_trash, remove_all, upload_all }
 import ./trash
 
@@ -169,7 +173,7 @@ fn take_random_step(edit state: State, edit model: Model, edit rng: random.Rng) 
     12..=13 => {
       generation = max(model.saves.size + 1 - rng.below(13), 0)
       expect model.restore(current, generation) == reply_to(edit state, draft => {
-        match go_back(edit draft, slot, current, generation, noon) {
+        match restore.go_back(edit draft, slot, current, generation, noon) {
           :published(_) => "published"
           :current(_) => "current"
         }
@@ -183,6 +187,19 @@ fn take_random_step(edit state: State, edit model: Model, edit rng: random.Rng) 
     // The trash may stay for a while, as it does after a crash.
     else => change(edit state, draft => trash.free_batch(edit draft, slot))
   }
+}
+
+// Returns how many kept saves it deleted, or none if it was refused.
+fn try_deleting(edit state: State, edit model: Model, edit rng: random.Rng) -> Int? {
+  current = random_current(model, edit rng)
+  size = history.kept_saves(state, slot).size
+  reply = reply_to(edit state, draft => {
+    deletion.delete_slot(edit draft, slot, current)
+    "ok"
+  })
+
+  expect reply == model.delete(current)
+  if reply == "ok" { size } else { none }
 }
 
 fn expect_same_saves(state: State, model: Model) {
@@ -215,48 +232,37 @@ fn expect_nothing_left_over(take state: State, model: Model) {
       + model.unpublished.count(each => each.header.size > 0)
 }
 
-test "whatever is uploaded, discarded or restored, the last ten saves are those that were published" {
-  set_time_limit(120s)
-  var long_histories = 0
-  for seed in 0..20 {
-    var rng = random.new(seed), state = State {}, model = Model {}
-    for step in 0..300 {
+// What a run reached, so that a test can tell that it tried enough.
+type Reached { saves: Int, deleted_sizes: List<Int> }
+
+// Takes random steps in the State and in the model, and compares them after each. If there's a
+// `deletes_one_in`, about that share of the steps are DELETEs.
+fn compare_with_model(seed: Int, deletes_one_in: Int?) -> Reached {
+  var rng = random.new(seed), state = State {}, model = Model {}, deleted_sizes = List<Int>()
+  for step in 0..300 {
+    if deletes_one_in is some(odds) and rng.below(odds) == 0 {
+      if try_deleting(edit state, edit model, edit rng) is some(size) { deleted_sizes.push(size) }
+    } else {
       take_random_step(edit state, edit model, edit rng)
-      expect_same_saves(state, model)
-      if step % 10 == 9 { expect_nothing_left_over(copy state, model) }
     }
 
-    if model.saves.size > 20 { long_histories += 1 }
+    expect_same_saves(state, model)
+    expect state.slots.size() == min(state.saves.size() + model.unpublished.size, 1)
+    if step % 10 == 9 { expect_nothing_left_over(copy state, model) }
   }
 
-  expect long_histories > 10
+  Reached { saves: model.saves.size, deleted_sizes }
+}
+
+test "whatever is uploaded, discarded or restored, the last ten saves are those that were published" {
+  set_time_limit(120s)
+  runs = List.filled_by(20, seed => compare_with_model(seed, deletes_one_in: none))
+  expect runs.count(run => run.saves > 20) > 10
 }
 
 test "whenever the slot is deleted, the next game has nothing of the last, and nothing is left over" {
   set_time_limit(120s)
-  var deleted_sizes = Set<Int>()
-  for seed in 0..20 {
-    var rng = random.new(seed), state = State {}, model = Model {}
-    for step in 0..300 {
-      if rng.below(if seed % 2 == 0 { 10 } else { 150 }) == 0 {
-        current = random_current(model, edit rng)
-        size = history.kept_saves(state, slot).size
-        reply = reply_to(edit state, draft => {
-          deletion.delete_slot(edit draft, slot, current)
-          "ok"
-        })
-
-        expect reply == model.delete(current)
-        if reply == "ok" { deleted_sizes.add(size) }
-      } else {
-        take_random_step(edit state, edit model, edit rng)
-      }
-
-      expect_same_saves(state, model)
-      expect state.slots.size() == min(state.saves.size() + model.unpublished.size, 1)
-      if step % 10 == 9 { expect_nothing_left_over(copy state, model) }
-    }
-  }
-
+  runs = List.filled_by(20, seed => compare_with_model(seed, deletes_one_in: [10, 150][seed % 2]))
+  deleted_sizes = runs.flat_map(run => run.deleted_sizes)
   expect [0, 1, 10].all(size => deleted_sizes.has(size))
 }
