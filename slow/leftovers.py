@@ -8,14 +8,13 @@ import pathlib
 import sys
 
 sys.path.append(str(pathlib.Path(__file__).parent.with_name("test")))
-from harness import PIECE_SIZE, Client, start_server, upload_moment, wait_until_stored_is_under
+from harness import PIECE_SIZE, Client, Server, upload_moment, wait_until_stored_is_under
 
 NAMES = ["a", "b", "c", "d"]
 SIZE = 16 << 20
 TOWN = f"FILE other town 2 {PIECE_SIZE + 1} {hashlib.sha256(bytes(PIECE_SIZE + 1)).hexdigest()}"
 
-server = start_server()
-try:
+with Server() as server:
     client = Client()
     other = upload_moment(client, "other", ["town"], 1, 100)
     assert client.publish("other", ["town"]) == "PUBLISHED 1"
@@ -31,15 +30,10 @@ try:
     while watcher.ask("HISTORY heavy") == "HISTORY 10":
         for _ in range(10):
             watcher.line()
-    server.kill()
-    server.wait()
-
-    server = start_server()
+    server.crash_and_restart()
     wait_until_stored_is_under(SIZE)
 
     client = Client()
     assert client.ask("HISTORY heavy") == "HISTORY 0"
     assert client.download("other") == other
     assert client.ask(TOWN) == "SEND 1"
-finally:
-    server.kill()

@@ -10,17 +10,39 @@ import time
 PIECE_SIZE = 64 << 10
 PLAYERS = [f"player-{i}" for i in range(50)]
 PORT = int(os.environ["PORT"])
+SLOW_SECONDS = 0.25
 
 
-def start_server():
-    tokens = ",".join(f"{player}:token-for-the-{player}" for player in PLAYERS)
-    server = subprocess.Popen(
-        [os.environ["PROGRAM"], "--listen", f"127.0.0.1:{PORT}"],
-        env={**os.environ, "TOKENS": tokens, "STET_MEMORY": "384M"},
-        stdout=subprocess.PIPE,
-    )
-    assert server.stdout.readline().startswith(b"listening")
-    return server
+# Runs the built server for the length of a `with`, in the current folder.
+class Server:
+    def __enter__(self):
+        self.start()
+        return self
+
+    def __exit__(self, *_):
+        self.kill()
+
+    def start(self):
+        tokens = ",".join(f"{player}:token-for-the-{player}" for player in PLAYERS)
+        self.process = subprocess.Popen(
+            [os.environ["PROGRAM"], "--listen", f"127.0.0.1:{PORT}"],
+            env={**os.environ, "TOKENS": tokens, "STET_MEMORY": "384M"},
+            stdout=subprocess.PIPE,
+        )
+        assert self.process.stdout.readline().startswith(b"listening")
+
+    def kill(self):
+        self.process.kill()
+        self.process.wait()
+
+    def crash_and_restart(self):
+        self.kill()
+        self.start()
+
+    # Sends SIGTERM, and returns the exit code.
+    def stop(self):
+        self.process.terminate()
+        return self.process.wait(10)
 
 
 # The store holds some of the disk in reserve, in a file called room.
@@ -49,9 +71,14 @@ class Client:
     def line(self):
         return self.replies.readline().decode().rstrip("\n")
 
+    # Returns the reply's first line. A slow one is printed, to show what the largest requests cost.
     def ask(self, request, body=b""):
+        started = time.monotonic()
         self.socket.sendall(f"{request}\n".encode() + body)
-        return self.line()
+        reply = self.line()
+        if (seconds := time.monotonic() - started) > SLOW_SECONDS:
+            print(f"{' '.join(request.split()[:2])} gave {reply[:40]} in {seconds:.2f} s")
+        return reply
 
     def upload(self, slot, name, revision, contents, expects):
         digest = hashlib.sha256(contents).hexdigest()
@@ -63,24 +90,8 @@ class Client:
             reply = self.ask(f"PIECE {slot} {name} {revision} {number} {len(piece)}", piece)
         assert reply == "WHOLE", reply
 
-    def publish(self, slot, names):
-        started = time.monotonic()
-        reply = self.ask(f"PUBLISH {slot} {' '.join(names)}")
-        if len(names) > 2:
-            print(f"{slot}: {reply} in {time.monotonic() - started:.2f} s")
-        return reply
-
-    def restore(self, slot, current, generation):
-        started = time.monotonic()
-        reply = self.ask(f"RESTORE {slot} @{current} {generation}")
-        print(f"{slot}: RESTORE gave {reply} in {time.monotonic() - started:.2f} s")
-        return reply
-
-    def delete(self, slot, current):
-        started = time.monotonic()
-        reply = self.ask(f"DELETE {slot} @{current}")
-        print(f"{slot}: DELETE gave {reply} in {time.monotonic() - started:.2f} s")
-        return reply
+    def publish(self, slot, words):
+        return self.ask(f"PUBLISH {slot} {' '.join(words)}")
 
     # Returns each file's revision and contents.
     def download(self, slot, generation=""):

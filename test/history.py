@@ -3,7 +3,7 @@
 # to the earliest, in less memory than those saves take.
 import hashlib
 
-from harness import Client, start_server, upload_moment
+from harness import Client, Server, upload_moment
 
 NAMES = ["a", "b", "c", "d"]
 SIZE = 16 << 20
@@ -13,8 +13,7 @@ def digests(files):
     return {name: (at, hashlib.sha256(contents).digest()) for name, (at, contents) in files.items()}
 
 
-server = start_server()
-try:
+with Server() as server:
     client = Client()
     saves = {}
     for generation in range(1, 11):
@@ -26,15 +25,11 @@ try:
             assert client.ask(f"FILE heavy {name} {revision} {SIZE} {'0' * 64}").startswith("SEND")
     assert client.ask(f"FILE heavy extra 1 1 {'0' * 64}") == "ERR full"
 
-    assert client.restore("heavy", 10, 1) == "PUBLISHED 11"
+    assert client.ask("RESTORE heavy @10 1") == "PUBLISHED 11"
     saves[11] = saves.pop(1)
 
-    server.kill()
-    server.wait()
-    server = start_server()
+    server.crash_and_restart()
     client = Client()
     assert client.ask("DOWNLOAD heavy 1") == "ERR not_kept"
     for generation, files in saves.items():
         assert digests(client.download("heavy", generation)) == files
-finally:
-    server.kill()

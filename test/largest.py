@@ -3,7 +3,7 @@
 # in less memory than one full slot holds.
 from concurrent.futures import ThreadPoolExecutor
 
-from harness import PLAYERS, Client, fill_and_publish, start_server, upload_moment
+from harness import PLAYERS, Client, Server, fill_and_publish, upload_moment
 
 
 def play(player):
@@ -14,18 +14,12 @@ def play(player):
         assert client.download("quest") == files
 
 
-server = start_server()
-try:
+with Server() as server:
     heavy = fill_and_publish("heavy", ["a", "b", "c", "d"], 16 << 20)
     with ThreadPoolExecutor(len(PLAYERS)) as pool:
         list(pool.map(play, PLAYERS))
 
-    server.kill()
-    server.wait()
-    server = start_server()
+    server.crash_and_restart()
     assert Client().download("heavy") == heavy
 
-    server.terminate()
-    assert server.wait(10) == 0
-finally:
-    server.kill()
+    assert server.stop() == 0

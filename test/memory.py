@@ -1,7 +1,7 @@
 #!/usr/bin/env python3
 # One player fills every slot with the widest save, and stalls many downloads of it. That has to
 # leave enough memory for another player to publish and download one.
-from harness import PLAYERS, Client, start_server, upload_moment
+from harness import PLAYERS, Client, Server, upload_moment
 
 NAMES = [f"{i:064}" for i in range(256)]
 
@@ -12,8 +12,7 @@ def publish_widest(client, slot, size):
     return files
 
 
-server = start_server()
-try:
+with Server():
     greedy = Client(PLAYERS[0])
     publish_widest(greedy, "stalled", 50_000)  # This is more than a socket's buffers hold.
     for i in range(31):
@@ -26,5 +25,3 @@ try:
     other = Client(PLAYERS[1])
     files = publish_widest(other, "quest", 100)
     assert other.download("quest") == files
-finally:
-    server.kill()

@@ -3,7 +3,7 @@
 import random
 import string
 
-from harness import PLAYERS, Client, start_server
+from harness import PLAYERS, Client, Server
 from uploader import GameFile, Uploader
 
 MIB = 1 << 20
@@ -69,7 +69,7 @@ def keeping_a_save_that_parted_earlier_mixes_nothing(client):
     assert "different copy" in laptop.run()
     assert is_published(client, desk.folder)
 
-    assert client.restore("q", 2, 1) == "PUBLISHED 3"
+    assert client.ask("RESTORE q @2 1") == "PUBLISHED 3"
     laptop.keep_own_save()
     assert laptop.run() is None
     assert is_published(client, laptop.folder)
@@ -214,9 +214,6 @@ def whatever_is_in_the_folder_it_is_published_or_the_player_is_told(client):
             assert told or is_published(client, uploader.folder, uploader.slot), f"seed {seed}"
 
 
-server = start_server()
-try:
+with Server():
     for i, check in enumerate(CASES):
         check(Client(PLAYERS[i]))
-finally:
-    server.kill()

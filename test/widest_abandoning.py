@@ -3,20 +3,19 @@
 # revisions are then sent again with other contents, and published by the longest PUBLISH.
 import hashlib
 
-from harness import Client, start_server, upload_moment
+from harness import Client, Server, upload_moment
 
 NAMES = [f"{i:064}" for i in range(256)]
 FIRST = 2**63 - 9
 
-server = start_server()
-try:
+with Server():
     client = Client()
     upload_moment(client, "wide", NAMES, FIRST, 100)
     assert client.publish("wide", NAMES) == "PUBLISHED 1"
     for i in range(1, 9):
         upload_moment(client, "wide", NAMES, FIRST + i, 100)
 
-    assert client.restore("wide", 1, 1) == "CURRENT 1"
+    assert client.ask("RESTORE wide @1 1") == "CURRENT 1"
     assert client.publish("wide", NAMES) == "CURRENT 1"
 
     files = upload_moment(client, "wide", NAMES, FIRST + 8, 100)
@@ -27,5 +26,3 @@ try:
     ]
     assert client.publish("wide", words) == "PUBLISHED 2"
     assert client.download("wide") == files
-finally:
-    server.kill()
