@@ -8,10 +8,9 @@ import pathlib
 import sys
 
 sys.path.append(str(pathlib.Path(__file__).parent.with_name("test")))
+from big_slots import HEAVY
 from harness import PIECE_SIZE, Client, Server, upload_moment, wait_until_stored_is_under
 
-NAMES = ["a", "b", "c", "d"]
-SIZE = 16 << 20
 TOWN = f"FILE other town 2 {PIECE_SIZE + 1} {hashlib.sha256(bytes(PIECE_SIZE + 1)).hexdigest()}"
 
 with Server() as server:
@@ -21,9 +20,7 @@ with Server() as server:
     assert client.ask(TOWN) == "SEND 0 1"
     assert client.ask(f"PIECE other town 2 0 {PIECE_SIZE}", bytes(PIECE_SIZE)) == "MORE 1"
 
-    for revision in range(1, 11):
-        upload_moment(client, "heavy", NAMES, revision, SIZE)
-        assert client.publish("heavy", NAMES) == f"PUBLISHED {revision}"
+    HEAVY.fill(client, saves=10, unpublished=0)
 
     watcher = Client()
     client.socket.sendall(b"DELETE heavy @10\n")
@@ -31,7 +28,7 @@ with Server() as server:
         for _ in range(10):
             watcher.line()
     server.crash_and_restart()
-    wait_until_stored_is_under(SIZE)
+    wait_until_stored_is_under(HEAVY.file_size)
 
     client = Client()
     assert client.ask("HISTORY heavy") == "HISTORY 0"

@@ -109,28 +109,3 @@ def upload_moment(client, slot, names, revision, size):
         expects = {other: revision for other in names if other != name}
         client.upload(slot, name, revision, contents, expects)
     return files
-
-
-# Fills a slot with a save and eight later moments, and then publishes the last of them.
-def fill_and_publish(slot, names, size):
-    client = Client()
-    first_revision = 2**63 - 9
-    upload_moment(client, slot, names, first_revision, size)
-    assert client.publish(slot, names) == "PUBLISHED 1"
-    for revision in range(first_revision + 1, first_revision + 9):
-        files = upload_moment(client, slot, names, revision, size)
-
-    assert client.ask(f"FILE {slot} extra 1 1 {'0' * 64}") == "ERR full"
-    assert client.publish(slot, [f"{name}={first_revision}" for name in names]) == "CURRENT 1"
-
-    # No copy has these hashes, so the longest PUBLISH passes over every one.
-    wrong = f":{'0' * 64}"
-    others = [f"{name}={first_revision}{wrong * 4}" for name in names]
-    assert client.publish(slot, others) == "ERR conflict"
-
-    assert client.publish(slot, names) == "PUBLISHED 2"
-    assert client.download(slot) == files
-    hashes = {name: hashlib.sha256(contents).hexdigest() for name, (_, contents) in files.items()}
-    own = [f"{name}={revision}{wrong * 3}:{hashes[name]}" for name in names]
-    assert client.publish(slot, own) == "CURRENT 2"
-    return files

@@ -3,7 +3,8 @@
 # in less memory than one full slot holds.
 from concurrent.futures import ThreadPoolExecutor
 
-from harness import PLAYERS, Client, Server, fill_and_publish, upload_moment
+from big_slots import HEAVY, check_publish_by_revision_hash_and_name
+from harness import PLAYERS, Client, Server, upload_moment
 
 
 def play(player):
@@ -15,11 +16,14 @@ def play(player):
 
 
 with Server() as server:
-    heavy = fill_and_publish("heavy", ["a", "b", "c", "d"], 16 << 20)
+    client = Client()
+    first, *_, last = HEAVY.fill(client, saves=1, unpublished=8)
+    assert HEAVY.is_full(client)
+    check_publish_by_revision_hash_and_name(client, HEAVY, first, last)
+
     with ThreadPoolExecutor(len(PLAYERS)) as pool:
         list(pool.map(play, PLAYERS))
 
     server.crash_and_restart()
-    assert Client().download("heavy") == heavy
-
+    assert HEAVY.download(Client()) == last
     assert server.stop() == 0

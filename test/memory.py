@@ -1,14 +1,13 @@
 #!/usr/bin/env python3
 # One player fills every slot with the widest save, and stalls many downloads of it. That has to
 # leave enough memory for another player to publish and download one.
+from big_slots import MAX_REVISION, WIDE
 from harness import PLAYERS, Client, Server, upload_moment
-
-NAMES = [f"{i:064}" for i in range(256)]
 
 
 def publish_widest(client, slot, size):
-    files = upload_moment(client, slot, NAMES, 2**63 - 1, size)
-    assert client.ask(f"PUBLISH {slot} {' '.join(NAMES)}") == "PUBLISHED 1"
+    files = upload_moment(client, slot, WIDE.files, MAX_REVISION, size)
+    assert client.publish(slot, WIDE.files) == "PUBLISHED 1"
     return files
 
 

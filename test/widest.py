@@ -1,12 +1,15 @@
 #!/usr/bin/env python3
 # Fills a slot of the built server with the most files, expectations and revisions that the limits
 # allow, under the longest names.
-from harness import Client, Server, fill_and_publish
+from big_slots import WIDE, check_publish_by_revision_hash_and_name
+from harness import Client, Server
 
 with Server() as server:
-    wide = fill_and_publish("wide", [f"{i:064}" for i in range(256)], 100)
+    client = Client()
+    first, *_, last = WIDE.fill(client, saves=1, unpublished=8)
+    assert WIDE.is_full(client)
+    check_publish_by_revision_hash_and_name(client, WIDE, first, last)
 
     server.crash_and_restart()
-    assert Client().download("wide") == wide
-
+    assert WIDE.download(Client()) == last
     assert server.stop() == 0
