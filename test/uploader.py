@@ -1,4 +1,4 @@
-# The uploader that README.md describes, so that its steps can be tested. Change the two together.
+# The uploader that README.md describes, which uploader_tests.py runs. Change it along with README.md.
 import hashlib
 import re
 from collections import namedtuple

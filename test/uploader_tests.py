@@ -1,5 +1,5 @@
 #!/usr/bin/env python3
-# Runs README.md's uploader against the built server. Each case has a player of its own.
+# Tests README.md's uploader, in uploader.py, against the built server. Each case has its own player.
 import random
 import string
 
