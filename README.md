@@ -1,49 +1,64 @@
 # Saves Caught Mid Write
 
-A TCP server that collects a many-file game save while play continues. Each file carries a revision, and the revisions of other files that it expects. The server notices files that changed while they were read, and searches the revisions that it has received for a set that fits together. It publishes that save, or names the files to read again. It keeps the last ten saves, and a player can go back to any of them, or delete the whole game.
+This TCP server keeps copies of a game's saves, which are uploaded while play continues. A save is made of many files, and the game may rewrite them while an uploader is still reading, so what arrives can be a mixture of different moments.
 
-    stet build
-    TOKENS=ann:a-long-random-token tmp/main --listen 127.0.0.1:7400 --data data
+Each file therefore carries a revision, and the revisions of other files that it expects. The server notices files that changed while they were read, and searches the revisions that it has received for a set that fits together. It publishes that save, or names the files to read again. It keeps the last ten saves, and a player can go back to any of them, or delete the whole game.
 
-`TOKENS` lists `player:token` pairs, separated by commas. The protocol isn't encrypted, so put it behind a TLS tunnel on any network that you don't trust.
+## Try it
+Build the server, and start it with one player, called ann. It keeps its saves in the folder `data`, which this example expects to be new.
 
-Within a minute of starting, the server frees the disk space of any files that a crash left out of reach, such as those of a slot that was being deleted. It answers requests meanwhile.
+```sh
+stet build
+TOKENS=ann:a-long-random-token tmp/main --listen 127.0.0.1:7400 --data data
+```
 
-Data from before there was history still opens, with each slot's published save as its only kept one, at time 0. That first start rewrites every piece, which takes about 7 s a gigabyte and may double the folder's size for a while. An older build can't open the folder afterward, so take a backup first. A build from before `DELETE` can't be gone back to either. Nor can one from before `PUBLISH` took hashes, once a `RESTORE` has replied `CURRENT`.
+Once it says that it's listening, paste this into bash in another terminal. It uploads a game called `quest`, which has a bag and a party, and then downloads it. Each file is one line of five bytes, and is announced with its revision, its size, its SHA-256 and what it expects.
 
-## A session
-`>` marks what the client sends, and `<` what the server does. Each file here is one line of five bytes. The game saves again between the reading of the bag and of the party.
+```bash
+exec 3<>/dev/tcp/127.0.0.1/7400
+cat >&3 <<'END'
+AUTH a-long-random-token
+FILE quest bag 1 5 f49dbd4c4c75a26c4ad156a14b1337780d6c67a8b0a092f163f097978785d4ad party=1
+PIECE quest bag 1 0 5
+rope
+FILE quest party 2 5 c3ecf011969b7487f300a275a0d83426fac38cebd124ddedb6d4f3136c17dd7b bag=2
+PIECE quest party 2 0 5
+hp 9
+PUBLISH quest bag party
+FILE quest bag 2 5 23270be54b22b665778aec8bf7d5f473d28d99f3c8154f282d7256d49a7d3074 party=2
+PIECE quest bag 2 0 5
+lamp
+PUBLISH quest bag party
+DOWNLOAD quest
+END
+head -n 15 <&3
+```
 
-    > AUTH a-long-random-token
-    < OK ann
-    > FILE quest bag 1 5 f49dbd4c4c75a26c4ad156a14b1337780d6c67a8b0a092f163f097978785d4ad party=1
-    < SEND 0
-    > PIECE quest bag 1 0 5
-    > rope
-    < WHOLE
-    > FILE quest party 2 5 c3ecf011969b7487f300a275a0d83426fac38cebd124ddedb6d4f3136c17dd7b bag=2
-    < SEND 0
-    > PIECE quest party 2 0 5
-    > hp 9
-    < WHOLE
-    > PUBLISH quest bag party
-    < REREAD 1
-    < bag behind party
-    > FILE quest bag 2 5 23270be54b22b665778aec8bf7d5f473d28d99f3c8154f282d7256d49a7d3074 party=2
-    < SEND 0
-    > PIECE quest bag 2 0 5
-    > lamp
-    < WHOLE
-    > PUBLISH quest bag party
-    < PUBLISHED 1
-    > DOWNLOAD quest
-    < SAVE 1 2
-    < FILE bag 2 5 23270be54b22b665778aec8bf7d5f473d28d99f3c8154f282d7256d49a7d3074 party=2
-    < lamp
-    < FILE party 2 5 c3ecf011969b7487f300a275a0d83426fac38cebd124ddedb6d4f3136c17dd7b bag=2
-    < hp 9
+It prints the server's replies.
+
+```text
+OK ann
+SEND 0
+WHOLE
+SEND 0
+WHOLE
+REREAD 1
+bag behind party
+SEND 0
+WHOLE
+PUBLISHED 1
+SAVE 1 2
+FILE bag 2 5 23270be54b22b665778aec8bf7d5f473d28d99f3c8154f282d7256d49a7d3074 party=2
+lamp
+FILE party 2 5 c3ecf011969b7487f300a275a0d83426fac38cebd124ddedb6d4f3136c17dd7b bag=2
+hp 9
+```
+
+The game saved again between the reading of the bag and of the party, so the first `PUBLISH` asks for the bag to be read again. The second publishes save 1, and `DOWNLOAD` sends both of its files. Press Ctrl-C in the first terminal to stop the server.
 
 ## Going back
+In this example and the next, `>` marks what the client sends, and `<` what the server replies.
+
 Two saves later, the player wants the first one again. They download it into the game's folder, load it and play on. The game then writes revision 3 a second time, with other contents.
 
     > HISTORY quest
@@ -125,7 +140,8 @@ A line of `REREAD` is a file's name, and then `missing`, `unfinished`, `torn`, `
 
 Any request may get `ERR word`, which src/rejection.stet explains, or `ERR down` if the disk fails or is full. After `ERR down` a write may or may not have happened, and it's safe to send it again. The server closes the connection after `bad`, `denied`, `busy` and `down`.
 
-**An uploader** remembers, on its own disk, the generation that the game's folder follows from. That's the last one that it published or downloaded, or 0 in a new slot. For each file, it also keeps the last four different hashes that it has read itself since it last started, or last got `PUBLISHED` or `CURRENT`. Any from before that may be of a game that the player has since left. It goes in rounds:
+## Writing an uploader
+An uploader remembers, on its own disk, the generation that the game's folder follows from. That's the last one that it published or downloaded, or 0 in a new slot. For each file, it also keeps the last four different hashes that it has read itself since it last started, or last got `PUBLISHED` or `CURRENT`. Any from before that may be of a game that the player has since left. It goes in rounds:
 1. List the game's folder. For each file, read its revision and expectations, and hash it. Before sending any of it, check what was read against the limits below: each name, including those that a file expects, each file's size, their total, and the number of files. If the save breaks one, tell the player which, and stop until the game saves again. The published one stays.
 2. Send `FILE` for each. One that the server already has costs just that line. Read each piece that's asked for afresh, and label it with the revision that the file has just *after* that read. After `TORN` or `ERR unannounced`, leave the file for the next round.
 3. Send `PUBLISH` with that generation as `@current`, and always give each file the revision that was last read for it, and the hashes that are kept for it. Then go by the reply:
@@ -154,15 +170,23 @@ Any request may get `ERR word`, which src/rejection.stet explains, or `ERR down`
 
 **A misreading that a request doesn't pass over is taken at its word until it's replaced.** That's one at or under the true revision, one whose revision the request itself gives, or any of a bare name. If the file is given hashes, it also has to have one of them. It can be published if it arrived whole and fits, and then only a newer save or a `RESTORE` replaces it.
 
-**Limits.** A name has up to 64 ASCII letters, digits, dots, dashes and underscores, and doesn't begin with a dot. A file may take 16 MiB, and a save 64 MiB in 1 to 256 files. A player has 32 slots, and each holds 576 MiB in 2,304 revisions, counting any that were passed over. Misreadings don't give way when it's full. Earlier saves take none of that room, so they may take another 576 MiB of the disk. A file that's unchanged from one save to the next is stored once.
+## Limits
+A name has up to 64 ASCII letters, digits, dots, dashes and underscores, and doesn't begin with a dot. A file may take 16 MiB, and a save 64 MiB in 1 to 256 files. A player has 32 slots, and each holds 576 MiB in 2,304 revisions, counting any that were passed over. Misreadings don't give way when it's full. Earlier saves take none of that room, so they may take another 576 MiB of the disk. A file that's unchanged from one save to the next is stored once.
+
+## Running a server
+`TOKENS` lists `player:token` pairs, separated by commas. A token that has a space in it, or is over 1,019 bytes, is accepted at the start but can never sign in. The protocol isn't encrypted, so put the server behind a TLS tunnel on any network that you don't trust.
+
+Within a minute of starting, the server frees the disk space of any files that a crash left out of reach, such as those of a slot that was being deleted. More than about 4 GB of them may take longer. It answers requests meanwhile.
+
+Data from before there was history still opens, with each slot's published save as its only kept one, at time 0. That first start rewrites every piece, which takes about 7 s a gigabyte and may double the folder's size for a while. An older build can't open the folder afterward, so take a backup first. A build from before `DELETE` can't be gone back to either. Nor can one from before `PUBLISH` took hashes, once a `RESTORE` has replied `CURRENT`.
 
 ## What's proved
-The proofs assume that the store and the other libraries work as their authors say, and that the data began empty and was only changed by this code. They don't rule out a panic, which discards the change that it's in. Parsing a request, handing it to the proved code and wording the reply are only tested.
+The compiler proves the statements in this section for every input. The proofs assume that the store and the other libraries work as their authors say, and that the data began empty and was only changed by this code. They don't rule out a panic, which discards the change that it's in. They're about a request once it has been parsed, and about its reply before that's put into words.
 
 The server takes each file's revision, expectations and SHA-256 at the uploader's word. So a file that's hashed and sent while it's half written counts as whole, and can be published.
 
 **A save agrees, and only `RESTORE` takes it back.**
-- A published save has every file that one of its members expects, at exactly the expected revision. The search's answer is checked for that on every call.
+- A published save has every file that one of its members expects, at exactly the expected revision. That holds because the search's answer is checked on every call.
 - A published save is only removed by `DELETE`. `PUBLISH` only replaces it by a newer one, in which no file that they share goes back, and `RESTORE` by an earlier one's files. Uploads, `DISCARD` and cleanup leave every save as it is.
 - A set counts as newer if it advances a file and takes none back, even if it drops others, or if it only adds files. Only dropping files doesn't count.
 
@@ -171,47 +195,61 @@ The server takes each file's revision, expectations and SHA-256 at the uploader'
 - A `PUBLISH` or a `RESTORE` gets `ERR moved` exactly when its `@current` is wrong, and then changes nothing.
 - With the right `@current`, `RESTORE` succeeds exactly when the generation is kept. For the published one it adds no save. For any other, the next generation has exactly the chosen save's files. Either way, in that one change, the slot is left with no other revision for a `PUBLISH` to draw on.
 - A file that only an earlier save has, or that `RESTORE` or `DELETE` dropped, gets into no later `PUBLISH` unless it's sent again. Any of the player's devices can still send it.
-- What `HISTORY` lists, the times, that an unchanged file is stored once, that a dropped save's files are freed, and that old data opens are only tested.
 
 **`DELETE` removes the whole slot or nothing.**
 - It succeeds exactly when its `@current` is right. Otherwise it gets `ERR moved`, and changes no save or revision.
 - In one change, the slot stops being counted, and is left with no save to download or restore and no revision for a `PUBLISH` to draw on. Any of its pieces that's still stored is listed for the cleanup.
 - No generation is used twice under one name, so a stale `@current` never names a save of the next game. A stale `@0` is still accepted until that game's first save.
-- Freeing what's listed, as the server also does when it starts, leaves every kept save and unpublished revision as it was. That the pieces are freed before the reply, or after a crash within a minute of the start, is only tested.
+- Freeing what's listed, as the server also does when it starts, leaves every kept save and unpublished revision as it was.
 
 **Revisions are never joined.**
 - A piece is only ever stored under the revision and number that it was sent with.
 - After every change, each whole file has all of its pieces, at their right lengths, and together they have the announced SHA-256. They don't change while that upload stays whole under that header.
 - Every file of a kept save is whole.
-- A download reads headers and pieces only of the one save that it was asked for. That it sends them all, in order, is only tested, and so is that a good upload is accepted.
+- A download reads headers and pieces only of the one save that it was asked for.
 
 **`PUBLISH` publishes, or says why not.** These assume that any `@current` is right.
 - A file is never published at a higher revision than the request gave for it.
-- A file that's given hashes is only published, or called `CURRENT`, if it has one of them. That the uploader above gives the right ones is only tested.
-- If some whole revisions of the listed files agree, aren't passed over and would be newer, a newer save of just those files is published. The exceptions are when the reply says `search-gave-up`, and when some set that agrees is over the size limit. That the search never gives up if the latest revisions agree, and that it only proposes sets that agree, are only tested.
-- Unless it gives up, the search misses no set that agrees and that it would prefer. That it prefers files by name, and that its choice is the set that's published, are only tested.
+- A file that's given hashes is only published, or called `CURRENT`, if it has one of them.
+- If some whole revisions of the listed files agree, aren't passed over and would be newer, a newer save of just those files is published. The exceptions are when the reply says `search-gave-up`, and when some set that agrees is over the size limit.
+- Unless it gives up, the search misses no set that agrees and that it would prefer.
 - The reply is `CURRENT` exactly when the published save has just the listed files and every given revision, in a copy that isn't passed over, and the server holds no later revision of any bare name, even an unfinished or a torn one. Without hashes, it compares revisions, and not contents.
 - `REREAD` goes by each listed file's given revision, or else its highest, and names at least one file. After a misreading, it may leave out the file that really needs reading.
 - The reply is `ERR old` exactly when a given revision is lower than the published one. Failing that, it's `ERR conflict` exactly when a given revision is the published one, and that copy has none of the file's hashes. A `PUBLISH` is otherwise only rejected if the revisions that `REREAD` would go by are all whole and agree. One that doesn't publish changes nothing.
 - If a request gives every file's revision, and those have all arrived whole, agree and aren't passed over, no other revisions are published in their place.
 - Once the game has stopped with a complete save, `REREAD` doesn't ask again for a file of it that has arrived whole, unless one of its files arrived whole under a wrong header that isn't passed over. If the request gives all of that save's revisions, and its hashes among any others, that holds whatever others were sent. With bare names, it only holds if nothing that was sent had or expected a later revision.
-- The reasons that `REREAD` gives are only tested, and so is that an uploader catches up in the end (against a game that rewrites its files at random moments, and after random misreadings).
 
 **Players are kept apart.**
 - A connection only changes or downloads slots of the player whose token it gave. Matching a token to its player is the library's job.
-- A change to one slot, including DISCARD, DELETE and cleanup, leaves every other slot's saves and unpublished revisions as they were.
-- That `HISTORY` lists only the player's own saves, and that no other reply depends on another player's data, are only tested, by giving two players random requests, and ones that reach the quotas, and comparing their replies with those that each gets alone. Players do share the disk, the memory and the queue of writes, so one can slow another down, or cause `ERR down` or `ERR busy`.
+- A change to one slot, including `DISCARD`, `DELETE` and cleanup, leaves every other slot's saves and unpublished revisions as they were. Players do share the disk, the memory and the queue of writes, so one can slow another down, or cause `ERR down` or `ERR busy`.
 
-These are also checked as the server runs: that a file is only marked whole with the right number of pieces and the right SHA-256, that a whole file's pieces aren't changed, that every file of a published save is whole and has what it expects, and that no change touches a file that stays published, or the pieces of a save that stays kept.
+Some of these rules are also checked as the server runs. A file is only marked whole with the right number of pieces and the right SHA-256, and a whole file's pieces aren't changed. Every file of a published save is whole, and has what it expects. No change touches a file that stays published, or the pieces of a save that stays kept.
 
-The rest is only tested. That includes the uploader's steps (apart from those after a lost reply or a failure of the server), the limits, the memory that saves and downloads take, that a slow download finishes, which revisions are evicted or cleaned up, races (among uploads, downloads, PUBLISH, RESTORE, DELETE, and the batches of a DISCARD or a cleanup), and crashes and disk faults at each write, including those of a DISCARD, a RESTORE and a DELETE. Random uploads, saves, restores and deletions are also compared with a plain model.
+## What's only tested
+Everything else is tested, but not proved.
+
+- **Requests.** The tests cover parsing a request, handing it to the proved code and wording the reply. They also cover the limits, and the memory that saves and downloads take.
+- **Uploads and downloads.** A good upload is accepted. A download sends every piece of its save, in order, and a slow one finishes.
+- **The search.** It never gives up if the latest revisions agree, and only proposes sets that agree. It prefers files by name, and its choice is the set that's published. `REREAD` gives the right reason for each file.
+- **Kept saves.** `HISTORY` lists the right saves and times, an unchanged file is stored once, and old data opens. Random uploads, saves, restores and deletions are compared with a plain model.
+- **Cleanup.** The right revisions are evicted or cleaned up. The pieces of a dropped save or a deleted slot are freed before the reply, or after a crash within a minute of the start.
+- **The uploader.** Its steps above work, and it gives the right hashes. It catches up in the end with a game that rewrites its files at random moments, and after random misreadings. The steps after a lost reply or a failure of the server aren't tested.
+- **Players.** `HISTORY` lists only the player's own saves, and no other reply depends on another player's data. Two players are given random requests, and ones that reach the quotas, and their replies are compared with those that each gets alone.
+- **Races and faults.** Uploads, downloads, `PUBLISH`, `RESTORE`, `DELETE` and the batches of a `DISCARD` or a cleanup are run at the same time. Crashes and disk faults are tried at each write, including those of a `DISCARD`, a `RESTORE` and a `DELETE`.
+
+`stet prove --thorough` runs the proofs, and `stet test --thorough --scripts` runs the tests.
 
 ## How it's built
+The code is in src/.
 - **main.stet**, **talk.stet** and **protocol.stet** start the server, handle each connection and parse its requests. **download.stet** streams a save.
-- **upload.stet** collects pieces, **quota.stet** limits them and **cleanup.stet** removes those that are no longer needed. After a start, talk.stet has it free what a crash left in the *trash*.
+- **state.stet** has the stored tables, and the rules that every change has to keep. Every change goes through **changes.stet**.
+- **upload.stet** collects pieces, and **quota.stet** limits them.
 - **publish.stet** asks **search.stet** for a set, has **save.stet** check it, and otherwise asks **reread.stet** what to read again.
-- **history.stet** keeps the save that's replaced and drops the earliest, and **restore.stet** goes back to one. Pieces are stored under the *stamp* of their upload, so saves can share a file, or have different ones of the same revision.
-- **deletion.stet** removes a slot, and leaves its pieces for the cleanup.
-- **state.stet** has the stored tables, and the rules that every change has to keep.
+- **history.stet** keeps the save that's replaced and drops the earliest, **restore.stet** goes back to one, and **deletion.stet** removes a slot. **stamps.stet** explains how saves can have different files of the same revision.
+- **cleanup.stet** removes the files that are no longer needed, a batch at a time, by way of **pruning.stet** or **trash.stet**.
 - **integrity.stet**, **history_proof.stet**, **publish_proof.stet** and **search_proof.stet** have the terms and lemmas for the proofs, and never run.
-- **test/uploader.py** follows the uploader's steps above, so that they can be tested against the built server. **slow/** has a script that takes too long for `stet test --scripts`.
+
+The tests are of three kinds.
+- The **.tests** files in src/ call the code directly, with the helpers in **samples.tests** and **steps.tests**. The plain model is in **slot_model.tests**.
+- **src/scenes/** has a file for each feature. Its tests run the whole server on a simulated network, disk and clock.
+- The scripts in **test/** run the built server, mostly with the largest inputs. **test/uploader.py** follows the uploader's steps above. **slow/** has a script that can take too long for `stet test --scripts`.
