@@ -37,11 +37,12 @@
 - If the game stops for good with files that disagree, README's uploader goes on getting `REREAD`, and doesn't tell the player, since that looks just like a save that's being written.
 
 ### Kept saves
-- A restored save counts as a new one. It has the time of the RESTORE, and pushes out the earliest of ten, even if that's the one that was restored.
+- A restored save counts as a new one. It has the time of the RESTORE, and pushes out the earliest of ten, even if that's the one that was restored. So switching between two saves nine times leaves only copies of those two.
+- Whatever a PUBLISH publishes takes a place among the ten, even an earlier set than the one that it gave. So ten saves that only advance a town, while the party's next revision is still missing, push out all the others.
 - A file counts as unchanged, and is stored once, if the next save has the same revision of it, or if RESTORE brings it back. One that's uploaded again is stored again.
 - Times follow the server's clock, so they can go back if it does.
 - A download whose save stops being kept, or is deleted, usually finishes, but it's reset if the store compacts meanwhile, and the client has to download another save. Any download is reset after half an hour, so the largest save needs 37 KB/s.
-- A player can't list their slots, or delete one save of a slot.
+- A player can't list their slots, or delete one save of a slot. A slot whose name they've forgotten counts among their 32 for good.
 
 ### Cleanup
 - Publishing drops earlier revisions, even those that its hashes passed over, and all revisions of any file that wasn't listed, even one that another connection is still sending.
@@ -50,5 +51,9 @@
 - Disk space counts as freed once the store holds none of those pieces. Its files shrink later, as it merges them in the background. That took seconds after a large DELETE, but removed bytes may stay in them for a day.
 - A deleted slot leaves its name and up to three numbers on the disk for good. They count toward no limit.
 
-### Sharing the server
+### Running the server
 - Players get no fair share, since those with tokens are trusted not to flood the server. One can take every connection, or hold up everyone's writes: a `PUBLISH` of the widest slot takes half a second, and a hundred at once delayed another player by 40 s. A `DELETE` of it takes two seconds.
+- Downloads aren't limited in number, and paused ones take memory. With 150 that each paused for up to 50 s, while six players uploaded flat out, the server grew to 1.3 GB. With `STET_MEMORY=384M`, writes then got `ERR down` and downloads were reset, until it recovered. Fifty did no harm.
+- Every slot's published save has a row in memory. If those fill it, writes get `ERR down`, though `DOWNLOAD`, `DELETE` and a restart still work.
+- A `PIECE` that tears eight nearly finished revisions of 16 MiB works in 384 MB of memory, but in 128 MB its connection is reset.
+- If the data folder is swapped for a copy while the server runs, a later write gets `ERR down`. If a stored file is damaged, the server may refuse to start, or reset the download that needs it.
