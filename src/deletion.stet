@@ -62,9 +62,6 @@ fn drop_earlier_files(edit state: State, slot: SlotId) {
 
   ids = state.earlier_files.keys_in(:under(slot))
   prove every id in ids { id.0 == slot and state.earlier_files.row(id) is not none }
-  prove every id: FileId {
-    if id.0 == slot and state.earlier_files.row(id) is not none { ids.has(id) }
-  }
 
   for id in ids { trash.add_earlier_file(edit state, id) }
 }

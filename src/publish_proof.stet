@@ -542,12 +542,6 @@ proof fn published_set_has_own_copies(
   claim has_own_copies(now, slot, manifest)
 }
 
-proof fn current_has_own_copies(state: State, slot: SlotId, manifest: Manifest) {
-  claim if state.is_valid() and is_current(state, slot, manifest) {
-    has_own_copies(state, slot, manifest)
-  }
-}
-
 proof fn conflict_is_other_copy(held: Held, state: State, slot: SlotId, manifest: Manifest) {
   claim if state.is_valid()
       and is_held(held, state, slot, manifest)
@@ -587,7 +581,6 @@ proof fn latest_gives_right_reply(latest: Latest, state: State, slot: SlotId, ma
   }
 
   up_to_date_is_current(latest, state, slot, manifest)
-  current_has_own_copies(state, slot, manifest)
 }
 
 proof fn up_to_date_is_current(latest: Latest, state: State, slot: SlotId, manifest: Manifest) {

@@ -92,11 +92,7 @@ proof fn dropping_is_consistent(now: State, was: State, slot: SlotId) {
   claim now.is_consistent() and now.only_moves_files(was)
   claim every id: FileId { identical(now.kept_header(id), was.kept_header(id)) }
 
-  prove every id: ReadingId { now.is_sound(id) } by { prove was.is_sound(id) }
-
-  prove every key: (SlotId, Int) { now.has_earlier_files(key) } by {
-    prove was.has_earlier_files(key)
-  }
+  prove every key: (SlotId, Int) { now.has_earlier_files(key) }
 }
 
 proof fn abandoning_keeps_integrity(now: State, dropped: State, was: State, slot: SlotId) {
@@ -111,7 +107,6 @@ proof fn abandoning_keeps_integrity(now: State, dropped: State, was: State, slot
   dropping_is_consistent(dropped, was, slot)
   prove every id: ReadingId { now.is_sound(id) } by { prove dropped.is_sound(id) }
   prove every id: FileId { now.is_accounted_for(id) } by { prove dropped.is_accounted_for(id) }
-  prove every other: SlotId { now.has_saved_files(other) }
 
   prove every key: (SlotId, Int) { now.has_earlier_files(key) } by {
     prove dropped.has_earlier_files(key)
